@@ -1,0 +1,3 @@
+// A tree of named coordinate frames with timestamped poses.
+
+pub module
