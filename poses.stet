@@ -24,6 +24,18 @@ pub fn is_rotation(turn: Rotation) -> Bool {
   (x * x + y * y + z * z + w * w).sqrt().is_near(1.0, length_tolerance)
 }
 
+// Unlike ==, this tells 0.0 from -0.0.
+pub fn is_identical(a: Pose, b: Pose) -> Bool {
+  claim result == identical(a, b)
+
+  bits(a) == bits(b)
+}
+
+fn bits(pose: Pose) -> [u64; 7] {
+  [x, y, z, w] = pose.turn.parts
+  [x.bits(), y.bits(), z.bits(), w.bits(), pose.at.x.bits(), pose.at.y.bits(), pose.at.z.bits()]
+}
+
 fn unit(turn: Rotation) -> Rotation {
   turn.normalize() else panic("a rotation's length is checked when it's recorded")
 }

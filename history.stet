@@ -1,0 +1,86 @@
+// The recorded poses of one moving link, and its pose at any moment between them.
+import ./poses { Pose }
+
+pub data Sample { time: Moment, pose: Pose }
+
+// The samples are in a Deque so that old ones can be dropped as cheaply as new ones are added.
+pub type History { pub readonly samples: Deque<Sample> }
+  claim @samples.size > 0
+  claim every j in 0..@samples.size {
+    every i in 0..j { @samples[i].time < @samples[j].time }
+  }
+
+pub fn History.new(first: Sample) -> History {
+  claim result.samples.size == 1 and identical(result.samples[0], first)
+
+  History { samples: Deque.of([first]) }
+}
+
+pub fn History.first(self) -> Moment { @samples[0].time }
+pub fn History.last(self) -> Moment { @samples[@samples.size - 1].time }
+
+pub spec fn History.has(self, sample: Sample) -> Bool {
+  any i in 0..@samples.size { identical(@samples[i], sample) }
+}
+
+// Adds a sample, which may be older than the others. Returns false if its moment already has a
+// different pose, since only one of the two could ever come back.
+pub fn History.add(edit self, sample: Sample) -> Bool {
+  claim result == every known in old @samples {
+    if known.time == sample.time { identical(known.pose, sample.pose) }
+  }
+
+  claim if result { @has(sample) } else { identical(self, old self) }
+  claim every known in old @samples { @has(known) }
+  claim every known in @samples { identical(known, sample) or (old self).has(known) }
+
+  // Samples nearly always arrive in order, and then there's no need to search.
+  at = if sample.time > @last() { @samples.size } else { @count_before(sample.time) }
+  if @samples.get(at) is some(known) and known.time == sample.time {
+    return poses.is_identical(known.pose, sample.pose)
+  }
+
+  @samples.insert(at, sample)
+  prove identical(@samples[at], sample)
+  prove every i in 0..old @samples.size {
+    identical(@samples[if i < at { i } else { i + 1 }], (old @samples)[i])
+  }
+
+  prove every i in 0..@samples.size {
+    i == at or identical(@samples[i], (old @samples)[if i < at { i } else { i - 1 }])
+  }
+
+  true
+}
+
+// Returns none outside the history, and never extrapolates.
+pub fn History.pose_at(self, time: Moment) -> Pose? {
+  claim (result is not none) == (@first() <= time <= @last())
+  claim every sample in @samples {
+    if sample.time == time { identical(result, some(sample.pose)) }
+  }
+
+  claim every i in 1..@samples.size {
+    if @samples[i - 1].time < time < @samples[i].time {
+      identical(result, some(between(@samples[i - 1], @samples[i], time)))
+    }
+  }
+
+  at = @count_before(time)
+  next = try @samples.get(at)
+  if next.time == time { return next.pose }
+  between(try @samples.get(at - 1), next, time)
+}
+
+fn History.count_before(self, time: Moment) -> Size {
+  claim result <= @samples.size
+  claim every i in 0..@samples.size { (i < result) == (@samples[i].time < time) }
+
+  @samples.size.partition_point(i => @samples[i].time < time)
+}
+
+// The times are subtracted as integers, so a late date costs no precision.
+fn between(earlier: Sample, later: Sample, time: Moment) -> Pose {
+  fraction = F64((time - earlier.time).micros()) / F64((later.time - earlier.time).micros())
+  poses.screw(earlier.pose, later.pose, fraction)
+}
