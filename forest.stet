@@ -25,17 +25,39 @@ pub spec fn Forest.contains(self, upper: Int, node: Int) -> Bool {
   upper == node or (@parent(node) is some(parent) and @contains(upper, parent))
 }
 
+spec fn Forest.ancestor_count(self, node: Int) -> Int {
+  decreases @rank(node)
+  claim result >= 0
+
+  if @parent(node) is some(parent) { @ancestor_count(parent) + 1 } else { 0 }
+}
+
+// Whether the link from `node` to its parent is on the way from `source` to `target`. A link above
+// their common ancestor contains both of them, and a link on another branch contains neither.
+pub spec fn Forest.separates(self, node: Int, source: Int, target: Int) -> Bool {
+  @contains(node, source) != @contains(node, target)
+}
+
+// Whether `nodes` goes from `start` up to just below `top`, one parent at a time.
+pub spec fn Forest.is_climb(self, nodes: [Size], start: Int, top: Int) -> Bool {
+  (nodes.first() else top) == start and every i, node in nodes {
+    @parent(node) is some(parent) and parent == (nodes.get(i + 1) else top)
+  }
+}
+
 pub proof fn no_node_is_its_own_ancestor(forest: Forest, node: Int) {
   claim if forest.parent(node) is some(parent) { not forest.contains(node, parent) }
 
-  if forest.parent(node) is some(parent) { ancestors_rank_lower(forest, node, parent) }
+  if forest.parent(node) is some(parent) { ancestors_are_shallower(forest, node, parent) }
 }
 
-proof fn ancestors_rank_lower(forest: Forest, upper: Int, node: Int) {
+proof fn ancestors_are_shallower(forest: Forest, upper: Int, node: Int) {
   decreases forest.rank(node)
-  claim if forest.contains(upper, node) { forest.rank(upper) <= forest.rank(node) }
+  claim if forest.contains(upper, node) and upper != node {
+    forest.ancestor_count(upper) < forest.ancestor_count(node)
+  }
 
-  if forest.parent(node) is some(parent) { ancestors_rank_lower(forest, upper, parent) }
+  if forest.parent(node) is some(parent) { ancestors_are_shallower(forest, upper, parent) }
 }
 
 pub fn Forest.new() -> Forest {
@@ -89,4 +111,128 @@ fn Forest.is_at_or_above(self, upper: Size, node: Size) -> Bool {
   }
 
   true
+}
+
+pub fn Forest.root(self, node: Size) -> Size {
+  proved require node < @parents.size
+  claim result < @parents.size and @contains(result, node) and @parent(result) is none
+
+  var at = node
+  while @parents[at] is some(parent) {
+    invariant at < @parents.size
+    invariant every upper: Int {
+      if @contains(upper, at) { @contains(upper, node) }
+    }
+
+    decreases @rank(at)
+
+    at = parent
+  }
+
+  at
+}
+
+// The way between two nodes. Each list climbs from its end of the route, and leaves out the
+// ancestor.
+pub data Route { ancestor: Size, from_source: List<Size>, from_target: List<Size> }
+
+// Returns none if the nodes have no ancestor in common.
+pub fn Forest.route(self, source: Size, target: Size) -> Route? {
+  proved require source < @parents.size and target < @parents.size
+  claim if result is some(route) {
+    route.ancestor < @parents.size
+      and @contains(route.ancestor, source)
+      and @contains(route.ancestor, target)
+      and @is_climb(route.from_source, source, route.ancestor)
+      and @is_climb(route.from_target, target, route.ancestor)
+      and every node: Size {
+        route.from_source.has(node) == (@contains(node, source) and not @contains(node, target))
+          and route.from_target.has(node)
+            == (@contains(node, target) and not @contains(node, source))
+      }
+  } else {
+    every node: Size { not (@contains(node, source) and @contains(node, target)) }
+  }
+
+  ancestor = try @common_ancestor(source, target)
+  Route { ancestor, from_source: @climb(source, ancestor), from_target: @climb(target, ancestor) }
+}
+
+fn Forest.common_ancestor(self, source: Size, target: Size) -> Size? {
+  proved require source < @parents.size and target < @parents.size
+  claim if result is some(ancestor) {
+    ancestor < @parents.size and @contains(ancestor, source) and @contains(ancestor, target)
+  }
+
+  claim every node: Size {
+    (@contains(node, source) and @contains(node, target))
+      == (result is some(ancestor) and @contains(node, ancestor))
+  }
+
+  var a = source, b = target, a_depth = @depth(source), b_depth = @depth(target)
+  while a != b {
+    invariant a < @parents.size and b < @parents.size
+    invariant a_depth == @ancestor_count(a) and b_depth == @ancestor_count(b)
+    invariant every node: Size {
+      (@contains(node, source) and @contains(node, target))
+        == (@contains(node, a) and @contains(node, b))
+    }
+
+    decreases a_depth + b_depth
+
+    // The deeper of the two can't be the other's ancestor, so it's safe to step past it.
+    proof ancestors_are_shallower(self, a, b)
+    proof ancestors_are_shallower(self, b, a)
+    if a_depth >= b_depth {
+      a = try @parents[a]
+      a_depth -= 1
+    } else {
+      b = try @parents[b]
+      b_depth -= 1
+    }
+  }
+
+  a
+}
+
+fn Forest.depth(self, node: Size) -> Int {
+  proved require node < @parents.size
+  claim result == @ancestor_count(node)
+
+  var at = node, depth = 0
+  while @parents[at] is some(parent) {
+    invariant at < @parents.size and depth + @ancestor_count(at) == @ancestor_count(node)
+    decreases @rank(at)
+
+    at = parent
+    depth += 1
+  }
+
+  depth
+}
+
+fn Forest.climb(self, start: Size, top: Size) -> List<Size> {
+  proved require start < @parents.size and @contains(top, start)
+  claim @is_climb(result, start, top)
+  claim every node: Size {
+    result.has(node) == (@contains(node, start) and not @contains(node, top))
+  }
+
+  var nodes = List<Size>(), at = start
+  while at != top {
+    invariant at < @parents.size and @contains(top, at) and @is_climb(nodes, start, at)
+    invariant every node: Size {
+      @contains(node, start) == (nodes.has(node) or @contains(node, at))
+    }
+
+    invariant every node in nodes { not @contains(node, top) }
+    decreases @rank(at)
+
+    proof ancestors_are_shallower(self, top, at)
+    proof ancestors_are_shallower(self, at, top)
+    nodes.push(at)
+    at = @parents[at] else panic("the top is an ancestor of the start")
+  }
+
+  nodes
 }

@@ -16,3 +16,22 @@ test "a root can go under a node that was added after it" {
   expect forest.parents == [3, 0, none, 2]
   expect not forest.attach(2, 1)
 }
+
+// 0 has the children 1 and 5. 1 has 2 and 4, and 2 has 3. 6 stands alone.
+fn sample() -> Forest { forest_of([none, 0, 1, 2, 1, 0, none]) }
+
+test "a route turns around at the nearest common ancestor" {
+  expect sample().route(3, 4) == Route { ancestor: 1, from_source: [3, 2], from_target: [4] }
+  expect sample().route(5, 2) == Route { ancestor: 0, from_source: [5], from_target: [2, 1] }
+}
+
+test "either end can be the ancestor, or both" {
+  expect sample().route(3, 1) == Route { ancestor: 1, from_source: [3, 2], from_target: [] }
+  expect sample().route(1, 3) == Route { ancestor: 1, from_source: [], from_target: [3, 2] }
+  expect sample().route(2, 2) == Route { ancestor: 2, from_source: [], from_target: [] }
+}
+
+test "nodes under different roots have no route" {
+  expect sample().route(3, 6) is none and sample().route(6, 0) is none
+  expect sample().root(3) == 0 and sample().root(6) == 6
+}
