@@ -1,3 +1,170 @@
 // A tree of named coordinate frames with timestamped poses.
 
 pub module
+
+import ./forest { Forest }
+import ./history { History, Sample }
+import ./poses
+import ./problems
+
+pub type Point = poses.Point
+pub type Rotation = poses.Rotation
+pub type Pose = poses.Pose
+pub type Link = problems.Link
+pub type RecordError = problems.RecordError
+pub type Reason = problems.Reason
+
+type Motion = fixed(Pose) | moving(History)
+
+// The motion is that of the link to the frame's parent, so a root has none.
+type Frame { name: Text, motion: Motion? }
+
+// A frame's id is its place in `frames`, and also its node in the forest.
+pub type Tree { ids: Map<Text, Size>, frames: List<Frame>, forest: Forest }
+  claim @frames.size == @forest.parents.size
+  claim every name, id in @ids { id < @frames.size and @frames[id].name == name }
+  claim every id, frame in @frames { @ids.get(frame.name) == id }
+  claim every id, frame in @frames { (frame.motion is none) == (@forest.parent(id) is none) }
+
+pub fn Tree.new() -> Tree { Tree { ids: Map(), frames: [], forest: Forest.new() } }
+
+// Returns every frame's name, in the order that they were first mentioned.
+pub fn Tree.names(self) -> List<Text> { @ids.keys() }
+
+// Returns none for a root, and for a name that has never been mentioned.
+pub fn Tree.parent(self, frame: Str) -> Str? {
+  from self
+
+  @frames[try @forest.parents[try @ids.get(frame)]].name
+}
+
+// Records where `frame` was within `parent` at one moment. Either frame may be new, and poses may
+// arrive in any order.
+pub fn Tree.record(edit self, frame: Str, parent: Str, time: Moment, pose: Pose) fails RecordError {
+  claim succeeds
+    == ((old self).can_link(frame, parent, pose) and (old self).can_move(frame, time, pose))
+  claim if succeeds { @has_recorded(frame, parent, time, pose) } else { identical(self, old self) }
+
+  claim @has_same_links(old self, except: frame)
+  claim every sample: Sample {
+    if (old self).has_recorded(frame, parent, sample.time, sample.pose) {
+      @has_recorded(frame, parent, sample.time, sample.pose)
+    }
+  }
+
+  sample = Sample { time, pose }
+  id = @checked_link(frame, parent, pose)
+    else return @add_link(frame, parent, :moving(History.new(sample)))
+  some(:moving(samples)) = edit @frames[id].motion else fail refusal(frame, parent, :already_fixed)
+  if not samples.add(sample) { fail refusal(frame, parent, :other_pose(time)) }
+}
+
+// Says where `frame` is within `parent` at all times. Fixing it again replaces the pose, for the
+// past too, as a better calibration should.
+pub fn Tree.fix(edit self, frame: Str, parent: Str, pose: Pose) fails RecordError {
+  claim succeeds
+    == ((old self).can_link(frame, parent, pose)
+      and (old self).motion(frame) is not some(:moving(_)))
+  claim if succeeds {
+    @parent(frame) == parent and identical(@motion(frame), some(:fixed(pose)))
+  } else {
+    identical(self, old self)
+  }
+
+  claim @has_same_links(old self, except: frame)
+
+  id = @checked_link(frame, parent, pose) else return @add_link(frame, parent, :fixed(pose))
+  if @frames[id].motion is some(:moving(_)) { fail refusal(frame, parent, :already_moving) }
+  @frames[id].motion = :fixed(pose)
+}
+
+// Checks a pose that has come in. Returns the frame's id if it's already linked to that parent, and
+// none if it has no link yet.
+fn Tree.checked_link(self, frame: Str, parent: Str, pose: Pose) -> Size? {
+  if not pose.at.is_finite() { fail refusal(frame, parent, :bad_position) }
+  if not poses.is_rotation(pose.turn) { fail refusal(frame, parent, :bad_rotation) }
+
+  id = try @ids.get(frame)
+  known = @frames[try @forest.parents[id]].name
+  if known != parent { fail refusal(frame, parent, :other_parent(known)) }
+  id
+}
+
+fn Tree.add_link(edit self, frame: Str, parent: Str, take motion: Motion) {
+  proved require @parent(frame) is none
+  claim fails == (old self).contains(frame, parent)
+  claim if succeeds {
+    @parent(frame) == parent and identical(@motion(frame), some(old motion))
+  } else {
+    identical(self, old self)
+  }
+
+  claim @has_same_links(old self, except: frame)
+
+  if frame == parent { fail refusal(frame, parent, :cycle) }
+
+  // A new parent can't be part of a cycle, so a refusal never leaves one behind.
+  parent_id = @ids.get(parent) else { @add_frame(Frame { name: parent, motion: none }, none) }
+  if @ids.get(frame) is some(id) {
+    if not @forest.attach(id, parent_id) { fail refusal(frame, parent, :cycle) }
+    @frames[id].motion = motion
+  } else {
+    _ = @add_frame(Frame { name: frame, motion }, parent_id)
+  }
+}
+
+fn Tree.add_frame(edit self, take frame: Frame, parent: Size?) -> Size {
+  proved require not @ids.has(frame.name) and (frame.motion is none) == (parent is none)
+  proved require if parent is some(id) { id < @frames.size }
+
+  id = @frames.size
+  @ids[frame.name] = id
+  @frames.push(frame)
+  @forest.add(parent)
+  id
+}
+
+fn refusal(frame: Str, parent: Str, take reason: Reason) -> RecordError {
+  RecordError { link: Link { frame, parent }, reason }
+}
+
+// The claims above are written in terms of these definitions, which are never compiled.
+
+spec fn Tree.motion(self, frame: Str) -> Motion? { @frames[try @ids.get(frame)].motion }
+
+// Whether `upper` is `frame` or one of its ancestors.
+pub spec fn Tree.contains(self, upper: Str, frame: Str) -> Bool {
+  upper == frame
+    or (@ids.get(upper) is some(above)
+      and @ids.get(frame) is some(id)
+      and @forest.contains(above, id))
+}
+
+pub spec fn Tree.has_recorded(self, frame: Str, parent: Str, time: Moment, pose: Pose) -> Bool {
+  @parent(frame) == parent
+    and @motion(frame) is some(:moving(samples))
+    and samples.has(Sample { time, pose })
+}
+
+spec fn Tree.can_link(self, frame: Str, parent: Str, pose: Pose) -> Bool {
+  pose.at.is_finite()
+    and poses.is_rotation(pose.turn)
+    and if @parent(frame) is some(known) { known == parent } else { not @contains(frame, parent) }
+}
+
+spec fn Tree.can_move(self, frame: Str, time: Moment, pose: Pose) -> Bool {
+  match @motion(frame) {
+    none => true
+    some(:fixed(_)) => false
+    some(:moving(known)) => every sample in known.samples {
+      if sample.time == time { identical(sample.pose, pose) }
+    }
+  }
+}
+
+pub spec fn Tree.has_same_links(self, other: Tree, except: Str) -> Bool {
+  every frame: Text {
+    frame == except
+      or (@parent(frame) == other.parent(frame) and identical(@motion(frame), other.motion(frame)))
+  }
+}

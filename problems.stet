@@ -1,0 +1,35 @@
+// Why a change or a question was refused, as data for a program and as a sentence for a person.
+
+// The link from a frame to its parent.
+pub data Link { frame: Text, parent: Text }
+
+Link is Shown {
+  fn text(self) -> Text { "{@frame} -> {@parent}" }
+}
+
+pub data RecordError { link: Link, reason: Reason }
+
+pub type Reason =
+  | bad_position
+  | bad_rotation
+  | cycle
+  | other_parent(Text)  // This is the parent that the frame already has.
+  | already_fixed
+  | already_moving
+  | other_pose(Moment)
+
+RecordError is Shown {
+  fn text(self) -> Text {
+    why = match @reason {
+      :bad_position => "the position isn't finite"
+      :bad_rotation => "the rotation isn't a quaternion of length 1"
+      :cycle => "{@link.frame} would be its own ancestor"
+      :other_parent(parent) => "{@link.frame} already has the parent {parent}"
+      :already_fixed => "the link is fixed, so it has no history"
+      :already_moving => "the link moves, and fixing it would lose its history"
+      :other_pose(time) => "it already has a different pose at {time}"
+    }
+
+    "can't record {@link}: {why}"
+  }
+}
