@@ -32,12 +32,6 @@ spec fn Forest.ancestor_count(self, node: Int) -> Int {
   if @parent(node) is some(parent) { @ancestor_count(parent) + 1 } else { 0 }
 }
 
-// Whether the link from `node` to its parent is on the way from `source` to `target`. A link above
-// their common ancestor contains both of them, and a link on another branch contains neither.
-pub spec fn Forest.separates(self, node: Int, source: Int, target: Int) -> Bool {
-  @contains(node, source) != @contains(node, target)
-}
-
 // Whether `nodes` goes from `start` up to just below `top`, one parent at a time.
 pub spec fn Forest.is_climb(self, nodes: [Size], start: Int, top: Int) -> Bool {
   (nodes.first() else top) == start and every i, node in nodes {

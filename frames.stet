@@ -2,17 +2,23 @@
 
 pub module
 
-import ./forest { Forest }
+part queries
+
+import ./forest { Forest, Route }
 import ./history { History, Sample }
 import ./poses
 import ./problems
+import ./spans
 
 pub type Point = poses.Point
 pub type Rotation = poses.Rotation
 pub type Pose = poses.Pose
+pub type Span = spans.Span
 pub type Link = problems.Link
 pub type RecordError = problems.RecordError
 pub type Reason = problems.Reason
+pub type LookupError = problems.LookupError
+pub type Disconnection = problems.Disconnection
 
 type Motion = fixed(Pose) | moving(History)
 

@@ -1,4 +1,4 @@
-import ./helpers { second, shifted }
+import ./helpers { placed, second, shifted }
 
 fn still() -> Pose { Pose.identity() }
 
@@ -62,4 +62,49 @@ test "a pose that isn't one is refused, and leaves no frame behind" {
   unset = Pose { ..still(), turn: Rotation { parts: [0.0; 4] } }
   expect why(Tree.new(), (edit t) => t.record("a", "b", second(1), unset))
     == "can't record a -> b: the rotation isn't a quaternion of length 1"
+}
+
+// The cart drives along x from second 0 to 10, and the arm on it turns from second 4 to 12.
+fn workshop() -> Tree {
+  var tree = Tree.new()
+  tree.record("cart", "world", second(0), shifted(0.0, 0.0, 0.0))
+  tree.record("cart", "world", second(10), shifted(10.0, 0.0, 0.0))
+  tree.record("arm", "cart", second(4), placed(0.0, 0.0, 1.0, 0.0))
+  tree.record("arm", "cart", second(12), placed(0.0, 0.0, 1.0, 120.0))
+  tree.fix("sensor", "arm", shifted(2.0, 0.0, 0.0))
+  tree.fix("tray", "cart", placed(-1.0, 0.0, 0.0, 90.0))
+  tree.fix("dock", "world", shifted(0.0, 5.0, 0.0))
+  tree
+}
+
+test "a span is the overlap of the moving links on the route" {
+  tree = workshop()
+  expect tree.span("sensor", "dock") == :between(second(4), second(10))
+  expect tree.span("dock", "sensor") == :between(second(4), second(10))
+  expect tree.span("sensor", "tray") == :between(second(4), second(12))
+  expect tree.span("sensor", "arm") == :always and tree.span("cart", "cart") == :always
+}
+
+test "histories that only touch share one moment, and those that don't share none" {
+  var tree = workshop()
+  tree.record("gripper", "arm", second(10), still())
+  tree.record("drone", "world", second(11), still())
+  expect tree.span("gripper", "world") == :between(second(10), second(10))
+  expect tree.span("drone", "cart") == :empty and tree.span("sensor", "drone") == :empty
+}
+
+test "an unknown frame is named, even if it's both ends" {
+  expect workshop().span("senser", each("world", "senser")) fails :unknown_frame("senser")
+  expect workshop().span("world", "senser") fails :unknown_frame("senser")
+}
+
+test "frames in separate trees are refused, with their roots" {
+  var tree = workshop()
+  tree.fix("lander", "moon", still())
+  _ = tree.span("sensor", "lander") catch e {
+    expect "{e}" == "sensor and lander have no common ancestor: their roots are world and moon"
+    return
+  }
+
+  expect false
 }

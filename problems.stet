@@ -33,3 +33,18 @@ RecordError is Shown {
     "can't record {@link}: {why}"
   }
 }
+
+pub type LookupError = unknown_frame(Text) | disconnected(Disconnection)
+
+// The two frames are in separate trees, which a link from either root could join.
+pub data Disconnection { source: Text, source_root: Text, target: Text, target_root: Text }
+
+LookupError is Shown {
+  fn text(self) -> Text {
+    match self {
+      :unknown_frame(name) => "there's no frame named {name}"
+      :disconnected(ends) => "{ends.source} and {ends.target} have no common ancestor: "
+        + "their roots are {ends.source_root} and {ends.target_root}"
+    }
+  }
+}

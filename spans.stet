@@ -1,0 +1,37 @@
+// Stretches of time.
+
+// `between` includes both of its ends.
+pub type Span = always | between(Moment, Moment) | empty
+
+Span is Shown {
+  fn text(self) -> Text {
+    match self {
+      :always => "always"
+      :between(first, last) => "{first} to {last}"
+      :empty => "never"
+    }
+  }
+}
+
+pub fn Span.has(self, time: Moment) -> Bool {
+  match self {
+    :always => true
+    :between(first, last) => first <= time <= last
+    :empty => false
+  }
+}
+
+// Returns the moments that are in both spans.
+pub fn Span.overlap(self, other: Span) -> Span {
+  claim every time: Moment { result.has(time) == (@has(time) and other.has(time)) }
+
+  match (self, other) {
+    (:always, span) | (span, :always) => span
+    (:empty, _) | (_, :empty) => :empty
+    (:between(first, last), :between(other_first, other_last)) => {
+      start = max(first, other_first)
+      end = min(last, other_last)
+      if start <= end { :between(start, end) } else { :empty }
+    }
+  }
+}
