@@ -19,6 +19,7 @@ pub type RecordError = problems.RecordError
 pub type Reason = problems.Reason
 pub type LookupError = problems.LookupError
 pub type Disconnection = problems.Disconnection
+pub type Miss = problems.Miss
 
 type Motion = fixed(Pose) | moving(History)
 
@@ -149,6 +150,7 @@ pub spec fn Tree.contains(self, upper: Str, frame: Str) -> Bool {
 pub spec fn Tree.has_recorded(self, frame: Str, parent: Str, time: Moment, pose: Pose) -> Bool {
   @parent(frame) == parent
     and @motion(frame) is some(:moving(samples))
+    and pose.at.is_finite()
     and samples.has(Sample { time, pose })
 }
 

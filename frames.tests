@@ -1,4 +1,5 @@
-import ./helpers { placed, second, shifted }
+import vectors { vec3 }
+import ./helpers { is_near, placed, second, shifted }
 
 fn still() -> Pose { Pose.identity() }
 
@@ -107,4 +108,72 @@ test "frames in separate trees are refused, with their roots" {
   }
 
   expect false
+}
+
+fn link(frame: Str, parent: Str) -> Link { Link { frame, parent } }
+
+fn why_not(tree: Tree, source: Str, target: Str, time: Moment) -> Text {
+  _ = tree.lookup(source, target, time) catch e { return "{e}" }
+  "answered"
+}
+
+test "a point on the sensor is followed up the arm and the cart, and down to the dock" {
+  // The cart is at x = 6, and the arm has turned 30 degrees.
+  answer = workshop().lookup("sensor", "dock", second(6))
+  expect is_near(answer.convert(vec3(2.0, 0.0, 0.5)), vec3(6.0 + 12.0.sqrt(), -3.0, 1.5))
+  expect answer.ancestor == "world" and answer.span == :between(second(4), second(10))
+  expect answer.links
+    == [link("sensor", "arm"), link("arm", "cart"), link("cart", "world"), link("dock", "world")]
+}
+
+test "the way back undoes the way there, through the same links" {
+  there = workshop().lookup("sensor", "dock", second(6))
+  back = workshop().lookup("dock", "sensor", second(6))
+  expect is_near(back.convert(there.convert(vec3(1.0, 2.0, 3.0))), vec3(1.0, 2.0, 3.0))
+  expect back.links == there.links.reversed()
+}
+
+test "a frame is where it is, at any time" {
+  expect workshop().lookup("arm", "arm", second(-99))
+    == Answer { transform: Pose.identity(), ancestor: "arm", links: [], span: :always }
+}
+
+test "a moment outside a link's history is refused, naming that link" {
+  tree = workshop()
+  late = Miss { link: link("cart", "world"), time: second(11), first: second(0), last: second(10) }
+  expect tree.lookup("sensor", "dock", second(11)) fails :outside_history(miss) and miss == late
+  expect why_not(tree, "dock", "sensor", second(4) - 250ms)
+    == "1970-01-01T00:00:03.750Z is 250ms before the history of arm -> cart, "
+      + "which runs from 1970-01-01T00:00:04.000Z to 1970-01-01T00:00:12.000Z"
+}
+
+test "a link above the common ancestor isn't needed, and changes nothing" {
+  var tree = workshop()
+  before = tree.lookup("sensor", "tray", second(11))
+  expect before.ancestor == "cart"
+
+  tree.record("cart", "world", second(11), placed(1e300, 0.0, 0.0, 17.0))
+  tree.record("world", "galaxy", second(-5), placed(1e300, 0.0, 0.0, 17.0))
+  expect tree.lookup("sensor", "tray", second(11)) == before
+}
+
+test "a recorded pose comes back to the bit, even if it isn't tidy" {
+  untidy = Pose {
+    turn: Rotation { parts: [-0.0, 0.0, -0.707, -0.707] },
+    at: vec3(-0.0, 5e-324, 1e308),
+  }
+
+  var tree = workshop()
+  tree.record("arm", "cart", second(7), untidy)
+  tree.fix("sensor", "arm", untidy)
+  expect poses.is_identical(tree.lookup("arm", "cart", second(7)).transform, untidy)
+  expect poses.is_identical(tree.lookup("sensor", "arm", second(0)).transform, untidy)
+}
+
+test "an answer too large for a float is refused" {
+  var tree = Tree.new()
+  tree.fix("east", "world", shifted(1e308, 0.0, 0.0))
+  tree.record("comet", "world", second(0), shifted(-1e308, 0.0, 0.0))
+  tree.record("comet", "world", second(2), placed(1e308, 0.0, 0.0, 90.0))
+  expect tree.lookup("comet", "east", second(each(0, 1))) fails :overflow
 }

@@ -1,7 +1,7 @@
 // The recorded poses of one moving link, and its pose at any moment between them.
 import ./poses { Pose }
 
-pub data Sample { time: Moment, pose: Pose }
+pub data Sample { time: Moment, pose: Pose } where pose.at.is_finite()
 
 // The samples are in a Deque so that old ones can be dropped as cheaply as new ones are added.
 pub type History { pub readonly samples: Deque<Sample> }

@@ -48,6 +48,15 @@ pub fn compose(outer: Pose, inner: Pose) -> Pose {
   Pose { turn: turn.times(unit(inner.turn)), at: turn.rotate(inner.at) + outer.at }
 }
 
+// Composes a chain of poses, innermost first. A chain of one is that pose, to the bit.
+pub fn chain(links: [Pose]) -> Pose {
+  claim if links.size == 1 { identical(result, links[0]) }
+
+  var whole = links.first() else return Pose.identity()
+  for outer in links[1..] { whole = compose(outer, whole) }
+  whole
+}
+
 // Given two poses within the same frame, returns `pose` as it's seen from `viewer`. The positions
 // are subtracted first, so two frames that are close together but far from the origin lose nothing.
 pub fn relative(pose: Pose, viewer: Pose) -> Pose {

@@ -34,10 +34,24 @@ RecordError is Shown {
   }
 }
 
-pub type LookupError = unknown_frame(Text) | disconnected(Disconnection)
+pub type LookupError =
+  | unknown_frame(Text)
+  | disconnected(Disconnection)
+  | outside_history(Miss)
+  | overflow  // Finite positions added up to more than an F64 can hold.
 
 // The two frames are in separate trees, which a link from either root could join.
 pub data Disconnection { source: Text, source_root: Text, target: Text, target_root: Text }
+
+// The link was needed at `time`, but its history only runs from `first` to `last`.
+pub data Miss { link: Link, time: Moment, first: Moment, last: Moment }
+
+Miss is Shown {
+  fn text(self) -> Text {
+    distance = if @time < @first { "{@first - @time} before" } else { "{@time - @last} after" }
+    "{@time} is {distance} the history of {@link}, which runs from {@first} to {@last}"
+  }
+}
 
 LookupError is Shown {
   fn text(self) -> Text {
@@ -45,6 +59,8 @@ LookupError is Shown {
       :unknown_frame(name) => "there's no frame named {name}"
       :disconnected(ends) => "{ends.source} and {ends.target} have no common ancestor: "
         + "their roots are {ends.source_root} and {ends.target_root}"
+      :outside_history(miss) => "{miss}"
+      :overflow => "the frames are too far apart for an F64 to hold the answer"
     }
   }
 }

@@ -2,6 +2,62 @@
 
 part of frames
 
+pub data Answer {
+  transform: Pose,  // This takes a point from the source frame to the target frame.
+  ancestor: Text,
+  links: List<Link>,  // These go from the source up to the ancestor, and then down to the target.
+  span: Span,         // The same question can be answered at any of these moments.
+}
+
+// Returns where a point that's given in the source frame lies in the target frame.
+pub fn Answer.convert(self, point: Point) -> Point { poses.apply(@transform, point) }
+
+// Works out how to convert points from `source` to `target` at one moment. If several links have no
+// history then, the failure names one of them.
+pub fn Tree.lookup(self, source: Str, target: Str, time: Moment) -> Answer fails LookupError {
+  claim (succeeds or fails :overflow)
+    == (@are_connected(source, target) and @is_covered(source, target, time))
+
+  claim (fails :outside_history(_))
+    == (@are_connected(source, target) and not @is_covered(source, target, time))
+
+  claim if fails :outside_history(miss) {
+    @is_on_route(miss.link.frame, source, target) and @misses(miss.link, time)
+  }
+
+  claim if succeeds {
+    every other: Moment { result.span.has(other) == @is_covered(source, target, other) }
+  }
+
+  claim if succeeds {
+    every link: Link {
+      result.links.has(link)
+        == (@is_on_route(link.frame, source, target) and @parent(link.frame) == link.parent)
+    }
+  }
+
+  claim every pose: Pose {
+    if @has_recorded(source, target, time, pose) { succeeds and identical(result.transform, pose) }
+  }
+
+  route = @route(source, target)
+  source_pose = poses.chain(@link_poses(route.from_source, time))
+  transform = if route.from_target.is_empty() {
+    source_pose
+  } else {
+    poses.relative(source_pose, poses.chain(@link_poses(route.from_target, time)))
+  }
+
+  if not transform.at.is_finite() { fail :overflow }
+
+  Answer {
+    transform,
+    ancestor: @frames[route.ancestor].name,
+    links: (route.from_source + route.from_target.reversed()).map(id => @link(id)),
+    span: @route_span(route),
+  }
+}
+
 // Returns the moments at which a lookup from `source` to `target` has all the history that it
 // needs.
 pub fn Tree.span(self, source: Str, target: Str) -> Span fails LookupError {
@@ -16,6 +72,21 @@ pub fn Tree.span(self, source: Str, target: Str) -> Span fails LookupError {
 fn Tree.id(self, frame: Str) -> Size { @ids.get(frame) else fail LookupError.unknown_frame(frame) }
 
 fn Tree.route(self, source: Str, target: Str) -> Route {
+  claim succeeds == @are_connected(source, target)
+  claim succeeds or fails :unknown_frame(_) or fails :disconnected(_)
+  claim if succeeds {
+    every id: Size {
+      (result.from_source.has(id) or result.from_target.has(id))
+        == (@forest.parent(id) is not none and @is_on_route(@frames[id].name, source, target))
+    }
+  }
+
+  claim if succeeds {
+    every frame in @frames {
+      if @is_on_route(frame.name, source, target) { frame.motion is not none }
+    }
+  }
+
   source_id = @id(source)
   target_id = @id(target)
   @forest.route(source_id, target_id) else fail LookupError.disconnected(Disconnection {
@@ -24,6 +95,48 @@ fn Tree.route(self, source: Str, target: Str) -> Route {
     target,
     target_root: @frames[@forest.root(target_id)].name,
   })
+}
+
+fn Tree.link(self, id: Size) -> Link {
+  parent = @forest.parents[id] else panic("a route has no roots in it")
+  Link { frame: @frames[id].name, parent: @frames[parent].name }
+}
+
+fn Tree.link_poses(self, ids: [Size], time: Moment) -> List<Pose> {
+  proved require every id in ids { @forest.parent(id) is not none }
+  claim succeeds == every id in ids { @frames[id].covers(time) }
+  claim succeeds
+    or (fails :outside_history(miss)
+      and @misses(miss.link, time)
+      and any id in ids { @frames[id].name == miss.link.frame })
+  claim if succeeds { result.size == ids.size }
+  claim if succeeds {
+    every i, id in ids { @frames[id].is_at(time, result[i]) }
+  }
+
+  var found = List<Pose>()
+  for id in ids { found.push(@link_pose(id, time)) }
+  found
+}
+
+fn Tree.link_pose(self, id: Size, time: Moment) -> Pose {
+  proved require @forest.parent(id) is not none
+  claim succeeds == @frames[id].covers(time)
+  claim succeeds
+    or (fails :outside_history(miss)
+      and @misses(miss.link, time)
+      and @frames[id].name == miss.link.frame)
+  claim if succeeds { @frames[id].is_at(time, result) }
+
+  match @frames[id].motion else panic("a route has no roots in it") {
+    :fixed(pose) => pose
+    :moving(known) => known.pose_at(time) else fail LookupError.outside_history(Miss {
+      link: @link(id),
+      time,
+      first: known.first(),
+      last: known.last(),
+    })
+  }
 }
 
 fn Tree.route_span(self, route: Route) -> Span {
@@ -67,10 +180,25 @@ pub spec fn Tree.is_covered(self, source: Str, target: Str, time: Moment) -> Boo
   }
 }
 
+// Whether that link exists, and has no history at that moment.
+pub spec fn Tree.misses(self, link: Link, time: Moment) -> Bool {
+  @parent(link.frame) == link.parent
+    and @ids.get(link.frame) is some(id)
+    and not @frames[id].covers(time)
+}
+
 spec fn Frame.covers(self, time: Moment) -> Bool {
   if @motion is some(:moving(known)) {
     known.samples[0].time <= time <= known.samples[known.samples.size - 1].time
   } else {
     true
+  }
+}
+
+spec fn Frame.is_at(self, time: Moment, pose: Pose) -> Bool {
+  match @motion {
+    none => false
+    some(:fixed(fixed)) => identical(pose, fixed)
+    some(:moving(known)) => identical(some(pose), known.pose_at(time))
   }
 }
