@@ -177,3 +177,54 @@ test "an answer too large for a float is refused" {
   tree.record("comet", "world", second(2), placed(1e308, 0.0, 0.0, 90.0))
   expect tree.lookup("comet", "east", second(each(0, 1))) fails :overflow
 }
+
+test "a landmark falls behind a moving cart, and its cargo doesn't" {
+  tree = workshop()
+  ahead = vec3(3.0, 0.0, 0.0)
+  landmark = tree.lookup_across("cart", second(1), "cart", second(9), anchor: "world")
+  expect is_near(landmark.convert(ahead), vec3(-5.0, 0.0, 0.0))
+
+  cargo = tree.lookup_across("cart", second(1), "cart", second(9), anchor: "tray")
+  expect is_near(cargo.convert(ahead), ahead)
+}
+
+test "each half of a crossing has its own moment, links and span" {
+  // The sensor was at (6, 0, 1). By second 10 the tray is at (9, 0, 0), facing along y.
+  crossing = workshop().lookup_across("sensor", second(4), "tray", second(10), anchor: "world")
+  expect is_near(crossing.convert(Point.zero()), vec3(0.0, 3.0, 1.0))
+  expect crossing.source_to_anchor.span == :between(second(4), second(10))
+  expect crossing.anchor_to_target.span == :between(second(0), second(10))
+  expect crossing.anchor_to_target.links == [link("cart", "world"), link("tray", "cart")]
+}
+
+test "a crossing is refused if either half is" {
+  tree = workshop()
+  expect tree.lookup_across(
+    "sensor",
+    second(1),
+    "tray",
+    second(5),
+    anchor: "world",
+  ) fails :outside_history(Miss { link: Link { frame: "arm", .. }, .. })
+  expect tree.lookup_across(
+    "sensor",
+    second(5),
+    "tray",
+    second(11),
+    anchor: "world",
+  ) fails :outside_history(Miss { link: Link { frame: "cart", .. }, .. })
+  expect tree.lookup_across(
+    "cart",
+    second(5),
+    "cart",
+    second(5),
+    anchor: "map",
+  ) fails :unknown_frame("map")
+}
+
+test "a crossing too large for a float is refused, though each half fits" {
+  var tree = Tree.new()
+  tree.record("comet", "world", second(0), shifted(-1e308, 0.0, 0.0))
+  tree.record("comet", "world", second(1), shifted(1e308, 0.0, 0.0))
+  expect tree.lookup_across("comet", second(0), "comet", second(1), anchor: "world") fails :overflow
+}

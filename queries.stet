@@ -58,6 +58,44 @@ pub fn Tree.lookup(self, source: Str, target: Str, time: Moment) -> Answer fails
   }
 }
 
+// The answer to a question about two moments. Each half has its own links and span.
+pub data Crossing {
+  transform: Pose,  // This takes a point from the source to the target, each at its own moment.
+  source_to_anchor: Answer,
+  anchor_to_target: Answer,
+}
+
+pub fn Crossing.convert(self, point: Point) -> Point { poses.apply(@transform, point) }
+
+// Works out where a point that `source` saw at one moment lies for `target` at another, given that
+// it stayed still within `anchor`. For a landmark that's the world, and for cargo it's the cart.
+pub fn Tree.lookup_across(
+  self,
+  source: Str,
+  source_time: Moment,
+  target: Str,
+  target_time: Moment,
+  anchor: Str,
+) -> Crossing fails LookupError {
+  spec is_answerable = @are_connected(source, anchor)
+    and @is_covered(source, anchor, source_time)
+    and @are_connected(anchor, target)
+    and @is_covered(anchor, target, target_time)
+
+  claim if is_answerable { succeeds or fails :overflow } else { fails }
+  claim if fails :outside_history(miss) {
+    (@is_on_route(miss.link.frame, source, anchor) and @misses(miss.link, source_time))
+      or (@is_on_route(miss.link.frame, anchor, target) and @misses(miss.link, target_time))
+  }
+
+  source_to_anchor = @lookup(source, anchor, source_time)
+  anchor_to_target = @lookup(anchor, target, target_time)
+  transform = poses.compose(anchor_to_target.transform, source_to_anchor.transform)
+  if not transform.at.is_finite() { fail :overflow }
+
+  Crossing { transform, source_to_anchor, anchor_to_target }
+}
+
 // Returns the moments at which a lookup from `source` to `target` has all the history that it
 // needs.
 pub fn Tree.span(self, source: Str, target: Str) -> Span fails LookupError {
