@@ -92,6 +92,13 @@ spec fn Forest.rank_after_attach(self, node: Int, parent: Int, other: Int) -> In
   @rank(other) + if @contains(node, other) { @rank(parent) + 1 } else { 0 }
 }
 
+pub fn Forest.detach(edit self, node: Size) {
+  proved require node < @parents.size
+  claim @parents == (old @parents).with_item_at(node, none)
+
+  @parents[node] = none
+}
+
 fn Forest.is_at_or_above(self, upper: Size, node: Size) -> Bool {
   proved require node < @parents.size
   claim result == @contains(upper, node)

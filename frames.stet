@@ -85,6 +85,31 @@ pub fn Tree.fix(edit self, frame: Str, parent: Str, pose: Pose) fails RecordErro
   @frames[id].motion = :fixed(pose)
 }
 
+// Removes the link from `frame` to its parent, and that link's history, so that the frame can be
+// given another. Its children stay with it. Returns false if there was no such link.
+pub fn Tree.detach(edit self, frame: Str) -> Bool {
+  claim result == ((old self).parent(frame) is not none)
+  claim @parent(frame) is none and @has_same_links(old self, except: frame)
+
+  id = @ids.get(frame) else return false
+  @forest.detach(id)
+  @frames[id].motion.take() is not none
+}
+
+// Drops the poses that no lookup at `time` or later needs. Nothing else ever drops one for its age,
+// so a program that keeps recording should call this now and then.
+pub fn Tree.forget_before(edit self, time: Moment) {
+  claim every frame: Text, parent: Text, sample: Sample {
+    if sample.time >= time and (old self).has_recorded(frame, parent, sample.time, sample.pose) {
+      @has_recorded(frame, parent, sample.time, sample.pose)
+    }
+  }
+
+  for edit frame in @frames {
+    if edit frame.motion is some(:moving(known)) { known.forget_before(time) }
+  }
+}
+
 // Checks a pose that has come in. Returns the frame's id if it's already linked to that parent, and
 // none if it has no link yet.
 fn Tree.checked_link(self, frame: Str, parent: Str, pose: Pose) -> Size? {

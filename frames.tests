@@ -228,3 +228,36 @@ test "a crossing too large for a float is refused, though each half fits" {
   tree.record("comet", "world", second(1), shifted(1e308, 0.0, 0.0))
   expect tree.lookup_across("comet", second(0), "comet", second(1), anchor: "world") fails :overflow
 }
+
+test "a detached frame takes its children to a new parent, and not its history" {
+  var tree = workshop()
+  expect tree.detach("arm")
+  expect not tree.detach(each("arm", "world", "moon"))
+  expect tree.span("sensor", "cart") fails :disconnected(Disconnection { source_root: "arm", .. })
+
+  tree.record("arm", "dock", second(20), still())
+  expect tree.span("sensor", "world") == :between(second(20), second(20))
+}
+
+test "once a link is gone, it can be made the other way around" {
+  var tree = workshop()
+  expect tree.detach("cart")
+  tree.fix("world", "sensor", still())
+  expect tree.lookup("dock", "tray", second(5)).ancestor == "cart"
+}
+
+test "forgetting keeps the pose that a later lookup starts from" {
+  var tree = workshop()
+  for n in [2, 5, 7] {
+    tree.record("cart", "world", second(n), placed(F64(n), 1.0, 0.0, 10.0))
+  }
+
+  before = tree.lookup("sensor", "dock", second(6)).transform
+
+  tree.forget_before(second(each(5, 6)))
+  expect tree.span("cart", "world") == :between(second(5), second(10))
+  expect tree.lookup("sensor", "dock", second(6)).transform == before
+
+  tree.forget_before(second(99))
+  expect tree.span("cart", "world") == :between(second(10), second(10))
+}

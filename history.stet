@@ -53,6 +53,33 @@ pub fn History.add(edit self, sample: Sample) -> Bool {
   true
 }
 
+// Drops the samples that no moment from `time` on needs. That leaves the last one at or before
+// `time`, which is where the motion that `time` falls in began.
+pub fn History.forget_before(edit self, time: Moment) {
+  claim @is_suffix_of(old self)
+  claim @samples.size == old @samples.size or @first() <= time
+  claim @samples.size == 1 or @samples[1].time > time
+  claim every known in old @samples {
+    if known.time >= time { @has(known) }
+  }
+
+  stale = max(@samples.size.partition_point(i => @samples[i].time <= time) - 1, 0)
+  for dropped in 0..stale {
+    invariant @samples.size == old @samples.size - dropped
+    invariant every i in 0..@samples.size { identical(@samples[i], (old @samples)[i + dropped]) }
+
+    @samples.pop_front()
+  }
+
+  prove every i in stale..old @samples.size { identical(@samples[i - stale], (old @samples)[i]) }
+}
+
+spec fn History.is_suffix_of(self, whole: History) -> Bool {
+  dropped = whole.samples.size - @samples.size
+  dropped >= 0
+    and every i in 0..@samples.size { identical(@samples[i], whole.samples[i + dropped]) }
+}
+
 // Returns none outside the history, and never extrapolates.
 pub fn History.pose_at(self, time: Moment) -> Pose? {
   claim (result is not none) == (@first() <= time <= @last())
