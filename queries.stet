@@ -1,6 +1,6 @@
 // The questions that a tree answers.
 
-part of frames
+part of posetree
 
 pub data Answer {
   transform: Pose,  // This takes a point from the source frame to the target frame.
