@@ -2,7 +2,9 @@
 
 pub module
 
-part queries
+part queries, laws
+
+must only panic explicitly
 
 import ./forest { Forest, Route }
 import ./history { History, Sample }
@@ -59,9 +61,9 @@ pub fn Tree.record(edit self, frame: Str, parent: Str, time: Moment, pose: Pose)
     }
   }
 
+  linked = @checked_link(frame, parent, pose)
   sample = Sample { time, pose }
-  id = @checked_link(frame, parent, pose)
-    else return @add_link(frame, parent, :moving(History.new(sample)))
+  id = linked else return @add_link(frame, parent, :moving(History.new(sample)))
   some(:moving(samples)) = edit @frames[id].motion else fail refusal(frame, parent, :already_fixed)
   if not samples.add(sample) { fail refusal(frame, parent, :other_pose(time)) }
 }

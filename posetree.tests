@@ -1,5 +1,5 @@
 import vectors { vec3 }
-import ./helpers { is_near, placed, second, shifted }
+import ./helpers { Seed, is_near, placed, second, shifted }
 
 fn still() -> Pose { Pose.identity() }
 
@@ -57,12 +57,30 @@ test "a moment has only one pose" {
 
 test "a pose that isn't one is refused, and leaves no frame behind" {
   lost = shifted(0.0, each(F64.nan(), F64.infinity()), 0.0)
-  expect why(Tree.new(), (edit t) => t.fix("a", "b", lost))
-    == "can't record a -> b: the position isn't finite"
-
   unset = Pose { ..still(), turn: Rotation { parts: [0.0; 4] } }
-  expect why(Tree.new(), (edit t) => t.record("a", "b", second(1), unset))
-    == "can't record a -> b: the rotation isn't a quaternion of length 1"
+  (pose, reason) = each(
+    (lost, "the position isn't finite"),
+    (unset, "the rotation isn't a quaternion of length 1"),
+  )
+  expect why(Tree.new(), (edit t) => t.fix("a", "b", pose)) == "can't record a -> b: {reason}"
+  expect why(Tree.new(), (edit t) => t.record("a", "b", second(1), pose))
+    == "can't record a -> b: {reason}"
+}
+
+test "no floats at all make a lookup panic, or answer with one that isn't finite" (
+  a: Pose,
+  b: Pose,
+  turn: Seed,
+) {
+  var tree = Tree.new()
+  for n, pose in [a, b, Pose { ..a, turn: turn.pose().turn }, Pose { ..b, turn: still().turn }] {
+    tree.record("probe", "world", second(2 * n), pose) catch _ {}
+  }
+
+  for n in 0..8 {
+    answer = tree.lookup("world", "probe", second(n)) catch _ { continue }
+    expect answer.transform.at.is_finite() and poses.is_rotation(answer.transform.turn)
+  }
 }
 
 // The cart drives along x from second 0 to 10, and the arm on it turns from second 4 to 12.

@@ -41,19 +41,10 @@ pub fn Tree.lookup(self, source: Str, target: Str, time: Moment) -> Answer fails
   }
 
   route = @route(source, target)
-  source_pose = poses.chain(@link_poses(route.from_source, time))
-  transform = if route.from_target.is_empty() {
-    source_pose
-  } else {
-    poses.relative(source_pose, poses.chain(@link_poses(route.from_target, time)))
-  }
-
-  if not transform.at.is_finite() { fail :overflow }
-
   Answer {
-    transform,
+    transform: @route_transform(route, time),
     ancestor: @frames[route.ancestor].name,
-    links: (route.from_source + route.from_target.reversed()).map(id => @link(id)),
+    links: @route_links(route),
     span: @route_span(route),
   }
 }
@@ -135,7 +126,36 @@ fn Tree.route(self, source: Str, target: Str) -> Route {
   })
 }
 
+fn Tree.route_transform(self, route: Route, time: Moment) -> Pose {
+  proved require @has_links(route)
+
+  // If the target is the ancestor, the pose is left untouched, so a recorded one keeps its bits.
+  var transform = poses.chain(@link_poses(route.from_source, time))
+  if not route.from_target.is_empty() {
+    transform = poses.relative(transform, poses.chain(@link_poses(route.from_target, time)))
+  }
+
+  if not transform.at.is_finite() { fail LookupError.overflow }
+  transform
+}
+
+fn Tree.route_links(self, route: Route) -> List<Link> {
+  proved require @has_links(route)
+  spec ids = route.from_source + route.from_target.reversed()
+  claim result.size == ids.size and every i, id in ids { result[i] == @link(id) }
+  claim every link: Link {
+    result.has(link)
+      == (@ids.get(link.frame) is some(id)
+        and (route.from_source.has(id) or route.from_target.has(id))
+        and @parent(link.frame) == link.parent)
+  }
+
+  (route.from_source + route.from_target.reversed()).map(id => @link(id))
+}
+
 fn Tree.link(self, id: Size) -> Link {
+  proved require @forest.parent(id) is not none
+
   parent = @forest.parents[id] else panic("a route has no roots in it")
   Link { frame: @frames[id].name, parent: @frames[parent].name }
 }
@@ -178,10 +198,13 @@ fn Tree.link_pose(self, id: Size, time: Moment) -> Pose {
 }
 
 fn Tree.route_span(self, route: Route) -> Span {
+  proved require @has_links(route)
+
   @shared_span(route.from_source).overlap(@shared_span(route.from_target))
 }
 
 fn Tree.shared_span(self, ids: [Size]) -> Span {
+  proved require every id in ids { id < @frames.size }
   claim every time: Moment {
     result.has(time) == every id in ids { @frames[id].covers(time) }
   }
@@ -239,4 +262,9 @@ spec fn Frame.is_at(self, time: Moment, pose: Pose) -> Bool {
     some(:fixed(fixed)) => identical(pose, fixed)
     some(:moving(known)) => identical(some(pose), known.pose_at(time))
   }
+}
+
+spec fn Tree.has_links(self, route: Route) -> Bool {
+  (every id in route.from_source { @forest.parent(id) is not none })
+    and every id in route.from_target { @forest.parent(id) is not none }
 }
