@@ -11,3 +11,14 @@
 4. Links above the common ancestor never affect my answer.
 5. Between two recorded poses a frame follows a screw motion, and a point that I convert is the same point in space.
 6. A change that's refused changes nothing.
+
+## Other rules
+- A history includes both of its ends, and is never extrapolated. A link with one pose answers for that moment alone.
+- Any gap between two poses is interpolated, however long it is. The turn goes the shorter way, so poses have to be less than half a turn apart. An exact half turn may go either way.
+- Recording the same pose twice at one moment does nothing. It has to be the same to the bit.
+- A position has to be finite, and a quaternion's length within 0.001 of 1. It's kept as it was given, and normalized wherever the package uses it. So `convert` never stretches a point, though a recorded pose that comes back as a `transform` has its own length.
+- A point that isn't finite converts to one that isn't finite, with no failure, since sensors use NaN for "no reading".
+- If several links miss a moment, the failure names the first going up from the source, or else the first going up from the target.
+- A known frame can be converted to itself at any time. An unknown one can't.
+- Any text is a name, and names are compared byte for byte. A frame stays known after it's detached.
+- `forget_before` keeps each link's last pose at or before the cutoff, so a link never loses its whole history.

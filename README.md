@@ -1,2 +1,66 @@
 # posetree
-A tree of named coordinate frames with timestamped poses. SPEC.md says what it's for.
+A Stet package that keeps a tree of named coordinate frames with timestamped poses. It converts points between any two frames, even at different moments, and says why when it can't.
+
+Add it to a program with `stet add PATH/TO/THIS/FOLDER robots/posetree`, and then:
+
+```stet
+import robots/posetree { Pose, Rotation, Tree }
+import vectors { vec3 }
+
+fn main() {
+  start = Moment.epoch()
+  left = Rotation.from_rotation_vector(vec3(0.0, 0.0, 90.0.to_radians()))
+
+  // A cart drives around a quarter circle in two seconds, with a sensor on a mast.
+  var tree = Tree.new()
+  tree.record("cart", "world", start, Pose.identity())
+  tree.record("cart", "world", start + 2s, Pose { turn: left, at: vec3(4.0, 4.0, 0.0) })
+  tree.fix("sensor", "cart", Pose { turn: Rotation.identity(), at: vec3(0.0, 0.0, 1.0) })
+
+  // Where in the world is something that was 2 ahead of the sensor, halfway through?
+  box = tree.lookup("sensor", "world", start + 1s).convert(vec3(2.0, 0.0, 0.0))
+  Console.print("{box.x.to_fixed(2)} {box.y.to_fixed(2)} {box.z.to_fixed(2)}")  // 4.24 2.59 1.00
+
+  // This prints "… is 1s after the history of cart -> world, which runs from …".
+  _ = tree.lookup("sensor", "world", start + 3s) catch e { return Console.print("{e}") }
+}
+```
+
+demo/main.stet is a longer tour. Build it with `stet build demo/main.stet -o tmp/demo`, and run `tmp/demo`.
+
+## Calls
+| On a `Tree` | What it does |
+|-|-|
+| `record(frame, parent, time, pose)` | Adds a pose to a moving link's history, in any order. Frames are made as they're mentioned. |
+| `fix(frame, parent, pose)` | Sets a link that holds at all times. Fixing it again replaces the pose. |
+| `lookup(source, target, time)` | Returns an `Answer`, with the `transform`, the common `ancestor`, the `links` used and the `span` over which the question can be answered. Its `convert(point)` takes a point from source to target. |
+| `lookup_across(source, source_time, target, target_time, anchor)` | The same for two moments, given that the point stayed still in the frame `anchor`. Returns a `Crossing`, with the `transform`, `convert`, and an `Answer` for each half. |
+| `span(source, target)` | Returns `:always`, `:between(first, last)` or `:empty`. `last` is the latest moment that you can ask about. |
+| `forget_before(time)` | Drops the poses that no lookup from then on needs. Call it now and then if you keep recording. |
+| `detach(frame)` | Drops a frame's link and that link's history, so that it can have another parent. |
+| `names()`, `parent(frame)` | Show the tree's shape. |
+
+A `Pose` is extra/space's: `at` is the frame's origin within its parent, and `turn` is a quaternion (x, y, z, w), which `Rotation.from_euler` and others can make. Times are `Moment`s, in microseconds.
+
+Each failure prints as a sentence, and can be matched:
+- A `LookupError` is `:unknown_frame`, `:disconnected` (with both roots), `:outside_history` (with the link, and the times that it does cover) or `:overflow`, if the answer is too large for an F64.
+- A `RecordError` has the `link` and a `reason`: `:cycle`, `:other_parent`, `:other_pose` (at the same moment), `:already_fixed`, `:already_moving`, `:bad_position` or `:bad_rotation`.
+
+A lookup takes time in proportion to the two frames' depth in the tree, with a binary search for each moving link. That was about 0.5 µs for one link of 10,000 poses, and 6 µs for scattered moments in three links of a million each. A late pose costs time in proportion to how many it's behind, or to how many come before it if that's fewer.
+
+## What's proved
+- No frame is ever its own ancestor.
+- A recorded pose comes back bit for bit from `lookup(frame, parent, time)`, whatever happens to the tree afterward, unless you detach that frame or forget that moment.
+- A lookup between connected frames is refused as `:outside_history` exactly when a moving link on its route doesn't cover that moment, and the link that it names is such a link. Otherwise it's answered, unless it overflows. `lookup_across` is answered only if both of its halves are covered, and names such a link too.
+- An answer lists just the links on its route, and its span is exactly the moments that they all cover.
+- Whatever is recorded for links above the common ancestor, or on other branches, a tree of the same shape gives the same answer, to the bit.
+- `record` and `fix` change nothing when they refuse, and never change another frame's link.
+- No index or integer goes out of range.
+
+## What's only tested
+- All the floating-point geometry: screw motion, composing links, converting points, and when an answer overflows. It's compared with screw motions built from their definition, and with a separate model that uses matrices.
+- That linking or detaching frames above the common ancestor changes no answer, the order of an answer's links, the name of its ancestor, and the other details of each failure.
+- That `forget_before` leaves later interpolated answers alone.
+- Size: test/scale.stet runs three million poses, and a chain of 100,000 frames.
+
+Checked at run time: that a rotation which was accepted can be normalized, and that a route never goes up from a root. Either would panic.
