@@ -186,6 +186,9 @@ test "a recorded pose comes back to the bit, even if it isn't tidy" {
   tree.fix("sensor", "arm", untidy)
   expect poses.is_identical(tree.lookup("arm", "cart", second(7)).transform, untidy)
   expect poses.is_identical(tree.lookup("sensor", "arm", second(0)).transform, untidy)
+
+  crossing = tree.lookup_across("arm", second(7), "cart", second(7), anchor: each("arm", "cart"))
+  expect poses.is_identical(crossing.transform, untidy)
 }
 
 test "an answer too large for a float is refused" {

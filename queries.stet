@@ -81,7 +81,16 @@ pub fn Tree.lookup_across(
 
   source_to_anchor = @lookup(source, anchor, source_time)
   anchor_to_target = @lookup(anchor, target, target_time)
-  transform = poses.compose(anchor_to_target.transform, source_to_anchor.transform)
+
+  // A half with no links is left out, so that a recorded pose keeps its bits here too.
+  transform = if source == anchor {
+    anchor_to_target.transform
+  } else if anchor == target {
+    source_to_anchor.transform
+  } else {
+    poses.compose(anchor_to_target.transform, source_to_anchor.transform)
+  }
+
   if not transform.at.is_finite() { fail :overflow }
 
   Crossing { transform, source_to_anchor, anchor_to_target }
