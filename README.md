@@ -49,13 +49,13 @@ Each failure prints as a sentence, and can be matched:
 A lookup takes time in proportion to the two frames' depth in the tree, with a binary search for each moving link. That was about 0.5 µs for one link of 10,000 poses, and 6 µs for scattered moments in three links of a million each. A late pose costs time in proportion to how many it's behind, or to how many come before it if that's fewer.
 
 ## What's proved
-- No frame is ever its own ancestor.
+- No frame is ever its own ancestor, and every walk up the tree ends.
 - A recorded pose comes back bit for bit from `lookup(frame, parent, time)`, whatever happens to the tree afterward, unless you detach that frame or forget that moment.
 - A lookup between connected frames is refused as `:outside_history` exactly when a moving link on its route doesn't cover that moment, and the link that it names is such a link. Otherwise it's answered, unless it overflows. `lookup_across` is answered only if both of its halves are covered, and names such a link too.
 - An answer lists just the links on its route, and its span is exactly the moments that they all cover.
 - Whatever is recorded for links above the common ancestor, or on other branches, a tree of the same shape gives the same answer, to the bit.
 - `record` and `fix` change nothing when they refuse, and never change another frame's link.
-- No index or integer goes out of range.
+- No index goes out of range.
 
 ## What's only tested
 - All the floating-point geometry: screw motion, composing links, converting points, and when an answer overflows. It's compared with screw motions built from their definition, and with a separate model that uses matrices.
@@ -63,4 +63,4 @@ A lookup takes time in proportion to the two frames' depth in the tree, with a b
 - That `forget_before` leaves later interpolated answers alone.
 - Size: test/scale.stet runs three million poses, and a chain of 100,000 frames.
 
-Checked at run time: that a rotation which was accepted can be normalized, and that a route never goes up from a root. Either would panic.
+Checked at run time: that a rotation which was accepted can be normalized, that a route never goes up from a root, and that a frame's depth fits in an Int. Only a bug in the package could break one, and it would panic.

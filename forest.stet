@@ -73,6 +73,7 @@ pub fn Forest.add(edit self, parent: Size?) {
 // Puts `node` under `parent`. Returns false if that would make it its own ancestor.
 pub fn Forest.attach(edit self, node: Size, parent: Size) -> Bool {
   proved require node < @parents.size and parent < @parents.size
+  claim terminates
   claim result == not (old self).contains(node, parent)
   claim @parents == if result { (old @parents).with_item_at(node, parent) } else { old @parents }
   claim result or identical(self, old self)
@@ -116,6 +117,7 @@ fn Forest.is_at_or_above(self, upper: Size, node: Size) -> Bool {
 
 pub fn Forest.root(self, node: Size) -> Size {
   proved require node < @parents.size
+  claim terminates
   claim result < @parents.size and @contains(result, node) and @parent(result) is none
 
   var at = node
@@ -140,6 +142,7 @@ pub data Route { ancestor: Size, from_source: List<Size>, from_target: List<Size
 // Returns none if the nodes have no ancestor in common.
 pub fn Forest.route(self, source: Size, target: Size) -> Route? {
   proved require source < @parents.size and target < @parents.size
+  claim terminates
   claim if result is some(route) {
     route.ancestor < @parents.size
       and @contains(route.ancestor, source)
