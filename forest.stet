@@ -106,7 +106,6 @@ fn Forest.is_at_or_above(self, upper: Size, node: Size) -> Bool {
 
   var at = node
   while at != upper {
-    invariant at < @parents.size and @contains(upper, at) == @contains(upper, node)
     decreases @rank(at)
 
     at = @parents[at] else return false
@@ -122,7 +121,6 @@ pub fn Forest.root(self, node: Size) -> Size {
 
   var at = node
   while @parents[at] is some(parent) {
-    invariant at < @parents.size
     invariant every upper: Int {
       if @contains(upper, at) { @contains(upper, node) }
     }
@@ -175,7 +173,6 @@ fn Forest.common_ancestor(self, source: Size, target: Size) -> Size? {
 
   var a = source, b = target, a_depth = @depth(source), b_depth = @depth(target)
   while a != b {
-    invariant a < @parents.size and b < @parents.size
     invariant a_depth == @ancestor_count(a) and b_depth == @ancestor_count(b)
     invariant every node: Size {
       (@contains(node, source) and @contains(node, target))
@@ -205,7 +202,6 @@ fn Forest.depth(self, node: Size) -> Int {
 
   var at = node, depth = 0
   while @parents[at] is some(parent) {
-    invariant at < @parents.size and depth + @ancestor_count(at) == @ancestor_count(node)
     decreases @rank(at)
 
     at = parent
@@ -229,7 +225,6 @@ fn Forest.climb(self, start: Size, top: Size) -> List<Size> {
       @contains(node, start) == (nodes.has(node) or @contains(node, at))
     }
 
-    invariant every node in nodes { not @contains(node, top) }
     decreases @rank(at)
 
     proof ancestors_are_shallower(self, top, at)

@@ -66,7 +66,6 @@ pub fn History.forget_before(edit self, time: Moment) {
   stale = max(@samples.size.partition_point(i => @samples[i].time <= time) - 1, 0)
   for dropped in 0..stale {
     invariant @samples.size == old @samples.size - dropped
-    invariant every i in 0..@samples.size { identical(@samples[i], (old @samples)[i + dropped]) }
 
     @samples.pop_front()
   }

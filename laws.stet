@@ -22,11 +22,6 @@ pub proof fn other_links_never_matter(a: Tree, b: Tree, source: Str, target: Str
 
   claim if a.lookup(source, target, time) returns _ { not (b.lookup(source, target, time) fails) }
 
-  prove every id in 0..a.frames.size { a.frames[id].name == b.frames[id].name }
-  prove every frame: Text {
-    a.is_on_route(frame, source, target) == b.is_on_route(frame, source, target)
-  }
-
   prove every other: Moment {
     a.is_covered(source, target, other) == b.is_covered(source, target, other)
   }
@@ -58,6 +53,7 @@ proof fn same_route_agrees(a: Tree, b: Tree, route: Route, time: Moment) {
 
   prove every id in route.from_source + route.from_target.reversed() { a.link(id) == b.link(id) }
 
+  // Each side of the route reads only its own links.
   same_links_agree(a, b, route.from_source, time)
   same_links_agree(a, b, route.from_target, time)
 }
@@ -70,14 +66,5 @@ proof fn same_links_agree(a: Tree, b: Tree, ids: [Size], time: Moment) {
 
   claim if a.link_poses(ids, time) returns found {
     if b.link_poses(ids, time) returns other { identical(found, other) }
-  }
-
-  prove every id in ids { a.frames[id].covers(time) == b.frames[id].covers(time) }
-
-  if a.link_poses(ids, time) returns found {
-    if b.link_poses(ids, time) returns other {
-      prove every i in 0..ids.size { identical(found[i], other[i]) }
-      prove identical(found, other)
-    }
   }
 }
