@@ -14,6 +14,12 @@ pub fn placed(x: F64, y: F64, z: F64, degrees: F64) -> Pose {
   }
 }
 
+// Returns the same pose, with a quaternion of another length.
+pub fn scaled(pose: Pose, factor: F64) -> Pose {
+  [x, y, z, w] = pose.turn.parts
+  Pose { ..pose, turn: Rotation { parts: [x * factor, y * factor, z * factor, w * factor] } }
+}
+
 // What a test generates in place of a pose, since most floats don't make one.
 pub data Seed { at: [i8; 3], spin: [i8; 3] }
 

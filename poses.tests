@@ -1,10 +1,5 @@
 import vectors { vec3 }
-import ./helpers { Seed, is_alike, is_near, placed, shifted, vector }
-
-fn scaled(pose: Pose, factor: F64) -> Pose {
-  [x, y, z, w] = pose.turn.parts
-  Pose { ..pose, turn: Rotation { parts: [x * factor, y * factor, z * factor, w * factor] } }
-}
+import ./helpers { Seed, is_alike, is_near, placed, scaled, shifted, vector }
 
 test "a rotation has to have a length near 1" {
   expect is_rotation(Rotation { parts: [0.0, 0.0, 0.707, 0.707] })

@@ -1,5 +1,5 @@
 import vectors { vec3 }
-import ./helpers { Seed, is_near, placed, second, shifted }
+import ./helpers { Seed, is_near, placed, scaled, second, shifted, vector }
 
 fn still() -> Pose { Pose.identity() }
 
@@ -65,6 +65,15 @@ test "a pose that isn't one is refused, and leaves no frame behind" {
   expect why(Tree.new(), (edit t) => t.fix("a", "b", pose)) == "can't record a -> b: {reason}"
   expect why(Tree.new(), (edit t) => t.record("a", "b", second(1), pose))
     == "can't record a -> b: {reason}"
+}
+
+test "a quaternion's length can be off by a thousandth, and no more" {
+  sign = each(1.0, -1.0)
+  close = scaled(placed(0.0, 0.0, 0.0, 50.0), sign * each(0.99901, 1.00099))
+  far = scaled(placed(0.0, 0.0, 0.0, 50.0), sign * each(0.99899, 1.00101))
+  expect why(Tree.new(), (edit t) => t.fix("a", "b", close)) == "accepted"
+  expect why(Tree.new(), (edit t) => t.fix("a", "b", far))
+    == "can't record a -> b: the rotation isn't a quaternion of length 1"
 }
 
 test "no floats at all make a lookup panic, or answer with one that isn't finite" (
@@ -189,6 +198,34 @@ test "a recorded pose comes back to the bit, even if it isn't tidy" {
 
   crossing = tree.lookup_across("arm", second(7), "cart", second(7), anchor: each("arm", "cart"))
   expect poses.is_identical(crossing.transform, untidy)
+}
+
+// Only an answer of one link has a quaternion that nothing has normalized yet.
+test "convert doesn't stretch a point when a recorded quaternion's length is a little off" (
+  seed: Seed,
+  point: [i8; 3],
+) {
+  expected = seed.pose().transform_point(vector(point))
+  for length in [0.9991, 1.0009] {
+    var tree = Tree.new()
+    tree.record("arm", "cart", second(1), scaled(seed.pose(), length))
+    expect is_near(tree.lookup("arm", "cart", second(1)).convert(vector(point)), expected)
+    for anchor in ["arm", "cart"] {
+      crossing = tree.lookup_across("arm", second(1), "cart", second(1), anchor)
+      expect is_near(crossing.convert(vector(point)), expected)
+    }
+  }
+}
+
+test "a point that isn't finite converts to one that isn't" {
+  bad = each(F64.nan(), F64.infinity(), -F64.infinity())
+  point = each(vec3(bad, 1.0, 1.0), vec3(1.0, bad, 1.0), vec3(1.0, 1.0, bad))
+  target = each("sensor", "arm", "dock")
+  tree = workshop()
+  expect not tree.lookup("sensor", target, second(6)).convert(point).is_finite()
+
+  crossing = tree.lookup_across("sensor", second(6), target, second(7), anchor: "sensor")
+  expect not crossing.convert(point).is_finite()
 }
 
 test "an answer too large for a float is refused" {

@@ -4,7 +4,7 @@
 import posetree { Answer, Link, Point, Pose, Tree }
 import vectors { vec3 }
 import extra/space
-import ../helpers { Seed, is_near, second }
+import ../helpers { Seed, is_near, scaled, second }
 
 type Matrix = space.Mat4<F64>
 
@@ -59,7 +59,10 @@ fn Model.link_at(self, frame: Str, time: Int) -> Matrix? {
   start.times(exponential(logarithm(inverse(start).times(end)) * fraction))
 }
 
-fn matrix(pose: Pose) -> Matrix { pose.to_affine().to_mat4() }
+fn matrix(pose: Pose) -> Matrix {
+  [x, y, z, w] = pose.turn.parts
+  scaled(pose, 1.0 / (x * x + y * y + z * z + w * w).sqrt()).to_affine().to_mat4()
+}
 
 fn inverse(m: Matrix) -> Matrix { m.inverse() else panic("a rigid motion can be undone") }
 
@@ -122,25 +125,30 @@ fn Model.transform(self, source: Str, target: Str, time: Int) -> Matrix? {
 type Name = a | b | c | d | e | f
 type Time = Int where 0 <= it <= 9
 
+// A pose as a sensor gives it, with a quaternion whose length is a little off.
+data Reading { seed: Seed, error: i8 }
+
+fn Reading.pose(self) -> Pose { scaled(@seed.pose(), 1.0 + F64(@error) * 7e-6) }
+
 type Step =
-  | record(Name, Name, Time, Seed)
-  | fix(Name, Name, Seed)
+  | record(Name, Name, Time, Reading)
+  | fix(Name, Name, Reading)
   | detach(Name)
   | forget_before(Time)
 
 fn take_step(edit tree: Tree, edit model: Model, step: Step) {
   match step {
-    :record(frame, parent, time, seed) => tell_both(edit tree, edit model, Fact {
+    :record(frame, parent, time, reading) => tell_both(edit tree, edit model, Fact {
       frame: frame.name,
       parent: parent.name,
       time,
-      pose: seed.pose(),
+      pose: reading.pose(),
     })
-    :fix(frame, parent, seed) => tell_both(edit tree, edit model, Fact {
+    :fix(frame, parent, reading) => tell_both(edit tree, edit model, Fact {
       frame: frame.name,
       parent: parent.name,
       time: none,
-      pose: seed.pose(),
+      pose: reading.pose(),
     })
     :detach(frame) => {
       expect tree.detach(frame.name) == not model.facts_of(frame.name).is_empty()
@@ -245,14 +253,14 @@ test "any steps leave the tree agreeing with the model" (steps: List<Step>, time
 // Random steps seldom build a deep tree whose histories overlap, so this one is given one to fill.
 test "a tree of moving links agrees with the model" (
   parents: [u8; 5],
-  samples: [[(Time, Seed); 4]; 5],
+  samples: [[(Time, Reading); 4]; 5],
   ends: [Name; 3],
   times: [Time; 2],
 ) {
   var tree = Tree.new(), model = Model {}
   for i, frame in Name.all[1..] {
     parent = Name.all[i - Int(parents[i]) % (i + 1)]
-    for k, (time, seed) in samples[i] {
+    for k, (time, reading) in samples[i] {
       // The first two samples go near the ends of time, so that most lookups are answered.
       at = match k {
         0 => time / 5
@@ -260,7 +268,7 @@ test "a tree of moving links agrees with the model" (
         else => time
       }
 
-      take_step(edit tree, edit model, :record(frame, parent, at, seed))
+      take_step(edit tree, edit model, :record(frame, parent, at, reading))
     }
   }
 
