@@ -1,5 +1,5 @@
 import vectors { vec3 }
-import ./helpers { Seed, is_near, placed, scaled, second, shifted, vector }
+import ./helpers { Seed, is_alike, is_near, placed, scaled, second, shifted, vector }
 
 fn still() -> Pose { Pose.identity() }
 
@@ -215,6 +215,28 @@ test "convert doesn't stretch a point when a recorded quaternion's length is a l
       expect is_near(crossing.convert(vector(point)), expected)
     }
   }
+}
+
+// An F64 in the millions is only good to 1e-9, so turning either position before the two are
+// subtracted would show. The offset is in eighths, which adding it to such a number doesn't round.
+test "two frames that are close together lose nothing by being millions of metres out" (
+  drone: Seed,
+  rover: Seed,
+) {
+  site = vec3(5e6 + 0.1, -4.4e6, 6.3e6)
+  offset = vector(drone.at) / 8.0
+  var tree = Tree.new()
+  tree.record("drone", "map", second(1), Pose { ..drone.pose(), at: site + offset })
+  tree.fix("rover", "map", Pose { ..rover.pose(), at: site })
+
+  undo = rover.pose().turn.inverse()
+  expected = Pose { turn: undo.times(drone.pose().turn), at: undo.rotate(offset) }
+  expect is_alike(tree.lookup("drone", "rover", second(1)).transform, expected, 1e-12)
+  expect is_alike(tree.lookup("rover", "drone", second(1)).transform, expected.inverse(), 1e-12)
+
+  // Each half of a crossing is rounded as a whole pose in the anchor, so it can't do as well.
+  crossing = tree.lookup_across("drone", second(1), "rover", second(2), anchor: "map")
+  expect is_alike(crossing.transform, expected, 1e-7)
 }
 
 test "a point that isn't finite converts to one that isn't" {
