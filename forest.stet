@@ -39,6 +39,13 @@ pub spec fn Forest.is_climb(self, nodes: [Size], start: Int, top: Int) -> Bool {
   }
 }
 
+// Whether each of `nodes` is at or above all those before it.
+pub spec fn Forest.is_rising(self, nodes: [Size]) -> Bool {
+  every j in 0..nodes.size {
+    every i in 0..=j { @contains(nodes[j], nodes[i]) }
+  }
+}
+
 pub proof fn no_node_is_its_own_ancestor(forest: Forest, node: Int) {
   claim if forest.parent(node) is some(parent) { not forest.contains(node, parent) }
 
@@ -147,6 +154,8 @@ pub fn Forest.route(self, source: Size, target: Size) -> Route? {
       and @contains(route.ancestor, target)
       and @is_climb(route.from_source, source, route.ancestor)
       and @is_climb(route.from_target, target, route.ancestor)
+      and @is_rising(route.from_source)
+      and @is_rising(route.from_target)
       and every node: Size {
         route.from_source.has(node) == (@contains(node, source) and not @contains(node, target))
           and route.from_target.has(node)
@@ -213,7 +222,7 @@ fn Forest.depth(self, node: Size) -> Int {
 
 fn Forest.climb(self, start: Size, top: Size) -> List<Size> {
   proved require start < @parents.size and @contains(top, start)
-  claim @is_climb(result, start, top)
+  claim @is_climb(result, start, top) and @is_rising(result)
   claim every node: Size {
     result.has(node) == (@contains(node, start) and not @contains(node, top))
   }
@@ -221,6 +230,7 @@ fn Forest.climb(self, start: Size, top: Size) -> List<Size> {
   var nodes = List<Size>(), at = start
   while at != top {
     invariant at < @parents.size and @contains(top, at) and @is_climb(nodes, start, at)
+    invariant @is_rising(nodes) and every node in nodes { @contains(at, node) }
     invariant every node: Size {
       @contains(node, start) == (nodes.has(node) or @contains(node, at))
     }

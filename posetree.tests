@@ -174,6 +174,24 @@ test "a moment outside a link's history is refused, naming that link" {
       + "which runs from 1970-01-01T00:00:04.000Z to 1970-01-01T00:00:12.000Z"
 }
 
+test "of several links that miss a moment, the lowest on the source's side is named" {
+  var tree = workshop()
+  tree.record("drone", "world", second(0), still())
+  tree.record("gimbal", "drone", second(0), still())
+  (source, target, time, named) = each(
+    ("sensor", "gimbal", 13, "arm"),
+    ("sensor", "gimbal", 11, "cart"),
+    ("gimbal", "sensor", 13, "gimbal"),
+    ("drone", "sensor", 13, "drone"),
+
+    // With nothing missing on the source's side, it's the lowest on the target's.
+    ("dock", "sensor", 13, "arm"),
+    ("sensor", "gimbal", 5, "gimbal"),
+  )
+  expect tree.lookup(source, target, second(time)) fails :outside_history(miss)
+    and miss.link.frame == named
+}
+
 test "a link above the common ancestor isn't needed, and changes nothing" {
   var tree = workshop()
   before = tree.lookup("sensor", "tray", second(11))

@@ -13,7 +13,7 @@ pub data Answer {
 pub fn Answer.convert(self, point: Point) -> Point { poses.apply(@transform, point) }
 
 // Works out how to convert points from `source` to `target` at one moment. If several links have no
-// history then, the failure names one of them.
+// history then, the failure names the first going up from the source, or else from the target.
 pub fn Tree.lookup(self, source: Str, target: Str, time: Moment) -> Answer fails LookupError {
   claim (succeeds or fails :overflow)
     == (@are_connected(source, target) and @is_covered(source, target, time))
@@ -22,7 +22,15 @@ pub fn Tree.lookup(self, source: Str, target: Str, time: Moment) -> Answer fails
     == (@are_connected(source, target) and not @is_covered(source, target, time))
 
   claim if fails :outside_history(miss) {
-    @is_on_route(miss.link.frame, source, target) and @misses(miss.link, time)
+    @is_on_route(miss.link.frame, source, target) and @explains(miss, time)
+  }
+
+  claim if fails :outside_history(miss) {
+    every link: Link {
+      if @is_on_route(link.frame, source, target) and @misses(link, time) {
+        @is_named_first(miss.link.frame, link.frame, source)
+      }
+    }
   }
 
   claim if succeeds {
@@ -75,8 +83,8 @@ pub fn Tree.lookup_across(
 
   claim if is_answerable { succeeds or fails :overflow } else { fails }
   claim if fails :outside_history(miss) {
-    (@is_on_route(miss.link.frame, source, anchor) and @misses(miss.link, source_time))
-      or (@is_on_route(miss.link.frame, anchor, target) and @misses(miss.link, target_time))
+    (@is_on_route(miss.link.frame, source, anchor) and @explains(miss, source_time))
+      or (@is_on_route(miss.link.frame, anchor, target) and @explains(miss, target_time))
   }
 
   source_to_anchor = @lookup(source, anchor, source_time)
@@ -174,8 +182,9 @@ fn Tree.link_poses(self, ids: [Size], time: Moment) -> List<Pose> {
   claim succeeds == every id in ids { @frames[id].covers(time) }
   claim succeeds
     or (fails :outside_history(miss)
-      and @misses(miss.link, time)
-      and any id in ids { @frames[id].name == miss.link.frame })
+      and @explains(miss, time)
+      and ids.first_where(id => not @frames[id].covers(time)) is some(first)
+      and @frames[first].name == miss.link.frame)
   claim if succeeds { result.size == ids.size }
   claim if succeeds {
     every i, id in ids { @frames[id].is_at(time, result[i]) }
@@ -191,7 +200,7 @@ fn Tree.link_pose(self, id: Size, time: Moment) -> Pose {
   claim succeeds == @frames[id].covers(time)
   claim succeeds
     or (fails :outside_history(miss)
-      and @misses(miss.link, time)
+      and @explains(miss, time)
       and @frames[id].name == miss.link.frame)
   claim if succeeds { @frames[id].is_at(time, result) }
 
@@ -255,6 +264,26 @@ pub spec fn Tree.misses(self, link: Link, time: Moment) -> Bool {
   @parent(link.frame) == link.parent
     and @ids.get(link.frame) is some(id)
     and not @frames[id].covers(time)
+}
+
+// Whether all that a refusal says is true: its link has no history at that moment, and has the
+// history that the refusal gives.
+pub spec fn Tree.explains(self, miss: Miss, time: Moment) -> Bool {
+  @misses(miss.link, time)
+    and miss.time == time
+    and @motion(miss.link.frame) is some(:moving(known))
+    and miss.first == known.samples[0].time
+    and miss.last == known.samples[known.samples.size - 1].time
+}
+
+// Whether a refusal would name `frame`'s link and not `other`'s, if both are on the route and miss
+// the moment. The source's side comes first, and on one side the lower link does.
+pub spec fn Tree.is_named_first(self, frame: Str, other: Str, source: Str) -> Bool {
+  if @contains(frame, source) == @contains(other, source) {
+    @contains(other, frame)
+  } else {
+    @contains(frame, source)
+  }
 }
 
 spec fn Frame.covers(self, time: Moment) -> Bool {

@@ -196,8 +196,9 @@ fn compare_lookup(tree: Tree, model: Model, source: Str, target: Str, time: Int)
       }
       :outside_history(miss) => {
         path = model.path(source, target) else panic("the model has no such route")
-        expect (path.up + path.down).has(miss.link.frame)
-        expect model.link_at(miss.link.frame, time) is none
+        upward = path.up + path.down.reversed()
+        expect miss.link.frame == upward.first_where(frame => model.link_at(frame, time) is none)
+        expect miss.link.parent == model.lineage(miss.link.frame)[1]
         expect not tree.span(source, target).has(second(time))
 
         times = model.facts_of(miss.link.frame).filter_map(fact => fact.time.map(second))
