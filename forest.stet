@@ -144,23 +144,26 @@ pub fn Forest.root(self, node: Size) -> Size {
 // ancestor.
 pub data Route { ancestor: Size, from_source: List<Size>, from_target: List<Size> }
 
+pub spec fn Forest.is_route(self, route: Route, source: Int, target: Int) -> Bool {
+  route.ancestor < @parents.size
+    and @contains(route.ancestor, source)
+    and @contains(route.ancestor, target)
+    and @is_climb(route.from_source, source, route.ancestor)
+    and @is_climb(route.from_target, target, route.ancestor)
+    and @is_rising(route.from_source)
+    and @is_rising(route.from_target)
+    and every node: Size {
+      route.from_source.has(node) == (@contains(node, source) and not @contains(node, target))
+        and route.from_target.has(node) == (@contains(node, target) and not @contains(node, source))
+    }
+}
+
 // Returns none if the nodes have no ancestor in common.
 pub fn Forest.route(self, source: Size, target: Size) -> Route? {
   proved require source < @parents.size and target < @parents.size
   claim terminates
   claim if result is some(route) {
-    route.ancestor < @parents.size
-      and @contains(route.ancestor, source)
-      and @contains(route.ancestor, target)
-      and @is_climb(route.from_source, source, route.ancestor)
-      and @is_climb(route.from_target, target, route.ancestor)
-      and @is_rising(route.from_source)
-      and @is_rising(route.from_target)
-      and every node: Size {
-        route.from_source.has(node) == (@contains(node, source) and not @contains(node, target))
-          and route.from_target.has(node)
-            == (@contains(node, target) and not @contains(node, source))
-      }
+    @is_route(route, source, target)
   } else {
     every node: Size { not (@contains(node, source) and @contains(node, target)) }
   }

@@ -2,7 +2,7 @@
 
 pub module
 
-part queries, laws
+part queries, laws, lemmas
 
 must only panic explicitly
 

@@ -44,11 +44,16 @@ pub fn Tree.lookup(self, source: Str, target: Str, time: Moment) -> Answer fails
     }
   }
 
+  claim if succeeds { @is_walk(result.links, source, target) }
+  claim if succeeds { @is_nearest_ancestor(result.ancestor, source, target) }
+
   claim every pose: Pose {
     if @has_recorded(source, target, time, pose) { succeeds and identical(result.transform, pose) }
   }
 
   route = @route(source, target)
+  proof route_is_walk(self, route, source, target)
+  proof first_gap_is_named_first(self, route, source, target, time)
   Answer {
     transform: @route_transform(route, time),
     ancestor: @frames[route.ancestor].name,
@@ -120,6 +125,7 @@ fn Tree.id(self, frame: Str) -> Size { @ids.get(frame) else fail LookupError.unk
 fn Tree.route(self, source: Str, target: Str) -> Route {
   claim succeeds == @are_connected(source, target)
   claim succeeds or fails :unknown_frame(_) or fails :disconnected(_)
+  claim if succeeds { @is_route(result, source, target) }
   claim if succeeds {
     every id: Size {
       (result.from_source.has(id) or result.from_target.has(id))
@@ -145,6 +151,11 @@ fn Tree.route(self, source: Str, target: Str) -> Route {
 
 fn Tree.route_transform(self, route: Route, time: Moment) -> Pose {
   proved require @has_links(route)
+  claim match @first_gap(route, time) {
+    none => succeeds or fails :overflow
+    some(id) =>
+      fails :outside_history(miss) and @explains(miss, time) and miss.link.frame == @frames[id].name
+  }
 
   // If the target is the ancestor, the pose is left untouched, so a recorded one keeps its bits.
   var transform = poses.chain(@link_poses(route.from_source, time))
@@ -183,7 +194,7 @@ fn Tree.link_poses(self, ids: [Size], time: Moment) -> List<Pose> {
   claim succeeds
     or (fails :outside_history(miss)
       and @explains(miss, time)
-      and ids.first_where(id => not @frames[id].covers(time)) is some(first)
+      and @first_gap_in(ids, time) is some(first)
       and @frames[first].name == miss.link.frame)
   claim if succeeds { result.size == ids.size }
   claim if succeeds {
@@ -252,6 +263,22 @@ pub spec fn Tree.is_on_route(self, frame: Str, source: Str, target: Str) -> Bool
   @contains(frame, source) != @contains(frame, target)
 }
 
+// Whether `upper` is the lowest frame that's at or above both of the others.
+pub spec fn Tree.is_nearest_ancestor(self, upper: Str, source: Str, target: Str) -> Bool {
+  every frame: Text {
+    (@contains(frame, source) and @contains(frame, target)) == @contains(frame, upper)
+  }
+}
+
+// Whether `links` lead from `source` to `target`, each starting where the last one ended. Those
+// that are above the source are followed upward, and the others downward.
+pub spec fn Tree.is_walk(self, links: [Link], source: Str, target: Str) -> Bool {
+  starts = links.map(link => if @contains(link.frame, source) { link.frame } else { link.parent })
+  ends = links.map(link => if @contains(link.frame, source) { link.parent } else { link.frame })
+  (starts.first() else target) == source
+    and every i, end in ends { end == (starts.get(i + 1) else target) }
+}
+
 // Whether every moving link on the route has poses at or around that moment.
 pub spec fn Tree.is_covered(self, source: Str, target: Str, time: Moment) -> Bool {
   every frame in @frames {
@@ -300,6 +327,21 @@ spec fn Frame.is_at(self, time: Moment, pose: Pose) -> Bool {
     some(:fixed(fixed)) => identical(pose, fixed)
     some(:moving(known)) => identical(some(pose), known.pose_at(time))
   }
+}
+
+spec fn Tree.is_route(self, route: Route, source: Str, target: Str) -> Bool {
+  @ids.get(source) is some(source_id)
+    and @ids.get(target) is some(target_id)
+    and @forest.is_route(route, source_id, target_id)
+}
+
+// The first link that doesn't cover that moment, in the order that a lookup reads them.
+spec fn Tree.first_gap(self, route: Route, time: Moment) -> Size? {
+  @first_gap_in(route.from_source, time) else @first_gap_in(route.from_target, time)
+}
+
+spec fn Tree.first_gap_in(self, ids: [Size], time: Moment) -> Size? {
+  ids.first_where(id => id < @frames.size and not @frames[id].covers(time))
 }
 
 spec fn Tree.has_links(self, route: Route) -> Bool {
