@@ -164,6 +164,8 @@ fn refusal(frame: Str, parent: Str, take reason: Reason) -> RecordError {
 
 // The claims above are written in terms of these definitions, which are never compiled.
 
+pub spec fn Tree.knows(self, frame: Str) -> Bool { @ids.has(frame) }
+
 spec fn Tree.motion(self, frame: Str) -> Motion? { @frames[try @ids.get(frame)].motion }
 
 // Whether `upper` is `frame` or one of its ancestors.

@@ -126,6 +126,17 @@ test "an unknown frame is named, even if it's both ends" {
   expect workshop().span("world", "senser") fails :unknown_frame("senser")
 }
 
+test "any text is a name, and names are compared byte for byte" {
+  names = ["", " ", "cart", "Cart", "cart ", "/cart", "\u{e9}", "e\u{301}", "a -> b"]
+  var tree = Tree.new()
+  for i, name in names { tree.fix(name, "world", shifted(F64(i), 0.0, 0.0)) }
+  for i, name in names {
+    expect tree.lookup(name, "world", second(0)).transform == shifted(F64(i), 0.0, 0.0)
+  }
+
+  expect tree.lookup("CART", "World", second(0)) fails :unknown_frame("CART")
+}
+
 test "frames in separate trees are refused, with their roots" {
   var tree = workshop()
   tree.fix("lander", "moon", still())

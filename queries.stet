@@ -21,6 +21,10 @@ pub fn Tree.lookup(self, source: Str, target: Str, time: Moment) -> Answer fails
   claim (fails :outside_history(_))
     == (@are_connected(source, target) and not @is_covered(source, target, time))
 
+  claim if not @are_connected(source, target) {
+    fails error and @says_why_apart(error, source, target)
+  }
+
   claim if fails :outside_history(miss) {
     @is_on_route(miss.link.frame, source, target) and @explains(miss, time)
   }
@@ -113,6 +117,7 @@ pub fn Tree.lookup_across(
 // needs.
 pub fn Tree.span(self, source: Str, target: Str) -> Span fails LookupError {
   claim succeeds == @are_connected(source, target)
+  claim if fails error { @says_why_apart(error, source, target) }
   claim if succeeds {
     every time: Moment { result.has(time) == @is_covered(source, target, time) }
   }
@@ -124,7 +129,7 @@ fn Tree.id(self, frame: Str) -> Size { @ids.get(frame) else fail LookupError.unk
 
 fn Tree.route(self, source: Str, target: Str) -> Route {
   claim succeeds == @are_connected(source, target)
-  claim succeeds or fails :unknown_frame(_) or fails :disconnected(_)
+  claim if fails error { @says_why_apart(error, source, target) }
   claim if succeeds { @is_route(result, source, target) }
   claim if succeeds {
     every id: Size {
@@ -255,6 +260,22 @@ pub spec fn Tree.are_connected(self, source: Str, target: Str) -> Bool {
     and any id in 0..@frames.size {
       @forest.contains(id, source_id) and @forest.contains(id, target_id)
     }
+}
+
+// Whether `error` names the first of the frames that's unknown, or else the root of each.
+pub spec fn Tree.says_why_apart(self, error: LookupError, source: Str, target: Str) -> Bool {
+  if not @knows(source) { return error is :unknown_frame(name) and name == source }
+  if not @knows(target) { return error is :unknown_frame(name) and name == target }
+
+  error is :disconnected(ends)
+    and ends.source == source
+    and ends.target == target
+    and @is_root_of(ends.source_root, source)
+    and @is_root_of(ends.target_root, target)
+}
+
+pub spec fn Tree.is_root_of(self, root: Str, frame: Str) -> Bool {
+  @contains(root, frame) and @parent(root) is none
 }
 
 // Whether the link from `frame` to its parent is on the way from `source` to `target`. A link above
