@@ -51,6 +51,11 @@ pub fn Tree.lookup(self, source: Str, target: Str, time: Moment) -> Answer fails
   claim if succeeds { @is_walk(result.links, source, target) }
   claim if succeeds { @is_nearest_ancestor(result.ancestor, source, target) }
 
+  claim if succeeds { result.transform.at.is_finite() }
+  claim if source == target and @knows(source) {
+    succeeds and identical(result.transform, Pose.identity())
+  }
+
   claim every pose: Pose {
     if @has_recorded(source, target, time, pose) { succeeds and identical(result.transform, pose) }
   }
@@ -96,6 +101,28 @@ pub fn Tree.lookup_across(
       or (@is_on_route(miss.link.frame, anchor, target) and @explains(miss, target_time))
   }
 
+  // The halves are the two lookups, and the first of them to be refused gives the failure.
+  spec there = @lookup(source, anchor, source_time)
+  spec back = @lookup(anchor, target, target_time)
+  claim if succeeds {
+    identical(result.source_to_anchor, there) and identical(result.anchor_to_target, back)
+  }
+
+  claim if there fails error { fails error }
+  claim if there succeeds and back fails error { fails error }
+  claim if there succeeds and back succeeds {
+    succeeds
+      or (fails :overflow and not poses.compose(back.transform, there.transform).at.is_finite())
+  }
+
+  // The anchor's own end has no links, so that end's moment doesn't matter.
+  claim every pose: Pose {
+    if (anchor == target and @has_recorded(source, target, source_time, pose))
+        or (anchor == source and @has_recorded(source, target, target_time, pose)) {
+      succeeds and identical(result.transform, pose)
+    }
+  }
+
   source_to_anchor = @lookup(source, anchor, source_time)
   anchor_to_target = @lookup(anchor, target, target_time)
 
@@ -131,6 +158,10 @@ fn Tree.route(self, source: Str, target: Str) -> Route {
   claim succeeds == @are_connected(source, target)
   claim if fails error { @says_why_apart(error, source, target) }
   claim if succeeds { @is_route(result, source, target) }
+  claim if succeeds and source == target {
+    result.from_source.is_empty() and result.from_target.is_empty()
+  }
+
   claim if succeeds {
     every id: Size {
       (result.from_source.has(id) or result.from_target.has(id))
@@ -160,6 +191,10 @@ fn Tree.route_transform(self, route: Route, time: Moment) -> Pose {
     none => succeeds or fails :overflow
     some(id) =>
       fails :outside_history(miss) and @explains(miss, time) and miss.link.frame == @frames[id].name
+  }
+
+  claim if route.from_source.is_empty() and route.from_target.is_empty() {
+    succeeds and identical(result, Pose.identity())
   }
 
   // If the target is the ancestor, the pose is left untouched, so a recorded one keeps its bits.

@@ -236,6 +236,8 @@ fn compare_crossing(tree: Tree, model: Model, ends: [Name; 3], times: [Time; 2])
   expect there is some(first)
     and back is some(last)
     and moves_points_as(inverse(last).times(first), point => crossing.convert(point))
+  expect crossing.source_to_anchor == tree.lookup(source.name, anchor.name, second(times[0]))
+  expect crossing.anchor_to_target == tree.lookup(anchor.name, target.name, second(times[1]))
 }
 
 fn compare_lookups(tree: Tree, model: Model, time: Int) {
