@@ -121,6 +121,15 @@ test "histories that only touch share one moment, and those that don't share non
   expect tree.span("drone", "cart") == :empty and tree.span("sensor", "drone") == :empty
 }
 
+test "a span has both of its ends and nothing beyond them" {
+  span = Span.between(second(4), second(10))
+  expect span.has(each(second(4), second(7), second(10)))
+  expect not span.has(each(second(4) - 1us, second(10) + 1us))
+  expect Span.always.has(second(4)) and not Span.empty.has(second(4))
+  expect "{span}" == "1970-01-01T00:00:04.000Z to 1970-01-01T00:00:10.000Z"
+  expect "{Span.always}" == "always" and "{Span.empty}" == "never"
+}
+
 test "an unknown frame is named, even if it's both ends" {
   expect workshop().span("senser", each("world", "senser")) fails :unknown_frame("senser")
   expect workshop().span("world", "senser") fails :unknown_frame("senser")

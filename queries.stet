@@ -37,9 +37,7 @@ pub fn Tree.lookup(self, source: Str, target: Str, time: Moment) -> Answer fails
     }
   }
 
-  claim if succeeds {
-    every other: Moment { result.span.has(other) == @is_covered(source, target, other) }
-  }
+  claim if succeeds { @is_span(result.span, source, target) }
 
   claim if succeeds {
     every link: Link {
@@ -145,9 +143,7 @@ pub fn Tree.lookup_across(
 pub fn Tree.span(self, source: Str, target: Str) -> Span fails LookupError {
   claim succeeds == @are_connected(source, target)
   claim if fails error { @says_why_apart(error, source, target) }
-  claim if succeeds {
-    every time: Moment { result.has(time) == @is_covered(source, target, time) }
-  }
+  claim if succeeds { @is_span(result, source, target) }
 
   @route_span(@route(source, target))
 }
@@ -160,6 +156,13 @@ fn Tree.route(self, source: Str, target: Str) -> Route {
   claim if succeeds { @is_route(result, source, target) }
   claim if succeeds and source == target {
     result.from_source.is_empty() and result.from_target.is_empty()
+  }
+
+  claim if @parent(source) == target {
+    succeeds
+      and result.from_source.size == 1
+      and result.from_source[0] == @ids.get(source)
+      and result.from_target.is_empty()
   }
 
   claim if succeeds {
@@ -195,6 +198,14 @@ fn Tree.route_transform(self, route: Route, time: Moment) -> Pose {
 
   claim if route.from_source.is_empty() and route.from_target.is_empty() {
     succeeds and identical(result, Pose.identity())
+  }
+
+  claim every pose: Pose {
+    if route.from_source.size == 1
+        and route.from_target.is_empty()
+        and @frames[route.from_source[0]].holds(time, pose) {
+      succeeds and identical(result, pose)
+    }
   }
 
   // If the target is the ancestor, the pose is left untouched, so a recorded one keeps its bits.
@@ -278,6 +289,9 @@ fn Tree.shared_span(self, ids: [Size]) -> Span {
     result.has(time) == every id in ids { @frames[id].covers(time) }
   }
 
+  claim result.is_tidy()
+  claim (result is :always) == every id in ids { not @frames[id].moves() }
+
   var span = Span.always
   for id in ids {
     if @frames[id].motion is some(:moving(samples)) {
@@ -342,6 +356,17 @@ pub spec fn Tree.is_covered(self, source: Str, target: Str, time: Moment) -> Boo
   }
 }
 
+// Whether `span` is just the moments that the route covers, and is `:always` only if no link moves.
+pub spec fn Tree.is_span(self, span: Span, source: Str, target: Str) -> Bool {
+  is_rigid = every frame in @frames {
+    if @is_on_route(frame.name, source, target) { not frame.moves() }
+  }
+
+  span.is_tidy()
+    and (span is :always) == is_rigid
+    and every time: Moment { span.has(time) == @is_covered(source, target, time) }
+}
+
 // Whether that link exists, and has no history at that moment.
 pub spec fn Tree.misses(self, link: Link, time: Moment) -> Bool {
   @parent(link.frame) == link.parent
@@ -369,12 +394,19 @@ pub spec fn Tree.is_named_first(self, frame: Str, other: Str, source: Str) -> Bo
   }
 }
 
+spec fn Frame.moves(self) -> Bool { @motion is some(:moving(_)) }
+
 spec fn Frame.covers(self, time: Moment) -> Bool {
   if @motion is some(:moving(known)) {
     known.samples[0].time <= time <= known.samples[known.samples.size - 1].time
   } else {
     true
   }
+}
+
+// Whether that very pose was recorded for that moment.
+spec fn Frame.holds(self, time: Moment, pose: Pose) -> Bool {
+  @motion is some(:moving(known)) and pose.at.is_finite() and known.has(Sample { time, pose })
 }
 
 spec fn Frame.is_at(self, time: Moment, pose: Pose) -> Bool {

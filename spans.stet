@@ -21,9 +21,16 @@ pub fn Span.has(self, time: Moment) -> Bool {
   }
 }
 
+// A span with no moments has to be `:empty`, or a caller who matches on it would be misled.
+pub spec fn Span.is_tidy(self) -> Bool {
+  if self is :between(first, last) { first <= last }
+}
+
 // Returns the moments that are in both spans.
 pub fn Span.overlap(self, other: Span) -> Span {
   claim every time: Moment { result.has(time) == (@has(time) and other.has(time)) }
+  claim (result is :always) == (self is :always and other is :always)
+  claim if @is_tidy() and other.is_tidy() { result.is_tidy() }
 
   match (self, other) {
     (:always, span) | (span, :always) => span
