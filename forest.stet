@@ -158,6 +158,58 @@ pub spec fn Forest.is_route(self, route: Route, source: Int, target: Int) -> Boo
     }
 }
 
+// Two climbs that first meet at `top` are the route between their starts.
+pub proof fn route_is_unique(
+  forest: Forest,
+  route: Route,
+  source: Size,
+  target: Size,
+  top: Size,
+  left: [Size],
+  right: [Size],
+) {
+  require forest.is_route(route, source, target)
+  require forest.is_climb(left, source, top) and forest.is_climb(right, target, top)
+  require every node in left { not right.has(node) }
+  claim route.ancestor == top and route.from_source == left and route.from_target == right
+
+  climb_has_what_is_between(forest, left, source, top)
+  climb_has_what_is_between(forest, right, target, top)
+  climb_has_what_is_between(forest, route.from_source, source, route.ancestor)
+  climb_has_what_is_between(forest, route.from_target, target, route.ancestor)
+  prove forest.contains(route.ancestor, top) and forest.contains(top, route.ancestor)
+  ancestors_are_shallower(forest, top, route.ancestor)
+  ancestors_are_shallower(forest, route.ancestor, top)
+  climb_is_unique(forest, left, route.from_source, source, top)
+  climb_is_unique(forest, right, route.from_target, target, top)
+}
+
+pub proof fn climb_has_what_is_between(forest: Forest, nodes: [Size], start: Size, top: Size) {
+  require forest.is_climb(nodes, start, top)
+  decreases nodes.size
+  claim every node: Size {
+    forest.contains(node, start) == (nodes.has(node) or forest.contains(node, top))
+  }
+
+  claim not nodes.has(top)
+
+  if not nodes.is_empty() and forest.parent(start) is some(parent) {
+    climb_has_what_is_between(forest, nodes[1..], parent, top)
+    no_node_is_its_own_ancestor(forest, start)
+  }
+}
+
+proof fn climb_is_unique(forest: Forest, a: [Size], b: [Size], start: Size, top: Size) {
+  require forest.is_climb(a, start, top) and forest.is_climb(b, start, top)
+  require not a.has(top) and not b.has(top)
+  decreases a.size
+  claim a == b
+
+  if not a.is_empty() and not b.is_empty() and forest.parent(start) is some(parent) {
+    climb_is_unique(forest, a[1..], b[1..], parent, top)
+  }
+}
+
 // Returns none if the nodes have no ancestor in common.
 pub fn Forest.route(self, source: Size, target: Size) -> Route? {
   proved require source < @parents.size and target < @parents.size

@@ -8,63 +8,73 @@ pub proof fn no_frame_is_its_own_ancestor(tree: Tree, frame: Str) {
   if tree.ids.get(frame) is some(id) { forest.no_node_is_its_own_ancestor(tree.forest, id) }
 }
 
-// Two trees of the same shape give the same answer if they agree about the links on the route,
-// whatever is recorded for those above the common ancestor, or on other branches.
+// Two trees that have the same links on a route give the same answer or the same refusal. They may
+// differ in any other way: in what's above the common ancestor or on other branches, in which
+// frames they have, and in the order that they were told of them.
 pub proof fn other_links_never_matter(a: Tree, b: Tree, source: Str, target: Str, time: Moment) {
-  require identical(a.ids, b.ids) and identical(a.forest, b.forest)
-  require every id, frame in a.frames {
-    if a.is_on_route(frame.name, source, target) { identical(frame.motion, b.frames[id].motion) }
-  }
+  require a.shares_route(b, source, target)
 
   claim if a.lookup(source, target, time) returns answer {
-    if b.lookup(source, target, time) returns other { is_same_answer(answer, other) }
+    if b.lookup(source, target, time) returns other { identical(answer, other) }
+  }
+
+  claim if a.lookup(source, target, time) fails error {
+    if b.lookup(source, target, time) fails other { error == other }
   }
 
   claim if a.lookup(source, target, time) returns _ { not (b.lookup(source, target, time) fails) }
+  claim if b.lookup(source, target, time) returns _ { not (a.lookup(source, target, time) fails) }
 
-  prove every other: Moment {
-    a.is_covered(source, target, other) == b.is_covered(source, target, other)
-  }
-
-  if a.route(source, target) returns route {
-    prove identical(b.route(source, target), route)
-    same_route_agrees(a, b, route, time)
+  stays_connected(a, b, source, target)
+  if a.route(source, target) returns route and b.route(source, target) returns other {
+    routes_match(a, b, route, other, source, target)
+    same_transforms_agree(a, b, route, other, time)
+    same_spans_agree(a, b, route.from_source, other.from_source)
+    same_spans_agree(a, b, route.from_target, other.from_target)
+    prove a.route_links(route) == b.route_links(other)
   }
 }
 
-spec fn is_same_answer(a: Answer, b: Answer) -> Bool {
-  identical(a.transform, b.transform)
-    and a.ancestor == b.ancestor
-    and a.links == b.links
-    and every time: Moment { a.span.has(time) == b.span.has(time) }
-}
+// The same goes for a question about two moments, and the route of each of its halves.
+pub proof fn other_links_never_matter_across(
+  a: Tree,
+  b: Tree,
+  source: Str,
+  source_time: Moment,
+  target: Str,
+  target_time: Moment,
+  anchor: Str,
+) {
+  require a.shares_route(b, source, anchor) and a.shares_route(b, anchor, target)
 
-proof fn same_route_agrees(a: Tree, b: Tree, route: Route, time: Moment) {
-  require identical(a.forest, b.forest) and a.has_links(route)
-  require every id in 0..a.frames.size { a.frames[id].name == b.frames[id].name }
-  require every id in route.from_source { identical(a.frames[id], b.frames[id]) }
-  require every id in route.from_target { identical(a.frames[id], b.frames[id]) }
+  spec in_a = a.lookup_across(source, source_time, target, target_time, anchor)
+  spec in_b = b.lookup_across(source, source_time, target, target_time, anchor)
 
-  claim a.route_links(route) == b.route_links(route)
-  claim if a.route_transform(route, time) returns _ { not (b.route_transform(route, time) fails) }
-  claim if a.route_transform(route, time) returns found {
-    if b.route_transform(route, time) returns other { identical(found, other) }
+  claim if in_a returns crossing {
+    if in_b returns other { identical(crossing, other) }
   }
 
-  prove every id in route.from_source + route.from_target.reversed() { a.link(id) == b.link(id) }
-
-  // Each side of the route reads only its own links.
-  same_links_agree(a, b, route.from_source, time)
-  same_links_agree(a, b, route.from_target, time)
-}
-
-proof fn same_links_agree(a: Tree, b: Tree, ids: [Size], time: Moment) {
-  require identical(a.forest, b.forest)
-  require every id in ids {
-    a.forest.parent(id) is not none and identical(a.frames[id], b.frames[id])
+  claim if in_a fails error {
+    if in_b fails other { error == other }
   }
 
-  claim if a.link_poses(ids, time) returns found {
-    if b.link_poses(ids, time) returns other { identical(found, other) }
+  claim if in_a returns _ { not (in_b fails) }
+  claim if in_b returns _ { not (in_a fails) }
+
+  other_links_never_matter(a, b, source, anchor, source_time)
+  other_links_never_matter(a, b, anchor, target, target_time)
+}
+
+// Whether the two frames are connected here, and `other` has each link on their route just as it is
+// here. A route from a frame to itself has no links, so then `other` only has to know that frame.
+pub spec fn Tree.shares_route(self, other: Tree, source: Str, target: Str) -> Bool {
+  @has_same_route(other, source, target) and every frame: Text {
+    if @is_on_route(frame, source, target) { identical(@motion(frame), other.motion(frame)) }
+  }
+}
+
+spec fn Tree.has_same_route(self, other: Tree, source: Str, target: Str) -> Bool {
+  @are_connected(source, target) and other.knows(source) and every frame: Text {
+    if @is_on_route(frame, source, target) { @parent(frame) == other.parent(frame) }
   }
 }

@@ -35,3 +35,140 @@ proof fn first_gap_is_named_first(
     }
   }
 }
+
+// A frame has its own id in each tree, so two trees are compared by name. This is `other`'s id for
+// the frame that has that id here.
+spec fn Tree.id_in(self, other: Tree, id: Size) -> Size {
+  if id < @frames.size { other.ids.get(@frames[id].name) else 0 } else { 0 }
+}
+
+// Whether `ids` here and `others` there are the same frames, with the same parents.
+spec fn Tree.has_same_frames(self, other: Tree, ids: [Size], others: [Size]) -> Bool {
+  ids.size == others.size and every i, id in ids {
+    @forest.parent(id) is some(parent)
+      and other.forest.parent(others[i]) is some(other_parent)
+      and @frames[id].name == other.frames[others[i]].name
+      and @frames[parent].name == other.frames[other_parent].name
+  }
+}
+
+proof fn climb_carries_over(a: Tree, b: Tree, ids: [Size], start: Size, top: Size) {
+  require start < a.frames.size and top < a.frames.size and a.forest.is_climb(ids, start, top)
+  require every id in ids { a.parent(a.frames[id].name) == b.parent(a.frames[id].name) }
+
+  spec others = ids.map(id => a.id_in(b, id))
+  claim a.has_same_frames(b, ids, others)
+  claim b.forest.is_climb(others, a.id_in(b, start), a.id_in(b, top))
+  claim b.knows(a.frames[start].name) == b.knows(a.frames[top].name)
+}
+
+proof fn stays_connected(a: Tree, b: Tree, source: Str, target: Str) {
+  require a.has_same_route(b, source, target)
+  claim if a.route(source, target) returns _ { b.are_connected(source, target) }
+
+  if a.route(source, target) returns route
+      and a.ids.get(source) is some(source_id)
+      and a.ids.get(target) is some(target_id) {
+    climb_carries_over(a, b, route.from_source, source_id, route.ancestor)
+    climb_carries_over(a, b, route.from_target, target_id, route.ancestor)
+    top = a.id_in(b, route.ancestor)
+    forest.climb_has_what_is_between(
+      b.forest,
+      route.from_source.map(id => a.id_in(b, id)),
+      a.id_in(b, source_id),
+      top,
+    )
+    forest.climb_has_what_is_between(
+      b.forest,
+      route.from_target.map(id => a.id_in(b, id)),
+      a.id_in(b, target_id),
+      top,
+    )
+    prove b.forest.contains(top, a.id_in(b, source_id))
+      and b.forest.contains(top, a.id_in(b, target_id))
+  }
+}
+
+proof fn routes_match(a: Tree, b: Tree, route: Route, other: Route, source: Str, target: Str) {
+  require a.has_same_route(b, source, target)
+  require a.is_route(route, source, target) and b.is_route(other, source, target)
+  claim a.frames[route.ancestor].name == b.frames[other.ancestor].name
+  claim a.has_same_frames(b, route.from_source, other.from_source)
+  claim a.has_same_frames(b, route.from_target, other.from_target)
+
+  if a.ids.get(source) is some(source_id) and a.ids.get(target) is some(target_id) {
+    climb_carries_over(a, b, route.from_source, source_id, route.ancestor)
+    climb_carries_over(a, b, route.from_target, target_id, route.ancestor)
+    left = route.from_source.map(id => a.id_in(b, id))
+    right = route.from_target.map(id => a.id_in(b, id))
+    sides_stay_apart(a, b, route, left, right)
+
+    top = a.id_in(b, route.ancestor)
+    forest.route_is_unique(
+      b.forest,
+      other,
+      a.id_in(b, source_id),
+      a.id_in(b, target_id),
+      top,
+      left,
+      right,
+    )
+  }
+}
+
+proof fn sides_stay_apart(a: Tree, b: Tree, route: Route, left: [Size], right: [Size]) {
+  require a.has_same_frames(b, route.from_source, left)
+  require a.has_same_frames(b, route.from_target, right)
+  require every id in route.from_source { not route.from_target.has(id) }
+  claim every id in left { not right.has(id) }
+}
+
+proof fn same_links_agree(a: Tree, b: Tree, ids: [Size], others: [Size], time: Moment) {
+  require a.has_same_frames(b, ids, others)
+  require every i, id in ids { identical(a.frames[id].motion, b.frames[others[i]].motion) }
+
+  claim if a.link_poses(ids, time) returns found {
+    if b.link_poses(others, time) returns other { identical(found, other) }
+  }
+
+  claim match a.first_gap_in(ids, time) {
+    none => b.first_gap_in(others, time) is none
+    some(id) => b.first_gap_in(others, time) is some(other) and a.link(id) == b.link(other)
+  }
+}
+
+proof fn same_spans_agree(a: Tree, b: Tree, ids: [Size], others: [Size]) {
+  require a.has_same_frames(b, ids, others)
+  require every i, id in ids { identical(a.frames[id].motion, b.frames[others[i]].motion) }
+
+  claim a.shared_span(ids) == b.shared_span(others)
+
+  prove every i, id in others { identical(a.frames[ids[i]].motion, b.frames[id].motion) }
+
+  spans.same_moments_are_same_span(a.shared_span(ids), b.shared_span(others))
+}
+
+proof fn same_transforms_agree(a: Tree, b: Tree, route: Route, other: Route, time: Moment) {
+  require a.has_same_frames(b, route.from_source, other.from_source)
+  require a.has_same_frames(b, route.from_target, other.from_target)
+  require every i, id in route.from_source {
+    identical(a.frames[id].motion, b.frames[other.from_source[i]].motion)
+  }
+
+  require every i, id in route.from_target {
+    identical(a.frames[id].motion, b.frames[other.from_target[i]].motion)
+  }
+
+  claim if a.route_transform(route, time) returns found {
+    if b.route_transform(other, time) returns other_found { identical(found, other_found) }
+  }
+
+  claim if a.route_transform(route, time) returns _ { not (b.route_transform(other, time) fails) }
+  claim if b.route_transform(other, time) returns _ { not (a.route_transform(route, time) fails) }
+  claim if a.route_transform(route, time) fails error {
+    if b.route_transform(other, time) fails other_error { error == other_error }
+  }
+
+  same_links_agree(a, b, route.from_source, other.from_source, time)
+  same_links_agree(a, b, route.from_target, other.from_target, time)
+}
