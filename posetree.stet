@@ -35,10 +35,18 @@ pub type Tree { ids: Map<Text, Size>, frames: List<Frame>, forest: Forest }
   claim every id, frame in @frames { @ids.get(frame.name) == id }
   claim every id, frame in @frames { (frame.motion is none) == (@forest.parent(id) is none) }
 
-pub fn Tree.new() -> Tree { Tree { ids: Map(), frames: [], forest: Forest.new() } }
+pub fn Tree.new() -> Tree {
+  claim every name: Text { not result.knows(name) }
+
+  Tree { ids: Map(), frames: [], forest: Forest.new() }
+}
 
 // Returns every frame's name, in the order that they were first mentioned.
-pub fn Tree.names(self) -> List<Text> { @ids.keys() }
+pub fn Tree.names(self) -> List<Text> {
+  claim every name: Text { result.has(name) == @knows(name) }
+
+  @ids.keys()
+}
 
 // Returns none for a root, and for a name that has never been mentioned.
 pub fn Tree.parent(self, frame: Str) -> Str? {
@@ -55,10 +63,13 @@ pub fn Tree.record(edit self, frame: Str, parent: Str, time: Moment, pose: Pose)
   claim if succeeds { @has_recorded(frame, parent, time, pose) } else { identical(self, old self) }
 
   claim @has_same_links(old self, except: frame)
+  claim if succeeds { @has_gained_frames(old self, frame, parent) }
+
+  // No pose is lost, and none is made up.
   claim every sample: Sample {
-    if (old self).has_recorded(frame, parent, sample.time, sample.pose) {
-      @has_recorded(frame, parent, sample.time, sample.pose)
-    }
+    @has_recorded(frame, parent, sample.time, sample.pose)
+      == ((old self).has_recorded(frame, parent, sample.time, sample.pose)
+        or (succeeds and sample.time == time and identical(sample.pose, pose)))
   }
 
   linked = @checked_link(frame, parent, pose)
@@ -74,13 +85,10 @@ pub fn Tree.fix(edit self, frame: Str, parent: Str, pose: Pose) fails RecordErro
   claim succeeds
     == ((old self).can_link(frame, parent, pose)
       and (old self).motion(frame) is not some(:moving(_)))
-  claim if succeeds {
-    @parent(frame) == parent and identical(@motion(frame), some(:fixed(pose)))
-  } else {
-    identical(self, old self)
-  }
+  claim if succeeds { @has_fixed(frame, parent, pose) } else { identical(self, old self) }
 
   claim @has_same_links(old self, except: frame)
+  claim if succeeds { @has_gained_frames(old self, frame, parent) }
 
   id = @checked_link(frame, parent, pose) else return @add_link(frame, parent, :fixed(pose))
   if @frames[id].motion is some(:moving(_)) { fail refusal(frame, parent, :already_moving) }
@@ -92,6 +100,8 @@ pub fn Tree.fix(edit self, frame: Str, parent: Str, pose: Pose) fails RecordErro
 pub fn Tree.detach(edit self, frame: Str) -> Bool {
   claim result == ((old self).parent(frame) is not none)
   claim @parent(frame) is none and @has_same_links(old self, except: frame)
+  claim identical(@ids, old @ids)
+  claim result or identical(self, old self)
 
   id = @ids.get(frame) else return false
   @forest.detach(id)
@@ -134,6 +144,7 @@ fn Tree.add_link(edit self, frame: Str, parent: Str, take motion: Motion) {
   }
 
   claim @has_same_links(old self, except: frame)
+  claim if succeeds { @has_gained_frames(old self, frame, parent) }
 
   if frame == parent { fail refusal(frame, parent, :cycle) }
 
@@ -183,6 +194,10 @@ pub spec fn Tree.has_recorded(self, frame: Str, parent: Str, time: Moment, pose:
     and samples.has(Sample { time, pose })
 }
 
+pub spec fn Tree.has_fixed(self, frame: Str, parent: Str, pose: Pose) -> Bool {
+  @parent(frame) == parent and pose.at.is_finite() and identical(@motion(frame), some(:fixed(pose)))
+}
+
 spec fn Tree.can_link(self, frame: Str, parent: Str, pose: Pose) -> Bool {
   pose.at.is_finite()
     and poses.is_rotation(pose.turn)
@@ -196,6 +211,13 @@ spec fn Tree.can_move(self, frame: Str, time: Moment, pose: Pose) -> Bool {
     some(:moving(known)) => every sample in known.samples {
       if sample.time == time { identical(sample.pose, pose) }
     }
+  }
+}
+
+// Whether this tree knows the frames that `before` did, and those two, and no others.
+pub spec fn Tree.has_gained_frames(self, before: Tree, frame: Str, parent: Str) -> Bool {
+  every name: Text {
+    @knows(name) == (before.knows(name) or name == frame or name == parent)
   }
 }
 

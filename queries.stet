@@ -55,7 +55,9 @@ pub fn Tree.lookup(self, source: Str, target: Str, time: Moment) -> Answer fails
   }
 
   claim every pose: Pose {
-    if @has_recorded(source, target, time, pose) { succeeds and identical(result.transform, pose) }
+    if @has_recorded(source, target, time, pose) or @has_fixed(source, target, pose) {
+      succeeds and identical(result.transform, pose)
+    }
   }
 
   route = @route(source, target)
@@ -404,9 +406,13 @@ spec fn Frame.covers(self, time: Moment) -> Bool {
   }
 }
 
-// Whether that very pose was recorded for that moment.
+// Whether that very pose was given for that moment.
 spec fn Frame.holds(self, time: Moment, pose: Pose) -> Bool {
-  @motion is some(:moving(known)) and pose.at.is_finite() and known.has(Sample { time, pose })
+  pose.at.is_finite() and match @motion {
+    none => false
+    some(:fixed(fixed)) => identical(pose, fixed)
+    some(:moving(known)) => known.has(Sample { time, pose })
+  }
 }
 
 spec fn Frame.is_at(self, time: Moment, pose: Pose) -> Bool {
