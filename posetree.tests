@@ -222,6 +222,19 @@ test "a link above the common ancestor isn't needed, and changes nothing" {
   expect tree.lookup("sensor", "tray", second(11)) == before
 }
 
+test "moving the cart to another parent changes no answer or refusal on the cart" {
+  before = workshop()
+  var tree = workshop()
+  expect tree.detach("cart")
+  tree.record("cart", "ferry", second(99), placed(1e300, 0.0, 0.0, 17.0))
+  tree.fix("ferry", "dock", still())
+
+  expect tree.lookup("sensor", "tray", second(5)) == before.lookup("sensor", "tray", second(5))
+  expect why_not(tree, "sensor", "tray", second(1)) == why_not(before, "sensor", "tray", second(1))
+  expect tree.lookup_across("sensor", second(5), "sensor", second(9), anchor: "tray")
+    == before.lookup_across("sensor", second(5), "sensor", second(9), anchor: "tray")
+}
+
 test "a recorded pose comes back to the bit, even if it isn't tidy" {
   untidy = Pose {
     turn: Rotation { parts: [-0.0, 0.0, -0.707, -0.707] },

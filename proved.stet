@@ -35,3 +35,37 @@ pub fn record_then_look_up(
   answer = tree.lookup(frame, parent, time)
   proof_only(identical(answer.transform, pose))
 }
+
+// Recording, fixing and detaching frames that are off a route, such as the common ancestor and
+// those above it, leaves a tree that shares that route. That's all that `other_links_never_matter`
+// asks for, so every lookup along the route is answered or refused just as it was.
+pub fn change_other_links(edit tree: Tree, source: Str, target: Str, changes: [Change]) {
+  proved require tree.are_connected(source, target)
+  proved require every change in changes { is_off_route(change, tree, source, target) }
+  claim (old tree).shares_route(tree, source, target)
+
+  spec before = tree
+  for change in changes {
+    invariant before.shares_route(tree, source, target)
+
+    make(edit tree, change)
+  }
+}
+
+spec fn is_off_route(change: Change, tree: Tree, source: Str, target: Str) -> Bool {
+  match change {
+    :record(frame, _, _, _) | :fix(frame, _, _) | :detach(frame) =>
+      not tree.is_on_route(frame, source, target)
+    :forget_before(_) => false
+  }
+}
+
+// A change that's refused is passed over.
+fn make(edit tree: Tree, change: Change) {
+  match change {
+    :record(frame, parent, time, pose) => tree.record(frame, parent, time, pose) catch _ {}
+    :fix(frame, parent, pose) => tree.fix(frame, parent, pose) catch _ {}
+    :detach(frame) => _ = tree.detach(frame)
+    :forget_before(cutoff) => tree.forget_before(cutoff)
+  }
+}
