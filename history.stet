@@ -56,9 +56,7 @@ pub fn History.add(edit self, sample: Sample) -> Bool {
 // Drops the samples that no moment from `time` on needs. That leaves the last one at or before
 // `time`, which is where the motion that `time` falls in began.
 pub fn History.forget_before(edit self, time: Moment) {
-  claim @is_suffix_of(old self)
-  claim @samples.size == old @samples.size or @first() <= time
-  claim @samples.size == 1 or @samples[1].time > time
+  claim @is_tail_of(old self, time) and @has_nothing_stale(time)
   claim every known in old @samples {
     if known.time >= time { @has(known) }
   }
@@ -71,6 +69,31 @@ pub fn History.forget_before(edit self, time: Moment) {
   }
 
   prove every i in stale..old @samples.size { identical(@samples[i - stale], (old @samples)[i]) }
+}
+
+// Whether this is `whole` without some of its oldest samples, and still reaches back to `time` if
+// that did.
+pub spec fn History.is_tail_of(self, whole: History, time: Moment) -> Bool {
+  @is_suffix_of(whole) and (@samples.size == whole.samples.size or @samples[0].time <= time)
+}
+
+// Whether every sample is needed for some moment from `time` on.
+pub spec fn History.has_nothing_stale(self, time: Moment) -> Bool {
+  @samples.size == 1 or @samples[1].time > time
+}
+
+pub proof fn tail_has_same_pose(tail: History, whole: History, time: Moment) {
+  require tail.is_tail_of(whole, time)
+  claim if tail.pose_at(time) returns pose {
+    if whole.pose_at(time) returns other { identical(pose, other) }
+  }
+
+  dropped = whole.samples.size - tail.samples.size
+  at = tail.count_before(time)
+  prove if at < tail.samples.size { identical(tail.samples[at], whole.samples[at + dropped]) }
+  prove if at > 0 {
+    identical(tail.samples[at - 1], whole.samples[at + dropped - 1])
+  }
 }
 
 spec fn History.is_suffix_of(self, whole: History) -> Bool {

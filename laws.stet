@@ -28,10 +28,15 @@ pub proof fn other_links_never_matter(a: Tree, b: Tree, source: Str, target: Str
   stays_connected(a, b, source, target)
   if a.route(source, target) returns route and b.route(source, target) returns other {
     routes_match(a, b, route, other, source, target)
-    same_transforms_agree(a, b, route, other, time)
+    same_lookups_agree(a, b, route, other, source, target, time)
     same_spans_agree(a, b, route.from_source, other.from_source)
     same_spans_agree(a, b, route.from_target, other.from_target)
-    prove a.route_links(route) == b.route_links(other)
+    prove identical(a.route_span(route), b.route_span(other))
+  }
+
+  if a.lookup(source, target, time) fails :outside_history(miss)
+      and b.lookup(source, target, time) fails :outside_history(other_miss) {
+    same_link_has_same_miss(a, b, miss, other_miss, time)
   }
 }
 
@@ -76,5 +81,50 @@ pub spec fn Tree.shares_route(self, other: Tree, source: Str, target: Str) -> Bo
 spec fn Tree.has_same_route(self, other: Tree, source: Str, target: Str) -> Bool {
   @are_connected(source, target) and other.knows(source) and every frame: Text {
     if @is_on_route(frame, source, target) { @parent(frame) == other.parent(frame) }
+  }
+}
+
+// `forget_before` leaves a trimmed tree. From the cutoff on, that answers and refuses as the whole
+// tree did, except that the histories which it reports start later. Before the cutoff it may refuse
+// more, but it never gives another answer.
+pub proof fn forgetting_changes_no_answer(
+  whole: Tree,
+  trimmed: Tree,
+  cutoff: Moment,
+  source: Str,
+  target: Str,
+  time: Moment,
+) {
+  require trimmed.is_trimmed_from(whole, cutoff)
+
+  spec before = whole.lookup(source, target, time)
+  spec after = trimmed.lookup(source, target, time)
+
+  claim if after returns _ { not (before fails) }
+  claim if before returns answer {
+    if after returns other { identical(answer, Answer { ..other, span: answer.span }) }
+  }
+
+  claim if time >= cutoff and before returns _ { not (after fails) }
+  claim if time >= cutoff and before fails error {
+    if after fails other { is_same_refusal(error, other) }
+  }
+
+  same_shape_has_same_route(whole, trimmed, source, target)
+  if whole.route(source, target) returns route {
+    if time >= cutoff or trimmed.first_gap(route, time) is none {
+      trimming_keeps_readings(whole, trimmed, cutoff, route.from_source, time)
+      trimming_keeps_readings(whole, trimmed, cutoff, route.from_target, time)
+      same_lookups_agree(whole, trimmed, route, route, source, target, time)
+    }
+  }
+}
+
+// Whether two failures are the same, but for where they say that a link's history starts.
+pub spec fn is_same_refusal(a: LookupError, b: LookupError) -> Bool {
+  if a is :outside_history(miss) and b is :outside_history(other) {
+    miss.link == other.link and miss.time == other.time and miss.last == other.last
+  } else {
+    a == b
   }
 }

@@ -123,20 +123,6 @@ proof fn sides_stay_apart(a: Tree, b: Tree, route: Route, left: [Size], right: [
   claim every id in left { not right.has(id) }
 }
 
-proof fn same_links_agree(a: Tree, b: Tree, ids: [Size], others: [Size], time: Moment) {
-  require a.has_same_frames(b, ids, others)
-  require every i, id in ids { identical(a.frames[id].motion, b.frames[others[i]].motion) }
-
-  claim if a.link_poses(ids, time) returns found {
-    if b.link_poses(others, time) returns other { identical(found, other) }
-  }
-
-  claim match a.first_gap_in(ids, time) {
-    none => b.first_gap_in(others, time) is none
-    some(id) => b.first_gap_in(others, time) is some(other) and a.link(id) == b.link(other)
-  }
-}
-
 proof fn same_spans_agree(a: Tree, b: Tree, ids: [Size], others: [Size]) {
   require a.has_same_frames(b, ids, others)
   require every i, id in ids { identical(a.frames[id].motion, b.frames[others[i]].motion) }
@@ -148,16 +134,53 @@ proof fn same_spans_agree(a: Tree, b: Tree, ids: [Size], others: [Size]) {
   spans.same_moments_are_same_span(a.shared_span(ids), b.shared_span(others))
 }
 
-proof fn same_transforms_agree(a: Tree, b: Tree, route: Route, other: Route, time: Moment) {
-  require a.has_same_frames(b, route.from_source, other.from_source)
-  require a.has_same_frames(b, route.from_target, other.from_target)
-  require every i, id in route.from_source {
-    identical(a.frames[id].motion, b.frames[other.from_source[i]].motion)
+// Whether `others` there are the links that `ids` are here, with all that `time` needs of them.
+spec fn Tree.has_same_readings(
+  self,
+  other: Tree,
+  ids: [Size],
+  others: [Size],
+  time: Moment,
+) -> Bool {
+  @has_same_frames(other, ids, others)
+    and every i, id in ids { other.frames[others[i]].is_trimmed_from(@frames[id], time) }
+}
+
+proof fn same_link_agrees(a: Frame, b: Frame, time: Moment, pose: Pose, other: Pose) {
+  require b.is_trimmed_from(a, time) and a.is_at(time, pose) and b.is_at(time, other)
+  claim identical(pose, other)
+
+  if a.motion is some(:moving(whole)) and b.motion is some(:moving(tail)) {
+    history.tail_has_same_pose(tail, whole, time)
+  }
+}
+
+proof fn same_links_agree(a: Tree, b: Tree, ids: [Size], others: [Size], time: Moment) {
+  require a.has_same_readings(b, ids, others, time)
+
+  claim if a.link_poses(ids, time) returns found {
+    if b.link_poses(others, time) returns other { identical(found, other) }
   }
 
-  require every i, id in route.from_target {
-    identical(a.frames[id].motion, b.frames[other.from_target[i]].motion)
+  claim match a.first_gap_in(ids, time) {
+    none => b.first_gap_in(others, time) is none
+    some(id) => b.first_gap_in(others, time) is some(other) and a.link(id) == b.link(other)
   }
+
+  prove every i, id in ids {
+    a.frames[id].covers(time) == b.frames[others[i]].covers(time)
+  }
+
+  if a.link_poses(ids, time) returns found and b.link_poses(others, time) returns other {
+    prove every i, id in ids { identical(found[i], other[i]) } by {
+      same_link_agrees(a.frames[id], b.frames[others[i]], time, found[i], other[i])
+    }
+  }
+}
+
+proof fn same_transforms_agree(a: Tree, b: Tree, route: Route, other: Route, time: Moment) {
+  require a.has_same_readings(b, route.from_source, other.from_source, time)
+  require a.has_same_readings(b, route.from_target, other.from_target, time)
 
   claim if a.route_transform(route, time) returns found {
     if b.route_transform(other, time) returns other_found { identical(found, other_found) }
@@ -166,9 +189,75 @@ proof fn same_transforms_agree(a: Tree, b: Tree, route: Route, other: Route, tim
   claim if a.route_transform(route, time) returns _ { not (b.route_transform(other, time) fails) }
   claim if b.route_transform(other, time) returns _ { not (a.route_transform(route, time) fails) }
   claim if a.route_transform(route, time) fails error {
-    if b.route_transform(other, time) fails other_error { error == other_error }
+    if b.route_transform(other, time) fails other_error { is_same_refusal(error, other_error) }
   }
 
   same_links_agree(a, b, route.from_source, other.from_source, time)
   same_links_agree(a, b, route.from_target, other.from_target, time)
+}
+
+proof fn same_shape_has_same_route(a: Tree, b: Tree, source: Str, target: Str) {
+  require identical(a.ids, b.ids) and identical(a.forest, b.forest)
+  claim if a.route(source, target) returns route { identical(b.route(source, target), route) }
+  claim if a.route(source, target) fails error { b.route(source, target) fails error }
+
+  prove every id in 0..a.frames.size { a.frames[id].name == b.frames[id].name }
+}
+
+proof fn same_frames_have_same_links(a: Tree, b: Tree, route: Route, other: Route) {
+  require a.has_same_frames(b, route.from_source, other.from_source)
+  require a.has_same_frames(b, route.from_target, other.from_target)
+  claim identical(a.route_links(route), b.route_links(other))
+}
+
+proof fn same_lookups_agree(
+  a: Tree,
+  b: Tree,
+  route: Route,
+  other: Route,
+  source: Str,
+  target: Str,
+  time: Moment,
+) {
+  require a.route(source, target) returns a_route and identical(a_route, route)
+  require b.route(source, target) returns b_route and identical(b_route, other)
+  require a.frames[route.ancestor].name == b.frames[other.ancestor].name
+  require a.has_same_readings(b, route.from_source, other.from_source, time)
+  require a.has_same_readings(b, route.from_target, other.from_target, time)
+
+  spec in_a = a.lookup(source, target, time)
+  spec in_b = b.lookup(source, target, time)
+
+  claim if in_a returns answer {
+    if in_b returns found { identical(answer, Answer { ..found, span: answer.span }) }
+  }
+
+  claim if in_a fails error {
+    if in_b fails found { is_same_refusal(error, found) }
+  }
+
+  claim if in_a returns _ { not (in_b fails) }
+  claim if in_b returns _ { not (in_a fails) }
+
+  same_transforms_agree(a, b, route, other, time)
+  same_frames_have_same_links(a, b, route, other)
+}
+
+proof fn same_link_has_same_miss(a: Tree, b: Tree, miss: Miss, other: Miss, time: Moment) {
+  require a.explains(miss, time) and b.explains(other, time) and miss.link == other.link
+  require identical(a.motion(miss.link.frame), b.motion(miss.link.frame))
+  claim miss == other
+}
+
+proof fn trimming_keeps_readings(
+  whole: Tree,
+  trimmed: Tree,
+  cutoff: Moment,
+  ids: [Size],
+  time: Moment,
+) {
+  require trimmed.is_trimmed_from(whole, cutoff)
+  require every id in ids { whole.forest.parent(id) is not none }
+  require time >= cutoff or trimmed.first_gap_in(ids, time) is none
+  claim whole.has_same_readings(trimmed, ids, ids, time)
 }

@@ -111,6 +111,11 @@ pub fn Tree.detach(edit self, frame: Str) -> Bool {
 // Drops the poses that no lookup at `time` or later needs. Nothing else ever drops one for its age,
 // so a program that keeps recording should call this now and then.
 pub fn Tree.forget_before(edit self, time: Moment) {
+  claim @is_trimmed_from(old self, time)
+  claim every frame in @frames {
+    if frame.motion is some(:moving(known)) { known.has_nothing_stale(time) }
+  }
+
   claim every frame: Text, parent: Text, sample: Sample {
     if sample.time >= time and (old self).has_recorded(frame, parent, sample.time, sample.pose) {
       @has_recorded(frame, parent, sample.time, sample.pose)
@@ -226,4 +231,21 @@ pub spec fn Tree.has_same_links(self, other: Tree, except: Str) -> Bool {
     frame == except
       or (@parent(frame) == other.parent(frame) and identical(@motion(frame), other.motion(frame)))
   }
+}
+
+// Whether this tree has the same frames, parents and fixed links as `whole`, and lacks only poses
+// that no moment from `time` on needs.
+pub spec fn Tree.is_trimmed_from(self, whole: Tree, time: Moment) -> Bool {
+  identical(@ids, whole.ids)
+    and identical(@forest, whole.forest)
+    and every id, frame in @frames { frame.is_trimmed_from(whole.frames[id], time) }
+}
+
+spec fn Frame.is_trimmed_from(self, whole: Frame, time: Moment) -> Bool {
+  @name == whole.name
+    and if @motion is some(:moving(tail)) and whole.motion is some(:moving(known)) {
+      tail.is_tail_of(known, time)
+    } else {
+      identical(@motion, whole.motion)
+    }
 }
