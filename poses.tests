@@ -67,6 +67,19 @@ test "any screw motion is recovered from its ends" (start: Seed, line: Seed, sli
   }
 }
 
+// The test above turns about lines that are close by, where a tiny turn moves almost nothing.
+test "a long, gentle bend isn't taken for a straight line" {
+  angle = each(1e-14, 1e-11, 1e-8, 1e-5)
+  end = Pose {
+    turn: Rotation.from_rotation_vector(vec3(0.0, 0.0, angle)),
+    at: vec3(1000.0, 0.0, 0.0),
+  }
+
+  // This is how far an arc's middle is from its chord.
+  bulge = 500.0 * (angle / 4.0).tan()
+  expect screw(Pose.identity(), end, 0.5).at.y.is_near(-bulge, bulge * 1e-9)
+}
+
 test "map coordinates in the millions keep their detail" {
   halfway = screw(placed(5e6 + 1.0, 4e6, 0.0, 0.0), placed(5e6, 4e6 + 1.0, 0.0, 90.0), 0.5)
   expect is_alike(halfway, placed(5e6 + 0.5.sqrt(), 4e6 + 0.5.sqrt(), 0.0, 45.0), 2e-9)

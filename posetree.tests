@@ -133,6 +133,7 @@ test "a span has both of its ends and nothing beyond them" {
 test "an unknown frame is named, even if it's both ends" {
   expect workshop().span("senser", each("world", "senser")) fails :unknown_frame("senser")
   expect workshop().span("world", "senser") fails :unknown_frame("senser")
+  expect why_not(workshop(), "senser", "world", second(5)) == "there's no frame named senser"
 }
 
 test "any text is a name, and names are compared byte for byte" {
@@ -307,6 +308,22 @@ test "an answer too large for a float is refused" {
   tree.record("comet", "world", second(0), shifted(-1e308, 0.0, 0.0))
   tree.record("comet", "world", second(2), placed(1e308, 0.0, 0.0, 90.0))
   expect tree.lookup("comet", "east", second(each(0, 1))) fails :overflow
+  expect why_not(tree, "comet", "east", second(0))
+    == "the frames are too far apart for an F64 to hold the answer"
+}
+
+test "an answer that's huge, but fits in a float, isn't refused" {
+  var tree = Tree.new()
+  tree.fix("east", "world", shifted(8e307, 0.0, 0.0))
+  tree.fix("lamp", "east", shifted(0.0, 8e307, 0.0))
+  tree.record("comet", "world", second(0), shifted(-8e307, 0.0, 0.0))
+  tree.record("comet", "world", second(2), shifted(8e307, 0.0, 0.0))
+  expect tree.lookup("lamp", "world", second(0)).transform.at == vec3(8e307, 8e307, 0.0)
+  expect tree.lookup("comet", "east", second(0)).transform.at == vec3(-1.6e308, 0.0, 0.0)
+  expect tree.lookup("comet", "east", second(1)).transform.at == vec3(-8e307, 0.0, 0.0)
+
+  crossing = tree.lookup_across("comet", second(0), "comet", second(2), anchor: "world")
+  expect crossing.transform.at == vec3(-1.6e308, 0.0, 0.0)
 }
 
 test "a landmark falls behind a moving cart, and its cargo doesn't" {
