@@ -295,7 +295,7 @@ fn Forest.climb(self, start: Size, top: Size) -> List<Size> {
     proof ancestors_are_shallower(self, top, at)
     proof ancestors_are_shallower(self, at, top)
     nodes.push(at)
-    at = @parents[at] else panic("the top is an ancestor of the start")
+    at = @parents[at] else never
   }
 
   nodes

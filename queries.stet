@@ -15,6 +15,7 @@ pub fn Answer.convert(self, point: Point) -> Point { poses.apply(@transform, poi
 // Works out how to convert points from `source` to `target` at one moment. If several links have no
 // history then, the failure names the first going up from the source, or else from the target.
 pub fn Tree.lookup(self, source: Str, target: Str, time: Moment) -> Answer fails LookupError {
+  claim terminates
   claim (succeeds or fails :overflow)
     == (@are_connected(source, target) and @is_covered(source, target, time))
 
@@ -237,7 +238,7 @@ fn Tree.route_links(self, route: Route) -> List<Link> {
 fn Tree.link(self, id: Size) -> Link {
   proved require @forest.parent(id) is not none
 
-  parent = @forest.parents[id] else panic("a route has no roots in it")
+  parent = @forest.parents[id] else never
   Link { frame: @frames[id].name, parent: @frames[parent].name }
 }
 
@@ -268,7 +269,8 @@ fn Tree.link_pose(self, id: Size, time: Moment) -> Pose {
       and @frames[id].name == miss.link.frame)
   claim if succeeds { @frames[id].is_at(time, result) }
 
-  match @frames[id].motion else panic("a route has no roots in it") {
+  motion = @frames[id].motion else never
+  match motion {
     :fixed(pose) => pose
     :moving(known) => known.pose_at(time) else fail LookupError.outside_history(Miss {
       link: @link(id),
