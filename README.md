@@ -43,24 +43,33 @@ demo/main.stet is a longer tour. Build it with `stet build demo/main.stet -o tmp
 A `Pose` is extra/space's: `at` is the frame's origin within its parent, and `turn` is a quaternion (x, y, z, w), which `Rotation.from_euler` and others can make. Times are `Moment`s, in microseconds.
 
 Each failure prints as a sentence, and can be matched:
-- A `LookupError` is `:unknown_frame`, `:disconnected` (with both roots), `:outside_history` (with the link, and the times that it does cover) or `:overflow`, if the answer is too large for an F64.
+- A `LookupError` is `:unknown_frame`, `:disconnected` (with both roots), `:outside_history` (with the link, and the times that it does cover) or `:overflow`, if the answer, or a position or a distance on the way to it, is too large for an F64.
 - A `RecordError` has the `link` and a `reason`: `:cycle`, `:other_parent`, `:other_pose` (at the same moment), `:already_fixed`, `:already_moving`, `:bad_position` or `:bad_rotation`.
 
 A lookup takes time in proportion to the two frames' depth in the tree, with a binary search for each moving link. That was about 0.5 µs for one link of 10,000 poses, and 6 µs for scattered moments in three links of a million each. A late pose costs time in proportion to how many it's behind, or to how many come before it if that's fewer.
 
 ## What's proved
+The tree:
 - No frame is ever its own ancestor, and every walk up the tree ends.
-- A recorded pose comes back bit for bit from `lookup(frame, parent, time)`, whatever happens to the tree afterward, unless you detach that frame or forget that moment.
-- A lookup between connected frames is refused as `:outside_history` exactly when a moving link on its route doesn't cover that moment, and the link that it names is such a link. Otherwise it's answered, unless it overflows. `lookup_across` is answered only if both of its halves are covered, and names such a link too.
-- An answer lists just the links on its route, and its span is exactly the moments that they all cover.
-- Whatever is recorded for links above the common ancestor, or on other branches, a tree of the same shape gives the same answer, to the bit.
-- `record` and `fix` change nothing when they refuse, and never change another frame's link.
-- No index goes out of range.
+- A pose that you record or fix comes back bit for bit from `lookup(frame, parent, time)`, whatever happens to the tree afterward, unless you detach that frame, fix it again or forget that moment. So it does from `lookup_across`, if it was recorded and the anchor is one of the two frames.
+- `record` and `fix` change nothing when they refuse, and never change another frame's link. They add no pose and no frame but those that you gave. A frame stays known once it's been linked.
+
+A lookup:
+- Between connected frames, it's refused as `:outside_history` exactly when a moving link on its route doesn't cover that moment. Otherwise it's answered with a finite position, or fails as `:overflow`.
+- That refusal names the first such link going up from the source, or else from the target, and gives the true ends of its history. Frames that aren't connected are refused with the name that's unknown, or with both roots.
+- An answer's ancestor is the nearest common one. Its links are just those on the route, in order from source to target, and its span is exactly the moments that they all cover. `span` gives such a span too.
+- The halves of a `Crossing` are the two lookups, to the bit. `lookup_across` fails as the first half to be refused does, and otherwise only if composing the halves overflows.
+
+What never affects one:
+- Links above the common ancestor, or on other branches. Any two trees that have the same links on the route give the same answer or the same refusal, to the bit, whatever their shapes. That holds for `lookup`, and for `lookup_across` with the routes of both halves. Recording, fixing or detaching frames off the route leaves such a tree.
+- `forget_before`. It changes no frame, parent or fixed link, and drops just the poses that no moment from the cutoff on needs. A `lookup` from then on is answered or refused as before, to the bit, except that spans and reported histories may start later. An earlier one may now be refused, but never gets a different transform.
+
+No index goes out of range. The proofs are about calls that don't panic (see the last paragraph) or run out of memory. The rules about several calls are in laws.stet and proved.stet.
 
 ## What's only tested
-- All the floating-point geometry: screw motion, composing links, converting points, and when an answer overflows. It's compared with screw motions built from their definition, and with a separate model that uses matrices.
-- That linking or detaching frames above the common ancestor changes no answer, the order of an answer's links, the name of its ancestor, and the other details of each failure.
-- That `forget_before` leaves later interpolated answers alone.
+- All the floating-point geometry: screw motion, composing links or the halves of a crossing, and converting points. So the proofs say which links an answer depends on, and not that its numbers are right. Those are compared with screw motions built from their definition, and with a separate model that uses matrices.
+- That `convert` never stretches a point, how much precision is kept far from the origin, and when a lookup overflows.
+- Which quaternions count as rotations, the reason that a `RecordError` gives, the order of `names()`, and the wording of each failure.
 - Size: test/scale.stet runs three million poses, and a chain of 100,000 frames.
 
-Checked at run time: that a rotation which was accepted can be normalized, that a route never goes up from a root, and that a frame's depth fits in an Int. Only a bug in the package could break one, and it would panic.
+Checked at run time, with a panic: that a rotation can be normalized, and that a frame's depth fits in an Int. Only a bug in the package could break one, unless you `convert` with an `Answer` or a `Crossing` whose rotation you've set yourself, say to all zeros.
