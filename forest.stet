@@ -176,7 +176,8 @@ pub proof fn route_is_unique(
   climb_has_what_is_between(forest, left, source, top)
   climb_has_what_is_between(forest, right, target, top)
   climb_has_what_is_between(forest, route.from_source, source, route.ancestor)
-  climb_has_what_is_between(forest, route.from_target, target, route.ancestor)
+
+  // The two tops are each at or above the other, so they're the same node.
   prove forest.contains(route.ancestor, top) and forest.contains(top, route.ancestor)
   ancestors_are_shallower(forest, top, route.ancestor)
   ancestors_are_shallower(forest, route.ancestor, top)
@@ -195,7 +196,6 @@ pub proof fn climb_has_what_is_between(forest: Forest, nodes: [Size], start: Siz
 
   if not nodes.is_empty() and forest.parent(start) is some(parent) {
     climb_has_what_is_between(forest, nodes[1..], parent, top)
-    no_node_is_its_own_ancestor(forest, start)
   }
 }
 

@@ -82,20 +82,6 @@ pub spec fn History.has_nothing_stale(self, time: Moment) -> Bool {
   @samples.size == 1 or @samples[1].time > time
 }
 
-pub proof fn tail_has_same_pose(tail: History, whole: History, time: Moment) {
-  require tail.is_tail_of(whole, time)
-  claim if tail.pose_at(time) returns pose {
-    if whole.pose_at(time) returns other { identical(pose, other) }
-  }
-
-  dropped = whole.samples.size - tail.samples.size
-  at = tail.count_before(time)
-  prove if at < tail.samples.size { identical(tail.samples[at], whole.samples[at + dropped]) }
-  prove if at > 0 {
-    identical(tail.samples[at - 1], whole.samples[at + dropped - 1])
-  }
-}
-
 spec fn History.is_suffix_of(self, whole: History) -> Bool {
   dropped = whole.samples.size - @samples.size
   dropped >= 0

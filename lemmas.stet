@@ -52,6 +52,7 @@ spec fn Tree.has_same_frames(self, other: Tree, ids: [Size], others: [Size]) -> 
   }
 }
 
+// A climb in `a` is a climb in `b` too, if `b` gives those frames the same parents.
 proof fn climb_carries_over(a: Tree, b: Tree, ids: [Size], start: Size, top: Size) {
   require start < a.frames.size and top < a.frames.size and a.forest.is_climb(ids, start, top)
   require every id in ids { a.parent(a.frames[id].name) == b.parent(a.frames[id].name) }
@@ -84,11 +85,10 @@ proof fn stays_connected(a: Tree, b: Tree, source: Str, target: Str) {
       a.id_in(b, target_id),
       top,
     )
-    prove b.forest.contains(top, a.id_in(b, source_id))
-      and b.forest.contains(top, a.id_in(b, target_id))
   }
 }
 
+// Both climbs carry over to `b` and still first meet at the top, so they're its route.
 proof fn routes_match(a: Tree, b: Tree, route: Route, other: Route, source: Str, target: Str) {
   require a.has_same_route(b, source, target)
   require a.is_route(route, source, target) and b.is_route(other, source, target)
@@ -129,8 +129,6 @@ proof fn same_spans_agree(a: Tree, b: Tree, ids: [Size], others: [Size]) {
 
   claim a.shared_span(ids) == b.shared_span(others)
 
-  prove every i, id in others { identical(a.frames[ids[i]].motion, b.frames[id].motion) }
-
   spans.same_moments_are_same_span(a.shared_span(ids), b.shared_span(others))
 }
 
@@ -149,10 +147,6 @@ spec fn Tree.has_same_readings(
 proof fn same_link_agrees(a: Frame, b: Frame, time: Moment, pose: Pose, other: Pose) {
   require b.is_trimmed_from(a, time) and a.is_at(time, pose) and b.is_at(time, other)
   claim identical(pose, other)
-
-  if a.motion is some(:moving(whole)) and b.motion is some(:moving(tail)) {
-    history.tail_has_same_pose(tail, whole, time)
-  }
 }
 
 proof fn same_links_agree(a: Tree, b: Tree, ids: [Size], others: [Size], time: Moment) {
@@ -210,6 +204,7 @@ proof fn same_frames_have_same_links(a: Tree, b: Tree, route: Route, other: Rout
   claim identical(a.route_links(route), b.route_links(other))
 }
 
+// This leaves out the span and where a history starts, so that it holds for a trimmed tree too.
 proof fn same_lookups_agree(
   a: Tree,
   b: Tree,

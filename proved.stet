@@ -44,12 +44,7 @@ pub fn change_other_links(edit tree: Tree, source: Str, target: Str, changes: [C
   proved require every change in changes { is_off_route(change, tree, source, target) }
   claim (old tree).shares_route(tree, source, target)
 
-  spec before = tree
-  for change in changes {
-    invariant before.shares_route(tree, source, target)
-
-    make(edit tree, change)
-  }
+  for change in changes { make(edit tree, change) }
 }
 
 spec fn is_off_route(change: Change, tree: Tree, source: Str, target: Str) -> Bool {

@@ -30,9 +30,6 @@ pub proof fn same_moments_are_same_span(a: Span, b: Span) {
   require a.is_tidy() and b.is_tidy() and (a is :always) == (b is :always)
   require every time: Moment { a.has(time) == b.has(time) }
   claim a == b
-
-  if a is :between(first, last) { prove b.has(first) and b.has(last) }
-  if b is :between(first, last) { prove a.has(first) and a.has(last) }
 }
 
 // Returns the moments that are in both spans.
