@@ -20,6 +20,6 @@
 - A point that isn't finite converts to one that isn't finite, with no failure, since sensors use NaN for "no reading".
 - If several links miss a moment, the failure names the first going up from the source, or else the first going up from the target.
 - A known frame can be converted to itself at any time. An unknown one can't. If both frames are unknown, the failure names the source.
-- A `lookup` between two children of one frame loses nothing by their being far from its origin. A longer route, or a crossing, rounds each side as a whole pose in the ancestor or the anchor, which costs a few nanometres at millions of metres.
+- A `lookup` between two children of one frame loses nothing by their being far from its origin. A longer route, or a crossing, rounds each side as a whole pose in the ancestor or the anchor, which costs some nanometres at millions of metres.
 - Any text is a name, and names are compared byte for byte. A frame stays known after it's detached.
 - `forget_before` keeps each link's last pose at or before the cutoff, so a link never loses its whole history.

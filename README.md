@@ -51,7 +51,7 @@ A lookup takes time in proportion to the two frames' depth in the tree, with a b
 ## What's proved
 The tree:
 - No frame is ever its own ancestor, and every walk up the tree ends.
-- A pose that you record or fix comes back bit for bit from `lookup(frame, parent, time)`, whatever happens to the tree afterward, unless you detach that frame, fix it again or forget that moment. So it does from `lookup_across`, if it was recorded and the anchor is one of the two frames.
+- A pose that you record or fix comes back bit for bit from `lookup(frame, parent, time)`, whatever happens to the tree afterward, unless you detach that frame, fix it again or forget that moment. A recorded one does from `lookup_across` too, if the anchor is one of the two frames and the other is asked about at that moment.
 - `record` and `fix` change nothing when they refuse, and never change another frame's link. They add no pose and no frame but those that you gave. A frame stays known once it's been linked.
 
 A lookup:
