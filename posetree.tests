@@ -409,3 +409,15 @@ test "forgetting keeps the pose that a later lookup starts from" {
   tree.forget_before(second(99))
   expect tree.span("cart", "world") == :between(second(10), second(10))
 }
+
+test "a stale pose doesn't bring back the moments that were forgotten" {
+  // The cart swings out to y = 25 and back.
+  var tree = Tree.new()
+  for (n, y) in [(1, 9.0), (5, 25.0), (9, 9.0)] {
+    tree.record("cart", "world", second(n), shifted(F64(n), y, 0.0))
+  }
+
+  tree.forget_before(second(9))
+  tree.record("cart", "world", second(1), shifted(1.0, 9.0, 0.0)) catch _ {}
+  expect tree.lookup("cart", "world", second(5)) fails :outside_history(_)
+}
