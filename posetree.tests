@@ -421,3 +421,21 @@ test "a stale pose doesn't bring back the moments that were forgotten" {
   tree.record("cart", "world", second(1), shifted(1.0, 9.0, 0.0)) catch _ {}
   expect tree.lookup("cart", "world", second(5)) fails :outside_history(_)
 }
+
+// Each step records a pose, or forgets if it has none.
+test "a tree that forgets answers as one that doesn't, or not at all" (steps: List<(i8, Seed?)>) {
+  var tree = Tree.new(), whole = Tree.new()
+  for (n, seed) in steps {
+    if seed is some(given) {
+      tree.record("cart", "world", second(n), given.pose()) catch _ { continue }
+      whole.record("cart", "world", second(n), given.pose())
+    } else {
+      tree.forget_before(second(n))
+    }
+  }
+
+  for n in -128..128 {
+    answer = tree.lookup("cart", "world", second(n)) catch _ { continue }
+    expect answer.transform == whole.lookup("cart", "world", second(n)).transform
+  }
+}

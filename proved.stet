@@ -36,6 +36,27 @@ pub fn record_then_look_up(
   proof_only(identical(answer.transform, pose))
 }
 
+// Forgetting may cost a recorded pose, but nothing ever answers in its place. Until its link is
+// detached, a lookup at its moment gives that very pose or is refused.
+pub fn record_then_forget(
+  edit tree: Tree,
+  frame: Str,
+  parent: Str,
+  time: Moment,
+  pose: Pose,
+  changes: [Change],
+) -> ProofOnly<Bool> {
+  claim result
+
+  tree.record(frame, parent, time, pose) catch _ { return proof_only(true) }
+  for change in changes {
+    if not (change is :detach(other) and other == frame) { make(edit tree, change) }
+  }
+
+  answer = tree.lookup(frame, parent, time) catch e { return proof_only(e is :outside_history(_)) }
+  proof_only(identical(answer.transform, pose))
+}
+
 // Recording, fixing and detaching frames that are off a route, such as the common ancestor and
 // those above it, leaves a tree that shares that route. That's all that `other_links_never_matter`
 // asks for, so every lookup along the route is answered or refused just as it was.
