@@ -6,7 +6,7 @@
 
 ## Rules that must always hold
 1. No frame is ever its own ancestor.
-2. A pose that I ask for at a recorded time comes back exactly as I gave it.
+2. A pose that I ask for at a recorded time comes back exactly as I gave it. If I've had it forgotten I may be refused, but I never get another in its place.
 3. I never get a guess. If a moving link that my question needs has no history at that moment, I'm refused, and told which link. The span that I'm given is exactly the moments that its links cover.
 4. Links above the common ancestor never affect my answer.
 5. Between two recorded poses a frame follows a screw motion, and a point that I convert is the same point in space.
@@ -23,3 +23,4 @@
 - A `lookup` between two children of one frame loses nothing by their being far from its origin. A longer route, or a crossing, rounds each side as a whole pose in the ancestor or the anchor, which costs some nanometres at millions of metres.
 - Any text is a name, and names are compared byte for byte. A frame stays known after it's detached.
 - `forget_before` keeps each link's last pose at or before the cutoff, so a link never loses its whole history.
+- What's forgotten stays outside the history. A late pose at or before one that its link dropped is refused, even if it's the same pose sent again. Any other late pose is accepted, even from before the cutoff. Detaching the frame clears this.

@@ -36,7 +36,7 @@ demo/main.stet is a longer tour. Build it with `stet build demo/main.stet -o tmp
 | `lookup(source, target, time)` | Returns an `Answer`, with the `transform`, the common `ancestor`, the `links` used and the `span` over which the question can be answered. Its `convert(point)` takes a point from source to target. |
 | `lookup_across(source, source_time, target, target_time, anchor)` | The same for two moments, given that the point stayed still in the frame `anchor`. Returns a `Crossing`, with the `transform`, `convert`, and an `Answer` for each half. |
 | `span(source, target)` | Returns `:always`, `:between(first, last)` or `:empty`. `last` is the latest moment that you can ask about. |
-| `forget_before(time)` | Drops the poses that no lookup from then on needs. Call it now and then if you keep recording. |
+| `forget_before(time)` | Drops the poses that no lookup from then on needs. Call it now and then if you keep recording. A link then refuses a pose that's no newer than one it dropped. |
 | `detach(frame)` | Drops a frame's link and that link's history, so that it can have another parent. |
 | `names()`, `parent(frame)` | Show the tree's shape. |
 
@@ -44,7 +44,7 @@ A `Pose` is extra/space's: `at` is the frame's origin within its parent, and `tu
 
 Each failure prints as a sentence, and can be matched:
 - A `LookupError` is `:unknown_frame`, `:disconnected` (with both roots), `:outside_history` (with the link, and the times that it does cover) or `:overflow`, if the answer, or a position or a distance on the way to it, is too large for an F64.
-- A `RecordError` has the `link` and a `reason`: `:cycle`, `:other_parent`, `:other_pose` (at the same moment), `:already_fixed`, `:already_moving`, `:bad_position` or `:bad_rotation`.
+- A `RecordError` has the `link` and a `reason`: `:cycle`, `:other_parent`, `:other_pose` (at the same moment), `:forgotten` (with the time of the newest pose that the link dropped), `:already_fixed`, `:already_moving`, `:bad_position` or `:bad_rotation`.
 
 A lookup takes time in proportion to the two frames' depth in the tree, with a binary search for each moving link. That was about 0.5 µs for one link of 10,000 poses, and 6 µs for scattered moments in three links of a million each. A late pose costs time in proportion to how many it's behind, or to how many come before it if that's fewer.
 
@@ -52,6 +52,7 @@ A lookup takes time in proportion to the two frames' depth in the tree, with a b
 The tree:
 - No frame is ever its own ancestor, and every walk up the tree ends.
 - A pose that you record or fix comes back bit for bit from `lookup(frame, parent, time)`, whatever happens to the tree afterward, unless you detach that frame, fix it again or forget that moment. A recorded one does from `lookup_across` too, if the anchor is one of the two frames and the other is asked about at that moment.
+- If you do forget that moment, the lookup gives that pose or is refused, whatever you record afterward, until you detach the frame. Forgetting never stops you recording at the cutoff or later, unless an earlier call had a later cutoff.
 - `record` and `fix` change nothing when they refuse, and never change another frame's link. They add no pose and no frame but those that you gave. A frame stays known once it's been linked.
 
 A lookup:

@@ -4,14 +4,21 @@ import ./poses { Pose }
 pub data Sample { time: Moment, pose: Pose } where pose.at.is_finite()
 
 // The samples are in a Deque so that old ones can be dropped as cheaply as new ones are added.
-pub type History { pub readonly samples: Deque<Sample> }
+pub type History {
+  pub readonly samples: Deque<Sample>,
+  pub readonly last_forgotten: Moment? = none,  // The time of the newest sample that was dropped.
+}
   claim @samples.size > 0
+
+  // A history never reaches back over a dropped sample, or it would make up what happened there.
+  claim not @has_forgotten(@samples[0].time)
   claim every j in 0..@samples.size {
     every i in 0..j { @samples[i].time < @samples[j].time }
   }
 
 pub fn History.new(first: Sample) -> History {
   claim result.samples.size == 1 and identical(result.samples[0], first)
+  claim result.last_forgotten is none
 
   History { samples: Deque.of([first]) }
 }
@@ -23,9 +30,14 @@ pub spec fn History.has(self, sample: Sample) -> Bool {
   any i in 0..@samples.size { identical(@samples[i], sample) }
 }
 
+pub spec fn History.has_forgotten(self, time: Moment) -> Bool {
+  @last_forgotten is some(last) and time <= last
+}
+
 // Adds a sample, which may be older than the others. Returns false if its moment already has a
 // different pose, since only one of the two could ever come back.
 pub fn History.add(edit self, sample: Sample) -> Bool {
+  proved require not @has_forgotten(sample.time)
   claim result == every known in old @samples {
     if known.time == sample.time { identical(known.pose, sample.pose) }
   }
@@ -33,6 +45,7 @@ pub fn History.add(edit self, sample: Sample) -> Bool {
   claim if result { @has(sample) } else { identical(self, old self) }
   claim every known in old @samples { @has(known) }
   claim every known in @samples { identical(known, sample) or (old self).has(known) }
+  claim @last_forgotten == old @last_forgotten
 
   // Samples nearly always arrive in order, and then there's no need to search.
   at = if sample.time > @last() { @samples.size } else { @count_before(sample.time) }
@@ -61,7 +74,16 @@ pub fn History.forget_before(edit self, time: Moment) {
     if known.time >= time { @has(known) }
   }
 
+  // It has forgotten as far as the samples that were dropped, and no further.
+  claim every known in old @samples { @has(known) or @has_forgotten(known.time) }
+  claim every moment: Moment {
+    @has_forgotten(moment)
+      == ((old self).has_forgotten(moment)
+        or any known in old @samples { moment <= known.time < @first() })
+  }
+
   stale = max(@samples.size.partition_point(i => @samples[i].time <= time) - 1, 0)
+  if stale > 0 { @last_forgotten = @samples[stale - 1].time }
   for dropped in 0..stale {
     invariant @samples.size == old @samples.size - dropped
 

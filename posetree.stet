@@ -56,7 +56,7 @@ pub fn Tree.parent(self, frame: Str) -> Str? {
 }
 
 // Records where `frame` was within `parent` at one moment. Either frame may be new, and poses may
-// arrive in any order.
+// arrive in any order, but not at or before one that `forget_before` has dropped.
 pub fn Tree.record(edit self, frame: Str, parent: Str, time: Moment, pose: Pose) fails RecordError {
   claim succeeds
     == ((old self).can_link(frame, parent, pose) and (old self).can_move(frame, time, pose))
@@ -72,10 +72,18 @@ pub fn Tree.record(edit self, frame: Str, parent: Str, time: Moment, pose: Pose)
         or (succeeds and sample.time == time and identical(sample.pose, pose)))
   }
 
+  claim every moment: Moment {
+    @has_forgotten(frame, moment) == (old self).has_forgotten(frame, moment)
+  }
+
   linked = @checked_link(frame, parent, pose)
   sample = Sample { time, pose }
   id = linked else return @add_link(frame, parent, :moving(History.new(sample)))
   some(:moving(samples)) = edit @frames[id].motion else fail refusal(frame, parent, :already_fixed)
+  if samples.last_forgotten is some(last) and time <= last {
+    fail refusal(frame, parent, :forgotten(last))
+  }
+
   if not samples.add(sample) { fail refusal(frame, parent, :other_pose(time)) }
 }
 
@@ -119,6 +127,19 @@ pub fn Tree.forget_before(edit self, time: Moment) {
   claim every frame: Text, parent: Text, sample: Sample {
     if sample.time >= time and (old self).has_recorded(frame, parent, sample.time, sample.pose) {
       @has_recorded(frame, parent, sample.time, sample.pose)
+    }
+  }
+
+  // A pose that's dropped closes its moment for good, and the moments from `time` on stay open.
+  claim every frame: Text, parent: Text, sample: Sample {
+    if (old self).has_recorded(frame, parent, sample.time, sample.pose) {
+      @has_recorded(frame, parent, sample.time, sample.pose) or @has_forgotten(frame, sample.time)
+    }
+  }
+
+  claim every frame: Text, moment: Moment {
+    if moment >= time or (old self).has_forgotten(frame, moment) {
+      @has_forgotten(frame, moment) == (old self).has_forgotten(frame, moment)
     }
   }
 
@@ -199,6 +220,11 @@ pub spec fn Tree.has_recorded(self, frame: Str, parent: Str, time: Moment, pose:
     and samples.has(Sample { time, pose })
 }
 
+// Whether the frame's link has dropped a pose from that moment, or from a later one.
+pub spec fn Tree.has_forgotten(self, frame: Str, time: Moment) -> Bool {
+  @motion(frame) is some(:moving(known)) and known.has_forgotten(time)
+}
+
 pub spec fn Tree.has_fixed(self, frame: Str, parent: Str, pose: Pose) -> Bool {
   @parent(frame) == parent and pose.at.is_finite() and identical(@motion(frame), some(:fixed(pose)))
 }
@@ -213,7 +239,7 @@ spec fn Tree.can_move(self, frame: Str, time: Moment, pose: Pose) -> Bool {
   match @motion(frame) {
     none => true
     some(:fixed(_)) => false
-    some(:moving(known)) => every sample in known.samples {
+    some(:moving(known)) => not known.has_forgotten(time) and every sample in known.samples {
       if sample.time == time { identical(sample.pose, pose) }
     }
   }

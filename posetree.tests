@@ -422,6 +422,20 @@ test "a stale pose doesn't bring back the moments that were forgotten" {
   expect tree.lookup("cart", "world", second(5)) fails :outside_history(_)
 }
 
+test "a late pose is refused only if it's no newer than one that its link forgot" {
+  var tree = workshop()
+  tree.record("cart", "world", second(3), still())
+  tree.forget_before(second(10))
+  expect why(tree, (edit t) => t.record("cart", "world", second(each(-1, 2, 3)), still()))
+    == "can't record cart -> world: its history up to 1970-01-01T00:00:03.000Z has been forgotten"
+  expect why(tree, (edit t) => t.record("cart", "world", second(3) + 1us, still())) == "accepted"
+
+  // The arm lost nothing, and a link that's made again starts afresh.
+  expect why(tree, (edit t) => t.record("arm", "cart", second(0), still())) == "accepted"
+  expect tree.detach("cart")
+  expect why(tree, (edit t) => t.record("cart", "world", second(0), still())) == "accepted"
+}
+
 // Each step records a pose, or forgets if it has none.
 test "a tree that forgets answers as one that doesn't, or not at all" (steps: List<(i8, Seed?)>) {
   var tree = Tree.new(), whole = Tree.new()

@@ -17,6 +17,7 @@ pub type Reason =
   | already_fixed
   | already_moving
   | other_pose(Moment)
+  | forgotten(Moment)  // This is the newest pose that was dropped. A new one has to come after it.
 
 RecordError is Shown {
   fn text(self) -> Text {
@@ -28,6 +29,7 @@ RecordError is Shown {
       :already_fixed => "the link is fixed, so it has no history"
       :already_moving => "the link moves, and fixing it would lose its history"
       :other_pose(time) => "it already has a different pose at {time}"
+      :forgotten(time) => "its history up to {time} has been forgotten"
     }
 
     "can't record {@link}: {why}"

@@ -50,6 +50,9 @@ pub fn record_then_forget(
 
   tree.record(frame, parent, time, pose) catch _ { return proof_only(true) }
   for change in changes {
+    invariant tree.parent(frame) == parent
+    invariant tree.has_recorded(frame, parent, time, pose) or tree.has_forgotten(frame, time)
+
     if not (change is :detach(other) and other == frame) { make(edit tree, change) }
   }
 

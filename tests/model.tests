@@ -11,7 +11,7 @@ type Matrix = space.Mat4<F64>
 // A fixed link has no time.
 data Fact { frame: Text, parent: Text, time: Int?, pose: Pose }
 
-type Model { facts: List<Fact> = [], names: Set<Text> = Set() }
+type Model { facts: List<Fact> = [], forgotten: List<Fact> = [], names: Set<Text> = Set() }
 
 fn Model.facts_of(self, frame: Str) -> List<Fact> { @facts.filter(fact => fact.frame == frame) }
 
@@ -31,6 +31,10 @@ fn Model.tell(edit self, fact: Fact) -> Bool {
     }
   }
 
+  for lost in @forgotten.filter(lost => lost.frame == fact.frame) {
+    if fact.time is some(time) and lost.time is some(later) and time <= later { return false }
+  }
+
   @facts.retain(known => known.frame != fact.frame or known.time != fact.time)
   @facts.push(fact)
   @names.extend([fact.frame, fact.parent])
@@ -38,11 +42,14 @@ fn Model.tell(edit self, fact: Fact) -> Bool {
 }
 
 fn Model.forget_before(edit self, cutoff: Int) {
-  @facts = @facts.filter(
-    fact => not @facts_of(fact.frame).any(
+  stale = @facts.filter(
+    fact => @facts_of(fact.frame).any(
       other => fact.time is some(time) and other.time is some(later) and time < later <= cutoff
     )
   )
+
+  @facts.retain(fact => not stale.has(fact))
+  @forgotten.append(stale)
 }
 
 // Returns the matrix of a frame's link, or none if that moment is outside its history.
@@ -153,6 +160,7 @@ fn take_step(edit tree: Tree, edit model: Model, step: Step) {
     :detach(frame) => {
       expect tree.detach(frame.name) == not model.facts_of(frame.name).is_empty()
       model.facts.retain(fact => fact.frame != frame.name)
+      model.forgotten.retain(fact => fact.frame != frame.name)
     }
     :forget_before(time) => {
       tree.forget_before(second(time))
