@@ -73,4 +73,4 @@ No index goes out of range. The proofs are about calls that don't panic (see the
 - Which quaternions count as rotations, the reason that a `RecordError` gives, the order of `names()`, and the wording of each failure.
 - Size: test/scale.stet runs three million poses, and a chain of 100,000 frames.
 
-Checked at run time, with a panic: that a rotation can be normalized, and that a frame's depth fits in an Int. Only a bug in the package could break one, unless you `convert` with an `Answer` or a `Crossing` whose rotation you've set yourself, say to all zeros.
+Checked at run time, with a panic: that a rotation can be normalized, and that a frame's depth fits in an Int. Only a bug in the package could break one. You can read the `transform` of an `Answer` or a `Crossing`, but the compiler won't let you set it, which test/misuse.sh checks.

@@ -2,11 +2,13 @@
 
 part of posetree
 
-pub data Answer {
-  transform: Pose,  // This takes a point from the source frame to the target frame.
-  ancestor: Text,
-  links: List<Link>,  // These go from the source up to the ancestor, and then down to the target.
-  span: Span,         // The same question can be answered at any of these moments.
+// Only a lookup can set a `transform`, here or in a Crossing, so `convert` can rely on its
+// rotation.
+pub type Answer {
+  pub readonly transform: Pose,  // This takes a point from the source frame to the target frame.
+  pub ancestor: Text,
+  pub links: List<Link>,  // These go from the source up to the ancestor, and down to the target.
+  pub span: Span,         // The same question can be answered at any of these moments.
 }
 
 // Returns where a point that's given in the source frame lies in the target frame.
@@ -73,10 +75,10 @@ pub fn Tree.lookup(self, source: Str, target: Str, time: Moment) -> Answer fails
 }
 
 // The answer to a question about two moments. Each half has its own links and span.
-pub data Crossing {
-  transform: Pose,  // This takes a point from the source to the target, each at its own moment.
-  source_to_anchor: Answer,
-  anchor_to_target: Answer,
+pub type Crossing {
+  pub readonly transform: Pose,  // This takes a point from source to target, each at its moment.
+  pub source_to_anchor: Answer,
+  pub anchor_to_target: Answer,
 }
 
 pub fn Crossing.convert(self, point: Point) -> Point { poses.apply(@transform, point) }
