@@ -312,6 +312,15 @@ test "an answer too large for a float is refused" {
     == "the frames are too far apart for an F64 to hold the answer"
 }
 
+test "a refusal doesn't blame the answer when only a step on the way is too large" {
+  // Halfway, the comet is at the origin. It's the distance between its poses that doesn't fit.
+  var tree = Tree.new()
+  tree.record("comet", "world", second(0), shifted(-1e308, 0.0, 0.0))
+  tree.record("comet", "world", second(2), shifted(1e308, 0.0, 0.0))
+  expect why_not(tree, "comet", "world", second(1))
+    == "the answer, or a step on the way to it, is too large for an F64"
+}
+
 test "an answer that's huge, but fits in a float, isn't refused" {
   var tree = Tree.new()
   tree.fix("east", "world", shifted(8e307, 0.0, 0.0))
