@@ -309,7 +309,7 @@ test "an answer too large for a float is refused" {
   tree.record("comet", "world", second(2), placed(1e308, 0.0, 0.0, 90.0))
   expect tree.lookup("comet", "east", second(each(0, 1))) fails :overflow
   expect why_not(tree, "comet", "east", second(0))
-    == "the frames are too far apart for an F64 to hold the answer"
+    == "the answer, or a step on the way to it, is too large for an F64"
 }
 
 test "a refusal doesn't blame the answer when only a step on the way is too large" {

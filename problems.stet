@@ -62,7 +62,7 @@ LookupError is Shown {
       :disconnected(ends) => "{ends.source} and {ends.target} have no common ancestor: "
         + "their roots are {ends.source_root} and {ends.target_root}"
       :outside_history(miss) => "{miss}"
-      :overflow => "the frames are too far apart for an F64 to hold the answer"
+      :overflow => "the answer, or a step on the way to it, is too large for an F64"
     }
   }
 }
