@@ -53,7 +53,7 @@ The tree:
 - No frame is ever its own ancestor, and every walk up the tree ends.
 - A pose that you record or fix comes back bit for bit from `lookup(frame, parent, time)`, whatever happens to the tree afterward, unless you detach that frame, fix it again or forget that moment. A recorded one does from `lookup_across` too, if the anchor is one of the two frames and the other is asked about at that moment.
 - If you do forget that moment, the lookup gives that pose or is refused, whatever you record afterward, until you detach the frame. Forgetting never stops you recording at the cutoff or later, unless an earlier call had a later cutoff.
-- `record` and `fix` change nothing when they refuse, and never change another frame's link. They add no pose and no frame but those that you gave. A frame stays known once it's been linked.
+- `record` and `fix` change nothing when they refuse, and then name that link and give a reason that's true. They never change another frame's link. They add no pose and no frame but those that you gave. A frame stays known once it's been linked.
 
 A lookup:
 - Between connected frames, it's refused as `:outside_history` exactly when a moving link on its route doesn't cover that moment. Otherwise it's answered with a finite position, or fails as `:overflow`.
@@ -70,7 +70,7 @@ No index goes out of range. The proofs are about calls that don't panic (see the
 ## What's only tested
 - All the floating-point geometry: screw motion, composing links or the halves of a crossing, and converting points. So the proofs say which links an answer depends on, and not that its numbers are right. Those are compared with screw motions built from their definition, and with a separate model that uses matrices.
 - That `convert` never stretches a point, how much precision is kept far from the origin, and when a lookup overflows.
-- Which quaternions count as rotations, the reason that a `RecordError` gives, the order of `names()`, and the wording of each failure.
+- Which quaternions count as rotations, which reason a `RecordError` gives if several are true, the order of `names()`, and the wording of each failure.
 - Size: test/scale.stet runs three million poses, and a chain of 100,000 frames.
 
 Checked at run time, with a panic: that a rotation can be normalized, and that a frame's depth fits in an Int. Only a bug in the package could break one. You can read the `transform` of an `Answer` or a `Crossing`, but the compiler won't let you set it, which test/misuse.sh checks.

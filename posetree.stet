@@ -61,6 +61,7 @@ pub fn Tree.record(edit self, frame: Str, parent: Str, time: Moment, pose: Pose)
   claim succeeds
     == ((old self).can_link(frame, parent, pose) and (old self).can_move(frame, time, pose))
   claim if succeeds { @has_recorded(frame, parent, time, pose) } else { identical(self, old self) }
+  claim if fails error { @says_why_refused(error, frame, parent, time, pose) }
 
   claim @has_same_links(old self, except: frame)
   claim if succeeds { @has_gained_frames(old self, frame, parent) }
@@ -94,6 +95,7 @@ pub fn Tree.fix(edit self, frame: Str, parent: Str, pose: Pose) fails RecordErro
     == ((old self).can_link(frame, parent, pose)
       and (old self).motion(frame) is not some(:moving(_)))
   claim if succeeds { @has_fixed(frame, parent, pose) } else { identical(self, old self) }
+  claim if fails error { @says_why_refused(error, frame, parent, none, pose) }
 
   claim @has_same_links(old self, except: frame)
   claim if succeeds { @has_gained_frames(old self, frame, parent) }
@@ -163,6 +165,7 @@ fn Tree.checked_link(self, frame: Str, parent: Str, pose: Pose) -> Size? {
 fn Tree.add_link(edit self, frame: Str, parent: Str, take motion: Motion) {
   proved require @parent(frame) is none
   claim fails == (old self).contains(frame, parent)
+  claim if fails error { error == refusal(frame, parent, :cycle) }
   claim if succeeds {
     @parent(frame) == parent and identical(@motion(frame), some(old motion))
   } else {
@@ -242,6 +245,32 @@ spec fn Tree.can_move(self, frame: Str, time: Moment, pose: Pose) -> Bool {
     some(:moving(known)) => not known.has_forgotten(time) and every sample in known.samples {
       if sample.time == time { identical(sample.pose, pose) }
     }
+  }
+}
+
+// Whether a refusal names that link, and its reason is true. A pose that's to be fixed has no time.
+pub spec fn Tree.says_why_refused(
+  self,
+  error: RecordError,
+  frame: Str,
+  parent: Str,
+  time: Moment?,
+  pose: Pose,
+) -> Bool {
+  error.link.frame == frame and error.link.parent == parent and match error.reason {
+    :bad_position => not pose.at.is_finite()
+    :bad_rotation => not poses.is_rotation(pose.turn)
+    :cycle => @contains(frame, parent)
+    :other_parent(known) => @parent(frame) == known and known != parent
+    :already_fixed => time is not none and @motion(frame) is some(:fixed(_))
+    :already_moving => time is none and @motion(frame) is some(:moving(_))
+    :other_pose(moment) => time == moment
+      and @motion(frame) is some(:moving(known))
+      and any sample in known.samples { sample.time == moment and not identical(sample.pose, pose) }
+    :forgotten(last) => time is some(moment)
+      and moment <= last
+      and @motion(frame) is some(:moving(known))
+      and known.last_forgotten == last
   }
 }
 
