@@ -1,8 +1,12 @@
 # Notes
 
 ## Open questions
-- **Which frame stands still between two moments?** The spec doesn't say. The common ancestor would be a poor guess: from the sensor then to the sensor now, it's the sensor itself, and nothing would ever seem to move. So the caller names an *anchor*. Rule 4 then applies to each half of the question: source to anchor, and anchor to target.
+- **Which frame stands still between two moments?** The spec doesn't say. The common ancestor would be a poor guess: from the sensor then to the sensor now, it's the sensor itself, and nothing would ever seem to move. So the caller names an *anchor*. Rule 4 then applies to each half of the question: source to anchor, and anchor to target. So a link between the two frames' common ancestor and a higher anchor does count, even if it's fixed or the two moments are the same: it adds rounding, and a moving one can refuse. The alternative is to leave out the links that cancel, but then a `Crossing` couldn't give its halves.
 - **May a frame have different parents at different times,** as a box does when it's picked up? Here it has one parent for all time. A pose under another parent is refused until the frame is detached, which drops its old link and that link's history.
+- **Should an exact half turn between two poses be refused?** Neither way is shorter, so the quaternions' signs and rounding choose, and the frame may be put on the wrong side of its circle. Refusing would need a new failure, and would put holes in a span.
+- **Should a quaternion have to be closer to length 1?** Rule 2 returns it as it was given, so a caller who applies that `transform` without `convert` is off by 4 cm at 100 m for (0, 0, 0.707, 0.707). A tighter limit would refuse quaternions that were written by hand.
+- **Should a frame be removable?** None ever is, so a program that names a frame for each passing object keeps some 170 bytes for each, and `forget_before` visits them all.
+- **Do long logs have to merge quickly?** Poses in order or in reverse are fast, but interleaving one log of 50,000 with another takes about 8 s, and that grows as the square. A sorted tree would mend it, at some cost to the usual case.
 
 ## Rules that must always hold
 1. No frame is ever its own ancestor.
@@ -20,7 +24,7 @@
 - A point that isn't finite converts to one that isn't finite, with no failure, since sensors use NaN for "no reading".
 - If several links miss a moment, the failure names the first going up from the source, or else the first going up from the target.
 - A known frame can be converted to itself at any time. An unknown one can't. If both frames are unknown, the failure names the source.
-- A `lookup` between two children of one frame loses nothing by their being far from its origin. A longer route, or a crossing, rounds each side as a whole pose in the ancestor or the anchor, which costs some nanometres at millions of metres.
+- A `lookup` between two children of one frame, at fixed or recorded poses, loses nothing by their being far from its origin. An interpolated pose, a longer route or a crossing is rounded as a whole pose in the parent, the ancestor or the anchor, which costs some nanometres at millions of metres.
 - Any text is a name, and names are compared byte for byte. A frame stays known after it's detached.
 - `forget_before` keeps each link's last pose at or before the cutoff, so a link never loses its whole history.
 - What's forgotten stays outside the history. A late pose at or before one that its link dropped is refused, even if it's the same pose sent again. Any other late pose is accepted, even from before the cutoff. Detaching the frame clears this.

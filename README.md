@@ -40,13 +40,13 @@ demo/main.stet is a longer tour. Build it with `stet build demo/main.stet -o tmp
 | `detach(frame)` | Drops a frame's link and that link's history, so that it can have another parent. |
 | `names()`, `parent(frame)` | Show the tree's shape. |
 
-A `Pose` is extra/space's: `at` is the frame's origin within its parent, and `turn` is a quaternion (x, y, z, w), which `Rotation.from_euler` and others can make. Times are `Moment`s, in microseconds.
+A `Pose` is extra/space's: `at` is the frame's origin within its parent, and `turn` is a quaternion (x, y, z, w), which `Rotation.from_euler` and others can make. Times are `Moment`s, in microseconds. Move points with `convert`, and not with the `transform`'s own methods, since a recorded quaternion comes back as it was given and only `convert` normalizes it.
 
 Each failure prints as a sentence, and can be matched:
 - A `LookupError` is `:unknown_frame`, `:disconnected` (with both roots), `:outside_history` (with the link, and the times that it does cover) or `:overflow`, if the answer, or a position or a distance on the way to it, is too large for an F64.
 - A `RecordError` has the `link` and a `reason`: `:cycle`, `:other_parent`, `:other_pose` (at the same moment), `:forgotten` (with the time of the newest pose that the link dropped), `:already_fixed`, `:already_moving`, `:bad_position` or `:bad_rotation`.
 
-A lookup takes time in proportion to the two frames' depth in the tree, with a binary search for each moving link. That was about 0.5 µs for one link of 10,000 poses, and 6 µs for scattered moments in three links of a million each. A late pose costs time in proportion to how many it's behind, or to how many come before it if that's fewer.
+A lookup takes time in proportion to the two frames' depth in the tree, with a binary search for each moving link. That was about 0.5 µs for one link of 10,000 poses, and 6 µs for scattered moments in three links of a million each. A late pose costs time in proportion to how many it's behind, or to how many come before it if that's fewer. Linking a frame that's already known takes time in proportion to its new parent's depth, and `forget_before` visits every frame.
 
 ## What's proved
 The tree:
