@@ -235,44 +235,67 @@ fn Forest.common_ancestor(self, source: Size, target: Size) -> Size? {
       == (result is some(ancestor) and @contains(node, ancestor))
   }
 
-  var a = source, b = target, a_depth = @depth(source), b_depth = @depth(target)
+  var a = source, b = target, lead = @depth_difference(source, target)
   while a != b {
-    invariant a_depth == @ancestor_count(a) and b_depth == @ancestor_count(b)
+    invariant lead == @ancestor_count(a) - @ancestor_count(b)
     invariant every node: Size {
       (@contains(node, source) and @contains(node, target))
         == (@contains(node, a) and @contains(node, b))
     }
 
-    decreases a_depth + b_depth
+    decreases @ancestor_count(a) + @ancestor_count(b)
 
     // The deeper of the two can't be the other's ancestor, so it's safe to step past it.
     proof ancestors_are_shallower(self, a, b)
     proof ancestors_are_shallower(self, b, a)
-    if a_depth >= b_depth {
+    if lead >= 0 {
       a = try @parents[a]
-      a_depth -= 1
+      lead -= 1
     } else {
       b = try @parents[b]
-      b_depth -= 1
+      lead += 1
     }
   }
 
   a
 }
 
-fn Forest.depth(self, node: Size) -> Int {
-  proved require node < @parents.size
-  claim result == @ancestor_count(node)
+// Returns how much deeper `source` is than `target`. It looks twice as far up each time until the
+// two meet, so the work depends on the way between them, and not on how much is above it.
+fn Forest.depth_difference(self, source: Size, target: Size) -> Int {
+  proved require source < @parents.size and target < @parents.size
+  claim result == @ancestor_count(source) - @ancestor_count(target)
 
-  var at = node, depth = 0
-  while @parents[at] is some(parent) {
-    decreases @rank(at)
+  var reach = 1
+  loop {
+    invariant reach >= 1
+    decreases max(@ancestor_count(source) + @ancestor_count(target) + 1 - reach, 0)
 
-    at = parent
-    depth += 1
+    twice = reach.checked_mul(2) else panic("no tree is that deep")
+    (top, up) = @ascend(source, reach, goal: none)
+    (end, down) = @ascend(target, twice, goal: top)
+    are_roots = up < reach and down < twice
+    if end == top or are_roots { return up - down }
+    reach = twice
+  }
+}
+
+// Goes up from `node` by `limit` steps, or until it's at `goal` or a root. Returns where it
+// stopped, and the number of steps.
+fn Forest.ascend(self, node: Size, limit: Int, goal: Size?) -> (Size, Int) {
+  proved require node < @parents.size and limit >= 0
+  claim 0 <= result.1 <= limit and result.1 == @ancestor_count(node) - @ancestor_count(result.0)
+  claim result.1 == limit or result.0 == goal or @parent(result.0) is none
+
+  var at = node, steps = 0
+  while steps < limit and at != goal {
+    invariant steps == @ancestor_count(node) - @ancestor_count(at)
+
+    at = @parents[at] else break
+    steps += 1
   }
 
-  depth
+  (at, steps)
 }
 
 fn Forest.climb(self, start: Size, top: Size) -> List<Size> {

@@ -35,3 +35,23 @@ test "nodes under different roots have no route" {
   expect sample().route(3, 6) is none and sample().route(6, 0) is none
   expect sample().root(3) == 0 and sample().root(6) == 6
 }
+
+test "two branches of any lengths meet where they part, however much is above" {
+  above = each(0, 1, 20)
+  lengths = [each(0..10), each(0..10)]
+  var forest = forest_of([none]), ends = List<Size>()
+  for node in 0..above { forest.add(node) }
+  for length in lengths {
+    var end = above
+    for _ in 0..length {
+      forest.add(end)
+      end = forest.parents.size - 1
+    }
+
+    ends.push(end)
+  }
+
+  expect forest.route(ends[0], ends[1]) is some(route)
+    and route.ancestor == above
+    and [route.from_source.size, route.from_target.size] == lengths
+}
