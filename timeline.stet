@@ -1,0 +1,92 @@
+// Which parent one node has at each time.
+import ./spans { Span }
+
+// A tick is a Moment's microseconds. There's one more after the last Moment, so that a handover at
+// any moment has a tick for its new link to start on.
+pub type Tick = Int where earliest <= it <= latest
+
+pub const earliest = -(1 << 59)
+pub const latest = (1 << 59) + 1
+
+pub fn tick(time: Moment) -> Tick { time.micros() }
+
+pub fn moment(time: Tick) -> Moment {
+  proved require time < latest
+  claim tick(result) == time
+
+  Moment.checked_from_micros(time) else never
+}
+
+// One link's term in force, which lasts until the next one starts.
+pub data Term { start: Tick, parent: Size }
+
+// The terms go from oldest to latest. A root has none, and if the oldest starts after `earliest`,
+// those before it have been forgotten.
+pub type Timeline { pub readonly terms: Deque<Term> }
+  claim every j in 0..@terms.size {
+    every i in 0..j { @terms[i].start < @terms[j].start }
+  }
+
+pub fn Timeline.new() -> Timeline {
+  claim result.terms.size == 0
+
+  Timeline { terms: Deque() }
+}
+
+// The position of the term that's in force at that time, or -1 if there's none.
+pub spec fn Timeline.place(self, time: Tick) -> Int {
+  opaque
+
+  claim -1 <= result < @terms.size
+  claim every i in 0..@terms.size { (i <= result) == (@terms[i].start <= time) }
+
+  (@terms.items().find_where(term => term.start > time) else @terms.size) - 1
+}
+
+pub spec fn Timeline.parent(self, time: Tick) -> Size? {
+  if @place(time) >= 0 { @terms[@place(time)].parent } else { none }
+}
+
+// Returns the position of the term that's in force at that time.
+pub fn Timeline.find(self, time: Tick) -> Size? {
+  claim (result else -1) == @place(time)
+
+  // Most nodes have one term, and most questions are about the latest.
+  last = try Size.of(@terms.size - 1)
+  if @terms[last].start <= time { return last }
+  Size.of(last.partition_point(i => @terms[i].start <= time) - 1)
+}
+
+pub fn Timeline.term_at(self, time: Tick) -> Term? {
+  claim result == if @place(time) >= 0 { some(@terms[@place(time)]) } else { none }
+
+  @terms[try @find(time)]
+}
+
+// Returns the moments at which the term at `place` is in force.
+pub fn Timeline.span(self, place: Size) -> Span {
+  proved require place < @terms.size
+  claim every time: Moment { result.has(time) == (@place(tick(time)) == place) }
+  claim result.is_tidy()
+  claim result.has_no_start() == (@terms[place].start == earliest)
+  claim result.has_no_end() == (place == @terms.size - 1 and @terms[place].start < latest)
+
+  start = @terms[place].start
+  if start == latest { return :empty }
+
+  first = if start == earliest { none } else { some(moment(start)) }
+  spans.with_ends(first, @terms.get(place + 1).map(next => moment(next.start - 1)))
+}
+
+// Ends the latest term, if there is one, and starts another.
+pub fn Timeline.add(edit self, term: Term) {
+  proved require every known in @terms { known.start < term.start }
+  claim @terms.items() == old @terms.items() + [term]
+  claim every time: Tick {
+    @place(time) == if time >= term.start { old @terms.size } else { (old self).place(time) }
+  }
+
+  @terms.push_back(term)
+  prove every i in 0..old @terms.size { @terms[i] == (old @terms)[i] }
+  prove @terms[old @terms.size] == term
+}
