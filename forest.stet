@@ -1,160 +1,213 @@
-// Which node is whose parent. This is all of the tree's shape, with no names, poses or times.
+// Which node is whose parent at each time. This is all of the tree's shape, with no names or poses.
+import ./timeline { Term, Tick, Timeline, earliest, latest }
 
-// The ranks exist only in proofs. Every node outranks its parent, so no walk upward can loop.
-pub type Forest { pub readonly parents: List<Size?>, ranks: ProofOnly<Ranks> }
-  claim @ranks.values.size == @parents.size
-  claim every rank in @ranks.values { rank >= 0 }
-  claim every node, parent in @parents {
-    if parent is some(above) {
-      above < @parents.size and @ranks.values[above] < @ranks.values[node]
+// The ranks exist only in proofs. At any one time every node outranks its parent, so no walk upward
+// can loop.
+pub type Forest { pub readonly timelines: List<Timeline>, ranks: ProofOnly<Ranks> }
+  claim every line in @timelines {
+    every term in line.terms { term.parent < @timelines.size }
+  }
+
+  claim every node, line in @timelines {
+    every time: Tick {
+      if line.parent(time) is some(above) { @ranks.of(above, time) < @ranks.of(node, time) }
     }
   }
 
-spec data Ranks { values: List<Int> }
+// Each node has a rank for every tick.
+spec data Ranks { values: List<List<Int>> }
 
-pub spec fn Forest.parent(self, node: Int) -> Size? {
-  if 0 <= node < @parents.size { @parents[node] } else { none }
+spec fn Ranks.of(self, node: Int, time: Tick) -> Int {
+  max(@values.get(node)?.get(time - earliest) else 0, 0)
 }
 
-spec fn Forest.rank(self, node: Int) -> Int { @ranks.values.get(node) else 0 }
+pub spec fn Forest.parent(self, node: Int, time: Tick) -> Size? {
+  if 0 <= node < @timelines.size { @timelines[node].parent(time) } else { none }
+}
+
+spec fn Forest.rank(self, node: Int, time: Tick) -> Int { @ranks.of(node, time) }
 
 // Whether `upper` is `node` or one of its ancestors.
-pub spec fn Forest.contains(self, upper: Int, node: Int) -> Bool {
-  decreases @rank(node)
+pub spec fn Forest.contains(self, upper: Int, node: Int, time: Tick) -> Bool {
+  decreases @rank(node, time)
 
-  upper == node or (@parent(node) is some(parent) and @contains(upper, parent))
+  upper == node or (@parent(node, time) is some(parent) and @contains(upper, parent, time))
 }
 
-spec fn Forest.ancestor_count(self, node: Int) -> Int {
-  decreases @rank(node)
+spec fn Forest.ancestor_count(self, node: Int, time: Tick) -> Int {
+  decreases @rank(node, time)
   claim result >= 0
 
-  if @parent(node) is some(parent) { @ancestor_count(parent) + 1 } else { 0 }
+  if @parent(node, time) is some(parent) { @ancestor_count(parent, time) + 1 } else { 0 }
 }
 
 // Whether `nodes` goes from `start` up to just below `top`, one parent at a time.
-pub spec fn Forest.is_climb(self, nodes: [Size], start: Int, top: Int) -> Bool {
+pub spec fn Forest.is_climb(self, nodes: [Size], start: Int, top: Int, time: Tick) -> Bool {
   (nodes.first() else top) == start and every i, node in nodes {
-    @parent(node) is some(parent) and parent == (nodes.get(i + 1) else top)
+    @parent(node, time) is some(parent) and parent == (nodes.get(i + 1) else top)
   }
 }
 
 // Whether each of `nodes` is at or above all those before it.
-pub spec fn Forest.is_rising(self, nodes: [Size]) -> Bool {
+pub spec fn Forest.is_rising(self, nodes: [Size], time: Tick) -> Bool {
   every j in 0..nodes.size {
-    every i in 0..=j { @contains(nodes[j], nodes[i]) }
+    every i in 0..=j { @contains(nodes[j], nodes[i], time) }
   }
 }
 
-pub proof fn no_node_is_its_own_ancestor(forest: Forest, node: Int) {
-  claim if forest.parent(node) is some(parent) { not forest.contains(node, parent) }
+pub proof fn no_node_is_its_own_ancestor(forest: Forest, node: Int, time: Tick) {
+  claim if forest.parent(node, time) is some(parent) { not forest.contains(node, parent, time) }
 
-  if forest.parent(node) is some(parent) { ancestors_are_shallower(forest, node, parent) }
+  if forest.parent(node, time) is some(parent) {
+    ancestors_are_shallower(forest, node, parent, time)
+  }
 }
 
-proof fn ancestors_are_shallower(forest: Forest, upper: Int, node: Int) {
-  decreases forest.rank(node)
-  claim if forest.contains(upper, node) and upper != node {
-    forest.ancestor_count(upper) < forest.ancestor_count(node)
+proof fn ancestors_are_shallower(forest: Forest, upper: Int, node: Int, time: Tick) {
+  decreases forest.rank(node, time)
+  claim if forest.contains(upper, node, time) and upper != node {
+    forest.ancestor_count(upper, time) < forest.ancestor_count(node, time)
   }
 
-  if forest.parent(node) is some(parent) { ancestors_are_shallower(forest, upper, parent) }
+  if forest.parent(node, time) is some(parent) {
+    ancestors_are_shallower(forest, upper, parent, time)
+  }
 }
 
 pub fn Forest.new() -> Forest {
-  claim result.parents.is_empty()
+  claim result.timelines.is_empty()
 
-  Forest { parents: [], ranks: proof_only(Ranks { values: [] }) }
+  Forest { timelines: [], ranks: proof_only(Ranks { values: [] }) }
 }
 
-// Adds a node, under a parent or as a root. Nothing is below it yet, so it can't close a cycle.
-pub fn Forest.add(edit self, parent: Size?) {
-  proved require if parent is some(above) { above < @parents.size }
-  claim @parents == old @parents + [parent]
+// Adds a root.
+pub fn Forest.add(edit self) {
+  claim @timelines.size == old @timelines.size + 1
+  claim @timelines[old @timelines.size].terms.size == 0
+  claim every node, line in old @timelines { identical(@timelines[node], line) }
 
-  spec rank = if parent is some(above) { @rank(above) + 1 } else { 0 }
-  @ranks = proof_only(Ranks { values: @ranks.values + [rank] })
-  @parents.push(parent)
+  @timelines.push(Timeline.new())
 }
 
-// Puts `node` under `parent`. Returns false if that would make it its own ancestor.
-pub fn Forest.attach(edit self, node: Size, parent: Size) -> Bool {
-  proved require node < @parents.size and parent < @parents.size
-  claim terminates
-  claim result == not (old self).contains(node, parent)
-  claim @parents == if result { (old @parents).with_item_at(node, parent) } else { old @parents }
-  claim result or identical(self, old self)
-
-  if @is_at_or_above(node, parent) { return false }
+// Puts `node` under the term's parent, from the term's start on.
+pub fn Forest.attach(edit self, node: Size, term: Term) {
+  proved require node < @timelines.size and term.parent < @timelines.size
+  proved require every known in @timelines[node].terms { known.start < term.start }
+  proved require not @ever_contains(node, term.parent, term.start, latest)
+  claim @has_same_timelines(old self, except: node)
+  claim @timelines[node].is_extension_of((old @timelines)[node], term)
 
   // Everything from `node` down is ranked again, to come after the new parent.
   spec before = self
-  spec ranks =
-    range_list(0, @parents.size).map(other => before.rank_after_attach(node, parent, other))
+  spec ranks = range_list(0, @timelines.size).map(
+    other => range_list(earliest, latest + 1)
+      .map(time => before.rank_after_attach(node, term, other, time))
+  )
+
+  @timelines[node].add(term)
   @ranks = proof_only(Ranks { values: ranks })
-  @parents[node] = parent
-  true
 }
 
-spec fn Forest.rank_after_attach(self, node: Int, parent: Int, other: Int) -> Int {
-  @rank(other) + if @contains(node, other) { @rank(parent) + 1 } else { 0 }
+spec fn Forest.rank_after_attach(self, node: Int, term: Term, other: Int, at: Int) -> Int {
+  time = Tick.of(at) else return 0
+  is_moved = time >= term.start and @contains(node, other, time)
+  @rank(other, time) + if is_moved { @rank(term.parent, time) + 1 } else { 0 }
 }
 
+// Makes `node` a root at all times.
 pub fn Forest.detach(edit self, node: Size) {
-  proved require node < @parents.size
-  claim @parents == (old @parents).with_item_at(node, none)
+  proved require node < @timelines.size
+  claim @has_same_timelines(old self, except: node) and @timelines[node].terms.size == 0
 
-  @parents[node] = none
+  @timelines[node] = Timeline.new()
 }
 
-fn Forest.is_at_or_above(self, upper: Size, node: Size) -> Bool {
-  proved require node < @parents.size
-  claim result == @contains(upper, node)
-
-  var at = node
-  while at != upper {
-    decreases @rank(at)
-
-    at = @parents[at] else return false
-  }
-
-  true
+pub spec fn Forest.has_same_timelines(self, other: Forest, except: Size) -> Bool {
+  @timelines.size == other.timelines.size
+    and every node, line in @timelines { node == except or identical(line, other.timelines[node]) }
 }
 
-pub fn Forest.root(self, node: Size) -> Size {
-  proved require node < @parents.size
+pub fn Forest.parent_at(self, node: Size, time: Tick) -> Size? {
+  proved require node < @timelines.size
+  claim result == @parent(node, time)
+
+  @timelines[node].term_at(time)?.parent
+}
+
+pub spec fn Forest.ever_contains(self, upper: Int, node: Int, first: Tick, last: Tick) -> Bool {
+  any time: Tick { first <= time <= last and @contains(upper, node, time) }
+}
+
+// Whether `upper` is `node` or one of its ancestors at any time from `first` to `last`. It works
+// backward, and looks once at each stretch in which the way between the two stays the same.
+pub fn Forest.is_ever_above(self, upper: Size, node: Size, first: Tick, last: Tick) -> Bool {
+  proved require upper < @timelines.size and node < @timelines.size
   claim terminates
-  claim result < @parents.size and @contains(result, node) and @parent(result) is none
+  claim result == @ever_contains(upper, node, first, last)
 
-  var at = node
-  while @parents[at] is some(parent) {
-    invariant every upper: Int {
-      if @contains(upper, at) { @contains(upper, node) }
+  var time = last
+  while time >= first {
+    invariant time <= last and every later: Tick {
+      if time < later <= last { not @contains(upper, node, later) }
     }
 
-    decreases @rank(at)
+    decreases time - earliest
 
-    at = parent
+    // A root can only be above a node by being its root, which is quicker to find than a route.
+    (top, start) = if @parent_at(upper, time) is not none
+        and @route(upper, node, time) is some(route) {
+      (route.ancestor, @route_start(route, time))
+    } else {
+      @root(node, time)
+    }
+
+    if top == upper { return true }
+    time = Tick.of(start - 1) else break
   }
 
-  at
+  false
+}
+
+// Returns the node's root at that time, and since when its way up there has been the same.
+pub fn Forest.root(self, node: Size, time: Tick) -> (Size, Tick) {
+  proved require node < @timelines.size
+  claim terminates
+  claim result.0 < @timelines.size and result.1 <= time
+  claim @contains(result.0, node, time) and @parent(result.0, time) is none
+  claim every earlier: Tick, upper: Size {
+    if result.1 <= earlier <= time {
+      @contains(upper, node, earlier) == @contains(upper, node, time)
+    }
+  }
+
+  var at = node, start: Tick = earliest
+  while @timelines[at].term_at(time) is some(term) {
+    decreases @rank(at, time)
+
+    at = term.parent
+    start = max(start, term.start)
+  }
+
+  (at, start)
 }
 
 // The way between two nodes. Each list climbs from its end of the route, and leaves out the
 // ancestor.
 pub data Route { ancestor: Size, from_source: List<Size>, from_target: List<Size> }
 
-pub spec fn Forest.is_route(self, route: Route, source: Int, target: Int) -> Bool {
-  route.ancestor < @parents.size
-    and @contains(route.ancestor, source)
-    and @contains(route.ancestor, target)
-    and @is_climb(route.from_source, source, route.ancestor)
-    and @is_climb(route.from_target, target, route.ancestor)
-    and @is_rising(route.from_source)
-    and @is_rising(route.from_target)
+pub spec fn Forest.is_route(self, route: Route, source: Int, target: Int, time: Tick) -> Bool {
+  route.ancestor < @timelines.size
+    and @contains(route.ancestor, source, time)
+    and @contains(route.ancestor, target, time)
+    and @is_climb(route.from_source, source, route.ancestor, time)
+    and @is_climb(route.from_target, target, route.ancestor, time)
+    and @is_rising(route.from_source, time)
+    and @is_rising(route.from_target, time)
     and every node: Size {
-      route.from_source.has(node) == (@contains(node, source) and not @contains(node, target))
-        and route.from_target.has(node) == (@contains(node, target) and not @contains(node, source))
+      route.from_source.has(node)
+          == (@contains(node, source, time) and not @contains(node, target, time))
+        and route.from_target.has(node)
+          == (@contains(node, target, time) and not @contains(node, source, time))
     }
 }
 
@@ -167,92 +220,133 @@ pub proof fn route_is_unique(
   top: Size,
   left: [Size],
   right: [Size],
+  time: Tick,
 ) {
-  require forest.is_route(route, source, target)
-  require forest.is_climb(left, source, top) and forest.is_climb(right, target, top)
+  require forest.is_route(route, source, target, time)
+  require forest.is_climb(left, source, top, time) and forest.is_climb(right, target, top, time)
   require every node in left { not right.has(node) }
   claim route.ancestor == top and route.from_source == left and route.from_target == right
 
-  climb_has_what_is_between(forest, left, source, top)
-  climb_has_what_is_between(forest, right, target, top)
-  climb_has_what_is_between(forest, route.from_source, source, route.ancestor)
+  climb_has_what_is_between(forest, left, source, top, time)
+  climb_has_what_is_between(forest, right, target, top, time)
+  climb_has_what_is_between(forest, route.from_source, source, route.ancestor, time)
 
   // The two tops are each at or above the other, so they're the same node.
-  prove forest.contains(route.ancestor, top) and forest.contains(top, route.ancestor)
-  ancestors_are_shallower(forest, top, route.ancestor)
-  ancestors_are_shallower(forest, route.ancestor, top)
-  climb_is_unique(forest, left, route.from_source, source, top)
-  climb_is_unique(forest, right, route.from_target, target, top)
+  prove forest.contains(route.ancestor, top, time) and forest.contains(top, route.ancestor, time)
+  ancestors_are_shallower(forest, top, route.ancestor, time)
+  ancestors_are_shallower(forest, route.ancestor, top, time)
+  climb_is_unique(forest, left, route.from_source, source, top, time)
+  climb_is_unique(forest, right, route.from_target, target, top, time)
 }
 
-pub proof fn climb_has_what_is_between(forest: Forest, nodes: [Size], start: Size, top: Size) {
-  require forest.is_climb(nodes, start, top)
+pub proof fn climb_has_what_is_between(
+  forest: Forest,
+  nodes: [Size],
+  start: Size,
+  top: Size,
+  time: Tick,
+) {
+  require forest.is_climb(nodes, start, top, time)
   decreases nodes.size
   claim every node: Size {
-    forest.contains(node, start) == (nodes.has(node) or forest.contains(node, top))
+    forest.contains(node, start, time) == (nodes.has(node) or forest.contains(node, top, time))
   }
 
   claim not nodes.has(top)
 
-  if not nodes.is_empty() and forest.parent(start) is some(parent) {
-    climb_has_what_is_between(forest, nodes[1..], parent, top)
+  if not nodes.is_empty() and forest.parent(start, time) is some(parent) {
+    climb_has_what_is_between(forest, nodes[1..], parent, top, time)
   }
 }
 
-proof fn climb_is_unique(forest: Forest, a: [Size], b: [Size], start: Size, top: Size) {
-  require forest.is_climb(a, start, top) and forest.is_climb(b, start, top)
+proof fn climb_is_unique(forest: Forest, a: [Size], b: [Size], start: Size, top: Size, time: Tick) {
+  require forest.is_climb(a, start, top, time) and forest.is_climb(b, start, top, time)
   require not a.has(top) and not b.has(top)
   decreases a.size
   claim a == b
 
-  if not a.is_empty() and not b.is_empty() and forest.parent(start) is some(parent) {
-    climb_is_unique(forest, a[1..], b[1..], parent, top)
+  if not a.is_empty() and not b.is_empty() and forest.parent(start, time) is some(parent) {
+    climb_is_unique(forest, a[1..], b[1..], parent, top, time)
   }
 }
 
 // Returns none if the nodes have no ancestor in common.
-pub fn Forest.route(self, source: Size, target: Size) -> Route? {
-  proved require source < @parents.size and target < @parents.size
+pub fn Forest.route(self, source: Size, target: Size, time: Tick) -> Route? {
+  proved require source < @timelines.size and target < @timelines.size
   claim terminates
   claim if result is some(route) {
-    @is_route(route, source, target)
+    @is_route(route, source, target, time)
   } else {
-    every node: Size { not (@contains(node, source) and @contains(node, target)) }
+    every node: Size {
+      not (@contains(node, source, time) and @contains(node, target, time))
+    }
   }
 
-  ancestor = try @common_ancestor(source, target)
-  Route { ancestor, from_source: @climb(source, ancestor), from_target: @climb(target, ancestor) }
+  ancestor = try @common_ancestor(source, target, time)
+  Route {
+    ancestor,
+    from_source: @climb(source, ancestor, time),
+    from_target: @climb(target, ancestor, time),
+  }
 }
 
-fn Forest.common_ancestor(self, source: Size, target: Size) -> Size? {
-  proved require source < @parents.size and target < @parents.size
+// Returns when the newest of a route's links came into force.
+pub fn Forest.route_start(self, route: Route, time: Tick) -> Tick {
+  proved require @has_links(route, time)
+  claim result <= time
+
+  max(@newest_start(route.from_source, time), @newest_start(route.from_target, time))
+}
+
+fn Forest.newest_start(self, nodes: [Size], time: Tick) -> Tick {
+  proved require every node in nodes { @parent(node, time) is not none }
+  claim result <= time
+
+  var start: Tick = earliest
+  for node in nodes {
+    term = @timelines[node].term_at(time) else never
+    start = max(start, term.start)
+  }
+
+  start
+}
+
+pub spec fn Forest.has_links(self, route: Route, time: Tick) -> Bool {
+  (every node in route.from_source { @parent(node, time) is not none })
+    and every node in route.from_target { @parent(node, time) is not none }
+}
+
+fn Forest.common_ancestor(self, source: Size, target: Size, time: Tick) -> Size? {
+  proved require source < @timelines.size and target < @timelines.size
   claim if result is some(ancestor) {
-    ancestor < @parents.size and @contains(ancestor, source) and @contains(ancestor, target)
+    ancestor < @timelines.size
+      and @contains(ancestor, source, time)
+      and @contains(ancestor, target, time)
   }
 
   claim every node: Size {
-    (@contains(node, source) and @contains(node, target))
-      == (result is some(ancestor) and @contains(node, ancestor))
+    (@contains(node, source, time) and @contains(node, target, time))
+      == (result is some(ancestor) and @contains(node, ancestor, time))
   }
 
-  var a = source, b = target, lead = @depth_difference(source, target)
+  var a = source, b = target, lead = @depth_difference(source, target, time)
   while a != b {
-    invariant lead == @ancestor_count(a) - @ancestor_count(b)
+    invariant lead == @ancestor_count(a, time) - @ancestor_count(b, time)
     invariant every node: Size {
-      (@contains(node, source) and @contains(node, target))
-        == (@contains(node, a) and @contains(node, b))
+      (@contains(node, source, time) and @contains(node, target, time))
+        == (@contains(node, a, time) and @contains(node, b, time))
     }
 
-    decreases @ancestor_count(a) + @ancestor_count(b)
+    decreases @ancestor_count(a, time) + @ancestor_count(b, time)
 
     // The deeper of the two can't be the other's ancestor, so it's safe to step past it.
-    proof ancestors_are_shallower(self, a, b)
-    proof ancestors_are_shallower(self, b, a)
+    proof ancestors_are_shallower(self, a, b, time)
+    proof ancestors_are_shallower(self, b, a, time)
     if lead >= 0 {
-      a = try @parents[a]
+      a = try @parent_at(a, time)
       lead -= 1
     } else {
-      b = try @parents[b]
+      b = try @parent_at(b, time)
       lead += 1
     }
   }
@@ -262,18 +356,18 @@ fn Forest.common_ancestor(self, source: Size, target: Size) -> Size? {
 
 // Returns how much deeper `source` is than `target`. It looks twice as far up each time until the
 // two meet, so the work depends on the way between them, and not on how much is above it.
-fn Forest.depth_difference(self, source: Size, target: Size) -> Int {
-  proved require source < @parents.size and target < @parents.size
-  claim result == @ancestor_count(source) - @ancestor_count(target)
+fn Forest.depth_difference(self, source: Size, target: Size, time: Tick) -> Int {
+  proved require source < @timelines.size and target < @timelines.size
+  claim result == @ancestor_count(source, time) - @ancestor_count(target, time)
 
   var reach = 1
   loop {
     invariant reach >= 1
-    decreases max(@ancestor_count(source) + @ancestor_count(target) + 1 - reach, 0)
+    decreases max(@ancestor_count(source, time) + @ancestor_count(target, time) + 1 - reach, 0)
 
     twice = reach.checked_mul(2) else panic("no tree is that deep")
-    (top, up) = @ascend(source, reach, goal: none)
-    (end, down) = @ascend(target, twice, goal: top)
+    (top, up) = @ascend(source, reach, time, goal: none)
+    (end, down) = @ascend(target, twice, time, goal: top)
     are_roots = up < reach and down < twice
     if end == top or are_roots { return up - down }
     reach = twice
@@ -282,43 +376,46 @@ fn Forest.depth_difference(self, source: Size, target: Size) -> Int {
 
 // Goes up from `node` by `limit` steps, or until it's at `goal` or a root. Returns where it
 // stopped, and the number of steps.
-fn Forest.ascend(self, node: Size, limit: Int, goal: Size?) -> (Size, Int) {
-  proved require node < @parents.size and limit >= 0
-  claim 0 <= result.1 <= limit and result.1 == @ancestor_count(node) - @ancestor_count(result.0)
-  claim result.1 == limit or result.0 == goal or @parent(result.0) is none
+fn Forest.ascend(self, node: Size, limit: Int, time: Tick, goal: Size?) -> (Size, Int) {
+  proved require node < @timelines.size and limit >= 0
+  claim 0 <= result.1 <= limit
+    and result.1 == @ancestor_count(node, time) - @ancestor_count(result.0, time)
+  claim result.1 == limit or result.0 == goal or @parent(result.0, time) is none
 
   var at = node, steps = 0
   while steps < limit and at != goal {
-    invariant steps == @ancestor_count(node) - @ancestor_count(at)
+    invariant steps == @ancestor_count(node, time) - @ancestor_count(at, time)
 
-    at = @parents[at] else break
+    at = @parent_at(at, time) else break
     steps += 1
   }
 
   (at, steps)
 }
 
-fn Forest.climb(self, start: Size, top: Size) -> List<Size> {
-  proved require start < @parents.size and @contains(top, start)
-  claim @is_climb(result, start, top) and @is_rising(result)
+fn Forest.climb(self, start: Size, top: Size, time: Tick) -> List<Size> {
+  proved require start < @timelines.size and @contains(top, start, time)
+  claim @is_climb(result, start, top, time) and @is_rising(result, time)
   claim every node: Size {
-    result.has(node) == (@contains(node, start) and not @contains(node, top))
+    result.has(node) == (@contains(node, start, time) and not @contains(node, top, time))
   }
 
   var nodes = List<Size>(), at = start
   while at != top {
-    invariant at < @parents.size and @contains(top, at) and @is_climb(nodes, start, at)
-    invariant @is_rising(nodes) and every node in nodes { @contains(at, node) }
+    invariant at < @timelines.size
+      and @contains(top, at, time)
+      and @is_climb(nodes, start, at, time)
+    invariant @is_rising(nodes, time) and every node in nodes { @contains(at, node, time) }
     invariant every node: Size {
-      @contains(node, start) == (nodes.has(node) or @contains(node, at))
+      @contains(node, start, time) == (nodes.has(node) or @contains(node, at, time))
     }
 
-    decreases @rank(at)
+    decreases @rank(at, time)
 
-    proof ancestors_are_shallower(self, top, at)
-    proof ancestors_are_shallower(self, at, top)
+    proof ancestors_are_shallower(self, top, at, time)
+    proof ancestors_are_shallower(self, at, top, time)
     nodes.push(at)
-    at = @parents[at] else never
+    at = @parent_at(at, time) else never
   }
 
   nodes

@@ -1,57 +1,91 @@
 fn forest_of(parents: [Size?]) -> Forest {
   var forest = Forest.new()
-  for parent in parents { forest.add(parent) }
+  for parent in parents { forest.add_under(parent) }
   forest
+}
+
+fn Forest.add_under(edit self, parent: Size?) {
+  @add()
+  if parent is some(above) {
+    @attach(@timelines.size - 1, Term { start: earliest, parent: above })
+  }
+}
+
+// Attaches the node, unless that would make a loop.
+fn Forest.offer(edit self, node: Size, parent: Size, start: Tick = earliest) -> Bool {
+  if @is_ever_above(node, parent, start, latest) { return false }
+  @attach(node, Term { start, parent })
+  true
+}
+
+fn Forest.parents(self, time: Tick = 0) -> List<Size?> {
+  @timelines.map(line => line.term_at(time)?.parent)
 }
 
 test "a node can't go under itself, its child or its grandchild" {
   var forest = forest_of([none, 0, 1])
-  expect not forest.attach(0, each(0, 1, 2))
-  expect forest.parents == [none, 0, 1]
+  expect not forest.offer(0, each(0, 1, 2))
+  expect forest.parents() == [none, 0, 1]
 }
 
 test "a root can go under a node that was added after it" {
   var forest = forest_of([none, 0, none, 2])
-  expect forest.attach(0, 3)
-  expect forest.parents == [3, 0, none, 2]
-  expect not forest.attach(2, 1)
+  expect forest.offer(0, 3)
+  expect forest.parents() == [3, 0, none, 2]
+  expect not forest.offer(2, 1)
+}
+
+test "a node can't go under one that it will carry later, even for one tick" {
+  var forest = forest_of([none, 0, 0, 1])
+  expect forest.offer(1, 2, start: 10) and forest.offer(1, 0, start: 11)
+  expect not forest.offer(2, each(1, 3), start: each(5, 10))
+  expect forest.offer(2, 3, start: 11)
+  expect forest.parents(10) == [none, 2, 0, 1] and forest.parents(11) == [none, 0, 3, 1]
+}
+
+test "parents from different times don't add up to a loop" {
+  // 1 is under 2 only before 2 is under 3.
+  var forest = forest_of([none, 0, 0, 0])
+  expect forest.offer(1, 2, start: 5) and forest.offer(1, 0, start: 10)
+  expect forest.offer(2, 3, start: 10)
+  expect forest.offer(3, 1, start: 1)
 }
 
 // 0 has the children 1 and 5. 1 has 2 and 4, and 2 has 3. 6 stands alone.
 fn sample() -> Forest { forest_of([none, 0, 1, 2, 1, 0, none]) }
 
 test "a route turns around at the nearest common ancestor" {
-  expect sample().route(3, 4) == Route { ancestor: 1, from_source: [3, 2], from_target: [4] }
-  expect sample().route(5, 2) == Route { ancestor: 0, from_source: [5], from_target: [2, 1] }
+  expect sample().route(3, 4, 0) == Route { ancestor: 1, from_source: [3, 2], from_target: [4] }
+  expect sample().route(5, 2, 0) == Route { ancestor: 0, from_source: [5], from_target: [2, 1] }
 }
 
 test "either end can be the ancestor, or both" {
-  expect sample().route(3, 1) == Route { ancestor: 1, from_source: [3, 2], from_target: [] }
-  expect sample().route(1, 3) == Route { ancestor: 1, from_source: [], from_target: [3, 2] }
-  expect sample().route(2, 2) == Route { ancestor: 2, from_source: [], from_target: [] }
+  expect sample().route(3, 1, 0) == Route { ancestor: 1, from_source: [3, 2], from_target: [] }
+  expect sample().route(1, 3, 0) == Route { ancestor: 1, from_source: [], from_target: [3, 2] }
+  expect sample().route(2, 2, 0) == Route { ancestor: 2, from_source: [], from_target: [] }
 }
 
 test "nodes under different roots have no route" {
-  expect sample().route(3, 6) is none and sample().route(6, 0) is none
-  expect sample().root(3) == 0 and sample().root(6) == 6
+  expect sample().route(3, 6, 0) is none and sample().route(6, 0, 0) is none
+  expect sample().root(3, 0).0 == 0 and sample().root(6, 0).0 == 6
 }
 
 test "two branches of any lengths meet where they part, however much is above" {
   above = each(0, 1, 20)
   lengths = [each(0..10), each(0..10)]
   var forest = forest_of([none]), ends = List<Size>()
-  for node in 0..above { forest.add(node) }
+  for node in 0..above { forest.add_under(node) }
   for length in lengths {
     var end = above
     for _ in 0..length {
-      forest.add(end)
-      end = forest.parents.size - 1
+      forest.add_under(end)
+      end = forest.timelines.size - 1
     }
 
     ends.push(end)
   }
 
-  expect forest.route(ends[0], ends[1]) is some(route)
+  expect forest.route(ends[0], ends[1], 0) is some(route)
     and route.ancestor == above
     and [route.from_source.size, route.from_target.size] == lengths
 }

@@ -5,7 +5,7 @@ part of posetree
 pub proof fn no_frame_is_its_own_ancestor(tree: Tree, frame: Str) {
   claim if tree.parent(frame) is some(parent) { not tree.contains(frame, parent) }
 
-  if tree.ids.get(frame) is some(id) { forest.no_node_is_its_own_ancestor(tree.forest, id) }
+  if tree.ids.get(frame) is some(id) { forest.no_node_is_its_own_ancestor(tree.forest, id, latest) }
 }
 
 // Two trees that have the same links on a route give the same answer or the same refusal. They may

@@ -45,8 +45,8 @@ spec fn Tree.id_in(self, other: Tree, id: Size) -> Size {
 // Whether `ids` here and `others` there are the same frames, with the same parents.
 spec fn Tree.has_same_frames(self, other: Tree, ids: [Size], others: [Size]) -> Bool {
   ids.size == others.size and every i, id in ids {
-    @forest.parent(id) is some(parent)
-      and other.forest.parent(others[i]) is some(other_parent)
+    @forest.parent(id, latest) is some(parent)
+      and other.forest.parent(others[i], latest) is some(other_parent)
       and @frames[id].name == other.frames[others[i]].name
       and @frames[parent].name == other.frames[other_parent].name
   }
@@ -54,12 +54,14 @@ spec fn Tree.has_same_frames(self, other: Tree, ids: [Size], others: [Size]) -> 
 
 // A climb in `a` is a climb in `b` too, if `b` gives those frames the same parents.
 proof fn climb_carries_over(a: Tree, b: Tree, ids: [Size], start: Size, top: Size) {
-  require start < a.frames.size and top < a.frames.size and a.forest.is_climb(ids, start, top)
+  require start < a.frames.size
+    and top < a.frames.size
+    and a.forest.is_climb(ids, start, top, latest)
   require every id in ids { a.parent(a.frames[id].name) == b.parent(a.frames[id].name) }
 
   spec others = ids.map(id => a.id_in(b, id))
   claim a.has_same_frames(b, ids, others)
-  claim b.forest.is_climb(others, a.id_in(b, start), a.id_in(b, top))
+  claim b.forest.is_climb(others, a.id_in(b, start), a.id_in(b, top), latest)
   claim b.knows(a.frames[start].name) == b.knows(a.frames[top].name)
 }
 
@@ -78,12 +80,14 @@ proof fn stays_connected(a: Tree, b: Tree, source: Str, target: Str) {
       route.from_source.map(id => a.id_in(b, id)),
       a.id_in(b, source_id),
       top,
+      latest,
     )
     forest.climb_has_what_is_between(
       b.forest,
       route.from_target.map(id => a.id_in(b, id)),
       a.id_in(b, target_id),
       top,
+      latest,
     )
   }
 }
@@ -112,6 +116,7 @@ proof fn routes_match(a: Tree, b: Tree, route: Route, other: Route, source: Str,
       top,
       left,
       right,
+      latest,
     )
   }
 }
@@ -252,7 +257,7 @@ proof fn trimming_keeps_readings(
   time: Moment,
 ) {
   require trimmed.is_trimmed_from(whole, cutoff)
-  require every id in ids { whole.forest.parent(id) is not none }
+  require every id in ids { whole.forest.parent(id, latest) is not none }
   require time >= cutoff or trimmed.first_gap_in(ids, time) is none
   claim whole.has_same_readings(trimmed, ids, ids, time)
 }

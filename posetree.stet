@@ -11,6 +11,7 @@ import ./history { History, Sample }
 import ./poses
 import ./problems
 import ./spans
+import ./timeline { Term, earliest, latest }
 
 pub type Point = poses.Point
 pub type Rotation = poses.Rotation
@@ -30,10 +31,12 @@ type Frame { name: Text, motion: Motion? }
 
 // A frame's id is its place in `frames`, and also its node in the forest.
 pub type Tree { ids: Map<Text, Size>, frames: List<Frame>, forest: Forest }
-  claim @frames.size == @forest.parents.size
+  claim @frames.size == @forest.timelines.size
   claim every name, id in @ids { id < @frames.size and @frames[id].name == name }
   claim every id, frame in @frames { @ids.get(frame.name) == id }
-  claim every id, frame in @frames { (frame.motion is none) == (@forest.parent(id) is none) }
+  claim every id, frame in @frames {
+    (frame.motion is none) == (@forest.parent(id, latest) is none)
+  }
 
 pub fn Tree.new() -> Tree {
   claim every name: Text { not result.knows(name) }
@@ -52,7 +55,7 @@ pub fn Tree.names(self) -> List<Text> {
 pub fn Tree.parent(self, frame: Str) -> Str? {
   from self
 
-  @frames[try @forest.parents[try @ids.get(frame)]].name
+  @frames[try @forest.parent_at(try @ids.get(frame), latest)].name
 }
 
 // Records where `frame` was within `parent` at one moment. Either frame may be new, and poses may
@@ -157,7 +160,7 @@ fn Tree.checked_link(self, frame: Str, parent: Str, pose: Pose) -> Size? {
   if not poses.is_rotation(pose.turn) { fail refusal(frame, parent, :bad_rotation) }
 
   id = try @ids.get(frame)
-  known = @frames[try @forest.parents[id]].name
+  known = @frames[try @forest.parent_at(id, latest)].name
   if known != parent { fail refusal(frame, parent, :other_parent(known)) }
   id
 }
@@ -177,24 +180,26 @@ fn Tree.add_link(edit self, frame: Str, parent: Str, take motion: Motion) {
 
   if frame == parent { fail refusal(frame, parent, :cycle) }
 
-  // A new parent can't be part of a cycle, so a refusal never leaves one behind.
-  parent_id = @ids.get(parent) else { @add_frame(Frame { name: parent, motion: none }, none) }
-  if @ids.get(frame) is some(id) {
-    if not @forest.attach(id, parent_id) { fail refusal(frame, parent, :cycle) }
-    @frames[id].motion = motion
-  } else {
-    _ = @add_frame(Frame { name: frame, motion }, parent_id)
+  // A new frame can't be part of a cycle, so a refusal never leaves one behind.
+  if @ids.get(frame) is some(id)
+      and @ids.get(parent) is some(above)
+      and @forest.is_ever_above(id, above, earliest, latest) {
+    fail refusal(frame, parent, :cycle)
   }
+
+  parent_id = @ids.get(parent) else { @add_frame(parent) }
+  id = @ids.get(frame) else { @add_frame(frame) }
+  @forest.attach(id, Term { start: earliest, parent: parent_id })
+  @frames[id].motion = motion
 }
 
-fn Tree.add_frame(edit self, take frame: Frame, parent: Size?) -> Size {
-  proved require not @ids.has(frame.name) and (frame.motion is none) == (parent is none)
-  proved require if parent is some(id) { id < @frames.size }
+fn Tree.add_frame(edit self, name: Str) -> Size {
+  proved require not @ids.has(name)
 
   id = @frames.size
-  @ids[frame.name] = id
-  @frames.push(frame)
-  @forest.add(parent)
+  @ids[name] = id
+  @frames.push(Frame { name, motion: none })
+  @forest.add()
   id
 }
 
@@ -213,7 +218,7 @@ pub spec fn Tree.contains(self, upper: Str, frame: Str) -> Bool {
   upper == frame
     or (@ids.get(upper) is some(above)
       and @ids.get(frame) is some(id)
-      and @forest.contains(above, id))
+      and @forest.contains(above, id, latest))
 }
 
 pub spec fn Tree.has_recorded(self, frame: Str, parent: Str, time: Moment, pose: Pose) -> Bool {

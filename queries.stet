@@ -173,7 +173,8 @@ fn Tree.route(self, source: Str, target: Str) -> Route {
   claim if succeeds {
     every id: Size {
       (result.from_source.has(id) or result.from_target.has(id))
-        == (@forest.parent(id) is not none and @is_on_route(@frames[id].name, source, target))
+        == (@forest.parent(id, latest) is not none
+          and @is_on_route(@frames[id].name, source, target))
     }
   }
 
@@ -185,11 +186,11 @@ fn Tree.route(self, source: Str, target: Str) -> Route {
 
   source_id = @id(source)
   target_id = @id(target)
-  @forest.route(source_id, target_id) else fail LookupError.disconnected(Disconnection {
+  @forest.route(source_id, target_id, latest) else fail LookupError.disconnected(Disconnection {
     source,
-    source_root: @frames[@forest.root(source_id)].name,
+    source_root: @frames[@forest.root(source_id, latest).0].name,
     target,
-    target_root: @frames[@forest.root(target_id)].name,
+    target_root: @frames[@forest.root(target_id, latest).0].name,
   })
 }
 
@@ -238,14 +239,14 @@ fn Tree.route_links(self, route: Route) -> List<Link> {
 }
 
 fn Tree.link(self, id: Size) -> Link {
-  proved require @forest.parent(id) is not none
+  proved require @forest.parent(id, latest) is not none
 
-  parent = @forest.parents[id] else never
+  parent = @forest.parent_at(id, latest) else never
   Link { frame: @frames[id].name, parent: @frames[parent].name }
 }
 
 fn Tree.link_poses(self, ids: [Size], time: Moment) -> List<Pose> {
-  proved require every id in ids { @forest.parent(id) is not none }
+  proved require every id in ids { @forest.parent(id, latest) is not none }
   claim succeeds == every id in ids { @frames[id].covers(time) }
   claim succeeds
     or (fails :outside_history(miss)
@@ -263,7 +264,7 @@ fn Tree.link_poses(self, ids: [Size], time: Moment) -> List<Pose> {
 }
 
 fn Tree.link_pose(self, id: Size, time: Moment) -> Pose {
-  proved require @forest.parent(id) is not none
+  proved require @forest.parent(id, latest) is not none
   claim succeeds == @frames[id].covers(time)
   claim succeeds
     or (fails :outside_history(miss)
@@ -313,7 +314,7 @@ pub spec fn Tree.are_connected(self, source: Str, target: Str) -> Bool {
   @ids.get(source) is some(source_id)
     and @ids.get(target) is some(target_id)
     and any id in 0..@frames.size {
-      @forest.contains(id, source_id) and @forest.contains(id, target_id)
+      @forest.contains(id, source_id, latest) and @forest.contains(id, target_id, latest)
     }
 }
 
@@ -430,7 +431,7 @@ spec fn Frame.is_at(self, time: Moment, pose: Pose) -> Bool {
 spec fn Tree.is_route(self, route: Route, source: Str, target: Str) -> Bool {
   @ids.get(source) is some(source_id)
     and @ids.get(target) is some(target_id)
-    and @forest.is_route(route, source_id, target_id)
+    and @forest.is_route(route, source_id, target_id, latest)
 }
 
 // The first link that doesn't cover that moment, in the order that a lookup reads them.
@@ -443,6 +444,6 @@ spec fn Tree.first_gap_in(self, ids: [Size], time: Moment) -> Size? {
 }
 
 spec fn Tree.has_links(self, route: Route) -> Bool {
-  (every id in route.from_source { @forest.parent(id) is not none })
-    and every id in route.from_target { @forest.parent(id) is not none }
+  (every id in route.from_source { @forest.parent(id, latest) is not none })
+    and every id in route.from_target { @forest.parent(id, latest) is not none }
 }

@@ -81,12 +81,18 @@ pub fn Timeline.span(self, place: Size) -> Span {
 // Ends the latest term, if there is one, and starts another.
 pub fn Timeline.add(edit self, term: Term) {
   proved require every known in @terms { known.start < term.start }
-  claim @terms.items() == old @terms.items() + [term]
-  claim every time: Tick {
-    @place(time) == if time >= term.start { old @terms.size } else { (old self).place(time) }
-  }
+  claim @is_extension_of(old self, term)
 
   @terms.push_back(term)
   prove every i in 0..old @terms.size { @terms[i] == (old @terms)[i] }
   prove @terms[old @terms.size] == term
+}
+
+pub spec fn Timeline.is_extension_of(self, before: Timeline, term: Term) -> Bool {
+  @terms.size == before.terms.size + 1
+    and @terms[before.terms.size] == term
+    and (every i in 0..before.terms.size { @terms[i] == before.terms[i] })
+    and every time: Tick {
+      @place(time) == if time >= term.start { before.terms.size } else { before.place(time) }
+    }
 }
