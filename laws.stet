@@ -2,17 +2,18 @@
 
 part of posetree
 
-pub proof fn no_frame_is_its_own_ancestor(tree: Tree, frame: Str) {
-  claim if tree.parent(frame) is some(parent) { not tree.contains(frame, parent) }
+pub proof fn no_frame_is_its_own_ancestor(tree: Tree, frame: Str, now: Tick) {
+  claim if tree.parent_when(frame, now) is some(parent) { not tree.contains(frame, parent, now) }
 
-  if tree.ids.get(frame) is some(id) { forest.no_node_is_its_own_ancestor(tree.forest, id, latest) }
+  if tree.ids.get(frame) is some(id) { forest.no_node_is_its_own_ancestor(tree.forest, id, now) }
 }
 
-// Two trees that have the same links on a route give the same answer or the same refusal. They may
-// differ in any other way: in what's above the common ancestor or on other branches, in which
-// frames they have, and in the order that they were told of them.
+// Two trees that have the same links on a moment's route give the same answer or the same refusal.
+// They may differ in any other way: in what's above the common ancestor or on other branches, in
+// the links of other times, in which frames they have, and in the order that they were told of
+// them.
 pub proof fn other_links_never_matter(a: Tree, b: Tree, source: Str, target: Str, time: Moment) {
-  require a.shares_route(b, source, target)
+  require a.shares_route(b, source, target, tick(time))
 
   claim if a.lookup(source, target, time) returns answer {
     if b.lookup(source, target, time) returns other { identical(answer, other) }
@@ -25,13 +26,14 @@ pub proof fn other_links_never_matter(a: Tree, b: Tree, source: Str, target: Str
   claim if a.lookup(source, target, time) returns _ { not (b.lookup(source, target, time) fails) }
   claim if b.lookup(source, target, time) returns _ { not (a.lookup(source, target, time) fails) }
 
-  stays_connected(a, b, source, target)
-  if a.route(source, target) returns route and b.route(source, target) returns other {
-    routes_match(a, b, route, other, source, target)
+  stays_connected(a, b, source, target, tick(time))
+  if a.route(source, target, tick(time)) returns route
+      and b.route(source, target, tick(time)) returns other {
+    routes_match(a, b, route, other, source, target, tick(time))
     same_lookups_agree(a, b, route, other, source, target, time)
-    same_spans_agree(a, b, route.from_source, other.from_source)
-    same_spans_agree(a, b, route.from_target, other.from_target)
-    prove identical(a.route_span(route), b.route_span(other))
+    same_spans_agree(a, b, route.from_source, other.from_source, tick(time))
+    same_spans_agree(a, b, route.from_target, other.from_target, tick(time))
+    prove identical(a.route_span(route, tick(time)), b.route_span(other, tick(time)))
   }
 
   if a.lookup(source, target, time) fails :outside_history(miss)
@@ -50,7 +52,8 @@ pub proof fn other_links_never_matter_across(
   target_time: Moment,
   anchor: Str,
 ) {
-  require a.shares_route(b, source, anchor) and a.shares_route(b, anchor, target)
+  require a.shares_route(b, source, anchor, tick(source_time))
+  require a.shares_route(b, anchor, target, tick(target_time))
 
   spec in_a = a.lookup_across(source, source_time, target, target_time, anchor)
   spec in_b = b.lookup_across(source, source_time, target, target_time, anchor)
@@ -72,15 +75,17 @@ pub proof fn other_links_never_matter_across(
 
 // Whether the two frames are connected here, and `other` has each link on their route just as it is
 // here. A route from a frame to itself has no links, so then `other` only has to know that frame.
-pub spec fn Tree.shares_route(self, other: Tree, source: Str, target: Str) -> Bool {
-  @has_same_route(other, source, target) and every frame: Text {
-    if @is_on_route(frame, source, target) { identical(@motion(frame), other.motion(frame)) }
+pub spec fn Tree.shares_route(self, other: Tree, source: Str, target: Str, now: Tick) -> Bool {
+  @has_same_route(other, source, target, now) and every frame: Text {
+    if @is_on_route(frame, source, target, now) { @has_same_link(other, frame, now) }
   }
 }
 
-spec fn Tree.has_same_route(self, other: Tree, source: Str, target: Str) -> Bool {
-  @are_connected(source, target) and other.knows(source) and every frame: Text {
-    if @is_on_route(frame, source, target) { @parent(frame) == other.parent(frame) }
+spec fn Tree.has_same_route(self, other: Tree, source: Str, target: Str, now: Tick) -> Bool {
+  @are_connected(source, target, now) and other.knows(source) and every frame: Text {
+    if @is_on_route(frame, source, target, now) {
+      @parent_when(frame, now) == other.parent_when(frame, now)
+    }
   }
 }
 
@@ -110,8 +115,8 @@ pub proof fn forgetting_changes_no_answer(
     if after fails other { is_same_refusal(error, other) }
   }
 
-  same_shape_has_same_route(whole, trimmed, source, target)
-  if whole.route(source, target) returns route {
+  same_shape_has_same_route(whole, trimmed, source, target, tick(time))
+  if whole.route(source, target, tick(time)) returns route {
     if time >= cutoff or trimmed.first_gap(route, time) is none {
       trimming_keeps_readings(whole, trimmed, cutoff, route.from_source, time)
       trimming_keeps_readings(whole, trimmed, cutoff, route.from_target, time)

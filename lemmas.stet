@@ -2,19 +2,20 @@
 
 part of posetree
 
-proof fn route_is_walk(tree: Tree, route: Route, source: Str, target: Str) {
-  require tree.is_route(route, source, target)
-  claim if tree.route_links(route) returns links { tree.is_walk(links, source, target) }
+proof fn route_is_walk(tree: Tree, route: Route, source: Str, target: Str, now: Tick) {
+  require tree.is_route(route, source, target, now)
+  claim if tree.route_links(route, now) returns links { tree.is_walk(links, source, target, now) }
 
-  if tree.route_links(route) returns links {
+  if tree.route_links(route, now) returns links {
     up = route.from_source.size
     prove every i in 0..up {
-      links[i] == tree.link(route.from_source[i]) and tree.contains(links[i].frame, source)
+      links[i] == tree.link(route.from_source[i], now)
+        and tree.contains(links[i].frame, source, now)
     }
 
     prove every i in up..links.size {
-      links[i] == tree.link(route.from_target[links.size - 1 - i])
-        and not tree.contains(links[i].frame, source)
+      links[i] == tree.link(route.from_target[links.size - 1 - i], now)
+        and not tree.contains(links[i].frame, source, now)
     }
   }
 }
@@ -26,11 +27,11 @@ proof fn first_gap_is_named_first(
   target: Str,
   time: Moment,
 ) {
-  require tree.is_route(route, source, target)
+  require tree.is_route(route, source, target, tick(time))
   claim if tree.first_gap(route, time) is some(id) {
     every link: Link {
-      if tree.is_on_route(link.frame, source, target) and tree.misses(link, time) {
-        tree.is_named_first(tree.frames[id].name, link.frame, source)
+      if tree.is_on_route(link.frame, source, target, tick(time)) and tree.misses(link, time) {
+        tree.is_named_first(tree.frames[id].name, link.frame, source, tick(time))
       }
     }
   }
@@ -43,69 +44,77 @@ spec fn Tree.id_in(self, other: Tree, id: Size) -> Size {
 }
 
 // Whether `ids` here and `others` there are the same frames, with the same parents.
-spec fn Tree.has_same_frames(self, other: Tree, ids: [Size], others: [Size]) -> Bool {
+spec fn Tree.has_same_frames(self, other: Tree, ids: [Size], others: [Size], now: Tick) -> Bool {
   ids.size == others.size and every i, id in ids {
-    @forest.parent(id, latest) is some(parent)
-      and other.forest.parent(others[i], latest) is some(other_parent)
+    @forest.parent(id, now) is some(parent)
+      and other.forest.parent(others[i], now) is some(other_parent)
       and @frames[id].name == other.frames[others[i]].name
       and @frames[parent].name == other.frames[other_parent].name
   }
 }
 
 // A climb in `a` is a climb in `b` too, if `b` gives those frames the same parents.
-proof fn climb_carries_over(a: Tree, b: Tree, ids: [Size], start: Size, top: Size) {
-  require start < a.frames.size
-    and top < a.frames.size
-    and a.forest.is_climb(ids, start, top, latest)
-  require every id in ids { a.parent(a.frames[id].name) == b.parent(a.frames[id].name) }
+proof fn climb_carries_over(a: Tree, b: Tree, ids: [Size], start: Size, top: Size, now: Tick) {
+  require start < a.frames.size and top < a.frames.size and a.forest.is_climb(ids, start, top, now)
+  require every id in ids {
+    a.parent_when(a.frames[id].name, now) == b.parent_when(a.frames[id].name, now)
+  }
 
   spec others = ids.map(id => a.id_in(b, id))
-  claim a.has_same_frames(b, ids, others)
-  claim b.forest.is_climb(others, a.id_in(b, start), a.id_in(b, top), latest)
+  claim a.has_same_frames(b, ids, others, now)
+  claim b.forest.is_climb(others, a.id_in(b, start), a.id_in(b, top), now)
   claim b.knows(a.frames[start].name) == b.knows(a.frames[top].name)
 }
 
-proof fn stays_connected(a: Tree, b: Tree, source: Str, target: Str) {
-  require a.has_same_route(b, source, target)
-  claim if a.route(source, target) returns _ { b.are_connected(source, target) }
+proof fn stays_connected(a: Tree, b: Tree, source: Str, target: Str, now: Tick) {
+  require a.has_same_route(b, source, target, now)
+  claim if a.route(source, target, now) returns _ { b.are_connected(source, target, now) }
 
-  if a.route(source, target) returns route
+  if a.route(source, target, now) returns route
       and a.ids.get(source) is some(source_id)
       and a.ids.get(target) is some(target_id) {
-    climb_carries_over(a, b, route.from_source, source_id, route.ancestor)
-    climb_carries_over(a, b, route.from_target, target_id, route.ancestor)
+    climb_carries_over(a, b, route.from_source, source_id, route.ancestor, now)
+    climb_carries_over(a, b, route.from_target, target_id, route.ancestor, now)
     top = a.id_in(b, route.ancestor)
     forest.climb_has_what_is_between(
       b.forest,
       route.from_source.map(id => a.id_in(b, id)),
       a.id_in(b, source_id),
       top,
-      latest,
+      now,
     )
     forest.climb_has_what_is_between(
       b.forest,
       route.from_target.map(id => a.id_in(b, id)),
       a.id_in(b, target_id),
       top,
-      latest,
+      now,
     )
   }
 }
 
 // Both climbs carry over to `b` and still first meet at the top, so they're its route.
-proof fn routes_match(a: Tree, b: Tree, route: Route, other: Route, source: Str, target: Str) {
-  require a.has_same_route(b, source, target)
-  require a.is_route(route, source, target) and b.is_route(other, source, target)
+proof fn routes_match(
+  a: Tree,
+  b: Tree,
+  route: Route,
+  other: Route,
+  source: Str,
+  target: Str,
+  now: Tick,
+) {
+  require a.has_same_route(b, source, target, now)
+  require a.is_route(route, source, target, now) and b.is_route(other, source, target, now)
   claim a.frames[route.ancestor].name == b.frames[other.ancestor].name
-  claim a.has_same_frames(b, route.from_source, other.from_source)
-  claim a.has_same_frames(b, route.from_target, other.from_target)
+  claim a.has_same_frames(b, route.from_source, other.from_source, now)
+  claim a.has_same_frames(b, route.from_target, other.from_target, now)
 
   if a.ids.get(source) is some(source_id) and a.ids.get(target) is some(target_id) {
-    climb_carries_over(a, b, route.from_source, source_id, route.ancestor)
-    climb_carries_over(a, b, route.from_target, target_id, route.ancestor)
+    climb_carries_over(a, b, route.from_source, source_id, route.ancestor, now)
+    climb_carries_over(a, b, route.from_target, target_id, route.ancestor, now)
     left = route.from_source.map(id => a.id_in(b, id))
     right = route.from_target.map(id => a.id_in(b, id))
-    sides_stay_apart(a, b, route, left, right)
+    sides_stay_apart(a, b, route, left, right, now)
 
     top = a.id_in(b, route.ancestor)
     forest.route_is_unique(
@@ -116,25 +125,25 @@ proof fn routes_match(a: Tree, b: Tree, route: Route, other: Route, source: Str,
       top,
       left,
       right,
-      latest,
+      now,
     )
   }
 }
 
-proof fn sides_stay_apart(a: Tree, b: Tree, route: Route, left: [Size], right: [Size]) {
-  require a.has_same_frames(b, route.from_source, left)
-  require a.has_same_frames(b, route.from_target, right)
+proof fn sides_stay_apart(a: Tree, b: Tree, route: Route, left: [Size], right: [Size], now: Tick) {
+  require a.has_same_frames(b, route.from_source, left, now)
+  require a.has_same_frames(b, route.from_target, right, now)
   require every id in route.from_source { not route.from_target.has(id) }
   claim every id in left { not right.has(id) }
 }
 
-proof fn same_spans_agree(a: Tree, b: Tree, ids: [Size], others: [Size]) {
-  require a.has_same_frames(b, ids, others)
-  require every i, id in ids { identical(a.frames[id].motion, b.frames[others[i]].motion) }
+proof fn same_spans_agree(a: Tree, b: Tree, ids: [Size], others: [Size], now: Tick) {
+  require a.has_same_frames(b, ids, others, now)
+  require every i, id in ids { a.has_same_link(b, a.frames[id].name, now) }
 
-  claim a.shared_span(ids) == b.shared_span(others)
+  claim a.shared_span(ids, now) == b.shared_span(others, now)
 
-  spans.same_moments_are_same_span(a.shared_span(ids), b.shared_span(others))
+  spans.same_moments_are_same_span(a.shared_span(ids, now), b.shared_span(others, now))
 }
 
 // Whether `others` there are the links that `ids` are here, with all that `time` needs of them.
@@ -145,11 +154,14 @@ spec fn Tree.has_same_readings(
   others: [Size],
   time: Moment,
 ) -> Bool {
-  @has_same_frames(other, ids, others)
-    and every i, id in ids { other.frames[others[i]].is_trimmed_from(@frames[id], time) }
+  @has_same_frames(other, ids, others, tick(time)) and every i, id in ids {
+    @motion_of(id, tick(time)) is some(full)
+      and other.motion_of(others[i], tick(time)) is some(motion)
+      and motion.is_trimmed_from(full, time)
+  }
 }
 
-proof fn same_link_agrees(a: Frame, b: Frame, time: Moment, pose: Pose, other: Pose) {
+proof fn same_link_agrees(a: Motion, b: Motion, time: Moment, pose: Pose, other: Pose) {
   require b.is_trimmed_from(a, time) and a.is_at(time, pose) and b.is_at(time, other)
   claim identical(pose, other)
 }
@@ -163,16 +175,18 @@ proof fn same_links_agree(a: Tree, b: Tree, ids: [Size], others: [Size], time: M
 
   claim match a.first_gap_in(ids, time) {
     none => b.first_gap_in(others, time) is none
-    some(id) => b.first_gap_in(others, time) is some(other) and a.link(id) == b.link(other)
+    some(id) => b.first_gap_in(others, time) is some(other)
+      and a.link(id, tick(time)) == b.link(other, tick(time))
   }
 
-  prove every i, id in ids {
-    a.frames[id].covers(time) == b.frames[others[i]].covers(time)
-  }
+  prove every i, id in ids { a.covers(id, time) == b.covers(others[i], time) }
 
   if a.link_poses(ids, time) returns found and b.link_poses(others, time) returns other {
     prove every i, id in ids { identical(found[i], other[i]) } by {
-      same_link_agrees(a.frames[id], b.frames[others[i]], time, found[i], other[i])
+      if a.motion_of(id, tick(time)) is some(full)
+          and b.motion_of(others[i], tick(time)) is some(motion) {
+        same_link_agrees(full, motion, time, found[i], other[i])
+      }
     }
   }
 }
@@ -195,18 +209,21 @@ proof fn same_transforms_agree(a: Tree, b: Tree, route: Route, other: Route, tim
   same_links_agree(a, b, route.from_target, other.from_target, time)
 }
 
-proof fn same_shape_has_same_route(a: Tree, b: Tree, source: Str, target: Str) {
+proof fn same_shape_has_same_route(a: Tree, b: Tree, source: Str, target: Str, now: Tick) {
   require identical(a.ids, b.ids) and identical(a.forest, b.forest)
-  claim if a.route(source, target) returns route { identical(b.route(source, target), route) }
-  claim if a.route(source, target) fails error { b.route(source, target) fails error }
+  claim if a.route(source, target, now) returns route {
+    identical(b.route(source, target, now), route)
+  }
+
+  claim if a.route(source, target, now) fails error { b.route(source, target, now) fails error }
 
   prove every id in 0..a.frames.size { a.frames[id].name == b.frames[id].name }
 }
 
-proof fn same_frames_have_same_links(a: Tree, b: Tree, route: Route, other: Route) {
-  require a.has_same_frames(b, route.from_source, other.from_source)
-  require a.has_same_frames(b, route.from_target, other.from_target)
-  claim identical(a.route_links(route), b.route_links(other))
+proof fn same_frames_have_same_links(a: Tree, b: Tree, route: Route, other: Route, now: Tick) {
+  require a.has_same_frames(b, route.from_source, other.from_source, now)
+  require a.has_same_frames(b, route.from_target, other.from_target, now)
+  claim identical(a.route_links(route, now), b.route_links(other, now))
 }
 
 // This leaves out the span and where a history starts, so that it holds for a trimmed tree too.
@@ -219,8 +236,8 @@ proof fn same_lookups_agree(
   target: Str,
   time: Moment,
 ) {
-  require a.route(source, target) returns a_route and identical(a_route, route)
-  require b.route(source, target) returns b_route and identical(b_route, other)
+  require a.route(source, target, tick(time)) returns a_route and identical(a_route, route)
+  require b.route(source, target, tick(time)) returns b_route and identical(b_route, other)
   require a.frames[route.ancestor].name == b.frames[other.ancestor].name
   require a.has_same_readings(b, route.from_source, other.from_source, time)
   require a.has_same_readings(b, route.from_target, other.from_target, time)
@@ -240,12 +257,12 @@ proof fn same_lookups_agree(
   claim if in_b returns _ { not (in_a fails) }
 
   same_transforms_agree(a, b, route, other, time)
-  same_frames_have_same_links(a, b, route, other)
+  same_frames_have_same_links(a, b, route, other, tick(time))
 }
 
 proof fn same_link_has_same_miss(a: Tree, b: Tree, miss: Miss, other: Miss, time: Moment) {
   require a.explains(miss, time) and b.explains(other, time) and miss.link == other.link
-  require identical(a.motion(miss.link.frame), b.motion(miss.link.frame))
+  require identical(a.motion(miss.link.frame, tick(time)), b.motion(miss.link.frame, tick(time)))
   claim miss == other
 }
 
@@ -257,7 +274,7 @@ proof fn trimming_keeps_readings(
   time: Moment,
 ) {
   require trimmed.is_trimmed_from(whole, cutoff)
-  require every id in ids { whole.forest.parent(id, latest) is not none }
+  require every id in ids { whole.forest.parent(id, tick(time)) is not none }
   require time >= cutoff or trimmed.first_gap_in(ids, time) is none
   claim whole.has_same_readings(trimmed, ids, ids, time)
 }

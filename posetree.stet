@@ -11,7 +11,7 @@ import ./history { History, Sample }
 import ./poses
 import ./problems
 import ./spans
-import ./timeline { Term, earliest, latest }
+import ./timeline { Term, earliest, latest, tick }
 
 pub type Point = poses.Point
 pub type Rotation = poses.Rotation
@@ -23,20 +23,19 @@ pub type Reason = problems.Reason
 pub type LookupError = problems.LookupError
 pub type Disconnection = problems.Disconnection
 pub type Miss = problems.Miss
+pub type Tick = timeline.Tick  // Only claims use this. It's a Moment's `micros()`.
 
 type Motion = fixed(Pose) | moving(History)
 
-// The motion is that of the link to the frame's parent, so a root has none.
-type Frame { name: Text, motion: Motion? }
+// A frame has a link for each term in its timeline, and these are their motions. A root has none.
+type Frame { name: Text, motions: Deque<Motion> }
 
 // A frame's id is its place in `frames`, and also its node in the forest.
 pub type Tree { ids: Map<Text, Size>, frames: List<Frame>, forest: Forest }
   claim @frames.size == @forest.timelines.size
   claim every name, id in @ids { id < @frames.size and @frames[id].name == name }
   claim every id, frame in @frames { @ids.get(frame.name) == id }
-  claim every id, frame in @frames {
-    (frame.motion is none) == (@forest.parent(id, latest) is none)
-  }
+  claim every id, frame in @frames { frame.motions.size == @forest.timelines[id].terms.size }
 
 pub fn Tree.new() -> Tree {
   claim every name: Text { not result.knows(name) }
@@ -51,39 +50,44 @@ pub fn Tree.names(self) -> List<Text> {
   @ids.keys()
 }
 
-// Returns none for a root, and for a name that has never been mentioned.
+// Returns the latest parent, or none for a root and for a name that has never been mentioned.
 pub fn Tree.parent(self, frame: Str) -> Str? {
   from self
+  claim result == @parent_when(frame, latest)
 
   @frames[try @forest.parent_at(try @ids.get(frame), latest)].name
 }
 
-// Records where `frame` was within `parent` at one moment. Either frame may be new, and poses may
-// arrive in any order, but not at or before one that `forget_before` has dropped.
+// Records where `frame` was within `parent` at one moment, on the link that's in force then. Either
+// frame may be new, and poses may arrive in any order, but not at or before one that
+// `forget_before` has dropped.
 pub fn Tree.record(edit self, frame: Str, parent: Str, time: Moment, pose: Pose) fails RecordError {
   claim succeeds
-    == ((old self).can_link(frame, parent, pose) and (old self).can_move(frame, time, pose))
+    == ((old self).can_link(frame, parent, tick(time), pose)
+      and (old self).can_move(frame, time, pose))
   claim if succeeds { @has_recorded(frame, parent, time, pose) } else { identical(self, old self) }
   claim if fails error { @says_why_refused(error, frame, parent, time, pose) }
 
   claim @has_same_links(old self, except: frame)
   claim if succeeds { @has_gained_frames(old self, frame, parent) }
+  claim if succeeds { @has_changed_one_link(old self, frame, tick(time)) }
 
   // No pose is lost, and none is made up.
-  claim every sample: Sample {
-    @has_recorded(frame, parent, sample.time, sample.pose)
-      == ((old self).has_recorded(frame, parent, sample.time, sample.pose)
-        or (succeeds and sample.time == time and identical(sample.pose, pose)))
+  claim every within: Text, sample: Sample {
+    @has_recorded(frame, within, sample.time, sample.pose)
+      == ((old self).has_recorded(frame, within, sample.time, sample.pose)
+        or (succeeds and within == parent and sample.time == time and identical(sample.pose, pose)))
   }
 
   claim every moment: Moment {
     @has_forgotten(frame, moment) == (old self).has_forgotten(frame, moment)
   }
 
-  linked = @checked_link(frame, parent, pose)
+  linked = @checked_link(frame, parent, tick(time), pose)
   sample = Sample { time, pose }
-  id = linked else return @add_link(frame, parent, :moving(History.new(sample)))
-  some(:moving(samples)) = edit @frames[id].motion else fail refusal(frame, parent, :already_fixed)
+  (id, place) = linked else return @add_link(frame, parent, :moving(History.new(sample)))
+  :moving(samples) =
+    edit @frames[id].motions[place] else fail refusal(frame, parent, :already_fixed)
   if samples.last_forgotten is some(last) and time <= last {
     fail refusal(frame, parent, :forgotten(last))
   }
@@ -91,34 +95,40 @@ pub fn Tree.record(edit self, frame: Str, parent: Str, time: Moment, pose: Pose)
   if not samples.add(sample) { fail refusal(frame, parent, :other_pose(time)) }
 }
 
-// Says where `frame` is within `parent` at all times. Fixing it again replaces the pose, for the
-// past too, as a better calibration should.
+// Says where `frame` is within `parent` for as long as its latest link is in force. Fixing it again
+// replaces the pose, for that link's past too, as a better calibration should.
 pub fn Tree.fix(edit self, frame: Str, parent: Str, pose: Pose) fails RecordError {
   claim succeeds
-    == ((old self).can_link(frame, parent, pose)
-      and (old self).motion(frame) is not some(:moving(_)))
-  claim if succeeds { @has_fixed(frame, parent, pose) } else { identical(self, old self) }
+    == ((old self).can_link(frame, parent, latest, pose)
+      and (old self).motion(frame, latest) is not some(:moving(_)))
+  claim if succeeds { @has_fixed(frame, parent, latest, pose) } else { identical(self, old self) }
   claim if fails error { @says_why_refused(error, frame, parent, none, pose) }
 
   claim @has_same_links(old self, except: frame)
   claim if succeeds { @has_gained_frames(old self, frame, parent) }
+  claim if succeeds { @has_changed_one_link(old self, frame, latest) }
 
-  id = @checked_link(frame, parent, pose) else return @add_link(frame, parent, :fixed(pose))
-  if @frames[id].motion is some(:moving(_)) { fail refusal(frame, parent, :already_moving) }
-  @frames[id].motion = :fixed(pose)
+  linked = @checked_link(frame, parent, latest, pose)
+  (id, place) = linked else return @add_link(frame, parent, :fixed(pose))
+  if @frames[id].motions[place] is :moving(_) { fail refusal(frame, parent, :already_moving) }
+  @frames[id].motions[place] = :fixed(pose)
 }
 
-// Removes the link from `frame` to its parent, and that link's history, so that the frame can be
-// given another. Its children stay with it. Returns false if there was no such link.
+// Removes all of the links from `frame` to its parents, and their histories. Its children stay with
+// it. Returns false if it had no link.
 pub fn Tree.detach(edit self, frame: Str) -> Bool {
   claim result == ((old self).parent(frame) is not none)
-  claim @parent(frame) is none and @has_same_links(old self, except: frame)
+  claim every time: Tick { @parent_when(frame, time) is none }
+  claim @has_same_links(old self, except: frame)
   claim identical(@ids, old @ids)
   claim result or identical(self, old self)
 
   id = @ids.get(frame) else return false
+  if @frames[id].motions.is_empty() { return false }
+
   @forest.detach(id)
-  @frames[id].motion.take() is not none
+  @frames[id].motions = Deque()
+  true
 }
 
 // Drops the poses that no lookup at `time` or later needs. Nothing else ever drops one for its age,
@@ -126,7 +136,9 @@ pub fn Tree.detach(edit self, frame: Str) -> Bool {
 pub fn Tree.forget_before(edit self, time: Moment) {
   claim @is_trimmed_from(old self, time)
   claim every frame in @frames {
-    if frame.motion is some(:moving(known)) { known.has_nothing_stale(time) }
+    every motion in frame.motions {
+      if motion is :moving(known) { known.has_nothing_stale(time) }
+    }
   }
 
   claim every frame: Text, parent: Text, sample: Sample {
@@ -149,28 +161,37 @@ pub fn Tree.forget_before(edit self, time: Moment) {
   }
 
   for edit frame in @frames {
-    if edit frame.motion is some(:moving(known)) { known.forget_before(time) }
+    for edit motion in frame.motions {
+      if edit motion is :moving(known) { known.forget_before(time) }
+    }
   }
 }
 
-// Checks a pose that has come in. Returns the frame's id if it's already linked to that parent, and
-// none if it has no link yet.
-fn Tree.checked_link(self, frame: Str, parent: Str, pose: Pose) -> Size? {
+// Checks a pose that has come in. Returns the frame's id and the place of its link at that time, if
+// that's to the same parent, and none if it has no link yet.
+fn Tree.checked_link(self, frame: Str, parent: Str, time: Tick, pose: Pose) -> (Size, Size)? {
   if not pose.at.is_finite() { fail refusal(frame, parent, :bad_position) }
   if not poses.is_rotation(pose.turn) { fail refusal(frame, parent, :bad_rotation) }
 
   id = try @ids.get(frame)
-  known = @frames[try @forest.parent_at(id, latest)].name
+  line = @forest.timelines[id]
+  place = try line.find(time)
+  known = @frames[line.terms[place].parent].name
   if known != parent { fail refusal(frame, parent, :other_parent(known)) }
-  id
+  (id, place)
 }
 
+// Gives a frame its first link, which is in force at all times.
 fn Tree.add_link(edit self, frame: Str, parent: Str, take motion: Motion) {
   proved require @parent(frame) is none
-  claim fails == (old self).contains(frame, parent)
+  claim fails == (old self).would_loop(frame, parent, earliest)
   claim if fails error { error == refusal(frame, parent, :cycle) }
   claim if succeeds {
-    @parent(frame) == parent and identical(@motion(frame), some(old motion))
+    every time: Tick {
+      @parent_when(frame, time) == parent
+        and identical(@motion(frame, time), some(old motion))
+        and @in_force(frame, time) is :always
+    }
   } else {
     identical(self, old self)
   }
@@ -190,7 +211,7 @@ fn Tree.add_link(edit self, frame: Str, parent: Str, take motion: Motion) {
   parent_id = @ids.get(parent) else { @add_frame(parent) }
   id = @ids.get(frame) else { @add_frame(frame) }
   @forest.attach(id, Term { start: earliest, parent: parent_id })
-  @frames[id].motion = motion
+  @frames[id].motions = Deque.of([motion])
 }
 
 fn Tree.add_frame(edit self, name: Str) -> Size {
@@ -198,7 +219,7 @@ fn Tree.add_frame(edit self, name: Str) -> Size {
 
   id = @frames.size
   @ids[name] = id
-  @frames.push(Frame { name, motion: none })
+  @frames.push(Frame { name, motions: Deque() })
   @forest.add()
   id
 }
@@ -211,40 +232,73 @@ fn refusal(frame: Str, parent: Str, take reason: Reason) -> RecordError {
 
 pub spec fn Tree.knows(self, frame: Str) -> Bool { @ids.has(frame) }
 
-spec fn Tree.motion(self, frame: Str) -> Motion? { @frames[try @ids.get(frame)].motion }
+// This is none for a root and for an unknown frame.
+pub spec fn Tree.parent_when(self, frame: Str, time: Tick) -> Str? {
+  @frames[try @forest.parent(try @ids.get(frame), time)].name
+}
 
-// Whether `upper` is `frame` or one of its ancestors.
-pub spec fn Tree.contains(self, upper: Str, frame: Str) -> Bool {
+// The motion of the link that's in force at that time.
+spec fn Tree.motion(self, frame: Str, time: Tick) -> Motion? {
+  @motion_of(try @ids.get(frame), time)
+}
+
+spec fn Tree.motion_of(self, id: Size, time: Tick) -> Motion? {
+  if id < @frames.size { @frames[id].motions.get(@forest.timelines[id].place(time)) } else { none }
+}
+
+// All of the moments at which the frame has the link that it has at that time.
+pub spec fn Tree.in_force(self, frame: Str, time: Tick) -> Span {
+  id = @ids.get(frame) else return :empty
+  place = Size.of(@forest.timelines[id].place(time)) else return :empty
+  @forest.timelines[id].span(place)
+}
+
+// Whether `upper` is `frame` or one of its ancestors at that time.
+pub spec fn Tree.contains(self, upper: Str, frame: Str, time: Tick) -> Bool {
   upper == frame
     or (@ids.get(upper) is some(above)
       and @ids.get(frame) is some(id)
-      and @forest.contains(above, id, latest))
+      and @forest.contains(above, id, time))
+}
+
+// Whether a link from `frame` to `parent`, from `start` on, would make a frame its own ancestor.
+pub spec fn Tree.would_loop(self, frame: Str, parent: Str, start: Tick) -> Bool {
+  frame == parent
+    or (@ids.get(frame) is some(id)
+      and @ids.get(parent) is some(above)
+      and @forest.ever_contains(id, above, start, latest))
 }
 
 pub spec fn Tree.has_recorded(self, frame: Str, parent: Str, time: Moment, pose: Pose) -> Bool {
-  @parent(frame) == parent
-    and @motion(frame) is some(:moving(samples))
+  @parent_when(frame, tick(time)) == parent
+    and @motion(frame, tick(time)) is some(:moving(samples))
     and pose.at.is_finite()
     and samples.has(Sample { time, pose })
 }
 
-// Whether the frame's link has dropped a pose from that moment, or from a later one.
+// Whether the frame's link at that moment has dropped a pose from then, or from later.
 pub spec fn Tree.has_forgotten(self, frame: Str, time: Moment) -> Bool {
-  @motion(frame) is some(:moving(known)) and known.has_forgotten(time)
+  @motion(frame, tick(time)) is some(:moving(known)) and known.has_forgotten(time)
 }
 
-pub spec fn Tree.has_fixed(self, frame: Str, parent: Str, pose: Pose) -> Bool {
-  @parent(frame) == parent and pose.at.is_finite() and identical(@motion(frame), some(:fixed(pose)))
+pub spec fn Tree.has_fixed(self, frame: Str, parent: Str, time: Tick, pose: Pose) -> Bool {
+  @parent_when(frame, time) == parent
+    and pose.at.is_finite()
+    and identical(@motion(frame, time), some(:fixed(pose)))
 }
 
-spec fn Tree.can_link(self, frame: Str, parent: Str, pose: Pose) -> Bool {
+spec fn Tree.can_link(self, frame: Str, parent: Str, time: Tick, pose: Pose) -> Bool {
   pose.at.is_finite()
     and poses.is_rotation(pose.turn)
-    and if @parent(frame) is some(known) { known == parent } else { not @contains(frame, parent) }
+    and if @parent(frame) is none {
+      not @would_loop(frame, parent, earliest)
+    } else {
+      @parent_when(frame, time) == parent
+    }
 }
 
 spec fn Tree.can_move(self, frame: Str, time: Moment, pose: Pose) -> Bool {
-  match @motion(frame) {
+  match @motion(frame, tick(time)) {
     none => true
     some(:fixed(_)) => false
     some(:moving(known)) => not known.has_forgotten(time) and every sample in known.samples {
@@ -262,19 +316,20 @@ pub spec fn Tree.says_why_refused(
   time: Moment?,
   pose: Pose,
 ) -> Bool {
+  now = if time is some(moment) { tick(moment) } else { latest }
   error.link.frame == frame and error.link.parent == parent and match error.reason {
     :bad_position => not pose.at.is_finite()
     :bad_rotation => not poses.is_rotation(pose.turn)
-    :cycle => @contains(frame, parent)
-    :other_parent(known) => @parent(frame) == known and known != parent
-    :already_fixed => time is not none and @motion(frame) is some(:fixed(_))
-    :already_moving => time is none and @motion(frame) is some(:moving(_))
+    :cycle => @would_loop(frame, parent, earliest)
+    :other_parent(known) => @parent_when(frame, now) == known and known != parent
+    :already_fixed => time is not none and @motion(frame, now) is some(:fixed(_))
+    :already_moving => time is none and @motion(frame, now) is some(:moving(_))
     :other_pose(moment) => time == moment
-      and @motion(frame) is some(:moving(known))
+      and @motion(frame, now) is some(:moving(known))
       and any sample in known.samples { sample.time == moment and not identical(sample.pose, pose) }
     :forgotten(last) => time is some(moment)
       and moment <= last
-      and @motion(frame) is some(:moving(known))
+      and @motion(frame, now) is some(:moving(known))
       and known.last_forgotten == last
   }
 }
@@ -286,26 +341,45 @@ pub spec fn Tree.has_gained_frames(self, before: Tree, frame: Str, parent: Str) 
   }
 }
 
+// Whether the frame has the same link at that time in both trees, or has none in either.
+pub spec fn Tree.has_same_link(self, other: Tree, frame: Str, time: Tick) -> Bool {
+  @parent_when(frame, time) == other.parent_when(frame, time)
+    and identical(@motion(frame, time), other.motion(frame, time))
+    and @in_force(frame, time) == other.in_force(frame, time)
+}
+
 pub spec fn Tree.has_same_links(self, other: Tree, except: Str) -> Bool {
-  every frame: Text {
-    frame == except
-      or (@parent(frame) == other.parent(frame) and identical(@motion(frame), other.motion(frame)))
+  every frame: Text, time: Tick { frame == except or @has_same_link(other, frame, time) }
+}
+
+// Whether the frame has gained a first link that's always in force, or else has the links that it
+// had, with the same motions but for the one at that time.
+pub spec fn Tree.has_changed_one_link(self, before: Tree, frame: Str, time: Tick) -> Bool {
+  id = @ids.get(frame) else return false
+  line = @forest.timelines[id]
+  if before.parent(frame) is none {
+    return @in_force(frame, time) is :always and line.terms.size == 1
+  }
+
+  identical(@forest, before.forest) and every other: Tick {
+    line.place(other) == line.place(time) or @has_same_link(before, frame, other)
   }
 }
 
 // Whether this tree has the same frames, parents and fixed links as `whole`, and lacks only poses
-// that no moment from `time` on needs.
-pub spec fn Tree.is_trimmed_from(self, whole: Tree, time: Moment) -> Bool {
-  identical(@ids, whole.ids)
-    and identical(@forest, whole.forest)
-    and every id, frame in @frames { frame.is_trimmed_from(whole.frames[id], time) }
+// that no moment from `cutoff` on needs.
+pub spec fn Tree.is_trimmed_from(self, whole: Tree, cutoff: Moment) -> Bool {
+  identical(@ids, whole.ids) and identical(@forest, whole.forest) and every id: Size, time: Tick {
+    if @motion_of(id, time) is some(motion) {
+      whole.motion_of(id, time) is some(full) and motion.is_trimmed_from(full, cutoff)
+    }
+  }
 }
 
-spec fn Frame.is_trimmed_from(self, whole: Frame, time: Moment) -> Bool {
-  @name == whole.name
-    and if @motion is some(:moving(tail)) and whole.motion is some(:moving(known)) {
-      tail.is_tail_of(known, time)
-    } else {
-      identical(@motion, whole.motion)
-    }
+spec fn Motion.is_trimmed_from(self, whole: Motion, cutoff: Moment) -> Bool {
+  if self is :moving(tail) and whole is :moving(known) {
+    tail.is_tail_of(known, cutoff)
+  } else {
+    identical(self, whole)
+  }
 }

@@ -1,6 +1,7 @@
 // A rule about a run of changes is a function that makes them. This file is only here for its
 // proof, and the package's users can't import it.
 import ./posetree { Pose, Tree }
+import ./timeline { Tick, tick }
 
 pub type Change =
   | record(Text, Text, Moment, Pose)
@@ -50,7 +51,7 @@ pub fn record_then_forget(
 
   tree.record(frame, parent, time, pose) catch _ { return proof_only(true) }
   for change in changes {
-    invariant tree.parent(frame) == parent
+    invariant tree.parent_when(frame, tick(time)) == parent
     invariant tree.has_recorded(frame, parent, time, pose) or tree.has_forgotten(frame, time)
 
     if not (change is :detach(other) and other == frame) { make(edit tree, change) }
@@ -63,18 +64,18 @@ pub fn record_then_forget(
 // Recording, fixing and detaching frames that are off a route, such as the common ancestor and
 // those above it, leaves a tree that shares that route. That's all that `other_links_never_matter`
 // asks for, so every lookup along the route is answered or refused just as it was.
-pub fn change_other_links(edit tree: Tree, source: Str, target: Str, changes: [Change]) {
-  proved require tree.are_connected(source, target)
-  proved require every change in changes { is_off_route(change, tree, source, target) }
-  claim (old tree).shares_route(tree, source, target)
+pub fn change_other_links(edit tree: Tree, source: Str, target: Str, now: Tick, changes: [Change]) {
+  proved require tree.are_connected(source, target, now)
+  proved require every change in changes { is_off_route(change, tree, source, target, now) }
+  claim (old tree).shares_route(tree, source, target, now)
 
   for change in changes { make(edit tree, change) }
 }
 
-spec fn is_off_route(change: Change, tree: Tree, source: Str, target: Str) -> Bool {
+spec fn is_off_route(change: Change, tree: Tree, source: Str, target: Str, now: Tick) -> Bool {
   match change {
     :record(frame, _, _, _) | :fix(frame, _, _) | :detach(frame) =>
-      not tree.is_on_route(frame, source, target)
+      not tree.is_on_route(frame, source, target, now)
     :forget_before(_) => false
   }
 }

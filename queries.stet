@@ -8,49 +8,52 @@ pub type Answer {
   pub readonly transform: Pose,  // This takes a point from the source frame to the target frame.
   pub ancestor: Text,
   pub links: List<Link>,  // These go from the source up to the ancestor, and down to the target.
-  pub span: Span,         // The same question can be answered at any of these moments.
+  pub span: Span,         // These links are all in force, and have history, at just these moments.
 }
 
 // Returns where a point that's given in the source frame lies in the target frame.
 pub fn Answer.convert(self, point: Point) -> Point { poses.apply(@transform, point) }
 
-// Works out how to convert points from `source` to `target` at one moment. If several links have no
-// history then, the failure names the first going up from the source, or else from the target.
+// Works out how to convert points from `source` to `target` at one moment, by the links that are in
+// force then. If several of them have no history then, the failure names the first going up from
+// the source, or else from the target.
 pub fn Tree.lookup(self, source: Str, target: Str, time: Moment) -> Answer fails LookupError {
+  spec now = tick(time)
   claim terminates
   claim (succeeds or fails :overflow)
-    == (@are_connected(source, target) and @is_covered(source, target, time))
+    == (@are_connected(source, target, now) and @is_covered(source, target, time))
 
   claim (fails :outside_history(_))
-    == (@are_connected(source, target) and not @is_covered(source, target, time))
+    == (@are_connected(source, target, now) and not @is_covered(source, target, time))
 
-  claim if not @are_connected(source, target) {
-    fails error and @says_why_apart(error, source, target)
+  claim if not @are_connected(source, target, now) {
+    fails error and @says_why_apart(error, source, target, now)
   }
 
   claim if fails :outside_history(miss) {
-    @is_on_route(miss.link.frame, source, target) and @explains(miss, time)
+    @is_on_route(miss.link.frame, source, target, now) and @explains(miss, time)
   }
 
   claim if fails :outside_history(miss) {
     every link: Link {
-      if @is_on_route(link.frame, source, target) and @misses(link, time) {
-        @is_named_first(miss.link.frame, link.frame, source)
+      if @is_on_route(link.frame, source, target, now) and @misses(link, time) {
+        @is_named_first(miss.link.frame, link.frame, source, now)
       }
     }
   }
 
-  claim if succeeds { @is_span(result.span, source, target) }
+  claim if succeeds { @is_span(result.span, source, target, now) }
 
   claim if succeeds {
     every link: Link {
       result.links.has(link)
-        == (@is_on_route(link.frame, source, target) and @parent(link.frame) == link.parent)
+        == (@is_on_route(link.frame, source, target, now)
+          and @parent_when(link.frame, now) == link.parent)
     }
   }
 
-  claim if succeeds { @is_walk(result.links, source, target) }
-  claim if succeeds { @is_nearest_ancestor(result.ancestor, source, target) }
+  claim if succeeds { @is_walk(result.links, source, target, now) }
+  claim if succeeds { @is_nearest_ancestor(result.ancestor, source, target, now) }
 
   claim if succeeds { result.transform.at.is_finite() }
   claim if source == target and @knows(source) {
@@ -58,19 +61,19 @@ pub fn Tree.lookup(self, source: Str, target: Str, time: Moment) -> Answer fails
   }
 
   claim every pose: Pose {
-    if @has_recorded(source, target, time, pose) or @has_fixed(source, target, pose) {
+    if @has_recorded(source, target, time, pose) or @has_fixed(source, target, now, pose) {
       succeeds and identical(result.transform, pose)
     }
   }
 
-  route = @route(source, target)
-  proof route_is_walk(self, route, source, target)
+  route = @route(source, target, tick(time))
+  proof route_is_walk(self, route, source, target, now)
   proof first_gap_is_named_first(self, route, source, target, time)
   Answer {
     transform: @route_transform(route, time),
     ancestor: @frames[route.ancestor].name,
-    links: @route_links(route),
-    span: @route_span(route),
+    links: @route_links(route, tick(time)),
+    span: @route_span(route, tick(time)),
   }
 }
 
@@ -93,15 +96,17 @@ pub fn Tree.lookup_across(
   target_time: Moment,
   anchor: Str,
 ) -> Crossing fails LookupError {
-  spec is_answerable = @are_connected(source, anchor)
+  spec is_answerable = @are_connected(source, anchor, tick(source_time))
     and @is_covered(source, anchor, source_time)
-    and @are_connected(anchor, target)
+    and @are_connected(anchor, target, tick(target_time))
     and @is_covered(anchor, target, target_time)
 
   claim if is_answerable { succeeds or fails :overflow } else { fails }
   claim if fails :outside_history(miss) {
-    (@is_on_route(miss.link.frame, source, anchor) and @explains(miss, source_time))
-      or (@is_on_route(miss.link.frame, anchor, target) and @explains(miss, target_time))
+    (@is_on_route(miss.link.frame, source, anchor, tick(source_time))
+        and @explains(miss, source_time))
+      or (@is_on_route(miss.link.frame, anchor, target, tick(target_time))
+        and @explains(miss, target_time))
   }
 
   // The halves are the two lookups, and the first of them to be refused gives the failure.
@@ -146,24 +151,24 @@ pub fn Tree.lookup_across(
 // Returns the moments at which a lookup from `source` to `target` has all the history that it
 // needs.
 pub fn Tree.span(self, source: Str, target: Str) -> Span fails LookupError {
-  claim succeeds == @are_connected(source, target)
-  claim if fails error { @says_why_apart(error, source, target) }
-  claim if succeeds { @is_span(result, source, target) }
+  claim succeeds == @are_connected(source, target, latest)
+  claim if fails error { @says_why_apart(error, source, target, latest) }
+  claim if succeeds { @is_span(result, source, target, latest) }
 
-  @route_span(@route(source, target))
+  @route_span(@route(source, target, latest), latest)
 }
 
 fn Tree.id(self, frame: Str) -> Size { @ids.get(frame) else fail LookupError.unknown_frame(frame) }
 
-fn Tree.route(self, source: Str, target: Str) -> Route {
-  claim succeeds == @are_connected(source, target)
-  claim if fails error { @says_why_apart(error, source, target) }
-  claim if succeeds { @is_route(result, source, target) }
+fn Tree.route(self, source: Str, target: Str, now: Tick) -> Route {
+  claim succeeds == @are_connected(source, target, now)
+  claim if fails error { @says_why_apart(error, source, target, now) }
+  claim if succeeds { @is_route(result, source, target, now) }
   claim if succeeds and source == target {
     result.from_source.is_empty() and result.from_target.is_empty()
   }
 
-  claim if @parent(source) == target {
+  claim if @parent_when(source, now) == target {
     succeeds
       and result.from_source.size == 1
       and result.from_source[0] == @ids.get(source)
@@ -173,29 +178,29 @@ fn Tree.route(self, source: Str, target: Str) -> Route {
   claim if succeeds {
     every id: Size {
       (result.from_source.has(id) or result.from_target.has(id))
-        == (@forest.parent(id, latest) is not none
-          and @is_on_route(@frames[id].name, source, target))
+        == (@forest.parent(id, now) is not none
+          and @is_on_route(@frames[id].name, source, target, now))
     }
   }
 
   claim if succeeds {
-    every frame in @frames {
-      if @is_on_route(frame.name, source, target) { frame.motion is not none }
+    every id, frame in @frames {
+      if @is_on_route(frame.name, source, target, now) { @forest.parent(id, now) is not none }
     }
   }
 
   source_id = @id(source)
   target_id = @id(target)
-  @forest.route(source_id, target_id, latest) else fail LookupError.disconnected(Disconnection {
+  @forest.route(source_id, target_id, now) else fail LookupError.disconnected(Disconnection {
     source,
-    source_root: @frames[@forest.root(source_id, latest).0].name,
+    source_root: @frames[@forest.root(source_id, now).0].name,
     target,
-    target_root: @frames[@forest.root(target_id, latest).0].name,
+    target_root: @frames[@forest.root(target_id, now).0].name,
   })
 }
 
 fn Tree.route_transform(self, route: Route, time: Moment) -> Pose {
-  proved require @has_links(route)
+  proved require @forest.has_links(route, tick(time))
   claim match @first_gap(route, time) {
     none => succeeds or fails :overflow
     some(id) =>
@@ -209,7 +214,7 @@ fn Tree.route_transform(self, route: Route, time: Moment) -> Pose {
   claim every pose: Pose {
     if route.from_source.size == 1
         and route.from_target.is_empty()
-        and @frames[route.from_source[0]].holds(time, pose) {
+        and @holds(route.from_source[0], time, pose) {
       succeeds and identical(result, pose)
     }
   }
@@ -224,30 +229,30 @@ fn Tree.route_transform(self, route: Route, time: Moment) -> Pose {
   transform
 }
 
-fn Tree.route_links(self, route: Route) -> List<Link> {
-  proved require @has_links(route)
+fn Tree.route_links(self, route: Route, now: Tick) -> List<Link> {
+  proved require @forest.has_links(route, now)
   spec ids = route.from_source + route.from_target.reversed()
-  claim result.size == ids.size and every i, id in ids { result[i] == @link(id) }
+  claim result.size == ids.size and every i, id in ids { result[i] == @link(id, now) }
   claim every link: Link {
     result.has(link)
       == (@ids.get(link.frame) is some(id)
         and (route.from_source.has(id) or route.from_target.has(id))
-        and @parent(link.frame) == link.parent)
+        and @parent_when(link.frame, now) == link.parent)
   }
 
-  (route.from_source + route.from_target.reversed()).map(id => @link(id))
+  (route.from_source + route.from_target.reversed()).map(id => @link(id, now))
 }
 
-fn Tree.link(self, id: Size) -> Link {
-  proved require @forest.parent(id, latest) is not none
+fn Tree.link(self, id: Size, now: Tick) -> Link {
+  proved require @forest.parent(id, now) is not none
 
-  parent = @forest.parent_at(id, latest) else never
+  parent = @forest.parent_at(id, now) else never
   Link { frame: @frames[id].name, parent: @frames[parent].name }
 }
 
 fn Tree.link_poses(self, ids: [Size], time: Moment) -> List<Pose> {
-  proved require every id in ids { @forest.parent(id, latest) is not none }
-  claim succeeds == every id in ids { @frames[id].covers(time) }
+  proved require every id in ids { @forest.parent(id, tick(time)) is not none }
+  claim succeeds == every id in ids { @covers(id, time) }
   claim succeeds
     or (fails :outside_history(miss)
       and @explains(miss, time)
@@ -255,7 +260,7 @@ fn Tree.link_poses(self, ids: [Size], time: Moment) -> List<Pose> {
       and @frames[first].name == miss.link.frame)
   claim if succeeds { result.size == ids.size }
   claim if succeeds {
-    every i, id in ids { @frames[id].is_at(time, result[i]) }
+    every i, id in ids { @is_at(id, time, result[i]) }
   }
 
   var found = List<Pose>()
@@ -264,19 +269,19 @@ fn Tree.link_poses(self, ids: [Size], time: Moment) -> List<Pose> {
 }
 
 fn Tree.link_pose(self, id: Size, time: Moment) -> Pose {
-  proved require @forest.parent(id, latest) is not none
-  claim succeeds == @frames[id].covers(time)
+  proved require @forest.parent(id, tick(time)) is not none
+  claim succeeds == @covers(id, time)
   claim succeeds
     or (fails :outside_history(miss)
       and @explains(miss, time)
       and @frames[id].name == miss.link.frame)
-  claim if succeeds { @frames[id].is_at(time, result) }
+  claim if succeeds { @is_at(id, time, result) }
 
-  motion = @frames[id].motion else never
-  match motion {
+  place = @forest.timelines[id].find(tick(time)) else never
+  match @frames[id].motions[place] {
     :fixed(pose) => pose
     :moving(known) => known.pose_at(time) else fail LookupError.outside_history(Miss {
-      link: @link(id),
+      link: @link(id, tick(time)),
       time,
       first: known.first(),
       last: known.last(),
@@ -284,101 +289,139 @@ fn Tree.link_pose(self, id: Size, time: Moment) -> Pose {
   }
 }
 
-fn Tree.route_span(self, route: Route) -> Span {
-  proved require @has_links(route)
+fn Tree.route_span(self, route: Route, now: Tick) -> Span {
+  proved require @forest.has_links(route, now)
 
-  @shared_span(route.from_source).overlap(@shared_span(route.from_target))
+  @shared_span(route.from_source, now).overlap(@shared_span(route.from_target, now))
 }
 
-fn Tree.shared_span(self, ids: [Size]) -> Span {
-  proved require every id in ids { id < @frames.size }
+fn Tree.shared_span(self, ids: [Size], now: Tick) -> Span {
+  proved require every id in ids { @forest.parent(id, now) is not none }
   claim every time: Moment {
-    result.has(time) == every id in ids { @frames[id].covers(time) }
+    result.has(time) == every id in ids { @link_span(id, now).has(time) }
   }
 
   claim result.is_tidy()
-  claim (result is :always) == every id in ids { not @frames[id].moves() }
+  claim result.has_no_start() == every id in ids { @link_span(id, now).has_no_start() }
+  claim result.has_no_end() == every id in ids { @link_span(id, now).has_no_end() }
 
   var span = Span.always
-  for id in ids {
-    if @frames[id].motion is some(:moving(samples)) {
-      span = span.overlap(:between(samples.first(), samples.last()))
-    }
-  }
-
+  for id in ids { span = span.overlap(@link_span(id, now)) }
   span
 }
 
+// Returns the moments at which the link that a frame has now is in force and has history.
+fn Tree.link_span(self, id: Size, now: Tick) -> Span {
+  proved require @forest.parent(id, now) is not none
+  claim every time: Moment { result.has(time) == @serves(id, now, time) }
+
+  place = @forest.timelines[id].find(now) else never
+  in_force = @forest.timelines[id].span(place)
+  match @frames[id].motions[place] {
+    :fixed(_) => in_force
+    :moving(known) => in_force.overlap(:between(known.first(), known.last()))
+  }
+}
+
 // Whether both frames exist, and have an ancestor in common.
-pub spec fn Tree.are_connected(self, source: Str, target: Str) -> Bool {
+pub spec fn Tree.are_connected(self, source: Str, target: Str, now: Tick) -> Bool {
   @ids.get(source) is some(source_id)
     and @ids.get(target) is some(target_id)
     and any id in 0..@frames.size {
-      @forest.contains(id, source_id, latest) and @forest.contains(id, target_id, latest)
+      @forest.contains(id, source_id, now) and @forest.contains(id, target_id, now)
     }
 }
 
 // Whether `error` names the first of the frames that's unknown, or else the root of each.
-pub spec fn Tree.says_why_apart(self, error: LookupError, source: Str, target: Str) -> Bool {
+pub spec fn Tree.says_why_apart(
+  self,
+  error: LookupError,
+  source: Str,
+  target: Str,
+  now: Tick,
+) -> Bool {
   if not @knows(source) { return error is :unknown_frame(name) and name == source }
   if not @knows(target) { return error is :unknown_frame(name) and name == target }
 
   error is :disconnected(ends)
     and ends.source == source
     and ends.target == target
-    and @is_root_of(ends.source_root, source)
-    and @is_root_of(ends.target_root, target)
+    and @is_root_of(ends.source_root, source, now)
+    and @is_root_of(ends.target_root, target, now)
 }
 
-pub spec fn Tree.is_root_of(self, root: Str, frame: Str) -> Bool {
-  @contains(root, frame) and @parent(root) is none
+pub spec fn Tree.is_root_of(self, root: Str, frame: Str, now: Tick) -> Bool {
+  @contains(root, frame, now) and @parent_when(root, now) is none
 }
 
 // Whether the link from `frame` to its parent is on the way from `source` to `target`. A link above
 // their common ancestor contains both of them, and a link on another branch contains neither.
-pub spec fn Tree.is_on_route(self, frame: Str, source: Str, target: Str) -> Bool {
-  @contains(frame, source) != @contains(frame, target)
+pub spec fn Tree.is_on_route(self, frame: Str, source: Str, target: Str, now: Tick) -> Bool {
+  @contains(frame, source, now) != @contains(frame, target, now)
 }
 
 // Whether `upper` is the lowest frame that's at or above both of the others.
-pub spec fn Tree.is_nearest_ancestor(self, upper: Str, source: Str, target: Str) -> Bool {
+pub spec fn Tree.is_nearest_ancestor(
+  self,
+  upper: Str,
+  source: Str,
+  target: Str,
+  now: Tick,
+) -> Bool {
   every frame: Text {
-    (@contains(frame, source) and @contains(frame, target)) == @contains(frame, upper)
+    (@contains(frame, source, now) and @contains(frame, target, now))
+      == @contains(frame, upper, now)
   }
 }
 
 // Whether `links` lead from `source` to `target`, each starting where the last one ended. Those
 // that are above the source are followed upward, and the others downward.
-pub spec fn Tree.is_walk(self, links: [Link], source: Str, target: Str) -> Bool {
-  starts = links.map(link => if @contains(link.frame, source) { link.frame } else { link.parent })
-  ends = links.map(link => if @contains(link.frame, source) { link.parent } else { link.frame })
+pub spec fn Tree.is_walk(self, links: [Link], source: Str, target: Str, now: Tick) -> Bool {
+  starts =
+    links.map(link => if @contains(link.frame, source, now) { link.frame } else { link.parent })
+  ends =
+    links.map(link => if @contains(link.frame, source, now) { link.parent } else { link.frame })
   (starts.first() else target) == source
     and every i, end in ends { end == (starts.get(i + 1) else target) }
 }
 
 // Whether every moving link on the route has poses at or around that moment.
 pub spec fn Tree.is_covered(self, source: Str, target: Str, time: Moment) -> Bool {
-  every frame in @frames {
-    if @is_on_route(frame.name, source, target) { frame.covers(time) }
+  every id, frame in @frames {
+    if @is_on_route(frame.name, source, target, tick(time)) { @covers(id, time) }
   }
 }
 
-// Whether `span` is just the moments that the route covers, and is `:always` only if no link moves.
-pub spec fn Tree.is_span(self, span: Span, source: Str, target: Str) -> Bool {
-  is_rigid = every frame in @frames {
-    if @is_on_route(frame.name, source, target) { not frame.moves() }
+// Whether `span` is just the moments at which the links that are on the route now are all in force
+// and have history. It's open at an end only if they're all fixed, and no handover limits them.
+pub spec fn Tree.is_span(self, span: Span, source: Str, target: Str, now: Tick) -> Bool {
+  has_no_start = every id, frame in @frames {
+    if @is_on_route(frame.name, source, target, now) {
+      not @moves(id, now) and @in_force(frame.name, now).has_no_start()
+    }
+  }
+
+  has_no_end = every id, frame in @frames {
+    if @is_on_route(frame.name, source, target, now) {
+      not @moves(id, now) and @in_force(frame.name, now).has_no_end()
+    }
   }
 
   span.is_tidy()
-    and (span is :always) == is_rigid
-    and every time: Moment { span.has(time) == @is_covered(source, target, time) }
+    and span.has_no_start() == has_no_start
+    and span.has_no_end() == has_no_end
+    and every time: Moment {
+      span.has(time) == every id, frame in @frames {
+        if @is_on_route(frame.name, source, target, now) { @serves(id, now, time) }
+      }
+    }
 }
 
 // Whether that link exists, and has no history at that moment.
 pub spec fn Tree.misses(self, link: Link, time: Moment) -> Bool {
-  @parent(link.frame) == link.parent
+  @parent_when(link.frame, tick(time)) == link.parent
     and @ids.get(link.frame) is some(id)
-    and not @frames[id].covers(time)
+    and not @covers(id, time)
 }
 
 // Whether all that a refusal says is true: its link has no history at that moment, and has the
@@ -386,25 +429,32 @@ pub spec fn Tree.misses(self, link: Link, time: Moment) -> Bool {
 pub spec fn Tree.explains(self, miss: Miss, time: Moment) -> Bool {
   @misses(miss.link, time)
     and miss.time == time
-    and @motion(miss.link.frame) is some(:moving(known))
+    and @motion(miss.link.frame, tick(time)) is some(:moving(known))
     and miss.first == known.samples[0].time
     and miss.last == known.samples[known.samples.size - 1].time
 }
 
 // Whether a refusal would name `frame`'s link and not `other`'s, if both are on the route and miss
 // the moment. The source's side comes first, and on one side the lower link does.
-pub spec fn Tree.is_named_first(self, frame: Str, other: Str, source: Str) -> Bool {
-  if @contains(frame, source) == @contains(other, source) {
-    @contains(other, frame)
+pub spec fn Tree.is_named_first(self, frame: Str, other: Str, source: Str, now: Tick) -> Bool {
+  if @contains(frame, source, now) == @contains(other, source, now) {
+    @contains(other, frame, now)
   } else {
-    @contains(frame, source)
+    @contains(frame, source, now)
   }
 }
 
-spec fn Frame.moves(self) -> Bool { @motion is some(:moving(_)) }
+spec fn Tree.moves(self, id: Size, now: Tick) -> Bool { @motion_of(id, now) is some(:moving(_)) }
 
-spec fn Frame.covers(self, time: Moment) -> Bool {
-  if @motion is some(:moving(known)) {
+// Whether the link that a frame has now is in force at that moment too, and has history then.
+spec fn Tree.serves(self, id: Size, now: Tick, time: Moment) -> Bool {
+  id < @frames.size
+    and @forest.timelines[id].place(tick(time)) == @forest.timelines[id].place(now)
+    and @covers(id, time)
+}
+
+spec fn Tree.covers(self, id: Size, time: Moment) -> Bool {
+  if @motion_of(id, tick(time)) is some(:moving(known)) {
     known.samples[0].time <= time <= known.samples[known.samples.size - 1].time
   } else {
     true
@@ -412,26 +462,29 @@ spec fn Frame.covers(self, time: Moment) -> Bool {
 }
 
 // Whether that very pose was given for that moment.
-spec fn Frame.holds(self, time: Moment, pose: Pose) -> Bool {
-  pose.at.is_finite() and match @motion {
+spec fn Tree.holds(self, id: Size, time: Moment, pose: Pose) -> Bool {
+  pose.at.is_finite() and match @motion_of(id, tick(time)) {
     none => false
     some(:fixed(fixed)) => identical(pose, fixed)
     some(:moving(known)) => known.has(Sample { time, pose })
   }
 }
 
-spec fn Frame.is_at(self, time: Moment, pose: Pose) -> Bool {
-  match @motion {
-    none => false
-    some(:fixed(fixed)) => identical(pose, fixed)
-    some(:moving(known)) => identical(some(pose), known.pose_at(time))
+spec fn Tree.is_at(self, id: Size, time: Moment, pose: Pose) -> Bool {
+  @motion_of(id, tick(time)) is some(motion) and motion.is_at(time, pose)
+}
+
+spec fn Motion.is_at(self, time: Moment, pose: Pose) -> Bool {
+  match self {
+    :fixed(fixed) => identical(pose, fixed)
+    :moving(known) => identical(some(pose), known.pose_at(time))
   }
 }
 
-spec fn Tree.is_route(self, route: Route, source: Str, target: Str) -> Bool {
+spec fn Tree.is_route(self, route: Route, source: Str, target: Str, now: Tick) -> Bool {
   @ids.get(source) is some(source_id)
     and @ids.get(target) is some(target_id)
-    and @forest.is_route(route, source_id, target_id, latest)
+    and @forest.is_route(route, source_id, target_id, now)
 }
 
 // The first link that doesn't cover that moment, in the order that a lookup reads them.
@@ -440,10 +493,5 @@ spec fn Tree.first_gap(self, route: Route, time: Moment) -> Size? {
 }
 
 spec fn Tree.first_gap_in(self, ids: [Size], time: Moment) -> Size? {
-  ids.first_where(id => id < @frames.size and not @frames[id].covers(time))
-}
-
-spec fn Tree.has_links(self, route: Route) -> Bool {
-  (every id in route.from_source { @forest.parent(id, latest) is not none })
-    and every id in route.from_target { @forest.parent(id, latest) is not none }
+  ids.first_where(id => not @covers(id, time))
 }
