@@ -31,6 +31,8 @@ pub fn vector(parts: [i8; 3]) -> Point { vec3(F64(parts[0]), F64(parts[1]), F64(
 
 pub fn is_near(a: Point, b: Point, tolerance: F64 = 1e-10) -> Bool { (a - b).length() <= tolerance }
 
+pub fn has_same_bits(a: Pose, b: Pose) -> Bool { poses.is_identical(a, b) }
+
 // Two poses are alike if they take the origin and the tip of each axis to the same places.
 pub fn is_alike(a: Pose, b: Pose, tolerance: F64 = 1e-10) -> Bool {
   [vec3(0.0, 0.0, 0.0), vec3(1.0, 0.0, 0.0), vec3(0.0, 1.0, 0.0), vec3(0.0, 0.0, 1.0)].all(

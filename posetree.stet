@@ -2,7 +2,7 @@
 
 pub module
 
-part queries, laws, lemmas
+part handovers, queries, laws, lemmas
 
 must only panic explicitly
 
@@ -11,7 +11,7 @@ import ./history { History, Sample }
 import ./poses
 import ./problems
 import ./spans
-import ./timeline { Term, earliest, latest, tick }
+import ./timeline { Term, earliest, latest, moment, tick }
 
 pub type Point = poses.Point
 pub type Rotation = poses.Rotation
@@ -20,6 +20,8 @@ pub type Span = spans.Span
 pub type Link = problems.Link
 pub type RecordError = problems.RecordError
 pub type Reason = problems.Reason
+pub type HandoverError = problems.HandoverError
+pub type HandoverReason = problems.HandoverReason
 pub type LookupError = problems.LookupError
 pub type Disconnection = problems.Disconnection
 pub type Miss = problems.Miss
@@ -79,8 +81,8 @@ pub fn Tree.record(edit self, frame: Str, parent: Str, time: Moment, pose: Pose)
         or (succeeds and within == parent and sample.time == time and identical(sample.pose, pose)))
   }
 
-  claim every moment: Moment {
-    @has_forgotten(frame, moment) == (old self).has_forgotten(frame, moment)
+  claim every at: Moment {
+    @has_forgotten(frame, at) == (old self).has_forgotten(frame, at)
   }
 
   linked = @checked_link(frame, parent, tick(time), pose)
@@ -154,9 +156,9 @@ pub fn Tree.forget_before(edit self, time: Moment) {
     }
   }
 
-  claim every frame: Text, moment: Moment {
-    if moment >= time or (old self).has_forgotten(frame, moment) {
-      @has_forgotten(frame, moment) == (old self).has_forgotten(frame, moment)
+  claim every frame: Text, at: Moment {
+    if at >= time or (old self).has_forgotten(frame, at) {
+      @has_forgotten(frame, at) == (old self).has_forgotten(frame, at)
     }
   }
 
@@ -316,7 +318,7 @@ pub spec fn Tree.says_why_refused(
   time: Moment?,
   pose: Pose,
 ) -> Bool {
-  now = if time is some(moment) { tick(moment) } else { latest }
+  now = if time is some(at) { tick(at) } else { latest }
   error.link.frame == frame and error.link.parent == parent and match error.reason {
     :bad_position => not pose.at.is_finite()
     :bad_rotation => not poses.is_rotation(pose.turn)
@@ -324,11 +326,11 @@ pub spec fn Tree.says_why_refused(
     :other_parent(known) => @parent_when(frame, now) == known and known != parent
     :already_fixed => time is not none and @motion(frame, now) is some(:fixed(_))
     :already_moving => time is none and @motion(frame, now) is some(:moving(_))
-    :other_pose(moment) => time == moment
+    :other_pose(at) => time == at
       and @motion(frame, now) is some(:moving(known))
-      and any sample in known.samples { sample.time == moment and not identical(sample.pose, pose) }
-    :forgotten(last) => time is some(moment)
-      and moment <= last
+      and any sample in known.samples { sample.time == at and not identical(sample.pose, pose) }
+    :forgotten(last) => time is some(at)
+      and at <= last
       and @motion(frame, now) is some(:moving(known))
       and known.last_forgotten == last
   }

@@ -13,7 +13,7 @@ pub type Reason =
   | bad_position
   | bad_rotation
   | cycle
-  | other_parent(Text)  // This is the parent that the frame already has.
+  | other_parent(Text)  // This is the parent that the frame has at that time.
   | already_fixed
   | already_moving
   | other_pose(Moment)
@@ -33,6 +33,28 @@ RecordError is Shown {
     }
 
     "can't record {@link}: {why}"
+  }
+}
+
+// The link is the one that the handover would have started.
+pub data HandoverError { link: Link, time: Moment, reason: HandoverReason }
+
+pub type HandoverReason =
+  | no_lookup(LookupError)      // This is why the frame can't be looked up in its new parent then.
+  | not_after_handover(Moment)  // This is the frame's last handover.
+  | before_pose(Moment)         // This is the frame's last recorded pose.
+  | cycle
+
+HandoverError is Shown {
+  fn text(self) -> Text {
+    why = match @reason {
+      :no_lookup(error) => "{error}"
+      :not_after_handover(last) => "it was last handed over at {last}"
+      :before_pose(last) => "it has a later pose, at {last}"
+      :cycle => "{@link.frame} would be its own ancestor"
+    }
+
+    "can't hand {@link.frame} over to {@link.parent} at {@time}: {why}"
   }
 }
 

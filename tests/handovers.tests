@@ -1,0 +1,196 @@
+// Handovers, as a user of the package sees them.
+import posetree { Answer, Link, LinkKind, Pose, Tree }
+import ../helpers { has_same_bits, is_alike, placed, scaled, second, shifted }
+
+fn scene() -> Tree {
+  var tree = Tree.new()
+  tree.fix("table", "world", shifted(2.0, 0.0, 0.0))
+  tree.fix("box", "table", shifted(1.0, 0.0, 1.0))
+  tree.record("gripper", "world", second(0), shifted(0.0, 0.0, 2.0))
+  tree.record("gripper", "world", second(4), shifted(2.0, 0.0, 2.0))
+  tree.record("gripper", "world", second(8), shifted(2.0, 4.0, 2.0))
+  tree.record("gripper", "world", second(12), placed(2.0, 4.0, 2.0, 90.0))
+  tree
+}
+
+fn picked(kind: LinkKind = :fixed) -> Tree {
+  var tree = scene()
+  tree.hand_over("box", "gripper", second(4), kind)
+  tree
+}
+
+fn put_down() -> Tree {
+  var tree = picked()
+  tree.hand_over("box", "table", second(12), :fixed)
+  tree
+}
+
+fn is_at(tree: Tree, frame: Str, within: Str, n: Int, pose: Pose) -> Bool {
+  is_alike(tree.lookup(frame, within, second(n)).transform, pose)
+}
+
+fn route(answer: Answer) -> Text { answer.links.map(link => "{link}").join(", ") }
+
+fn missed_link(tree: Tree, source: Str, target: Str, n: Int) -> Text {
+  _ = tree.lookup(source, target, second(n)) catch :outside_history(miss) { return "{miss.link}" }
+  "none"
+}
+
+fn why_not(tree: Tree, frame: Str, parent: Str, n: Int) -> Text {
+  var changed = copy tree
+  changed.hand_over(frame, parent, second(n), :fixed) catch e { return "{e}" }
+  "accepted"
+}
+
+test "a box that's picked up is on the table until then, and follows the gripper after" {
+  tree = picked()
+  before = tree.lookup("box", "world", second(each(2, 4)))
+  expect is_alike(before.transform, shifted(3.0, 0.0, 1.0)) and before.span == :until(second(4))
+  expect route(before) == "box -> table, table -> world"
+
+  after = tree.lookup("box", "world", second(6))
+  expect is_alike(after.transform, shifted(3.0, 2.0, 1.0))
+  expect route(after) == "box -> gripper, gripper -> world"
+  expect after.span == :between(second(4) + 1us, second(12))
+
+  expect missed_link(tree, "box", "world", 13) == "gripper -> world"
+  held = tree.lookup("box", "gripper", second(13))
+  expect is_alike(held.transform, shifted(1.0, 0.0, -1.0)) and held.span == :since(second(4) + 1us)
+}
+
+test "a box that's put down stays there, and its past is kept" {
+  var tree = put_down()
+  expect is_at(tree, "box", "table", 20, placed(0.0, 5.0, 1.0, 90.0))
+  expect tree.lookup("box", "table", second(20)).span == :since(second(12) + 1us)
+  expect is_at(tree, "box", "table", 2, shifted(1.0, 0.0, 1.0))
+
+  crossing = tree.lookup_across("box", second(2), "box", second(20), anchor: "world")
+  expect is_alike(crossing.transform, placed(-5.0, -1.0, 0.0, -90.0))
+  expect tree.hand_over("box", each("table", "gripper"), second(12), :fixed) fails error
+    and error.reason == :not_after_handover(second(12))
+}
+
+test "fixing concerns only the latest link" {
+  var tree = put_down()
+  tree.fix("box", "table", shifted(0.0, 6.0, 1.0))
+  expect is_at(tree, "box", "table", 20, shifted(0.0, 6.0, 1.0))
+  time = second(each(2, 6))
+  expect tree.lookup("box", "table", time) == put_down().lookup("box", "table", time)
+  expect tree.fix("box", "gripper", Pose.identity()) fails error
+    and error.reason == :other_parent("table")
+}
+
+test "children go along" {
+  var tree = scene()
+  tree.fix("lid", "box", shifted(0.0, 0.0, 0.5))
+  tree.hand_over("box", "gripper", second(4), :fixed)
+  expect is_at(tree, "lid", "world", 6, shifted(3.0, 2.0, 1.5))
+  expect tree.lookup("lid", "box", second(6)).span == :always
+}
+
+test "a moving link starts where the frame was, and awaits more poses" {
+  var tree = picked(:moving)
+  expect missed_link(tree, "box", "gripper", 5) == "box -> gripper"
+  tree.record("box", "gripper", second(6), shifted(1.0, 0.0, -3.0))
+  expect is_at(tree, "box", "gripper", 5, shifted(1.0, 0.0, -2.0))
+  expect tree.lookup("box", "gripper", second(5)).span == :between(second(4) + 1us, second(6))
+
+  (named, n, actual) = each(("table", 5, "gripper"), ("gripper", 4, "table"))
+  expect tree.record("box", named, second(n), Pose.identity()) fails error
+    and error.reason == :other_parent(actual)
+}
+
+test "a moving link can only be ended at its last pose" {
+  var tree = picked(:moving)
+  tree.record("box", "gripper", second(6), shifted(1.0, 0.0, -3.0))
+  expect tree.hand_over("box", "table", second(5), :fixed) fails error
+    and error.reason == :before_pose(second(6))
+  expect tree.hand_over("box", "table", second(8), :fixed) fails error
+    and error.reason is :no_lookup(:outside_history(miss))
+    and "{miss.link}" == "box -> gripper"
+
+  tree.hand_over("box", "table", second(6), :fixed)
+  expect is_at(tree, "box", "table", 7, shifted(1.0, 2.0, -1.0))
+}
+
+test "a ball comes to rest, and a late pose still reaches its earlier link" {
+  late = shifted(1.0, 1.0, 0.0)
+  last = scaled(shifted(4.0, -0.0, 0.0), each(1.0, 0.9995))
+  var tree = scene()
+  tree.record("ball", "world", second(0), shifted(0.0, 0.0, 0.0))
+  tree.record("ball", "world", second(4), last)
+  tree.hand_over("ball", "world", second(4), :fixed)
+  tree.record("ball", "world", second(2), late)
+  for (n, pose) in [(2, late), (4, last), (100, last)] {
+    expect has_same_bits(tree.lookup("ball", "world", second(n)).transform, pose)
+  }
+
+  expect is_at(tree, "ball", "world", 3, shifted(2.5, 0.5, 0.0))
+  expect tree.record("ball", "world", second(5), late) fails error
+    and error.reason == :already_fixed
+}
+
+test "a new link's pose is never recomputed" {
+  var tree = put_down()
+  tree.fix("table", "world", shifted(9.0, 0.0, 0.0))
+  expect is_at(tree, "box", "gripper", 6, shifted(1.0, 0.0, -1.0))
+  expect is_at(tree, "box", "table", 20, placed(0.0, 5.0, 1.0, 90.0))
+}
+
+// B carries A from 10s to 12s.
+fn carried() -> Tree {
+  var tree = Tree.new()
+  tree.fix("A", "world", shifted(1.0, 0.0, 0.0))
+  tree.fix("B", "world", shifted(0.0, 1.0, 0.0))
+  tree.hand_over("A", "B", second(10), :fixed)
+  tree.hand_over("A", "world", second(12), :fixed)
+  tree
+}
+
+test "two frames may carry each other, but not at once" {
+  var tree = carried()
+  expect tree.hand_over("B", "A", second(each(5, 11)), :fixed) fails error
+    and error.reason == :cycle
+  tree.hand_over("B", "A", second(12), :fixed)
+  expect is_at(tree, "B", "A", 13, shifted(-1.0, 1.0, 0.0))
+  expect route(tree.lookup("B", "A", second(13))) == "B -> A"
+}
+
+test "a first link is refused if it makes a loop at any moment" {
+  var tree = carried()
+  expect tree.detach("B")
+  expect tree.fix("B", "A", Pose.identity()) fails error and error.reason == :cycle
+  expect tree.record("B", "A", second(20), Pose.identity()) fails error and error.reason == :cycle
+
+  // B could be looked up in A at 12s, and they're apart after that, but this is a first link too.
+  expect tree.hand_over("B", "A", second(12), :fixed) fails error and error.reason == :cycle
+}
+
+test "detaching drops all of a frame's links" {
+  var tree = put_down()
+  expect tree.detach("box")
+  expect tree.lookup("box", "world", second(each(2, 6, 20))) fails :disconnected(_)
+  tree.fix("box", "gripper", Pose.identity())
+  expect tree.lookup("box", "gripper", second(0)).span == :always
+}
+
+test "a handover at the last moment there is changes no answer, and can't make a loop" {
+  end = try Moment.checked_from_micros(1 << 59)
+  var tree = scene()
+  expect tree.hand_over("table", "box", end, :fixed) fails error and error.reason == :cycle
+  tree.hand_over("box", "world", end, each(:fixed, :moving))
+  expect route(tree.lookup("box", "world", end)) == "box -> table, table -> world"
+  expect tree.parent("box") == "world"
+}
+
+test "each refusal of a handover is a sentence" {
+  start = "can't hand box over to"
+  expect why_not(scene(), "box", "shelf", 4)
+    == "{start} shelf at 1970-01-01T00:00:04.000Z: there's no frame named shelf"
+  expect why_not(scene(), "box", "box", 4)
+    == "{start} box at 1970-01-01T00:00:04.000Z: box would be its own ancestor"
+  expect why_not(picked(), "box", "table", 3)
+    == "{start} table at 1970-01-01T00:00:03.000Z: it was last handed over at 1970-01-01T00:00:04.000Z"
+  expect why_not(scene(), "gripper", "table", 3)
+    .ends_with(": it has a later pose, at 1970-01-01T00:00:12.000Z")
+}
