@@ -2,7 +2,7 @@
 
 pub module
 
-part handovers, queries, laws, lemmas
+part handovers, queries, stretches, laws, lemmas
 
 must only panic explicitly
 

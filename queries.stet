@@ -148,16 +148,6 @@ pub fn Tree.lookup_across(
   Crossing { transform, source_to_anchor, anchor_to_target }
 }
 
-// Returns the moments at which a lookup from `source` to `target` has all the history that it
-// needs.
-pub fn Tree.span(self, source: Str, target: Str) -> Span fails LookupError {
-  claim succeeds == @are_connected(source, target, latest)
-  claim if fails error { @says_why_apart(error, source, target, latest) }
-  claim if succeeds { @is_span(result, source, target, latest) }
-
-  @route_span(@route(source, target, latest), latest)
-}
-
 fn Tree.id(self, frame: Str) -> Size { @ids.get(frame) else fail LookupError.unknown_frame(frame) }
 
 fn Tree.route(self, source: Str, target: Str, now: Tick) -> Route {
@@ -191,11 +181,19 @@ fn Tree.route(self, source: Str, target: Str, now: Tick) -> Route {
 
   source_id = @id(source)
   target_id = @id(target)
-  @forest.route(source_id, target_id, now) else fail LookupError.disconnected(Disconnection {
-    source,
-    source_root: @frames[@forest.root(source_id, now).0].name,
-    target,
-    target_root: @frames[@forest.root(target_id, now).0].name,
+  @forest.route(source_id, target_id, now) else fail @why_apart(source_id, target_id, now)
+}
+
+fn Tree.why_apart(self, source: Size, target: Size, now: Tick) -> LookupError {
+  proved require source < @frames.size and target < @frames.size
+
+  (source_root, _) = @forest.root(source, now)
+  (target_root, _) = @forest.root(target, now)
+  :disconnected(Disconnection {
+    source: @frames[source].name,
+    source_root: @frames[source_root].name,
+    target: @frames[target].name,
+    target_root: @frames[target_root].name,
   })
 }
 

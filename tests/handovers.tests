@@ -1,5 +1,5 @@
 // Handovers, as a user of the package sees them.
-import posetree { Answer, Link, LinkKind, Pose, Tree }
+import posetree { Answer, Link, LinkKind, Pose, Span, Tree }
 import ../helpers { has_same_bits, is_alike, placed, scaled, second, shifted }
 
 fn scene() -> Tree {
@@ -193,4 +193,40 @@ test "each refusal of a handover is a sentence" {
     == "{start} table at 1970-01-01T00:00:03.000Z: it was last handed over at 1970-01-01T00:00:04.000Z"
   expect why_not(scene(), "gripper", "table", 3)
     .ends_with(": it has a later pose, at 1970-01-01T00:00:12.000Z")
+}
+
+test "two frames' span runs across handovers" {
+  expect picked().span("box", "world") == :until(second(12))
+  expect put_down().span("box", "world") == :always and put_down().span("world", "box") == :always
+  expect picked().span("box", "gripper") == :since(second(0))
+}
+
+test "two frames' span is the latest stretch, even if a gap of one moment comes before it" {
+  var tree = picked(:moving)
+  expect tree.span("box", "world") == :until(second(4))
+
+  // The cart is first seen after the box is on it.
+  tree = scene()
+  tree.fix("cart", "world", Pose.identity())
+  tree.hand_over("box", "cart", second(4), :fixed)
+  expect tree.detach("cart")
+  (seen, expected) =
+    each((1us, Span.until(second(9))), (2us, Span.between(second(4) + 2us, second(9))))
+  for time in [second(4) + seen, second(9)] { tree.record("cart", "world", time, Pose.identity()) }
+  expect tree.span("box", "world") == expected
+}
+
+test "frames have a span if they were ever connected, and else their latest roots" {
+  var tree = picked()
+  expect tree.detach("gripper")
+  expect tree.span("box", "world") == :until(second(4))
+  expect tree.span("box", "gripper") == :since(second(4) + 1us)
+
+  tree.record("drone", "world", second(9), Pose.identity())
+  expect tree.span("box", "drone") == :empty
+
+  tree.fix("lander", "moon", Pose.identity())
+  expect tree.span("box", "lander") fails :disconnected(ends) and ends.source_root == "gripper"
+  expect tree.lookup("box", "lander", second(2)) fails :disconnected(ends)
+    and ends.source_root == "world"
 }

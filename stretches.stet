@@ -1,0 +1,98 @@
+// When two frames can be looked up, across handovers.
+
+part of posetree
+
+// Returns the latest unbroken stretch of moments at which a lookup from `source` to `target` has
+// all the history that it needs, whichever links it uses. It fails only if they're never connected.
+pub fn Tree.span(self, source: Str, target: Str) -> Span fails LookupError {
+  claim terminates
+  claim succeeds == any time: Tick { @are_connected(source, target, time) }
+  claim if fails error { @says_why_apart(error, source, target, latest) }
+  claim if succeeds {
+    @ends_with(result, source, target) and @is_whole(result, source, target)
+  }
+
+  // If no link on the route was ever handed over, it's the span that an answer has.
+  claim if @are_connected(source, target, latest) and @is_lasting(source, target, latest) {
+    succeeds and @is_span(result, source, target, latest)
+  }
+
+  var phase = @latest_answered_phase(source, target)
+  var span = phase.span else return :empty
+
+  // While the span goes back to the start of a phase, the phase before may carry it on.
+  while phase.start > earliest and span.first().map(tick) == phase.start {
+    decreases phase.start - earliest
+
+    before = phase.start - 1
+    phase = @phase(source, target, before)
+    earlier = phase.span else break
+    if not earlier.has(moment(before)) { break }
+    span = spans.with_ends(earlier.first(), span.last())
+  }
+
+  span
+}
+
+// A time over which two frames keep one route, or stay apart. The span is that of the route's
+// answers, or none if they're apart.
+data Phase { start: Tick, span: Span? }
+
+// Returns the latest phase in which a lookup can be answered, or else the earliest of all.
+fn Tree.latest_answered_phase(self, source: Str, target: Str) -> Phase {
+  var phase = @phase(source, target, latest)
+  var is_connected = phase.span is not none
+  while (phase.span else :empty) is :empty and phase.start > earliest {
+    decreases phase.start - earliest
+
+    phase = @phase(source, target, phase.start - 1)
+    if phase.span is not none { is_connected = true }
+  }
+
+  if not is_connected { fail @why_apart(@id(source), @id(target), latest) }
+  phase
+}
+
+fn Tree.phase(self, source: Str, target: Str, now: Tick) -> Phase {
+  source_id = @id(source)
+  target_id = @id(target)
+  if @forest.route(source_id, target_id, now) is some(route) {
+    return Phase { start: @forest.route_start(route, now), span: @route_span(route, now) }
+  }
+
+  (_, source_start) = @forest.root(source_id, now)
+  (_, target_start) = @forest.root(target_id, now)
+  Phase { start: max(source_start, target_start), span: none }
+}
+
+// Whether a lookup at that moment is answered, unless it overflows.
+pub spec fn Tree.can_look_up(self, source: Str, target: Str, time: Moment) -> Bool {
+  @are_connected(source, target, tick(time)) and @is_covered(source, target, time)
+}
+
+// Whether the frames can be looked up throughout `span`, and at no other moment but earlier ones.
+pub spec fn Tree.ends_with(self, span: Span, source: Str, target: Str) -> Bool {
+  span.is_tidy() and every time: Moment {
+    if @can_look_up(source, target, time) {
+      span.has(time) or (span.first() is some(first) and time < first)
+    } else {
+      not span.has(time)
+    }
+  }
+}
+
+// Whether the frames can't be looked up just before `span`.
+pub spec fn Tree.is_whole(self, span: Span, source: Str, target: Str) -> Bool {
+  every time: Moment {
+    if span.first() is some(first) and tick(time) + 1 == tick(first) {
+      not @can_look_up(source, target, time)
+    }
+  }
+}
+
+// Whether each link that's on the route now is in force at all times.
+pub spec fn Tree.is_lasting(self, source: Str, target: Str, now: Tick) -> Bool {
+  every frame in @frames {
+    if @is_on_route(frame.name, source, target, now) { @in_force(frame.name, now) is :always }
+  }
+}
