@@ -93,6 +93,7 @@ pub fn Forest.add(edit self) {
 pub fn Forest.attach(edit self, node: Size, term: Term) {
   proved require node < @timelines.size and term.parent < @timelines.size
   proved require every known in @timelines[node].terms { known.start < term.start }
+  proved require @timelines[node].terms.size > 0 or term.start == earliest
   proved require not @ever_contains(node, term.parent, term.start, latest)
   claim @has_same_timelines(old self, except: node)
   claim @timelines[node].is_extension_of((old @timelines)[node], term)
@@ -120,6 +121,18 @@ pub fn Forest.detach(edit self, node: Size) {
   claim @has_same_timelines(old self, except: node) and @timelines[node].terms.size == 0
 
   @timelines[node] = Timeline.new()
+}
+
+// Drops the terms that ended before `cutoff`. A node has no parent at the times that it forgets.
+pub fn Forest.forget_before(edit self, cutoff: Moment) {
+  claim @is_trimmed_from(old self, cutoff)
+
+  for edit line in @timelines { line.forget_before(cutoff) }
+}
+
+pub spec fn Forest.is_trimmed_from(self, whole: Forest, cutoff: Moment) -> Bool {
+  @timelines.size == whole.timelines.size
+    and every node, line in @timelines { line.is_tail_of(whole.timelines[node], cutoff) }
 }
 
 pub spec fn Forest.has_same_timelines(self, other: Forest, except: Size) -> Bool {

@@ -11,7 +11,7 @@ import ./history { History, Sample }
 import ./poses
 import ./problems
 import ./spans
-import ./timeline { Term, earliest, latest, moment, tick }
+import ./timeline { Term, Timeline, earliest, latest, moment, tick }
 
 pub type Point = poses.Point
 pub type Rotation = poses.Rotation
@@ -58,6 +58,22 @@ pub fn Tree.parent(self, frame: Str) -> Str? {
   claim result == @parent_when(frame, latest)
 
   @frames[try @forest.parent_at(try @ids.get(frame), latest)].name
+}
+
+// Returns the parent at one moment. It fails if that moment's link has been forgotten.
+pub fn Tree.parent_at(self, frame: Str, time: Moment) -> Str? fails LookupError {
+  from self
+  claim fails == @has_dropped(frame, tick(time))
+  claim if succeeds { result == @parent_when(frame, tick(time)) }
+  claim if fails error {
+    error is :outside_history(miss)
+      and miss.link.frame == frame
+      and @explains_drop(miss, tick(time))
+  }
+
+  id = try @ids.get(frame)
+  if @dropped_link(id, tick(time)) is some(miss) { fail :outside_history(miss) }
+  @frames[try @forest.parent_at(id, tick(time))].name
 }
 
 // Records where `frame` was within `parent` at one moment, on the link that's in force then. Either
@@ -133,14 +149,13 @@ pub fn Tree.detach(edit self, frame: Str) -> Bool {
   true
 }
 
-// Drops the poses that no lookup at `time` or later needs. Nothing else ever drops one for its age,
-// so a program that keeps recording should call this now and then.
+// Drops the poses and links that no lookup at `time` or later needs. Nothing else ever drops one
+// for its age, so a program that keeps recording should call this now and then.
 pub fn Tree.forget_before(edit self, time: Moment) {
   claim @is_trimmed_from(old self, time)
+  claim @forest.is_trimmed_from(old @forest, time)
   claim every frame in @frames {
-    every motion in frame.motions {
-      if motion is :moving(known) { known.has_nothing_stale(time) }
-    }
+    if frame.motions.first() is some(:moving(known)) { known.has_nothing_stale(time) }
   }
 
   claim every frame: Text, parent: Text, sample: Sample {
@@ -162,11 +177,17 @@ pub fn Tree.forget_before(edit self, time: Moment) {
     }
   }
 
-  for edit frame in @frames {
-    for edit motion in frame.motions {
-      if edit motion is :moving(known) { known.forget_before(time) }
-    }
-  }
+  for id, edit frame in @frames { frame.forget_before(@forest.timelines[id], time) }
+  @forest.forget_before(time)
+}
+
+fn Frame.forget_before(edit self, line: Timeline, time: Moment) {
+  proved require @motions.size == line.terms.size
+
+  for _ in 0..line.stale_count(time) { @motions.pop_front() }
+
+  // Any later link starts after that time, so it has nothing to drop.
+  if edit @motions.first() is some(:moving(known)) { known.forget_before(time) }
 }
 
 // Checks a pose that has come in. Returns the frame's id and the place of its link at that time, if
@@ -177,7 +198,12 @@ fn Tree.checked_link(self, frame: Str, parent: Str, time: Tick, pose: Pose) -> (
 
   id = try @ids.get(frame)
   line = @forest.timelines[id]
-  place = try line.find(time)
+  oldest = try line.terms.first()
+  if time < oldest.start {
+    fail refusal(frame, parent, :forgotten(moment(oldest.start - 1)))
+  }
+
+  place = line.find(time) else never
   known = @frames[line.terms[place].parent].name
   if known != parent { fail refusal(frame, parent, :other_parent(known)) }
   (id, place)
@@ -278,9 +304,15 @@ pub spec fn Tree.has_recorded(self, frame: Str, parent: Str, time: Moment, pose:
     and samples.has(Sample { time, pose })
 }
 
-// Whether the frame's link at that moment has dropped a pose from then, or from later.
+// Whether the frame's link for that time has been forgotten.
+pub spec fn Tree.has_dropped(self, frame: Str, time: Tick) -> Bool {
+  @parent_when(frame, time) is none and @parent_when(frame, latest) is not none
+}
+
+// Whether the frame's link for that moment is forgotten, or has dropped a pose from then or later.
 pub spec fn Tree.has_forgotten(self, frame: Str, time: Moment) -> Bool {
-  @motion(frame, tick(time)) is some(:moving(known)) and known.has_forgotten(time)
+  @has_dropped(frame, tick(time))
+    or (@motion(frame, tick(time)) is some(:moving(known)) and known.has_forgotten(time))
 }
 
 pub spec fn Tree.has_fixed(self, frame: Str, parent: Str, time: Tick, pose: Pose) -> Bool {
@@ -331,8 +363,11 @@ pub spec fn Tree.says_why_refused(
       and any sample in known.samples { sample.time == at and not identical(sample.pose, pose) }
     :forgotten(last) => time is some(at)
       and at <= last
-      and @motion(frame, now) is some(:moving(known))
-      and known.last_forgotten == last
+      and if @motion(frame, now) is some(:moving(known)) {
+        known.last_forgotten == last
+      } else {
+        @has_dropped(frame, tick(last)) and not @has_dropped(frame, tick(last) + 1)
+      }
   }
 }
 
@@ -368,12 +403,16 @@ pub spec fn Tree.has_changed_one_link(self, before: Tree, frame: Str, time: Tick
   }
 }
 
-// Whether this tree has the same frames, parents and fixed links as `whole`, and lacks only poses
-// that no moment from `cutoff` on needs.
+// Whether this tree has the same frames as `whole`, and the same parents and fixed links wherever
+// it has any, and lacks only links and poses that no moment from `cutoff` on needs.
 pub spec fn Tree.is_trimmed_from(self, whole: Tree, cutoff: Moment) -> Bool {
-  identical(@ids, whole.ids) and identical(@forest, whole.forest) and every id: Size, time: Tick {
+  identical(@ids, whole.ids) and @frames.size == whole.frames.size and every id: Size, time: Tick {
     if @motion_of(id, time) is some(motion) {
-      whole.motion_of(id, time) is some(full) and motion.is_trimmed_from(full, cutoff)
+      @forest.parent(id, time) == whole.forest.parent(id, time)
+        and whole.motion_of(id, time) is some(full)
+        and motion.is_trimmed_from(full, cutoff)
+    } else {
+      time < tick(cutoff) or whole.motion_of(id, time) is none
     }
   }
 }

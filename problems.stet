@@ -1,4 +1,5 @@
 // Why a change or a question was refused, as data for a program and as a sentence for a person.
+import ./timeline { latest, tick }
 
 // The link from a frame to its parent.
 pub data Link { frame: Text, parent: Text }
@@ -17,7 +18,7 @@ pub type Reason =
   | already_fixed
   | already_moving
   | other_pose(Moment)
-  | forgotten(Moment)  // This is the newest pose that was dropped. A new one has to come after it.
+  | forgotten(Moment)  // This is the newest pose that was dropped, or the end of a dropped link.
 
 RecordError is Shown {
   fn text(self) -> Text {
@@ -68,12 +69,24 @@ pub type LookupError =
 pub data Disconnection { source: Text, source_root: Text, target: Text, target_root: Text }
 
 // The link was needed at `time`, but its history only runs from `first` to `last`.
+//
+// If the link that was needed has been forgotten, this is the frame's oldest remaining one, with
+// the moments that it answers for. Then `last` is the last Moment there is if they have no end, and
+// is before `first` if the link still awaits a pose.
 pub data Miss { link: Link, time: Moment, first: Moment, last: Moment }
 
 Miss is Shown {
   fn text(self) -> Text {
     distance = if @time < @first { "{@first - @time} before" } else { "{@time - @last} after" }
-    "{@time} is {distance} the history of {@link}, which runs from {@first} to {@last}"
+    extent = if @last < @first {
+      "has had no pose since {@last}"
+    } else if tick(@last) == latest - 1 {
+      "runs from {@first} onward"
+    } else {
+      "runs from {@first} to {@last}"
+    }
+
+    "{@time} is {distance} the history of {@link}, which {extent}"
   }
 }
 

@@ -24,17 +24,21 @@ pub fn Tree.lookup(self, source: Str, target: Str, time: Moment) -> Answer fails
     == (@are_connected(source, target, now) and @is_covered(source, target, time))
 
   claim (fails :outside_history(_))
-    == (@are_connected(source, target, now) and not @is_covered(source, target, time))
+    == if @are_connected(source, target, now) {
+      not @is_covered(source, target, time)
+    } else {
+      @knows(source) and @knows(target) and (@is_cut_off(source, now) or @is_cut_off(target, now))
+    }
 
   claim if not @are_connected(source, target, now) {
     fails error and @says_why_apart(error, source, target, now)
   }
 
-  claim if fails :outside_history(miss) {
+  claim if @are_connected(source, target, now) and fails :outside_history(miss) {
     @is_on_route(miss.link.frame, source, target, now) and @explains(miss, time)
   }
 
-  claim if fails :outside_history(miss) {
+  claim if @are_connected(source, target, now) and fails :outside_history(miss) {
     every link: Link {
       if @is_on_route(link.frame, source, target, now) and @misses(link, time) {
         @is_named_first(miss.link.frame, link.frame, source, now)
@@ -105,6 +109,8 @@ pub fn Tree.lookup_across(
   claim if fails :outside_history(miss) {
     (@is_on_route(miss.link.frame, source, anchor, tick(source_time))
         and @explains(miss, source_time))
+      or @says_why_apart(:outside_history(miss), source, anchor, tick(source_time))
+      or @says_why_apart(:outside_history(miss), anchor, target, tick(target_time))
       or (@is_on_route(miss.link.frame, anchor, target, tick(target_time))
         and @explains(miss, target_time))
   }
@@ -189,12 +195,36 @@ fn Tree.why_apart(self, source: Size, target: Size, now: Tick) -> LookupError {
 
   (source_root, _) = @forest.root(source, now)
   (target_root, _) = @forest.root(target, now)
+  if (@dropped_link(source_root, now) else @dropped_link(target_root, now)) is some(miss) {
+    return :outside_history(miss)
+  }
+
   :disconnected(Disconnection {
     source: @frames[source].name,
     source_root: @frames[source_root].name,
     target: @frames[target].name,
     target_root: @frames[target_root].name,
   })
+}
+
+// If the frame's link for that time has been forgotten, this describes the oldest that it has left.
+fn Tree.dropped_link(self, id: Size, now: Tick) -> Miss? {
+  proved require id < @frames.size
+  claim (result is not none) == @has_dropped(@frames[id].name, now)
+  claim if result is some(miss) {
+    miss.link.frame == @frames[id].name and @explains_drop(miss, now)
+  }
+
+  line = @forest.timelines[id]
+  start = (try line.terms.first()).start
+  if now >= start { return none }
+
+  (first, last) = match @frames[id].motions[0] {
+    :fixed(_) => (moment(start), line.end(0))
+    :moving(known) => (max(moment(start), known.first()), known.last())
+  }
+
+  Miss { link: @link(id, start), time: moment(now), first, last }
 }
 
 fn Tree.route_transform(self, route: Route, time: Moment) -> Pose {
@@ -330,7 +360,8 @@ pub spec fn Tree.are_connected(self, source: Str, target: Str, now: Tick) -> Boo
     }
 }
 
-// Whether `error` names the first of the frames that's unknown, or else the root of each.
+// Whether `error` names the first of the frames that's unknown, or else the first whose way up ends
+// at a forgotten link, or else the root of each.
 pub spec fn Tree.says_why_apart(
   self,
   error: LookupError,
@@ -341,11 +372,42 @@ pub spec fn Tree.says_why_apart(
   if not @knows(source) { return error is :unknown_frame(name) and name == source }
   if not @knows(target) { return error is :unknown_frame(name) and name == target }
 
+  if @is_cut_off(source, now) or @is_cut_off(target, now) {
+    return error is :outside_history(miss)
+      and @contains(miss.link.frame, if @is_cut_off(source, now) { source } else { target }, now)
+      and @explains_drop(miss, now)
+  }
+
   error is :disconnected(ends)
     and ends.source == source
     and ends.target == target
     and @is_root_of(ends.source_root, source, now)
     and @is_root_of(ends.target_root, target, now)
+}
+
+// Whether the way up from the frame ends at a link that's been forgotten.
+pub spec fn Tree.is_cut_off(self, frame: Str, now: Tick) -> Bool {
+  any upper in @frames {
+    @contains(upper.name, frame, now) and @has_dropped(upper.name, now)
+  }
+}
+
+// Whether a refusal's frame has forgotten its link for that time, and the refusal gives the oldest
+// link that it has left, with the moments that this answers for.
+pub spec fn Tree.explains_drop(self, miss: Miss, now: Tick) -> Bool {
+  id = @ids.get(miss.link.frame) else return false
+  oldest = @forest.timelines[id].terms.first() else return false
+  tick(miss.time) == now
+    and now < oldest.start
+    and miss.link.parent == @parent_when(miss.link.frame, oldest.start)
+    and if @motion_of(id, oldest.start) is some(:moving(known)) {
+      tick(miss.first) == max(oldest.start, tick(known.samples[0].time))
+        and miss.last == known.samples[known.samples.size - 1].time
+    } else {
+      every time: Moment {
+        (miss.first <= time <= miss.last) == @serves(id, oldest.start, time)
+      }
+    }
 }
 
 pub spec fn Tree.is_root_of(self, root: Str, frame: Str, now: Tick) -> Bool {

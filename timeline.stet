@@ -27,6 +27,8 @@ pub type Timeline { pub readonly terms: Deque<Term> }
     every i in 0..j { @terms[i].start < @terms[j].start }
   }
 
+  claim @terms.size == 0 or @terms[0].start < latest
+
 pub fn Timeline.new() -> Timeline {
   claim result.terms.size == 0
 
@@ -63,6 +65,13 @@ pub fn Timeline.term_at(self, time: Tick) -> Term? {
   @terms[try @find(time)]
 }
 
+// Returns the last moment before the term at `place` is replaced, or else the last that there is.
+pub fn Timeline.end(self, place: Size) -> Moment {
+  proved require place < @terms.size
+
+  moment((@terms.get(place + 1)?.start else latest) - 1)
+}
+
 // Returns the moments at which the term at `place` is in force.
 pub fn Timeline.span(self, place: Size) -> Span {
   proved require place < @terms.size
@@ -75,12 +84,13 @@ pub fn Timeline.span(self, place: Size) -> Span {
   if start == latest { return :empty }
 
   first = if start == earliest { none } else { some(moment(start)) }
-  spans.with_ends(first, @terms.get(place + 1).map(next => moment(next.start - 1)))
+  spans.with_ends(first, if place + 1 < @terms.size { @end(place) } else { none })
 }
 
 // Ends the latest term, if there is one, and starts another.
 pub fn Timeline.add(edit self, term: Term) {
   proved require every known in @terms { known.start < term.start }
+  proved require @terms.size > 0 or term.start == earliest
   claim @is_extension_of(old self, term)
 
   @terms.push_back(term)
@@ -95,4 +105,30 @@ pub spec fn Timeline.is_extension_of(self, before: Timeline, term: Term) -> Bool
     and every time: Tick {
       @place(time) == if time >= term.start { before.terms.size } else { before.place(time) }
     }
+}
+
+// Returns how many terms ended before `cutoff`.
+pub fn Timeline.stale_count(self, cutoff: Moment) -> Size {
+  claim result == max(@place(tick(cutoff)), 0)
+
+  @find(tick(cutoff)) else 0
+}
+
+// Drops the terms that ended before `cutoff`.
+pub fn Timeline.forget_before(edit self, cutoff: Moment) {
+  claim @is_tail_of(old self, cutoff)
+
+  for dropped in 0..@stale_count(cutoff) {
+    invariant @terms.size == old @terms.size - dropped
+
+    @terms.pop_front()
+  }
+}
+
+// Whether this is `whole` without just the terms that ended before `cutoff`.
+pub spec fn Timeline.is_tail_of(self, whole: Timeline, cutoff: Moment) -> Bool {
+  dropped = max(whole.place(tick(cutoff)), 0)
+  @terms.size == whole.terms.size - dropped
+    and (every i in 0..@terms.size { @terms[i] == whole.terms[i + dropped] })
+    and every time: Tick { @place(time) == max(whole.place(time) - dropped, -1) }
 }

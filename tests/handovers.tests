@@ -230,3 +230,50 @@ test "frames have a span if they were ever connected, and else their latest root
   expect tree.lookup("box", "lander", second(2)) fails :disconnected(ends)
     and ends.source_root == "world"
 }
+
+test "a frame's parent can be asked for at a moment, and is otherwise the latest" {
+  tree = put_down()
+  (n, parent) = each((4, "table"), (12, "gripper"), (13, "table"))
+  expect tree.parent_at("box", second(n)) == parent and picked().parent("box") == "gripper"
+  expect tree.parent_at(each("world", "moon"), second(n)) is none
+}
+
+test "forgetting drops a link only once it has ended" {
+  var tree = picked()
+  tree.fix("lid", "box", shifted(0.0, 0.0, 0.5))
+  before = tree.lookup("box", "world", second(6)).transform
+  tree.forget_before(second(4))
+  expect is_at(tree, "box", "table", 2, shifted(1.0, 0.0, 1.0))
+
+  tree.forget_before(each(second(4) + 1us, second(6)))
+  expect has_same_bits(tree.lookup("box", "world", second(6)).transform, before)
+  expect missed_link(tree, "box", "table", 2) == "box -> gripper"
+  expect missed_link(tree, "box", "gripper", 4) == "box -> gripper"
+  expect missed_link(tree, "world", "lid", 2) == "box -> gripper"
+  expect tree.parent_at("box", second(2)) fails :outside_history(miss)
+    and "{miss.link}" == "box -> gripper"
+  expect tree.record("box", each("table", "gripper"), second(2), Pose.identity()) fails error
+    and error.reason == :forgotten(second(4))
+  expect is_at(tree, "lid", "box", 2, shifted(0.0, 0.0, 0.5))
+  expect tree.span("box", "world") == :between(second(4) + 1us, second(12))
+  expect tree.hand_over("box", "lid", second(3), :fixed) fails error
+    and error.reason == :not_after_handover(second(4))
+}
+
+test "a refusal for a dropped link says what the oldest remaining one answers for" {
+  var slipping = picked(:moving)
+  slipping.record("box", "gripper", second(6), shifted(1.0, 0.0, -3.0))
+  from_start = "runs from 1970-01-01T00:00:04.000001Z"
+  (start, extent) = each(
+    (picked(), "{from_start} onward"),
+    (put_down(), "{from_start} to 1970-01-01T00:00:12.000Z"),
+    (slipping, "{from_start} to 1970-01-01T00:00:06.000Z"),
+    (picked(:moving), "has had no pose since 1970-01-01T00:00:04.000Z"),
+  )
+
+  var tree = start
+  tree.forget_before(second(5))
+  expect tree.lookup("box", "table", second(4)) fails error
+    and "{error}"
+      == "1970-01-01T00:00:04.000Z is 0.001ms before the history of box -> gripper, which {extent}"
+}
