@@ -49,7 +49,7 @@ fn Tree.handover_obstacle(self, id: Size, parent: Size, time: Moment) -> Handove
     return :before_pose(known.last())
   }
 
-  if @forest.is_ever_above(id, parent, tick(time) + 1, latest) { :cycle } else { none }
+  if @closes_loop(id, parent, tick(time) + 1) { :cycle } else { none }
 }
 
 fn handover_refusal(

@@ -30,19 +30,37 @@ pub type Tick = timeline.Tick  // Only claims use this. It's a Moment's `micros(
 type Motion = fixed(Pose) | moving(History)
 
 // A frame has a link for each term in its timeline, and these are their motions. A root has none.
-type Frame { name: Text, motions: Deque<Motion> }
+type Frame {
+  name: Text,
+  motions: Deque<Motion>,
 
-// A frame's id is its place in `frames`, and also its node in the forest.
-pub type Tree { ids: Map<Text, Size>, frames: List<Frame>, forest: Forest }
+  // The parents of the moving links that have been forgotten, and when the last link to each ended.
+  // Until then such a parent can't be under this frame, or a lookup between the two would answer in
+  // place of the poses that were recorded.
+  former_parents: Map<Size, Tick>,
+}
+
+// A frame's id is its place in `frames`, and also its node in the forest. Every link that's been
+// forgotten ended before `horizon`.
+pub type Tree { ids: Map<Text, Size>, frames: List<Frame>, forest: Forest, horizon: Tick }
   claim @frames.size == @forest.timelines.size
   claim every name, id in @ids { id < @frames.size and @frames[id].name == name }
   claim every id, frame in @frames { @ids.get(frame.name) == id }
   claim every id, frame in @frames { frame.motions.size == @forest.timelines[id].terms.size }
+  claim every id, frame in @frames {
+    every parent, end in frame.former_parents {
+      parent < @frames.size
+        and @forest.timelines[id].terms.first() is some(oldest)
+        and end < oldest.start
+        and end < @horizon
+        and not @forest.ever_contains(id, parent, earliest, end)
+    }
+  }
 
 pub fn Tree.new() -> Tree {
   claim every name: Text { not result.knows(name) }
 
-  Tree { ids: Map(), frames: [], forest: Forest.new() }
+  Tree { ids: Map(), frames: [], forest: Forest.new(), horizon: earliest }
 }
 
 // Returns every frame's name, in the order that they were first mentioned.
@@ -146,6 +164,7 @@ pub fn Tree.detach(edit self, frame: Str) -> Bool {
 
   @forest.detach(id)
   @frames[id].motions = Deque()
+  @frames[id].former_parents = Map()
   true
 }
 
@@ -177,14 +196,23 @@ pub fn Tree.forget_before(edit self, time: Moment) {
     }
   }
 
-  for id, edit frame in @frames { frame.forget_before(@forest.timelines[id], time) }
+  for id, edit frame in @frames {
+    line = @forest.timelines[id]
+    frame.forget_before(line, time)
+    if line.term_at(tick(time)) is some(kept) { @horizon = max(@horizon, kept.start) }
+  }
+
   @forest.forget_before(time)
 }
 
 fn Frame.forget_before(edit self, line: Timeline, time: Moment) {
   proved require @motions.size == line.terms.size
 
-  for _ in 0..line.stale_count(time) { @motions.pop_front() }
+  for place in 0..line.stale_count(time) {
+    if @motions.pop_front() is some(:moving(_)) {
+      @former_parents[line.terms[place].parent] = tick(line.end(place))
+    }
+  }
 
   // Any later link starts after that time, so it has nothing to drop.
   if edit @motions.first() is some(:moving(known)) { known.forget_before(time) }
@@ -232,7 +260,7 @@ fn Tree.add_link(edit self, frame: Str, parent: Str, take motion: Motion) {
   // A new frame can't be part of a cycle, so a refusal never leaves one behind.
   if @ids.get(frame) is some(id)
       and @ids.get(parent) is some(above)
-      and @forest.is_ever_above(id, above, earliest, latest) {
+      and @closes_loop(id, above, earliest) {
     fail refusal(frame, parent, :cycle)
   }
 
@@ -242,12 +270,35 @@ fn Tree.add_link(edit self, frame: Str, parent: Str, take motion: Motion) {
   @frames[id].motions = Deque.of([motion])
 }
 
+// Whether a link from one frame to another, from `start` on, would make a loop at any moment.
+fn Tree.closes_loop(self, id: Size, parent: Size, start: Tick) -> Bool {
+  proved require id < @frames.size and parent < @frames.size
+  claim result == @would_loop(@frames[id].name, @frames[parent].name, start)
+
+  if @forest.is_ever_above(id, parent, start, latest) { return true }
+
+  // The way up from the new parent may end at a forgotten link, which led to something of ours.
+  var checked = @horizon
+  while checked > start {
+    decreases checked - earliest
+
+    last = checked - 1
+    (root, since) = @forest.root(parent, last)
+    checked = max(since, start)
+    for former, end in @frames[root].former_parents {
+      if @forest.is_ever_above(id, former, checked, min(last, end)) { return true }
+    }
+  }
+
+  false
+}
+
 fn Tree.add_frame(edit self, name: Str) -> Size {
   proved require not @ids.has(name)
 
   id = @frames.size
   @ids[name] = id
-  @frames.push(Frame { name, motions: Deque() })
+  @frames.push(Frame { name, motions: Deque(), former_parents: Map() })
   @forest.add()
   id
 }
@@ -294,7 +345,21 @@ pub spec fn Tree.would_loop(self, frame: Str, parent: Str, start: Tick) -> Bool 
   frame == parent
     or (@ids.get(frame) is some(id)
       and @ids.get(parent) is some(above)
-      and @forest.ever_contains(id, above, start, latest))
+      and (@forest.ever_contains(id, above, start, latest)
+        or @loops_through_former(id, above, start)))
+}
+
+// Whether that link would put a frame's former parent under it, before their link had ended.
+spec fn Tree.loops_through_former(self, id: Size, parent: Size, start: Tick) -> Bool {
+  any upper, frame in @frames {
+    any former, end in frame.former_parents {
+      any time: Tick {
+        start <= time <= end
+          and @forest.contains(upper, parent, time)
+          and @forest.contains(id, former, time)
+      }
+    }
+  }
 }
 
 pub spec fn Tree.has_recorded(self, frame: Str, parent: Str, time: Moment, pose: Pose) -> Bool {

@@ -277,3 +277,52 @@ test "a refusal for a dropped link says what the oldest remaining one answers fo
     and "{error}"
       == "1970-01-01T00:00:04.000Z is 0.001ms before the history of box -> gripper, which {extent}"
 }
+
+// The box is recorded on the table and then picked up, and all that's forgotten.
+fn long_ago() -> Tree {
+  var tree = scene()
+  expect tree.detach("box")
+  for n in [2, 4] {
+    tree.record("box", "table", second(n), shifted(1.0, 0.0, 1.0))
+  }
+
+  tree.hand_over("box", "gripper", second(4), :fixed)
+  tree.forget_before(second(6))
+  tree
+}
+
+test "no new link can answer in place of a pose whose link was forgotten" {
+  var tree = long_ago()
+  tree.fix("lid", "box", Pose.identity())
+  tree.fix("room", "world", Pose.identity())
+  expect tree.detach("table")
+  tree.fix("table", "room", Pose.identity())
+
+  upper = each("table", "room")
+  expect tree.detach(upper)
+  expect tree.fix(upper, each("box", "lid"), Pose.identity()) fails error and error.reason == :cycle
+  expect missed_link(tree, "box", "table", 2) == "box -> gripper"
+
+  expect tree.detach("box")
+  tree.fix(upper, "box", Pose.identity())
+}
+
+test "nor can a handover from before then, by way of a frame that goes under the box later" {
+  var tree = long_ago()
+  for frame in ["hook", "rail"] { tree.fix(frame, "world", Pose.identity()) }
+  tree.hand_over("hook", "rail", second(1), :fixed)
+  expect tree.detach("rail")
+  tree.fix("rail", "box", Pose.identity())
+  expect tree.hand_over("table", "hook", second(1), :fixed) fails error and error.reason == :cycle
+}
+
+test "a forgotten link forbids nothing after its end, and nothing at all if it was fixed" {
+  var tree = long_ago()
+  tree.hand_over("table", "box", second(6), :fixed)
+  expect tree.parent_at("table", second(7)) == "box"
+
+  tree = carried()
+  tree.forget_before(second(13))
+  expect tree.detach("B")
+  tree.fix("B", "A", Pose.identity())
+}
