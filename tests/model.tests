@@ -1,65 +1,144 @@
 // Compares the package with a slow model, which is written from the spec. The model keeps a flat
-// list of what it was told and works in 4 by 4 matrices, so it shares no arithmetic with the
-// package.
-import posetree { Answer, Link, Point, Pose, Tree }
+// list of links, tries every moment in turn and works in 4 by 4 matrices, so it shares no
+// arithmetic with the package.
+import posetree { HandoverReason, Link, LinkKind, Miss, Point, Pose, Span, Tree }
 import vectors { vec3 }
 import extra/space
-import ../helpers { Seed, is_near, scaled, second }
+import ../helpers { Seed, is_near, scaled }
 
 type Matrix = space.Mat4<F64>
+
+// The model's times are microseconds, so that there's no moment between two of them. Nothing
+// changes beyond these two.
+const dawn = -1
+const dusk = 10
+
+fn instant(time: Int) -> Moment { Moment.epoch() + time * 1us }
 
 // A fixed link has no time.
 data Fact { frame: Text, parent: Text, time: Int?, pose: Pose }
 
-type Model { facts: List<Fact> = [], forgotten: List<Fact> = [], names: Set<Text> = Set() }
+// A handover's pose wasn't given.
+data Entry { time: Int?, matrix: Matrix, given: Pose? }
 
-fn Model.facts_of(self, frame: Str) -> List<Fact> { @facts.filter(fact => fact.frame == frame) }
+// A link, which is in force from `first` to `last`.
+data Tie {
+  frame: Text,
+  parent: Text,
+  first: Int = dawn,
+  last: Int = dusk,
+  entries: List<Entry>,
+  forgotten: List<Int> = [],
+}
 
-// Returns the frame, its parent, and so on up to its root.
-fn Model.lineage(self, frame: Str) -> List<Text> {
+fn Tie.times(self) -> List<Int> { @entries.filter_map(entry => entry.time) }
+fn Tie.moves(self) -> Bool { not @times().is_empty() }
+fn Tie.link(self) -> Link { Link { frame: @frame, parent: @parent } }
+fn Tie.serves(self, time: Int) -> Bool { @first <= time <= @last and @matrix_at(time) is not none }
+
+type Model { ties: List<Tie> = [], dropped: List<Tie> = [], names: Set<Text> = Set() }
+
+fn Model.ties_of(self, frame: Str) -> List<Tie> { @ties.filter(tie => tie.frame == frame) }
+
+fn Model.find(self, frame: Str, time: Int) -> Int? {
+  @ties.find_where(tie => tie.frame == frame and tie.first <= time <= tie.last)
+}
+
+// Returns the frame, its parent, and so on up to its root, or else around a loop for a while.
+fn Model.lineage(self, frame: Str, time: Int) -> List<Text> {
   var names: List<Text> = [frame]
-  if @facts_of(frame).first() is some(fact) { names.append(@lineage(fact.parent)) }
+  while names.size <= @names.size and @find(names[names.size - 1], time) is some(at) {
+    names.push(@ties[at].parent)
+  }
+
   names
 }
 
-fn Model.tell(edit self, fact: Fact) -> Bool {
-  if @lineage(fact.parent).has(fact.frame) { return false }
-  for known in @facts_of(fact.frame) {
-    if known.parent != fact.parent or (known.time is none) != (fact.time is none) { return false }
-    if fact.time is not none and known.time == fact.time and known.pose != fact.pose {
-      return false
+// The second test is for the rule in NOTES.md on forgotten links.
+fn Model.has_loop(self) -> Bool {
+  for time in dawn..=dusk {
+    if @names.any(name => @lineage(name, time)[1..].has(name)) { return true }
+    for tie in @dropped {
+      if tie.moves() and time <= tie.last and @lineage(tie.parent, time).has(tie.frame) {
+        return true
+      }
     }
   }
 
-  for lost in @forgotten.filter(lost => lost.frame == fact.frame) {
-    if fact.time is some(time) and lost.time is some(later) and time <= later { return false }
-  }
+  false
+}
 
-  @facts.retain(known => known.frame != fact.frame or known.time != fact.time)
-  @facts.push(fact)
-  @names.extend([fact.frame, fact.parent])
+// Adds a link in place of the frame's latest, unless that makes a loop.
+fn Model.add(edit self, tie: Tie) -> Bool {
+  var changed = copy self
+  if @find(tie.frame, dusk) is some(at) { changed.ties[at].last = tie.first - 1 }
+  changed.ties.push(tie)
+  changed.names.extend([tie.frame, tie.parent])
+  if changed.has_loop() { return false }
+  self = changed
   true
 }
 
-fn Model.forget_before(edit self, cutoff: Int) {
-  stale = @facts.filter(
-    fact => @facts_of(fact.frame).any(
-      other => fact.time is some(time) and other.time is some(later) and time < later <= cutoff
-    )
-  )
-
-  @facts.retain(fact => not stale.has(fact))
-  @forgotten.append(stale)
-}
-
-// Returns the matrix of a frame's link, or none if that moment is outside its history.
-fn Model.link_at(self, frame: Str, time: Int) -> Matrix? {
-  facts = @facts_of(frame)
-  if facts.first_where(fact => fact.time is none or fact.time == time) is some(fact) {
-    return matrix(fact.pose)
+fn Model.tell(edit self, fact: Fact) -> Bool {
+  entry = Entry { time: fact.time, matrix: matrix(fact.pose), given: fact.pose }
+  if @ties_of(fact.frame).is_empty() {
+    return @add(Tie { frame: fact.frame, parent: fact.parent, entries: [entry] })
   }
 
-  timed = facts.filter_map(fact => fact.time.map(at => (at, matrix(fact.pose))))
+  at = @find(fact.frame, fact.time else dusk) else return false
+  edit tie = @ties[at]
+  if tie.parent != fact.parent or tie.moves() != (fact.time is not none) { return false }
+  if fact.time is some(time) {
+    if tie.entries.any(known => known.time == time and known.given != fact.pose) { return false }
+    if tie.forgotten.any(later => time <= later) { return false }
+  }
+
+  tie.entries.retain(known => known.time != fact.time)
+  tie.entries.push(entry)
+  true
+}
+
+// Returns why the handover is refused, given the frame's pose in its new parent.
+fn Model.hand_over(
+  edit self,
+  frame: Str,
+  parent: Str,
+  time: Int,
+  kind: LinkKind,
+  pose: Matrix,
+) -> HandoverReason? {
+  ties = @ties_of(frame)
+  if ties.map(tie => tie.first - 1).max() is some(last) and time <= last {
+    return :not_after_handover(instant(last))
+  }
+
+  if ties.flat_map(tie => tie.times()).max() is some(last) and time < last {
+    return :before_pose(instant(last))
+  }
+
+  entry = Entry { time: if kind is :moving { time } else { none }, matrix: pose, given: none }
+  first = if ties.is_empty() { dawn } else { time + 1 }
+  if @add(Tie { frame, parent, first, entries: [entry] }) { none } else { :cycle }
+}
+
+fn Model.forget_before(edit self, cutoff: Int) {
+  @dropped.append(@ties.filter(tie => tie.last < cutoff))
+  @ties.retain(tie => tie.last >= cutoff)
+  for edit tie in @ties {
+    times = tie.times()
+    stale = times.filter(time => times.any(later => time < later <= cutoff))
+    tie.entries.retain(entry => not (entry.time is some(time) and stale.has(time)))
+    tie.forgotten.append(stale)
+  }
+}
+
+// Returns the matrix of a link, or none if that moment is outside its history.
+fn Tie.matrix_at(self, time: Int) -> Matrix? {
+  if @entries.first_where(entry => entry.time is none or entry.time == time) is some(entry) {
+    return entry.matrix
+  }
+
+  timed = @entries.filter_map(entry => entry.time.map(at => (at, entry.matrix)))
   (start_time, start) = try timed.filter(((at, _)) => at < time).max_by(((at, _)) => at)
   (end_time, end) = try timed.filter(((at, _)) => at > time).min_by(((at, _)) => at)
   fraction = F64(time - start_time) / F64(end_time - start_time)
@@ -107,25 +186,56 @@ fn logarithm(m: Matrix) -> Matrix {
   }
 }
 
-data Path { ancestor: Text, up: List<Text>, down: List<Text> }
+data Path { ancestor: Text, up: List<Tie>, down: List<Tie> }
 
-fn Model.path(self, source: Str, target: Str) -> Path? {
+fn Model.path(self, source: Str, target: Str, time: Int) -> Path? {
   if not @names.has(source) or not @names.has(target) { return none }
-  above_source = @lineage(source)
-  above_target = @lineage(target)
+  above_source = @lineage(source, time)
+  above_target = @lineage(target, time)
   Path {
     ancestor: try above_source.first_where(name => above_target.has(name)),
-    up: above_source.filter(name => not above_target.has(name)),
-    down: above_target.filter(name => not above_source.has(name)).reversed(),
+    up: @ties_at(above_source.filter(name => not above_target.has(name)), time),
+    down: @ties_at(above_target.filter(name => not above_source.has(name)), time).reversed(),
   }
 }
 
+fn Model.ties_at(self, frames: [Text], time: Int) -> List<Tie> {
+  frames.map(frame => @ties[@find(frame, time) else panic("it has a parent then")])
+}
+
+fn Path.serves(self, time: Int) -> Bool { (@up + @down).all(tie => tie.serves(time)) }
+
 fn Model.transform(self, source: Str, target: Str, time: Int) -> Matrix? {
-  path = try @path(source, target)
+  path = try @path(source, target, time)
   var whole = Matrix.identity()
-  for frame in path.up { whole = (try @link_at(frame, time)).times(whole) }
-  for frame in path.down { whole = inverse(try @link_at(frame, time)).times(whole) }
+  for tie in path.up { whole = (try tie.matrix_at(time)).times(whole) }
+  for tie in path.down { whole = inverse(try tie.matrix_at(time)).times(whole) }
   whole
+}
+
+// Returns the frame's oldest link, if the one for that time has been dropped.
+fn Model.successor(self, frame: Str, time: Int) -> Tie? {
+  if @find(frame, time) is not none { none } else { @ties_of(frame).min_by(tie => tie.first) }
+}
+
+fn Model.root(self, frame: Str, time: Int) -> Text {
+  @lineage(frame, time).last() else panic("a lineage starts with its frame")
+}
+
+// Returns the last run of times that pass the test.
+fn latest_stretch(passes: fn(Int) -> Bool) -> Span {
+  var last = dusk
+  while last >= dawn and not passes(last) { last -= 1 }
+  if last < dawn { return :empty }
+
+  var first = last
+  while first > dawn and passes(first - 1) { first -= 1 }
+  match (first == dawn, last == dusk) {
+    (true, true) => :always
+    (true, false) => :until(instant(last))
+    (false, true) => :since(instant(first))
+    (false, false) => :between(instant(first), instant(last))
+  }
 }
 
 // With so few names and moments, generated steps often meet.
@@ -140,6 +250,7 @@ fn Reading.pose(self) -> Pose { scaled(@seed.pose(), 1.0 + F64(@error) * 7e-6) }
 type Step =
   | record(Name, Name, Time, Reading)
   | fix(Name, Name, Reading)
+  | hand_over(Name, Name, Time, LinkKind)
   | detach(Name)
   | forget_before(Time)
 
@@ -157,15 +268,40 @@ fn take_step(edit tree: Tree, edit model: Model, step: Step) {
       time: none,
       pose: reading.pose(),
     })
+    :hand_over(frame, parent, time, kind) =>
+      hand_both_over(edit tree, edit model, frame.name, parent.name, time, kind)
     :detach(frame) => {
-      expect tree.detach(frame.name) == not model.facts_of(frame.name).is_empty()
-      model.facts.retain(fact => fact.frame != frame.name)
-      model.forgotten.retain(fact => fact.frame != frame.name)
+      expect tree.detach(frame.name) == not model.ties_of(frame.name).is_empty()
+      model.ties.retain(tie => tie.frame != frame.name)
+      model.dropped.retain(tie => tie.frame != frame.name)
     }
     :forget_before(time) => {
-      tree.forget_before(second(time))
+      tree.forget_before(instant(time))
       model.forget_before(time)
     }
+  }
+}
+
+fn hand_both_over(
+  edit tree: Tree,
+  edit model: Model,
+  frame: Str,
+  parent: Str,
+  time: Int,
+  kind: LinkKind,
+) {
+  pose = model.transform(frame, parent, time) else {
+    expect tree.hand_over(frame, parent, instant(time), kind) fails error
+      and error.reason is :no_lookup(why)
+      and tree.lookup(frame, parent, instant(time)) fails same
+      and why == same
+    return
+  }
+
+  if model.hand_over(frame, parent, time, kind, pose) is some(reason) {
+    expect tree.hand_over(frame, parent, instant(time), kind) fails error and error.reason == reason
+  } else {
+    tree.hand_over(frame, parent, instant(time), kind)
   }
 }
 
@@ -175,7 +311,7 @@ fn tell_both(edit tree: Tree, edit model: Model, fact: Fact) {
 
 fn tell(edit tree: Tree, fact: Fact) -> Bool {
   match fact.time {
-    some(time) => tree.record(fact.frame, fact.parent, second(time), fact.pose) catch _ {
+    some(time) => tree.record(fact.frame, fact.parent, instant(time), fact.pose) catch _ {
       return false
     }
     none => tree.fix(fact.frame, fact.parent, fact.pose) catch _ { return false }
@@ -192,38 +328,74 @@ fn moves_points_as(expected: Matrix, convert: fn(Point) -> Point) -> Bool {
 
 fn compare_lookup(tree: Tree, model: Model, source: Str, target: Str, time: Int) {
   expected = model.transform(source, target, time)
-  answer = tree.lookup(source, target, second(time)) catch e {
+  answer = tree.lookup(source, target, instant(time)) catch e {
     expect expected is none
     match e {
       :unknown_frame(name) =>
         expect (name == source or name == target) and not model.names.has(name)
       :disconnected(ends) => {
-        expect ends.source_root == model.lineage(source).last()
-        expect ends.target_root == model.lineage(target).last()
+        expect ends.source_root == model.root(source, time)
+          and ends.target_root == model.root(target, time)
         expect ends.source_root != ends.target_root
+        expect model.ties_of(ends.source_root).is_empty()
+          and model.ties_of(ends.target_root).is_empty()
       }
-      :outside_history(miss) => {
-        path = model.path(source, target) else panic("the model has no such route")
-        upward = path.up + path.down.reversed()
-        expect miss.link.frame == upward.first_where(frame => model.link_at(frame, time) is none)
-        expect miss.link.parent == model.lineage(miss.link.frame)[1]
-        expect not tree.span(source, target).has(second(time))
-
-        times = model.facts_of(miss.link.frame).filter_map(fact => fact.time.map(second))
-        expect miss.first == times.min() and miss.last == times.max() and miss.time == second(time)
-      }
+      :outside_history(miss) => compare_miss(model, miss, source, target, time)
       :overflow => expect false
     }
 
     return
   }
 
-  path = model.path(source, target) else panic("the model has no such route")
+  path = model.path(source, target, time) else panic("the model has no such route")
   expect expected is some(whole) and moves_points_as(whole, point => answer.convert(point))
   expect answer.ancestor == path.ancestor
-  expect answer.links
-    == (path.up + path.down).map(frame => Link { frame, parent: model.lineage(frame)[1] })
-  expect answer.span.has(second(time)) and answer.span == tree.span(source, target)
+  expect answer.links == (path.up + path.down).map(tie => tie.link())
+  expect answer.span.has(instant(time)) and answer.span == latest_stretch(at => path.serves(at))
+}
+
+fn compare_miss(model: Model, miss: Miss, source: Str, target: Str, time: Int) {
+  expect miss.time == instant(time)
+  if model.path(source, target, time) is some(path) {
+    upward = path.up + path.down.reversed()
+    expect upward.first_where(tie => not tie.serves(time)) is some(tie)
+      and miss.link == tie.link()
+      and miss.first == tie.times().map(instant).min()
+      and miss.last == tie.times().map(instant).max()
+    return
+  }
+
+  tie = model.successor(model.root(source, time), time)
+    else model.successor(model.root(target, time), time)
+    else panic("the model has dropped no such link")
+  expect miss.link == tie.link()
+  for at in dawn..=dusk {
+    expect (miss.first <= instant(at) <= miss.last) == tie.serves(at)
+  }
+}
+
+fn compare_span(tree: Tree, model: Model, source: Str, target: Str) {
+  paths = List.filled_by(dusk - dawn + 1, i => model.path(source, target, dawn + i))
+  if paths.any(path => path is not none) {
+    expect tree.span(source, target)
+      == latest_stretch(at => paths[at - dawn] is some(path) and path.serves(at))
+  } else if model.names.has(source) and model.names.has(target) {
+    expect tree.span(source, target) fails :disconnected(ends)
+      and ends.source_root == model.root(source, dusk)
+      and ends.target_root == model.root(target, dusk)
+  } else {
+    expect tree.span(source, target) fails :unknown_frame(_)
+  }
+}
+
+fn compare_parents(tree: Tree, model: Model, frame: Str, time: Int) {
+  expect tree.parent(frame) == model.lineage(frame, dusk).get(1)
+  if model.successor(frame, time) is some(tie) {
+    expect tree.parent_at(frame, instant(time)) fails :outside_history(miss)
+      and miss.link == tie.link()
+  } else {
+    expect tree.parent_at(frame, instant(time)) == model.lineage(frame, time).get(1)
+  }
 }
 
 fn compare_crossing(tree: Tree, model: Model, ends: [Name; 3], times: [Time; 2]) {
@@ -232,9 +404,9 @@ fn compare_crossing(tree: Tree, model: Model, ends: [Name; 3], times: [Time; 2])
   back = model.transform(target.name, anchor.name, times[1])
   crossing = tree.lookup_across(
     source.name,
-    second(times[0]),
+    instant(times[0]),
     target.name,
-    second(times[1]),
+    instant(times[1]),
     anchor.name,
   ) catch _ {
     expect there is none or back is none
@@ -244,14 +416,18 @@ fn compare_crossing(tree: Tree, model: Model, ends: [Name; 3], times: [Time; 2])
   expect there is some(first)
     and back is some(last)
     and moves_points_as(inverse(last).times(first), point => crossing.convert(point))
-  expect crossing.source_to_anchor == tree.lookup(source.name, anchor.name, second(times[0]))
-  expect crossing.anchor_to_target == tree.lookup(anchor.name, target.name, second(times[1]))
+  expect crossing.source_to_anchor == tree.lookup(source.name, anchor.name, instant(times[0]))
+  expect crossing.anchor_to_target == tree.lookup(anchor.name, target.name, instant(times[1]))
 }
 
 fn compare_lookups(tree: Tree, model: Model, time: Int) {
   expect Set.of(tree.names()) == model.names
   for source in Name.all {
-    for target in Name.all { compare_lookup(tree, model, source.name, target.name, time) }
+    compare_parents(tree, model, source.name, time)
+    for target in Name.all {
+      compare_lookup(tree, model, source.name, target.name, time)
+      compare_span(tree, model, source.name, target.name)
+    }
   }
 }
 
@@ -281,6 +457,32 @@ test "a tree of moving links agrees with the model" (
 
       take_step(edit tree, edit model, :record(frame, parent, at, reading))
     }
+  }
+
+  compare_lookups(tree, model, times[0])
+  compare_crossing(tree, model, ends, times)
+}
+
+// Random steps seldom make a handover that's accepted, so here the frames start out fixed together.
+// Each round hands one over, gives it another pose, and may then take any step at all.
+test "frames that are handed around agree with the model" (
+  start: [Reading; 5],
+  rounds: [(Name, Name, u8, Time, Reading, Step?); 12],
+  ends: [Name; 3],
+  times: [Time; 2],
+) {
+  var tree = Tree.new(), model = Model {}
+  for i, frame in Name.all[1..] {
+    take_step(edit tree, edit model, :fix(frame, Name.all[i / 2], start[i]))
+  }
+
+  for i, (frame, parent, dice, time, reading, other) in rounds {
+    // The handovers are roughly in time order.
+    at = Time.of(i / 2 + Int(dice) % 4) else panic("that's at most 8")
+    kind = if dice % 3 == 0 { LinkKind.moving } else { :fixed }
+    take_step(edit tree, edit model, :hand_over(frame, parent, at, kind))
+    take_step(edit tree, edit model, :record(frame, parent, time, reading))
+    if other is some(step) { take_step(edit tree, edit model, step) }
   }
 
   compare_lookups(tree, model, times[0])
