@@ -139,7 +139,7 @@ proof fn sides_stay_apart(a: Tree, b: Tree, route: Route, left: [Size], right: [
 
 proof fn same_spans_agree(a: Tree, b: Tree, ids: [Size], others: [Size], now: Tick) {
   require a.has_same_frames(b, ids, others, now)
-  require every i, id in ids { a.has_same_link(b, a.frames[id].name, now) }
+  require every id in ids { a.has_same_link(b, a.frames[id].name, now) }
 
   claim a.shared_span(ids, now) == b.shared_span(others, now)
 

@@ -1,10 +1,11 @@
-// Times the package on a long history, a rolling window and a very deep tree, and checks each
-// answer.
+// Times the package on a long history, a rolling window, a very deep tree and many handovers, and
+// checks each answer.
 import posetree { Pose, Rotation, Tree }
 import vectors { vec3 }
 
 const sample_count = 1_000_000
 const depth = 100_000
+const handover_count = 100_000
 
 fn tick(n: Int) -> Moment { Moment.epoch() + n * 1ms }
 
@@ -70,8 +71,79 @@ fn deep_chain() {
   })
 }
 
+fn along_x(x: F64) -> Pose { Pose { turn: Rotation.identity(), at: vec3(x, 0.0, 0.0) } }
+
+// A box with a lid, and two shelves to pass it between.
+fn shelves() -> Tree {
+  var tree = Tree.new()
+  tree.fix("shelf 0", "world", along_x(1.0))
+  tree.fix("shelf 1", "world", along_x(2.0))
+  tree.fix("box", "shelf 1", along_x(3.0))
+  tree.fix("lid", "box", along_x(1.0))
+  tree
+}
+
+fn time_the_lid(what: Str, tree: Tree) {
+  timed(what, handover_count, () => {
+    for n in 0..handover_count {
+      check(tree.lookup("box", "lid", tick(n)).transform, along_x(-1.0))
+    }
+  })
+}
+
+fn one_frame_handed_over() {
+  var tree = shelves()
+  time_the_lid("lookups on a box that's never handed over", tree)
+  timed("handovers of one box", handover_count, () => {
+    for n in 0..handover_count { tree.hand_over("box", "shelf {n % 2}", tick(n), :fixed) }
+  })
+
+  time_the_lid("lookups on that box", tree)
+  timed("scattered lookups through its links", handover_count, () => {
+    for i in 0..handover_count {
+      n = i * 7919 % handover_count
+      answer = tree.lookup("lid", "world", tick(n) + 1us)
+      check(answer.transform, along_x(6.0))
+      if answer.links[1].parent != "shelf {n % 2}" { panic("a route is wrong") }
+    }
+  })
+
+  timed("its span, across all of them", 1, () => {
+    if tree.span("lid", "world") != :always { panic("a span is wrong") }
+  })
+
+  timed("forgetting them one at a time", handover_count, () => {
+    for n in 0..handover_count { tree.forget_before(tick(n)) }
+  })
+}
+
+fn many_frames_handed_over() {
+  var tree = shelves()
+  for n in 0..handover_count { tree.fix("crate {n}", "world", along_x(F64(n))) }
+
+  // Each crate takes the box and all the crates before it, so the box ends up very deep.
+  timed("handovers of as many crates", handover_count, () => {
+    tree.hand_over("box", "crate 0", tick(-1), :fixed)
+    for n in 1..handover_count {
+      tree.hand_over("crate {n - 1}", "crate {n}", tick(-1) + n * 1us, :fixed)
+    }
+  })
+
+  time_the_lid("lookups on the box below them", tree)
+  tree.fix("label", "box", along_x(2.0))
+  timed("handovers down there", handover_count, () => {
+    for n in 0..handover_count {
+      tree.hand_over("label", if n % 2 == 0 { "lid" } else { "box" }, tick(100 + n), :fixed)
+    }
+  })
+
+  check(tree.lookup("label", "world", tick(handover_count)).transform, along_x(7.0))
+}
+
 fn main() {
   long_history()
   rolling_window()
   deep_chain()
+  one_frame_handed_over()
+  many_frames_handed_over()
 }
