@@ -196,26 +196,34 @@ pub fn Tree.forget_before(edit self, time: Moment) {
     }
   }
 
+  var horizon = @horizon, has_stale_links = false
   for id, edit frame in @frames {
-    line = @forest.timelines[id]
-    frame.forget_before(line, time)
-    if line.term_at(tick(time)) is some(kept) { @horizon = max(@horizon, kept.start) }
+    if frame.motions.size > 1 and frame.drop_links(@forest.timelines[id], time) is some(start) {
+      horizon = max(horizon, start)
+      has_stale_links = true
+    }
+
+    // Any later link starts after that time, so it has no pose to drop.
+    if edit frame.motions.first() is some(:moving(known)) { known.forget_before(time) }
   }
 
-  @forest.forget_before(time)
+  @horizon = horizon
+  if has_stale_links { @forest.forget_before(time) }
 }
 
-fn Frame.forget_before(edit self, line: Timeline, time: Moment) {
+// Drops the motions of the links that ended before `time`. If there were any, this returns when the
+// next one starts.
+fn Frame.drop_links(edit self, line: Timeline, time: Moment) -> Tick? {
   proved require @motions.size == line.terms.size
 
-  for place in 0..line.stale_count(time) {
+  stale = line.stale_count(time)
+  for place in 0..stale {
     if @motions.pop_front() is some(:moving(_)) {
       @former_parents[line.terms[place].parent] = tick(line.end(place))
     }
   }
 
-  // Any later link starts after that time, so it has nothing to drop.
-  if edit @motions.first() is some(:moving(known)) { known.forget_before(time) }
+  if stale > 0 { line.terms[stale].start } else { none }
 }
 
 // Checks a pose that has come in. Returns the frame's id and the place of its link at that time, if

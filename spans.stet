@@ -71,11 +71,13 @@ pub fn Span.overlap(self, other: Span) -> Span {
   claim every time: Moment { result.has(time) == (@has(time) and other.has(time)) }
   claim result.has_no_start() == (@has_no_start() and other.has_no_start())
   claim result.has_no_end() == (@has_no_end() and other.has_no_end())
-  claim result.is_tidy()
+  claim if @is_tidy() and other.is_tidy() { result.is_tidy() }
 
-  if self is :empty or other is :empty { return :empty }
-
-  with_ends(later(@first(), other.first()), earlier(@last(), other.last()))
+  match (self, other) {
+    (:always, span) | (span, :always) => span
+    (:empty, _) | (_, :empty) => :empty
+    else => with_ends(later(@first(), other.first()), earlier(@last(), other.last()))
+  }
 }
 
 fn later(a: Moment?, b: Moment?) -> Moment? { max(a else return b, b else return a) }
