@@ -26,27 +26,65 @@ fn main() {
 }
 ```
 
+A frame can be handed over to another parent, and keeps its past. Here a box is picked off a table, carried and put down:
+
+```stet
+fn placed(x: F64, y: F64, z: F64) -> Pose { Pose { turn: Rotation.identity(), at: vec3(x, y, z) } }
+
+fn pick_and_place() {
+  start = Moment.epoch()
+  var tree = Tree.new()
+  tree.fix("table", "world", placed(2.0, 0.0, 0.0))
+  tree.fix("box", "table", placed(1.0, 0.0, 1.0))
+  tree.record("gripper", "world", start + 4s, placed(2.0, 0.0, 2.0))
+  tree.record("gripper", "world", start + 8s, placed(2.0, 4.0, 2.0))
+
+  // Each handover works out the box's pose in its new parent.
+  tree.hand_over("box", "gripper", start + 4s, :fixed)
+  tree.hand_over("box", "table", start + 8s, :fixed)
+
+  for time in [2s, 6s, 20s] {
+    box = tree.lookup("box", "world", start + time)
+    Console.print("y = {box.transform.at.y}, by {box.links[0]}")
+  }
+  // y = 0, by box -> table
+  // y = 2, by box -> gripper
+  // y = 4, by box -> table
+}
+```
+
 demo/main.stet is a longer tour. Build it with `stet build demo/main.stet -o tmp/demo`, and run `tmp/demo`.
 
 ## Calls
 | On a `Tree` | What it does |
 |-|-|
-| `record(frame, parent, time, pose)` | Adds a pose to a moving link's history, in any order. Frames are made as they're mentioned. |
-| `fix(frame, parent, pose)` | Sets a link that holds at all times. Fixing it again replaces the pose. |
-| `lookup(source, target, time)` | Returns an `Answer`, with the `transform`, the common `ancestor`, the `links` used and the `span` over which the question can be answered. Its `convert(point)` takes a point from source to target. |
-| `lookup_across(source, source_time, target, target_time, anchor)` | The same for two moments, given that the point stayed still in the frame `anchor`. Returns a `Crossing`, with the `transform`, `convert`, and an `Answer` for each half. |
-| `span(source, target)` | Returns `:always`, `:between(first, last)` or `:empty`. `last` is the latest moment that you can ask about. |
-| `forget_before(time)` | Drops the poses that no lookup from then on needs. Call it now and then if you keep recording. A link then refuses a pose that's no newer than one it dropped. |
-| `detach(frame)` | Drops a frame's link and that link's history, so that it can have another parent. |
-| `names()`, `parent(frame)` | Show the tree's shape. |
+| `record(frame, parent, time, pose)` | Adds a pose to the history of the moving link that's in force at that time, in any order. Frames are made as they're mentioned. |
+| `fix(frame, parent, pose)` | Sets a link that doesn't move. Fixing it again replaces the pose, and only ever that of the frame's latest link. |
+| `hand_over(frame, parent, time, kind)` | Keeps the old link in force up to and including `time`, and starts a new one after it, with the pose that `lookup(frame, parent, time)` gives. If `kind` is `:fixed` the link keeps that pose, and if it's `:moving` it awaits more. The parent may be the same one. One frame's handovers have to come in time order, but different frames' needn't. |
+| `lookup(source, target, time)` | Returns an `Answer`, with the `transform`, the common `ancestor` and the `links` at that moment, and the `span` over which those links are all in force and have history. Its `convert(point)` takes a point from source to target. |
+| `lookup_across(source, source_time, target, target_time, anchor)` | The same for two moments, given that the point stayed still in the frame `anchor`. Returns a `Crossing`, with the `transform`, `convert`, and an `Answer` for each half. Each half has its own moment and common ancestor, so links up to the anchor count even if both halves use them. |
+| `span(source, target)` | Returns the latest unbroken stretch in which the two can be looked up, across handovers. It fails as `:disconnected` only if they're never connected. |
+| `forget_before(time)` | Drops the poses and links that no lookup from then on needs. Call it now and then if you keep recording. A pose that's no newer than one that was dropped, or is for a dropped link's moments, is then refused. |
+| `detach(frame)` | Drops all of a frame's links and their histories. |
+| `names()`, `parent(frame)`, `parent_at(frame, time)` | Show the tree's shape. `parent` gives the latest. |
+
+A `Span` is `:always`, `:between(first, last)`, `:since(first)`, `:until(last)` or `:empty`, and includes the ends that it has. `first()` and `last()` give those.
 
 A `Pose` is extra/space's: `at` is the frame's origin within its parent, and `turn` is a quaternion (x, y, z, w), which `Rotation.from_euler` and others can make. Times are `Moment`s, in microseconds. Move points with `convert`, and not with the `transform`'s own methods, since a recorded quaternion comes back as it was given and only `convert` normalizes it.
 
 Each failure prints as a sentence, and can be matched:
-- A `LookupError` is `:unknown_frame`, `:disconnected` (with both roots), `:outside_history` (with the link, and the times that it does cover) or `:overflow`, if the answer, or a position or a distance on the way to it, is too large for an F64.
-- A `RecordError` has the `link` and a `reason`: `:cycle`, `:other_parent`, `:other_pose` (at the same moment), `:forgotten` (with the time of the newest pose that the link dropped), `:already_fixed`, `:already_moving`, `:bad_position` or `:bad_rotation`.
+- A `LookupError` is `:unknown_frame`, `:disconnected` (with both roots), `:outside_history` (with the link, and the times that it does cover) or `:overflow`, if the answer, or a position or a distance on the way to it, is too large for an F64. If a lookup or `parent_at` needs a link that was forgotten, `:outside_history` has that frame's oldest remaining link. Its `last` is then the last `Moment` there is if that link has no end, and is before `first` if it still awaits a pose.
+- A `RecordError` has the `link` and a `reason`: `:cycle`, `:other_parent` (with the parent at that time), `:other_pose` (at the same moment), `:forgotten` (with the time of the newest pose that the link dropped, or the end of the last dropped link), `:already_fixed`, `:already_moving`, `:bad_position` or `:bad_rotation`.
+- A `HandoverError` has the new `link`, the `time` and a `reason`: `:no_lookup` (with the `LookupError`), `:not_after_handover` (with the last handover's time), `:before_pose` (with the last pose's time) or `:cycle`.
 
-A lookup takes time in proportion to the two frames' depth in the tree, with a binary search for each moving link. That was about 0.5 µs for one link of 10,000 poses, and 6 µs for scattered moments in three links of a million each. A late pose costs time in proportion to how many it's behind, or to how many come before it if that's fewer. Linking a frame that's already known takes time in proportion to its new parent's depth, and `forget_before` visits every frame.
+## Speed and limits
+A lookup takes time in proportion to the length of its route, with a binary search for each moving link and for each frame that's been handed over. That was about 0.5 µs for one link of 10,000 poses, and 7 µs for scattered moments in three links of a million each. A handover in time order costs about two lookups: 100,000 took 0.1 s, of one frame or of many. An earlier one also checks each later handover between the frame and its new parent, and `span` visits each one that it runs across.
+
+- **Half turns.** A turn between two poses goes the shorter way, so they have to be less than half a turn apart. An exact half turn may go either way.
+- **Quaternions.** A length has to be within 0.001 of 1, and is kept as given. So applying (0, 0, 0.707, 0.707) without `convert` is 4 cm off at 100 m.
+- **Frames are never removed.** Each keeps some 260 bytes even when it's detached, and `forget_before` visits them all. Of forgotten moving links, a frame keeps one entry for each former parent (see NOTES.md).
+- **Merging is slow.** A late pose costs time in proportion to how many it's behind, or to how many come before it if that's fewer. Interleaving two logs of 50,000 poses takes about 8 s, and that grows as the square.
+- **Linking a frame that's already known** takes time in proportion to its new parent's depth, and to the handovers on the way up from there.
 
 ## What's proved
 The tree:

@@ -1,5 +1,5 @@
 // A program that uses the package. A cart drives around a bend while the arm on it swings out, and
-// a sensor on the arm spots a box.
+// a sensor on the arm spots a box. Then a gripper moves a box across a table.
 import posetree { Point, Pose, Rotation, Tree }
 import vectors { vec3 }
 
@@ -22,6 +22,29 @@ fn workshop() -> Tree {
   tree.record("arm", "cart", second(8), pose(0.0, 0.0, 1.0, 90.0))
   tree.fix("sensor", "arm", pose(0.5, 0.0, 0.0))
   tree
+}
+
+fn pick_and_place() {
+  var tree = Tree.new()
+  tree.fix("table", "world", pose(2.0, 0.0, 0.0))
+  tree.fix("box", "table", pose(1.0, 0.0, 1.0))
+  tree.record("gripper", "world", second(0), pose(0.0, 0.0, 2.0))
+  tree.record("gripper", "world", second(4), pose(2.0, 0.0, 2.0))
+  tree.record("gripper", "world", second(8), pose(2.0, 4.0, 2.0))
+  tree.record("gripper", "world", second(12), pose(2.0, 4.0, 2.0, 90.0))
+
+  tree.hand_over("box", "gripper", second(4), :fixed)
+  tree.hand_over("box", "table", second(12), :fixed)
+
+  Console.print("A gripper picks a box off a table at 4s, and puts it down at 12s:")
+  for n in [2, 6, 20] {
+    answer = tree.lookup("box", "world", second(n))
+    Console.print("  at {n}s it's at {shown(answer.transform.at)}, by {answer.links[0]}")
+    Console.print("    those links answer: {answer.span}")
+  }
+
+  Console.print("  it can be found in the world: {tree.span("box", "world")}")
+  tree.hand_over("box", "gripper", second(8), :fixed) catch e { Console.print("  and {e}") }
 }
 
 fn main() {
@@ -54,4 +77,6 @@ fn main() {
   }
 
   tree.fix("world", "sensor", Pose.identity()) catch e { Console.print("And no loops: {e}") }
+
+  pick_and_place()
 }

@@ -16,6 +16,11 @@ test "the demo's numbers are those that the geometry gives" {
       "the sensor in the cart: (0.13, 0.48, 1.00)",
       "is 1s after the history of cart -> world",
       "world would be its own ancestor",
+      "at 2s it's at (3.00, 0.00, 1.00), by box -> table",
+      "at 6s it's at (3.00, 2.00, 1.00), by box -> gripper",
+      "at 20s it's at (2.00, 5.00, 1.00), by box -> table",
+      "it can be found in the world: always",
+      "it was last handed over at 1970-01-01T00:00:12.000Z",
     )
   )
 }
