@@ -1,5 +1,8 @@
 // Which node is whose parent at each time. This is all of the tree's shape, with no names or poses.
-import ./timeline { Term, Tick, Timeline, earliest, latest }
+
+part ancestry
+
+import ./timeline { Term, Tick, Timeline, earliest, latest, tick }
 
 // The ranks exist only in proofs. At any one time every node outranks its parent, so no walk upward
 // can loop.
@@ -23,6 +26,11 @@ spec fn Ranks.of(self, node: Int, time: Tick) -> Int {
 
 pub spec fn Forest.parent(self, node: Int, time: Tick) -> Size? {
   if 0 <= node < @timelines.size { @timelines[node].parent(time) } else { none }
+}
+
+// Whether the node has the same term in force, or none, at both times.
+pub spec fn Forest.is_steady(self, node: Size, other: Tick, time: Tick) -> Bool {
+  node >= @timelines.size or @timelines[node].place(other) == @timelines[node].place(time)
 }
 
 spec fn Forest.rank(self, node: Int, time: Tick) -> Int { @ranks.of(node, time) }
@@ -85,6 +93,11 @@ pub fn Forest.add(edit self) {
   claim @timelines.size == old @timelines.size + 1
   claim @timelines[old @timelines.size].terms.size == 0
   claim every node, line in old @timelines { identical(@timelines[node], line) }
+  claim every upper: Size, node: Size, time: Tick {
+    @contains(upper, node, time) == (old self).contains(upper, node, time)
+  } by {
+    ancestors_carry_over(old self, time, self, time, node)
+  }
 
   @timelines.push(Timeline.new())
 }
@@ -97,6 +110,19 @@ pub fn Forest.attach(edit self, node: Size, term: Term) {
   proved require not @ever_contains(node, term.parent, term.start, latest)
   claim @has_same_timelines(old self, except: node)
   claim @timelines[node].is_extension_of((old @timelines)[node], term)
+  claim every upper: Size, lower: Size, time: Tick {
+    if @contains(upper, lower, time) and not (old self).contains(upper, lower, time) {
+      time >= term.start
+        and (old self).contains(node, lower, time)
+        and (old self).contains(upper, term.parent, time)
+    }
+  } by {
+    if time >= term.start {
+      new_ancestors_use_the_link(old self, self, node, term.parent, lower, time)
+    } else {
+      no_new_ancestors(old self, time, self, time, lower)
+    }
+  }
 
   // Everything from `node` down is ranked again, to come after the new parent.
   spec before = self
@@ -119,6 +145,11 @@ spec fn Forest.rank_after_attach(self, node: Int, term: Term, other: Int, at: In
 pub fn Forest.detach(edit self, node: Size) {
   proved require node < @timelines.size
   claim @has_same_timelines(old self, except: node) and @timelines[node].terms.size == 0
+  claim every upper: Size, lower: Size, time: Tick {
+    if @contains(upper, lower, time) { (old self).contains(upper, lower, time) }
+  } by {
+    no_new_ancestors(old self, time, self, time, lower)
+  }
 
   @timelines[node] = Timeline.new()
 }
@@ -166,19 +197,39 @@ pub fn Forest.is_ever_above(self, upper: Size, node: Size, first: Tick, last: Ti
 
     decreases time - earliest
 
-    // A root can only be above a node by being its root, which is quicker to find than a route.
-    (top, start) = if @parent_at(upper, time) is not none
-        and @route(upper, node, time) is some(route) {
-      (route.ancestor, @route_start(route, time))
-    } else {
-      @root(node, time)
-    }
-
-    if top == upper { return true }
+    start = @apart_since(upper, node, time) else return true
     time = Tick.of(start - 1) else break
   }
 
   false
+}
+
+// Returns none if `upper` is at or above `node` at that time, and else a time since when it wasn't.
+fn Forest.apart_since(self, upper: Size, node: Size, time: Tick) -> Tick? {
+  proved require upper < @timelines.size and node < @timelines.size
+  claim (result is none) == @contains(upper, node, time)
+  claim if result is some(start) {
+    start <= time and every earlier: Tick {
+      if start <= earlier <= time { not @contains(upper, node, earlier) }
+    }
+  }
+
+  // A root can only be above a node by being its root, which is quicker to find than a route.
+  if @parent_at(upper, time) is not none and @route(upper, node, time) is some(route) {
+    if route.ancestor == upper { return none }
+
+    start = @route_start(route, time)
+    prove every earlier: Tick {
+      if start <= earlier <= time { not @contains(upper, node, earlier) }
+    } by {
+      route_carries_over(self, time, self, earlier, route, upper, node)
+    }
+
+    return start
+  }
+
+  (root, start) = @root(node, time)
+  if root == upper { none } else { start }
 }
 
 // Returns the node's root at that time, and since when its way up there has been the same.
@@ -188,6 +239,14 @@ pub fn Forest.root(self, node: Size, time: Tick) -> (Size, Tick) {
   claim result.0 < @timelines.size and result.1 <= time
   claim @contains(result.0, node, time) and @parent(result.0, time) is none
   claim every earlier: Tick, upper: Size {
+    if result.1 <= earlier <= time
+        and @contains(upper, node, earlier)
+        and @parent(upper, earlier) is none {
+      upper == result.0
+    }
+  }
+
+  claim every earlier: Tick, upper: Size {
     if result.1 <= earlier <= time {
       @contains(upper, node, earlier) == @contains(upper, node, time)
     }
@@ -195,10 +254,31 @@ pub fn Forest.root(self, node: Size, time: Tick) -> (Size, Tick) {
 
   var at = node, start: Tick = earliest
   while @timelines[at].term_at(time) is some(term) {
+    invariant at < @timelines.size and start <= time
+    invariant every upper: Size {
+      if @contains(upper, at, time) { @contains(upper, node, time) }
+    }
+
+    invariant every upper: Size {
+      if @contains(upper, node, time) and not @contains(upper, at, time) {
+        @parent(upper, time) is not none and @is_steady(upper, start, time)
+      }
+    }
+
     decreases @rank(at, time)
 
     at = term.parent
     start = max(start, term.start)
+  }
+
+  prove every earlier: Tick {
+    if start <= earlier <= time {
+      every upper: Size {
+        @contains(upper, node, earlier) == @contains(upper, node, time)
+      }
+    }
+  } by {
+    ancestors_carry_over(self, time, self, earlier, node)
   }
 
   (at, start)
@@ -265,10 +345,12 @@ pub proof fn climb_has_what_is_between(
     forest.contains(node, start, time) == (nodes.has(node) or forest.contains(node, top, time))
   }
 
+  claim every node in nodes { not forest.contains(node, top, time) }
   claim not nodes.has(top)
 
   if not nodes.is_empty() and forest.parent(start, time) is some(parent) {
     climb_has_what_is_between(forest, nodes[1..], parent, top, time)
+    no_node_is_its_own_ancestor(forest, start, time)
   }
 }
 
@@ -307,21 +389,40 @@ pub fn Forest.route(self, source: Size, target: Size, time: Tick) -> Route? {
 pub fn Forest.route_start(self, route: Route, time: Tick) -> Tick {
   proved require @has_links(route, time)
   claim result <= time
+  claim every other: Tick {
+    if other <= time { @keeps_route(route, other, time) == (other >= result) }
+  }
 
   max(@newest_start(route.from_source, time), @newest_start(route.from_target, time))
 }
 
 fn Forest.newest_start(self, nodes: [Size], time: Tick) -> Tick {
   proved require every node in nodes { @parent(node, time) is not none }
-  claim result <= time
+  claim result <= time and every other: Tick {
+    if other <= time {
+      (every node in nodes { @is_steady(node, other, time) }) == (other >= result)
+    }
+  }
 
   var start: Tick = earliest
-  for node in nodes {
+  for i, node in nodes {
+    invariant start <= time and every other: Tick {
+      if other <= time {
+        (every j in 0..i { @is_steady(nodes[j], other, time) }) == (other >= start)
+      }
+    }
+
     term = @timelines[node].term_at(time) else never
     start = max(start, term.start)
   }
 
   start
+}
+
+// Whether the links that a route has at `time` are all in force at the other time too.
+pub spec fn Forest.keeps_route(self, route: Route, other: Tick, time: Tick) -> Bool {
+  (every node in route.from_source { @is_steady(node, other, time) })
+    and every node in route.from_target { @is_steady(node, other, time) }
 }
 
 pub spec fn Forest.has_links(self, route: Route, time: Tick) -> Bool {

@@ -18,7 +18,8 @@ pub fn Tree.hand_over(edit self, frame: Str, parent: Str, time: Moment, kind: Li
   }
 
   claim identical(@ids, old @ids) and @has_same_links(old self, except: frame)
-  claim @has_same_past(old self, time)
+  claim @has_same_past(old self, time) and @has_same_former_parents(old self)
+  claim every other: Text { @keeps_poses(old self, other) }
   claim if succeeds { @has_handed_over(frame, parent, time, kind, found.transform) }
 
   answer = @lookup(frame, parent, time) catch e {
@@ -31,16 +32,23 @@ pub fn Tree.hand_over(edit self, frame: Str, parent: Str, time: Moment, kind: Li
     fail handover_refusal(frame, parent, time, reason)
   }
 
-  @forest.attach(id, Term { start: tick(time) + 1, parent: parent_id })
-  @frames[id].motions.push_back(match kind {
+  @start_link(id, Term { start: tick(time) + 1, parent: parent_id }, match kind {
     :fixed => :fixed(answer.transform)
     :moving => :moving(History.new(Sample { time, pose: answer.transform }))
   })
+
+  proof handover_keeps_poses(old self, self, frame, parent, time)
 }
 
 // Says why a frame can't be handed over, even though it can be looked up in its new parent.
 fn Tree.handover_obstacle(self, id: Size, parent: Size, time: Moment) -> HandoverReason? {
   proved require id < @frames.size and parent < @frames.size
+  claim (result is none) == @can_hand_over(@frames[id].name, @frames[parent].name, time)
+  claim if result is some(reason) {
+    reason is not :no_lookup(_)
+      and (@is_obstacle(reason, @frames[id].name, @frames[parent].name, time)
+        or (reason is :cycle and @frames[id].motions.size == 0))
+  }
 
   // A root can only be looked up in what it carries, and its first link would reach back to then.
   term = @forest.timelines[id].terms.last() else return :cycle
@@ -83,17 +91,27 @@ pub spec fn Tree.says_why_not_handed_over(
   error.link.frame == frame
     and error.link.parent == parent
     and error.time == time
-    and match error.reason {
-      :no_lookup(_) => true
-      :not_after_handover(last) => time <= last
-        and @ids.get(frame) is some(id)
-        and @forest.timelines[id].terms.last()?.start == tick(last) + 1
-      :before_pose(last) => time < last
-        and @motion(frame, latest) is some(:moving(known))
-        and known.samples[known.samples.size - 1].time == last
-      :cycle =>
-        @would_loop(frame, parent, if @parent(frame) is none { earliest } else { tick(time) + 1 })
-    }
+    and @is_obstacle(error.reason, frame, parent, time)
+}
+
+spec fn Tree.is_obstacle(
+  self,
+  reason: HandoverReason,
+  frame: Str,
+  parent: Str,
+  time: Moment,
+) -> Bool {
+  match reason {
+    :no_lookup(_) => true
+    :not_after_handover(last) => time <= last
+      and @ids.get(frame) is some(id)
+      and @forest.timelines[id].terms.last()?.start == tick(last) + 1
+    :before_pose(last) => time < last
+      and @motion(frame, latest) is some(:moving(known))
+      and known.samples[known.samples.size - 1].time == last
+    :cycle =>
+      @would_loop(frame, parent, if @parent(frame) is none { earliest } else { tick(time) + 1 })
+  }
 }
 
 // Whether every frame has the parent and the motion that it had in `before`, up to that moment.

@@ -69,18 +69,7 @@ pub fn History.add(edit self, sample: Sample) -> Bool {
 // Drops the samples that no moment from `time` on needs. That leaves the last one at or before
 // `time`, which is where the motion that `time` falls in began.
 pub fn History.forget_before(edit self, time: Moment) {
-  claim @is_tail_of(old self, time) and @has_nothing_stale(time)
-  claim every known in old @samples {
-    if known.time >= time { @has(known) }
-  }
-
-  // It has forgotten as far as the samples that were dropped, and no further.
-  claim every known in old @samples { @has(known) or @has_forgotten(known.time) }
-  claim every moment: Moment {
-    @has_forgotten(moment)
-      == ((old self).has_forgotten(moment)
-        or any known in old @samples { moment <= known.time < @first() })
-  }
+  claim @is_left_of(old self, time)
 
   stale = max(@samples.size.partition_point(i => @samples[i].time <= time) - 1, 0)
   if stale > 0 { @last_forgotten = @samples[stale - 1].time }
@@ -91,6 +80,27 @@ pub fn History.forget_before(edit self, time: Moment) {
   }
 
   prove every i in stale..old @samples.size { identical(@samples[i - stale], (old @samples)[i]) }
+}
+
+// Whether this is just what `forget_before(time)` should leave of `whole`.
+pub spec fn History.is_left_of(self, whole: History, time: Moment) -> Bool {
+  keeps_recent = every known in whole.samples {
+    if known.time >= time { @has(known) }
+  }
+
+  // It has forgotten as far as the samples that were dropped, and no further.
+  forgets_dropped = every known in whole.samples { @has(known) or @has_forgotten(known.time) }
+  forgets_no_more = every moment: Moment {
+    @has_forgotten(moment)
+      == (whole.has_forgotten(moment)
+        or any known in whole.samples { moment <= known.time < @first() })
+  }
+
+  @is_tail_of(whole, time)
+    and @has_nothing_stale(time)
+    and keeps_recent
+    and forgets_dropped
+    and forgets_no_more
 }
 
 // Whether this is `whole` without some of its oldest samples, and still reaches back to `time` if

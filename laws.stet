@@ -115,12 +115,60 @@ pub proof fn forgetting_changes_no_answer(
     if after fails other { is_same_refusal(error, other) }
   }
 
-  same_shape_has_same_route(whole, trimmed, source, target, tick(time))
-  if whole.route(source, target, tick(time)) returns route {
-    if time >= cutoff or trimmed.first_gap(route, time) is none {
+  spec now = tick(time)
+  same_ids_have_same_names(whole, trimmed)
+  if whole.route(source, target, now) returns route and time >= cutoff {
+    same_parents_have_same_route(whole, trimmed, route, source, target, now)
+  }
+
+  if trimmed.route(source, target, now) returns route {
+    same_parents_have_same_route(trimmed, whole, route, source, target, now)
+    if whole.route(source, target, now) returns _
+        and (time >= cutoff or trimmed.first_gap(route, time) is none) {
       trimming_keeps_readings(whole, trimmed, cutoff, route.from_source, time)
       trimming_keeps_readings(whole, trimmed, cutoff, route.from_target, time)
       same_lookups_agree(whole, trimmed, route, route, source, target, time)
+    }
+  }
+
+  if time >= cutoff
+      and whole.route(source, target, now) fails error
+      and trimmed.route(source, target, now) fails other {
+    trimming_keeps_why_apart(whole, trimmed, cutoff, error, other, source, target, now)
+  }
+}
+
+// `hand_over` leaves a tree with the same past. Up to and including its moment, that answers just
+// the lookups that the old tree did, and only their spans may differ.
+pub proof fn handovers_change_no_past_answer(
+  old_tree: Tree,
+  new_tree: Tree,
+  handover: Moment,
+  source: Str,
+  target: Str,
+  time: Moment,
+) {
+  require new_tree.has_same_past(old_tree, handover) and time <= handover
+
+  spec before = old_tree.lookup(source, target, time)
+  spec after = new_tree.lookup(source, target, time)
+
+  claim if after returns _ { not (before fails) }
+  claim if before returns _ { not (after fails) }
+  claim if before returns answer {
+    if after returns other { identical(answer, Answer { ..other, span: answer.span }) }
+  }
+
+  spec now = tick(time)
+  same_ids_have_same_names(old_tree, new_tree)
+  if new_tree.route(source, target, now) returns route {
+    same_parents_have_same_route(new_tree, old_tree, route, source, target, now)
+  }
+
+  if old_tree.route(source, target, now) returns route {
+    same_parents_have_same_route(old_tree, new_tree, route, source, target, now)
+    if new_tree.route(source, target, now) returns _ {
+      same_lookups_agree(old_tree, new_tree, route, route, source, target, time)
     }
   }
 }

@@ -1,4 +1,4 @@
-// Steps in the proofs of the claims in queries.stet and laws.stet. Callers needn't read them.
+// Steps in the proofs of the claims in the other parts. Callers needn't read them.
 
 part of posetree
 
@@ -29,11 +29,108 @@ proof fn first_gap_is_named_first(
 ) {
   require tree.is_route(route, source, target, tick(time))
   claim if tree.first_gap(route, time) is some(id) {
+    tree.is_on_route(tree.frames[id].name, source, target, tick(time))
+  }
+
+  claim if tree.first_gap(route, time) is some(id) {
     every link: Link {
       if tree.is_on_route(link.frame, source, target, tick(time)) and tree.misses(link, time) {
         tree.is_named_first(tree.frames[id].name, link.frame, source, tick(time))
       }
     }
+  }
+}
+
+proof fn route_has_nearest_ancestor(tree: Tree, route: Route, source: Str, target: Str, now: Tick) {
+  require tree.is_route(route, source, target, now)
+  claim tree.is_nearest_ancestor(tree.frames[route.ancestor].name, source, target, now)
+
+  if tree.ids.get(source) is some(source_id) and tree.ids.get(target) is some(target_id) {
+    forest.climb_has_what_is_between(tree.forest, route.from_source, source_id, route.ancestor, now)
+    forest.climb_has_what_is_between(tree.forest, route.from_target, target_id, route.ancestor, now)
+  }
+}
+
+proof fn route_has_its_frames(tree: Tree, route: Route, source: Str, target: Str, now: Tick) {
+  require tree.is_route(route, source, target, now)
+  claim tree.forest.has_links(route, now) and tree.are_connected(source, target, now)
+  claim every id, frame in tree.frames {
+    tree.is_on_route(frame.name, source, target, now)
+      == (route.from_source.has(id) or route.from_target.has(id))
+  }
+}
+
+proof fn route_has_span(tree: Tree, route: Route, source: Str, target: Str, now: Tick) {
+  require tree.is_route(route, source, target, now)
+  claim tree.is_span(tree.route_span(route, now), source, target, now)
+
+  route_has_its_frames(tree, route, source, target, now)
+}
+
+// While a route's links are in force, it's the one that a lookup takes.
+proof fn route_lasts(tree: Tree, route: Route, source: Str, target: Str, now: Tick, other: Tick) {
+  require tree.is_route(route, source, target, now) and tree.forest.keeps_route(route, other, now)
+  claim tree.is_route(route, source, target, other) and tree.are_connected(source, target, other)
+
+  if tree.ids.get(source) is some(source_id) and tree.ids.get(target) is some(target_id) {
+    forest.route_carries_over(tree.forest, now, tree.forest, other, route, source_id, target_id)
+  }
+}
+
+proof fn route_span_decides(
+  tree: Tree,
+  route: Route,
+  source: Str,
+  target: Str,
+  now: Tick,
+  time: Moment,
+) {
+  require tree.is_route(route, source, target, now)
+  claim tree.route_span(route, now).has(time)
+    == (tree.forest.keeps_route(route, tick(time), now) and tree.can_look_up(source, target, time))
+
+  route_has_its_frames(tree, route, source, target, now)
+  if tree.forest.keeps_route(route, tick(time), now) {
+    route_lasts(tree, route, source, target, now, tick(time))
+    route_has_its_frames(tree, route, source, target, tick(time))
+    prove tree.is_covered(source, target, time)
+      == ((every id in route.from_source { tree.covers(id, time) })
+        and every id in route.from_target { tree.covers(id, time) })
+    prove every id in route.from_source { tree.serves(id, now, time) == tree.covers(id, time) }
+    prove every id in route.from_target { tree.serves(id, now, time) == tree.covers(id, time) }
+  }
+}
+
+proof fn route_makes_phase(
+  tree: Tree,
+  route: Route,
+  phase: Phase,
+  source: Str,
+  target: Str,
+  now: Tick,
+) {
+  require tree.is_route(route, source, target, now)
+  require phase.start == tree.forest.route_start(route, now)
+    and phase.span == tree.route_span(route, now)
+  claim tree.is_phase(phase, source, target, now)
+  claim tree.is_span(phase.answered(), source, target, now)
+  claim if tree.is_lasting(source, target, now) { phase.start == earliest }
+
+  route_has_its_frames(tree, route, source, target, now)
+  route_has_span(tree, route, source, target, now)
+  prove if tree.is_lasting(source, target, now) { tree.forest.keeps_route(route, earliest, now) }
+  prove every time: Tick {
+    if phase.start <= time <= now { tree.are_connected(source, target, time) }
+  } by {
+    route_lasts(tree, route, source, target, now, time)
+  }
+
+  prove every time: Moment {
+    phase.answered().has(time)
+      == (tree.forest.keeps_route(route, tick(time), now)
+        and tree.can_look_up(source, target, time))
+  } by {
+    route_span_decides(tree, route, source, target, now, time)
   }
 }
 
@@ -207,17 +304,158 @@ proof fn same_transforms_agree(a: Tree, b: Tree, route: Route, other: Route, tim
 
   same_links_agree(a, b, route.from_source, other.from_source, time)
   same_links_agree(a, b, route.from_target, other.from_target, time)
+  if a.route_transform(route, time) fails :outside_history(miss)
+      and b.route_transform(other, time) fails :outside_history(other_miss) {
+    if a.first_gap_in(route.from_source, time) is not none {
+      same_gaps_agree(a, b, route.from_source, other.from_source, time, miss, other_miss)
+    } else {
+      same_gaps_agree(a, b, route.from_target, other.from_target, time, miss, other_miss)
+    }
+  }
 }
 
-proof fn same_shape_has_same_route(a: Tree, b: Tree, source: Str, target: Str, now: Tick) {
-  require identical(a.ids, b.ids) and identical(a.forest, b.forest)
-  claim if a.route(source, target, now) returns route {
-    identical(b.route(source, target, now), route)
+proof fn same_gaps_agree(
+  a: Tree,
+  b: Tree,
+  ids: [Size],
+  others: [Size],
+  time: Moment,
+  miss: Miss,
+  other: Miss,
+) {
+  require a.has_same_readings(b, ids, others, time)
+    and a.explains(miss, time)
+    and b.explains(other, time)
+  require a.first_gap_in(ids, time) is some(id) and a.frames[id].name == miss.link.frame
+  require b.first_gap_in(others, time) is some(id) and b.frames[id].name == other.link.frame
+  claim miss.link == other.link and miss.time == other.time and miss.last == other.last
+
+  same_links_agree(a, b, ids, others, time)
+  if a.first_gap_in(ids, time) is some(id) and ids.find(id) is some(i) {
+    prove miss.link.frame == other.link.frame
+    prove a.ids.get(miss.link.frame) == ids[i] and b.ids.get(other.link.frame) == others[i]
+  }
+}
+
+// Whether two trees have the same frames, with the same parents at that time.
+spec fn Tree.has_same_shape(self, other: Tree, now: Tick) -> Bool {
+  identical(@ids, other.ids)
+    and every id: Size { @forest.parent(id, now) == other.forest.parent(id, now) }
+}
+
+proof fn same_ids_have_same_names(a: Tree, b: Tree) {
+  require identical(a.ids, b.ids)
+  claim a.frames.size == b.frames.size
+  claim every id, frame in a.frames { frame.name == b.frames[id].name }
+
+  prove every id, frame in a.frames { b.ids.get(frame.name) == id }
+  prove every id, frame in b.frames { a.ids.get(frame.name) == id }
+  prove if a.frames.size > 0 {
+    b.ids.get(a.frames[a.frames.size - 1].name) == a.frames.size - 1
   }
 
-  claim if a.route(source, target, now) fails error { b.route(source, target, now) fails error }
+  prove if b.frames.size > 0 {
+    a.ids.get(b.frames[b.frames.size - 1].name) == b.frames.size - 1
+  }
+}
 
-  prove every id in 0..a.frames.size { a.frames[id].name == b.frames[id].name }
+proof fn same_parents_have_same_route(
+  a: Tree,
+  b: Tree,
+  route: Route,
+  source: Str,
+  target: Str,
+  now: Tick,
+) {
+  require identical(a.ids, b.ids) and a.is_route(route, source, target, now)
+  require every id in route.from_source { a.forest.parent(id, now) == b.forest.parent(id, now) }
+  require every id in route.from_target { a.forest.parent(id, now) == b.forest.parent(id, now) }
+  claim b.are_connected(source, target, now)
+  claim if b.route(source, target, now) returns other { identical(other, route) }
+
+  same_ids_have_same_names(a, b)
+  if a.ids.get(source) is some(source_id) and a.ids.get(target) is some(target_id) {
+    forest.route_carries_over(a.forest, now, b.forest, now, route, source_id, target_id)
+    if b.route(source, target, now) returns other {
+      forest.route_is_unique(
+        b.forest, other, source_id, target_id, route.ancestor, route.from_source, route.from_target,
+        now,
+      )
+    }
+  }
+}
+
+proof fn same_shape_has_same_ancestors(a: Tree, b: Tree, frame: Str, now: Tick) {
+  require a.has_same_shape(b, now)
+  claim every upper: Text {
+    a.contains(upper, frame, now) == b.contains(upper, frame, now)
+  }
+
+  if a.ids.get(frame) is some(id) {
+    forest.ancestors_carry_over(a.forest, now, b.forest, now, id)
+  }
+}
+
+proof fn a_frame_has_one_root(tree: Tree, frame: Str, now: Tick) {
+  claim every a: Text, b: Text {
+    if tree.is_root_of(a, frame, now) and tree.is_root_of(b, frame, now) { a == b }
+  } by {
+    if tree.ids.get(a) is some(root)
+        and tree.ids.get(b) is some(other)
+        and tree.ids.get(frame) is some(id) {
+      forest.there_is_one_root(tree.forest, root, other, id, now)
+    }
+  }
+}
+
+proof fn trimming_keeps_drop(
+  whole: Tree,
+  trimmed: Tree,
+  cutoff: Moment,
+  miss: Miss,
+  other: Miss,
+  now: Tick,
+) {
+  require trimmed.is_trimmed_from(whole, cutoff) and now >= tick(cutoff)
+  require whole.explains_drop(miss, now) and trimmed.explains_drop(other, now)
+  require miss.link.frame == other.link.frame
+  claim miss.link == other.link and miss.time == other.time and miss.last == other.last
+
+  same_ids_have_same_names(whole, trimmed)
+}
+
+proof fn trimming_keeps_why_apart(
+  whole: Tree,
+  trimmed: Tree,
+  cutoff: Moment,
+  error: LookupError,
+  other: LookupError,
+  source: Str,
+  target: Str,
+  now: Tick,
+) {
+  require trimmed.is_trimmed_from(whole, cutoff) and now >= tick(cutoff)
+  require whole.says_why_apart(error, source, target, now)
+    and trimmed.says_why_apart(other, source, target, now)
+  claim is_same_refusal(error, other)
+
+  same_ids_have_same_names(whole, trimmed)
+  same_shape_has_same_ancestors(whole, trimmed, source, now)
+  same_shape_has_same_ancestors(whole, trimmed, target, now)
+  prove every frame: Text {
+    whole.parent_when(frame, now) == trimmed.parent_when(frame, now)
+      and whole.has_dropped(frame, now) == trimmed.has_dropped(frame, now)
+  }
+
+  prove whole.is_cut_off(source, now) == trimmed.is_cut_off(source, now)
+  prove whole.is_cut_off(target, now) == trimmed.is_cut_off(target, now)
+  a_frame_has_one_root(whole, source, now)
+  a_frame_has_one_root(whole, target, now)
+  if error is :outside_history(miss) and other is :outside_history(other_miss) {
+    prove whole.parent_when(miss.link.frame, now) is none
+      and trimmed.parent_when(other_miss.link.frame, now) is none
+    trimming_keeps_drop(whole, trimmed, cutoff, miss, other_miss, now)
+  }
 }
 
 proof fn same_frames_have_same_links(a: Tree, b: Tree, route: Route, other: Route, now: Tick) {
@@ -275,6 +513,38 @@ proof fn trimming_keeps_readings(
 ) {
   require trimmed.is_trimmed_from(whole, cutoff)
   require every id in ids { whole.forest.parent(id, tick(time)) is not none }
+  require every id in ids { trimmed.forest.parent(id, tick(time)) is not none }
   require time >= cutoff or trimmed.first_gap_in(ids, time) is none
   claim whole.has_same_readings(trimmed, ids, ids, time)
+
+  same_ids_have_same_names(whole, trimmed)
+}
+
+// A handover only replaces moments at which the frame has no pose, and never had one.
+proof fn handover_keeps_poses(before: Tree, after: Tree, frame: Str, parent: Str, end: Moment) {
+  require before.can_hand_over(frame, parent, end) and after.has_same_past(before, end)
+  require after.has_same_links(before, except: frame) and after.has_same_former_parents(before)
+  claim every other: Text { after.keeps_poses(before, other) }
+
+  same_ids_have_same_names(before, after)
+  prove every other: Text, time: Moment {
+    if other != frame or time <= end {
+      after.parent_when(other, tick(time)) == before.parent_when(other, tick(time))
+        and identical(after.motion(other, tick(time)), before.motion(other, tick(time)))
+    }
+  }
+
+  prove every time: Moment {
+    if time > end {
+      identical(before.motion(frame, tick(time)), before.motion(frame, latest))
+    }
+  }
+
+  prove every within: Text, time: Moment, pose: Pose {
+    if time > end { not before.has_recorded(frame, within, time, pose) }
+  }
+
+  prove every time: Moment {
+    if time > end { not before.has_forgotten(frame, time) }
+  }
 }

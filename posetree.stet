@@ -2,7 +2,7 @@
 
 pub module
 
-part handovers, queries, stretches, laws, lemmas
+part handovers, forgetting, queries, stretches, laws, lemmas
 
 must only panic explicitly
 
@@ -46,12 +46,10 @@ pub type Tree { ids: Map<Text, Size>, frames: List<Frame>, forest: Forest, horiz
   claim @frames.size == @forest.timelines.size
   claim every name, id in @ids { id < @frames.size and @frames[id].name == name }
   claim every id, frame in @frames { @ids.get(frame.name) == id }
-  claim every id, frame in @frames { frame.motions.size == @forest.timelines[id].terms.size }
+  claim every id, frame in @frames { frame.fits(@forest.timelines[id]) }
   claim every id, frame in @frames {
     every parent, end in frame.former_parents {
       parent < @frames.size
-        and @forest.timelines[id].terms.first() is some(oldest)
-        and end < oldest.start
         and end < @horizon
         and not @forest.ever_contains(id, parent, earliest, end)
     }
@@ -104,9 +102,10 @@ pub fn Tree.record(edit self, frame: Str, parent: Str, time: Moment, pose: Pose)
   claim if succeeds { @has_recorded(frame, parent, time, pose) } else { identical(self, old self) }
   claim if fails error { @says_why_refused(error, frame, parent, time, pose) }
 
-  claim @has_same_links(old self, except: frame)
+  claim @has_same_links(old self, except: frame) and @has_same_former_parents(old self)
   claim if succeeds { @has_gained_frames(old self, frame, parent) }
   claim if succeeds { @has_changed_one_link(old self, frame, tick(time)) }
+  claim every other: Text { @keeps_poses(old self, other) }
 
   // No pose is lost, and none is made up.
   claim every within: Text, sample: Sample {
@@ -140,9 +139,10 @@ pub fn Tree.fix(edit self, frame: Str, parent: Str, pose: Pose) fails RecordErro
   claim if succeeds { @has_fixed(frame, parent, latest, pose) } else { identical(self, old self) }
   claim if fails error { @says_why_refused(error, frame, parent, none, pose) }
 
-  claim @has_same_links(old self, except: frame)
+  claim @has_same_links(old self, except: frame) and @has_same_former_parents(old self)
   claim if succeeds { @has_gained_frames(old self, frame, parent) }
   claim if succeeds { @has_changed_one_link(old self, frame, latest) }
+  claim every other: Text { @keeps_poses(old self, other) }
 
   linked = @checked_link(frame, parent, latest, pose)
   (id, place) = linked else return @add_link(frame, parent, :fixed(pose))
@@ -156,6 +156,11 @@ pub fn Tree.detach(edit self, frame: Str) -> Bool {
   claim result == ((old self).parent(frame) is not none)
   claim every time: Tick { @parent_when(frame, time) is none }
   claim @has_same_links(old self, except: frame)
+  claim every other: Text, parent: Text, time: Moment {
+    @has_left(other, parent, time) == (other != frame and (old self).has_left(other, parent, time))
+  }
+
+  claim every other: Text { other == frame or @keeps_poses(old self, other) }
   claim identical(@ids, old @ids)
   claim result or identical(self, old self)
 
@@ -168,67 +173,13 @@ pub fn Tree.detach(edit self, frame: Str) -> Bool {
   true
 }
 
-// Drops the poses and links that no lookup at `time` or later needs. Nothing else ever drops one
-// for its age, so a program that keeps recording should call this now and then.
-pub fn Tree.forget_before(edit self, time: Moment) {
-  claim @is_trimmed_from(old self, time)
-  claim @forest.is_trimmed_from(old @forest, time)
-  claim every frame in @frames {
-    if frame.motions.first() is some(:moving(known)) { known.has_nothing_stale(time) }
-  }
-
-  claim every frame: Text, parent: Text, sample: Sample {
-    if sample.time >= time and (old self).has_recorded(frame, parent, sample.time, sample.pose) {
-      @has_recorded(frame, parent, sample.time, sample.pose)
-    }
-  }
-
-  // A pose that's dropped closes its moment for good, and the moments from `time` on stay open.
-  claim every frame: Text, parent: Text, sample: Sample {
-    if (old self).has_recorded(frame, parent, sample.time, sample.pose) {
-      @has_recorded(frame, parent, sample.time, sample.pose) or @has_forgotten(frame, sample.time)
-    }
-  }
-
-  claim every frame: Text, at: Moment {
-    if at >= time or (old self).has_forgotten(frame, at) {
-      @has_forgotten(frame, at) == (old self).has_forgotten(frame, at)
-    }
-  }
-
-  var horizon = @horizon, has_stale_links = false
-  for id, edit frame in @frames {
-    if frame.motions.size > 1 and frame.drop_links(@forest.timelines[id], time) is some(start) {
-      horizon = max(horizon, start)
-      has_stale_links = true
-    }
-
-    // Any later link starts after that time, so it has no pose to drop.
-    if edit frame.motions.first() is some(:moving(known)) { known.forget_before(time) }
-  }
-
-  @horizon = horizon
-  if has_stale_links { @forest.forget_before(time) }
-}
-
-// Drops the motions of the links that ended before `time`. If there were any, this returns when the
-// next one starts.
-fn Frame.drop_links(edit self, line: Timeline, time: Moment) -> Tick? {
-  proved require @motions.size == line.terms.size
-
-  stale = line.stale_count(time)
-  for place in 0..stale {
-    if @motions.pop_front() is some(:moving(_)) {
-      @former_parents[line.terms[place].parent] = tick(line.end(place))
-    }
-  }
-
-  if stale > 0 { line.terms[stale].start } else { none }
-}
-
 // Checks a pose that has come in. Returns the frame's id and the place of its link at that time, if
 // that's to the same parent, and none if it has no link yet.
 fn Tree.checked_link(self, frame: Str, parent: Str, time: Tick, pose: Pose) -> (Size, Size)? {
+  claim if succeeds and result is some((id, place)) {
+    @ids.get(frame) == id and place == @forest.timelines[id].place(time)
+  }
+
   if not pose.at.is_finite() { fail refusal(frame, parent, :bad_position) }
   if not poses.is_rotation(pose.turn) { fail refusal(frame, parent, :bad_rotation) }
 
@@ -260,7 +211,7 @@ fn Tree.add_link(edit self, frame: Str, parent: Str, take motion: Motion) {
     identical(self, old self)
   }
 
-  claim @has_same_links(old self, except: frame)
+  claim @has_same_links(old self, except: frame) and @has_same_former_parents(old self)
   claim if succeeds { @has_gained_frames(old self, frame, parent) }
 
   if frame == parent { fail refusal(frame, parent, :cycle) }
@@ -272,10 +223,34 @@ fn Tree.add_link(edit self, frame: Str, parent: Str, take motion: Motion) {
     fail refusal(frame, parent, :cycle)
   }
 
-  parent_id = @ids.get(parent) else { @add_frame(parent) }
-  id = @ids.get(frame) else { @add_frame(frame) }
-  @forest.attach(id, Term { start: earliest, parent: parent_id })
-  @frames[id].motions = Deque.of([motion])
+  parent_id = @mention(parent)
+  id = @mention(frame)
+  @start_link(id, Term { start: earliest, parent: parent_id }, motion)
+}
+
+fn Tree.start_link(edit self, id: Size, term: Term, take motion: Motion) {
+  proved require id < @frames.size and term.parent < @frames.size
+  proved require every known in @forest.timelines[id].terms { known.start < term.start }
+  proved require @frames[id].motions.size > 0 or term.start == earliest
+  proved require not @would_loop(@frames[id].name, @frames[term.parent].name, term.start)
+  claim identical(@ids, old @ids) and @has_same_former_parents(old self)
+  claim @forest.has_same_timelines(old @forest, except: id)
+  claim @forest.timelines[id].is_extension_of((old @forest).timelines[id], term)
+  claim every other, frame in @frames { other == id or identical(frame, (old @frames)[other]) }
+  claim @frames[id].name == (old @frames)[id].name
+    and @has_same_links(old self, except: @frames[id].name)
+  claim every time: Tick {
+    identical(
+      @motion_of(id, time),
+      if time >= term.start { some(old motion) } else { (old self).motion_of(id, time) },
+    )
+  }
+
+  @forest.attach(id, term)
+
+  // Most frames only ever have one link, and a push would make room for several.
+  edit motions = @frames[id].motions
+  if motions.is_empty() { motions = Deque.of([motion]) } else { motions.push_back(motion) }
 }
 
 // Whether a link from one frame to another, from `start` on, would make a loop at any moment.
@@ -288,26 +263,68 @@ fn Tree.closes_loop(self, id: Size, parent: Size, start: Tick) -> Bool {
   // The way up from the new parent may end at a forgotten link, which led to something of ours.
   var checked = @horizon
   while checked > start {
+    invariant not @loops_through_former(id, parent, checked)
     decreases checked - earliest
 
     last = checked - 1
     (root, since) = @forest.root(parent, last)
     checked = max(since, start)
-    for former, end in @frames[root].former_parents {
-      if @forest.is_ever_above(id, former, checked, min(last, end)) { return true }
+    if @carries_former_parent(id, root, checked, last) { return true }
+    prove every upper, frame in @frames {
+      every _, end in frame.former_parents {
+        every time: Tick {
+          if checked <= time <= min(last, end) and @forest.contains(upper, parent, time) {
+            upper == root
+          }
+        }
+      }
+    } by {
+      prove @forest.parent(upper, time) is none
     }
   }
 
   false
 }
 
-fn Tree.add_frame(edit self, name: Str) -> Size {
-  proved require not @ids.has(name)
+// Whether `id` is above a former parent of `other`, at a time from `first` to `last` when that
+// can't be under `other`.
+fn Tree.carries_former_parent(self, id: Size, other: Size, first: Tick, last: Tick) -> Bool {
+  proved require id < @frames.size and other < @frames.size
+  claim result == any former, end in @frames[other].former_parents {
+    @forest.ever_contains(id, former, first, min(last, end))
+  }
+
+  @frames[other].former_parents.any(
+    (former, end) => @forest.is_ever_above(id, former, first, min(last, end))
+  )
+}
+
+// Returns a frame's id, and adds it as a root if it's new.
+fn Tree.mention(edit self, name: Str) -> Size {
+  claim @ids.get(name) == result
+  claim every other: Text { other == name or @ids.get(other) == (old @ids).get(other) }
+  claim every frame: Text, time: Tick { @has_same_link(old self, frame, time) }
+  claim @has_same_former_parents(old self)
+  claim every frame: Text, parent: Text {
+    if @would_loop(frame, parent, earliest) { (old self).would_loop(frame, parent, earliest) }
+  }
+
+  if @ids.get(name) is some(known) { return known }
 
   id = @frames.size
   @ids[name] = id
   @frames.push(Frame { name, motions: Deque(), former_parents: Map() })
   @forest.add()
+  prove every other: Size, time: Tick {
+    if @forest.contains(id, other, time) { other == id }
+  } by {
+    forest.ancestors_are_known(old @forest, id, other, time)
+  }
+
+  prove every other: Size, time: Tick {
+    if @forest.contains(other, id, time) { other == id }
+  }
+
   id
 }
 
@@ -318,6 +335,12 @@ fn refusal(frame: Str, parent: Str, take reason: Reason) -> RecordError {
 // The claims above are written in terms of these definitions, which are never compiled.
 
 pub spec fn Tree.knows(self, frame: Str) -> Bool { @ids.has(frame) }
+
+// Whether the frame has a motion for each term, and its former parents all come before them.
+spec fn Frame.fits(self, line: Timeline) -> Bool {
+  @motions.size == line.terms.size
+    and every _, end in @former_parents { line.terms.size > 0 and end < line.terms[0].start }
+}
 
 // This is none for a root and for an unknown frame.
 pub spec fn Tree.parent_when(self, frame: Str, time: Tick) -> Str? {
@@ -386,6 +409,38 @@ pub spec fn Tree.has_dropped(self, frame: Str, time: Tick) -> Bool {
 pub spec fn Tree.has_forgotten(self, frame: Str, time: Moment) -> Bool {
   @has_dropped(frame, tick(time))
     or (@motion(frame, tick(time)) is some(:moving(known)) and known.has_forgotten(time))
+}
+
+// Whether the frame had a moving link to that parent at that moment or later, which it has
+// forgotten.
+pub spec fn Tree.has_left(self, frame: Str, parent: Str, time: Moment) -> Bool {
+  @ids.get(frame) is some(id)
+    and @ids.get(parent) is some(former)
+    and @frames[id].former_parents.get(former) is some(end)
+    and tick(time) <= end
+}
+
+// Whether a lookup from `frame` to `parent` at that moment needs something that's been forgotten.
+pub spec fn Tree.has_lost(self, frame: Str, parent: Str, time: Moment) -> Bool {
+  @has_left(frame, parent, time)
+    or (@parent_when(frame, tick(time)) == parent and @has_forgotten(frame, time))
+}
+
+// Whether the frame still has each pose that it had in `before`, and still lacks those it had lost.
+pub spec fn Tree.keeps_poses(self, before: Tree, frame: Str) -> Bool {
+  keeps_recorded = every parent: Text, time: Moment, pose: Pose {
+    if before.has_recorded(frame, parent, time, pose) { @has_recorded(frame, parent, time, pose) }
+  }
+
+  keeps_recorded and every parent: Text, time: Moment {
+    if before.has_lost(frame, parent, time) { @has_lost(frame, parent, time) }
+  }
+}
+
+pub spec fn Tree.has_same_former_parents(self, before: Tree) -> Bool {
+  every frame: Text, parent: Text, time: Moment {
+    @has_left(frame, parent, time) == before.has_left(frame, parent, time)
+  }
 }
 
 pub spec fn Tree.has_fixed(self, frame: Str, parent: Str, time: Tick, pose: Pose) -> Bool {
@@ -473,27 +528,5 @@ pub spec fn Tree.has_changed_one_link(self, before: Tree, frame: Str, time: Tick
 
   identical(@forest, before.forest) and every other: Tick {
     line.place(other) == line.place(time) or @has_same_link(before, frame, other)
-  }
-}
-
-// Whether this tree has the same frames as `whole`, and the same parents and fixed links wherever
-// it has any, and lacks only links and poses that no moment from `cutoff` on needs.
-pub spec fn Tree.is_trimmed_from(self, whole: Tree, cutoff: Moment) -> Bool {
-  identical(@ids, whole.ids) and @frames.size == whole.frames.size and every id: Size, time: Tick {
-    if @motion_of(id, time) is some(motion) {
-      @forest.parent(id, time) == whole.forest.parent(id, time)
-        and whole.motion_of(id, time) is some(full)
-        and motion.is_trimmed_from(full, cutoff)
-    } else {
-      time < tick(cutoff) or whole.motion_of(id, time) is none
-    }
-  }
-}
-
-spec fn Motion.is_trimmed_from(self, whole: Motion, cutoff: Moment) -> Bool {
-  if self is :moving(tail) and whole is :moving(known) {
-    tail.is_tail_of(known, cutoff)
-  } else {
-    identical(self, whole)
   }
 }

@@ -72,6 +72,8 @@ pub fn Tree.lookup(self, source: Str, target: Str, time: Moment) -> Answer fails
 
   route = @route(source, target, tick(time))
   proof route_is_walk(self, route, source, target, now)
+  proof route_has_span(self, route, source, target, now)
+  proof route_has_nearest_ancestor(self, route, source, target, now)
   proof first_gap_is_named_first(self, route, source, target, time)
   Answer {
     transform: @route_transform(route, time),
@@ -192,6 +194,7 @@ fn Tree.route(self, source: Str, target: Str, now: Tick) -> Route {
 
 fn Tree.why_apart(self, source: Size, target: Size, now: Tick) -> LookupError {
   proved require source < @frames.size and target < @frames.size
+  claim @says_why_apart(result, @frames[source].name, @frames[target].name, now)
 
   (source_root, _) = @forest.root(source, now)
   (target_root, _) = @forest.root(target, now)
@@ -326,12 +329,12 @@ fn Tree.route_span(self, route: Route, now: Tick) -> Span {
 fn Tree.shared_span(self, ids: [Size], now: Tick) -> Span {
   proved require every id in ids { @forest.parent(id, now) is not none }
   claim every time: Moment {
-    result.has(time) == every id in ids { @link_span(id, now).has(time) }
+    result.has(time) == every id in ids { @serves(id, now, time) }
   }
 
   claim result.is_tidy()
-  claim result.has_no_start() == every id in ids { @link_span(id, now).has_no_start() }
-  claim result.has_no_end() == every id in ids { @link_span(id, now).has_no_end() }
+  claim result.has_no_start() == every id in ids { @is_open_before(id, now) }
+  claim result.has_no_end() == every id in ids { @is_open_after(id, now) }
 
   var span = Span.always
   for id in ids { span = span.overlap(@link_span(id, now)) }
@@ -342,6 +345,9 @@ fn Tree.shared_span(self, ids: [Size], now: Tick) -> Span {
 fn Tree.link_span(self, id: Size, now: Tick) -> Span {
   proved require @forest.parent(id, now) is not none
   claim every time: Moment { result.has(time) == @serves(id, now, time) }
+  claim result.is_tidy()
+  claim result.has_no_start() == @is_open_before(id, now)
+    and result.has_no_end() == @is_open_after(id, now)
 
   place = @forest.timelines[id].find(now) else never
   in_force = @forest.timelines[id].span(place)
@@ -404,9 +410,8 @@ pub spec fn Tree.explains_drop(self, miss: Miss, now: Tick) -> Bool {
       tick(miss.first) == max(oldest.start, tick(known.samples[0].time))
         and miss.last == known.samples[known.samples.size - 1].time
     } else {
-      every time: Moment {
-        (miss.first <= time <= miss.last) == @serves(id, oldest.start, time)
-      }
+      tick(miss.first) == oldest.start
+        and tick(miss.last) + 1 == (@forest.timelines[id].terms.get(1)?.start else latest)
     }
 }
 
@@ -456,15 +461,11 @@ pub spec fn Tree.is_covered(self, source: Str, target: Str, time: Moment) -> Boo
 // and have history. It's open at an end only if they're all fixed, and no handover limits them.
 pub spec fn Tree.is_span(self, span: Span, source: Str, target: Str, now: Tick) -> Bool {
   has_no_start = every id, frame in @frames {
-    if @is_on_route(frame.name, source, target, now) {
-      not @moves(id, now) and @in_force(frame.name, now).has_no_start()
-    }
+    if @is_on_route(frame.name, source, target, now) { @is_open_before(id, now) }
   }
 
   has_no_end = every id, frame in @frames {
-    if @is_on_route(frame.name, source, target, now) {
-      not @moves(id, now) and @in_force(frame.name, now).has_no_end()
-    }
+    if @is_on_route(frame.name, source, target, now) { @is_open_after(id, now) }
   }
 
   span.is_tidy()
@@ -504,7 +505,15 @@ pub spec fn Tree.is_named_first(self, frame: Str, other: Str, source: Str, now: 
   }
 }
 
-spec fn Tree.moves(self, id: Size, now: Tick) -> Bool { @motion_of(id, now) is some(:moving(_)) }
+// Whether the link that a frame has now is fixed, and no handover started it.
+spec fn Tree.is_open_before(self, id: Size, now: Tick) -> Bool {
+  @motion_of(id, now) is some(:fixed(_)) and @in_force(@frames[id].name, now).has_no_start()
+}
+
+// Whether the link that a frame has now is fixed, and no handover ends it.
+spec fn Tree.is_open_after(self, id: Size, now: Tick) -> Bool {
+  @motion_of(id, now) is some(:fixed(_)) and @in_force(@frames[id].name, now).has_no_end()
+}
 
 // Whether the link that a frame has now is in force at that moment too, and has history then.
 spec fn Tree.serves(self, id: Size, now: Tick, time: Moment) -> Bool {

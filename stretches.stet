@@ -18,15 +18,16 @@ pub fn Tree.span(self, source: Str, target: Str) -> Span fails LookupError {
   }
 
   var phase = @latest_answered_phase(source, target)
-  var span = phase.span else return :empty
+  var span = phase.answered()
 
   // While the span goes back to the start of a phase, the phase before may carry it on.
   while phase.start > earliest and span.first().map(tick) == phase.start {
+    invariant @ends_with(span, source, target) and @is_whole_within(span, phase, source, target)
     decreases phase.start - earliest
 
     before = phase.start - 1
     phase = @phase(source, target, before)
-    earlier = phase.span else break
+    earlier = phase.answered()
     if not earlier.has(moment(before)) { break }
     span = spans.with_ends(earlier.first(), span.last())
   }
@@ -38,13 +39,34 @@ pub fn Tree.span(self, source: Str, target: Str) -> Span fails LookupError {
 // answers, or none if they're apart.
 data Phase { start: Tick, span: Span? }
 
+fn Phase.answered(self) -> Span { @span else :empty }
+
 // Returns the latest phase in which a lookup can be answered, or else the earliest of all.
 fn Tree.latest_answered_phase(self, source: Str, target: Str) -> Phase {
+  claim succeeds == any time: Tick { @are_connected(source, target, time) }
+  claim if fails error { @says_why_apart(error, source, target, latest) }
+  claim if succeeds { @ends_with(result.answered(), source, target) }
+  claim if succeeds { @is_whole_within(result.answered(), result, source, target) }
+  claim if @are_connected(source, target, latest) and @is_lasting(source, target, latest) {
+    succeeds and result.start == earliest and @is_span(result.answered(), source, target, latest)
+  }
+
+  spec var now: Tick = latest
   var phase = @phase(source, target, latest)
+  spec newest = phase
   var is_connected = phase.span is not none
-  while (phase.span else :empty) is :empty and phase.start > earliest {
+  while phase.answered() is :empty and phase.start > earliest {
+    invariant @is_phase(phase, source, target, now)
+    invariant newest.start > earliest or phase == newest
+    invariant is_connected
+      == any time: Tick { time >= phase.start and @are_connected(source, target, time) }
+    invariant every time: Moment {
+      if tick(time) > now { not @can_look_up(source, target, time) }
+    }
+
     decreases phase.start - earliest
 
+    spec now = phase.start - 1
     phase = @phase(source, target, phase.start - 1)
     if phase.span is not none { is_connected = true }
   }
@@ -54,15 +76,55 @@ fn Tree.latest_answered_phase(self, source: Str, target: Str) -> Phase {
 }
 
 fn Tree.phase(self, source: Str, target: Str, now: Tick) -> Phase {
+  claim succeeds == (@knows(source) and @knows(target))
+  claim if fails error { @says_why_apart(error, source, target, latest) }
+  claim if succeeds { @is_phase(result, source, target, now) }
+  claim if @are_connected(source, target, now) {
+    succeeds and @is_span(result.answered(), source, target, now)
+  }
+
+  claim if @are_connected(source, target, now) and @is_lasting(source, target, now) {
+    succeeds and result.start == earliest
+  }
+
   source_id = @id(source)
   target_id = @id(target)
   if @forest.route(source_id, target_id, now) is some(route) {
-    return Phase { start: @forest.route_start(route, now), span: @route_span(route, now) }
+    phase = Phase { start: @forest.route_start(route, now), span: @route_span(route, now) }
+    proof route_makes_phase(self, route, phase, source, target, now)
+    return phase
   }
 
   (_, source_start) = @forest.root(source_id, now)
   (_, target_start) = @forest.root(target_id, now)
   Phase { start: max(source_start, target_start), span: none }
+}
+
+// Whether the frames are connected as they are now from the phase's start, and its span says when
+// they can be looked up in that time.
+spec fn Tree.is_phase(self, phase: Phase, source: Str, target: Str, now: Tick) -> Bool {
+  is_connected = phase.span is not none
+  stays = every time: Tick {
+    if phase.start <= time <= now { @are_connected(source, target, time) == is_connected }
+  }
+
+  phase.start <= now
+    and @are_connected(source, target, now) == is_connected
+    and stays
+    and phase.answered().is_tidy()
+    and every time: Moment {
+      if phase.answered().has(time) {
+        tick(time) >= phase.start and @can_look_up(source, target, time)
+      } else {
+        not (phase.start <= tick(time) <= now and @can_look_up(source, target, time))
+      }
+    }
+}
+
+// Whether only the phase before this one could carry the span further back.
+spec fn Tree.is_whole_within(self, span: Span, phase: Phase, source: Str, target: Str) -> Bool {
+  (phase.start > earliest and span.first() is some(first) and tick(first) == phase.start)
+    or @is_whole(span, source, target)
 }
 
 // Whether a lookup at that moment is answered, unless it overflows.

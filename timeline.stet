@@ -112,18 +112,12 @@ pub spec fn Timeline.is_extension_of(self, before: Timeline, term: Term) -> Bool
     }
 }
 
-// Returns how many terms ended before `cutoff`.
-pub fn Timeline.stale_count(self, cutoff: Moment) -> Size {
-  claim result == max(@place(tick(cutoff)), 0)
-
-  @find(tick(cutoff)) else 0
-}
-
 // Drops the terms that ended before `cutoff`.
 pub fn Timeline.forget_before(edit self, cutoff: Moment) {
   claim @is_tail_of(old self, cutoff)
 
-  for dropped in 0..@stale_count(cutoff) {
+  stale = @find(tick(cutoff)) else 0
+  for dropped in 0..stale {
     invariant @terms.size == old @terms.size - dropped
 
     @terms.pop_front()

@@ -1,0 +1,169 @@
+// Dropping old poses and links.
+
+part of posetree
+
+// Drops the poses and links that no lookup at `time` or later needs. Nothing else ever drops one
+// for its age, so a program that keeps recording should call this now and then.
+pub fn Tree.forget_before(edit self, time: Moment) {
+  claim @is_trimmed_from(old self, time)
+  claim every frame in @frames {
+    if frame.motions.first() is some(:moving(known)) { known.has_nothing_stale(time) }
+  }
+
+  claim every frame: Text, parent: Text, sample: Sample {
+    if sample.time >= time and (old self).has_recorded(frame, parent, sample.time, sample.pose) {
+      @has_recorded(frame, parent, sample.time, sample.pose)
+    }
+  }
+
+  // A pose that's dropped closes its moment for good, and the moments from `time` on stay open.
+  claim every frame: Text, parent: Text, sample: Sample {
+    if (old self).has_recorded(frame, parent, sample.time, sample.pose) {
+      @has_recorded(frame, parent, sample.time, sample.pose)
+        or (@has_forgotten(frame, sample.time) and @has_lost(frame, parent, sample.time))
+    }
+  }
+
+  claim every frame: Text, parent: Text, at: Moment {
+    if (old self).has_lost(frame, parent, at) { @has_lost(frame, parent, at) }
+  }
+
+  claim every frame: Text, at: Moment {
+    if at >= time or (old self).has_forgotten(frame, at) {
+      @has_forgotten(frame, at) == (old self).has_forgotten(frame, at)
+    }
+  }
+
+  horizon = forget_in_frames(edit @frames, @forest, time)
+  if horizon > earliest {
+    @horizon = max(@horizon, horizon)
+    @forest.forget_before(time)
+  }
+
+  prove @forest.is_trimmed_from(old @forest, time)
+  prove every id, frame in @frames {
+    every parent, end in frame.former_parents {
+      every early: Tick {
+        if early <= end { not @forest.contains(id, parent, early) }
+      }
+    }
+  } by {
+    if (old @frames)[id].former_parents.get(parent) == end {
+      forest.trimmed_ancestors_lasted(old @forest, @forest, time, parent, early, early)
+    } else {
+      forest.trimmed_ancestors_lasted(old @forest, @forest, time, parent, early, end)
+      forest.no_node_is_its_own_ancestor(old @forest, id, end)
+    }
+  }
+}
+
+// Returns a time by which each link that it dropped had ended, or `earliest` if it dropped none.
+fn forget_in_frames(edit frames: List<Frame>, shape: Forest, time: Moment) -> Tick {
+  proved require frames.size == shape.timelines.size
+  proved require every id, frame in frames { frame.fits(shape.timelines[id]) }
+  claim frames.size == old frames.size
+  claim every id, frame in frames {
+    frame.is_left_of((old frames)[id], shape.timelines[id], time)
+  }
+
+  claim every line in shape.timelines {
+    if line.place(tick(time)) > 0 {
+      earliest < line.terms[line.place(tick(time))].start <= result
+    }
+  }
+
+  var horizon: Tick = earliest
+  for id, edit frame in frames {
+    line = shape.timelines[id]
+    if frame.motions.size > 1 and line.find(tick(time)) is some(stale) and stale > 0 {
+      frame.drop_links(line, stale)
+      horizon = max(horizon, line.terms[stale].start)
+    }
+
+    // Any later link starts after that time, so it has no pose to drop.
+    if edit frame.motions.first() is some(:moving(known)) { known.forget_before(time) }
+  }
+
+  horizon
+}
+
+// Drops the motions of the `stale` oldest links.
+fn Frame.drop_links(edit self, line: Timeline, stale: Size) {
+  proved require @fits(line) and stale < line.terms.size
+  claim @name == old @name and @motions.size == old @motions.size - stale
+  claim every i in 0..@motions.size { identical(@motions[i], (old @motions)[i + stale]) }
+  claim @remembers(old self, line, stale)
+
+  for place in 0..stale {
+    invariant @name == old @name and @motions.size == old @motions.size - place
+    invariant every i in 0..@motions.size { identical(@motions[i], (old @motions)[i + place]) }
+    invariant @remembers(old self, line, place)
+
+    if @motions.pop_front() is some(:moving(_)) {
+      @former_parents[line.terms[place].parent] = tick(line.end(place))
+    }
+  }
+}
+
+// Whether this is just what `forget_before(cutoff)` should leave of `whole`, whose timeline is
+// `line`.
+spec fn Frame.is_left_of(self, whole: Frame, line: Timeline, cutoff: Moment) -> Bool {
+  stale = max(line.place(tick(cutoff)), 0)
+  @name == whole.name
+    and whole.motions.size == line.terms.size
+    and @motions.size == whole.motions.size - stale
+    and @remembers(whole, line, stale)
+    and every i in 0..@motions.size {
+      if i == 0 and @motions[0] is :moving(tail) and whole.motions[stale] is :moving(known) {
+        tail.is_left_of(known, cutoff)
+      } else {
+        identical(@motions[i], whole.motions[i + stale])
+      }
+    }
+}
+
+// Whether the former parents are those of `whole`, and those of its moving links before `stale`.
+spec fn Frame.remembers(self, whole: Frame, line: Timeline, stale: Int) -> Bool {
+  are_true = every parent, end in @former_parents {
+    whole.former_parents.get(parent) == end
+      or (line.place(end) < stale and line.parent(end) == parent)
+  }
+
+  keeps_old = every parent, end in whole.former_parents {
+    @former_parents.get(parent) is some(later) and later >= end
+  }
+
+  has_new = every time: Tick {
+    if line.place(time) < stale
+        and whole.motions.get(line.place(time)) is some(:moving(_))
+        and line.parent(time) is some(parent) {
+      @former_parents.get(parent) is some(end) and end >= time
+    }
+  }
+
+  are_true and keeps_old and has_new
+}
+
+// Whether this tree has the same frames as `whole`, and the same parents and fixed links wherever
+// it has any, and lacks only links and poses that no moment from `cutoff` on needs.
+pub spec fn Tree.is_trimmed_from(self, whole: Tree, cutoff: Moment) -> Bool {
+  identical(@ids, whole.ids)
+    and @forest.is_trimmed_from(whole.forest, cutoff)
+    and every id: Size, time: Tick {
+      if @motion_of(id, time) is some(motion) {
+        @forest.parent(id, time) == whole.forest.parent(id, time)
+          and whole.motion_of(id, time) is some(full)
+          and motion.is_trimmed_from(full, cutoff)
+      } else {
+        time < tick(cutoff) or whole.motion_of(id, time) is none
+      }
+    }
+}
+
+spec fn Motion.is_trimmed_from(self, whole: Motion, cutoff: Moment) -> Bool {
+  if self is :moving(tail) and whole is :moving(known) {
+    tail.is_tail_of(known, cutoff)
+  } else {
+    identical(self, whole)
+  }
+}
