@@ -13,8 +13,6 @@ pub proof fn ancestors_carry_over(a: Forest, a_time: Tick, b: Forest, b_time: Ti
     a.contains(upper, node, a_time) == b.contains(upper, node, b_time)
   }
 
-  prove a.contains(node, node, a_time)
-
   if a.parent(node, a_time) is some(parent) { ancestors_carry_over(a, a_time, b, b_time, parent) }
 }
 
@@ -73,8 +71,6 @@ pub proof fn trimmed_ancestors_lasted(
   claim every upper: Size {
     if trimmed.contains(upper, node, time) { whole.contains(upper, node, later) }
   }
-
-  no_new_ancestors(whole, later, trimmed, time, node)
 }
 
 pub proof fn ancestors_are_known(forest: Forest, upper: Size, node: Size, time: Tick) {
@@ -113,7 +109,6 @@ pub proof fn route_carries_over(
   climb_has_what_is_between(b, route.from_source, source, route.ancestor, b_time)
   climb_has_what_is_between(b, route.from_target, target, route.ancestor, b_time)
   climb_is_rising(b, route.from_source, source, route.ancestor, b_time)
-  climb_is_rising(b, route.from_target, target, route.ancestor, b_time)
 }
 
 proof fn climb_is_rising(forest: Forest, nodes: [Size], start: Size, top: Size, time: Tick) {
@@ -121,11 +116,7 @@ proof fn climb_is_rising(forest: Forest, nodes: [Size], start: Size, top: Size, 
   decreases nodes.size
   claim forest.is_rising(nodes, time)
 
-  climb_has_what_is_between(forest, nodes, start, top, time)
   if not nodes.is_empty() and forest.parent(start, time) is some(parent) {
     climb_is_rising(forest, nodes[1..], parent, top, time)
-    prove every j in 1..nodes.size {
-      every i in 1..=j { forest.contains(nodes[1..][j - 1], nodes[1..][i - 1], time) }
-    }
   }
 }

@@ -95,8 +95,6 @@ pub fn Forest.add(edit self) {
   claim every node, line in old @timelines { identical(@timelines[node], line) }
   claim every upper: Size, node: Size, time: Tick {
     @contains(upper, node, time) == (old self).contains(upper, node, time)
-  } by {
-    ancestors_carry_over(old self, time, self, time, node)
   }
 
   @timelines.push(Timeline.new())
@@ -191,10 +189,6 @@ pub fn Forest.is_ever_above(self, upper: Size, node: Size, first: Tick, last: Ti
 
   var time = last
   while time >= first {
-    invariant time <= last and every later: Tick {
-      if time < later <= last { not @contains(upper, node, later) }
-    }
-
     decreases time - earliest
 
     start = @apart_since(upper, node, time) else return true
@@ -405,13 +399,7 @@ fn Forest.newest_start(self, nodes: [Size], time: Tick) -> Tick {
   }
 
   var start: Tick = earliest
-  for i, node in nodes {
-    invariant start <= time and every other: Tick {
-      if other <= time {
-        (every j in 0..i { @is_steady(nodes[j], other, time) }) == (other >= start)
-      }
-    }
-
+  for node in nodes {
     term = @timelines[node].term_at(time) else never
     start = max(start, term.start)
   }
@@ -498,8 +486,6 @@ fn Forest.ascend(self, node: Size, limit: Int, time: Tick, goal: Size?) -> (Size
 
   var at = node, steps = 0
   while steps < limit and at != goal {
-    invariant steps == @ancestor_count(node, time) - @ancestor_count(at, time)
-
     at = @parent_at(at, time) else break
     steps += 1
   }

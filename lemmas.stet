@@ -47,7 +47,6 @@ proof fn route_has_nearest_ancestor(tree: Tree, route: Route, source: Str, targe
 
   if tree.ids.get(source) is some(source_id) and tree.ids.get(target) is some(target_id) {
     forest.climb_has_what_is_between(tree.forest, route.from_source, source_id, route.ancestor, now)
-    forest.climb_has_what_is_between(tree.forest, route.from_target, target_id, route.ancestor, now)
   }
 }
 
@@ -348,8 +347,6 @@ proof fn same_ids_have_same_names(a: Tree, b: Tree) {
   claim a.frames.size == b.frames.size
   claim every id, frame in a.frames { frame.name == b.frames[id].name }
 
-  prove every id, frame in a.frames { b.ids.get(frame.name) == id }
-  prove every id, frame in b.frames { a.ids.get(frame.name) == id }
   prove if a.frames.size > 0 {
     b.ids.get(a.frames[a.frames.size - 1].name) == a.frames.size - 1
   }

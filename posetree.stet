@@ -278,8 +278,6 @@ fn Tree.closes_loop(self, id: Size, parent: Size, start: Tick) -> Bool {
           }
         }
       }
-    } by {
-      prove @forest.parent(upper, time) is none
     }
   }
 

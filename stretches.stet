@@ -53,11 +53,9 @@ fn Tree.latest_answered_phase(self, source: Str, target: Str) -> Phase {
 
   spec var now: Tick = latest
   var phase = @phase(source, target, latest)
-  spec newest = phase
   var is_connected = phase.span is not none
   while phase.answered() is :empty and phase.start > earliest {
     invariant @is_phase(phase, source, target, now)
-    invariant newest.start > earliest or phase == newest
     invariant is_connected
       == any time: Tick { time >= phase.start and @are_connected(source, target, time) }
     invariant every time: Moment {

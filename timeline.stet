@@ -99,8 +99,6 @@ pub fn Timeline.add(edit self, term: Term) {
 
   @terms.push_back(term)
   @newest = term
-  prove every i in 0..old @terms.size { @terms[i] == (old @terms)[i] }
-  prove @terms[old @terms.size] == term
 }
 
 pub spec fn Timeline.is_extension_of(self, before: Timeline, term: Term) -> Bool {
