@@ -88,27 +88,34 @@ A lookup takes time in proportion to the length of its route, with a binary sear
 
 ## What's proved
 The tree:
-- No frame is ever its own ancestor, and every walk up the tree ends.
-- A pose that you record or fix comes back bit for bit from `lookup(frame, parent, time)`, whatever happens to the tree afterward, unless you detach that frame, fix it again or forget that moment. A recorded one does from `lookup_across` too, if the anchor is one of the two frames and the other is asked about at that moment.
-- If you do forget that moment, the lookup gives that pose or is refused, whatever you record afterward, until you detach the frame. Forgetting never stops you recording at the cutoff or later, unless an earlier call had a later cutoff.
-- `record` and `fix` change nothing when they refuse, and then name that link and give a reason that's true. They never change another frame's link. They add no pose and no frame but those that you gave. A frame stays known once it's been linked.
+- At no moment is a frame its own ancestor, and every walk up the tree ends. A link is refused as a `:cycle` only if it would make a loop at some moment, which may run through a forgotten moving link (see NOTES.md).
+- A pose that you record comes back bit for bit from `lookup(frame, parent, time)`, whatever happens to the tree afterward, unless you detach that frame or forget that moment. It does from `lookup_across` too, if the anchor is one of the two frames and the other is asked about at that moment. A fixed pose comes back from `lookup` while its link is in force, until you fix it again.
+- If you do forget that moment, the lookup gives the recorded pose or is refused, whatever you record or hand over afterward, until you detach the frame. Forgetting never has a pose at the cutoff or later refused as `:forgotten`, unless an earlier call had a later cutoff.
+- `record` and `fix` change nothing when they refuse, and then name that link and give a reason that's true. They change no link but the frame's own at that time, which for `fix` is the latest. They add no pose and no frame but those that you gave. A frame stays known once it's been linked.
+- `parent_at` gives the parent that a lookup uses at that moment, and is refused exactly when that link is forgotten.
 
-A lookup:
+A handover:
+- It's accepted exactly when the lookup is answered, the moment is after the frame's last handover and not before its last pose, and there would be no loop. Otherwise it changes nothing, and gives that lookup's failure or another reason that's true.
+- At or before its moment, `lookup` answers the same questions as before, with the same transform, ancestor and links, to the bit. No other frame's links change.
+- The new link is in force at just the moments after it, and its one pose is the lookup's, to the bit. If it's fixed, later lookups give that pose whatever you record, fix, hand over or detach of other frames.
+
+A lookup, by the parents at its moment:
 - Between connected frames, it's refused as `:outside_history` exactly when a moving link on its route doesn't cover that moment. Otherwise it's answered with a finite position, or fails as `:overflow`.
-- That refusal names the first such link going up from the source, or else from the target, and gives the true ends of its history. Frames that aren't connected are refused with the name that's unknown, or with both roots.
-- An answer's ancestor is the nearest common one. Its links are just those on the route, in order from source to target, and its span is exactly the moments that they all cover. `span` gives such a span too.
+- That refusal names the first such link going up from the source, or else from the target, and gives the true ends of its history. Frames that aren't connected are refused with the name that's unknown, or with the oldest remaining link of a frame whose link they need and is forgotten, or else with both roots.
+- An answer's ancestor is the nearest common one. Its links are just those on the route, in order from source to target, and its span is exactly the moments at which they're all in force and have history.
 - The halves of a `Crossing` are the two lookups, to the bit. `lookup_across` fails as the first half to be refused does, and otherwise only if composing the halves overflows.
+- `span` gives moments at which the frames are connected and the route has history, with no such moment after it or just before it. It fails exactly when they're never connected by the links that are left, and then names the unknown frame or the latest roots.
 
 What never affects one:
-- Links above the common ancestor, or on other branches. Any two trees that have the same links on the route give the same answer or the same refusal, to the bit, whatever their shapes. That holds for `lookup`, and for `lookup_across` with the routes of both halves. Recording, fixing or detaching frames off the route leaves such a tree.
-- `forget_before`. It changes no frame, parent or fixed link, and drops just the poses that no moment from the cutoff on needs. A `lookup` from then on is answered or refused as before, to the bit, except that spans and reported histories may start later. An earlier one may now be refused, but never gets a different transform.
+- Links above the common ancestor, on other branches or in force at other times. Any two trees that have the same links on that moment's route, each in force for as long, give the same answer or the same refusal, to the bit, whatever their shapes. That holds for `lookup`, and for `lookup_across` with the routes of both halves. Recording, fixing, handing over or detaching frames off the route leaves such a tree.
+- `forget_before`. It drops just the links that ended before the cutoff, and from each link that's in force then, just the poses that no moment from the cutoff on needs. A `lookup` from then on is answered or refused as before, to the bit, except that spans and reported histories may start later. An earlier one may now be refused, but never gets a different transform.
 
 No index goes out of range. The proofs are about calls that don't panic (see the last paragraph) or run out of memory. The rules about several calls are in laws.stet and proved.stet.
 
 ## What's only tested
 - All the floating-point geometry: screw motion, composing links or the halves of a crossing, and converting points. So the proofs say which links an answer depends on, and not that its numbers are right. Those are compared with screw motions built from their definition, and with a separate model that uses matrices.
 - That `convert` never stretches a point, how much precision is kept far from the origin, and when a lookup overflows.
-- Which quaternions count as rotations, which reason a `RecordError` gives if several are true, the order of `names()`, and the wording of each failure.
-- Size: test/scale.stet runs three million poses, and a chain of 100,000 frames.
+- Which quaternions count as rotations, which reason a `RecordError` or a `HandoverError` gives if several are true, the order of `names()`, and the wording of each failure.
+- Size: test/scale.stet runs three million poses, a chain of 100,000 frames, and 100,000 handovers of one frame and of many.
 
 Checked at run time, with a panic: that a rotation can be normalized, and that a frame's depth fits in an Int. Only a bug in the package could break one. You can read the `transform` of an `Answer` or a `Crossing`, but the compiler won't let you set it, which test/misuse.sh checks.
