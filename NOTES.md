@@ -30,3 +30,4 @@
 - If two frames don't meet at a moment, and the way up from one ends at a dropped link, the refusal is for that link (the source's, if both do). That comes before any gap in a link below it, since the route isn't known. It gives the moments that the frame's oldest remaining link answers for.
 - Two frames' span is `:empty` if they're connected at some moment but can never be looked up. A connection through a dropped link doesn't count.
 - Asking for the parent of a root or an unknown frame gives none, at any moment.
+- A root can't be handed over. It can only be looked up in a frame that it carries then, and a first link reaches back to that moment, so it's refused as a cycle.
