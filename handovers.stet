@@ -34,7 +34,7 @@ pub fn Tree.hand_over(edit self, frame: Str, parent: Str, time: Moment, kind: Li
 
   @start_link(id, Term { start: tick(time) + 1, parent: parent_id }, match kind {
     :fixed => :fixed(answer.transform)
-    :moving => :moving(History.new(Sample { time, pose: answer.transform }))
+    :moving => :moving(History.new(Sample { time, pose: answer.transform }, @frames[id].gap_limit))
   })
 
   proof handover_keeps_poses(old self, self, frame, parent, time)

@@ -1,4 +1,5 @@
 // The recorded poses of one moving link, and its pose at any moment between them.
+import ./gaps { Gap, GapLimit }
 import ./poses { Pose }
 
 pub data Sample { time: Moment, pose: Pose } where pose.at.is_finite()
@@ -7,6 +8,7 @@ pub data Sample { time: Moment, pose: Pose } where pose.at.is_finite()
 pub type History {
   pub readonly samples: Deque<Sample>,
   pub readonly last_forgotten: Moment? = none,  // The time of the newest sample that was dropped.
+  pub readonly gap_limit: GapLimit?,
 }
   claim @samples.size > 0
 
@@ -16,11 +18,11 @@ pub type History {
     every i in 0..j { @samples[i].time < @samples[j].time }
   }
 
-pub fn History.new(first: Sample) -> History {
+pub fn History.new(first: Sample, gap_limit: GapLimit? = none) -> History {
   claim result.samples.size == 1 and identical(result.samples[0], first)
   claim result.last_forgotten is none
 
-  History { samples: Deque.of([first]) }
+  History { samples: Deque.of([first]), gap_limit }
 }
 
 pub fn History.first(self) -> Moment { @samples[0].time }
@@ -33,6 +35,8 @@ pub spec fn History.has(self, sample: Sample) -> Bool {
 pub spec fn History.has_forgotten(self, time: Moment) -> Bool {
   @last_forgotten is some(last) and time <= last
 }
+
+pub fn History.set_gap_limit(edit self, limit: GapLimit?) { @gap_limit = limit }
 
 // Adds a sample, which may be older than the others. Returns false if its moment already has a
 // different pose, since only one of the two could ever come back.
@@ -120,7 +124,7 @@ spec fn History.is_suffix_of(self, whole: History) -> Bool {
     and every i in 0..@samples.size { identical(@samples[i], whole.samples[i + dropped]) }
 }
 
-// Returns none outside the history, and never extrapolates.
+// Returns none outside the history and inside a dropout, and never extrapolates.
 pub fn History.pose_at(self, time: Moment) -> Pose? {
   claim (result is not none) == (@first() <= time <= @last())
   claim every sample in @samples {
@@ -136,7 +140,17 @@ pub fn History.pose_at(self, time: Moment) -> Pose? {
   at = @count_before(time)
   next = try @samples.get(at)
   if next.time == time { return next.pose }
-  between(try @samples.get(at - 1), next, time)
+
+  previous = try @samples.get(at - 1)
+  gap = Gap { start: previous.time, end: next.time }
+  if gap.exceeds(@gap_limit) { none } else { between(previous, next, time) }
+}
+
+// Returns the dropout that the moment is inside, if there is one.
+pub fn History.dropout_at(self, time: Moment) -> Gap? {
+  at = @count_before(time)
+  gap = Gap { start: (try @samples.get(at - 1)).time, end: (try @samples.get(at)).time }
+  if time < gap.end and gap.exceeds(@gap_limit) { gap } else { none }
 }
 
 fn History.count_before(self, time: Moment) -> Size {

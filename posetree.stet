@@ -2,11 +2,12 @@
 
 pub module
 
-part handovers, forgetting, queries, stretches, laws, lemmas
+part handovers, forgetting, limits, queries, stretches, laws, lemmas
 
 must only panic explicitly
 
 import ./forest { Forest, Route }
+import ./gaps { GapLimit }
 import ./history { History, Sample }
 import ./poses
 import ./problems
@@ -22,9 +23,11 @@ pub type RecordError = problems.RecordError
 pub type Reason = problems.Reason
 pub type HandoverError = problems.HandoverError
 pub type HandoverReason = problems.HandoverReason
+pub type LimitError = problems.LimitError
 pub type LookupError = problems.LookupError
 pub type Disconnection = problems.Disconnection
 pub type Miss = problems.Miss
+pub type Dropout = problems.Dropout
 pub type Tick = timeline.Tick  // Only claims use this. It's a Moment's `micros()`.
 
 type Motion = fixed(Pose) | moving(History)
@@ -33,6 +36,7 @@ type Motion = fixed(Pose) | moving(History)
 type Frame {
   name: Text,
   motions: Deque<Motion>,
+  gap_limit: GapLimit? = none,  // Each moving link's history has this limit too.
 
   // The parents of the moving links that have been forgotten, and when the last link to each ended.
   // Until then such a parent can't be under this frame, or a lookup between the two would answer in
@@ -120,7 +124,9 @@ pub fn Tree.record(edit self, frame: Str, parent: Str, time: Moment, pose: Pose)
 
   linked = @checked_link(frame, parent, tick(time), pose)
   sample = Sample { time, pose }
-  (id, place) = linked else return @add_link(frame, parent, :moving(History.new(sample)))
+  (id, place) =
+    linked else return @add_link(frame, parent, :moving(History.new(sample, @gap_limit(frame))))
+
   :moving(samples) =
     edit @frames[id].motions[place] else fail refusal(frame, parent, :already_fixed)
   if samples.last_forgotten is some(last) and time <= last {
@@ -151,7 +157,7 @@ pub fn Tree.fix(edit self, frame: Str, parent: Str, pose: Pose) fails RecordErro
 }
 
 // Removes all of the links from `frame` to its parents, and their histories. Its children stay with
-// it. Returns false if it had no link.
+// it, and so does its gap limit. Returns false if it had no link.
 pub fn Tree.detach(edit self, frame: Str) -> Bool {
   claim result == ((old self).parent(frame) is not none)
   claim every time: Tick { @parent_when(frame, time) is none }

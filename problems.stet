@@ -59,10 +59,22 @@ HandoverError is Shown {
   }
 }
 
+pub type LimitError = not_positive(Duration) | unknown_frame(Text)
+
+LimitError is Shown {
+  fn text(self) -> Text {
+    match self {
+      :not_positive(limit) => "a gap limit has to be positive, and {limit} isn't"
+      :unknown_frame(name) => "there's no frame named {name}"
+    }
+  }
+}
+
 pub type LookupError =
   | unknown_frame(Text)
   | disconnected(Disconnection)
   | outside_history(Miss)
+  | dropout(Dropout)
   | overflow  // Finite positions added up to more than an F64 can hold.
 
 // The two frames are in separate trees, which a link from either root could join.
@@ -90,6 +102,17 @@ Miss is Shown {
   }
 }
 
+// The link was needed at `time`, between its poses at `start` and `end`, which are further apart
+// than its frame's limit.
+pub data Dropout { link: Link, time: Moment, start: Moment, end: Moment, limit: Duration }
+
+Dropout is Shown {
+  fn text(self) -> Text {
+    "{@time} is in a dropout of {@link}: its poses at {@start} and {@end} are {@end - @start} "
+      + "apart, and the limit is {@limit}"
+  }
+}
+
 LookupError is Shown {
   fn text(self) -> Text {
     match self {
@@ -97,6 +120,7 @@ LookupError is Shown {
       :disconnected(ends) => "{ends.source} and {ends.target} have no common ancestor: "
         + "their roots are {ends.source_root} and {ends.target_root}"
       :outside_history(miss) => "{miss}"
+      :dropout(dropout) => "{dropout}"
       :overflow => "the answer, or a step on the way to it, is too large for an F64"
     }
   }

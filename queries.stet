@@ -15,8 +15,8 @@ pub type Answer {
 pub fn Answer.convert(self, point: Point) -> Point { poses.apply(@transform, point) }
 
 // Works out how to convert points from `source` to `target` at one moment, by the links that are in
-// force then. If several of them have no history then, the failure names the first going up from
-// the source, or else from the target.
+// force then. If several of them have no history then, or are in a dropout, the failure names the
+// first going up from the source, or else from the target.
 pub fn Tree.lookup(self, source: Str, target: Str, time: Moment) -> Answer fails LookupError {
   spec now = tick(time)
   claim terminates
@@ -311,13 +311,16 @@ fn Tree.link_pose(self, id: Size, time: Moment) -> Pose {
   place = @forest.timelines[id].find(tick(time)) else never
   match @frames[id].motions[place] {
     :fixed(pose) => pose
-    :moving(known) => known.pose_at(time) else fail LookupError.outside_history(Miss {
-      link: @link(id, tick(time)),
-      time,
-      first: known.first(),
-      last: known.last(),
-    })
+    :moving(known) => known.pose_at(time) else fail why_no_pose(@link(id, tick(time)), known, time)
   }
+}
+
+fn why_no_pose(take link: Link, known: History, time: Moment) -> LookupError {
+  if known.gap_limit is some(limit) and known.dropout_at(time) is some(gap) {
+    return :dropout(Dropout { link, time, start: gap.start, end: gap.end, limit })
+  }
+
+  :outside_history(Miss { link, time, first: known.first(), last: known.last() })
 }
 
 fn Tree.route_span(self, route: Route, now: Tick) -> Span {

@@ -341,7 +341,7 @@ fn compare_lookup(tree: Tree, model: Model, source: Str, target: Str, time: Int)
           and model.ties_of(ends.target_root).is_empty()
       }
       :outside_history(miss) => compare_miss(model, miss, source, target, time)
-      :overflow => expect false
+      :dropout(_) | :overflow => expect false
     }
 
     return

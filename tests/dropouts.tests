@@ -1,0 +1,201 @@
+// Limits on the gap between poses, as a user of the package sees them.
+import posetree { Dropout, Link, LookupError, Tree }
+import ../helpers { has_same_bits, is_alike, placed, second, shifted }
+
+// The cart's odometry is silent from second 2 to second 10.
+fn scene() -> Tree {
+  var tree = Tree.new()
+  for (n, x, y) in [(0, 0.0, 0.0), (1, 1.0, 0.0), (2, 2.0, 0.0), (10, 2.0, 8.0), (11, 2.0, 9.0)] {
+    tree.record("cart", "world", second(n), shifted(x, y, 0.0))
+  }
+
+  tree.fix("lidar", "cart", shifted(0.0, 0.0, 1.0))
+  tree.set_gap_limit("cart", 1s)
+  tree
+}
+
+fn at(time: Duration) -> Moment { Moment.epoch() + time }
+
+fn is_at(tree: Tree, frame: Str, within: Str, time: Duration, place: [F64; 3]) -> Bool {
+  is_alike(tree.lookup(frame, within, at(time)).transform, shifted(place[0], place[1], place[2]))
+}
+
+fn refusal(tree: Tree, source: Str, target: Str, time: Duration) -> LookupError? {
+  _ = tree.lookup(source, target, at(time)) catch e { return e }
+  none
+}
+
+fn dropout(
+  frame: Str,
+  parent: Str,
+  time: Duration,
+  poses: [Duration; 2],
+  limit: Duration,
+) -> LookupError {
+  link = Link { frame, parent }
+  :dropout(Dropout { link, time: at(time), start: at(poses[0]), end: at(poses[1]), limit })
+}
+
+fn silence(time: Duration = 6s, limit: Duration = 1s) -> LookupError {
+  dropout("cart", "world", time, [2s, 10s], limit)
+}
+
+test "a lookup that needs a link during its dropout is refused" {
+  tree = scene()
+  expect is_at(tree, "lidar", "world", 0.5s, [0.5, 0.0, 1.0])
+  expect is_at(tree, "lidar", "world", 10.5s, [2.0, 8.5, 1.0])
+  expect refusal(tree, "lidar", "world", 6s) == silence()
+  expect refusal(tree, "world", "lidar", 6s) == silence()
+  expect refusal(tree, "lidar", "world", 12s) is some(:outside_history(miss))
+    and "{miss.link}" == "cart -> world"
+    and (miss.first, miss.last) == (at(0s), at(11s))
+  expect is_at(tree, "lidar", "cart", 6s, [0.0, 0.0, 1.0])
+}
+
+test "a dropout prints as a sentence" {
+  expect "{try refusal(scene(), "lidar", "world", 6s)}"
+    == "1970-01-01T00:00:06.000Z is in a dropout of cart -> world: its poses at "
+      + "1970-01-01T00:00:02.000Z and 1970-01-01T00:00:10.000Z are 8s apart, and the limit is 1s"
+}
+
+test "a dropout's own poses come back, and every moment between them is refused" {
+  tree = scene()
+  expect has_same_bits(tree.lookup("cart", "world", at(2s)).transform, shifted(2.0, 0.0, 0.0))
+  expect has_same_bits(tree.lookup("cart", "world", at(10s)).transform, shifted(2.0, 8.0, 0.0))
+
+  time = each(2s + 1us, 10s - 1us)
+  expect refusal(tree, "cart", "world", time) == silence(time)
+}
+
+test "a limit can be changed and cleared, and one that's refused changes nothing" {
+  var tree = scene()
+  tree.set_gap_limit("cart", 8s)
+  expect is_at(tree, "lidar", "world", 6s, [2.0, 4.0, 1.0])
+  tree.set_gap_limit("cart", 8s - 1us)
+  expect refusal(tree, "lidar", "world", 6s) == silence(limit: 8s - 1us)
+
+  bad = each(0s, -1s)
+  expect tree.set_gap_limit(each("cart", "crat"), bad) fails :not_positive(given) and given == bad
+  expect tree.set_gap_limit("crat", each(some(1s), none)) fails :unknown_frame("crat")
+  expect refusal(tree, "lidar", "world", 6s) == silence(limit: 8s - 1us)
+  expect tree.names() == scene().names()
+
+  tree.set_gap_limit("cart", none)
+  expect is_at(tree, "lidar", "world", 6s, [2.0, 4.0, 1.0])
+}
+
+test "a refused limit prints as a sentence" {
+  (frame, limit, sentence) = each(
+    ("cart", -1s, "a gap limit has to be positive, and -1s isn't"),
+    ("crat", 1s, "there's no frame named crat"),
+  )
+  var tree = scene()
+  expect tree.set_gap_limit(frame, limit) fails error and "{error}" == sentence
+}
+
+test "a late pose shortens a dropout, or closes it" {
+  var tree = scene()
+  tree.set_gap_limit("cart", 4s)
+  tree.record("cart", "world", at(5s), shifted(6.0, 4.0, 0.0))
+  expect is_at(tree, "cart", "world", 3.5s, [4.0, 2.0, 0.0])
+  expect refusal(tree, "cart", "world", 7s) == dropout("cart", "world", 7s, [5s, 10s], 4s)
+
+  tree.record("cart", "world", at(9s), shifted(4.0, 6.0, 0.0))
+  expect is_at(tree, "cart", "world", 7s, [5.0, 5.0, 0.0])
+}
+
+test "the first link to fail is named, whichever way it fails" {
+  var tree = scene()
+  tree.record("arm", "cart", at(0s), shifted(0.0, 0.0, 0.0))
+  tree.record("arm", "cart", at(5s), shifted(0.0, 0.0, 5.0))
+  expect is_at(tree, "arm", "world", 0.5s, [0.5, 0.0, 0.5])
+  expect refusal(tree, "arm", "world", 4s) == silence(4s)
+  expect refusal(tree, "arm", "world", 6s) is some(:outside_history(miss))
+    and "{miss.link}" == "arm -> cart"
+
+  tree.set_gap_limit("arm", 1s)
+  expect refusal(tree, "arm", "world", 4s) == dropout("arm", "cart", 4s, [0s, 5s], 1s)
+
+  // The source's side comes first.
+  tree.record("drone", "world", at(0s), shifted(0.0, 0.0, 9.0))
+  expect refusal(tree, "lidar", "drone", 6s) == silence()
+  expect refusal(tree, "drone", "lidar", 6s) is some(:outside_history(_))
+}
+
+test "a crossing passes a dropout on" {
+  tree = scene()
+  crossing = tree.lookup_across("lidar", at(0.5s), "lidar", at(10.5s), anchor: "world")
+  expect is_alike(crossing.transform, shifted(-1.5, -8.5, 0.0))
+
+  (seen, asked) = each((6s, 10.5s), (0.5s, 6s))
+  expect tree.lookup_across("lidar", at(seen), "lidar", at(asked), anchor: "world") fails error
+    and error == silence()
+}
+
+fn docked() -> Tree {
+  var tree = scene()
+  tree.fix("dock", "world", shifted(2.0, 0.0, 0.0))
+  expect tree.hand_over("cart", "dock", at(6s), :moving) fails error
+    and error.reason == :no_lookup(silence())
+  tree.hand_over("cart", "dock", at(11s), :moving)
+  tree.record("cart", "dock", at(14s), shifted(0.0, 12.0, 0.0))
+  tree
+}
+
+test "a handover passes a dropout on, and its pose can start one" {
+  var tree = docked()
+  expect refusal(tree, "cart", "dock", 12s) == dropout("cart", "dock", 12s, [11s, 14s], 1s)
+
+  tree.set_gap_limit("cart", 3s)
+  expect is_at(tree, "cart", "dock", 12s, [0.0, 10.0, 0.0])
+  expect refusal(tree, "cart", "dock", 6s) == silence(limit: 3s)
+}
+
+test "a limit doesn't undo a handover that was made in what's now a dropout" {
+  var tree = scene()
+  tree.set_gap_limit("cart", none)
+  tree.hand_over("lidar", "world", at(6s), :fixed)
+  tree.set_gap_limit("cart", 1s)
+  expect is_at(tree, "lidar", "world", 7s, [2.0, 4.0, 1.0])
+  expect refusal(tree, "lidar", "world", 6s) == silence()
+}
+
+test "a limit stays through forgetting and detaching" {
+  var tree = scene()
+  tree.forget_before(at(6s))
+  expect refusal(tree, "lidar", "world", 6s) == silence()
+  expect is_at(tree, "lidar", "world", 10.5s, [2.0, 8.5, 1.0])
+
+  expect tree.detach("cart")
+  tree.record("cart", "world", at(20s), shifted(0.0, 0.0, 0.0))
+  tree.record("cart", "world", at(22s), shifted(2.0, 0.0, 0.0))
+  expect refusal(tree, "cart", "world", 21s) == dropout("cart", "world", 21s, [20s, 22s], 1s)
+}
+
+test "a root or a fixed frame keeps a limit until it moves" {
+  var tree = scene()
+  (frame, parent) = each(("world", "map"), ("lidar", "cart"))
+  tree.set_gap_limit(frame, 2s)
+  expect is_at(tree, "lidar", "cart", 21s, [0.0, 0.0, 1.0])
+
+  if frame == "lidar" {
+    tree.hand_over(frame, parent, at(20s), :moving)
+  } else {
+    tree.record(frame, parent, at(20s), shifted(0.0, 0.0, 1.0))
+  }
+
+  tree.record(frame, parent, at(23s), placed(1.0, 0.0, 1.0, 30.0))
+  expect refusal(tree, frame, parent, 21s) == dropout(frame, parent, 21s, [20s, 23s], 2s)
+}
+
+test "a gap from one end of time to the other is measured to the microsecond" {
+  first = try Moment.checked_from_micros(-(1 << 59))
+  last = try Moment.checked_from_micros(1 << 59)
+  var tree = Tree.new()
+  for time in [first, last] { tree.record("cart", "world", time, shifted(1.0, 0.0, 0.0)) }
+
+  tree.set_gap_limit("cart", last - first)
+  expect is_at(tree, "cart", "world", 0s, [1.0, 0.0, 0.0])
+  tree.set_gap_limit("cart", last - first - 1us)
+  expect refusal(tree, "cart", "world", 0s) is some(:dropout(_))
+}
