@@ -1,6 +1,7 @@
 // The recorded poses of one moving link, and its pose at any moment between them.
-import ./gaps { Gap, GapLimit }
+import ./gaps { Dropouts, Gap, GapLimit }
 import ./poses { Pose }
+import ./timeline { Tick }
 
 pub data Sample { time: Moment, pose: Pose } where pose.at.is_finite()
 
@@ -9,6 +10,7 @@ pub type History {
   pub readonly samples: Deque<Sample>,
   pub readonly last_forgotten: Moment? = none,  // The time of the newest sample that was dropped.
   pub readonly gap_limit: GapLimit?,
+  dropouts: Dropouts,
 }
   claim @samples.size > 0
 
@@ -22,7 +24,7 @@ pub fn History.new(first: Sample, gap_limit: GapLimit? = none) -> History {
   claim result.samples.size == 1 and identical(result.samples[0], first)
   claim result.last_forgotten is none
 
-  History { samples: Deque.of([first]), gap_limit }
+  History { samples: Deque.of([first]), gap_limit, dropouts: Dropouts.new() }
 }
 
 pub fn History.first(self) -> Moment { @samples[0].time }
@@ -36,7 +38,15 @@ pub spec fn History.has_forgotten(self, time: Moment) -> Bool {
   @last_forgotten is some(last) and time <= last
 }
 
-pub fn History.set_gap_limit(edit self, limit: GapLimit?) { @gap_limit = limit }
+pub fn History.set_gap_limit(edit self, limit: GapLimit?) {
+  @gap_limit = limit
+  @dropouts = Dropouts.new()
+  if limit is none { return }
+
+  for i in 1..@samples.size {
+    @dropouts.note(Gap { start: @samples[i - 1].time, end: @samples[i].time }, limit)
+  }
+}
 
 // Adds a sample, which may be older than the others. Returns false if its moment already has a
 // different pose, since only one of the two could ever come back.
@@ -55,6 +65,14 @@ pub fn History.add(edit self, sample: Sample) -> Bool {
   at = if sample.time > @last() { @samples.size } else { @count_before(sample.time) }
   if @samples.get(at) is some(known) and known.time == sample.time {
     return poses.is_identical(known.pose, sample.pose)
+  }
+
+  if at == @samples.size {
+    @dropouts.note(Gap { start: @last(), end: sample.time }, @gap_limit)
+  } else if at == 0 {
+    @dropouts.note(Gap { start: sample.time, end: @first() }, @gap_limit)
+  } else {
+    @dropouts.split(sample.time, @gap_limit)
   }
 
   @samples.insert(at, sample)
@@ -77,6 +95,7 @@ pub fn History.forget_before(edit self, time: Moment) {
 
   stale = max(@samples.size.partition_point(i => @samples[i].time <= time) - 1, 0)
   if stale > 0 { @last_forgotten = @samples[stale - 1].time }
+  @dropouts.forget_before(time)
   for dropped in 0..stale {
     invariant @samples.size == old @samples.size - dropped
 
@@ -151,6 +170,13 @@ pub fn History.dropout_at(self, time: Moment) -> Gap? {
   at = @count_before(time)
   gap = Gap { start: (try @samples.get(at - 1)).time, end: (try @samples.get(at)).time }
   if time < gap.end and gap.exceeds(@gap_limit) { gap } else { none }
+}
+
+// Dropouts cut a history into stretches. This returns the ends of the latest that has begun by
+// `now`, or else of the first.
+pub fn History.stretch(self, now: Tick) -> (Moment, Moment) {
+  (resumed, paused) = @dropouts.around(now)
+  (resumed else @first(), paused else @last())
 }
 
 fn History.count_before(self, time: Moment) -> Size {

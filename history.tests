@@ -55,3 +55,32 @@ test "the ends of time are interpolated to the microsecond" {
   expect history.add(Sample { time: latest - 2us, pose: shifted(0.0, 0.0, 6.0) })
   expect is_alike(try history.pose_at(latest - 1us), placed(0.0, 0.0, 7.0, 45.0))
 }
+
+type Small = Int where 0 <= it <= 24
+type Step = add(Small) | forget_before(Small) | limit(Small)
+
+test "a stretch is the run of moments with a pose, however the history came about" (
+  first: Small,
+  steps: List<Step>,
+) {
+  instant = Moment.epoch() + first * 1us
+  var history = History.new(Sample { time: instant, pose: shifted(0.0, 0.0, 0.0) }, 2us)
+  for step in steps {
+    match step {
+      :add(n) => {
+        time = Moment.epoch() + n * 1us
+        if history.last_forgotten is some(last) and time <= last { continue }
+        expect history.add(Sample { time, pose: shifted(0.0, 0.0, 0.0) })
+      }
+      :forget_before(n) => history.forget_before(Moment.epoch() + n / 2 * 1us)
+      :limit(n) => history.set_gap_limit(GapLimit.of(n / 4 * 1us))
+    }
+  }
+
+  for sample in history.samples {
+    var start = sample.time, end = sample.time
+    while history.pose_at(start - 1us) is not none { start -= 1us }
+    while history.pose_at(end + 1us) is not none { end += 1us }
+    expect history.stretch(sample.time.micros()) == (start, end)
+  }
+}

@@ -8,7 +8,7 @@ pub type Answer {
   pub readonly transform: Pose,  // This takes a point from the source frame to the target frame.
   pub ancestor: Text,
   pub links: List<Link>,  // These go from the source up to the ancestor, and down to the target.
-  pub span: Span,         // These links are all in force, and have history, at just these moments.
+  pub span: Span,         // The unbroken stretch, around its moment, in which these links answer.
 }
 
 // Returns where a point that's given in the source frame lies in the target frame.
@@ -344,7 +344,8 @@ fn Tree.shared_span(self, ids: [Size], now: Tick) -> Span {
   span
 }
 
-// Returns the moments at which the link that a frame has now is in force and has history.
+// Returns the moments at which the link that a frame has now is in force and has history, up
+// to its nearest dropouts.
 fn Tree.link_span(self, id: Size, now: Tick) -> Span {
   proved require @forest.parent(id, now) is not none
   claim every time: Moment { result.has(time) == @serves(id, now, time) }
@@ -356,7 +357,10 @@ fn Tree.link_span(self, id: Size, now: Tick) -> Span {
   in_force = @forest.timelines[id].span(place)
   match @frames[id].motions[place] {
     :fixed(_) => in_force
-    :moving(known) => in_force.overlap(:between(known.first(), known.last()))
+    :moving(known) => {
+      (first, last) = known.stretch(now)
+      in_force.overlap(:between(first, last))
+    }
   }
 }
 

@@ -199,3 +199,18 @@ test "a gap from one end of time to the other is measured to the microsecond" {
   tree.set_gap_limit("cart", last - first - 1us)
   expect refusal(tree, "cart", "world", 0s) is some(:dropout(_))
 }
+
+test "an answer's span stops at the nearest dropouts" {
+  var tree = scene()
+  expect tree.lookup("lidar", "world", at(each(0s, 0.5s, 2s))).span == :between(at(0s), at(2s))
+  expect tree.lookup("lidar", "world", at(each(10s, 11s))).span == :between(at(10s), at(11s))
+  expect tree.lookup("lidar", "cart", at(6s)).span == :always
+
+  // A pose with a dropout on each side answers for its own moment alone.
+  tree.record("cart", "world", at(5s), shifted(6.0, 4.0, 0.0))
+  expect tree.lookup("lidar", "world", at(5s)).span == :between(at(5s), at(5s))
+  tree.set_gap_limit("cart", 4s)
+  expect tree.lookup("lidar", "world", at(5s)).span == :between(at(0s), at(5s))
+  tree.record("cart", "world", at(9s), shifted(4.0, 6.0, 0.0))
+  expect tree.lookup("lidar", "world", at(5s)).span == :between(at(0s), at(11s))
+}
