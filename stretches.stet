@@ -1,9 +1,10 @@
-// When two frames can be looked up, across handovers.
+// When two frames can be looked up, across handovers and dropouts.
 
 part of posetree
 
 // Returns the latest unbroken stretch of moments at which a lookup from `source` to `target` has
-// all the history that it needs, whichever links it uses. It fails only if they're never connected.
+// all the history that it needs and meets no dropout, whichever links it uses. It fails only if
+// they're never connected.
 pub fn Tree.span(self, source: Str, target: Str) -> Span fails LookupError {
   claim terminates
   claim succeeds == any time: Tick { @are_connected(source, target, time) }
@@ -35,8 +36,8 @@ pub fn Tree.span(self, source: Str, target: Str) -> Span fails LookupError {
   span
 }
 
-// A time over which two frames keep one route, or stay apart. The span is that of the route's
-// answers, or none if they're apart.
+// A time over which two frames keep one route and have at most one stretch of answers, or stay
+// apart. The span is that of the route's answers, or none if they're apart.
 data Phase { start: Tick, span: Span? }
 
 fn Phase.answered(self) -> Span { @span else :empty }
@@ -88,7 +89,7 @@ fn Tree.phase(self, source: Str, target: Str, now: Tick) -> Phase {
   source_id = @id(source)
   target_id = @id(target)
   if @forest.route(source_id, target_id, now) is some(route) {
-    phase = Phase { start: @forest.route_start(route, now), span: @route_span(route, now) }
+    phase = Phase { start: @phase_start(route, now), span: @route_span(route, now) }
     proof route_makes_phase(self, route, phase, source, target, now)
     return phase
   }
@@ -96,6 +97,43 @@ fn Tree.phase(self, source: Str, target: Str, now: Tick) -> Phase {
   (_, source_start) = @forest.root(source_id, now)
   (_, target_start) = @forest.root(target_id, now)
   Phase { start: max(source_start, target_start), span: none }
+}
+
+// A phase starts after the route's last handover and its last dropout. But while one link is silent
+// nothing is answered, so it takes in all of that time, whatever dropouts the others had.
+fn Tree.phase_start(self, route: Route, now: Tick) -> Tick {
+  proved require @forest.has_links(route, now)
+
+  both = @shared_activity(route.from_source, now).join(@shared_activity(route.from_target, now))
+  max(@forest.route_start(route, now), min(both.resumed, both.silent))
+}
+
+// What some links have been doing, up to a time. Their last dropout to end did so at `resumed`, and
+// one of them has answered nothing from `silent` on.
+data Activity { resumed: Tick = earliest, silent: Tick = latest }
+
+fn Activity.join(self, other: Activity) -> Activity {
+  Activity { resumed: max(@resumed, other.resumed), silent: min(@silent, other.silent) }
+}
+
+fn Tree.shared_activity(self, ids: [Size], now: Tick) -> Activity {
+  proved require every id in ids { @forest.parent(id, now) is not none }
+
+  var all = Activity {}
+  for id in ids { all = all.join(@link_activity(id, now)) }
+  all
+}
+
+fn Tree.link_activity(self, id: Size, now: Tick) -> Activity {
+  proved require @forest.parent(id, now) is not none
+
+  place = @forest.timelines[id].find(now) else never
+  :moving(known) = @frames[id].motions[place] else return Activity {}
+  (first, last) = known.stretch(now)
+  Activity {
+    resumed: if first > known.first() { tick(first) } else { earliest },
+    silent: if now < tick(first) { earliest } else { tick(last) + 1 },
+  }
 }
 
 // Whether the frames are connected as they are now from the phase's start, and its span says when

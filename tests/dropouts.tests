@@ -214,3 +214,31 @@ test "an answer's span stops at the nearest dropouts" {
   tree.record("cart", "world", at(9s), shifted(4.0, 6.0, 0.0))
   expect tree.lookup("lidar", "world", at(5s)).span == :between(at(0s), at(11s))
 }
+
+test "two frames' span is the latest stretch that no dropout breaks" {
+  var tree = scene()
+  expect tree.span("lidar", "world") == :between(at(10s), at(11s))
+
+  // The arm only meets the cart's history before the dropout, and the drone only inside it.
+  for time in [1s, 5s] { tree.record("arm", "cart", at(time), shifted(0.0, 0.0, 1.0)) }
+  for time in [3s, 9s] {
+    tree.record("drone", "world", at(time), shifted(0.0, 0.0, 9.0))
+  }
+
+  expect tree.span("arm", "world") == :between(at(1s), at(2s))
+  expect tree.span("drone", "cart") == :empty
+
+  tree.set_gap_limit("arm", 1s)
+  expect tree.span("world", "arm") == :between(at(1s), at(1s))
+  tree.set_gap_limit("cart", none)
+  expect tree.span("world", "arm") == :between(at(5s), at(5s))
+}
+
+test "a span runs across a handover, unless a dropout starts there" {
+  var tree = docked()
+  expect tree.span("cart", "dock") == :between(at(14s), at(14s))
+  tree.set_gap_limit("cart", 3s)
+  expect tree.span("cart", "dock") == :between(at(10s), at(14s))
+  tree.set_gap_limit("cart", none)
+  expect tree.span("cart", "dock") == :between(at(0s), at(14s))
+}
