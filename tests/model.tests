@@ -1,10 +1,10 @@
 // Compares the package with a slow model, which is written from the spec. The model keeps a flat
 // list of links, tries every moment in turn and works in 4 by 4 matrices, so it shares no
 // arithmetic with the package.
-import posetree { HandoverReason, Link, LinkKind, Miss, Point, Pose, Span, Tree }
+import posetree { Dropout, HandoverReason, Link, LinkKind, Miss, Point, Pose, Span, Tree }
 import vectors { vec3 }
 import extra/space
-import ../helpers { Seed, is_near, scaled }
+import ../helpers { Seed, has_same_bits, is_near, scaled }
 
 type Matrix = space.Mat4<F64>
 
@@ -36,7 +36,12 @@ fn Tie.moves(self) -> Bool { not @times().is_empty() }
 fn Tie.link(self) -> Link { Link { frame: @frame, parent: @parent } }
 fn Tie.serves(self, time: Int) -> Bool { @first <= time <= @last and @matrix_at(time) is not none }
 
-type Model { ties: List<Tie> = [], dropped: List<Tie> = [], names: Set<Text> = Set() }
+type Model {
+  ties: List<Tie> = [],
+  dropped: List<Tie> = [],
+  names: Set<Text> = Set(),
+  limits: Map<Text, Int> = Map(),
+}
 
 fn Model.ties_of(self, frame: Str) -> List<Tie> { @ties.filter(tie => tie.frame == frame) }
 
@@ -203,10 +208,38 @@ fn Model.ties_at(self, frames: [Text], time: Int) -> List<Tie> {
   frames.map(frame => @ties[@find(frame, time) else panic("it has a parent then")])
 }
 
-fn Path.serves(self, time: Int) -> Bool { (@up + @down).all(tie => tie.serves(time)) }
+// At a pose's own moment, that pose is the nearest on both sides.
+fn Model.dropout(self, tie: Tie, time: Int) -> Dropout? {
+  limit = try @limits.get(tie.frame)
+  start = try tie.times().filter(at => at <= time).max()
+  end = try tie.times().filter(at => at >= time).min()
+  if end - start <= limit { return none }
+
+  Dropout {
+    link: tie.link(),
+    time: instant(time),
+    start: instant(start),
+    end: instant(end),
+    limit: limit * 1us,
+  }
+}
+
+fn Model.answers(self, tie: Tie, time: Int) -> Bool {
+  tie.serves(time) and @dropout(tie, time) is none
+}
+
+fn Model.serves(self, path: Path, time: Int) -> Bool {
+  (path.up + path.down).all(tie => @answers(tie, time))
+}
+
+fn Model.first_to_fail(self, path: Path, time: Int) -> Tie? {
+  (path.up + path.down.reversed()).first_where(tie => not @answers(tie, time))
+}
 
 fn Model.transform(self, source: Str, target: Str, time: Int) -> Matrix? {
   path = try @path(source, target, time)
+  if (path.up + path.down).any(tie => @dropout(tie, time) is not none) { return none }
+
   var whole = Matrix.identity()
   for tie in path.up { whole = (try tie.matrix_at(time)).times(whole) }
   for tie in path.down { whole = inverse(try tie.matrix_at(time)).times(whole) }
@@ -238,9 +271,17 @@ fn latest_stretch(passes: fn(Int) -> Bool) -> Span {
   }
 }
 
+// Returns the run of times that pass the test and includes that one.
+fn stretch_around(time: Int, passes: fn(Int) -> Bool) -> Span {
+  var last = time
+  while last < dusk and passes(last + 1) { last += 1 }
+  latest_stretch(at => at <= last and passes(at))
+}
+
 // With so few names and moments, generated steps often meet.
 type Name = a | b | c | d | e | f
 type Time = Int where 0 <= it <= 9
+type Limit = Int where -1 <= it <= 5
 
 // A pose as a sensor gives it, with a quaternion whose length is a little off.
 data Reading { seed: Seed, error: i8 }
@@ -253,6 +294,7 @@ type Step =
   | hand_over(Name, Name, Time, LinkKind)
   | detach(Name)
   | forget_before(Time)
+  | set_gap_limit(Name, Limit?)
 
 fn take_step(edit tree: Tree, edit model: Model, step: Step) {
   match step {
@@ -279,6 +321,19 @@ fn take_step(edit tree: Tree, edit model: Model, step: Step) {
       tree.forget_before(instant(time))
       model.forget_before(time)
     }
+    :set_gap_limit(frame, limit) => limit_both(edit tree, edit model, frame.name, limit)
+  }
+}
+
+fn limit_both(edit tree: Tree, edit model: Model, frame: Str, limit: Limit?) {
+  duration = limit.map(n => n * 1us)
+  if limit is some(n) and n <= 0 {
+    expect tree.set_gap_limit(frame, duration) fails :not_positive(_)
+  } else if not model.names.has(frame) {
+    expect tree.set_gap_limit(frame, duration) fails :unknown_frame(_)
+  } else {
+    tree.set_gap_limit(frame, duration)
+    if limit is some(n) { model.limits[frame] = n } else { _ = model.limits.swap_remove(frame) }
   }
 }
 
@@ -341,7 +396,10 @@ fn compare_lookup(tree: Tree, model: Model, source: Str, target: Str, time: Int)
           and model.ties_of(ends.target_root).is_empty()
       }
       :outside_history(miss) => compare_miss(model, miss, source, target, time)
-      :dropout(_) | :overflow => expect false
+      :dropout(dropout) => expect model.path(source, target, time) is some(path)
+        and model.first_to_fail(path, time) is some(tie)
+        and model.dropout(tie, time) == dropout
+      :overflow => expect false
     }
 
     return
@@ -351,14 +409,15 @@ fn compare_lookup(tree: Tree, model: Model, source: Str, target: Str, time: Int)
   expect expected is some(whole) and moves_points_as(whole, point => answer.convert(point))
   expect answer.ancestor == path.ancestor
   expect answer.links == (path.up + path.down).map(tie => tie.link())
-  expect answer.span.has(instant(time)) and answer.span == latest_stretch(at => path.serves(at))
+  expect answer.span.has(instant(time))
+  expect answer.span == stretch_around(time, at => model.serves(path, at))
 }
 
 fn compare_miss(model: Model, miss: Miss, source: Str, target: Str, time: Int) {
   expect miss.time == instant(time)
   if model.path(source, target, time) is some(path) {
-    upward = path.up + path.down.reversed()
-    expect upward.first_where(tie => not tie.serves(time)) is some(tie)
+    expect model.first_to_fail(path, time) is some(tie)
+      and not tie.serves(time)
       and miss.link == tie.link()
       and miss.first == tie.times().map(instant).min()
       and miss.last == tie.times().map(instant).max()
@@ -378,7 +437,7 @@ fn compare_span(tree: Tree, model: Model, source: Str, target: Str) {
   paths = List.filled_by(dusk - dawn + 1, i => model.path(source, target, dawn + i))
   if paths.any(path => path is not none) {
     expect tree.span(source, target)
-      == latest_stretch(at => paths[at - dawn] is some(path) and path.serves(at))
+      == latest_stretch(at => paths[at - dawn] is some(path) and model.serves(path, at))
   } else if model.names.has(source) and model.names.has(target) {
     expect tree.span(source, target) fails :disconnected(ends)
       and ends.source_root == model.root(source, dusk)
@@ -487,4 +546,46 @@ test "frames that are handed around agree with the model" (
 
   compare_lookups(tree, model, times[0])
   compare_crossing(tree, model, ends, times)
+}
+
+// Random steps seldom put several dropouts on one route, so here each frame of a chain has a limit
+// and poses in any order. It may then be handed over, and go on moving.
+test "links with dropouts agree with the model, and with a tree that has no limits" (
+  frames: [(Limit, [(Time, Reading); 5], Name?); 3],
+  steps: [Step?; 3],
+  ends: [Name; 3],
+  times: [Time; 2],
+) {
+  var tree = Tree.new(), model = Model {}
+  for i, (limit, samples, heir) in frames {
+    frame = Name.all[i + 1]
+    var parent = Name.all[i]
+    for k, (time, reading) in samples {
+      if k == 1 {
+        take_step(edit tree, edit model, :set_gap_limit(frame, limit))
+      }
+
+      if k == 3 and heir is some(name) {
+        parent = Name.all[Int(name) % (i + 1)]
+        last = max(samples[0].0, max(samples[1].0, samples[2].0))
+        take_step(edit tree, edit model, :hand_over(frame, parent, last, :moving))
+      }
+
+      take_step(edit tree, edit model, :record(frame, parent, time, reading))
+    }
+  }
+
+  for step in steps.filter_map(step => step) { take_step(edit tree, edit model, step) }
+  compare_lookups(tree, model, times[0])
+  compare_crossing(tree, model, ends, times)
+
+  var unlimited = copy tree
+  for name in tree.names() { unlimited.set_gap_limit(name, none) }
+  for source in tree.names() {
+    for target in tree.names() {
+      answer = tree.lookup(source, target, instant(times[1])) catch _ { continue }
+      plain = unlimited.lookup(source, target, instant(times[1]))
+      expect has_same_bits(answer.transform, plain.transform)
+    }
+  }
 }
