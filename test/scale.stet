@@ -1,9 +1,10 @@
-// Times the package on a long history, a rolling window, a very deep tree and many handovers, and
-// checks each answer.
+// Times the package on a long history, many dropouts, a rolling window, a very deep tree and many
+// handovers, and checks each answer.
 import posetree { Pose, Rotation, Tree }
 import vectors { vec3 }
 
 const sample_count = 1_000_000
+const pair_count = sample_count / 2
 const depth = 100_000
 const handover_count = 100_000
 
@@ -43,6 +44,61 @@ fn long_history() {
       check(tree.lookup("sensor", "world", tick(n) + 250us).transform, link.times(link).times(link))
     }
   })
+}
+
+// The cart's poses come in pairs, 1ms apart, and there are 2ms between one pair and the next.
+fn pair_start(pair: Int) -> Int { 3 * pair }
+
+fn time_the_pairs(what: Str, tree: Tree, has_dropouts: Bool) {
+  timed(what, sample_count, () => {
+    for i in 0..sample_count {
+      n = pair_start(i * 7919 % pair_count)
+      answer = tree.lookup("cart", "world", tick(n) + 250us)
+      check(answer.transform, on_helix(F64(n) + 0.25))
+      (first, last) = if has_dropouts { (n, n + 1) } else { (0, pair_start(pair_count - 1) + 1) }
+      if answer.span != :between(tick(first), tick(last)) { panic("a span is wrong") }
+    }
+  })
+}
+
+fn many_dropouts() {
+  var tree = Tree.new()
+  tree.record("cart", "world", tick(0), on_helix(0.0))
+  tree.set_gap_limit("cart", 1ms)
+  timed("recording a link with a dropout after every second pose", sample_count, () => {
+    for pair in 0..pair_count {
+      for n in [pair_start(pair), pair_start(pair) + 1] {
+        tree.record("cart", "world", tick(n), on_helix(F64(n)))
+      }
+    }
+  })
+
+  time_the_pairs("scattered lookups between its dropouts", tree, has_dropouts: true)
+  timed("scattered lookups inside them", sample_count, () => {
+    for i in 0..sample_count {
+      n = pair_start(i * 7919 % (pair_count - 1)) + 2
+      _ = tree.lookup("cart", "world", tick(n)) catch :dropout(dropout) {
+        if dropout.start == tick(n - 1) and dropout.end == tick(n + 1) { continue }
+      }
+
+      panic("a refusal is wrong")
+    }
+  })
+
+  // Neither span should have to visit the cart's dropouts.
+  tree.record("early", "cart", tick(0), on_helix(0.0))
+  tree.record("late", "cart", tick(pair_start(pair_count)), on_helix(0.0))
+  timed("spans from before and after them all", 2000, () => {
+    for _ in 0..1000 {
+      if tree.span("early", "world") != :between(tick(0), tick(0)) { panic("a span is wrong") }
+      if tree.span("late", "world") != :empty { panic("a span is wrong") }
+    }
+  })
+
+  timed("changing its limit", 1, () => tree.set_gap_limit("cart", 2ms))
+  time_the_pairs("scattered lookups with a limit and no dropout", tree, has_dropouts: false)
+  tree.set_gap_limit("cart", none)
+  time_the_pairs("scattered lookups with no limit", tree, has_dropouts: false)
 }
 
 fn rolling_window() {
@@ -142,6 +198,7 @@ fn many_frames_handed_over() {
 
 fn main() {
   long_history()
+  many_dropouts()
   rolling_window()
   deep_chain()
   one_frame_handed_over()
