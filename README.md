@@ -53,6 +53,30 @@ fn pick_and_place() {
 }
 ```
 
+Any gap between two poses is interpolated, unless you give the frame a limit. A longer gap is then a dropout, and a lookup inside it is refused. Here a cart's odometry goes silent for 8 s:
+
+```stet
+fn dropout() {
+  start = Moment.epoch()
+  var tree = Tree.new()
+  tree.record("cart", "world", start + 1s, placed(1.0, 0.0, 0.0))
+  tree.record("cart", "world", start + 2s, placed(2.0, 0.0, 0.0))
+  tree.record("cart", "world", start + 10s, placed(2.0, 8.0, 0.0))
+  tree.set_gap_limit("cart", 1s)
+
+  for time in [1.5s, 6s] {
+    cart = tree.lookup("cart", "world", start + time) catch :dropout(gap) {
+      Console.print("{gap.link} was silent for {gap.end - gap.start}")
+      continue
+    }
+
+    Console.print("x = {cart.transform.at.x}")
+  }
+  // x = 1.5
+  // cart -> world was silent for 8s
+}
+```
+
 demo/main.stet is a longer tour. Build it with `stet build demo/main.stet -o tmp/demo`, and run `tmp/demo`.
 
 ## Calls
@@ -61,9 +85,10 @@ demo/main.stet is a longer tour. Build it with `stet build demo/main.stet -o tmp
 | `record(frame, parent, time, pose)` | Adds a pose to the history of the moving link that's in force at that time, in any order. Frames are made as they're mentioned. |
 | `fix(frame, parent, pose)` | Sets a link that doesn't move. Fixing it again replaces the pose, and only ever that of the frame's latest link. |
 | `hand_over(frame, parent, time, kind)` | Keeps the old link in force up to and including `time`, and starts a new one after it, with the pose that `lookup(frame, parent, time)` gives. If `kind` is `:fixed` the link keeps that pose, and if it's `:moving` it awaits more. The parent may be the same one. One frame's handovers have to come in time order, but different frames' needn't. |
-| `lookup(source, target, time)` | Returns an `Answer`, with the `transform`, the common `ancestor` and the `links` at that moment, and the `span` over which those links are all in force and have history. Its `convert(point)` takes a point from source to target. |
+| `set_gap_limit(frame, limit)` | Sets how far apart two neighboring poses of a known frame may be, or clears that if `limit` is `none`. Exactly the limit apart is fine, and a dropout's own two poses still come back. The limit covers all of the frame's moving links, past and future, and stays through handovers, forgetting and detaching. It never refuses a pose, so a late one can shorten a dropout or close it. |
+| `lookup(source, target, time)` | Returns an `Answer`, with the `transform`, the common `ancestor` and the `links` at that moment, and the unbroken `span` around it in which those links are all in force, have history and are in no dropout. Its `convert(point)` takes a point from source to target. |
 | `lookup_across(source, source_time, target, target_time, anchor)` | The same for two moments, given that the point stayed still in the frame `anchor`. Returns a `Crossing`, with the `transform`, `convert`, and an `Answer` for each half. Each half has its own moment and common ancestor, so links up to the anchor count even if both halves use them. |
-| `span(source, target)` | Returns the latest unbroken stretch in which the two can be looked up, across handovers. It fails as `:disconnected` only if they're never connected. |
+| `span(source, target)` | Returns the latest unbroken stretch in which the two can be looked up. That may run across handovers, but not across a dropout. It fails as `:disconnected` only if they're never connected. |
 | `forget_before(time)` | Drops the poses and links that no lookup from then on needs. Call it now and then if you keep recording. A pose that's no newer than one that was dropped, or is for a dropped link's moments, is then refused. |
 | `detach(frame)` | Drops all of a frame's links and their histories. |
 | `names()`, `parent(frame)`, `parent_at(frame, time)` | Show the tree's shape. `parent` gives the latest. |
@@ -73,16 +98,18 @@ A `Span` is `:always`, `:between(first, last)`, `:since(first)`, `:until(last)` 
 A `Pose` is extra/space's: `at` is the frame's origin within its parent, and `turn` is a quaternion (x, y, z, w), which `Rotation.from_euler` and others can make. Times are `Moment`s, in microseconds. Move points with `convert`, and not with the `transform`'s own methods, since a recorded quaternion comes back as it was given and only `convert` normalizes it.
 
 Each failure prints as a sentence, and can be matched:
-- A `LookupError` is `:unknown_frame`, `:disconnected` (with both roots), `:outside_history` (with the link, and the times that it does cover) or `:overflow`, if the answer, or a position or a distance on the way to it, is too large for an F64. If a lookup or `parent_at` needs a link that was forgotten, `:outside_history` has that frame's oldest remaining link. Its `last` is then the last `Moment` there is if that link has no end, and is before `first` if it still awaits a pose.
+- A `LookupError` is `:unknown_frame`, `:disconnected` (with both roots), `:outside_history` (with the link, and the `first` and `last` times of its history), `:dropout` (with the `link`, your `time`, the times of the poses at its `start` and `end`, and the `limit`) or `:overflow`, if the answer, or a position or a distance on the way to it, is too large for an F64. If a lookup or `parent_at` needs a link that was forgotten, `:outside_history` has that frame's oldest remaining link. Its `last` is then the last `Moment` there is if that link has no end, and is before `first` if it still awaits a pose.
 - A `RecordError` has the `link` and a `reason`: `:cycle`, `:other_parent` (with the parent at that time), `:other_pose` (at the same moment), `:forgotten` (with the time of the newest pose that the link dropped, or the end of the last dropped link), `:already_fixed`, `:already_moving`, `:bad_position` or `:bad_rotation`.
 - A `HandoverError` has the new `link`, the `time` and a `reason`: `:no_lookup` (with the `LookupError`), `:not_after_handover` (with the last handover's time), `:before_pose` (with the last pose's time) or `:cycle`.
+- A `LimitError` is `:not_positive` or `:unknown_frame`.
 
 ## Speed and limits
 A lookup takes time in proportion to the length of its route, with a binary search for each moving link and for each frame that's been handed over. That was about 0.5 µs for one link of 10,000 poses, and 7 µs for scattered moments in three links of a million each. A handover in time order costs about two lookups: 100,000 took 0.1 s, of one frame or of many. An earlier one also checks each later handover between the frame and its new parent, and `span` visits each one that it runs across.
 
+- **Dropouts.** A limit costs a lookup nothing until a link has dropouts, and then one more binary search, among those. On a link of a million poses, scattered lookups were 10% slower with 20,000 dropouts and 70% slower with 500,000, and lookups in time order 15 to 35% slower. Changing a limit reads each of the frame's poses, which took 12 ms for a million. `span` may visit each dropout after the stretch that it returns, if several links take turns to drop out.
 - **Half turns.** A turn between two poses goes the shorter way, so they have to be less than half a turn apart. An exact half turn may go either way.
 - **Quaternions.** A length has to be within 0.001 of 1, and is kept as given. So applying (0, 0, 0.707, 0.707) without `convert` is 4 cm off at 100 m.
-- **Frames are never removed.** Each keeps some 260 bytes even when it's detached, and `forget_before` visits them all. Of forgotten moving links, a frame keeps one entry for each former parent (see NOTES.md).
+- **Frames are never removed.** Each keeps some 280 bytes even when it's detached, and `forget_before` visits them all. Of forgotten moving links, a frame keeps one entry for each former parent (see NOTES.md).
 - **Merging is slow.** A late pose costs time in proportion to how many it's behind, or to how many come before it if that's fewer. Interleaving two logs of 50,000 poses takes about 8 s, and that grows as the square.
 - **Linking a frame that's already known** takes time in proportion to its new parent's depth, and to the handovers on the way up from there.
 
