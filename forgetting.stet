@@ -5,7 +5,7 @@ part of posetree
 // Drops the poses and links that no lookup at `time` or later needs. Nothing else ever drops one
 // for its age, so a program that keeps recording should call this now and then.
 pub fn Tree.forget_before(edit self, time: Moment) {
-  claim @is_trimmed_from(old self, time)
+  claim @is_trimmed_from(old self, time) and @has_same_limits(old self)
   claim every frame in @frames {
     if frame.motions.first() is some(:moving(known)) { known.has_nothing_stale(time) }
   }
@@ -91,6 +91,7 @@ fn forget_in_frames(edit frames: List<Frame>, shape: Forest, time: Moment) -> Ti
 fn Frame.drop_links(edit self, line: Timeline, stale: Size) {
   proved require @fits(line) and stale < line.terms.size
   claim @name == old @name and @motions.size == old @motions.size - stale
+  claim @gap_limit == old @gap_limit
   claim every i in 0..@motions.size { identical(@motions[i], (old @motions)[i + stale]) }
   claim @remembers(old self, line, stale)
 
@@ -110,6 +111,7 @@ fn Frame.drop_links(edit self, line: Timeline, stale: Size) {
 spec fn Frame.is_left_of(self, whole: Frame, line: Timeline, cutoff: Moment) -> Bool {
   stale = max(line.place(tick(cutoff)), 0)
   @name == whole.name
+    and @gap_limit == whole.gap_limit
     and whole.motions.size == line.terms.size
     and @motions.size == whole.motions.size - stale
     and @remembers(whole, line, stale)

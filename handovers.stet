@@ -19,6 +19,7 @@ pub fn Tree.hand_over(edit self, frame: Str, parent: Str, time: Moment, kind: Li
 
   claim identical(@ids, old @ids) and @has_same_links(old self, except: frame)
   claim @has_same_past(old self, time) and @has_same_former_parents(old self)
+  claim @has_same_limits(old self)
   claim every other: Text { @keeps_poses(old self, other) }
   claim if succeeds { @has_handed_over(frame, parent, time, kind, found.transform) }
 

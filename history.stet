@@ -1,7 +1,7 @@
 // The recorded poses of one moving link, and its pose at any moment between them.
 import ./gaps { Dropouts, Gap, GapLimit }
 import ./poses { Pose }
-import ./timeline { Tick }
+import ./timeline { Tick, tick }
 
 pub data Sample { time: Moment, pose: Pose } where pose.at.is_finite()
 
@@ -20,9 +20,11 @@ pub type History {
     every i in 0..j { @samples[i].time < @samples[j].time }
   }
 
+  claim every gap: Gap { @dropouts.has(gap) == @has_dropout(gap) }
+
 pub fn History.new(first: Sample, gap_limit: GapLimit? = none) -> History {
   claim result.samples.size == 1 and identical(result.samples[0], first)
-  claim result.last_forgotten is none
+  claim result.last_forgotten is none and result.gap_limit == gap_limit
 
   History { samples: Deque.of([first]), gap_limit, dropouts: Dropouts.new() }
 }
@@ -38,12 +40,51 @@ pub spec fn History.has_forgotten(self, time: Moment) -> Bool {
   @last_forgotten is some(last) and time <= last
 }
 
+// Whether those are the times of two neighboring samples, and are further apart than the limit.
+pub spec fn History.has_dropout(self, gap: Gap) -> Bool {
+  gap.is_over(@gap_limit) and is_gap_in(@samples, gap)
+}
+
+spec fn is_gap_in(samples: Deque<Sample>, gap: Gap) -> Bool {
+  opaque
+
+  any i in 1..samples.size {
+    samples[i - 1].time == gap.start and samples[i].time == gap.end
+  }
+}
+
+pub spec fn History.is_in_dropout(self, time: Moment) -> Bool {
+  any gap: Gap { @has_dropout(gap) and gap.surrounds(time) }
+}
+
+pub spec fn History.covers(self, time: Moment) -> Bool {
+  @samples[0].time <= time <= @samples[@samples.size - 1].time and not @is_in_dropout(time)
+}
+
+// Whether the same dropouts have ended by both times.
+pub spec fn History.is_same_stretch(self, a: Tick, b: Tick) -> Bool {
+  every gap: Gap {
+    if @has_dropout(gap) { (tick(gap.end) <= a) == (tick(gap.end) <= b) }
+  }
+}
+
+// Whether the two differ in nothing but their limits.
+pub spec fn History.has_same_poses(self, other: History) -> Bool {
+  identical(@samples, other.samples) and @last_forgotten == other.last_forgotten
+}
+
 pub fn History.set_gap_limit(edit self, limit: GapLimit?) {
+  claim @gap_limit == limit and @has_same_poses(old self)
+
   @gap_limit = limit
   @dropouts = Dropouts.new()
   if limit is none { return }
 
   for i in 1..@samples.size {
+    invariant every gap: Gap {
+      @dropouts.has(gap) == (@has_dropout(gap) and gap.end <= @samples[i - 1].time)
+    }
+
     @dropouts.note(Gap { start: @samples[i - 1].time, end: @samples[i].time }, limit)
   }
 }
@@ -59,7 +100,7 @@ pub fn History.add(edit self, sample: Sample) -> Bool {
   claim if result { @has(sample) } else { identical(self, old self) }
   claim every known in old @samples { @has(known) }
   claim every known in @samples { identical(known, sample) or (old self).has(known) }
-  claim @last_forgotten == old @last_forgotten
+  claim @last_forgotten == old @last_forgotten and @gap_limit == old @gap_limit
 
   // Samples nearly always arrive in order, and then there's no need to search.
   at = if sample.time > @last() { @samples.size } else { @count_before(sample.time) }
@@ -72,6 +113,9 @@ pub fn History.add(edit self, sample: Sample) -> Bool {
   } else if at == 0 {
     @dropouts.note(Gap { start: sample.time, end: @first() }, @gap_limit)
   } else {
+    spec whole = Gap { start: @samples[at - 1].time, end: @samples[at].time }
+    prove is_gap_in(@samples, whole) and whole.surrounds(sample.time)
+    prove @dropouts.has(whole) == whole.is_over(@gap_limit)
     @dropouts.split(sample.time, @gap_limit)
   }
 
@@ -85,7 +129,30 @@ pub fn History.add(edit self, sample: Sample) -> Bool {
     i == at or identical(@samples[i], (old @samples)[if i < at { i } else { i - 1 }])
   }
 
+  proof insertion_cuts_one_gap(old self, @samples, at, sample)
   true
+}
+
+proof fn insertion_cuts_one_gap(before: History, after: Deque<Sample>, at: Size, sample: Sample) {
+  spec known = before.samples
+
+  require at <= known.size and after.size == known.size + 1 and after[at].time == sample.time
+  require every i in 0..known.size {
+    after[if i < at { i } else { i + 1 }].time == known[i].time
+      and if i < at { known[i].time < sample.time } else { known[i].time > sample.time }
+  }
+
+  claim every gap: Gap {
+    is_gap_in(after, gap)
+      == ((is_gap_in(known, gap) and not gap.surrounds(sample.time))
+        or (at > 0 and gap == Gap { start: known[at - 1].time, end: sample.time })
+        or (at < known.size and gap == Gap { start: sample.time, end: known[at].time }))
+  }
+
+  claim every gap: Gap {
+    (is_gap_in(known, gap) and gap.surrounds(sample.time))
+      == (0 < at < known.size and gap == Gap { start: known[at - 1].time, end: known[at].time })
+  }
 }
 
 // Drops the samples that no moment from `time` on needs. That leaves the last one at or before
@@ -129,7 +196,31 @@ pub spec fn History.is_left_of(self, whole: History, time: Moment) -> Bool {
 // Whether this is `whole` without some of its oldest samples, and still reaches back to `time` if
 // that did.
 pub spec fn History.is_tail_of(self, whole: History, time: Moment) -> Bool {
-  @is_suffix_of(whole) and (@samples.size == whole.samples.size or @samples[0].time <= time)
+  @is_suffix_of(whole)
+    and @gap_limit == whole.gap_limit
+    and (@samples.size == whole.samples.size or @samples[0].time <= time)
+}
+
+pub proof fn tail_has_same_dropout(whole: History, tail: History, time: Moment) {
+  require tail.is_tail_of(whole, time)
+  claim every gap: Gap {
+    if gap.surrounds(time) { tail.has_dropout(gap) == whole.has_dropout(gap) }
+  }
+}
+
+pub proof fn gaps_are_known(known: History) {
+  claim every i in 1..known.samples.size {
+    is_gap_in(known.samples, Gap { start: known.samples[i - 1].time, end: known.samples[i].time })
+  }
+}
+
+// A moment is in at most one dropout, and then is inside the history.
+pub proof fn dropouts_are_apart(known: History, time: Moment) {
+  claim every gap: Gap {
+    (known.has_dropout(gap) and gap.surrounds(time)) == (known.dropout_at(time) == gap)
+  }
+
+  claim if known.is_in_dropout(time) { known.first() < time < known.last() }
 }
 
 // Whether every sample is needed for some moment from `time` on.
@@ -145,13 +236,13 @@ spec fn History.is_suffix_of(self, whole: History) -> Bool {
 
 // Returns none outside the history and inside a dropout, and never extrapolates.
 pub fn History.pose_at(self, time: Moment) -> Pose? {
-  claim (result is not none) == (@first() <= time <= @last())
+  claim (result is not none) == @covers(time)
   claim every sample in @samples {
     if sample.time == time { identical(result, some(sample.pose)) }
   }
 
   claim every i in 1..@samples.size {
-    if @samples[i - 1].time < time < @samples[i].time {
+    if @samples[i - 1].time < time < @samples[i].time and result is not none {
       identical(result, some(between(@samples[i - 1], @samples[i], time)))
     }
   }
@@ -167,6 +258,9 @@ pub fn History.pose_at(self, time: Moment) -> Pose? {
 
 // Returns the dropout that the moment is inside, if there is one.
 pub fn History.dropout_at(self, time: Moment) -> Gap? {
+  claim (result is not none) == @is_in_dropout(time)
+  claim if result is some(gap) { @has_dropout(gap) and gap.surrounds(time) }
+
   at = @count_before(time)
   gap = Gap { start: (try @samples.get(at - 1)).time, end: (try @samples.get(at)).time }
   if time < gap.end and gap.exceeds(@gap_limit) { gap } else { none }
@@ -175,6 +269,22 @@ pub fn History.dropout_at(self, time: Moment) -> Gap? {
 // Dropouts cut a history into stretches. This returns the ends of the latest that has begun by
 // `now`, or else of the first.
 pub fn History.stretch(self, now: Tick) -> (Moment, Moment) {
+  claim @first() <= result.0 <= result.1 <= @last()
+  claim every time: Moment {
+    (result.0 <= time <= result.1) == (@covers(time) and @is_same_stretch(tick(time), now))
+  }
+
+  claim if result.0 > @first() { tick(result.0) <= now }
+  claim every time: Tick {
+    if time <= now {
+      @is_same_stretch(time, now) == (result.0 == @first() or time >= tick(result.0))
+    }
+  }
+
+  claim every time: Moment {
+    if time > result.1 and tick(time) <= now { not @covers(time) }
+  }
+
   (resumed, paused) = @dropouts.around(now)
   (resumed else @first(), paused else @last())
 }

@@ -138,6 +138,25 @@ pub proof fn forgetting_changes_no_answer(
   }
 }
 
+// A forgotten moment is before its link's history, so it's never mistaken for a dropout.
+pub proof fn lost_poses_are_refused(tree: Tree, frame: Str, parent: Str, time: Moment) {
+  spec is_lost = tree.has_lost(frame, parent, time)
+  claim if tree.lookup(frame, parent, time) returns _ { not is_lost }
+  claim if is_lost and tree.lookup(frame, parent, time) fails error { error is :outside_history(_) }
+
+  if tree.has_left(frame, parent, time) {
+    prove tree.has_dropped(frame, tick(time)) and tree.is_cut_off(frame, tick(time))
+    prove not tree.are_connected(frame, parent, tick(time))
+  } else if is_lost and tree.motion(frame, tick(time)) is some(:moving(known)) {
+    history.dropouts_are_apart(known, time)
+    no_frame_is_its_own_ancestor(tree, frame, tick(time))
+    prove tree.are_connected(frame, parent, tick(time)) and not tree.is_covered(frame, parent, time)
+    prove every other: Text {
+      tree.is_on_route(other, frame, parent, tick(time)) == (other == frame)
+    }
+  }
+}
+
 // `hand_over` leaves a tree with the same past. Up to and including its moment, that answers just
 // the lookups that the old tree did, and only their spans may differ.
 pub proof fn handovers_change_no_past_answer(
@@ -169,6 +188,37 @@ pub proof fn handovers_change_no_past_answer(
     same_parents_have_same_route(old_tree, new_tree, route, source, target, now)
     if new_tree.route(source, target, now) returns _ {
       same_lookups_agree(old_tree, new_tree, route, route, source, target, time)
+    }
+  }
+}
+
+// `set_gap_limit` leaves a tree with the same poses. Whatever the limits, a lookup that's answered
+// has the answer that it would with none, and only its span may differ.
+pub proof fn limits_change_no_transform(
+  limited: Tree,
+  plain: Tree,
+  source: Str,
+  target: Str,
+  time: Moment,
+) {
+  require limited.has_same_poses(plain) and plain.has_no_limits()
+
+  spec with_limits = limited.lookup(source, target, time)
+  spec without = plain.lookup(source, target, time)
+
+  claim if with_limits returns _ { not (without fails) }
+  claim if with_limits returns answer {
+    if without returns other { identical(answer, Answer { ..other, span: answer.span }) }
+  }
+
+  spec now = tick(time)
+  same_ids_have_same_names(limited, plain)
+  if limited.route(source, target, now) returns route {
+    same_parents_have_same_route(limited, plain, route, source, target, now)
+    if plain.route(source, target, now) returns _ and limited.first_gap(route, time) is none {
+      clearing_keeps_readings(limited, plain, route.from_source, time)
+      clearing_keeps_readings(limited, plain, route.from_target, time)
+      same_lookups_agree(limited, plain, route, route, source, target, time)
     }
   }
 }

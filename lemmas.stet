@@ -86,7 +86,12 @@ proof fn route_span_decides(
 ) {
   require tree.is_route(route, source, target, now)
   claim tree.route_span(route, now).has(time)
-    == (tree.forest.keeps_route(route, tick(time), now) and tree.can_look_up(source, target, time))
+    == (tree.forest.keeps_route(route, tick(time), now)
+      and tree.keeps_stretches(route, tick(time), now)
+      and tree.can_look_up(source, target, time))
+  claim if tree.forest.keeps_route(route, tick(time), now) {
+    tree.can_look_up(source, target, time) == (tree.first_gap(route, time) is none)
+  }
 
   route_has_its_frames(tree, route, source, target, now)
   if tree.forest.keeps_route(route, tick(time), now) {
@@ -95,8 +100,32 @@ proof fn route_span_decides(
     prove tree.is_covered(source, target, time)
       == ((every id in route.from_source { tree.covers(id, time) })
         and every id in route.from_target { tree.covers(id, time) })
-    prove every id in route.from_source { tree.serves(id, now, time) == tree.covers(id, time) }
-    prove every id in route.from_target { tree.serves(id, now, time) == tree.covers(id, time) }
+    prove every id in route.from_source {
+      tree.serves(id, now, time)
+        == (tree.covers(id, time) and tree.is_same_stretch(id, tick(time), now))
+    }
+
+    prove every id in route.from_target {
+      tree.serves(id, now, time)
+        == (tree.covers(id, time) and tree.is_same_stretch(id, tick(time), now))
+    }
+  }
+}
+
+proof fn covered_links_are_within_limits(tree: Tree, time: Moment) {
+  claim every id, frame in tree.frames {
+    if tree.covers(id, time) { tree.is_within_limit(frame.name, time) }
+  } by {
+    if tree.motion_of(id, tick(time)) is some(:moving(known)) { history.gaps_are_known(known) }
+  }
+}
+
+proof fn span_is_answered(tree: Tree, route: Route, source: Str, target: Str, now: Tick) {
+  require tree.is_route(route, source, target, now)
+  claim every time: Moment {
+    if tree.route_span(route, now).has(time) { tree.can_look_up(source, target, time) }
+  } by {
+    route_span_decides(tree, route, source, target, now, time)
   }
 }
 
@@ -109,8 +138,7 @@ proof fn route_makes_phase(
   now: Tick,
 ) {
   require tree.is_route(route, source, target, now)
-  require phase.start == tree.forest.route_start(route, now)
-    and phase.span == tree.route_span(route, now)
+  require phase.start == tree.phase_start(route, now) and phase.span == tree.route_span(route, now)
   claim tree.is_phase(phase, source, target, now)
   claim tree.is_span(phase.answered(), source, target, now)
   claim if tree.is_lasting(source, target, now) { phase.start == earliest }
@@ -118,6 +146,8 @@ proof fn route_makes_phase(
   route_has_its_frames(tree, route, source, target, now)
   route_has_span(tree, route, source, target, now)
   prove if tree.is_lasting(source, target, now) { tree.forest.keeps_route(route, earliest, now) }
+  prove if tree.is_lasting(source, target, now) { tree.keeps_stretches(route, earliest, now) }
+
   prove every time: Tick {
     if phase.start <= time <= now { tree.are_connected(source, target, time) }
   } by {
@@ -127,7 +157,16 @@ proof fn route_makes_phase(
   prove every time: Moment {
     phase.answered().has(time)
       == (tree.forest.keeps_route(route, tick(time), now)
+        and tree.keeps_stretches(route, tick(time), now)
         and tree.can_look_up(source, target, time))
+  } by {
+    route_span_decides(tree, route, source, target, now, time)
+  }
+
+  prove every time: Moment {
+    if phase.start <= tick(time) <= now and tree.can_look_up(source, target, time) {
+      tree.keeps_stretches(route, tick(time), now)
+    }
   } by {
     route_span_decides(tree, route, source, target, now, time)
   }
@@ -253,12 +292,32 @@ spec fn Tree.has_same_readings(
   @has_same_frames(other, ids, others, tick(time)) and every i, id in ids {
     @motion_of(id, tick(time)) is some(full)
       and other.motion_of(others[i], tick(time)) is some(motion)
-      and motion.is_trimmed_from(full, time)
+      and motion.reads_as(full, time)
+  }
+}
+
+// Whether this has the poses and the limit that `time` needs of `full`, or its poses and a limit
+// that makes no difference then.
+spec fn Motion.reads_as(self, full: Motion, time: Moment) -> Bool {
+  @is_trimmed_from(full, time)
+    or (self is :moving(known)
+      and full is :moving(same)
+      and known.has_same_poses(same)
+      and known.covers(time)
+      and same.covers(time))
+}
+
+proof fn same_link_covers(a: Motion, b: Motion, time: Moment) {
+  require b.reads_as(a, time)
+  claim if a is :moving(known) and b is :moving(other) { known.covers(time) == other.covers(time) }
+
+  if a is :moving(known) and b is :moving(other) and other.is_tail_of(known, time) {
+    history.tail_has_same_dropout(known, other, time)
   }
 }
 
 proof fn same_link_agrees(a: Motion, b: Motion, time: Moment, pose: Pose, other: Pose) {
-  require b.is_trimmed_from(a, time) and a.is_at(time, pose) and b.is_at(time, other)
+  require b.reads_as(a, time) and a.is_at(time, pose) and b.is_at(time, other)
   claim identical(pose, other)
 }
 
@@ -275,7 +334,12 @@ proof fn same_links_agree(a: Tree, b: Tree, ids: [Size], others: [Size], time: M
       and a.link(id, tick(time)) == b.link(other, tick(time))
   }
 
-  prove every i, id in ids { a.covers(id, time) == b.covers(others[i], time) }
+  prove every i, id in ids { a.covers(id, time) == b.covers(others[i], time) } by {
+    if a.motion_of(id, tick(time)) is some(full)
+        and b.motion_of(others[i], tick(time)) is some(motion) {
+      same_link_covers(full, motion, time)
+    }
+  }
 
   if a.link_poses(ids, time) returns found and b.link_poses(others, time) returns other {
     prove every i, id in ids { identical(found[i], other[i]) } by {
@@ -303,12 +367,12 @@ proof fn same_transforms_agree(a: Tree, b: Tree, route: Route, other: Route, tim
 
   same_links_agree(a, b, route.from_source, other.from_source, time)
   same_links_agree(a, b, route.from_target, other.from_target, time)
-  if a.route_transform(route, time) fails :outside_history(miss)
-      and b.route_transform(other, time) fails :outside_history(other_miss) {
+  if a.route_transform(route, time) fails error
+      and b.route_transform(other, time) fails other_error {
     if a.first_gap_in(route.from_source, time) is not none {
-      same_gaps_agree(a, b, route.from_source, other.from_source, time, miss, other_miss)
-    } else {
-      same_gaps_agree(a, b, route.from_target, other.from_target, time, miss, other_miss)
+      same_gaps_agree(a, b, route.from_source, other.from_source, time, error, other_error)
+    } else if a.first_gap_in(route.from_target, time) is not none {
+      same_gaps_agree(a, b, route.from_target, other.from_target, time, error, other_error)
     }
   }
 }
@@ -319,20 +383,23 @@ proof fn same_gaps_agree(
   ids: [Size],
   others: [Size],
   time: Moment,
-  miss: Miss,
-  other: Miss,
+  error: LookupError,
+  other: LookupError,
 ) {
   require a.has_same_readings(b, ids, others, time)
-    and a.explains(miss, time)
-    and b.explains(other, time)
-  require a.first_gap_in(ids, time) is some(id) and a.frames[id].name == miss.link.frame
-  require b.first_gap_in(others, time) is some(id) and b.frames[id].name == other.link.frame
-  claim miss.link == other.link and miss.time == other.time and miss.last == other.last
+  require a.first_gap_in(ids, time) is some(id) and a.blames(error, id, time)
+  require b.first_gap_in(others, time) is some(id) and b.blames(other, id, time)
+  claim is_same_refusal(error, other)
 
   same_links_agree(a, b, ids, others, time)
   if a.first_gap_in(ids, time) is some(id) and ids.find(id) is some(i) {
-    prove miss.link.frame == other.link.frame
-    prove a.ids.get(miss.link.frame) == ids[i] and b.ids.get(other.link.frame) == others[i]
+    prove blamed(error) == blamed(other)
+    prove a.blames(error, ids[i], time) and b.blames(other, others[i], time)
+    if a.motion_of(id, tick(time)) is some(:moving(known))
+        and b.motion_of(others[i], tick(time)) is some(:moving(tail)) {
+      history.tail_has_same_dropout(known, tail, time)
+      history.dropouts_are_apart(known, time)
+    }
   }
 }
 
@@ -515,6 +582,15 @@ proof fn trimming_keeps_readings(
   claim whole.has_same_readings(trimmed, ids, ids, time)
 
   same_ids_have_same_names(whole, trimmed)
+}
+
+proof fn clearing_keeps_readings(limited: Tree, plain: Tree, ids: [Size], time: Moment) {
+  require limited.has_same_poses(plain) and plain.has_no_limits()
+  require every id in ids { limited.forest.parent(id, tick(time)) is not none }
+  require limited.first_gap_in(ids, time) is none
+  claim limited.has_same_readings(plain, ids, ids, time)
+
+  same_ids_have_same_names(limited, plain)
 }
 
 // A handover only replaces moments at which the frame has no pose, and never had one.

@@ -6,6 +6,22 @@ part of posetree
 // gap is a dropout, and a lookup inside it is refused. The limit covers all of the frame's moving
 // links, past and future, and only this call changes it.
 pub fn Tree.set_gap_limit(edit self, frame: Str, limit: Duration?) fails LimitError {
+  claim succeeds == (@knows(frame) and (if limit is some(given) { given > 0s }))
+  claim if succeeds { @gap_limit(frame) == limit } else { identical(self, old self) }
+  claim if fails error {
+    match error {
+      :not_positive(given) => limit == given and given <= 0s
+      :unknown_frame(name) => name == frame and not @knows(frame)
+    }
+  }
+
+  claim every other: Text {
+    other == frame or @gap_limit(other) == (old self).gap_limit(other)
+  }
+
+  claim @has_same_poses(old self) and @has_same_links(old self, except: frame)
+  claim every other: Text { @keeps_poses(old self, other) }
+
   var checked: GapLimit? = none
   if limit is some(given) { checked = GapLimit.of(given) else fail :not_positive(given) }
   id = @ids.get(frame) else fail :unknown_frame(frame)
@@ -13,11 +29,56 @@ pub fn Tree.set_gap_limit(edit self, frame: Str, limit: Duration?) fails LimitEr
 }
 
 fn Frame.set_gap_limit(edit self, limit: GapLimit?) {
+  claim identical(self, Frame { ..old self, motions: @motions, gap_limit: limit })
+  claim @motions.size == old @motions.size and @obeys_limit()
+  claim every i in 0..@motions.size { @motions[i].has_same_poses((old @motions)[i]) }
+
   @gap_limit = limit
   for place in 0..@motions.size {
+    invariant @motions.size == old @motions.size
+    invariant every i in 0..@motions.size { @motions[i].has_same_poses((old @motions)[i]) }
+    invariant every i in 0..place { @motions[i].obeys(limit) }
+
     if edit @motions[place] is :moving(known) { known.set_gap_limit(limit) }
   }
 }
 
 // This is none for an unknown frame too.
 fn Tree.gap_limit(self, frame: Str) -> GapLimit? { @frames[try @ids.get(frame)].gap_limit }
+
+pub spec fn Tree.has_same_limits(self, other: Tree) -> Bool {
+  every frame: Text { @gap_limit(frame) == other.gap_limit(frame) }
+}
+
+pub spec fn Tree.has_no_limits(self) -> Bool {
+  every frame: Text { @gap_limit(frame) is none }
+}
+
+// Whether the two trees have the same frames, links and poses, whatever their limits.
+pub spec fn Tree.has_same_poses(self, other: Tree) -> Bool {
+  identical(@ids, other.ids) and identical(@forest, other.forest) and every id: Size, time: Tick {
+    if @motion_of(id, time) is some(motion) {
+      other.motion_of(id, time) is some(same) and motion.has_same_poses(same)
+    }
+  }
+}
+
+spec fn Motion.has_same_poses(self, other: Motion) -> Bool {
+  if self is :moving(known) and other is :moving(same) {
+    known.has_same_poses(same)
+  } else {
+    identical(self, other)
+  }
+}
+
+// Whether the frame's poses on either side of that moment, if it's between two, are within its
+// limit. This reads nothing but their times, and shares no test with the code.
+pub spec fn Tree.is_within_limit(self, frame: Str, time: Moment) -> Bool {
+  if @gap_limit(frame) is some(limit) and @motion(frame, tick(time)) is some(:moving(known)) {
+    every i in 1..known.samples.size {
+      if known.samples[i - 1].time < time < known.samples[i].time {
+        known.samples[i].time - known.samples[i - 1].time <= limit
+      }
+    }
+  }
+}

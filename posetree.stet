@@ -7,7 +7,7 @@ part handovers, forgetting, limits, queries, stretches, laws, lemmas
 must only panic explicitly
 
 import ./forest { Forest, Route }
-import ./gaps { GapLimit }
+import ./gaps { Gap, GapLimit }
 import ./history { History, Sample }
 import ./poses
 import ./problems
@@ -51,6 +51,7 @@ pub type Tree { ids: Map<Text, Size>, frames: List<Frame>, forest: Forest, horiz
   claim every name, id in @ids { id < @frames.size and @frames[id].name == name }
   claim every id, frame in @frames { @ids.get(frame.name) == id }
   claim every id, frame in @frames { frame.fits(@forest.timelines[id]) }
+  claim every frame in @frames { frame.obeys_limit() }
   claim every id, frame in @frames {
     every parent, end in frame.former_parents {
       parent < @frames.size
@@ -61,6 +62,7 @@ pub type Tree { ids: Map<Text, Size>, frames: List<Frame>, forest: Forest, horiz
 
 pub fn Tree.new() -> Tree {
   claim every name: Text { not result.knows(name) }
+  claim result.has_no_limits()
 
   Tree { ids: Map(), frames: [], forest: Forest.new(), horizon: earliest }
 }
@@ -106,6 +108,7 @@ pub fn Tree.record(edit self, frame: Str, parent: Str, time: Moment, pose: Pose)
   claim if succeeds { @has_recorded(frame, parent, time, pose) } else { identical(self, old self) }
   claim if fails error { @says_why_refused(error, frame, parent, time, pose) }
 
+  claim @has_same_limits(old self)
   claim @has_same_links(old self, except: frame) and @has_same_former_parents(old self)
   claim if succeeds { @has_gained_frames(old self, frame, parent) }
   claim if succeeds { @has_changed_one_link(old self, frame, tick(time)) }
@@ -145,6 +148,7 @@ pub fn Tree.fix(edit self, frame: Str, parent: Str, pose: Pose) fails RecordErro
   claim if succeeds { @has_fixed(frame, parent, latest, pose) } else { identical(self, old self) }
   claim if fails error { @says_why_refused(error, frame, parent, none, pose) }
 
+  claim @has_same_limits(old self)
   claim @has_same_links(old self, except: frame) and @has_same_former_parents(old self)
   claim if succeeds { @has_gained_frames(old self, frame, parent) }
   claim if succeeds { @has_changed_one_link(old self, frame, latest) }
@@ -161,7 +165,7 @@ pub fn Tree.fix(edit self, frame: Str, parent: Str, pose: Pose) fails RecordErro
 pub fn Tree.detach(edit self, frame: Str) -> Bool {
   claim result == ((old self).parent(frame) is not none)
   claim every time: Tick { @parent_when(frame, time) is none }
-  claim @has_same_links(old self, except: frame)
+  claim @has_same_links(old self, except: frame) and @has_same_limits(old self)
   claim every other: Text, parent: Text, time: Moment {
     @has_left(other, parent, time) == (other != frame and (old self).has_left(other, parent, time))
   }
@@ -204,7 +208,8 @@ fn Tree.checked_link(self, frame: Str, parent: Str, time: Tick, pose: Pose) -> (
 
 // Gives a frame its first link, which is in force at all times.
 fn Tree.add_link(edit self, frame: Str, parent: Str, take motion: Motion) {
-  proved require @parent(frame) is none
+  proved require @parent(frame) is none and motion.obeys(@gap_limit(frame))
+  claim @has_same_limits(old self)
   claim fails == (old self).would_loop(frame, parent, earliest)
   claim if fails error { error == refusal(frame, parent, :cycle) }
   claim if succeeds {
@@ -239,7 +244,9 @@ fn Tree.start_link(edit self, id: Size, term: Term, take motion: Motion) {
   proved require every known in @forest.timelines[id].terms { known.start < term.start }
   proved require @frames[id].motions.size > 0 or term.start == earliest
   proved require not @would_loop(@frames[id].name, @frames[term.parent].name, term.start)
+  proved require motion.obeys(@frames[id].gap_limit)
   claim identical(@ids, old @ids) and @has_same_former_parents(old self)
+  claim @has_same_limits(old self)
   claim @forest.has_same_timelines(old @forest, except: id)
   claim @forest.timelines[id].is_extension_of((old @forest).timelines[id], term)
   claim every other, frame in @frames { other == id or identical(frame, (old @frames)[other]) }
@@ -308,7 +315,7 @@ fn Tree.mention(edit self, name: Str) -> Size {
   claim @ids.get(name) == result
   claim every other: Text { other == name or @ids.get(other) == (old @ids).get(other) }
   claim every frame: Text, time: Tick { @has_same_link(old self, frame, time) }
-  claim @has_same_former_parents(old self)
+  claim @has_same_former_parents(old self) and @has_same_limits(old self)
   claim every frame: Text, parent: Text {
     if @would_loop(frame, parent, earliest) { (old self).would_loop(frame, parent, earliest) }
   }
@@ -344,6 +351,14 @@ pub spec fn Tree.knows(self, frame: Str) -> Bool { @ids.has(frame) }
 spec fn Frame.fits(self, line: Timeline) -> Bool {
   @motions.size == line.terms.size
     and every _, end in @former_parents { line.terms.size > 0 and end < line.terms[0].start }
+}
+
+spec fn Frame.obeys_limit(self) -> Bool {
+  every i in 0..@motions.size { @motions[i].obeys(@gap_limit) }
+}
+
+spec fn Motion.obeys(self, limit: GapLimit?) -> Bool {
+  if self is :moving(known) { known.gap_limit == limit }
 }
 
 // This is none for a root and for an unknown frame.

@@ -9,6 +9,7 @@ pub type Change =
   | hand_over(Text, Text, Moment, LinkKind)
   | detach(Text)
   | forget_before(Moment)
+  | set_gap_limit(Text, Duration?)
 
 // A recorded pose comes back exactly as it was given, whatever else happens to the tree, unless its
 // own link is detached or its moment is forgotten.
@@ -58,6 +59,7 @@ pub fn record_then_forget(
     if not (change is :detach(other) and other == frame) { make(edit tree, change) }
   }
 
+  proof posetree.lost_poses_are_refused(tree, frame, parent, time)
   answer = tree.lookup(frame, parent, time) catch e { return proof_only(e is :outside_history(_)) }
   proof_only(identical(answer.transform, pose))
 }
@@ -88,8 +90,8 @@ pub fn hand_over_then_look_up(
   proof_only(identical(after.transform, before.transform))
 }
 
-// Recording, fixing, handing over and detaching frames that are off a route, such as the common
-// ancestor and those above it, leaves a tree that shares that route. That's all that
+// Recording, fixing, handing over, limiting and detaching frames that are off a route, such as the
+// common ancestor and those above it, leaves a tree that shares that route. That's all that
 // `other_links_never_matter` asks for, so every lookup along the route is answered or refused just
 // as it was.
 pub fn change_other_links(edit tree: Tree, source: Str, target: Str, now: Tick, changes: [Change]) {
@@ -116,6 +118,7 @@ spec fn changed_frame(change: Change) -> Text? {
   match change {
     :record(frame, _, _, _) | :fix(frame, _, _) | :hand_over(frame, _, _, _) | :detach(frame) =>
       frame
+    :set_gap_limit(frame, _) => frame
     :forget_before(_) => none
   }
 }
@@ -150,5 +153,6 @@ fn make(edit tree: Tree, change: Change) {
     :hand_over(frame, parent, time, kind) => tree.hand_over(frame, parent, time, kind) catch _ {}
     :detach(frame) => _ = tree.detach(frame)
     :forget_before(cutoff) => tree.forget_before(cutoff)
+    :set_gap_limit(frame, limit) => tree.set_gap_limit(frame, limit) catch _ {}
   }
 }

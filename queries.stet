@@ -23,7 +23,7 @@ pub fn Tree.lookup(self, source: Str, target: Str, time: Moment) -> Answer fails
   claim (succeeds or fails :overflow)
     == (@are_connected(source, target, now) and @is_covered(source, target, time))
 
-  claim (fails :outside_history(_))
+  claim (fails :outside_history(_) or fails :dropout(_))
     == if @are_connected(source, target, now) {
       not @is_covered(source, target, time)
     } else {
@@ -34,19 +34,34 @@ pub fn Tree.lookup(self, source: Str, target: Str, time: Moment) -> Answer fails
     fails error and @says_why_apart(error, source, target, now)
   }
 
-  claim if @are_connected(source, target, now) and fails :outside_history(miss) {
-    @is_on_route(miss.link.frame, source, target, now) and @explains(miss, time)
+  claim if @are_connected(source, target, now) and fails error and blamed(error) is some(named) {
+    @is_on_route(named.frame, source, target, now) and @says_why_no_pose(error, time)
   }
 
-  claim if @are_connected(source, target, now) and fails :outside_history(miss) {
+  claim if @are_connected(source, target, now) and fails error and blamed(error) is some(named) {
     every link: Link {
       if @is_on_route(link.frame, source, target, now) and @misses(link, time) {
-        @is_named_first(miss.link.frame, link.frame, source, now)
+        @is_named_first(named.frame, link.frame, source, now)
       }
     }
   }
 
+  claim if succeeds {
+    every frame: Text {
+      if @is_on_route(frame, source, target, now) { @is_within_limit(frame, time) }
+    }
+  }
+
+  claim if @has_no_limits() { never fails :dropout(_) }
+
   claim if succeeds { @is_span(result.span, source, target, now) }
+
+  // A caller who trusts the span isn't refused.
+  claim if succeeds {
+    result.span.has(time) and every other: Moment {
+      if result.span.has(other) { @can_look_up(source, target, other) }
+    }
+  }
 
   claim if succeeds {
     every link: Link {
@@ -73,6 +88,8 @@ pub fn Tree.lookup(self, source: Str, target: Str, time: Moment) -> Answer fails
   route = @route(source, target, tick(time))
   proof route_is_walk(self, route, source, target, now)
   proof route_has_span(self, route, source, target, now)
+  proof span_is_answered(self, route, source, target, now)
+  proof covered_links_are_within_limits(self, time)
   proof route_has_nearest_ancestor(self, route, source, target, now)
   proof first_gap_is_named_first(self, route, source, target, time)
   Answer {
@@ -234,8 +251,7 @@ fn Tree.route_transform(self, route: Route, time: Moment) -> Pose {
   proved require @forest.has_links(route, tick(time))
   claim match @first_gap(route, time) {
     none => succeeds or fails :overflow
-    some(id) =>
-      fails :outside_history(miss) and @explains(miss, time) and miss.link.frame == @frames[id].name
+    some(id) => fails error and @blames(error, id, time)
   }
 
   claim if route.from_source.is_empty() and route.from_target.is_empty() {
@@ -285,10 +301,7 @@ fn Tree.link_poses(self, ids: [Size], time: Moment) -> List<Pose> {
   proved require every id in ids { @forest.parent(id, tick(time)) is not none }
   claim succeeds == every id in ids { @covers(id, time) }
   claim succeeds
-    or (fails :outside_history(miss)
-      and @explains(miss, time)
-      and @first_gap_in(ids, time) is some(first)
-      and @frames[first].name == miss.link.frame)
+    or (fails error and @first_gap_in(ids, time) is some(first) and @blames(error, first, time))
   claim if succeeds { result.size == ids.size }
   claim if succeeds {
     every i, id in ids { @is_at(id, time, result[i]) }
@@ -302,10 +315,7 @@ fn Tree.link_poses(self, ids: [Size], time: Moment) -> List<Pose> {
 fn Tree.link_pose(self, id: Size, time: Moment) -> Pose {
   proved require @forest.parent(id, tick(time)) is not none
   claim succeeds == @covers(id, time)
-  claim succeeds
-    or (fails :outside_history(miss)
-      and @explains(miss, time)
-      and @frames[id].name == miss.link.frame)
+  claim succeeds or (fails error and @blames(error, id, time))
   claim if succeeds { @is_at(id, time, result) }
 
   place = @forest.timelines[id].find(tick(time)) else never
@@ -457,7 +467,7 @@ pub spec fn Tree.is_walk(self, links: [Link], source: Str, target: Str, now: Tic
     and every i, end in ends { end == (starts.get(i + 1) else target) }
 }
 
-// Whether every moving link on the route has poses at or around that moment.
+// Whether every moving link on the route has poses at or around that moment, and is in no dropout.
 pub spec fn Tree.is_covered(self, source: Str, target: Str, time: Moment) -> Bool {
   every id, frame in @frames {
     if @is_on_route(frame.name, source, target, tick(time)) { @covers(id, time) }
@@ -465,7 +475,8 @@ pub spec fn Tree.is_covered(self, source: Str, target: Str, time: Moment) -> Boo
 }
 
 // Whether `span` is just the moments at which the links that are on the route now are all in force
-// and have history. It's open at an end only if they're all fixed, and no handover limits them.
+// and have history, as far as the nearest dropouts. It's open at an end only if they're all fixed,
+// and no handover limits them.
 pub spec fn Tree.is_span(self, span: Span, source: Str, target: Str, now: Tick) -> Bool {
   has_no_start = every id, frame in @frames {
     if @is_on_route(frame.name, source, target, now) { @is_open_before(id, now) }
@@ -485,11 +496,45 @@ pub spec fn Tree.is_span(self, span: Span, source: Str, target: Str, now: Tick) 
     }
 }
 
-// Whether that link exists, and has no history at that moment.
+// Whether that link exists, and has no history at that moment or is in a dropout.
 pub spec fn Tree.misses(self, link: Link, time: Moment) -> Bool {
   @parent_when(link.frame, tick(time)) == link.parent
     and @ids.get(link.frame) is some(id)
     and not @covers(id, time)
+}
+
+// The link that a refusal names, if it names one.
+pub spec fn blamed(error: LookupError) -> Link? {
+  match error {
+    :outside_history(miss) => miss.link
+    :dropout(dropout) => dropout.link
+    else => none
+  }
+}
+
+// Whether a refusal names that frame's link, and all that it says is true.
+spec fn Tree.blames(self, error: LookupError, id: Size, time: Moment) -> Bool {
+  blamed(error) is some(link) and @ids.get(link.frame) == id and @says_why_no_pose(error, time)
+}
+
+pub spec fn Tree.says_why_no_pose(self, error: LookupError, time: Moment) -> Bool {
+  match error {
+    :outside_history(miss) => @explains(miss, time)
+    :dropout(dropout) => @explains_dropout(dropout, time)
+    else => false
+  }
+}
+
+// Whether the refusal gives its frame's limit, and two neighboring poses of its link that are on
+// either side of that moment and further apart than that.
+pub spec fn Tree.explains_dropout(self, dropout: Dropout, time: Moment) -> Bool {
+  @misses(dropout.link, time)
+    and dropout.time == time
+    and dropout.start < time < dropout.end
+    and @gap_limit(dropout.link.frame) == dropout.limit
+    and @motion(dropout.link.frame, tick(time)) is some(:moving(known))
+    and known.gap_limit == dropout.limit
+    and known.has_dropout(Gap { start: dropout.start, end: dropout.end })
 }
 
 // Whether all that a refusal says is true: its link has no history at that moment, and has the
@@ -497,6 +542,7 @@ pub spec fn Tree.misses(self, link: Link, time: Moment) -> Bool {
 pub spec fn Tree.explains(self, miss: Miss, time: Moment) -> Bool {
   @misses(miss.link, time)
     and miss.time == time
+    and not (miss.first <= time <= miss.last)
     and @motion(miss.link.frame, tick(time)) is some(:moving(known))
     and miss.first == known.samples[0].time
     and miss.last == known.samples[known.samples.size - 1].time
@@ -522,19 +568,22 @@ spec fn Tree.is_open_after(self, id: Size, now: Tick) -> Bool {
   @motion_of(id, now) is some(:fixed(_)) and @in_force(@frames[id].name, now).has_no_end()
 }
 
-// Whether the link that a frame has now is in force at that moment too, and has history then.
+// Whether the link that a frame has now is in force at that moment too, and has history then,
+// with no dropout in between.
 spec fn Tree.serves(self, id: Size, now: Tick, time: Moment) -> Bool {
   id < @frames.size
     and @forest.timelines[id].place(tick(time)) == @forest.timelines[id].place(now)
     and @covers(id, time)
+    and @is_same_stretch(id, tick(time), now)
+}
+
+// Whether the link that a frame has now has no dropout that ends between the two times.
+spec fn Tree.is_same_stretch(self, id: Size, other: Tick, now: Tick) -> Bool {
+  if @motion_of(id, now) is some(:moving(known)) { known.is_same_stretch(other, now) }
 }
 
 spec fn Tree.covers(self, id: Size, time: Moment) -> Bool {
-  if @motion_of(id, tick(time)) is some(:moving(known)) {
-    known.samples[0].time <= time <= known.samples[known.samples.size - 1].time
-  } else {
-    true
-  }
+  if @motion_of(id, tick(time)) is some(:moving(known)) { known.covers(time) }
 }
 
 // Whether that very pose was given for that moment.

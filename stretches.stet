@@ -13,7 +13,8 @@ pub fn Tree.span(self, source: Str, target: Str) -> Span fails LookupError {
     @ends_with(result, source, target) and @is_whole(result, source, target)
   }
 
-  // If no link on the route was ever handed over, it's the span that an answer has.
+  // If no link on the route was ever handed over or has a dropout, it's the span that an answer
+  // has.
   claim if @are_connected(source, target, latest) and @is_lasting(source, target, latest) {
     succeeds and @is_span(result, source, target, latest)
   }
@@ -103,6 +104,18 @@ fn Tree.phase(self, source: Str, target: Str, now: Tick) -> Phase {
 // nothing is answered, so it takes in all of that time, whatever dropouts the others had.
 fn Tree.phase_start(self, route: Route, now: Tick) -> Tick {
   proved require @forest.has_links(route, now)
+  claim @forest.route_start(route, now) <= result <= now
+  claim every time: Tick {
+    if time <= now and @keeps_stretches(route, time, now) {
+      result <= max(time, @forest.route_start(route, now))
+    }
+  }
+
+  claim every time: Moment {
+    if result <= tick(time) <= now {
+      @keeps_stretches(route, tick(time), now) or @first_gap(route, time) is not none
+    }
+  }
 
   both = @shared_activity(route.from_source, now).join(@shared_activity(route.from_target, now))
   max(@forest.route_start(route, now), min(both.resumed, both.silent))
@@ -118,6 +131,18 @@ fn Activity.join(self, other: Activity) -> Activity {
 
 fn Tree.shared_activity(self, ids: [Size], now: Tick) -> Activity {
   proved require every id in ids { @forest.parent(id, now) is not none }
+  claim result.resumed <= now
+  claim every time: Tick {
+    if time <= now {
+      (time >= result.resumed) == every id in ids { @is_same_stretch(id, time, now) }
+    }
+  }
+
+  claim every time: Moment {
+    if result.silent <= tick(time) <= now {
+      any id in ids { @is_silent(id, now, time) }
+    }
+  }
 
   var all = Activity {}
   for id in ids { all = all.join(@link_activity(id, now)) }
@@ -126,6 +151,14 @@ fn Tree.shared_activity(self, ids: [Size], now: Tick) -> Activity {
 
 fn Tree.link_activity(self, id: Size, now: Tick) -> Activity {
   proved require @forest.parent(id, now) is not none
+  claim result.resumed <= now
+  claim every time: Tick {
+    if time <= now { (time >= result.resumed) == @is_same_stretch(id, time, now) }
+  }
+
+  claim every time: Moment {
+    if result.silent <= tick(time) <= now { @is_silent(id, now, time) }
+  }
 
   place = @forest.timelines[id].find(now) else never
   :moving(known) = @frames[id].motions[place] else return Activity {}
@@ -134,6 +167,17 @@ fn Tree.link_activity(self, id: Size, now: Tick) -> Activity {
     resumed: if first > known.first() { tick(first) } else { earliest },
     silent: if now < tick(first) { earliest } else { tick(last) + 1 },
   }
+}
+
+// Whether the link that a frame has now has no pose to give for that moment.
+spec fn Tree.is_silent(self, id: Size, now: Tick, time: Moment) -> Bool {
+  @motion_of(id, now) is some(:moving(known)) and not known.covers(time)
+}
+
+// Whether none of the route's links has a dropout that ends between the two times.
+spec fn Tree.keeps_stretches(self, route: Route, other: Tick, now: Tick) -> Bool {
+  (every id in route.from_source { @is_same_stretch(id, other, now) })
+    and every id in route.from_target { @is_same_stretch(id, other, now) }
 }
 
 // Whether the frames are connected as they are now from the phase's start, and its span says when
@@ -188,9 +232,11 @@ pub spec fn Tree.is_whole(self, span: Span, source: Str, target: Str) -> Bool {
   }
 }
 
-// Whether each link that's on the route now is in force at all times.
+// Whether each link that's on the route now is in force at all times, and has had no dropout.
 pub spec fn Tree.is_lasting(self, source: Str, target: Str, now: Tick) -> Bool {
-  every frame in @frames {
-    if @is_on_route(frame.name, source, target, now) { @in_force(frame.name, now) is :always }
+  every id, frame in @frames {
+    if @is_on_route(frame.name, source, target, now) {
+      @in_force(frame.name, now) is :always and @is_same_stretch(id, earliest, now)
+    }
   }
 }
