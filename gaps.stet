@@ -66,10 +66,6 @@ pub fn Dropouts.split(edit self, time: Moment, limit: GapLimit?) {
       @gaps[i] == (old @gaps)[if i < at { i } else { i + 1 }]
     }
 
-    prove every i in 0..old @gaps.size {
-      i == at or @gaps[if i < at { i } else { i - 1 }] == (old @gaps)[i]
-    }
-
     prove every gap: Gap { @has(gap) == ((old self).has(gap) and gap != whole) }
     @note(Gap { start: whole.start, end: time }, limit)
     @note(Gap { start: time, end: whole.end }, limit)
@@ -87,8 +83,6 @@ pub fn Dropouts.forget_before(edit self, time: Moment) {
 
     @gaps.pop_front()
   }
-
-  prove every i in stale..old @gaps.size { @gaps[i - stale] == (old @gaps)[i] }
 }
 
 // Returns the end of the last dropout that has ended by `now`, and the start of the one after it.

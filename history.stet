@@ -115,7 +115,6 @@ pub fn History.add(edit self, sample: Sample) -> Bool {
   } else {
     spec whole = Gap { start: @samples[at - 1].time, end: @samples[at].time }
     prove is_gap_in(@samples, whole) and whole.surrounds(sample.time)
-    prove @dropouts.has(whole) == whole.is_over(@gap_limit)
     @dropouts.split(sample.time, @gap_limit)
   }
 

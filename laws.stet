@@ -126,6 +126,8 @@ pub proof fn forgetting_changes_no_answer(
     if whole.route(source, target, now) returns _
         and (time >= cutoff or trimmed.first_gap(route, time) is none) {
       trimming_keeps_readings(whole, trimmed, cutoff, route.from_source, time)
+
+      // The target's side is read in the same way.
       trimming_keeps_readings(whole, trimmed, cutoff, route.from_target, time)
       same_lookups_agree(whole, trimmed, route, route, source, target, time)
     }

@@ -93,7 +93,6 @@ proof fn route_span_decides(
     tree.can_look_up(source, target, time) == (tree.first_gap(route, time) is none)
   }
 
-  route_has_its_frames(tree, route, source, target, now)
   if tree.forest.keeps_route(route, tick(time), now) {
     route_lasts(tree, route, source, target, now, tick(time))
     route_has_its_frames(tree, route, source, target, tick(time))
@@ -310,10 +309,6 @@ spec fn Motion.reads_as(self, full: Motion, time: Moment) -> Bool {
 proof fn same_link_covers(a: Motion, b: Motion, time: Moment) {
   require b.reads_as(a, time)
   claim if a is :moving(known) and b is :moving(other) { known.covers(time) == other.covers(time) }
-
-  if a is :moving(known) and b is :moving(other) and other.is_tail_of(known, time) {
-    history.tail_has_same_dropout(known, other, time)
-  }
 }
 
 proof fn same_link_agrees(a: Motion, b: Motion, time: Moment, pose: Pose, other: Pose) {

@@ -35,10 +35,6 @@ fn Frame.set_gap_limit(edit self, limit: GapLimit?) {
 
   @gap_limit = limit
   for place in 0..@motions.size {
-    invariant @motions.size == old @motions.size
-    invariant every i in 0..@motions.size { @motions[i].has_same_poses((old @motions)[i]) }
-    invariant every i in 0..place { @motions[i].obeys(limit) }
-
     if edit @motions[place] is :moving(known) { known.set_gap_limit(limit) }
   }
 }

@@ -186,6 +186,7 @@ pub fn Tree.detach(edit self, frame: Str) -> Bool {
 // Checks a pose that has come in. Returns the frame's id and the place of its link at that time, if
 // that's to the same parent, and none if it has no link yet.
 fn Tree.checked_link(self, frame: Str, parent: Str, time: Tick, pose: Pose) -> (Size, Size)? {
+  claim if succeeds { pose.at.is_finite() and poses.is_rotation(pose.turn) }
   claim if succeeds and result is some((id, place)) {
     @ids.get(frame) == id and place == @forest.timelines[id].place(time)
   }
