@@ -126,15 +126,21 @@ A handover:
 - At or before its moment, `lookup` answers the same questions as before, with the same transform, ancestor and links, to the bit. No other frame's links change.
 - The new link is in force at just the moments after it, and its one pose is the lookup's, to the bit. If it's fixed, later lookups give that pose whatever you record, fix, hand over or detach of other frames.
 
+A gap limit:
+- No lookup interpolates between poses that are further apart than their frame's limit.
+- A `lookup` that's answered has the transform, ancestor and links that it would with no limits, to the bit. A tree with no limits refuses nothing as a dropout.
+- `set_gap_limit` is accepted exactly when the frame is known and the limit is positive or `none`. Otherwise it changes nothing, and gives a reason that's true. It changes no link's poses or parent, and no other frame's limit.
+- A new frame has none, and no other call changes one. Whether a pose is accepted never depends on it.
+
 A lookup, by the parents at its moment:
-- Between connected frames, it's refused as `:outside_history` exactly when a moving link on its route doesn't cover that moment. Otherwise it's answered with a finite position, or fails as `:overflow`.
-- That refusal names the first such link going up from the source, or else from the target, and gives the true ends of its history. Frames that aren't connected are refused with the name that's unknown, or with the oldest remaining link of a frame whose link they need and is forgotten, or else with both roots.
-- An answer's ancestor is the nearest common one. Its links are just those on the route, in order from source to target, and its span is exactly the moments at which they're all in force and have history.
+- Between connected frames, it's refused as `:outside_history` or `:dropout` exactly when a moving link on its route has no history at that moment, or is inside a dropout. Otherwise it's answered with a finite position, or fails as `:overflow`.
+- That refusal names the first such link going up from the source, or else from the target, and gives the true ends of its history, or else the two poses of its dropout and its frame's limit. Frames that aren't connected are refused with the name that's unknown, or with the oldest remaining link of a frame whose link they need and is forgotten, or else with both roots.
+- An answer's ancestor is the nearest common one. Its links are just those on the route, in order from source to target, and its span is exactly the moments at which they're all in force and have history, as far as the nearest dropout on each side. No moment in it is refused, unless it overflows.
 - The halves of a `Crossing` are the two lookups, to the bit. `lookup_across` fails as the first half to be refused does, and otherwise only if composing the halves overflows.
-- `span` gives moments at which the frames are connected and the route has history, with no such moment after it or just before it. It fails exactly when they're never connected by the links that are left, and then names the unknown frame or the latest roots.
+- `span` gives moments at which the frames are connected and the route has history and is in no dropout, with no such moment after it or just before it. It fails exactly when they're never connected by the links that are left, and then names the unknown frame or the latest roots.
 
 What never affects one:
-- Links above the common ancestor, on other branches or in force at other times. Any two trees that have the same links on that moment's route, each in force for as long, give the same answer or the same refusal, to the bit, whatever their shapes. That holds for `lookup`, and for `lookup_across` with the routes of both halves. Recording, fixing, handing over or detaching frames off the route leaves such a tree.
+- Links above the common ancestor, on other branches or in force at other times. Any two trees that have the same links on that moment's route, each in force for as long and each moving one with the same limit, give the same answer or the same refusal, to the bit, whatever their shapes. That holds for `lookup`, and for `lookup_across` with the routes of both halves. Recording, fixing, handing over, limiting or detaching frames off the route leaves such a tree.
 - `forget_before`. It drops just the links that ended before the cutoff, and from each link that's in force then, just the poses that no moment from the cutoff on needs. A `lookup` from then on is answered or refused as before, to the bit, except that spans and reported histories may start later. An earlier one may now be refused, but never gets a different transform.
 
 No index goes out of range. The proofs are about calls that don't panic (see the last paragraph) or run out of memory. The rules about several calls are in laws.stet and proved.stet.
@@ -142,7 +148,7 @@ No index goes out of range. The proofs are about calls that don't panic (see the
 ## What's only tested
 - All the floating-point geometry: screw motion, composing links or the halves of a crossing, and converting points. So the proofs say which links an answer depends on, and not that its numbers are right. Those are compared with screw motions built from their definition, and with a separate model that uses matrices.
 - That `convert` never stretches a point, how much precision is kept far from the origin, and when a lookup overflows.
-- Which quaternions count as rotations, which reason a `RecordError` or a `HandoverError` gives if several are true, the order of `names()`, and the wording of each failure.
-- Size: test/scale.stet runs three million poses, a chain of 100,000 frames, and 100,000 handovers of one frame and of many.
+- Which quaternions count as rotations, which reason a `RecordError`, a `HandoverError` or a `LimitError` gives if several are true, the order of `names()`, and the wording of each failure.
+- Size: test/scale.stet runs three million poses, a link with 500,000 dropouts, a chain of 100,000 frames, and 100,000 handovers of one frame and of many.
 
 Checked at run time, with a panic: that a rotation can be normalized, and that a frame's depth fits in an Int. Only a bug in the package could break one. You can read the `transform` of an `Answer` or a `Crossing`, but the compiler won't let you set it, which test/misuse.sh checks.
