@@ -83,8 +83,8 @@ pub data Disconnection { source: Text, source_root: Text, target: Text, target_r
 // The link was needed at `time`, but its history only runs from `first` to `last`.
 //
 // If the link that was needed has been forgotten, this is the frame's oldest remaining one, with
-// the moments that it answers for. Then `last` is the last Moment there is if they have no end, and
-// is before `first` if the link still awaits a pose.
+// the first and last moments that it answers for. Then `last` is the last Moment there is if they
+// have no end, and is before `first` if the link still awaits a pose.
 pub data Miss { link: Link, time: Moment, first: Moment, last: Moment }
 
 Miss is Shown {
