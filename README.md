@@ -114,36 +114,55 @@ A lookup takes time in proportion to the length of its route, with a binary sear
 - **Linking a frame that's already known** takes time in proportion to its new parent's depth, and to the handovers on the way up from there.
 
 ## What's proved
+The proofs say which links and poses an answer comes from, and when you're refused. That its arithmetic is right is only tested, and so is when a lookup fails as `:overflow`, which the rules below leave aside. They're about calls that don't panic (see the last paragraph) or run out of memory.
+
+A lookup's *route* is the links from its source up to the nearest common ancestor and down to its target, by the parents at its moment. "The same" means to the bit.
+
 The tree:
-- At no moment is a frame its own ancestor, and every walk up the tree ends. A link is refused as a `:cycle` only if it would make a loop at some moment, which may run through a forgotten moving link (see NOTES.md).
-- A pose that you record comes back bit for bit from `lookup(frame, parent, time)`, whatever happens to the tree afterward, unless you detach that frame or forget that moment. It does from `lookup_across` too, if the anchor is one of the two frames and the other is asked about at that moment. A fixed pose comes back from `lookup` while its link is in force, until you fix it again.
-- If you do forget that moment, the lookup gives the recorded pose or is refused, whatever you record or hand over afterward, until you detach the frame. Forgetting never has a pose at the cutoff or later refused as `:forgotten`, unless an earlier call had a later cutoff.
-- `record` and `fix` change nothing when they refuse, and then name that link and give a reason that's true. They change no link but the frame's own at that time, which for `fix` is the latest. They add no pose and no frame but those that you gave. A frame stays known once it's been linked.
+- At no moment is a frame its own ancestor, and every walk up the tree ends.
+- A link is refused as a `:cycle` only if it would make a loop at some moment, counting forgotten links (see NOTES.md). That only the moving ones count is just tested.
+- When `record` or `fix` refuses, it changes nothing, names that link and gives a reason that's true.
+- `record` changes only the frame's link at that time, and `fix` only its latest. They add no pose and no frame but those that you gave. A frame stays known once it's been linked.
 - `parent_at` gives the parent that a lookup uses at that moment, and is refused exactly when that link is forgotten.
+- No index goes out of range.
+
+Getting a pose back:
+- `lookup(frame, parent, time)` gives the same pose that you recorded, whatever you do afterward, unless you detach that frame or forget that moment.
+- So does `lookup_across` from the frame to its parent, if one of the two is the anchor and you ask about the other at that moment.
+- If you do forget that moment, the lookup gives the recorded pose or is refused. It never gives another, until you detach the frame.
+- A fixed pose comes back while its link is in force, until you fix it again, detach the frame or forget that link. Once it's forgotten, a new link may answer in its place.
+
+A lookup:
+- If the frames are connected, it's refused exactly when a moving link on its route has no history at that moment (`:outside_history`) or is inside a dropout (`:dropout`).
+- That refusal names the first such link going up from the source, or else from the target. The times and the limit that it gives are true.
+- If the frames aren't connected, it's refused. The failure names the frame that's unknown, or else one whose link is needed and forgotten, or else both roots.
+- An answer has a finite position, the nearest common ancestor, and just the route's links, in order from source to target.
+- An answer's span is exactly the unbroken stretch around its moment in which those links are all in force, have history and are in no dropout. No lookup in it is refused.
+- `span` gives the latest unbroken stretch in which two frames can be looked up. It fails exactly when the links that are left never connect them, and then names the unknown frame or the latest roots.
+- The halves of a `Crossing` are the same as the two lookups. `lookup_across` is refused exactly when a half is, with the first such half's failure.
+
+Links off the route:
+- They never affect a lookup, whether they're above the common ancestor or on other branches. You can record, fix, hand over, limit or detach those frames, and get the same answer or the same refusal.
+- Any two trees agree on a lookup if they have the same links on its route, with the same poses, limits and times in force. Their links at other moments don't matter.
+- A crossing has two routes, to the anchor and from it. So links up to the anchor do count, even above the two frames' common ancestor, and no others do.
 
 A handover:
-- It's accepted exactly when the lookup is answered, the moment is after the frame's last handover and not before its last pose, and there would be no loop. Otherwise it changes nothing, and gives that lookup's failure or another reason that's true.
-- At or before its moment, `lookup` answers the same questions as before, with the same transform, ancestor and links, to the bit. No other frame's links change.
-- The new link is in force at just the moments after it, and its one pose is the lookup's, to the bit. If it's fixed, later lookups give that pose whatever you record, fix, hand over or detach of other frames.
+- It's accepted exactly when the frame can be looked up in its new parent, the moment is after its last handover and not before its last pose, and there would be no loop. Otherwise it changes nothing, and gives that lookup's failure or another reason that's true.
+- At or before its moment, the same lookups are answered as before, with the same transform, ancestor and links. No other frame's links change.
+- The new link is in force only after that moment, and its one pose is the same as that lookup's. If it's fixed, the frame keeps that pose in its new parent, whatever you record, fix, hand over or detach of other frames.
 
 A gap limit:
-- No lookup interpolates between poses that are further apart than their frame's limit.
-- A `lookup` that's answered has the transform, ancestor and links that it would with no limits, to the bit. A tree with no limits refuses nothing as a dropout.
+- No lookup interpolates between poses that are further apart than their frame's limit. A pose that a handover has already worked out is kept, even if it came from such a gap.
+- A `lookup` that's answered would have the same transform, ancestor and links if you cleared every limit. A tree with no limits refuses nothing as a dropout.
 - `set_gap_limit` is accepted exactly when the frame is known and the limit is positive or `none`. Otherwise it changes nothing, and gives a reason that's true. It changes no link's poses or parent, and no other frame's limit.
-- A new frame has none, and no other call changes one. Whether a pose is accepted never depends on it.
+- A new frame has no limit, and no other call changes one. A limit never decides whether `record` or `fix` is accepted.
 
-A lookup, by the parents at its moment:
-- Between connected frames, it's refused as `:outside_history` or `:dropout` exactly when a moving link on its route has no history at that moment, or is inside a dropout. Otherwise it's answered with a finite position, or fails as `:overflow`.
-- That refusal names the first such link going up from the source, or else from the target, and gives the true ends of its history, or else the two poses of its dropout and its frame's limit. Frames that aren't connected are refused with the name that's unknown, or with the oldest remaining link of a frame whose link they need and is forgotten, or else with both roots.
-- An answer's ancestor is the nearest common one. Its links are just those on the route, in order from source to target, and its span is exactly the moments at which they're all in force and have history, as far as the nearest dropout on each side. No moment in it is refused, unless it overflows.
-- The halves of a `Crossing` are the two lookups, to the bit. `lookup_across` fails as the first half to be refused does, and otherwise only if composing the halves overflows.
-- `span` gives moments at which the frames are connected and the route has history and is in no dropout, with no such moment after it or just before it. It fails exactly when they're never connected by the links that are left, and then names the unknown frame or the latest roots.
+Forgetting:
+- `forget_before` drops just the links that ended before the cutoff, and the poses that no moment from the cutoff on needs.
+- A `lookup` at the cutoff or later gets the same answer or refusal as before, except that spans and reported histories may start later. An earlier one may now be refused, but forgetting never changes its transform.
+- A pose at or after every cutoff that you've given is never refused as `:forgotten`.
 
-What never affects one:
-- Links above the common ancestor, on other branches or in force at other times. Any two trees that have the same links on that moment's route, each in force for as long and each moving one with the same limit, give the same answer or the same refusal, to the bit, whatever their shapes. That holds for `lookup`, and for `lookup_across` with the routes of both halves. Recording, fixing, handing over, limiting or detaching frames off the route leaves such a tree.
-- `forget_before`. It drops just the links that ended before the cutoff, and from each link that's in force then, just the poses that no moment from the cutoff on needs. A `lookup` from then on is answered or refused as before, to the bit, except that spans and reported histories may start later. An earlier one may now be refused, but never gets a different transform.
-
-No index goes out of range. The proofs are about calls that don't panic (see the last paragraph) or run out of memory. The rules about several calls are in laws.stet and proved.stet.
+The rules about several calls are in laws.stet and proved.stet.
 
 ## What's only tested
 - All the floating-point geometry: screw motion, composing links or the halves of a crossing, and converting points. So the proofs say which links an answer depends on, and not that its numbers are right. Those are compared with screw motions built from their definition, and with a separate model that uses matrices.
