@@ -96,14 +96,14 @@ fn Frame.drop_links(edit self, line: Timeline, stale: Size) {
   claim @remembers(old self, line, stale)
 
   for place in 0..stale {
-    invariant @name == old @name and @motions.size == old @motions.size - place
-    invariant every i in 0..@motions.size { identical(@motions[i], (old @motions)[i + place]) }
     invariant @remembers(old self, line, place)
 
-    if @motions.pop_front() is some(:moving(_)) {
+    if @motions[place] is :moving(_) {
       @former_parents[line.terms[place].parent] = tick(line.end(place))
     }
   }
+
+  queues.drop_oldest(edit @motions, edit @room, stale)
 }
 
 // Whether this is just what `forget_before(cutoff)` should leave of `whole`, whose timeline is

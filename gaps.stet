@@ -1,4 +1,5 @@
 // The gaps between one link's poses, and which of them are dropouts.
+import ./queues { Room }
 import ./timeline { Tick, tick }
 
 pub type GapLimit = Duration where it > 0s
@@ -20,7 +21,7 @@ pub spec fn Gap.surrounds(self, time: Moment) -> Bool { @start < time < @end }
 
 // A link's dropouts in time order, so that those around a moment are found without reading the
 // poses on the way to them.
-pub type Dropouts { gaps: Deque<Gap> }
+pub type Dropouts { gaps: Deque<Gap>, room: Room = Room.new() }
   claim every gap in @gaps { gap.start < gap.end }
   claim every j in 0..@gaps.size {
     every i in 0..j { @gaps[i].end <= @gaps[j].start }
@@ -61,6 +62,7 @@ pub fn Dropouts.split(edit self, time: Moment, limit: GapLimit?) {
 
   at = @count_ended(tick(time))
   if @gaps.get(at) is some(next) and next.start < time {
+    @room.note(@gaps.size)
     whole = @gaps.remove(at)
     prove every i in 0..@gaps.size {
       @gaps[i] == (old @gaps)[if i < at { i } else { i + 1 }]
@@ -77,12 +79,7 @@ pub fn Dropouts.forget_before(edit self, time: Moment) {
   claim every gap: Gap { @has(gap) == ((old self).has(gap) and gap.end > time) }
 
   stale = @count_ended(tick(time))
-  for dropped in 0..stale {
-    invariant @gaps.size == old @gaps.size - dropped
-    invariant every i in 0..@gaps.size { @gaps[i] == (old @gaps)[i + dropped] }
-
-    @gaps.pop_front()
-  }
+  queues.drop_oldest(edit @gaps, edit @room, stale)
 }
 
 // Returns the end of the last dropout that has ended by `now`, and the start of the one after it.

@@ -1,6 +1,7 @@
 // The recorded poses of one moving link, and its pose at any moment between them.
 import ./gaps { Dropouts, Gap, GapLimit }
 import ./poses { Pose }
+import ./queues { Room }
 import ./timeline { Tick, tick }
 
 pub data Sample { time: Moment, pose: Pose } where pose.at.is_finite()
@@ -11,6 +12,7 @@ pub type History {
   pub readonly last_forgotten: Moment? = none,  // The time of the newest sample that was dropped.
   pub readonly gap_limit: GapLimit?,
   dropouts: Dropouts,
+  room: Room = Room.new(),
 }
   claim @samples.size > 0
 
@@ -162,12 +164,7 @@ pub fn History.forget_before(edit self, time: Moment) {
   stale = max(@samples.size.partition_point(i => @samples[i].time <= time) - 1, 0)
   if stale > 0 { @last_forgotten = @samples[stale - 1].time }
   @dropouts.forget_before(time)
-  for dropped in 0..stale {
-    invariant @samples.size == old @samples.size - dropped
-
-    @samples.pop_front()
-  }
-
+  queues.drop_oldest(edit @samples, edit @room, stale)
   prove every i in stale..old @samples.size { identical(@samples[i - stale], (old @samples)[i]) }
 }
 

@@ -11,6 +11,7 @@ import ./gaps { Gap, GapLimit }
 import ./history { History, Sample }
 import ./poses
 import ./problems
+import ./queues { Room }
 import ./spans
 import ./timeline { Term, Timeline, earliest, latest, moment, tick }
 
@@ -36,6 +37,7 @@ type Motion = fixed(Pose) | moving(History)
 type Frame {
   name: Text,
   motions: Deque<Motion>,
+  room: Room = Room.new(),
   gap_limit: GapLimit? = none,  // Each moving link's history has this limit too.
 
   // The parents of the moving links that have been forgotten, and when the last link to each ended.
@@ -179,6 +181,7 @@ pub fn Tree.detach(edit self, frame: Str) -> Bool {
 
   @forest.detach(id)
   @frames[id].motions = Deque()
+  @frames[id].room = Room.new()
   @frames[id].former_parents = Map()
   true
 }

@@ -1,4 +1,5 @@
 // Which parent one node has at each time.
+import ./queues { Room }
 import ./spans { Span }
 
 // A tick is a Moment's microseconds. There's one more after the last Moment, so that a handover at
@@ -23,7 +24,7 @@ pub data Term { start: Tick, parent: Size }
 // The terms go from oldest to latest. A root has none, and if the oldest starts after `earliest`,
 // those before it have been forgotten. The latest is also kept at hand, which makes a long walk up
 // the tree half again as fast.
-pub type Timeline { pub readonly terms: Deque<Term>, newest: Term? }
+pub type Timeline { pub readonly terms: Deque<Term>, newest: Term?, room: Room = Room.new() }
   claim @newest == @terms.last()
   claim every j in 0..@terms.size {
     every i in 0..j { @terms[i].start < @terms[j].start }
@@ -115,11 +116,7 @@ pub fn Timeline.forget_before(edit self, cutoff: Moment) {
   claim @is_tail_of(old self, cutoff)
 
   stale = @find(tick(cutoff)) else 0
-  for dropped in 0..stale {
-    invariant @terms.size == old @terms.size - dropped
-
-    @terms.pop_front()
-  }
+  queues.drop_oldest(edit @terms, edit @room, stale)
 }
 
 // Whether this is `whole` without just the terms that ended before `cutoff`.
