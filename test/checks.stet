@@ -28,3 +28,17 @@ pub fn check_memory(what: Str, megabytes: Int) {
   Console.print("{what}: a peak of {peak / 1_000_000} MB")
   if peak >= megabytes * 1_000_000 { panic("{what} should take under {megabytes} MB") }
 }
+
+fn processor_time() -> Duration {
+  :ok(user, system, _) = Process.resource_usage() else panic("time can't be measured")
+  (user + system) * 1us
+}
+
+// This counts the processor's time, so that other work on the machine doesn't fail it.
+pub fn check_time<E>(what: Str, work: fn() fails E) fails E {
+  start = processor_time()
+  work()
+  elapsed = processor_time() - start
+  Console.print("{what}: {elapsed}")
+  if elapsed > 10s { panic("{what} should take a few seconds at most") }
+}
