@@ -176,6 +176,14 @@ pub fn Forest.parent_at(self, node: Size, time: Tick) -> Size? {
   @timelines[node].term_at(time)?.parent
 }
 
+// This is quicker than asking for a parent, since it needs no search.
+pub fn Forest.is_root(self, node: Size, time: Tick) -> Bool {
+  proved require node < @timelines.size
+  claim result == (@parent(node, time) is none)
+
+  time < (@timelines[node].terms.first() else return true).start
+}
+
 pub spec fn Forest.ever_contains(self, upper: Int, node: Int, first: Tick, last: Tick) -> Bool {
   any time: Tick { first <= time <= last and @contains(upper, node, time) }
 }

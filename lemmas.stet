@@ -87,7 +87,8 @@ proof fn route_span_decides(
   require tree.is_route(route, source, target, now)
   claim tree.route_span(route, now).has(time)
     == (tree.forest.keeps_route(route, tick(time), now)
-      and tree.keeps_stretches(route, tick(time), now)
+      and (every id in route.from_source { tree.is_same_stretch(id, tick(time), now) })
+      and (every id in route.from_target { tree.is_same_stretch(id, tick(time), now) })
       and tree.can_look_up(source, target, time))
   claim if tree.forest.keeps_route(route, tick(time), now) {
     tree.can_look_up(source, target, time) == (tree.first_gap(route, time) is none)
@@ -123,49 +124,6 @@ proof fn span_is_answered(tree: Tree, route: Route, source: Str, target: Str, no
   require tree.is_route(route, source, target, now)
   claim every time: Moment {
     if tree.route_span(route, now).has(time) { tree.can_look_up(source, target, time) }
-  } by {
-    route_span_decides(tree, route, source, target, now, time)
-  }
-}
-
-proof fn route_makes_phase(
-  tree: Tree,
-  route: Route,
-  phase: Phase,
-  source: Str,
-  target: Str,
-  now: Tick,
-) {
-  require tree.is_route(route, source, target, now)
-  require phase.start == tree.phase_start(route, now) and phase.span == tree.route_span(route, now)
-  claim tree.is_phase(phase, source, target, now)
-  claim tree.is_span(phase.answered(), source, target, now)
-  claim if tree.is_lasting(source, target, now) { phase.start == earliest }
-
-  route_has_its_frames(tree, route, source, target, now)
-  route_has_span(tree, route, source, target, now)
-  prove if tree.is_lasting(source, target, now) { tree.forest.keeps_route(route, earliest, now) }
-  prove if tree.is_lasting(source, target, now) { tree.keeps_stretches(route, earliest, now) }
-
-  prove every time: Tick {
-    if phase.start <= time <= now { tree.are_connected(source, target, time) }
-  } by {
-    route_lasts(tree, route, source, target, now, time)
-  }
-
-  prove every time: Moment {
-    phase.answered().has(time)
-      == (tree.forest.keeps_route(route, tick(time), now)
-        and tree.keeps_stretches(route, tick(time), now)
-        and tree.can_look_up(source, target, time))
-  } by {
-    route_span_decides(tree, route, source, target, now, time)
-  }
-
-  prove every time: Moment {
-    if phase.start <= tick(time) <= now and tree.can_look_up(source, target, time) {
-      tree.keeps_stretches(route, tick(time), now)
-    }
   } by {
     route_span_decides(tree, route, source, target, now, time)
   }

@@ -19,7 +19,8 @@ pub fn Tree.span(self, source: Str, target: Str) -> Span fails LookupError {
     succeeds and @is_span(result, source, target, latest)
   }
 
-  var phase = @latest_answered_phase(source, target)
+  var known = KnownLegs()
+  var phase = @latest_answered_phase(source, target, edit known)
   var span = phase.answered()
 
   // While the span goes back to the start of a phase, the phase before may carry it on.
@@ -28,7 +29,7 @@ pub fn Tree.span(self, source: Str, target: Str) -> Span fails LookupError {
     decreases phase.start - earliest
 
     before = phase.start - 1
-    phase = @phase(source, target, before)
+    phase = @phase(source, target, before, edit known)
     earlier = phase.answered()
     if not earlier.has(moment(before)) { break }
     span = spans.with_ends(earlier.first(), span.last())
@@ -44,7 +45,7 @@ data Phase { start: Tick, span: Span? }
 fn Phase.answered(self) -> Span { @span else :empty }
 
 // Returns the latest phase in which a lookup can be answered, or else the earliest of all.
-fn Tree.latest_answered_phase(self, source: Str, target: Str) -> Phase {
+fn Tree.latest_answered_phase(self, source: Str, target: Str, edit known: KnownLegs) -> Phase {
   claim succeeds == any time: Tick { @are_connected(source, target, time) }
   claim if fails error { @says_why_apart(error, source, target, latest) }
   claim if succeeds { @ends_with(result.answered(), source, target) }
@@ -54,7 +55,7 @@ fn Tree.latest_answered_phase(self, source: Str, target: Str) -> Phase {
   }
 
   spec var now: Tick = latest
-  var phase = @phase(source, target, latest)
+  var phase = @phase(source, target, latest, edit known)
   var is_connected = phase.span is not none
   while phase.answered() is :empty and phase.start > earliest {
     invariant @is_phase(phase, source, target, now)
@@ -67,7 +68,7 @@ fn Tree.latest_answered_phase(self, source: Str, target: Str) -> Phase {
     decreases phase.start - earliest
 
     spec now = phase.start - 1
-    phase = @phase(source, target, phase.start - 1)
+    phase = @phase(source, target, phase.start - 1, edit known)
     if phase.span is not none { is_connected = true }
   }
 
@@ -75,7 +76,7 @@ fn Tree.latest_answered_phase(self, source: Str, target: Str) -> Phase {
   phase
 }
 
-fn Tree.phase(self, source: Str, target: Str, now: Tick) -> Phase {
+fn Tree.phase(self, source: Str, target: Str, now: Tick, edit known: KnownLegs) -> Phase {
   claim succeeds == (@knows(source) and @knows(target))
   claim if fails error { @says_why_apart(error, source, target, latest) }
   claim if succeeds { @is_phase(result, source, target, now) }
@@ -87,97 +88,18 @@ fn Tree.phase(self, source: Str, target: Str, now: Tick) -> Phase {
     succeeds and result.start == earliest
   }
 
-  source_id = @id(source)
-  target_id = @id(target)
-  if @forest.route(source_id, target_id, now) is some(route) {
-    phase = Phase { start: @phase_start(route, now), span: @route_span(route, now) }
-    proof route_makes_phase(self, route, phase, source, target, now)
-    return phase
-  }
+  way = @way(@id(source), @id(target), now, edit known)
+  links = way.links
+  if way.ancestor is none { return Phase { start: links.start, span: none } }
 
-  (_, source_start) = @forest.root(source_id, now)
-  (_, target_start) = @forest.root(target_id, now)
-  Phase { start: max(source_start, target_start), span: none }
-}
-
-// A phase starts after the route's last handover and its last dropout. But while one link is silent
-// nothing is answered, so it takes in all of that time, whatever dropouts the others had.
-fn Tree.phase_start(self, route: Route, now: Tick) -> Tick {
-  proved require @forest.has_links(route, now)
-  claim @forest.route_start(route, now) <= result <= now
-  claim every time: Tick {
-    if time <= now and @keeps_stretches(route, time, now) {
-      result <= max(time, @forest.route_start(route, now))
-    }
-  }
-
-  claim every time: Moment {
-    if result <= tick(time) <= now {
-      @keeps_stretches(route, tick(time), now) or @first_gap(route, time) is not none
-    }
-  }
-
-  both = @shared_activity(route.from_source, now).join(@shared_activity(route.from_target, now))
-  max(@forest.route_start(route, now), min(both.resumed, both.silent))
-}
-
-// What some links have been doing, up to a time. Their last dropout to end did so at `resumed`, and
-// one of them has answered nothing from `silent` on.
-data Activity { resumed: Tick = earliest, silent: Tick = latest }
-
-fn Activity.join(self, other: Activity) -> Activity {
-  Activity { resumed: max(@resumed, other.resumed), silent: min(@silent, other.silent) }
-}
-
-fn Tree.shared_activity(self, ids: [Size], now: Tick) -> Activity {
-  proved require every id in ids { @forest.parent(id, now) is not none }
-  claim result.resumed <= now
-  claim every time: Tick {
-    if time <= now {
-      (time >= result.resumed) == every id in ids { @is_same_stretch(id, time, now) }
-    }
-  }
-
-  claim every time: Moment {
-    if result.silent <= tick(time) <= now {
-      any id in ids { @is_silent(id, now, time) }
-    }
-  }
-
-  var all = Activity {}
-  for id in ids { all = all.join(@link_activity(id, now)) }
-  all
-}
-
-fn Tree.link_activity(self, id: Size, now: Tick) -> Activity {
-  proved require @forest.parent(id, now) is not none
-  claim result.resumed <= now
-  claim every time: Tick {
-    if time <= now { (time >= result.resumed) == @is_same_stretch(id, time, now) }
-  }
-
-  claim every time: Moment {
-    if result.silent <= tick(time) <= now { @is_silent(id, now, time) }
-  }
-
-  place = @forest.timelines[id].find(now) else never
-  :moving(known) = @frames[id].motions[place] else return Activity {}
-  (first, last) = known.stretch(now)
-  Activity {
-    resumed: if first > known.first() { tick(first) } else { earliest },
-    silent: if now < tick(first) { earliest } else { tick(last) + 1 },
-  }
+  // A phase starts after the route's last handover and its last dropout. But while one link is
+  // silent nothing is answered, so it takes in all of that time, whatever dropouts the others had.
+  Phase { start: max(links.start, min(links.resumed, links.silent)), span: links.span }
 }
 
 // Whether the link that a frame has now has no pose to give for that moment.
 spec fn Tree.is_silent(self, id: Size, now: Tick, time: Moment) -> Bool {
   @motion_of(id, now) is some(:moving(known)) and not known.covers(time)
-}
-
-// Whether none of the route's links has a dropout that ends between the two times.
-spec fn Tree.keeps_stretches(self, route: Route, other: Tick, now: Tick) -> Bool {
-  (every id in route.from_source { @is_same_stretch(id, other, now) })
-    and every id in route.from_target { @is_same_stretch(id, other, now) }
 }
 
 // Whether the frames are connected as they are now from the phase's start, and its span says when
