@@ -120,3 +120,113 @@ proof fn climb_is_rising(forest: Forest, nodes: [Size], start: Size, top: Size, 
     climb_is_rising(forest, nodes[1..], parent, top, time)
   }
 }
+
+// The ancestors of a node are in a line, and the nearer of two is the deeper.
+pub proof fn ancestors_are_in_line(forest: Forest, node: Size, other: Size, time: Tick) {
+  require forest.contains(other, node, time)
+  decreases forest.rank(node, time)
+  claim every upper: Size {
+    forest.contains(upper, other, time)
+      == (forest.contains(upper, node, time)
+        and forest.ancestor_count(upper, time) <= forest.ancestor_count(other, time))
+  }
+
+  claim every lower: Size {
+    if forest.contains(lower, node, time)
+        and forest.ancestor_count(lower, time) >= forest.ancestor_count(other, time) {
+      forest.contains(other, lower, time)
+    }
+  }
+
+  prove every upper: Size {
+    if forest.contains(upper, node, time) and upper != node {
+      forest.ancestor_count(upper, time) < forest.ancestor_count(node, time)
+    }
+  } by {
+    ancestors_are_shallower(forest, upper, node, time)
+  }
+
+  if other != node and forest.parent(node, time) is some(parent) {
+    ancestors_are_in_line(forest, parent, other, time)
+  }
+}
+
+// The way up to `top` is the same whenever its nodes have the same parents.
+pub proof fn climb_lasts(forest: Forest, node: Size, top: Size, time: Tick, other: Tick) {
+  require forest.contains(top, node, time)
+  require every link: Size {
+    if forest.is_between(link, node, top, time) {
+      forest.parent(link, other) == forest.parent(link, time)
+    }
+  }
+
+  decreases forest.rank(node, time)
+  claim forest.contains(top, node, other)
+  claim forest.ancestor_count(node, other) - forest.ancestor_count(top, other)
+    == forest.ancestor_count(node, time) - forest.ancestor_count(top, time)
+  claim every link: Size {
+    forest.is_between(link, node, top, other) == forest.is_between(link, node, top, time)
+  }
+
+  if node != top and forest.parent(node, time) is some(parent) {
+    no_node_is_its_own_ancestor(forest, node, time)
+    ancestors_are_in_line(forest, parent, top, time)
+    prove forest.is_between(node, node, top, time)
+    climb_lasts(forest, parent, top, time, other)
+    no_node_is_its_own_ancestor(forest, node, other)
+    ancestors_are_in_line(forest, parent, top, other)
+  }
+}
+
+// So is the way between any two nodes, whether or not they meet.
+pub proof fn way_lasts(forest: Forest, top: Size?, a: Size, b: Size, time: Tick, other: Tick) {
+  require forest.meet_at(top, a, b, time)
+  require every link: Size {
+    if forest.is_between(link, a, b, time) {
+      forest.parent(link, other) == forest.parent(link, time)
+    }
+  }
+
+  claim forest.meet_at(top, a, b, other)
+  claim every link: Size {
+    forest.is_between(link, a, b, other) == forest.is_between(link, a, b, time)
+  }
+
+  if top is some(ancestor) {
+    prove forest.contains(ancestor, ancestor, time)
+    climb_lasts(forest, a, ancestor, time, other)
+    climb_lasts(forest, b, ancestor, time, other)
+    ancestors_are_in_line(forest, a, ancestor, other)
+    ancestors_are_in_line(forest, b, ancestor, other)
+    prove every link: Size {
+      not (forest.is_between(link, a, ancestor, time)
+        and forest.is_between(link, b, ancestor, time))
+    }
+  } else {
+    ancestors_carry_over(forest, time, forest, other, a)
+    ancestors_carry_over(forest, time, forest, other, b)
+  }
+}
+
+pub proof fn other_roots_never_meet(
+  forest: Forest,
+  a: Size,
+  b: Size,
+  tops: (Size, Size),
+  time: Tick,
+) {
+  require forest.contains(tops.0, a, time) and forest.parent(tops.0, time) is none
+  require forest.contains(tops.1, b, time) and forest.parent(tops.1, time) is none
+  require tops.0 != tops.1
+  claim forest.meet_at(none, a, b, time)
+
+  ancestors_are_in_line(forest, a, tops.0, time)
+  ancestors_are_in_line(forest, b, tops.1, time)
+  prove every node: Size {
+    not (forest.contains(node, a, time) and forest.contains(node, b, time))
+  } by {
+    if forest.contains(node, a, time) and forest.contains(node, b, time) {
+      there_is_one_root(forest, tops.0, tops.1, node, time)
+    }
+  }
+}

@@ -33,7 +33,7 @@ pub spec fn Forest.is_steady(self, node: Size, other: Tick, time: Tick) -> Bool 
   node >= @timelines.size or @timelines[node].place(other) == @timelines[node].place(time)
 }
 
-spec fn Forest.rank(self, node: Int, time: Tick) -> Int { @ranks.of(node, time) }
+pub spec fn Forest.rank(self, node: Int, time: Tick) -> Int { @ranks.of(node, time) }
 
 // Whether `upper` is `node` or one of its ancestors.
 pub spec fn Forest.contains(self, upper: Int, node: Int, time: Tick) -> Bool {
@@ -42,11 +42,24 @@ pub spec fn Forest.contains(self, upper: Int, node: Int, time: Tick) -> Bool {
   upper == node or (@parent(node, time) is some(parent) and @contains(upper, parent, time))
 }
 
-spec fn Forest.ancestor_count(self, node: Int, time: Tick) -> Int {
+pub spec fn Forest.ancestor_count(self, node: Int, time: Tick) -> Int {
   decreases @rank(node, time)
   claim result >= 0
 
   if @parent(node, time) is some(parent) { @ancestor_count(parent, time) + 1 } else { 0 }
+}
+
+// Whether the link from `node` to its parent is on the way from `a` to `b`.
+pub spec fn Forest.is_between(self, node: Size, a: Size, b: Size, time: Tick) -> Bool {
+  @contains(node, a, time) != @contains(node, b, time)
+}
+
+// Whether `top` is the nearest ancestor that two nodes have in common, or none if there's none.
+pub spec fn Forest.meet_at(self, top: Size?, a: Size, b: Size, time: Tick) -> Bool {
+  every node: Size {
+    (@contains(node, a, time) and @contains(node, b, time))
+      == (top is some(ancestor) and @contains(node, ancestor, time))
+  }
 }
 
 // Whether `nodes` goes from `start` up to just below `top`, one parent at a time.

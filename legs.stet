@@ -43,6 +43,8 @@ fn Activity.join(self, other: Activity) -> Activity {
 data Leg { top: Size, length: Size = 0, links: Activity = Activity {} }
 
 fn Leg.then(self, next: Leg) -> Leg {
+  claim result.is_sum_of(self, next)
+
   length = Size.of(@length + next.length) else panic("no tree is that deep")
   Leg { top: next.top, length, links: @links.join(next.links) }
 }
@@ -56,12 +58,20 @@ data Way { ancestor: Size?, links: Activity }
 
 fn Tree.way(self, source: Size, target: Size, now: Tick, edit known: KnownLegs) -> Way {
   proved require source < @frames.size and target < @frames.size
+  proved require @are_legs(known)
+  claim terminates
+  claim @are_legs(known) and @is_way(result, source, target, now)
 
   // Longer legs are tried until two meet, so the work doesn't depend on how much is above the way.
   var level: Level = 0
   var up = @leg(source, level, now, edit known), down = @leg(target, level, now, edit known)
   while up.top != down.top {
+    invariant @are_legs(known)
+    invariant @is_leg(up, source, level, now) and @is_leg(down, target, level, now)
+    decreases top_level - level
+
     if @forest.is_root(up.top, now) and @forest.is_root(down.top, now) {
+      proof legs_stay_apart(self, up, down, source, target, now)
       return Way { ancestor: none, links: up.links.join(down.links) }
     }
 
@@ -75,37 +85,58 @@ fn Tree.way(self, source: Size, target: Size, now: Tick, edit known: KnownLegs) 
   lead = up.length - down.length
   var left = Leg { top: source }, right = Leg { top: target }
   while left.top != right.top {
+    invariant @are_legs(known)
+    invariant @is_climb(left, source, now) and @is_climb(right, target, now)
+    invariant @is_leg(up, left.top, level, now) and @is_leg(down, right.top, level, now)
+    invariant @stays_below(left.top, source, target, now)
+      and @stays_below(right.top, source, target, now)
+    decreases level + @forest.ancestor_count(left.top, now) + @forest.ancestor_count(right.top, now)
+
     if up.top == down.top and up.length > 0 and down.length > 0 and level > 0 {
       level -= 1
       up = @leg(left.top, level, now, edit known)
       down = @leg(right.top, level, now, edit known)
     } else if up.length > 0 and left.length + up.length - lead <= right.length + down.length {
+      proof deeper_leg_is_safe(self, up, down, left.top, right.top, source, target, level, now)
+      proof climbs_join(self, left, up, source, now)
       left = left.then(up)
       up = @leg(left.top, level, now, edit known)
     } else {
+      proof deeper_leg_is_safe(self, down, up, right.top, left.top, target, source, level, now)
+      proof climbs_join(self, right, down, target, now)
       right = right.then(down)
       down = @leg(right.top, level, now, edit known)
     }
   }
 
+  proof climbs_meet(self, left, right, source, target, now)
   Way { ancestor: left.top, links: left.links.join(right.links) }
 }
 
 // Returns the links up to the frame's nearest ancestor that's at least as high as `level`, or else
 // to its root.
 fn Tree.leg(self, id: Size, level: Level, now: Tick, edit known: KnownLegs) -> Leg {
-  proved require id < @frames.size
+  proved require id < @frames.size and @are_legs(known)
+  decreases level
+  claim terminates
+  claim @are_legs(known) and @is_leg(result, id, level, now)
 
   if level == 0 or @forest.is_root(id, now) { return @link_leg(id, now) }
 
   if known.get((id, level)) is some((kept, time))
       and max(kept.links.start, kept.links.resumed) <= now <= time {
+    proof leg_lasts(self, kept, id, level, time, now)
     return kept
   }
 
   var leg = @leg(id, level - 1, now, edit known)
   while height(leg.top) < level and not @forest.is_root(leg.top, now) {
-    leg = leg.then(@leg(leg.top, level - 1, now, edit known))
+    invariant @are_legs(known) and @is_start_of_leg(leg, id, level, now)
+    decreases @forest.ancestor_count(leg.top, now)
+
+    next = @leg(leg.top, level - 1, now, edit known)
+    proof leg_grows(self, leg, next, id, level, now)
+    leg = leg.then(next)
   }
 
   if leg.length >= shortest_kept { known[(id, level)] = (leg, now) }
@@ -115,7 +146,11 @@ fn Tree.leg(self, id: Size, level: Level, now: Tick, edit known: KnownLegs) -> L
 // Returns the frame's own link, or no link if it's a root.
 fn Tree.link_leg(self, id: Size, now: Tick) -> Leg {
   proved require id < @frames.size
+  claim every level: Level {
+    if level == 0 or @forest.parent(id, now) is none { @is_leg(result, id, level, now) }
+  }
 
+  proof one_link_is_between(self, id, now)
   place = @forest.timelines[id].find(now) else return Leg { top: id }
   term = @forest.timelines[id].terms[place]
   var link = Activity { start: term.start, span: @forest.timelines[id].span(place) }
@@ -127,4 +162,115 @@ fn Tree.link_leg(self, id: Size, now: Tick) -> Leg {
   }
 
   Leg { top: term.parent, length: 1, links: link }
+}
+
+spec fn Leg.is_sum_of(self, first: Leg, next: Leg) -> Bool {
+  @top == next.top
+    and @length == first.length + next.length
+    and @links == first.links.join(next.links)
+}
+
+spec fn Tree.are_legs(self, known: KnownLegs) -> Bool {
+  every key, value in known { @is_leg(value.0, key.0, key.1, value.1) }
+}
+
+spec fn Tree.is_leg(self, leg: Leg, id: Size, level: Level, now: Tick) -> Bool {
+  @is_start_of_leg(leg, id, level, now)
+    and (height(leg.top) >= level or @forest.parent(leg.top, now) is none)
+}
+
+// Whether the leg has the frame's own link, if there is one, and passes no frame that high.
+spec fn Tree.is_start_of_leg(self, leg: Leg, id: Size, level: Level, now: Tick) -> Bool {
+  @is_climb(leg, id, now)
+    and (leg.length == 0) == (@forest.parent(id, now) is none)
+    and every other: Size {
+      if other != id and @forest.is_between(other, id, leg.top, now) { height(other) < level }
+    }
+}
+
+// Whether the leg is the way up from that frame to its top.
+spec fn Tree.is_climb(self, leg: Leg, id: Size, now: Tick) -> Bool {
+  leg.top < @frames.size
+    and @forest.contains(leg.top, id, now)
+    and leg.length == @forest.ancestor_count(id, now) - @forest.ancestor_count(leg.top, now)
+    and @is_activity(leg.links, id, leg.top, now)
+}
+
+// Whether the frame is at or below each ancestor that the other two have in common.
+spec fn Tree.stays_below(self, id: Size, a: Size, b: Size, now: Tick) -> Bool {
+  every upper: Size {
+    if @forest.contains(upper, a, now) and @forest.contains(upper, b, now) {
+      @forest.contains(upper, id, now)
+    }
+  }
+}
+
+spec fn Tree.is_way(self, way: Way, source: Size, target: Size, now: Tick) -> Bool {
+  @forest.meet_at(way.ancestor, source, target, now)
+    and @is_start(way.links.start, source, target, now)
+    and if way.ancestor is some(top) {
+      top < @frames.size and @is_activity(way.links, source, target, now)
+    }
+}
+
+// Whether that's what the links between two frames have been doing.
+spec fn Tree.is_activity(self, links: Activity, a: Size, b: Size, now: Tick) -> Bool {
+  @is_start(links.start, a, b, now)
+    and @is_resumption(links.resumed, a, b, now)
+    and @is_silence(links.silent, a, b, now)
+    and @is_shared_span(links.span, a, b, now)
+}
+
+spec fn Tree.is_start(self, start: Tick, a: Size, b: Size, now: Tick) -> Bool {
+  start <= now and every time: Tick {
+    if time <= now {
+      (time >= start) == every id: Size {
+        if @forest.is_between(id, a, b, now) { @forest.is_steady(id, time, now) }
+      }
+    }
+  }
+}
+
+spec fn Tree.is_resumption(self, resumed: Tick, a: Size, b: Size, now: Tick) -> Bool {
+  resumed <= now and every time: Tick {
+    if time <= now {
+      (time >= resumed) == every id: Size {
+        if @forest.is_between(id, a, b, now) { @is_same_stretch(id, time, now) }
+      }
+    }
+  }
+}
+
+spec fn Tree.is_silence(self, silent: Tick, a: Size, b: Size, now: Tick) -> Bool {
+  every time: Moment {
+    if silent <= tick(time) <= now {
+      any id: Size {
+        @forest.is_between(id, a, b, now) and @is_silent(id, now, time)
+      }
+    }
+  }
+}
+
+spec fn Tree.is_shared_span(self, span: Span, a: Size, b: Size, now: Tick) -> Bool {
+  has_no_start = every id: Size {
+    if @forest.is_between(id, a, b, now) { @is_open_before(id, now) }
+  }
+
+  has_no_end = every id: Size {
+    if @forest.is_between(id, a, b, now) { @is_open_after(id, now) }
+  }
+
+  span.is_tidy()
+    and span.has_no_start() == has_no_start
+    and span.has_no_end() == has_no_end
+    and every time: Moment {
+      span.has(time) == every id: Size {
+        if @forest.is_between(id, a, b, now) { @serves(id, now, time) }
+      }
+    }
+}
+
+// Whether the link that a frame has now has no pose to give for that moment.
+spec fn Tree.is_silent(self, id: Size, now: Tick, time: Moment) -> Bool {
+  @motion_of(id, now) is some(:moving(known)) and not known.covers(time)
 }

@@ -2,7 +2,7 @@
 
 pub module
 
-part handovers, forgetting, limits, queries, stretches, legs, laws, lemmas
+part handovers, forgetting, limits, queries, stretches, legs, laws, lemmas, leg_lemmas
 
 must only panic explicitly
 

@@ -25,6 +25,7 @@ pub fn Tree.span(self, source: Str, target: Str) -> Span fails LookupError {
 
   // While the span goes back to the start of a phase, the phase before may carry it on.
   while phase.start > earliest and span.first().map(tick) == phase.start {
+    invariant @are_legs(known)
     invariant @ends_with(span, source, target) and @is_whole_within(span, phase, source, target)
     decreases phase.start - earliest
 
@@ -46,6 +47,8 @@ fn Phase.answered(self) -> Span { @span else :empty }
 
 // Returns the latest phase in which a lookup can be answered, or else the earliest of all.
 fn Tree.latest_answered_phase(self, source: Str, target: Str, edit known: KnownLegs) -> Phase {
+  proved require @are_legs(known)
+  claim @are_legs(known)
   claim succeeds == any time: Tick { @are_connected(source, target, time) }
   claim if fails error { @says_why_apart(error, source, target, latest) }
   claim if succeeds { @ends_with(result.answered(), source, target) }
@@ -58,7 +61,7 @@ fn Tree.latest_answered_phase(self, source: Str, target: Str, edit known: KnownL
   var phase = @phase(source, target, latest, edit known)
   var is_connected = phase.span is not none
   while phase.answered() is :empty and phase.start > earliest {
-    invariant @is_phase(phase, source, target, now)
+    invariant @are_legs(known) and @is_phase(phase, source, target, now)
     invariant is_connected
       == any time: Tick { time >= phase.start and @are_connected(source, target, time) }
     invariant every time: Moment {
@@ -77,6 +80,8 @@ fn Tree.latest_answered_phase(self, source: Str, target: Str, edit known: KnownL
 }
 
 fn Tree.phase(self, source: Str, target: Str, now: Tick, edit known: KnownLegs) -> Phase {
+  proved require @are_legs(known)
+  claim @are_legs(known)
   claim succeeds == (@knows(source) and @knows(target))
   claim if fails error { @says_why_apart(error, source, target, latest) }
   claim if succeeds { @is_phase(result, source, target, now) }
@@ -89,17 +94,15 @@ fn Tree.phase(self, source: Str, target: Str, now: Tick, edit known: KnownLegs) 
   }
 
   way = @way(@id(source), @id(target), now, edit known)
-  links = way.links
-  if way.ancestor is none { return Phase { start: links.start, span: none } }
-
-  // A phase starts after the route's last handover and its last dropout. But while one link is
-  // silent nothing is answered, so it takes in all of that time, whatever dropouts the others had.
-  Phase { start: max(links.start, min(links.resumed, links.silent)), span: links.span }
+  proof way_makes_phase(self, way, source, target, now)
+  way.phase()
 }
 
-// Whether the link that a frame has now has no pose to give for that moment.
-spec fn Tree.is_silent(self, id: Size, now: Tick, time: Moment) -> Bool {
-  @motion_of(id, now) is some(:moving(known)) and not known.covers(time)
+// A phase starts after the route's last handover and its last dropout. But while one link is silent
+// nothing is answered, so it takes in all of that time, whatever dropouts the others had.
+fn Way.phase(self) -> Phase {
+  if @ancestor is none { return Phase { start: @links.start, span: none } }
+  Phase { start: max(@links.start, min(@links.resumed, @links.silent)), span: @links.span }
 }
 
 // Whether the frames are connected as they are now from the phase's start, and its span says when

@@ -1,0 +1,333 @@
+// Steps in the proofs about legs, and the ways and phases that are made of them.
+
+part of posetree
+
+proof fn one_link_is_between(tree: Tree, id: Size, now: Tick) {
+  claim if tree.forest.parent(id, now) is some(parent) {
+    every other: Size {
+      tree.forest.is_between(other, id, parent, now) == (other == id)
+    }
+  }
+
+  forest.no_node_is_its_own_ancestor(tree.forest, id, now)
+}
+
+// The links between `a` and `c` are those of the two parts.
+proof fn activities_join(
+  tree: Tree,
+  first: Activity,
+  next: Activity,
+  a: Size,
+  b: Size,
+  c: Size,
+  now: Tick,
+) {
+  require tree.is_activity(first, a, b, now) and tree.is_activity(next, b, c, now)
+  require every id: Size {
+    tree.forest.is_between(id, a, c, now)
+      == (tree.forest.is_between(id, a, b, now) or tree.forest.is_between(id, b, c, now))
+  }
+
+  claim tree.is_activity(first.join(next), a, c, now)
+}
+
+proof fn climbs_join(tree: Tree, first: Leg, next: Leg, id: Size, now: Tick) {
+  require tree.is_climb(first, id, now) and tree.is_climb(next, first.top, now)
+  claim tree.forest.contains(next.top, id, now)
+  claim tree.is_activity(first.links.join(next.links), id, next.top, now)
+
+  forest.ancestors_are_in_line(tree.forest, id, first.top, now)
+  forest.ancestors_are_in_line(tree.forest, first.top, next.top, now)
+  activities_join(tree, first.links, next.links, id, first.top, next.top, now)
+}
+
+proof fn leg_grows(tree: Tree, leg: Leg, next: Leg, id: Size, level: Level, now: Tick) {
+  require level > 0 and height(leg.top) < level
+  require tree.is_start_of_leg(leg, id, level, now) and tree.is_leg(next, leg.top, level - 1, now)
+  claim every whole: Leg {
+    if whole.is_sum_of(leg, next) { tree.is_start_of_leg(whole, id, level, now) }
+  }
+
+  climbs_join(tree, leg, next, id, now)
+}
+
+// A leg is the same at an earlier time, if no link of it has started or resumed since then.
+proof fn leg_lasts(tree: Tree, leg: Leg, id: Size, level: Level, time: Tick, now: Tick) {
+  require tree.is_leg(leg, id, level, time)
+    and max(leg.links.start, leg.links.resumed) <= now <= time
+  claim tree.is_leg(leg, id, level, now)
+
+  prove every link: Size {
+    if tree.forest.is_between(link, id, leg.top, time) {
+      tree.forest.is_steady(link, now, time) and tree.is_same_stretch(link, now, time)
+    }
+  }
+
+  forest.climb_lasts(tree.forest, id, leg.top, time, now)
+  activity_lasts(tree, leg.links, id, leg.top, time, now)
+  prove if tree.forest.parent(leg.top, time) is none { tree.forest.parent(leg.top, now) is none }
+  forest.ancestors_are_in_line(tree.forest, id, leg.top, time)
+  prove leg.length == 0 or tree.forest.is_between(id, id, leg.top, time)
+}
+
+proof fn activity_lasts(tree: Tree, links: Activity, a: Size, b: Size, time: Tick, now: Tick) {
+  require tree.is_activity(links, a, b, time) and max(links.start, links.resumed) <= now <= time
+  require every id: Size {
+    tree.forest.is_between(id, a, b, now) == tree.forest.is_between(id, a, b, time)
+  }
+
+  claim tree.is_activity(links, a, b, now)
+
+  prove every id: Size {
+    if tree.forest.is_between(id, a, b, time) {
+      tree.forest.is_steady(id, now, time) and tree.is_same_stretch(id, now, time)
+    }
+  }
+
+  prove every id: Size {
+    if tree.forest.is_between(id, a, b, time) {
+      identical(tree.motion_of(id, now), tree.motion_of(id, time))
+        and tree.is_open_before(id, now) == tree.is_open_before(id, time)
+        and tree.is_open_after(id, now) == tree.is_open_after(id, time)
+    }
+  }
+
+  prove every id: Size, other: Tick {
+    if tree.forest.is_between(id, a, b, time) {
+      tree.is_same_stretch(id, other, now) == tree.is_same_stretch(id, other, time)
+        and tree.forest.is_steady(id, other, now) == tree.forest.is_steady(id, other, time)
+    }
+  }
+
+  prove every id: Size, other: Moment {
+    if tree.forest.is_between(id, a, b, time) {
+      tree.serves(id, now, other) == tree.serves(id, time, other)
+        and tree.is_silent(id, now, other) == tree.is_silent(id, time, other)
+    }
+  }
+}
+
+proof fn legs_stay_apart(tree: Tree, up: Leg, down: Leg, source: Size, target: Size, now: Tick) {
+  require tree.is_climb(up, source, now) and tree.forest.parent(up.top, now) is none
+  require tree.is_climb(down, target, now) and tree.forest.parent(down.top, now) is none
+  require up.top != down.top
+  claim tree.is_way(Way { ancestor: none, links: up.links.join(down.links) }, source, target, now)
+
+  forest.other_roots_never_meet(tree.forest, source, target, (up.top, down.top), now)
+  prove every id: Size {
+    tree.forest.is_between(id, source, target, now)
+      == (id == up.top
+        or id == down.top
+        or tree.forest.is_between(id, source, up.top, now)
+        or tree.forest.is_between(id, target, down.top, now))
+  }
+
+  prove every time: Tick {
+    if time <= now {
+      tree.forest.is_steady(up.top, time, now) and tree.forest.is_steady(down.top, time, now)
+    }
+  }
+}
+
+// `leg` starts at `id`, which is above `a`, and `rival` at `other`, which is above `b`.
+proof fn deeper_leg_is_safe(
+  tree: Tree,
+  leg: Leg,
+  rival: Leg,
+  id: Size,
+  other: Size,
+  a: Size,
+  b: Size,
+  level: Level,
+  now: Tick,
+) {
+  spec shape = tree.forest
+
+  require tree.is_leg(leg, id, level, now) and tree.is_leg(rival, other, level, now) and id != other
+  require shape.contains(id, a, now) and shape.contains(other, b, now)
+  require tree.stays_below(id, a, b, now) and tree.stays_below(other, a, b, now)
+  require any top: Size { shape.contains(top, a, now) and shape.contains(top, b, now) }
+  require shape.ancestor_count(leg.top, now) >= shape.ancestor_count(rival.top, now)
+  require leg.top != rival.top or (leg.length > 0 and (level == 0 or rival.length == 0))
+
+  claim leg.length > 0 and tree.stays_below(leg.top, a, b, now)
+
+  prove every top: Size {
+    if shape.contains(top, a, now) and shape.contains(top, b, now) {
+      leg.length > 0 and shape.contains(top, leg.top, now)
+    }
+  } by {
+    leg_stops_in_time(tree, leg, rival, id, other, top, level, now)
+  }
+}
+
+proof fn leg_stops_in_time(
+  tree: Tree,
+  leg: Leg,
+  rival: Leg,
+  id: Size,
+  other: Size,
+  top: Size,
+  level: Level,
+  now: Tick,
+) {
+  spec shape = tree.forest
+
+  require tree.is_leg(leg, id, level, now) and tree.is_leg(rival, other, level, now) and id != other
+  require shape.contains(top, id, now) and shape.contains(top, other, now)
+  require shape.ancestor_count(leg.top, now) >= shape.ancestor_count(rival.top, now)
+  require leg.top != rival.top or (leg.length > 0 and (level == 0 or rival.length == 0))
+
+  claim leg.length > 0 and shape.contains(top, leg.top, now)
+
+  forest.ancestors_are_in_line(shape, id, leg.top, now)
+  forest.ancestors_are_in_line(shape, id, top, now)
+  forest.ancestors_are_in_line(shape, other, rival.top, now)
+  forest.ancestors_are_in_line(shape, other, top, now)
+  forest.ancestors_are_in_line(shape, id, id, now)
+  forest.ancestors_are_in_line(shape, other, other, now)
+  prove if shape.contains(leg.top, other, now) and leg.top != other { leg.top == rival.top }
+}
+
+proof fn climbs_meet(tree: Tree, left: Leg, right: Leg, source: Size, target: Size, now: Tick) {
+  require tree.is_climb(left, source, now) and tree.is_climb(right, target, now)
+  require left.top == right.top and tree.stays_below(left.top, source, target, now)
+  claim tree.is_way(
+    Way { ancestor: left.top, links: left.links.join(right.links) },
+    source,
+    target,
+    now,
+  )
+
+  forest.ancestors_are_in_line(tree.forest, source, left.top, now)
+  forest.ancestors_are_in_line(tree.forest, target, left.top, now)
+  prove tree.forest.meet_at(left.top, source, target, now)
+  prove every id: Size {
+    tree.forest.is_between(id, left.top, target, now)
+      == tree.forest.is_between(id, target, left.top, now)
+  }
+
+  activities_join(tree, left.links, right.links, source, left.top, target, now)
+}
+
+proof fn way_makes_phase(tree: Tree, way: Way, source: Str, target: Str, now: Tick) {
+  require tree.ids.get(source) is some(a)
+    and tree.ids.get(target) is some(b)
+    and tree.is_way(way, a, b, now)
+
+  spec phase = way.phase()
+
+  claim tree.is_phase(phase, source, target, now)
+  claim if tree.are_connected(source, target, now) {
+    tree.is_span(phase.answered(), source, target, now)
+      and if tree.is_lasting(source, target, now) { phase.start == earliest }
+  }
+
+  if tree.ids.get(source) is some(a) and tree.ids.get(target) is some(b) {
+    prove every time: Tick {
+      if way.links.start <= time <= now {
+        tree.are_connected(source, target, time) == (way.ancestor is not none)
+      }
+    } by {
+      way_decides(tree, way, source, target, a, b, now, time)
+    }
+
+    if way.ancestor is not none {
+      way_has_span(tree, way, source, target, a, b, now)
+      prove every time: Moment {
+        if way.links.span.has(time) {
+          tick(time) >= phase.start and tree.can_look_up(source, target, time)
+        } else {
+          not (phase.start <= tick(time) <= now and tree.can_look_up(source, target, time))
+        }
+      } by {
+        span_decides(tree, way, source, target, a, b, now, time)
+      }
+    }
+  }
+}
+
+// While a way's links are in force, they're the route that a lookup takes.
+proof fn way_decides(
+  tree: Tree,
+  way: Way,
+  source: Str,
+  target: Str,
+  a: Size,
+  b: Size,
+  now: Tick,
+  time: Tick,
+) {
+  require tree.ids.get(source) == a
+    and tree.ids.get(target) == b
+    and tree.forest.meet_at(way.ancestor, a, b, now)
+  require if way.ancestor is some(top) { top < tree.frames.size }
+  require every id: Size {
+    if tree.forest.is_between(id, a, b, now) { tree.forest.is_steady(id, time, now) }
+  }
+
+  claim tree.are_connected(source, target, time) == (way.ancestor is not none)
+  claim every id, frame in tree.frames {
+    tree.is_on_route(frame.name, source, target, time) == tree.forest.is_between(id, a, b, now)
+  }
+
+  claim every id: Size {
+    if tree.forest.is_between(id, a, b, now) { id < tree.frames.size }
+  } by {
+    forest.ancestors_are_known(tree.forest, id, a, now)
+    forest.ancestors_are_known(tree.forest, id, b, now)
+  }
+
+  forest.way_lasts(tree.forest, way.ancestor, a, b, now, time)
+  if way.ancestor is some(top) { prove tree.forest.contains(top, top, time) }
+}
+
+proof fn way_has_span(tree: Tree, way: Way, source: Str, target: Str, a: Size, b: Size, now: Tick) {
+  require tree.ids.get(source) == a and tree.ids.get(target) == b
+  require tree.is_way(way, a, b, now) and way.ancestor is not none
+  claim tree.is_span(way.links.span, source, target, now)
+  claim if tree.is_lasting(source, target, now) {
+    way.links.start == earliest and way.links.resumed == earliest
+  }
+
+  way_decides(tree, way, source, target, a, b, now, now)
+  prove every id: Size {
+    if tree.is_lasting(source, target, now) and tree.forest.is_between(id, a, b, now) {
+      tree.forest.is_steady(id, earliest, now) and tree.is_same_stretch(id, earliest, now)
+    }
+  }
+}
+
+proof fn span_decides(
+  tree: Tree,
+  way: Way,
+  source: Str,
+  target: Str,
+  a: Size,
+  b: Size,
+  now: Tick,
+  time: Moment,
+) {
+  require tree.ids.get(source) == a and tree.ids.get(target) == b
+  require tree.is_way(way, a, b, now) and way.ancestor is not none
+  claim if way.links.span.has(time) {
+    tick(time) >= way.phase().start and tree.can_look_up(source, target, time)
+  } else {
+    not (way.phase().start <= tick(time) <= now and tree.can_look_up(source, target, time))
+  }
+
+  if way.links.span.has(time) or way.links.start <= tick(time) <= now {
+    way_decides(tree, way, source, target, a, b, now, tick(time))
+    prove tree.is_covered(source, target, time) == every id: Size {
+      if tree.forest.is_between(id, a, b, now) { tree.covers(id, time) }
+    }
+
+    prove every id: Size {
+      if tree.forest.is_between(id, a, b, now) {
+        tree.is_silent(id, now, time) != tree.covers(id, time)
+          and tree.serves(id, now, time)
+            == (tree.covers(id, time) and tree.is_same_stretch(id, tick(time), now))
+      }
+    }
+  }
+}
