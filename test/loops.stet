@@ -38,4 +38,28 @@ fn replay() {
   tree.hand_over("cart", "lid", at(59_999ms), :fixed)
 }
 
-fn main() { replay() }
+fn parcels(is_label_first: Bool) {
+  var tree = yard()
+  check_time(if is_label_first { "labeled parcels" } else { "parcels, then labels" }, () => {
+    for n in 0..50_000 {
+      tree.hand_over("cart", "zone {n % 2}", at(n * 1ms), :fixed)
+      if is_label_first { tree.fix("label {n}", "parcel {n}", shifted(0.0, 0.0, 1.0)) }
+      tree.fix("parcel {n}", "cart", shifted(0.0, 1.0))
+      if not is_label_first { tree.fix("label {n}", "parcel {n}", shifted(0.0, 0.0, 1.0)) }
+    }
+  })
+
+  check_place(tree, "label 0", "world", 1.5ms, shifted(2.0, 1.0, 1.0))
+  check(route(tree, "label 0", 1.5ms).contains("cart -> zone 1"), "a route")
+  check(tree.detach("zone 0"), "detaching")
+  tree.fix("zone 0", "label 0", shifted(0.0)) catch e {
+    return check(e.reason is :cycle, "a refusal")
+  }
+
+  panic("a loop was accepted")
+}
+
+fn main() {
+  replay()
+  for is_label_first in [true, false] { parcels(is_label_first) }
+}
