@@ -26,7 +26,7 @@ fn move(edit tree: Tree, edit rng: Rng, frame: Str, parent: Str, first: Int) {
 }
 
 // Long branches, of which a few links move, and then handovers that are roughly in time order.
-fn deep_tree(edit rng: Rng) -> Tree {
+fn deep_tree(edit rng: Rng, may_forget: Bool = true) -> Tree {
   var tree = Tree.new()
   tree.fix("1", "0", Pose.identity())
   for n in 2..frame_count {
@@ -43,7 +43,7 @@ fn deep_tree(edit rng: Rng) -> Tree {
   }
 
   if rng.below(3) == 0 { _ = tree.detach(any_frame(edit rng)) }
-  if rng.below(3) == 0 { tree.forget_before(instant(rng.below(dusk))) }
+  if may_forget and rng.below(3) == 0 { tree.forget_before(instant(rng.below(dusk))) }
   tree
 }
 
@@ -80,5 +80,30 @@ test "a span on a deep tree is the last run of moments that a lookup answers" (s
     has_ended = has_ended or (is_running and not answers)
     is_running = answers and not has_ended
     expect span.has(instant(time)) == is_running
+  }
+}
+
+test "a handover on a deep tree is refused as a cycle just when it would make one" (seed: u64) {
+  var rng = random.new(seed)
+  var tree = deep_tree(edit rng, may_forget: false)
+
+  // One frame is handed over again and again, and now and then another is.
+  often = any_frame(edit rng)
+  parents = List.filled_by(3, _ => any_frame(edit rng))
+  for time in 0..dusk by 3 {
+    frame = if rng.below(4) == 0 { any_frame(edit rng) } else { often }
+    parent = if rng.below(4) == 0 { often } else { parents[rng.below(3)] }
+    first = if tree.parent(frame) is none { dawn } else { time + 1 }
+    var would_loop = false
+    for later in first..=dusk {
+      would_loop = would_loop or lineage(tree, parent, later).has(frame)
+    }
+
+    tree.hand_over(frame, parent, instant(time), :fixed) catch e {
+      expect would_loop or e.reason is not :cycle
+      continue
+    }
+
+    expect not would_loop
   }
 }
