@@ -201,102 +201,26 @@ pub spec fn Forest.ever_contains(self, upper: Int, node: Int, first: Tick, last:
   any time: Tick { first <= time <= last and @contains(upper, node, time) }
 }
 
-// Whether `upper` is `node` or one of its ancestors at any time from `first` to `last`. It works
-// backward, and looks once at each stretch in which the way between the two stays the same.
-pub fn Forest.is_ever_above(self, upper: Size, node: Size, first: Tick, last: Tick) -> Bool {
-  proved require upper < @timelines.size and node < @timelines.size
-  claim terminates
-  claim result == @ever_contains(upper, node, first, last)
-
-  var time = last
-  while time >= first {
-    decreases time - earliest
-
-    start = @apart_since(upper, node, time) else return true
-    time = Tick.of(start - 1) else break
-  }
-
-  false
-}
-
-// Returns none if `upper` is at or above `node` at that time, and else a time since when it wasn't.
-fn Forest.apart_since(self, upper: Size, node: Size, time: Tick) -> Tick? {
-  proved require upper < @timelines.size and node < @timelines.size
-  claim (result is none) == @contains(upper, node, time)
-  claim if result is some(start) {
-    start <= time and every earlier: Tick {
-      if start <= earlier <= time { not @contains(upper, node, earlier) }
-    }
-  }
-
-  // A root can only be above a node by being its root, which is quicker to find than a route.
-  if @parent_at(upper, time) is not none and @route(upper, node, time) is some(route) {
-    if route.ancestor == upper { return none }
-
-    start = @route_start(route, time)
-    prove every earlier: Tick {
-      if start <= earlier <= time { not @contains(upper, node, earlier) }
-    } by {
-      route_carries_over(self, time, self, earlier, route, upper, node)
-    }
-
-    return start
-  }
-
-  (root, start) = @root(node, time)
-  if root == upper { none } else { start }
-}
-
-// Returns the node's root at that time, and since when its way up there has been the same.
-pub fn Forest.root(self, node: Size, time: Tick) -> (Size, Tick) {
+// Returns the node's root at that time.
+pub fn Forest.root(self, node: Size, time: Tick) -> Size {
   proved require node < @timelines.size
   claim terminates
-  claim result.0 < @timelines.size and result.1 <= time
-  claim @contains(result.0, node, time) and @parent(result.0, time) is none
-  claim every earlier: Tick, upper: Size {
-    if result.1 <= earlier <= time
-        and @contains(upper, node, earlier)
-        and @parent(upper, earlier) is none {
-      upper == result.0
-    }
-  }
+  claim result < @timelines.size
+  claim @contains(result, node, time) and @parent(result, time) is none
 
-  claim every earlier: Tick, upper: Size {
-    if result.1 <= earlier <= time {
-      @contains(upper, node, earlier) == @contains(upper, node, time)
-    }
-  }
-
-  var at = node, start: Tick = earliest
-  while @timelines[at].term_at(time) is some(term) {
-    invariant at < @timelines.size and start <= time
+  var at = node
+  while @parent_at(at, time) is some(parent) {
+    invariant at < @timelines.size
     invariant every upper: Size {
       if @contains(upper, at, time) { @contains(upper, node, time) }
     }
 
-    invariant every upper: Size {
-      if @contains(upper, node, time) and not @contains(upper, at, time) {
-        @parent(upper, time) is not none and @is_steady(upper, start, time)
-      }
-    }
-
     decreases @rank(at, time)
 
-    at = term.parent
-    start = max(start, term.start)
+    at = parent
   }
 
-  prove every earlier: Tick {
-    if start <= earlier <= time {
-      every upper: Size {
-        @contains(upper, node, earlier) == @contains(upper, node, time)
-      }
-    }
-  } by {
-    ancestors_carry_over(self, time, self, earlier, node)
-  }
-
-  (at, start)
+  at
 }
 
 // The way between two nodes. Each list climbs from its end of the route, and leaves out the
@@ -398,34 +322,6 @@ pub fn Forest.route(self, source: Size, target: Size, time: Tick) -> Route? {
     from_source: @climb(source, ancestor, time),
     from_target: @climb(target, ancestor, time),
   }
-}
-
-// Returns when the newest of a route's links came into force.
-pub fn Forest.route_start(self, route: Route, time: Tick) -> Tick {
-  proved require @has_links(route, time)
-  claim result <= time
-  claim every other: Tick {
-    if other <= time { @keeps_route(route, other, time) == (other >= result) }
-  }
-
-  max(@newest_start(route.from_source, time), @newest_start(route.from_target, time))
-}
-
-fn Forest.newest_start(self, nodes: [Size], time: Tick) -> Tick {
-  proved require every node in nodes { @parent(node, time) is not none }
-  claim result <= time and every other: Tick {
-    if other <= time {
-      (every node in nodes { @is_steady(node, other, time) }) == (other >= result)
-    }
-  }
-
-  var start: Tick = earliest
-  for node in nodes {
-    term = @timelines[node].term_at(time) else never
-    start = max(start, term.start)
-  }
-
-  start
 }
 
 // Whether the links that a route has at `time` are all in force at the other time too.

@@ -11,46 +11,6 @@ fn Forest.add_under(edit self, parent: Size?) {
   }
 }
 
-// Attaches the node, unless that would make a loop.
-fn Forest.offer(edit self, node: Size, parent: Size, start: Tick = earliest) -> Bool {
-  if @is_ever_above(node, parent, start, latest) { return false }
-  @attach(node, Term { start, parent })
-  true
-}
-
-fn Forest.parents(self, time: Tick = 0) -> List<Size?> {
-  @timelines.map(line => line.term_at(time)?.parent)
-}
-
-test "a node can't go under itself, its child or its grandchild" {
-  var forest = forest_of([none, 0, 1])
-  expect not forest.offer(0, each(0, 1, 2))
-  expect forest.parents() == [none, 0, 1]
-}
-
-test "a root can go under a node that was added after it" {
-  var forest = forest_of([none, 0, none, 2])
-  expect forest.offer(0, 3)
-  expect forest.parents() == [3, 0, none, 2]
-  expect not forest.offer(2, 1)
-}
-
-test "a node can't go under one that it will carry later, even for one tick" {
-  var forest = forest_of([none, 0, 0, 1])
-  expect forest.offer(1, 2, start: 10) and forest.offer(1, 0, start: 11)
-  expect not forest.offer(2, each(1, 3), start: each(5, 10))
-  expect forest.offer(2, 3, start: 11)
-  expect forest.parents(10) == [none, 2, 0, 1] and forest.parents(11) == [none, 0, 3, 1]
-}
-
-test "parents from different times don't add up to a loop" {
-  // 1 is under 2 only before 2 is under 3.
-  var forest = forest_of([none, 0, 0, 0])
-  expect forest.offer(1, 2, start: 5) and forest.offer(1, 0, start: 10)
-  expect forest.offer(2, 3, start: 10)
-  expect forest.offer(3, 1, start: 1)
-}
-
 // 0 has the children 1 and 5. 1 has 2 and 4, and 2 has 3. 6 stands alone.
 fn sample() -> Forest { forest_of([none, 0, 1, 2, 1, 0, none]) }
 
@@ -67,7 +27,7 @@ test "either end can be the ancestor, or both" {
 
 test "nodes under different roots have no route" {
   expect sample().route(3, 6, 0) is none and sample().route(6, 0, 0) is none
-  expect sample().root(3, 0).0 == 0 and sample().root(6, 0).0 == 6
+  expect sample().root(3, 0) == 0 and sample().root(6, 0) == 6
 }
 
 test "two branches of any lengths meet where they part, however much is above" {

@@ -2,7 +2,7 @@
 
 pub module
 
-part handovers, forgetting, limits, queries, stretches, legs, laws, lemmas, leg_lemmas
+part handovers, loops, forgetting, limits, queries, stretches, legs, laws, lemmas, leg_lemmas
 
 must only panic explicitly
 
@@ -268,50 +268,6 @@ fn Tree.start_link(edit self, id: Size, term: Term, take motion: Motion) {
   // Most frames only ever have one link, and a push would make room for several.
   edit motions = @frames[id].motions
   if motions.is_empty() { motions = Deque.of([motion]) } else { motions.push_back(motion) }
-}
-
-// Whether a link from one frame to another, from `start` on, would make a loop at any moment.
-fn Tree.closes_loop(self, id: Size, parent: Size, start: Tick) -> Bool {
-  proved require id < @frames.size and parent < @frames.size
-  claim result == @would_loop(@frames[id].name, @frames[parent].name, start)
-
-  if @forest.is_ever_above(id, parent, start, latest) { return true }
-
-  // The way up from the new parent may end at a forgotten link, which led to something of ours.
-  var checked = @horizon
-  while checked > start {
-    invariant not @loops_through_former(id, parent, checked)
-    decreases checked - earliest
-
-    last = checked - 1
-    (root, since) = @forest.root(parent, last)
-    checked = max(since, start)
-    if @carries_former_parent(id, root, checked, last) { return true }
-    prove every upper, frame in @frames {
-      every _, end in frame.former_parents {
-        every time: Tick {
-          if checked <= time <= min(last, end) and @forest.contains(upper, parent, time) {
-            upper == root
-          }
-        }
-      }
-    }
-  }
-
-  false
-}
-
-// Whether `id` is above a former parent of `other`, at a time from `first` to `last` when that
-// can't be under `other`.
-fn Tree.carries_former_parent(self, id: Size, other: Size, first: Tick, last: Tick) -> Bool {
-  proved require id < @frames.size and other < @frames.size
-  claim result == any former, end in @frames[other].former_parents {
-    @forest.ever_contains(id, former, first, min(last, end))
-  }
-
-  @frames[other].former_parents.any(
-    (former, end) => @forest.is_ever_above(id, former, first, min(last, end))
-  )
 }
 
 // Returns a frame's id, and adds it as a root if it's new.

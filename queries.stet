@@ -213,8 +213,8 @@ fn Tree.why_apart(self, source: Size, target: Size, now: Tick) -> LookupError {
   proved require source < @frames.size and target < @frames.size
   claim @says_why_apart(result, @frames[source].name, @frames[target].name, now)
 
-  (source_root, _) = @forest.root(source, now)
-  (target_root, _) = @forest.root(target, now)
+  source_root = @forest.root(source, now)
+  target_root = @forest.root(target, now)
   if (@dropped_link(source_root, now) else @dropped_link(target_root, now)) is some(miss) {
     return :outside_history(miss)
   }
