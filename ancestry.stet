@@ -230,3 +230,17 @@ pub proof fn other_roots_never_meet(
     }
   }
 }
+
+pub proof fn descendants_may_be_under(forest: Forest, search: Search, node: Size, time: Tick) {
+  require search.is_untied(forest.ties)
+  decreases forest.rank(node, time)
+  claim every upper: Size {
+    if forest.contains(upper, node, time) and search.may_be_under(forest.ties, upper) {
+      search.may_be_under(forest.ties, node)
+    }
+  }
+
+  if forest.parent(node, time) is some(parent) {
+    descendants_may_be_under(forest, search, parent, time)
+  }
+}

@@ -2,13 +2,22 @@
 
 part ancestry
 
+import ./ties { Search, Ties }
 import ./timeline { Term, Tick, Timeline, earliest, latest, tick }
 
 // The ranks exist only in proofs. At any one time every node outranks its parent, so no walk upward
-// can loop.
-pub type Forest { pub readonly timelines: List<Timeline>, ranks: ProofOnly<Ranks> }
-  claim every line in @timelines {
-    every term in line.terms { term.parent < @timelines.size }
+// can loop. A node keeps a tie to each parent that it has had, forgotten or not, until it's
+// detached.
+pub type Forest {
+  pub readonly timelines: List<Timeline>,
+  pub readonly ties: Ties,
+  ranks: ProofOnly<Ranks>,
+}
+  claim @ties.node_count() == @timelines.size
+  claim every node, line in @timelines {
+    every term in line.terms {
+      term.parent < @timelines.size and @ties.has(node, term.parent)
+    }
   }
 
   claim every node, line in @timelines {
@@ -98,12 +107,12 @@ proof fn ancestors_are_shallower(forest: Forest, upper: Int, node: Int, time: Ti
 pub fn Forest.new() -> Forest {
   claim result.timelines.is_empty()
 
-  Forest { timelines: [], ranks: proof_only(Ranks { values: [] }) }
+  Forest { timelines: [], ties: Ties.new(), ranks: proof_only(Ranks { values: [] }) }
 }
 
 // Adds a root.
 pub fn Forest.add(edit self) {
-  claim @timelines.size == old @timelines.size + 1
+  claim @timelines.size == old @timelines.size + 1 and @keeps_ties(old self, except: none)
   claim @timelines[old @timelines.size].terms.size == 0
   claim every node, line in old @timelines { identical(@timelines[node], line) }
   claim every upper: Size, node: Size, time: Tick {
@@ -111,6 +120,7 @@ pub fn Forest.add(edit self) {
   }
 
   @timelines.push(Timeline.new())
+  @ties.add_node()
 }
 
 // Puts `node` under the term's parent, from the term's start on.
@@ -119,7 +129,7 @@ pub fn Forest.attach(edit self, node: Size, term: Term) {
   proved require every known in @timelines[node].terms { known.start < term.start }
   proved require @timelines[node].terms.size > 0 or term.start == earliest
   proved require not @ever_contains(node, term.parent, term.start, latest)
-  claim @has_same_timelines(old self, except: node)
+  claim @has_same_timelines(old self, except: node) and @keeps_ties(old self, except: none)
   claim @timelines[node].is_extension_of((old @timelines)[node], term)
   claim every upper: Size, lower: Size, time: Tick {
     if @contains(upper, lower, time) and not (old self).contains(upper, lower, time) {
@@ -143,6 +153,7 @@ pub fn Forest.attach(edit self, node: Size, term: Term) {
   )
 
   @timelines[node].add(term)
+  @ties.tie(node, term.parent)
   @ranks = proof_only(Ranks { values: ranks })
 }
 
@@ -156,6 +167,7 @@ spec fn Forest.rank_after_attach(self, node: Int, term: Term, other: Int, at: In
 pub fn Forest.detach(edit self, node: Size) {
   proved require node < @timelines.size
   claim @has_same_timelines(old self, except: node) and @timelines[node].terms.size == 0
+  claim @keeps_ties(old self, except: node)
   claim every upper: Size, lower: Size, time: Tick {
     if @contains(upper, lower, time) { (old self).contains(upper, lower, time) }
   } by {
@@ -163,11 +175,12 @@ pub fn Forest.detach(edit self, node: Size) {
   }
 
   @timelines[node] = Timeline.new()
+  @ties.untie(node)
 }
 
 // Drops the terms that ended before `cutoff`. A node has no parent at the times that it forgets.
 pub fn Forest.forget_before(edit self, cutoff: Moment) {
-  claim @is_trimmed_from(old self, cutoff)
+  claim @is_trimmed_from(old self, cutoff) and identical(@ties, old @ties)
 
   for edit line in @timelines { line.forget_before(cutoff) }
 }
@@ -180,6 +193,12 @@ pub spec fn Forest.is_trimmed_from(self, whole: Forest, cutoff: Moment) -> Bool 
 pub spec fn Forest.has_same_timelines(self, other: Forest, except: Size) -> Bool {
   @timelines.size == other.timelines.size
     and every node, line in @timelines { node == except or identical(line, other.timelines[node]) }
+}
+
+pub spec fn Forest.keeps_ties(self, before: Forest, except: Size?) -> Bool {
+  every node: Size, parent: Size {
+    if node != except and before.ties.has(node, parent) { @ties.has(node, parent) }
+  }
 }
 
 pub fn Forest.parent_at(self, node: Size, time: Tick) -> Size? {

@@ -331,3 +331,43 @@ proof fn span_decides(
     }
   }
 }
+
+proof fn way_says_who_is_above(tree: Tree, way: Way, upper: Size, id: Size, now: Tick) {
+  require tree.is_way(way, upper, id, now)
+  claim every time: Tick {
+    if way.links.start <= time <= now {
+      tree.forest.contains(upper, id, time) == (way.ancestor == upper)
+    }
+  } by {
+    forest.way_lasts(tree.forest, way.ancestor, upper, id, now, time)
+    prove tree.forest.contains(upper, upper, time)
+    if way.ancestor is some(top) {
+      prove tree.forest.contains(top, top, time)
+      forest.ancestors_are_in_line(tree.forest, upper, top, time)
+    }
+  }
+}
+
+// A leg of the top level ends at the frame's root, and nothing else has been since the leg started.
+proof fn root_lasts(tree: Tree, leg: Leg, id: Size, now: Tick) {
+  require tree.is_leg(leg, id, top_level, now)
+  claim every time: Tick {
+    if leg.links.start <= time <= now {
+      tree.forest.contains(leg.top, id, time) and every upper: Size {
+        if tree.forest.contains(upper, id, time) and tree.forest.parent(upper, time) is none {
+          upper == leg.top
+        }
+      }
+    }
+  } by {
+    forest.climb_lasts(tree.forest, id, leg.top, now, time)
+    prove tree.forest.parent(leg.top, time) is none
+    prove every upper: Size {
+      if tree.forest.contains(upper, id, time) and tree.forest.parent(upper, time) is none {
+        upper == leg.top
+      }
+    } by {
+      forest.there_is_one_root(tree.forest, upper, leg.top, id, time)
+    }
+  }
+}

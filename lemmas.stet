@@ -574,3 +574,20 @@ proof fn handover_keeps_poses(before: Tree, after: Tree, frame: Str, parent: Str
     if time > end { not before.has_forgotten(frame, time) }
   }
 }
+
+// A forgotten link keeps its tie, so even a loop through one is a run of ties.
+proof fn untied_frames_make_no_loop(tree: Tree, search: Search, start: Tick) {
+  require search.is_untied(tree.forest.ties)
+  claim not tree.forest.ever_contains(search.upper, search.lower, start, latest)
+  claim not tree.loops_through_former(search.upper, search.lower, start)
+
+  prove every node: Size, time: Tick {
+    every upper: Size {
+      if tree.forest.contains(upper, node, time) and search.may_be_under(tree.forest.ties, upper) {
+        search.may_be_under(tree.forest.ties, node)
+      }
+    }
+  } by {
+    forest.descendants_may_be_under(tree.forest, search, node, time)
+  }
+}

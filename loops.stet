@@ -3,23 +3,52 @@
 part of posetree
 
 // Whether a link from one frame to another, from `start` on, would make a loop at any moment.
+//
+// A walk back through the handovers always settles that, but there may be many. The ties usually
+// show sooner that there's no loop, but there may be many of those too, and ties from different
+// times may close a loop that never was. So the two take turns, and the first to finish answers.
 fn Tree.closes_loop(self, id: Size, parent: Size, start: Tick) -> Bool {
   proved require id < @frames.size and parent < @frames.size
   claim result == @would_loop(@frames[id].name, @frames[parent].name, start)
 
-  var known = KnownLegs()
-  if @is_ever_above(id, parent, start, latest, edit known) { return true }
+  var check = LoopCheck { search: Search.new(id, parent), known: KnownLegs() }
+  (@is_ever_above(id, parent, start, latest, edit check)
+      or @closes_forgotten_loop(id, parent, start, edit check)) catch Untied(_) {
+    proof untied_frames_make_no_loop(self, check.search, start)
+    false
+  }
+}
 
-  // The way up from the new parent may end at a forgotten link, which led to something of ours.
+// Each step of the walk gives the search a turn, and fails if that shows that there's no loop.
+data LoopCheck { search: Search, known: KnownLegs }
+
+// Whether the way up from the new parent ends at a forgotten link, which led to something of ours.
+fn Tree.closes_forgotten_loop(
+  self,
+  id: Size,
+  parent: Size,
+  start: Tick,
+  edit check: LoopCheck,
+) -> Bool fails Untied {
+  proved require id < @frames.size and parent < @frames.size and @can_check(check)
+  claim @goes_on(check, old check)
+  claim if succeeds {
+    result == @loops_through_former(id, parent, start)
+  } else {
+    check.search.is_untied(@forest.ties)
+  }
+
   var checked = @horizon
   while checked > start {
-    invariant @are_legs(known) and not @loops_through_former(id, parent, checked)
+    invariant @goes_on(check, old check) and not @loops_through_former(id, parent, checked)
     decreases checked - earliest
 
+    check.search.go_on(@forest.ties)
     last = checked - 1
-    climb = @leg(parent, top_level, last, edit known)
+    climb = @leg(parent, top_level, last, edit check.known)
+    proof root_lasts(self, climb, parent, last)
     checked = max(climb.links.start, start)
-    if @carries_former_parent(id, climb.top, checked, last, edit known) { return true }
+    if @carries_former_parent(id, climb.top, checked, last, edit check) { return true }
     prove every upper, frame in @frames {
       every _, end in frame.former_parents {
         every time: Tick {
@@ -42,16 +71,23 @@ fn Tree.carries_former_parent(
   other: Size,
   first: Tick,
   last: Tick,
-  edit known: KnownLegs,
-) -> Bool {
-  proved require id < @frames.size and other < @frames.size and @are_legs(known)
-  claim @are_legs(known)
-  claim result == any former, end in @frames[other].former_parents {
-    @forest.ever_contains(id, former, first, min(last, end))
+  edit check: LoopCheck,
+) -> Bool fails Untied {
+  proved require id < @frames.size and other < @frames.size and @can_check(check)
+  claim @goes_on(check, old check)
+  claim if succeeds {
+    result == any former, end in @frames[other].former_parents {
+      @forest.ever_contains(id, former, first, min(last, end))
+    }
+  } else {
+    check.search.is_untied(@forest.ties)
   }
 
   for former, end in @frames[other].former_parents {
-    if @is_ever_above(id, former, first, min(last, end), edit known) { return true }
+    invariant @goes_on(check, old check)
+
+    check.search.go_on(@forest.ties)
+    if @is_ever_above(id, former, first, min(last, end), edit check) { return true }
   }
 
   false
@@ -65,20 +101,43 @@ fn Tree.is_ever_above(
   id: Size,
   first: Tick,
   last: Tick,
-  edit known: KnownLegs,
-) -> Bool {
-  proved require upper < @frames.size and id < @frames.size and @are_legs(known)
+  edit check: LoopCheck,
+) -> Bool fails Untied {
+  proved require upper < @frames.size and id < @frames.size and @can_check(check)
   claim terminates
-  claim @are_legs(known) and result == @forest.ever_contains(upper, id, first, last)
+  claim @goes_on(check, old check)
+  claim if succeeds {
+    result == @forest.ever_contains(upper, id, first, last)
+  } else {
+    check.search.is_untied(@forest.ties)
+  }
 
   var time = last
   while time >= first {
+    invariant @goes_on(check, old check)
+    invariant every later: Tick {
+      if time < later <= last { not @forest.contains(upper, id, later) }
+    }
+
     decreases time - earliest
 
-    way = @way(upper, id, time, edit known)
+    check.search.go_on(@forest.ties)
+    way = @way(upper, id, time, edit check.known)
+    proof way_says_who_is_above(self, way, upper, id, time)
     if way.ancestor == upper { return true }
     time = Tick.of(way.links.start - 1) else break
   }
 
   false
+}
+
+spec fn Tree.can_check(self, check: LoopCheck) -> Bool {
+  @are_legs(check.known) and check.search.fits(@forest.ties)
+}
+
+// Whether that's the same check as `before`, and still holds nothing false.
+spec fn Tree.goes_on(self, check: LoopCheck, before: LoopCheck) -> Bool {
+  @can_check(check)
+    and check.search.upper == before.search.upper
+    and check.search.lower == before.search.lower
 }

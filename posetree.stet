@@ -13,6 +13,7 @@ import ./poses
 import ./problems
 import ./queues { Room }
 import ./spans
+import ./ties { Search, Untied }
 import ./timeline { Term, Timeline, earliest, latest, moment, tick }
 
 pub type Point = poses.Point
@@ -58,6 +59,7 @@ pub type Tree { ids: Map<Text, Size>, frames: List<Frame>, forest: Forest, horiz
     every parent, end in frame.former_parents {
       parent < @frames.size
         and end < @horizon
+        and @forest.ties.has(id, parent)
         and not @forest.ever_contains(id, parent, earliest, end)
     }
   }
