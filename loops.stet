@@ -12,8 +12,14 @@ fn Tree.closes_loop(self, id: Size, parent: Size, start: Tick) -> Bool {
   claim result == @would_loop(@frames[id].name, @frames[parent].name, start)
 
   var check = LoopCheck { search: Search.new(id, parent), known: KnownLegs() }
-  (@is_ever_above(id, parent, start, latest, edit check)
-      or @closes_forgotten_loop(id, parent, start, edit check)) catch Untied(_) {
+  {
+    if not @forest.has_cleared(id, parent, start)
+        and @is_ever_above(id, parent, start, latest, edit check) {
+      return true
+    }
+
+    @closes_forgotten_loop(id, parent, start, edit check)
+  } catch Untied(_) {
     proof untied_frames_make_no_loop(self, check.search, start)
     false
   }

@@ -61,3 +61,18 @@ test "parents from different times don't add up to a loop" {
   expect offer(edit tree, 2, 3, start: 10)
   expect offer(edit tree, 3, 1, start: 1)
 }
+
+test "a link that made no loop before is refused once another frame's would make one" {
+  var tree = tree_of([none, 0, 0, 0])
+  expect offer(edit tree, 1, 2, start: 5) and offer(edit tree, 1, 0, start: 10)
+  expect offer(edit tree, 2, 1, start: 20)
+  expect not offer(edit tree, 1, 2, start: 15)
+}
+
+test "a link that made no loop from one time on may make one before then" {
+  var tree = tree_of([none, 0, 0])
+  expect offer(edit tree, 2, 1, start: 5) and offer(edit tree, 2, 0, start: 10)
+  expect offer(edit tree, 1, 2, start: 10)
+  expect tree.detach("1")
+  expect not offer(edit tree, 1, 2)
+}
