@@ -242,3 +242,32 @@ test "a span runs across a handover, unless a dropout starts there" {
   tree.set_gap_limit("cart", none)
   expect tree.span("cart", "dock") == :between(at(0s), at(14s))
 }
+
+fn missed(tree: Tree, time: Duration) -> (Text, Moment, Moment)? {
+  :outside_history(miss) = try refusal(tree, "cart", "world", time) else return none
+  ("{miss.link}", miss.first, miss.last)
+}
+
+test "a refusal for a forgotten link gives a first moment that's answered" {
+  var tree = Tree.new()
+  for time in [10s, 11s] {
+    tree.record("cart", "world", at(time), shifted(0.0, 0.0, 0.0))
+  }
+
+  tree.set_gap_limit("cart", 1s)
+  tree.fix("dock", "world", shifted(2.0, 0.0, 0.0))
+  tree.hand_over("cart", "dock", at(11s), :moving)
+  for time in [14s, 15s] {
+    tree.record("cart", "dock", at(time), shifted(0.0, 0.0, 0.0))
+  }
+
+  tree.forget_before(at(12s))
+
+  expect missed(tree, 5s) == ("cart -> dock", at(14s), at(15s))
+  expect tree.parent_at("cart", at(5s)) fails error and error == refusal(tree, "cart", "world", 5s)
+  expect is_at(tree, "cart", "world", 14s, [2.0, 0.0, 0.0])
+  expect missed(tree, 16s) == ("cart -> dock", at(11s), at(15s))
+
+  tree.set_gap_limit("cart", 3s)
+  expect missed(tree, 5s) == ("cart -> dock", at(11s + 1us), at(15s))
+}
