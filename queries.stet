@@ -424,12 +424,24 @@ pub spec fn Tree.explains_drop(self, miss: Miss, now: Tick) -> Bool {
     and now < oldest.start
     and miss.link.parent == @parent_when(miss.link.frame, oldest.start)
     and if @motion_of(id, oldest.start) is some(:moving(known)) {
-      tick(miss.first) == max(oldest.start, tick(known.samples[0].time))
+      is_first_answer(miss.first, known, oldest.start)
         and miss.last == known.samples[known.samples.size - 1].time
     } else {
       tick(miss.first) == oldest.start
         and tick(miss.last) + 1 == (@forest.timelines[id].terms.get(1)?.start else latest)
     }
+}
+
+// Whether that's the first moment from `start` on that the history has a pose for, or else is
+// `start` itself because it has none.
+spec fn is_first_answer(first: Moment, known: History, start: Tick) -> Bool {
+  if tick(known.last()) >= start {
+    tick(first) >= start and known.covers(first) and every time: Moment {
+      if tick(time) >= start and known.covers(time) { first <= time }
+    }
+  } else {
+    tick(first) == start
+  }
 }
 
 pub spec fn Tree.is_root_of(self, root: Str, frame: Str, now: Tick) -> Bool {

@@ -427,10 +427,18 @@ fn compare_miss(model: Model, miss: Miss, source: Str, target: Str, time: Int) {
   tie = model.successor(model.root(source, time), time)
     else model.successor(model.root(target, time), time)
     else panic("the model has dropped no such link")
-  expect miss.link == tie.link()
-  for at in dawn..=dusk {
-    expect (miss.first <= instant(at) <= miss.last) == tie.serves(at)
-  }
+  expect describes_successor(model, miss, tie)
+}
+
+// Whether the refusal runs from the first moment that the link answers for to the last.
+fn describes_successor(model: Model, miss: Miss, tie: Tie) -> Bool {
+  times = List.filled_by(dusk - dawn + 1, i => dawn + i)
+  answered = times.filter(at => model.answers(tie, at))
+  miss.link == tie.link()
+    and times.all(
+      at => (miss.first <= instant(at) <= miss.last)
+        == (answered.any(early => early <= at) and answered.any(late => late >= at))
+    )
 }
 
 fn compare_span(tree: Tree, model: Model, source: Str, target: Str) {
@@ -451,7 +459,7 @@ fn compare_parents(tree: Tree, model: Model, frame: Str, time: Int) {
   expect tree.parent(frame) == model.lineage(frame, dusk).get(1)
   if model.successor(frame, time) is some(tie) {
     expect tree.parent_at(frame, instant(time)) fails :outside_history(miss)
-      and miss.link == tie.link()
+      and describes_successor(model, miss, tie)
   } else {
     expect tree.parent_at(frame, instant(time)) == model.lineage(frame, time).get(1)
   }
@@ -588,4 +596,23 @@ test "links with dropouts agree with the model, and with a tree that has no limi
       expect has_same_bits(answer.transform, plain.transform)
     }
   }
+}
+
+// Random steps seldom forget a link whose successor has dropouts.
+test "a link that follows a forgotten one agrees with the model" (
+  reading: Reading,
+  limit: Limit,
+  times: [Time; 3],
+  cutoff: Time,
+) {
+  var tree = Tree.new(), model = Model {}
+  take_step(edit tree, edit model, :fix(:b, :a, reading))
+  take_step(edit tree, edit model, :set_gap_limit(:b, limit))
+  take_step(edit tree, edit model, :hand_over(:b, :a, 1, :moving))
+  for time in times {
+    take_step(edit tree, edit model, :record(:b, :a, time, reading))
+  }
+
+  take_step(edit tree, edit model, :forget_before(cutoff))
+  compare_lookups(tree, model, 0)
 }
