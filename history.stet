@@ -262,6 +262,21 @@ pub fn History.dropout_at(self, time: Moment) -> Gap? {
   if time < gap.end and gap.exceeds(@gap_limit) { gap } else { none }
 }
 
+// Returns the end of the dropout that the moment is inside, or else the moment itself.
+pub fn History.resume(self, time: Moment) -> Moment {
+  claim if @first() <= time <= @last() {
+    time <= result and @covers(result)
+  } else {
+    result == time
+  }
+
+  claim every skipped: Moment {
+    if time <= skipped < result { not @covers(skipped) }
+  }
+
+  @dropout_at(time)?.end else time
+}
+
 // Dropouts cut a history into stretches. This returns the ends of the latest that has begun by
 // `now`, or else of the first.
 pub fn History.stretch(self, now: Tick) -> (Moment, Moment) {

@@ -241,7 +241,7 @@ fn Tree.dropped_link(self, id: Size, now: Tick) -> Miss? {
 
   (first, last) = match @frames[id].motions[0] {
     :fixed(_) => (moment(start), line.end(0))
-    :moving(known) => (max(moment(start), known.first()), known.last())
+    :moving(known) => (known.resume(max(moment(start), known.first())), known.last())
   }
 
   Miss { link: @link(id, start), time: moment(now), first, last }
