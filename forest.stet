@@ -11,7 +11,6 @@ import ./timeline { Term, Tick, Timeline, earliest, latest, tick }
 pub type Forest {
   pub readonly timelines: List<Timeline>,
   pub readonly ties: Ties,
-  run: Run,
   ranks: ProofOnly<Ranks>,
 }
   claim @ties.node_count() == @timelines.size
@@ -26,12 +25,6 @@ pub type Forest {
       if line.parent(time) is some(above) { @ranks.of(above, time) < @ranks.of(node, time) }
     }
   }
-
-  claim every parent, start in @run.parents { not @ever_contains(@run.node, parent, start, latest) }
-
-// The node that gained the last link, and the parents that it has been put under since any other
-// node gained one, with a time from which each made no loop. Its own links can't put them under it.
-data Run { node: Size, parents: Map<Size, Tick> }
 
 // Each node has a rank for every tick.
 spec data Ranks { values: List<List<Int>> }
@@ -114,12 +107,7 @@ proof fn ancestors_are_shallower(forest: Forest, upper: Int, node: Int, time: Ti
 pub fn Forest.new() -> Forest {
   claim result.timelines.is_empty()
 
-  Forest {
-    timelines: [],
-    ties: Ties.new(),
-    run: Run { node: 0, parents: Map() },
-    ranks: proof_only(Ranks { values: [] }),
-  }
+  Forest { timelines: [], ties: Ties.new(), ranks: proof_only(Ranks { values: [] }) }
 }
 
 // Adds a root.
@@ -166,10 +154,6 @@ pub fn Forest.attach(edit self, node: Size, term: Term) {
 
   @timelines[node].add(term)
   @ties.tie(node, term.parent)
-  if @run.node != node { @run = Run { node, parents: Map() } }
-
-  // A first link is seldom followed by another, so it isn't worth a Map's memory.
-  if term.start > earliest { @run.parents[term.parent] = term.start }
   @ranks = proof_only(Ranks { values: ranks })
 }
 
@@ -236,21 +220,17 @@ pub spec fn Forest.ever_contains(self, upper: Int, node: Int, first: Tick, last:
   any time: Tick { first <= time <= last and @contains(upper, node, time) }
 }
 
-// Whether an earlier link has shown that one from `node` to `parent` would make no loop from
-// `start` on. So a frame whose log is replayed goes through other frames' handovers once for each
-// parent.
-pub fn Forest.has_cleared(self, node: Size, parent: Size, start: Tick) -> Bool {
-  claim if result { not @ever_contains(node, parent, start, latest) }
-
-  @run.node == node and @run.parents.get(parent) is some(cleared) and cleared <= start
-}
-
 // Returns the node's root at that time.
 pub fn Forest.root(self, node: Size, time: Tick) -> Size {
   proved require node < @timelines.size
   claim terminates
   claim result < @timelines.size
   claim @contains(result, node, time) and @parent(result, time) is none
+  claim every upper: Size {
+    if @contains(upper, node, time) and @parent(upper, time) is none { upper == result }
+  } by {
+    there_is_one_root(self, upper, result, node, time)
+  }
 
   var at = node
   while @parent_at(at, time) is some(parent) {

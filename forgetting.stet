@@ -41,6 +41,14 @@ pub fn Tree.forget_before(edit self, time: Moment) {
   }
 
   prove @forest.is_trimmed_from(old @forest, time)
+  prove every parent, start in @run.parents {
+    every later: Tick {
+      if later >= start { not @forest.contains(@run.id, parent, later) }
+    }
+  } by {
+    forest.trimmed_ancestors_lasted(old @forest, @forest, time, parent, later, later)
+  }
+
   prove every id, frame in @frames {
     every parent, end in frame.former_parents {
       every early: Tick {

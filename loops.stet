@@ -13,7 +13,7 @@ fn Tree.closes_loop(self, id: Size, parent: Size, start: Tick) -> Bool {
 
   var check = LoopCheck { search: Search.new(id, parent), known: KnownLegs() }
   {
-    if not @forest.has_cleared(id, parent, start)
+    if not @run.has_cleared(id, parent, start)
         and @is_ever_above(id, parent, start, latest, edit check) {
       return true
     }
@@ -23,6 +23,22 @@ fn Tree.closes_loop(self, id: Size, parent: Size, start: Tick) -> Bool {
     proof untied_frames_make_no_loop(self, check.search, start)
     false
   }
+}
+
+// The frame that gained the last link, and the parents that it has been put under since any other
+// frame gained one, each with a time from which that made no loop. Its own links can't put them
+// under it, so a frame whose log is replayed goes through the handovers just once for each parent.
+data Run { id: Size, parents: Map<Size, Tick> }
+
+fn Run.note(edit self, id: Size, term: Term) {
+  if @id != id { self = Run { id, parents: Map() } }
+
+  // Most frames only ever have one link, and it isn't worth a Map's memory.
+  if term.start > earliest { @parents[term.parent] = term.start }
+}
+
+fn Run.has_cleared(self, id: Size, parent: Size, start: Tick) -> Bool {
+  @id == id and @parents.get(parent) is some(cleared) and cleared <= start
 }
 
 // Each step of the walk gives the search a turn, and fails if that shows that there's no loop.
@@ -120,7 +136,7 @@ fn Tree.is_ever_above(
 
   var time = last
   while time >= first {
-    invariant @goes_on(check, old check)
+    invariant @goes_on(check, old check) and time <= last
     invariant every later: Tick {
       if time < later <= last { not @forest.contains(upper, id, later) }
     }
@@ -130,6 +146,7 @@ fn Tree.is_ever_above(
     check.search.go_on(@forest.ties)
     way = @way(upper, id, time, edit check.known)
     proof way_says_who_is_above(self, way, upper, id, time)
+    prove @forest.contains(upper, id, time) == (way.ancestor == upper)
     if way.ancestor == upper { return true }
     time = Tick.of(way.links.start - 1) else break
   }

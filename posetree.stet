@@ -49,7 +49,7 @@ type Frame {
 
 // A frame's id is its place in `frames`, and also its node in the forest. Every link that's been
 // forgotten ended before `horizon`.
-pub type Tree { ids: Map<Text, Size>, frames: List<Frame>, forest: Forest, horizon: Tick }
+pub type Tree { ids: Map<Text, Size>, frames: List<Frame>, forest: Forest, horizon: Tick, run: Run }
   claim @frames.size == @forest.timelines.size
   claim every name, id in @ids { id < @frames.size and @frames[id].name == name }
   claim every id, frame in @frames { @ids.get(frame.name) == id }
@@ -64,11 +64,21 @@ pub type Tree { ids: Map<Text, Size>, frames: List<Frame>, forest: Forest, horiz
     }
   }
 
+  claim every parent, start in @run.parents {
+    not @forest.ever_contains(@run.id, parent, start, latest)
+  }
+
 pub fn Tree.new() -> Tree {
   claim every name: Text { not result.knows(name) }
   claim result.has_no_limits()
 
-  Tree { ids: Map(), frames: [], forest: Forest.new(), horizon: earliest }
+  Tree {
+    ids: Map(),
+    frames: [],
+    forest: Forest.new(),
+    horizon: earliest,
+    run: Run { id: 0, parents: Map() },
+  }
 }
 
 // Returns every frame's name, in the order that they were first mentioned.
@@ -266,6 +276,7 @@ fn Tree.start_link(edit self, id: Size, term: Term, take motion: Motion) {
   }
 
   @forest.attach(id, term)
+  @run.note(id, term)
 
   // Most frames only ever have one link, and a push would make room for several.
   edit motions = @frames[id].motions

@@ -102,13 +102,18 @@ fn Reach.grow(edit self, ties: [Set<Size>]) -> Bool {
   claim @fits(ties) and @found.has_all(old @found)
   claim if result { @is_whole(ties) }
 
-  @credit += credit_per_turn
+  var credit = @credit + credit_per_turn
   while @done < @found.size {
     invariant @fits(ties) and @found.has_all(old @found)
-    decreases @credit
+    decreases credit
 
     next = ties[@found.key_at(@done)]
-    @credit = Size.of(@credit - next.size - 1) else return false
+    if credit <= next.size {
+      @credit = credit
+      return false
+    }
+
+    credit -= next.size + 1
     @found.add_all(next)
     @done += 1
   }
