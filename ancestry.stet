@@ -171,10 +171,7 @@ pub proof fn climb_lasts(forest: Forest, node: Size, top: Size, time: Tick, othe
   if node != top and forest.parent(node, time) is some(parent) {
     no_node_is_its_own_ancestor(forest, node, time)
     ancestors_are_in_line(forest, parent, top, time)
-    prove forest.is_between(node, node, top, time)
     climb_lasts(forest, parent, top, time, other)
-    no_node_is_its_own_ancestor(forest, node, other)
-    ancestors_are_in_line(forest, parent, top, other)
   }
 }
 
@@ -193,15 +190,10 @@ pub proof fn way_lasts(forest: Forest, top: Size?, a: Size, b: Size, time: Tick,
   }
 
   if top is some(ancestor) {
-    prove forest.contains(ancestor, ancestor, time)
     climb_lasts(forest, a, ancestor, time, other)
     climb_lasts(forest, b, ancestor, time, other)
     ancestors_are_in_line(forest, a, ancestor, other)
     ancestors_are_in_line(forest, b, ancestor, other)
-    prove every link: Size {
-      not (forest.is_between(link, a, ancestor, time)
-        and forest.is_between(link, b, ancestor, time))
-    }
   } else {
     ancestors_carry_over(forest, time, forest, other, a)
     ancestors_carry_over(forest, time, forest, other, b)

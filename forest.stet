@@ -234,7 +234,6 @@ pub fn Forest.root(self, node: Size, time: Tick) -> Size {
 
   var at = node
   while @parent_at(at, time) is some(parent) {
-    invariant at < @timelines.size
     invariant every upper: Size {
       if @contains(upper, at, time) { @contains(upper, node, time) }
     }

@@ -57,17 +57,8 @@ proof fn leg_lasts(tree: Tree, leg: Leg, id: Size, level: Level, time: Tick, now
     and max(leg.links.start, leg.links.resumed) <= now <= time
   claim tree.is_leg(leg, id, level, now)
 
-  prove every link: Size {
-    if tree.forest.is_between(link, id, leg.top, time) {
-      tree.forest.is_steady(link, now, time) and tree.is_same_stretch(link, now, time)
-    }
-  }
-
   forest.climb_lasts(tree.forest, id, leg.top, time, now)
   activity_lasts(tree, leg.links, id, leg.top, time, now)
-  prove if tree.forest.parent(leg.top, time) is none { tree.forest.parent(leg.top, now) is none }
-  forest.ancestors_are_in_line(tree.forest, id, leg.top, time)
-  prove leg.length == 0 or tree.forest.is_between(id, id, leg.top, time)
 }
 
 proof fn activity_lasts(tree: Tree, links: Activity, a: Size, b: Size, time: Tick, now: Tick) {
@@ -182,11 +173,7 @@ proof fn leg_stops_in_time(
 
   forest.ancestors_are_in_line(shape, id, leg.top, now)
   forest.ancestors_are_in_line(shape, id, top, now)
-  forest.ancestors_are_in_line(shape, other, rival.top, now)
   forest.ancestors_are_in_line(shape, other, top, now)
-  forest.ancestors_are_in_line(shape, id, id, now)
-  forest.ancestors_are_in_line(shape, other, other, now)
-  prove if shape.contains(leg.top, other, now) and leg.top != other { leg.top == rival.top }
 }
 
 proof fn climbs_meet(tree: Tree, left: Leg, right: Leg, source: Size, target: Size, now: Tick) {
@@ -201,7 +188,6 @@ proof fn climbs_meet(tree: Tree, left: Leg, right: Leg, source: Size, target: Si
 
   forest.ancestors_are_in_line(tree.forest, source, left.top, now)
   forest.ancestors_are_in_line(tree.forest, target, left.top, now)
-  prove tree.forest.meet_at(left.top, source, target, now)
   prove every id: Size {
     tree.forest.is_between(id, left.top, target, now)
       == tree.forest.is_between(id, target, left.top, now)
@@ -340,11 +326,7 @@ proof fn way_says_who_is_above(tree: Tree, way: Way, upper: Size, id: Size, now:
     }
   } by {
     forest.way_lasts(tree.forest, way.ancestor, upper, id, now, time)
-    prove tree.forest.contains(upper, upper, time)
-    if way.ancestor is some(top) {
-      prove tree.forest.contains(top, top, time)
-      forest.ancestors_are_in_line(tree.forest, upper, top, time)
-    }
+    if way.ancestor is some(top) { forest.ancestors_are_in_line(tree.forest, upper, top, time) }
   }
 }
 
@@ -361,7 +343,6 @@ proof fn root_lasts(tree: Tree, leg: Leg, id: Size, now: Tick) {
     }
   } by {
     forest.climb_lasts(tree.forest, id, leg.top, now, time)
-    prove tree.forest.parent(leg.top, time) is none
     prove every upper: Size {
       if tree.forest.contains(upper, id, time) and tree.forest.parent(upper, time) is none {
         upper == leg.top

@@ -106,8 +106,6 @@ fn Tree.carries_former_parent(
   }
 
   for former, end in @frames[other].former_parents {
-    invariant @goes_on(check, old check)
-
     check.search.go_on(@forest.ties)
     if @is_ever_above(id, former, first, min(last, end), edit check) { return true }
   }
@@ -137,6 +135,8 @@ fn Tree.is_ever_above(
   var time = last
   while time >= first {
     invariant @goes_on(check, old check) and time <= last
+
+    // All the times after this one have been looked at.
     invariant every later: Tick {
       if time < later <= last { not @forest.contains(upper, id, later) }
     }
@@ -146,7 +146,6 @@ fn Tree.is_ever_above(
     check.search.go_on(@forest.ties)
     way = @way(upper, id, time, edit check.known)
     proof way_says_who_is_above(self, way, upper, id, time)
-    prove @forest.contains(upper, id, time) == (way.ancestor == upper)
     if way.ancestor == upper { return true }
     time = Tick.of(way.links.start - 1) else break
   }

@@ -17,7 +17,6 @@ pub fn drop_oldest<T: Owned>(edit items: Deque<T>, edit room: Room, count: Size)
   room.note(items.size)
   for dropped in 0..count {
     invariant items.size == old items.size - dropped
-    invariant every i in 0..items.size { identical(items[i], (old items)[i + dropped]) }
 
     _ = items.pop_front()
   }

@@ -104,7 +104,6 @@ fn Reach.grow(edit self, ties: [Set<Size>]) -> Bool {
 
   var credit = @credit + credit_per_turn
   while @done < @found.size {
-    invariant @fits(ties) and @found.has_all(old @found)
     decreases credit
 
     next = ties[@found.key_at(@done)]
