@@ -161,8 +161,10 @@ proof fn insertion_cuts_one_gap(before: History, after: Deque<Sample>, at: Size,
 pub fn History.forget_before(edit self, time: Moment) {
   claim @is_left_of(old self, time)
 
-  stale = max(@samples.size.partition_point(i => @samples[i].time <= time) - 1, 0)
-  if stale > 0 { @last_forgotten = @samples[stale - 1].time }
+  stale = @samples.size.partition_point(i => @samples[i].time <= time) - 1
+  if stale <= 0 { return }
+
+  @last_forgotten = @samples[stale - 1].time
   @dropouts.forget_before(time)
   queues.drop_oldest(edit @samples, edit @room, stale)
   prove every i in stale..old @samples.size { identical(@samples[i - stale], (old @samples)[i]) }
