@@ -1,8 +1,7 @@
 # Notes
 
 ## Open questions
-- **Should a span stop at a dropout?** The ticket doesn't mention spans. SPEC.md calls a span the time "over which that question can be answered", and a `Span` can't have a hole. So an answer's span is now the unbroken stretch around its moment, and `span` gives the latest such stretch. Rule 3 used to say "exactly the moments at which its links are all in force and have history", which is still so where there's no dropout.
-- **Are a dropout's own two poses refused?** The ticket says that it "lasts from the one pose to the other", but rule 2 has a recorded pose come back. So only the moments strictly between them are refused.
+None.
 
 ## Rules that must always hold
 1. At no moment is a frame its own ancestor.
@@ -14,6 +13,7 @@
 7. A handover changes no transform at or before its moment, and the new link starts just where the frame was.
 8. No lookup interpolates between poses that are further apart than their frame's limit.
 9. A lookup that's still answered has the same transform, to the bit, as with no limit, and a tree with no limits refuses nothing as a dropout.
+10. What I've forgotten stops taking memory, apart from a small amount for each frame and each of its former parents.
 
 ## Other rules
 - A history includes both of its ends, and is never extrapolated. A link with one pose answers for that moment alone.
@@ -34,8 +34,8 @@
 - Nothing is interpolated across a handover, and a late pose or a new `fix` never changes the pose that a later link started with.
 - If a handover has several faults, the refusal gives the first of these: the lookup, the last handover, the last pose, a loop.
 - A moving link's first pose is at its handover's moment, when the old link is still in force. So it answers for nothing until it has a second pose, and a refusal gives that moment as the start of its history.
-- If two frames don't meet at a moment, and the way up from one ends at a dropped link, the refusal is for that link (the source's, if both do). That comes before any gap in a link below it, since the route isn't known. It gives the first and last moments that the frame's oldest remaining link answers for.
-- A refusal for being outside a history gives the ends of the whole history, whatever dropouts it has.
+- If two frames don't meet at a moment, and the way up from one ends at a dropped link, the refusal is for that link (the source's, if both do). That comes before any gap in a link below it, since the route isn't known. It gives the first and last moments that the frame's oldest remaining link answers for, so if that link starts with a dropout, the first is the dropout's end. So does asking for a parent at a forgotten moment.
+- Any other refusal for being outside a history gives the ends of the whole history, whatever dropouts it has.
 - Two frames' span is `:empty` if they're connected at some moment but can never be looked up. A connection through a dropped link doesn't count.
 - Asking for the parent of a root or an unknown frame gives none, at any moment.
 - A root can't be handed over. It can only be looked up in a frame that it carries then, and a first link reaches back to that moment, so it's refused as a cycle.

@@ -98,20 +98,24 @@ A `Span` is `:always`, `:between(first, last)`, `:since(first)`, `:until(last)` 
 A `Pose` is extra/space's: `at` is the frame's origin within its parent, and `turn` is a quaternion (x, y, z, w), which `Rotation.from_euler` and others can make. Times are `Moment`s, in microseconds. Move points with `convert`, and not with the `transform`'s own methods, since a recorded quaternion comes back as it was given and only `convert` normalizes it.
 
 Each failure prints as a sentence, and can be matched:
-- A `LookupError` is `:unknown_frame`, `:disconnected` (with both roots), `:outside_history` (with the link, and the `first` and `last` times of its history), `:dropout` (with the `link`, your `time`, the times of the poses at its `start` and `end`, and the `limit`) or `:overflow`, if the answer, or a position or a distance on the way to it, is too large for an F64. If a lookup or `parent_at` needs a link that was forgotten, `:outside_history` has that frame's oldest remaining link. Its `last` is then the last `Moment` there is if that link has no end, and is before `first` if it still awaits a pose.
+- A `LookupError` is `:unknown_frame`, `:disconnected` (with both roots), `:outside_history` (with the link, and the `first` and `last` times of its history), `:dropout` (with the `link`, your `time`, the times of the poses at its `start` and `end`, and the `limit`) or `:overflow`, if the answer, or a position or a distance on the way to it, is too large for an F64. If a lookup or `parent_at` needs a link that was forgotten, `:outside_history` has that frame's oldest remaining link, with the first and last moments that it answers for. Its `last` is then the last `Moment` there is if that link has no end, and is before `first` if it still awaits a pose.
 - A `RecordError` has the `link` and a `reason`: `:cycle`, `:other_parent` (with the parent at that time), `:other_pose` (at the same moment), `:forgotten` (with the time of the newest pose that the link dropped, or the end of the last dropped link), `:already_fixed`, `:already_moving`, `:bad_position` or `:bad_rotation`.
 - A `HandoverError` has the new `link`, the `time` and a `reason`: `:no_lookup` (with the `LookupError`), `:not_after_handover` (with the last handover's time), `:before_pose` (with the last pose's time) or `:cycle`.
 - A `LimitError` is `:not_positive` or `:unknown_frame`.
 
 ## Speed and limits
-A lookup takes time in proportion to the length of its route, with a binary search for each moving link and for each frame that's been handed over. That was about 0.5 µs for one link of 10,000 poses, and 7 µs for scattered moments in three links of a million each. A handover in time order costs about two lookups: 100,000 took 0.1 s, of one frame or of many. An earlier one also checks each later handover between the frame and its new parent, and `span` visits each one that it runs across.
+A lookup takes time in proportion to the length of its route, with a binary search for each moving link and for each frame that's been handed over. That was about 0.5 µs for one link of 10,000 poses, and 7 µs for scattered moments in three links of a million each.
 
+- **A handover costs what its lookup does.** 100,000 took 0.1 s, of one frame or of many, in time order or one frame at a time. That's only for short routes. Stacking 40,000 crates, each handed from the world to the one before it, takes minutes.
+- **`span` visits each handover that it runs across,** but doesn't walk all of a long route again for each. A robot that's handed along a chain of 100,000 keyframes took 0.6 s. Nothing is kept between calls, so asking after every handover is slow unless you forget: 30,000 times takes minutes.
+- **A late pose for a carrier can make a frame jump.** A handover's pose is never worked out again. So if the carrier then gets a pose that changes where it was at that moment, a frame that was handed to it jumps just after the handover, and `span` runs across that.
+- **Checking for a loop** is quick if the frame has only ever carried a few others, or its new parent has only ever been under a few. Otherwise, or if the new parent, or something that it has been on, was ever on the frame, the check may visit each later handover between the two, and for a first link that's all of them. A frame that's handed over again and again pays that once for each parent, as long as no other frame gains a link in between.
+- **Forgetting gives memory back** once less than a quarter of a history is left, so a rolling window keeps its room. 40,000 finished tracks of 1,000 poses each took under 50 MB.
 - **Dropouts.** A limit costs a lookup nothing until a link has dropouts, and then one more binary search, among those. On a link of a million poses, scattered lookups were 10% slower with 20,000 dropouts and 70% slower with 500,000, and lookups in time order 15 to 35% slower. Changing a limit reads each of the frame's poses, which took 12 ms for a million. `span` may visit each dropout after the stretch that it returns, if several links take turns to drop out.
 - **Half turns.** A turn between two poses goes the shorter way, so they have to be less than half a turn apart. An exact half turn may go either way.
 - **Quaternions.** A length has to be within 0.001 of 1, and is kept as given. So applying (0, 0, 0.707, 0.707) without `convert` is 4 cm off at 100 m.
-- **Frames are never removed.** Each keeps some 280 bytes even when it's detached, and `forget_before` visits them all. Of forgotten moving links, a frame keeps one entry for each former parent (see NOTES.md).
+- **Frames are never removed.** Each keeps some 420 bytes even when it's detached, and `forget_before` visits them all. Until it's detached, a frame also keeps some 70 bytes for each parent that it has had, and a little more if that link moved (see NOTES.md).
 - **Merging is slow.** A late pose costs time in proportion to how many it's behind, or to how many come before it if that's fewer. Interleaving two logs of 50,000 poses takes about 8 s, and that grows as the square.
-- **Linking a frame that's already known** takes time in proportion to its new parent's depth, and to the handovers on the way up from there.
 
 ## What's proved
 The proofs say which links and poses an answer comes from, and when you're refused. That its arithmetic is right is only tested, and so is when a lookup fails as `:overflow`, which the rules below leave aside. They're about calls that don't panic (see the last paragraph) or run out of memory.
@@ -136,6 +140,7 @@ A lookup:
 - If the frames are connected, it's refused exactly when a moving link on its route has no history at that moment (`:outside_history`) or is inside a dropout (`:dropout`).
 - That refusal names the first such link going up from the source, or else from the target. The times and the limit that it gives are true.
 - If the frames aren't connected, it's refused. The failure names the frame that's unknown, or else one whose link is needed and forgotten, or else both roots.
+- A refusal for a forgotten link, here or from `parent_at`, names the frame's oldest remaining link. If that moves, the refusal gives the first moment from the link's start that it has a pose for, outside any dropout, and its last pose. If it has no such moment yet, the first is its start.
 - An answer has a finite position, the nearest common ancestor, and just the route's links, in order from source to target.
 - An answer's span is exactly the unbroken stretch around its moment in which those links are all in force, have history and are in no dropout. No lookup in it is refused.
 - `span` gives the latest unbroken stretch in which two frames can be looked up. It fails exactly when the links that are left never connect them, and then names the unknown frame or the latest roots.
@@ -143,7 +148,7 @@ A lookup:
 
 Links off the route:
 - They never affect a lookup, whether they're above the common ancestor or on other branches. You can record, fix, hand over, limit or detach those frames, and get the same answer or the same refusal.
-- Any two trees agree on a lookup if they have the same links on its route, with the same poses, limits and times in force. Their links at other moments don't matter.
+- Any two trees agree on a lookup if the links on its route are exact copies, with the same poses, limits and times in force. Their links at other moments don't matter.
 - A crossing has two routes, to the anchor and from it. So links up to the anchor do count, even above the two frames' common ancestor, and no others do.
 
 A handover:
@@ -169,5 +174,6 @@ The rules about several calls are in laws.stet and proved.stet.
 - That `convert` never stretches a point, how much precision is kept far from the origin, and when a lookup overflows.
 - Which quaternions count as rotations, which reason a `RecordError`, a `HandoverError` or a `LimitError` gives if several are true, the order of `names()`, and the wording of each failure.
 - Size: test/scale.stet runs three million poses, a link with 500,000 dropouts, a chain of 100,000 frames, and 100,000 handovers of one frame and of many.
+- Memory and time: test/memory.stet checks what's left after forgetting, test/spans.stet times spans over long routes that keep changing, and test/loops.stet times the check for a loop.
 
 Checked at run time, with a panic: that a rotation can be normalized, and that a frame's depth fits in an Int. Only a bug in the package could break one. You can read the `transform` of an `Answer` or a `Crossing`, but the compiler won't let you set it, which test/misuse.sh checks.
