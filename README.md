@@ -110,7 +110,7 @@ A lookup takes time in proportion to the length of its route, with a binary sear
 - **`span` visits each handover that it runs across,** but doesn't walk all of a long route again for each. A robot that's handed along a chain of 100,000 keyframes took 0.6 s. Nothing is kept between calls, so asking after every handover is slow unless you forget: 30,000 times takes minutes.
 - **A late pose for a carrier can make a frame jump.** A handover's pose is never worked out again. So if the carrier then gets a pose that changes where it was at that moment, a frame that was handed to it jumps just after the handover, and `span` runs across that.
 - **Checking for a loop** is quick if the frame has only ever carried a few others, or its new parent has only ever been under a few. Otherwise, or if the new parent, or something that it has been on, was ever on the frame, the check may visit each later handover between the two, and for a first link that's all of them. A frame that's handed over again and again pays that once for each parent, as long as no other frame gains a link in between.
-- **Forgetting gives memory back** once less than a quarter of a history is left, so a rolling window keeps its room. 40,000 finished tracks of 1,000 poses each took under 50 MB.
+- **Forgetting gives memory back** once less than a quarter of a history is left, so a rolling window keeps its room. 40,000 finished tracks of 1,000 poses each took under 60 MB.
 - **Dropouts.** A limit costs a lookup nothing until a link has dropouts, and then one more binary search, among those. On a link of a million poses, scattered lookups were 10% slower with 20,000 dropouts and 70% slower with 500,000, and lookups in time order 15 to 35% slower. Changing a limit reads each of the frame's poses, which took 12 ms for a million. `span` may visit each dropout after the stretch that it returns, if several links take turns to drop out.
 - **Half turns.** A turn between two poses goes the shorter way, so they have to be less than half a turn apart. An exact half turn may go either way.
 - **Quaternions.** A length has to be within 0.001 of 1, and is kept as given. So applying (0, 0, 0.707, 0.707) without `convert` is 4 cm off at 100 m.
