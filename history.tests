@@ -1,4 +1,4 @@
-import ./helpers { Seed, is_alike, placed, second, shifted }
+import ./test/helpers { Seed, is_alike, microsecond, placed, second, shifted }
 
 // Returns a history whose x at each of those seconds is the square of that second.
 fn squares(seconds: [Int]) -> History {
@@ -63,16 +63,15 @@ test "a stretch is the run of moments with a pose, however the history came abou
   first: Small,
   steps: List<Step>,
 ) {
-  instant = Moment.epoch() + first * 1us
-  var history = History.new(Sample { time: instant, pose: shifted(0.0, 0.0, 0.0) }, 2us)
+  var history = History.new(Sample { time: microsecond(first), pose: shifted(0.0, 0.0, 0.0) }, 2us)
   for step in steps {
     match step {
       :add(n) => {
-        time = Moment.epoch() + n * 1us
+        time = microsecond(n)
         if history.last_forgotten is some(last) and time <= last { continue }
         expect history.add(Sample { time, pose: shifted(0.0, 0.0, 0.0) })
       }
-      :forget_before(n) => history.forget_before(Moment.epoch() + n / 2 * 1us)
+      :forget_before(n) => history.forget_before(microsecond(n / 2))
       :limit(n) => history.set_gap_limit(GapLimit.of(n / 4 * 1us))
     }
   }

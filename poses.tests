@@ -1,5 +1,5 @@
 import vectors { vec3 }
-import ./helpers { Seed, is_alike, is_near, placed, scaled, shifted, vector }
+import ./test/helpers { Seed, is_alike, is_near, placed, scaled, shifted, vector }
 
 test "a rotation has to have a length near 1" {
   expect is_rotation(Rotation { parts: [0.0, 0.0, 0.707, 0.707] })

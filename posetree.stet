@@ -145,12 +145,12 @@ pub fn Tree.record(edit self, frame: Str, parent: Str, time: Moment, pose: Pose)
     linked else return @add_link(frame, parent, :moving(History.new(sample, @gap_limit(frame))))
 
   :moving(samples) =
-    edit @frames[id].motions[place] else fail refusal(frame, parent, :already_fixed)
+    edit @frames[id].motions[place] else fail record_refusal(frame, parent, :already_fixed)
   if samples.last_forgotten is some(last) and time <= last {
-    fail refusal(frame, parent, :forgotten(last))
+    fail record_refusal(frame, parent, :forgotten(last))
   }
 
-  if not samples.add(sample) { fail refusal(frame, parent, :other_pose(time)) }
+  if not samples.add(sample) { fail record_refusal(frame, parent, :other_pose(time)) }
 }
 
 // Says where `frame` is within `parent` for as long as its latest link is in force. Fixing it again
@@ -170,7 +170,10 @@ pub fn Tree.fix(edit self, frame: Str, parent: Str, pose: Pose) fails RecordErro
 
   linked = @checked_link(frame, parent, latest, pose)
   (id, place) = linked else return @add_link(frame, parent, :fixed(pose))
-  if @frames[id].motions[place] is :moving(_) { fail refusal(frame, parent, :already_moving) }
+  if @frames[id].motions[place] is :moving(_) {
+    fail record_refusal(frame, parent, :already_moving)
+  }
+
   @frames[id].motions[place] = :fixed(pose)
 }
 
@@ -206,19 +209,19 @@ fn Tree.checked_link(self, frame: Str, parent: Str, time: Tick, pose: Pose) -> (
     @ids.get(frame) == id and place == @forest.timelines[id].place(time)
   }
 
-  if not pose.at.is_finite() { fail refusal(frame, parent, :bad_position) }
-  if not poses.is_rotation(pose.turn) { fail refusal(frame, parent, :bad_rotation) }
+  if not pose.at.is_finite() { fail record_refusal(frame, parent, :bad_position) }
+  if not poses.is_rotation(pose.turn) { fail record_refusal(frame, parent, :bad_rotation) }
 
   id = try @ids.get(frame)
   line = @forest.timelines[id]
   oldest = try line.terms.first()
   if time < oldest.start {
-    fail refusal(frame, parent, :forgotten(moment(oldest.start - 1)))
+    fail record_refusal(frame, parent, :forgotten(moment(oldest.start - 1)))
   }
 
   place = line.find(time) else never
   known = @frames[line.terms[place].parent].name
-  if known != parent { fail refusal(frame, parent, :other_parent(known)) }
+  if known != parent { fail record_refusal(frame, parent, :other_parent(known)) }
   (id, place)
 }
 
@@ -227,7 +230,7 @@ fn Tree.add_link(edit self, frame: Str, parent: Str, take motion: Motion) {
   proved require @parent(frame) is none and motion.obeys(@gap_limit(frame))
   claim @has_same_limits(old self)
   claim fails == (old self).would_loop(frame, parent, earliest)
-  claim if fails error { error == refusal(frame, parent, :cycle) }
+  claim if fails error { error == record_refusal(frame, parent, :cycle) }
   claim if succeeds {
     every time: Tick {
       @parent_when(frame, time) == parent
@@ -241,13 +244,13 @@ fn Tree.add_link(edit self, frame: Str, parent: Str, take motion: Motion) {
   claim @has_same_links(old self, except: frame) and @has_same_former_parents(old self)
   claim if succeeds { @has_gained_frames(old self, frame, parent) }
 
-  if frame == parent { fail refusal(frame, parent, :cycle) }
+  if frame == parent { fail record_refusal(frame, parent, :cycle) }
 
   // A new frame can't be part of a cycle, so a refusal never leaves one behind.
   if @ids.get(frame) is some(id)
       and @ids.get(parent) is some(above)
       and @closes_loop(id, above, earliest) {
-    fail refusal(frame, parent, :cycle)
+    fail record_refusal(frame, parent, :cycle)
   }
 
   parent_id = @mention(parent)
@@ -312,7 +315,7 @@ fn Tree.mention(edit self, name: Str) -> Size {
   id
 }
 
-fn refusal(frame: Str, parent: Str, take reason: Reason) -> RecordError {
+fn record_refusal(frame: Str, parent: Str, take reason: Reason) -> RecordError {
   RecordError { link: Link { frame, parent }, reason }
 }
 

@@ -1,9 +1,10 @@
 import vectors { vec3 }
-import ./helpers { Seed, is_alike, is_near, placed, scaled, second, shifted, vector }
+import ./test/helpers { Seed, is_alike, is_near, placed, refusal, scaled, second, shifted, vector }
 
 fn still() -> Pose { Pose.identity() }
 
-fn why(tree: Tree, change: fn(edit Tree) fails RecordError) -> Text {
+// Returns the sentence that a change is refused with, or else "accepted".
+fn outcome(tree: Tree, change: fn(edit Tree) fails RecordError) -> Text {
   var changed = copy tree
   change(edit changed) catch e {
     expect changed.ids == tree.ids and changed.frames == tree.frames
@@ -29,29 +30,29 @@ test "frames come into being as they're mentioned, from either end" {
 
 test "a frame can't become its own ancestor" {
   tree = cart_with_arm()
-  expect why(tree, (edit t) => t.fix("world", "arm", still()))
+  expect outcome(tree, (edit t) => t.fix("world", "arm", still()))
     == "can't record world -> arm: world would be its own ancestor"
-  expect why(tree, (edit t) => t.record("moon", "moon", second(1), still()))
+  expect outcome(tree, (edit t) => t.record("moon", "moon", second(1), still()))
     == "can't record moon -> moon: moon would be its own ancestor"
 }
 
 test "a frame keeps its parent" {
-  expect why(cart_with_arm(), (edit t) => t.record("cart", "dock", second(2), still()))
+  expect outcome(cart_with_arm(), (edit t) => t.record("cart", "dock", second(2), still()))
     == "can't record cart -> dock: cart already has the parent world"
 }
 
 test "a link is fixed or moving, and not both" {
   tree = cart_with_arm()
-  expect why(tree, (edit t) => t.record("arm", "cart", second(1), still()))
+  expect outcome(tree, (edit t) => t.record("arm", "cart", second(1), still()))
     == "can't record arm -> cart: the link is fixed, so it has no history"
-  expect why(tree, (edit t) => t.fix("cart", "world", still()))
+  expect outcome(tree, (edit t) => t.fix("cart", "world", still()))
     == "can't record cart -> world: the link moves, and fixing it would lose its history"
 }
 
 test "a moment has only one pose" {
   tree = cart_with_arm()
-  expect why(tree, (edit t) => t.record("cart", "world", second(1), still())) == "accepted"
-  expect why(tree, (edit t) => t.record("cart", "world", second(1), shifted(1.0, 0.0, 0.0)))
+  expect outcome(tree, (edit t) => t.record("cart", "world", second(1), still())) == "accepted"
+  expect outcome(tree, (edit t) => t.record("cart", "world", second(1), shifted(1.0, 0.0, 0.0)))
     == "can't record cart -> world: it already has a different pose at 1970-01-01T00:00:01.000Z"
 }
 
@@ -62,8 +63,8 @@ test "a pose that isn't one is refused, and leaves no frame behind" {
     (lost, "the position isn't finite"),
     (unset, "the rotation isn't a quaternion of length 1"),
   )
-  expect why(Tree.new(), (edit t) => t.fix("a", "b", pose)) == "can't record a -> b: {reason}"
-  expect why(Tree.new(), (edit t) => t.record("a", "b", second(1), pose))
+  expect outcome(Tree.new(), (edit t) => t.fix("a", "b", pose)) == "can't record a -> b: {reason}"
+  expect outcome(Tree.new(), (edit t) => t.record("a", "b", second(1), pose))
     == "can't record a -> b: {reason}"
 }
 
@@ -71,8 +72,8 @@ test "a quaternion's length can be off by a thousandth, and no more" {
   sign = each(1.0, -1.0)
   close = scaled(placed(0.0, 0.0, 0.0, 50.0), sign * each(0.99901, 1.00099))
   far = scaled(placed(0.0, 0.0, 0.0, 50.0), sign * each(0.99899, 1.00101))
-  expect why(Tree.new(), (edit t) => t.fix("a", "b", close)) == "accepted"
-  expect why(Tree.new(), (edit t) => t.fix("a", "b", far))
+  expect outcome(Tree.new(), (edit t) => t.fix("a", "b", close)) == "accepted"
+  expect outcome(Tree.new(), (edit t) => t.fix("a", "b", far))
     == "can't record a -> b: the rotation isn't a quaternion of length 1"
 }
 
@@ -133,7 +134,8 @@ test "a span has both of its ends and nothing beyond them" {
 test "an unknown frame is named, even if it's both ends" {
   expect workshop().span("senser", each("world", "senser")) fails :unknown_frame("senser")
   expect workshop().span("world", "senser") fails :unknown_frame("senser")
-  expect why_not(workshop(), "senser", "world", second(5)) == "there's no frame named senser"
+  expect "{try refusal(workshop(), "senser", "world", second(5))}"
+    == "there's no frame named senser"
 }
 
 test "any text is a name, and names are compared byte for byte" {
@@ -160,11 +162,6 @@ test "frames in separate trees are refused, with their roots" {
 
 fn link(frame: Str, parent: Str) -> Link { Link { frame, parent } }
 
-fn why_not(tree: Tree, source: Str, target: Str, time: Moment) -> Text {
-  _ = tree.lookup(source, target, time) catch e { return "{e}" }
-  "answered"
-}
-
 test "a point on the sensor is followed up the arm and the cart, and down to the dock" {
   // The cart is at x = 6, and the arm has turned 30 degrees.
   answer = workshop().lookup("sensor", "dock", second(6))
@@ -190,7 +187,7 @@ test "a moment outside a link's history is refused, naming that link" {
   tree = workshop()
   late = Miss { link: link("cart", "world"), time: second(11), first: second(0), last: second(10) }
   expect tree.lookup("sensor", "dock", second(11)) fails :outside_history(miss) and miss == late
-  expect why_not(tree, "dock", "sensor", second(4) - 250ms)
+  expect "{try refusal(tree, "dock", "sensor", second(4) - 250ms)}"
     == "1970-01-01T00:00:03.750Z is 250ms before the history of arm -> cart, "
       + "which runs from 1970-01-01T00:00:04.000Z to 1970-01-01T00:00:12.000Z"
 }
@@ -231,7 +228,7 @@ test "moving the cart to another parent changes no answer or refusal on the cart
   tree.fix("ferry", "dock", still())
 
   expect tree.lookup("sensor", "tray", second(5)) == before.lookup("sensor", "tray", second(5))
-  expect why_not(tree, "sensor", "tray", second(1)) == why_not(before, "sensor", "tray", second(1))
+  expect refusal(tree, "sensor", "tray", second(1)) == refusal(before, "sensor", "tray", second(1))
   expect tree.lookup_across("sensor", second(5), "sensor", second(9), anchor: "tray")
     == before.lookup_across("sensor", second(5), "sensor", second(9), anchor: "tray")
 }
@@ -308,7 +305,7 @@ test "an answer too large for a float is refused" {
   tree.record("comet", "world", second(0), shifted(-1e308, 0.0, 0.0))
   tree.record("comet", "world", second(2), placed(1e308, 0.0, 0.0, 90.0))
   expect tree.lookup("comet", "east", second(each(0, 1))) fails :overflow
-  expect why_not(tree, "comet", "east", second(0))
+  expect "{try refusal(tree, "comet", "east", second(0))}"
     == "the answer, or a step on the way to it, is too large for an F64"
 }
 
@@ -317,7 +314,7 @@ test "a refusal doesn't blame the answer when only a step on the way is too larg
   var tree = Tree.new()
   tree.record("comet", "world", second(0), shifted(-1e308, 0.0, 0.0))
   tree.record("comet", "world", second(2), shifted(1e308, 0.0, 0.0))
-  expect why_not(tree, "comet", "world", second(1))
+  expect "{try refusal(tree, "comet", "world", second(1))}"
     == "the answer, or a step on the way to it, is too large for an F64"
 }
 
@@ -435,14 +432,15 @@ test "a late pose is refused only if it's no newer than one that its link forgot
   var tree = workshop()
   tree.record("cart", "world", second(3), still())
   tree.forget_before(second(10))
-  expect why(tree, (edit t) => t.record("cart", "world", second(each(-1, 2, 3)), still()))
+  expect outcome(tree, (edit t) => t.record("cart", "world", second(each(-1, 2, 3)), still()))
     == "can't record cart -> world: its history up to 1970-01-01T00:00:03.000Z has been forgotten"
-  expect why(tree, (edit t) => t.record("cart", "world", second(3) + 1us, still())) == "accepted"
+  expect outcome(tree, (edit t) => t.record("cart", "world", second(3) + 1us, still()))
+    == "accepted"
 
   // The arm lost nothing, and a link that's made again starts afresh.
-  expect why(tree, (edit t) => t.record("arm", "cart", second(0), still())) == "accepted"
+  expect outcome(tree, (edit t) => t.record("arm", "cart", second(0), still())) == "accepted"
   expect tree.detach("cart")
-  expect why(tree, (edit t) => t.record("cart", "world", second(0), still())) == "accepted"
+  expect outcome(tree, (edit t) => t.record("cart", "world", second(0), still())) == "accepted"
 }
 
 // Each step records a pose, or forgets if it has none.

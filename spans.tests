@@ -1,4 +1,4 @@
-import ./helpers { second }
+import ./test/helpers { second }
 
 test "a span that's open at one end has its other end, and prints so" {
   expect Span.since(second(4)).has(each(second(4), second(999)))

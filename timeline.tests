@@ -1,4 +1,4 @@
-import ./helpers { second }
+import ./test/helpers { second }
 
 // Returns a timeline that starts under node 0, and is handed to the next node at each moment.
 fn handed_over(times: [Moment]) -> Timeline {

@@ -1,21 +1,18 @@
 // What the scripts on memory and time share.
-import posetree { Pose, Rotation, Tree }
+import posetree { Pose, Tree }
 import unix { Process }
-import vectors { vec3 }
-
-pub fn at(time: Duration) -> Moment { Moment.epoch() + time }
-
-pub fn shifted(x: F64, y: F64 = 0.0, z: F64 = 0.0) -> Pose {
-  Pose { turn: Rotation.identity(), at: vec3(x, y, z) }
-}
+import ./helpers { at, is_near, shifted }
 
 pub fn check(is_right: Bool, what: Str) {
   if not is_right { panic("{what} is wrong") }
 }
 
+pub fn check_position(found: Pose, expected: Pose) {
+  check((found.at - expected.at).length() < 1e-6, "a position")
+}
+
 pub fn check_place(tree: Tree, frame: Str, within: Str, time: Duration, place: Pose) {
-  found = tree.lookup(frame, within, at(time)).transform
-  check((found.at - place.at).length() < 1e-6, "{frame}'s place in {within}")
+  check_position(tree.lookup(frame, within, at(time)).transform, place)
 }
 
 pub fn add_zones(edit tree: Tree) {
@@ -34,11 +31,17 @@ fn processor_time() -> Duration {
   (user + system) * 1us
 }
 
-// This counts the processor's time, so that other work on the machine doesn't fail it.
-pub fn check_time<E>(what: Str, work: fn() fails E) fails E {
+// Prints how long some work takes, and how long that is for each of its `count` steps. This counts
+// the processor's time, so that other work on the machine doesn't add to it.
+pub fn timed<E>(what: Str, count: Int, work: fn() fails E) -> ignorable Duration fails E {
   start = processor_time()
   work()
   elapsed = processor_time() - start
-  Console.print("{what}: {elapsed}")
-  if elapsed > 10s { panic("{what} should take a few seconds at most") }
+  steps = if count > 1 { " for {count}, or {elapsed.micros() * 1000 / count} ns each" } else { "" }
+  Console.print("{what}: {elapsed}{steps}")
+  elapsed
+}
+
+pub fn check_time<E>(what: Str, work: fn() fails E) fails E {
+  if timed(what, 1, work) > 10s { panic("{what} should take a few seconds at most") }
 }

@@ -1,6 +1,7 @@
 // Checks that looking for a loop takes seconds at most, over many links and handovers.
 import posetree { Tree }
-import ./checks { add_zones, at, check, check_place, check_time, shifted }
+import ./checks { add_zones, check, check_place, check_time }
+import ./helpers { at, route, shifted }
 
 fn yard() -> Tree {
   var tree = Tree.new()
@@ -12,10 +13,6 @@ fn yard() -> Tree {
 fn is_cycle(edit tree: Tree, frame: Str, parent: Str, time: Duration) -> Bool {
   tree.hand_over(frame, parent, at(time), :fixed) catch e { return e.reason is :cycle }
   false
-}
-
-fn route(tree: Tree, frame: Str, time: Duration) -> Text {
-  tree.lookup(frame, "world", at(time)).links.map(link => "{link}").join(", ")
 }
 
 fn replay() {
@@ -31,7 +28,8 @@ fn replay() {
 
   check_place(tree, "lid", "world", 1.5ms, shifted(3.0, 0.0, 1.0))
   check(
-    route(tree, "lid", 1.5ms) == "lid -> box, box -> cart, cart -> zone 0, zone 0 -> world",
+    route(tree.lookup("lid", "world", at(1.5ms)))
+      == "lid -> box, box -> cart, cart -> zone 0, zone 0 -> world",
     "a route",
   )
   check(is_cycle(edit tree, "cart", "lid", 59_998.5ms), "a refusal")
@@ -50,7 +48,7 @@ fn parcels(is_label_first: Bool) {
   })
 
   check_place(tree, "label 0", "world", 1.5ms, shifted(2.0, 1.0, 1.0))
-  check(route(tree, "label 0", 1.5ms).contains("cart -> zone 1"), "a route")
+  check(route(tree.lookup("label 0", "world", at(1.5ms))).contains("cart -> zone 1"), "a route")
   check(tree.detach("zone 0"), "detaching")
   tree.fix("zone 0", "label 0", shifted(0.0)) catch e {
     return check(e.reason is :cycle, "a refusal")

@@ -1,6 +1,7 @@
 // Checks that what's been forgotten stops taking memory.
 import posetree { Tree }
-import ./checks { add_zones, at, check, check_memory, check_place, shifted }
+import ./checks { add_zones, check, check_memory, check_place }
+import ./helpers { at, shifted }
 
 // Each way that a frame's past can grow.
 type Growth = poses | dropouts | closed_dropouts | fixed_handovers | moving_handovers

@@ -1,6 +1,7 @@
 // Checks that a span takes seconds at most, when its routes are long and there are many of them.
 import posetree { Span, Tree }
-import ./checks { add_zones, at, check, check_time, shifted }
+import ./checks { add_zones, check, check_time }
+import ./helpers { at, shifted }
 
 fn check_span(tree: Tree, frame: Str, other: Str, span: Span) {
   check(tree.span(frame, other) == span and tree.span(other, frame) == span, "a span")

@@ -2,6 +2,7 @@
 // trees are deep, and what they say of all moments is compared with asking about each in turn.
 import posetree { Pose, Span, Tree }
 import random { Rng }
+import ../test/helpers { microsecond, refusal }
 
 const frame_count = 200
 
@@ -9,14 +10,13 @@ const frame_count = 200
 const dawn = -1
 const dusk = 42
 
-fn instant(time: Int) -> Moment { Moment.epoch() + time * 1us }
 fn any_frame(edit rng: Rng) -> Text { "{rng.below(frame_count)}" }
 
 // Records most of the moments from `first` on, and is refused those that aren't that link's.
 fn move(edit tree: Tree, edit rng: Rng, frame: Str, parent: Str, first: Int) {
   for time in first..=first + rng.below(dusk - first) {
     if rng.below(8) > 0 {
-      tree.record(frame, parent, instant(time), Pose.identity()) catch _ {}
+      tree.record(frame, parent, microsecond(time), Pose.identity()) catch _ {}
     }
   }
 
@@ -38,24 +38,25 @@ fn deep_tree(edit rng: Rng, may_forget: Bool = true) -> Tree {
   for round in 0..30 {
     (frame, parent, time) = (any_frame(edit rng), any_frame(edit rng), round + rng.below(10))
     moves = rng.below(8) == 0
-    tree.hand_over(frame, parent, instant(time), if moves { :moving } else { :fixed }) catch _ {}
+    tree.hand_over(
+      frame,
+      parent,
+      microsecond(time),
+      if moves { :moving } else { :fixed },
+    ) catch _ {}
     if moves { move(edit tree, edit rng, frame, parent, time) }
   }
 
   if rng.below(3) == 0 { _ = tree.detach(any_frame(edit rng)) }
-  if may_forget and rng.below(3) == 0 { tree.forget_before(instant(rng.below(dusk))) }
+  if may_forget and rng.below(3) == 0 { tree.forget_before(microsecond(rng.below(dusk))) }
   tree
-}
-
-fn is_answered(tree: Tree, source: Str, target: Str, time: Int) -> Bool {
-  _ = tree.lookup(source, target, instant(time)) catch _ { return false }
-  true
 }
 
 // Returns the frame, its parent, and so on up to a root or a forgotten link.
 fn lineage(tree: Tree, frame: Str, time: Int) -> List<Text> {
   var names: List<Text> = [frame]
-  while (tree.parent_at(names[names.size - 1], instant(time)) catch _ { none }) is some(parent) {
+  while (tree.parent_at(names[names.size - 1], microsecond(time)) catch _ { none })
+      is some(parent) {
     names.push(copy parent)
   }
 
@@ -76,10 +77,10 @@ test "a span on a deep tree is the last run of moments that a lookup answers" (s
 
   var has_ended = false, is_running = false
   for time in reverse dawn..dusk + 1 {
-    answers = is_answered(tree, source, target, time)
+    answers = refusal(tree, source, target, microsecond(time)) is none
     has_ended = has_ended or (is_running and not answers)
     is_running = answers and not has_ended
-    expect span.has(instant(time)) == is_running
+    expect span.has(microsecond(time)) == is_running
   }
 }
 
@@ -99,7 +100,7 @@ test "a handover on a deep tree is refused as a cycle just when it would make on
       would_loop = would_loop or lineage(tree, parent, later).has(frame)
     }
 
-    tree.hand_over(frame, parent, instant(time), :fixed) catch e {
+    tree.hand_over(frame, parent, microsecond(time), :fixed) catch e {
       expect would_loop or e.reason is not :cycle
       continue
     }

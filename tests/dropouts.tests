@@ -1,6 +1,6 @@
 // Limits on the gap between poses, as a user of the package sees them.
-import posetree { Dropout, Link, LookupError, Tree }
-import ../helpers { has_same_bits, is_alike, placed, second, shifted }
+import posetree { Dropout, Link, LookupError, Miss, Tree }
+import ../test/helpers { at, has_same_bits, is_alike, is_at, placed, refusal, second, shifted }
 
 // The cart's odometry is silent from second 2 to second 10.
 fn scene() -> Tree {
@@ -12,17 +12,6 @@ fn scene() -> Tree {
   tree.fix("lidar", "cart", shifted(0.0, 0.0, 1.0))
   tree.set_gap_limit("cart", 1s)
   tree
-}
-
-fn at(time: Duration) -> Moment { Moment.epoch() + time }
-
-fn is_at(tree: Tree, frame: Str, within: Str, time: Duration, place: [F64; 3]) -> Bool {
-  is_alike(tree.lookup(frame, within, at(time)).transform, shifted(place[0], place[1], place[2]))
-}
-
-fn refusal(tree: Tree, source: Str, target: Str, time: Duration) -> LookupError? {
-  _ = tree.lookup(source, target, at(time)) catch e { return e }
-  none
 }
 
 fn dropout(
@@ -42,18 +31,18 @@ fn silence(time: Duration = 6s, limit: Duration = 1s) -> LookupError {
 
 test "a lookup that needs a link during its dropout is refused" {
   tree = scene()
-  expect is_at(tree, "lidar", "world", 0.5s, [0.5, 0.0, 1.0])
-  expect is_at(tree, "lidar", "world", 10.5s, [2.0, 8.5, 1.0])
-  expect refusal(tree, "lidar", "world", 6s) == silence()
-  expect refusal(tree, "world", "lidar", 6s) == silence()
-  expect refusal(tree, "lidar", "world", 12s) is some(:outside_history(miss))
+  expect is_at(tree, "lidar", "world", at(0.5s), shifted(0.5, 0.0, 1.0))
+  expect is_at(tree, "lidar", "world", at(10.5s), shifted(2.0, 8.5, 1.0))
+  expect refusal(tree, "lidar", "world", at(6s)) == silence()
+  expect refusal(tree, "world", "lidar", at(6s)) == silence()
+  expect refusal(tree, "lidar", "world", at(12s)) is some(:outside_history(miss))
     and "{miss.link}" == "cart -> world"
     and (miss.first, miss.last) == (at(0s), at(11s))
-  expect is_at(tree, "lidar", "cart", 6s, [0.0, 0.0, 1.0])
+  expect is_at(tree, "lidar", "cart", at(6s), shifted(0.0, 0.0, 1.0))
 }
 
 test "a dropout prints as a sentence" {
-  expect "{try refusal(scene(), "lidar", "world", 6s)}"
+  expect "{try refusal(scene(), "lidar", "world", at(6s))}"
     == "1970-01-01T00:00:06.000Z is in a dropout of cart -> world: its poses at "
       + "1970-01-01T00:00:02.000Z and 1970-01-01T00:00:10.000Z are 8s apart, and the limit is 1s"
 }
@@ -64,24 +53,24 @@ test "a dropout's own poses come back, and every moment between them is refused"
   expect has_same_bits(tree.lookup("cart", "world", at(10s)).transform, shifted(2.0, 8.0, 0.0))
 
   time = each(2s + 1us, 10s - 1us)
-  expect refusal(tree, "cart", "world", time) == silence(time)
+  expect refusal(tree, "cart", "world", at(time)) == silence(time)
 }
 
 test "a limit can be changed and cleared, and one that's refused changes nothing" {
   var tree = scene()
   tree.set_gap_limit("cart", 8s)
-  expect is_at(tree, "lidar", "world", 6s, [2.0, 4.0, 1.0])
+  expect is_at(tree, "lidar", "world", at(6s), shifted(2.0, 4.0, 1.0))
   tree.set_gap_limit("cart", 8s - 1us)
-  expect refusal(tree, "lidar", "world", 6s) == silence(limit: 8s - 1us)
+  expect refusal(tree, "lidar", "world", at(6s)) == silence(limit: 8s - 1us)
 
   bad = each(0s, -1s)
   expect tree.set_gap_limit(each("cart", "crat"), bad) fails :not_positive(given) and given == bad
   expect tree.set_gap_limit("crat", each(some(1s), none)) fails :unknown_frame("crat")
-  expect refusal(tree, "lidar", "world", 6s) == silence(limit: 8s - 1us)
+  expect refusal(tree, "lidar", "world", at(6s)) == silence(limit: 8s - 1us)
   expect tree.names() == scene().names()
 
   tree.set_gap_limit("cart", none)
-  expect is_at(tree, "lidar", "world", 6s, [2.0, 4.0, 1.0])
+  expect is_at(tree, "lidar", "world", at(6s), shifted(2.0, 4.0, 1.0))
 }
 
 test "a refused limit prints as a sentence" {
@@ -97,29 +86,29 @@ test "a late pose shortens a dropout, or closes it" {
   var tree = scene()
   tree.set_gap_limit("cart", 4s)
   tree.record("cart", "world", at(5s), shifted(6.0, 4.0, 0.0))
-  expect is_at(tree, "cart", "world", 3.5s, [4.0, 2.0, 0.0])
-  expect refusal(tree, "cart", "world", 7s) == dropout("cart", "world", 7s, [5s, 10s], 4s)
+  expect is_at(tree, "cart", "world", at(3.5s), shifted(4.0, 2.0, 0.0))
+  expect refusal(tree, "cart", "world", at(7s)) == dropout("cart", "world", 7s, [5s, 10s], 4s)
 
   tree.record("cart", "world", at(9s), shifted(4.0, 6.0, 0.0))
-  expect is_at(tree, "cart", "world", 7s, [5.0, 5.0, 0.0])
+  expect is_at(tree, "cart", "world", at(7s), shifted(5.0, 5.0, 0.0))
 }
 
 test "the first link to fail is named, whichever way it fails" {
   var tree = scene()
   tree.record("arm", "cart", at(0s), shifted(0.0, 0.0, 0.0))
   tree.record("arm", "cart", at(5s), shifted(0.0, 0.0, 5.0))
-  expect is_at(tree, "arm", "world", 0.5s, [0.5, 0.0, 0.5])
-  expect refusal(tree, "arm", "world", 4s) == silence(4s)
-  expect refusal(tree, "arm", "world", 6s) is some(:outside_history(miss))
+  expect is_at(tree, "arm", "world", at(0.5s), shifted(0.5, 0.0, 0.5))
+  expect refusal(tree, "arm", "world", at(4s)) == silence(4s)
+  expect refusal(tree, "arm", "world", at(6s)) is some(:outside_history(miss))
     and "{miss.link}" == "arm -> cart"
 
   tree.set_gap_limit("arm", 1s)
-  expect refusal(tree, "arm", "world", 4s) == dropout("arm", "cart", 4s, [0s, 5s], 1s)
+  expect refusal(tree, "arm", "world", at(4s)) == dropout("arm", "cart", 4s, [0s, 5s], 1s)
 
   // The source's side comes first.
   tree.record("drone", "world", at(0s), shifted(0.0, 0.0, 9.0))
-  expect refusal(tree, "lidar", "drone", 6s) == silence()
-  expect refusal(tree, "drone", "lidar", 6s) is some(:outside_history(_))
+  expect refusal(tree, "lidar", "drone", at(6s)) == silence()
+  expect refusal(tree, "drone", "lidar", at(6s)) is some(:outside_history(_))
 }
 
 test "a crossing passes a dropout on" {
@@ -144,11 +133,11 @@ fn docked() -> Tree {
 
 test "a handover passes a dropout on, and its pose can start one" {
   var tree = docked()
-  expect refusal(tree, "cart", "dock", 12s) == dropout("cart", "dock", 12s, [11s, 14s], 1s)
+  expect refusal(tree, "cart", "dock", at(12s)) == dropout("cart", "dock", 12s, [11s, 14s], 1s)
 
   tree.set_gap_limit("cart", 3s)
-  expect is_at(tree, "cart", "dock", 12s, [0.0, 10.0, 0.0])
-  expect refusal(tree, "cart", "dock", 6s) == silence(limit: 3s)
+  expect is_at(tree, "cart", "dock", at(12s), shifted(0.0, 10.0, 0.0))
+  expect refusal(tree, "cart", "dock", at(6s)) == silence(limit: 3s)
 }
 
 test "a limit doesn't undo a handover that was made in what's now a dropout" {
@@ -156,27 +145,27 @@ test "a limit doesn't undo a handover that was made in what's now a dropout" {
   tree.set_gap_limit("cart", none)
   tree.hand_over("lidar", "world", at(6s), :fixed)
   tree.set_gap_limit("cart", 1s)
-  expect is_at(tree, "lidar", "world", 7s, [2.0, 4.0, 1.0])
-  expect refusal(tree, "lidar", "world", 6s) == silence()
+  expect is_at(tree, "lidar", "world", at(7s), shifted(2.0, 4.0, 1.0))
+  expect refusal(tree, "lidar", "world", at(6s)) == silence()
 }
 
 test "a limit stays through forgetting and detaching" {
   var tree = scene()
   tree.forget_before(at(6s))
-  expect refusal(tree, "lidar", "world", 6s) == silence()
-  expect is_at(tree, "lidar", "world", 10.5s, [2.0, 8.5, 1.0])
+  expect refusal(tree, "lidar", "world", at(6s)) == silence()
+  expect is_at(tree, "lidar", "world", at(10.5s), shifted(2.0, 8.5, 1.0))
 
   expect tree.detach("cart")
   tree.record("cart", "world", at(20s), shifted(0.0, 0.0, 0.0))
   tree.record("cart", "world", at(22s), shifted(2.0, 0.0, 0.0))
-  expect refusal(tree, "cart", "world", 21s) == dropout("cart", "world", 21s, [20s, 22s], 1s)
+  expect refusal(tree, "cart", "world", at(21s)) == dropout("cart", "world", 21s, [20s, 22s], 1s)
 }
 
 test "a root or a fixed frame keeps a limit until it moves" {
   var tree = scene()
   (frame, parent) = each(("world", "map"), ("lidar", "cart"))
   tree.set_gap_limit(frame, 2s)
-  expect is_at(tree, "lidar", "cart", 21s, [0.0, 0.0, 1.0])
+  expect is_at(tree, "lidar", "cart", at(21s), shifted(0.0, 0.0, 1.0))
 
   if frame == "lidar" {
     tree.hand_over(frame, parent, at(20s), :moving)
@@ -185,7 +174,7 @@ test "a root or a fixed frame keeps a limit until it moves" {
   }
 
   tree.record(frame, parent, at(23s), placed(1.0, 0.0, 1.0, 30.0))
-  expect refusal(tree, frame, parent, 21s) == dropout(frame, parent, 21s, [20s, 23s], 2s)
+  expect refusal(tree, frame, parent, at(21s)) == dropout(frame, parent, 21s, [20s, 23s], 2s)
 }
 
 test "a gap from one end of time to the other is measured to the microsecond" {
@@ -195,9 +184,9 @@ test "a gap from one end of time to the other is measured to the microsecond" {
   for time in [first, last] { tree.record("cart", "world", time, shifted(1.0, 0.0, 0.0)) }
 
   tree.set_gap_limit("cart", last - first)
-  expect is_at(tree, "cart", "world", 0s, [1.0, 0.0, 0.0])
+  expect is_at(tree, "cart", "world", at(0s), shifted(1.0, 0.0, 0.0))
   tree.set_gap_limit("cart", last - first - 1us)
-  expect refusal(tree, "cart", "world", 0s) is some(:dropout(_))
+  expect refusal(tree, "cart", "world", at(0s)) is some(:dropout(_))
 }
 
 test "an answer's span stops at the nearest dropouts" {
@@ -243,9 +232,9 @@ test "a span runs across a handover, unless a dropout starts there" {
   expect tree.span("cart", "dock") == :between(at(0s), at(14s))
 }
 
-fn missed(tree: Tree, time: Duration) -> (Text, Moment, Moment)? {
-  :outside_history(miss) = try refusal(tree, "cart", "world", time) else return none
-  ("{miss.link}", miss.first, miss.last)
+fn outside_dock(time: Duration, first: Duration, last: Duration) -> LookupError {
+  link = Link { frame: "cart", parent: "dock" }
+  :outside_history(Miss { link, time: at(time), first: at(first), last: at(last) })
 }
 
 test "a refusal for a forgotten link gives a first moment that's answered" {
@@ -263,11 +252,12 @@ test "a refusal for a forgotten link gives a first moment that's answered" {
 
   tree.forget_before(at(12s))
 
-  expect missed(tree, 5s) == ("cart -> dock", at(14s), at(15s))
-  expect tree.parent_at("cart", at(5s)) fails error and error == refusal(tree, "cart", "world", 5s)
-  expect is_at(tree, "cart", "world", 14s, [2.0, 0.0, 0.0])
-  expect missed(tree, 16s) == ("cart -> dock", at(11s), at(15s))
+  expect refusal(tree, "cart", "world", at(5s)) == outside_dock(5s, 14s, 15s)
+  expect tree.parent_at("cart", at(5s)) fails error
+    and error == refusal(tree, "cart", "world", at(5s))
+  expect is_at(tree, "cart", "world", at(14s), shifted(2.0, 0.0, 0.0))
+  expect refusal(tree, "cart", "world", at(16s)) == outside_dock(16s, 11s, 15s)
 
   tree.set_gap_limit("cart", 3s)
-  expect missed(tree, 5s) == ("cart -> dock", at(11s + 1us), at(15s))
+  expect refusal(tree, "cart", "world", at(5s)) == outside_dock(5s, 11s + 1us, 15s)
 }

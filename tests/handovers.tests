@@ -1,6 +1,6 @@
 // Handovers, as a user of the package sees them.
 import posetree { Answer, Link, LinkKind, Pose, Span, Tree }
-import ../helpers { has_same_bits, is_alike, placed, scaled, second, shifted }
+import ../test/helpers { has_same_bits, is_alike, is_at, placed, route, scaled, second, shifted }
 
 fn scene() -> Tree {
   var tree = Tree.new()
@@ -25,18 +25,7 @@ fn put_down() -> Tree {
   tree
 }
 
-fn is_at(tree: Tree, frame: Str, within: Str, n: Int, pose: Pose) -> Bool {
-  is_alike(tree.lookup(frame, within, second(n)).transform, pose)
-}
-
-fn route(answer: Answer) -> Text { answer.links.map(link => "{link}").join(", ") }
-
-fn missed_link(tree: Tree, source: Str, target: Str, n: Int) -> Text {
-  _ = tree.lookup(source, target, second(n)) catch :outside_history(miss) { return "{miss.link}" }
-  "none"
-}
-
-fn why_not(tree: Tree, frame: Str, parent: Str, n: Int) -> Text {
+fn handover_outcome(tree: Tree, frame: Str, parent: Str, n: Int) -> Text {
   var changed = copy tree
   changed.hand_over(frame, parent, second(n), :fixed) catch e { return "{e}" }
   "accepted"
@@ -53,16 +42,17 @@ test "a box that's picked up is on the table until then, and follows the gripper
   expect route(after) == "box -> gripper, gripper -> world"
   expect after.span == :between(second(4) + 1us, second(12))
 
-  expect missed_link(tree, "box", "world", 13) == "gripper -> world"
+  expect tree.lookup("box", "world", second(13)) fails :outside_history(miss)
+    and "{miss.link}" == "gripper -> world"
   held = tree.lookup("box", "gripper", second(13))
   expect is_alike(held.transform, shifted(1.0, 0.0, -1.0)) and held.span == :since(second(4) + 1us)
 }
 
 test "a box that's put down stays there, and its past is kept" {
   var tree = put_down()
-  expect is_at(tree, "box", "table", 20, placed(0.0, 5.0, 1.0, 90.0))
+  expect is_at(tree, "box", "table", second(20), placed(0.0, 5.0, 1.0, 90.0))
   expect tree.lookup("box", "table", second(20)).span == :since(second(12) + 1us)
-  expect is_at(tree, "box", "table", 2, shifted(1.0, 0.0, 1.0))
+  expect is_at(tree, "box", "table", second(2), shifted(1.0, 0.0, 1.0))
 
   crossing = tree.lookup_across("box", second(2), "box", second(20), anchor: "world")
   expect is_alike(crossing.transform, placed(-5.0, -1.0, 0.0, -90.0))
@@ -73,7 +63,7 @@ test "a box that's put down stays there, and its past is kept" {
 test "fixing concerns only the latest link" {
   var tree = put_down()
   tree.fix("box", "table", shifted(0.0, 6.0, 1.0))
-  expect is_at(tree, "box", "table", 20, shifted(0.0, 6.0, 1.0))
+  expect is_at(tree, "box", "table", second(20), shifted(0.0, 6.0, 1.0))
   time = second(each(2, 6))
   expect tree.lookup("box", "table", time) == put_down().lookup("box", "table", time)
   expect tree.fix("box", "gripper", Pose.identity()) fails error
@@ -84,15 +74,16 @@ test "children go along" {
   var tree = scene()
   tree.fix("lid", "box", shifted(0.0, 0.0, 0.5))
   tree.hand_over("box", "gripper", second(4), :fixed)
-  expect is_at(tree, "lid", "world", 6, shifted(3.0, 2.0, 1.5))
+  expect is_at(tree, "lid", "world", second(6), shifted(3.0, 2.0, 1.5))
   expect tree.lookup("lid", "box", second(6)).span == :always
 }
 
 test "a moving link starts where the frame was, and awaits more poses" {
   var tree = picked(:moving)
-  expect missed_link(tree, "box", "gripper", 5) == "box -> gripper"
+  expect tree.lookup("box", "gripper", second(5)) fails :outside_history(miss)
+    and "{miss.link}" == "box -> gripper"
   tree.record("box", "gripper", second(6), shifted(1.0, 0.0, -3.0))
-  expect is_at(tree, "box", "gripper", 5, shifted(1.0, 0.0, -2.0))
+  expect is_at(tree, "box", "gripper", second(5), shifted(1.0, 0.0, -2.0))
   expect tree.lookup("box", "gripper", second(5)).span == :between(second(4) + 1us, second(6))
 
   (named, n, actual) = each(("table", 5, "gripper"), ("gripper", 4, "table"))
@@ -110,7 +101,7 @@ test "a moving link can only be ended at its last pose" {
     and "{miss.link}" == "box -> gripper"
 
   tree.hand_over("box", "table", second(6), :fixed)
-  expect is_at(tree, "box", "table", 7, shifted(1.0, 2.0, -1.0))
+  expect is_at(tree, "box", "table", second(7), shifted(1.0, 2.0, -1.0))
 }
 
 test "a ball comes to rest, and a late pose still reaches its earlier link" {
@@ -125,7 +116,7 @@ test "a ball comes to rest, and a late pose still reaches its earlier link" {
     expect has_same_bits(tree.lookup("ball", "world", second(n)).transform, pose)
   }
 
-  expect is_at(tree, "ball", "world", 3, shifted(2.5, 0.5, 0.0))
+  expect is_at(tree, "ball", "world", second(3), shifted(2.5, 0.5, 0.0))
   expect tree.record("ball", "world", second(5), late) fails error
     and error.reason == :already_fixed
 }
@@ -133,8 +124,8 @@ test "a ball comes to rest, and a late pose still reaches its earlier link" {
 test "a new link's pose is never recomputed" {
   var tree = put_down()
   tree.fix("table", "world", shifted(9.0, 0.0, 0.0))
-  expect is_at(tree, "box", "gripper", 6, shifted(1.0, 0.0, -1.0))
-  expect is_at(tree, "box", "table", 20, placed(0.0, 5.0, 1.0, 90.0))
+  expect is_at(tree, "box", "gripper", second(6), shifted(1.0, 0.0, -1.0))
+  expect is_at(tree, "box", "table", second(20), placed(0.0, 5.0, 1.0, 90.0))
 }
 
 // B carries A from 10s to 12s.
@@ -152,7 +143,7 @@ test "two frames may carry each other, but not at once" {
   expect tree.hand_over("B", "A", second(each(5, 11)), :fixed) fails error
     and error.reason == :cycle
   tree.hand_over("B", "A", second(12), :fixed)
-  expect is_at(tree, "B", "A", 13, shifted(-1.0, 1.0, 0.0))
+  expect is_at(tree, "B", "A", second(13), shifted(-1.0, 1.0, 0.0))
   expect route(tree.lookup("B", "A", second(13))) == "B -> A"
 }
 
@@ -185,13 +176,13 @@ test "a handover at the last moment there is changes no answer, and can't make a
 
 test "each refusal of a handover is a sentence" {
   start = "can't hand box over to"
-  expect why_not(scene(), "box", "shelf", 4)
+  expect handover_outcome(scene(), "box", "shelf", 4)
     == "{start} shelf at 1970-01-01T00:00:04.000Z: there's no frame named shelf"
-  expect why_not(scene(), "box", "box", 4)
+  expect handover_outcome(scene(), "box", "box", 4)
     == "{start} box at 1970-01-01T00:00:04.000Z: box would be its own ancestor"
-  expect why_not(picked(), "box", "table", 3)
+  expect handover_outcome(picked(), "box", "table", 3)
     == "{start} table at 1970-01-01T00:00:03.000Z: it was last handed over at 1970-01-01T00:00:04.000Z"
-  expect why_not(scene(), "gripper", "table", 3)
+  expect handover_outcome(scene(), "gripper", "table", 3)
     .ends_with(": it has a later pose, at 1970-01-01T00:00:12.000Z")
 }
 
@@ -243,18 +234,21 @@ test "forgetting drops a link only once it has ended" {
   tree.fix("lid", "box", shifted(0.0, 0.0, 0.5))
   before = tree.lookup("box", "world", second(6)).transform
   tree.forget_before(second(4))
-  expect is_at(tree, "box", "table", 2, shifted(1.0, 0.0, 1.0))
+  expect is_at(tree, "box", "table", second(2), shifted(1.0, 0.0, 1.0))
 
   tree.forget_before(each(second(4) + 1us, second(6)))
   expect has_same_bits(tree.lookup("box", "world", second(6)).transform, before)
-  expect missed_link(tree, "box", "table", 2) == "box -> gripper"
-  expect missed_link(tree, "box", "gripper", 4) == "box -> gripper"
-  expect missed_link(tree, "world", "lid", 2) == "box -> gripper"
+  expect tree.lookup("box", "table", second(2)) fails :outside_history(miss)
+    and "{miss.link}" == "box -> gripper"
+  expect tree.lookup("box", "gripper", second(4)) fails :outside_history(miss)
+    and "{miss.link}" == "box -> gripper"
+  expect tree.lookup("world", "lid", second(2)) fails :outside_history(miss)
+    and "{miss.link}" == "box -> gripper"
   expect tree.parent_at("box", second(2)) fails :outside_history(miss)
     and "{miss.link}" == "box -> gripper"
   expect tree.record("box", each("table", "gripper"), second(2), Pose.identity()) fails error
     and error.reason == :forgotten(second(4))
-  expect is_at(tree, "lid", "box", 2, shifted(0.0, 0.0, 0.5))
+  expect is_at(tree, "lid", "box", second(2), shifted(0.0, 0.0, 0.5))
   expect tree.span("box", "world") == :between(second(4) + 1us, second(12))
   expect tree.hand_over("box", "lid", second(3), :fixed) fails error
     and error.reason == :not_after_handover(second(4))
@@ -301,7 +295,8 @@ test "no new link can answer in place of a pose whose link was forgotten" {
   upper = each("table", "room")
   expect tree.detach(upper)
   expect tree.fix(upper, each("box", "lid"), Pose.identity()) fails error and error.reason == :cycle
-  expect missed_link(tree, "box", "table", 2) == "box -> gripper"
+  expect tree.lookup("box", "table", second(2)) fails :outside_history(miss)
+    and "{miss.link}" == "box -> gripper"
 
   expect tree.detach("box")
   tree.fix(upper, "box", Pose.identity())

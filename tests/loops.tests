@@ -1,7 +1,6 @@
 // Which links are refused as cycles. Frames are numbers here, and times are microseconds.
 import posetree { Pose, Tree }
-
-fn instant(time: Int) -> Moment { Moment.epoch() + time * 1us }
+import ../test/helpers { microsecond }
 
 fn tree_of(parents: [Int?]) -> Tree {
   var tree = Tree.new()
@@ -15,7 +14,7 @@ fn tree_of(parents: [Int?]) -> Tree {
 // Links the frame from `start` on, or else at all times, unless that would make a loop.
 fn offer(edit tree: Tree, frame: Int, parent: Int, start: Int? = none) -> Bool {
   if start is some(time) {
-    tree.hand_over("{frame}", "{parent}", instant(time - 1), :fixed) catch e {
+    tree.hand_over("{frame}", "{parent}", microsecond(time - 1), :fixed) catch e {
       expect e.reason == :cycle
       return false
     }
@@ -30,7 +29,7 @@ fn offer(edit tree: Tree, frame: Int, parent: Int, start: Int? = none) -> Bool {
 }
 
 fn parents(tree: Tree, time: Int = 0) -> List<Int?> {
-  List.filled_by(tree.names().size, frame => tree.parent_at("{frame}", instant(time))?.to_int())
+  List.filled_by(tree.names().size, frame => tree.parent_at("{frame}", microsecond(time))?.to_int())
 }
 
 test "a frame can't go under itself, its child or its grandchild" {

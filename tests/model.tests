@@ -4,7 +4,7 @@
 import posetree { Dropout, HandoverReason, Link, LinkKind, Miss, Point, Pose, Span, Tree }
 import vectors { vec3 }
 import extra/space
-import ../helpers { Seed, has_same_bits, is_near, scaled }
+import ../test/helpers { Seed, has_same_bits, is_near, microsecond, scaled }
 
 type Matrix = space.Mat4<F64>
 
@@ -12,8 +12,6 @@ type Matrix = space.Mat4<F64>
 // changes beyond these two.
 const dawn = -1
 const dusk = 10
-
-fn instant(time: Int) -> Moment { Moment.epoch() + time * 1us }
 
 // A fixed link has no time.
 data Fact { frame: Text, parent: Text, time: Int?, pose: Pose }
@@ -114,11 +112,11 @@ fn Model.hand_over(
 ) -> HandoverReason? {
   ties = @ties_of(frame)
   if ties.map(tie => tie.first - 1).max() is some(last) and time <= last {
-    return :not_after_handover(instant(last))
+    return :not_after_handover(microsecond(last))
   }
 
   if ties.flat_map(tie => tie.times()).max() is some(last) and time < last {
-    return :before_pose(instant(last))
+    return :before_pose(microsecond(last))
   }
 
   entry = Entry { time: if kind is :moving { time } else { none }, matrix: pose, given: none }
@@ -217,9 +215,9 @@ fn Model.dropout(self, tie: Tie, time: Int) -> Dropout? {
 
   Dropout {
     link: tie.link(),
-    time: instant(time),
-    start: instant(start),
-    end: instant(end),
+    time: microsecond(time),
+    start: microsecond(start),
+    end: microsecond(end),
     limit: limit * 1us,
   }
 }
@@ -265,9 +263,9 @@ fn latest_stretch(passes: fn(Int) -> Bool) -> Span {
   while first > dawn and passes(first - 1) { first -= 1 }
   match (first == dawn, last == dusk) {
     (true, true) => :always
-    (true, false) => :until(instant(last))
-    (false, true) => :since(instant(first))
-    (false, false) => :between(instant(first), instant(last))
+    (true, false) => :until(microsecond(last))
+    (false, true) => :since(microsecond(first))
+    (false, false) => :between(microsecond(first), microsecond(last))
   }
 }
 
@@ -318,7 +316,7 @@ fn take_step(edit tree: Tree, edit model: Model, step: Step) {
       model.dropped.retain(tie => tie.frame != frame.name)
     }
     :forget_before(time) => {
-      tree.forget_before(instant(time))
+      tree.forget_before(microsecond(time))
       model.forget_before(time)
     }
     :set_gap_limit(frame, limit) => limit_both(edit tree, edit model, frame.name, limit)
@@ -346,17 +344,18 @@ fn hand_both_over(
   kind: LinkKind,
 ) {
   pose = model.transform(frame, parent, time) else {
-    expect tree.hand_over(frame, parent, instant(time), kind) fails error
+    expect tree.hand_over(frame, parent, microsecond(time), kind) fails error
       and error.reason is :no_lookup(why)
-      and tree.lookup(frame, parent, instant(time)) fails same
+      and tree.lookup(frame, parent, microsecond(time)) fails same
       and why == same
     return
   }
 
   if model.hand_over(frame, parent, time, kind, pose) is some(reason) {
-    expect tree.hand_over(frame, parent, instant(time), kind) fails error and error.reason == reason
+    expect tree.hand_over(frame, parent, microsecond(time), kind) fails error
+      and error.reason == reason
   } else {
-    tree.hand_over(frame, parent, instant(time), kind)
+    tree.hand_over(frame, parent, microsecond(time), kind)
   }
 }
 
@@ -366,7 +365,7 @@ fn tell_both(edit tree: Tree, edit model: Model, fact: Fact) {
 
 fn tell(edit tree: Tree, fact: Fact) -> Bool {
   match fact.time {
-    some(time) => tree.record(fact.frame, fact.parent, instant(time), fact.pose) catch _ {
+    some(time) => tree.record(fact.frame, fact.parent, microsecond(time), fact.pose) catch _ {
       return false
     }
     none => tree.fix(fact.frame, fact.parent, fact.pose) catch _ { return false }
@@ -383,7 +382,7 @@ fn moves_points_as(expected: Matrix, convert: fn(Point) -> Point) -> Bool {
 
 fn compare_lookup(tree: Tree, model: Model, source: Str, target: Str, time: Int) {
   expected = model.transform(source, target, time)
-  answer = tree.lookup(source, target, instant(time)) catch e {
+  answer = tree.lookup(source, target, microsecond(time)) catch e {
     expect expected is none
     match e {
       :unknown_frame(name) =>
@@ -409,18 +408,18 @@ fn compare_lookup(tree: Tree, model: Model, source: Str, target: Str, time: Int)
   expect expected is some(whole) and moves_points_as(whole, point => answer.convert(point))
   expect answer.ancestor == path.ancestor
   expect answer.links == (path.up + path.down).map(tie => tie.link())
-  expect answer.span.has(instant(time))
+  expect answer.span.has(microsecond(time))
   expect answer.span == stretch_around(time, at => model.serves(path, at))
 }
 
 fn compare_miss(model: Model, miss: Miss, source: Str, target: Str, time: Int) {
-  expect miss.time == instant(time)
+  expect miss.time == microsecond(time)
   if model.path(source, target, time) is some(path) {
     expect model.first_to_fail(path, time) is some(tie)
       and not tie.serves(time)
       and miss.link == tie.link()
-      and miss.first == tie.times().map(instant).min()
-      and miss.last == tie.times().map(instant).max()
+      and miss.first == tie.times().map(microsecond).min()
+      and miss.last == tie.times().map(microsecond).max()
     return
   }
 
@@ -436,7 +435,7 @@ fn describes_successor(model: Model, miss: Miss, tie: Tie) -> Bool {
   answered = times.filter(at => model.answers(tie, at))
   miss.link == tie.link()
     and times.all(
-      at => (miss.first <= instant(at) <= miss.last)
+      at => (miss.first <= microsecond(at) <= miss.last)
         == (answered.any(early => early <= at) and answered.any(late => late >= at))
     )
 }
@@ -458,10 +457,10 @@ fn compare_span(tree: Tree, model: Model, source: Str, target: Str) {
 fn compare_parents(tree: Tree, model: Model, frame: Str, time: Int) {
   expect tree.parent(frame) == model.lineage(frame, dusk).get(1)
   if model.successor(frame, time) is some(tie) {
-    expect tree.parent_at(frame, instant(time)) fails :outside_history(miss)
+    expect tree.parent_at(frame, microsecond(time)) fails :outside_history(miss)
       and describes_successor(model, miss, tie)
   } else {
-    expect tree.parent_at(frame, instant(time)) == model.lineage(frame, time).get(1)
+    expect tree.parent_at(frame, microsecond(time)) == model.lineage(frame, time).get(1)
   }
 }
 
@@ -471,9 +470,9 @@ fn compare_crossing(tree: Tree, model: Model, ends: [Name; 3], times: [Time; 2])
   back = model.transform(target.name, anchor.name, times[1])
   crossing = tree.lookup_across(
     source.name,
-    instant(times[0]),
+    microsecond(times[0]),
     target.name,
-    instant(times[1]),
+    microsecond(times[1]),
     anchor.name,
   ) catch _ {
     expect there is none or back is none
@@ -483,8 +482,8 @@ fn compare_crossing(tree: Tree, model: Model, ends: [Name; 3], times: [Time; 2])
   expect there is some(first)
     and back is some(last)
     and moves_points_as(inverse(last).times(first), point => crossing.convert(point))
-  expect crossing.source_to_anchor == tree.lookup(source.name, anchor.name, instant(times[0]))
-  expect crossing.anchor_to_target == tree.lookup(anchor.name, target.name, instant(times[1]))
+  expect crossing.source_to_anchor == tree.lookup(source.name, anchor.name, microsecond(times[0]))
+  expect crossing.anchor_to_target == tree.lookup(anchor.name, target.name, microsecond(times[1]))
 }
 
 fn compare_lookups(tree: Tree, model: Model, time: Int) {
@@ -591,8 +590,8 @@ test "links with dropouts agree with the model, and with a tree that has no limi
   for name in tree.names() { unlimited.set_gap_limit(name, none) }
   for source in tree.names() {
     for target in tree.names() {
-      answer = tree.lookup(source, target, instant(times[1])) catch _ { continue }
-      plain = unlimited.lookup(source, target, instant(times[1]))
+      answer = tree.lookup(source, target, microsecond(times[1])) catch _ { continue }
+      plain = unlimited.lookup(source, target, microsecond(times[1]))
       expect has_same_bits(answer.transform, plain.transform)
     }
   }
