@@ -2,8 +2,9 @@
 
 part ancestry
 
+import ./moments { Tick, earliest, latest, tick }
 import ./ties { Search, Ties }
-import ./timeline { Term, Tick, Timeline, earliest, latest, tick }
+import ./timeline { Term, Timeline }
 
 // The ranks exist only in proofs. At any one time every node outranks its parent, so no walk upward
 // can loop. A node keeps a tie to each parent that it has had, forgotten or not, until it's

@@ -1,6 +1,6 @@
 // The gaps between one link's poses, and which of them are dropouts.
+import ./moments { Tick, tick }
 import ./queues { Room }
-import ./timeline { Tick, tick }
 
 pub type GapLimit = Duration where it > 0s
 

@@ -1,8 +1,8 @@
 // The recorded poses of one moving link, and its pose at any moment between them.
 import ./gaps { Dropouts, Gap, GapLimit }
+import ./moments { Tick, tick }
 import ./poses { Pose }
 import ./queues { Room }
-import ./timeline { Tick, tick }
 
 pub data Sample { time: Moment, pose: Pose } where pose.at.is_finite()
 

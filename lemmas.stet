@@ -235,7 +235,7 @@ proof fn same_spans_agree(a: Tree, b: Tree, ids: [Size], others: [Size], now: Ti
 
   claim a.shared_span(ids, now) == b.shared_span(others, now)
 
-  spans.same_moments_are_same_span(a.shared_span(ids, now), b.shared_span(others, now))
+  moments.same_moments_are_same_span(a.shared_span(ids, now), b.shared_span(others, now))
 }
 
 // Whether `others` there are the links that `ids` are here, with all that `time` needs of them.

@@ -2,24 +2,24 @@
 
 pub module
 
-part handovers, loops, forgetting, limits, queries, stretches, legs, laws, lemmas, leg_lemmas
+part handovers, loops, forgetting, limits, queries, spans, legs, laws, lemmas, leg_lemmas
 
 must only panic explicitly
 
 import ./forest { Forest, Route }
 import ./gaps { Gap, GapLimit }
 import ./history { History, Sample }
+import ./moments { earliest, latest, moment, tick }
 import ./poses
 import ./problems
 import ./queues { Room }
-import ./spans
 import ./ties { Search, Untied }
-import ./timeline { Term, Timeline, earliest, latest, moment, tick }
+import ./timeline { Term, Timeline }
 
 pub type Point = poses.Point
 pub type Rotation = poses.Rotation
 pub type Pose = poses.Pose
-pub type Span = spans.Span
+pub type Span = moments.Span
 pub type Link = problems.Link
 pub type RecordError = problems.RecordError
 pub type Reason = problems.Reason
@@ -30,7 +30,7 @@ pub type LookupError = problems.LookupError
 pub type Disconnection = problems.Disconnection
 pub type Miss = problems.Miss
 pub type Dropout = problems.Dropout
-pub type Tick = timeline.Tick  // Only claims use this. It's a Moment's `micros()`.
+pub type Tick = moments.Tick  // Only claims use this. It's a Moment's `micros()`.
 
 type Motion = fixed(Pose) | moving(History)
 

@@ -1,5 +1,5 @@
 // Why a change or a question was refused, as data for a program and as a sentence for a person.
-import ./timeline { latest, tick }
+import ./moments { latest, tick }
 
 // The link from a frame to its parent.
 pub data Link { frame: Text, parent: Text }

@@ -1,7 +1,7 @@
 // A rule about a run of changes is a function that makes them. This file is only here for its
 // proof, and the package's users can't import it.
+import ./moments { Tick, tick }
 import ./posetree { LinkKind, Pose, Tree }
-import ./timeline { Tick, tick }
 
 pub type Change =
   | record(Text, Text, Moment, Pose)

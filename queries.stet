@@ -333,47 +333,6 @@ fn why_no_pose(take link: Link, known: History, time: Moment) -> LookupError {
   :outside_history(Miss { link, time, first: known.first(), last: known.last() })
 }
 
-fn Tree.route_span(self, route: Route, now: Tick) -> Span {
-  proved require @forest.has_links(route, now)
-
-  @shared_span(route.from_source, now).overlap(@shared_span(route.from_target, now))
-}
-
-fn Tree.shared_span(self, ids: [Size], now: Tick) -> Span {
-  proved require every id in ids { @forest.parent(id, now) is not none }
-  claim every time: Moment {
-    result.has(time) == every id in ids { @serves(id, now, time) }
-  }
-
-  claim result.is_tidy()
-  claim result.has_no_start() == every id in ids { @is_open_before(id, now) }
-  claim result.has_no_end() == every id in ids { @is_open_after(id, now) }
-
-  var span = Span.always
-  for id in ids { span = span.overlap(@link_span(id, now)) }
-  span
-}
-
-// Returns the moments at which the link that a frame has now is in force and has history, up
-// to its nearest dropouts.
-fn Tree.link_span(self, id: Size, now: Tick) -> Span {
-  proved require @forest.parent(id, now) is not none
-  claim every time: Moment { result.has(time) == @serves(id, now, time) }
-  claim result.is_tidy()
-  claim result.has_no_start() == @is_open_before(id, now)
-    and result.has_no_end() == @is_open_after(id, now)
-
-  place = @forest.timelines[id].find(now) else never
-  in_force = @forest.timelines[id].span(place)
-  match @frames[id].motions[place] {
-    :fixed(_) => in_force
-    :moving(known) => {
-      (first, last) = known.stretch(now)
-      in_force.overlap(:between(first, last))
-    }
-  }
-}
-
 // Whether both frames exist, and have an ancestor in common.
 pub spec fn Tree.are_connected(self, source: Str, target: Str, now: Tick) -> Bool {
   @ids.get(source) is some(source_id)
@@ -486,28 +445,6 @@ pub spec fn Tree.is_covered(self, source: Str, target: Str, time: Moment) -> Boo
   }
 }
 
-// Whether `span` is just the moments at which the links that are on the route now are all in force
-// and have history, as far as the nearest dropouts. It's open at an end only if they're all fixed,
-// and no handover limits them.
-pub spec fn Tree.is_span(self, span: Span, source: Str, target: Str, now: Tick) -> Bool {
-  has_no_start = every id, frame in @frames {
-    if @is_on_route(frame.name, source, target, now) { @is_open_before(id, now) }
-  }
-
-  has_no_end = every id, frame in @frames {
-    if @is_on_route(frame.name, source, target, now) { @is_open_after(id, now) }
-  }
-
-  span.is_tidy()
-    and span.has_no_start() == has_no_start
-    and span.has_no_end() == has_no_end
-    and every time: Moment {
-      span.has(time) == every id, frame in @frames {
-        if @is_on_route(frame.name, source, target, now) { @serves(id, now, time) }
-      }
-    }
-}
-
 // Whether that link exists, and has no history at that moment or is in a dropout.
 pub spec fn Tree.misses(self, link: Link, time: Moment) -> Bool {
   @parent_when(link.frame, tick(time)) == link.parent
@@ -568,30 +505,6 @@ pub spec fn Tree.is_named_first(self, frame: Str, other: Str, source: Str, now: 
   } else {
     @contains(frame, source, now)
   }
-}
-
-// Whether the link that a frame has now is fixed, and no handover started it.
-spec fn Tree.is_open_before(self, id: Size, now: Tick) -> Bool {
-  @motion_of(id, now) is some(:fixed(_)) and @in_force(@frames[id].name, now).has_no_start()
-}
-
-// Whether the link that a frame has now is fixed, and no handover ends it.
-spec fn Tree.is_open_after(self, id: Size, now: Tick) -> Bool {
-  @motion_of(id, now) is some(:fixed(_)) and @in_force(@frames[id].name, now).has_no_end()
-}
-
-// Whether the link that a frame has now is in force at that moment too, and has history then,
-// with no dropout in between.
-spec fn Tree.serves(self, id: Size, now: Tick, time: Moment) -> Bool {
-  id < @frames.size
-    and @forest.timelines[id].place(tick(time)) == @forest.timelines[id].place(now)
-    and @covers(id, time)
-    and @is_same_stretch(id, tick(time), now)
-}
-
-// Whether the link that a frame has now has no dropout that ends between the two times.
-spec fn Tree.is_same_stretch(self, id: Size, other: Tick, now: Tick) -> Bool {
-  if @motion_of(id, now) is some(:moving(known)) { known.is_same_stretch(other, now) }
 }
 
 spec fn Tree.covers(self, id: Size, time: Moment) -> Bool {

@@ -1,84 +1,256 @@
-// Stretches of time.
+// When two frames can be looked up: by one answer's links, or across handovers and dropouts.
 
-// A span includes the ends that it has. `since` has no last moment, and `until` has no first.
-pub type Span = always | between(Moment, Moment) | empty | since(Moment) | until(Moment)
+part of posetree
 
-Span is Shown {
-  fn text(self) -> Text {
-    match self {
-      :always => "always"
-      :between(first, last) => "{first} to {last}"
-      :empty => "never"
-      :since(first) => "{first} onward"
-      :until(last) => "up to {last}"
+// Returns the latest unbroken stretch of moments at which a lookup from `source` to `target` has
+// all the history that it needs and meets no dropout, whichever links it uses. It fails only if
+// they're never connected.
+pub fn Tree.span(self, source: Str, target: Str) -> Span fails LookupError {
+  claim terminates
+  claim succeeds == any time: Tick { @are_connected(source, target, time) }
+  claim if fails error { @says_why_apart(error, source, target, latest) }
+  claim if succeeds {
+    @ends_with(result, source, target) and @is_whole(result, source, target)
+  }
+
+  // If no link on the route was ever handed over or has a dropout, it's the span that an answer
+  // has.
+  claim if @are_connected(source, target, latest) and @is_lasting(source, target, latest) {
+    succeeds and @is_span(result, source, target, latest)
+  }
+
+  var known = KnownLegs()
+  var phase = @latest_answered_phase(source, target, edit known)
+  var span = phase.answered()
+
+  // While the span goes back to the start of a phase, the phase before may carry it on.
+  while phase.start > earliest and span.first().map(tick) == phase.start {
+    invariant @are_legs(known)
+    invariant @ends_with(span, source, target) and @is_whole_within(span, phase, source, target)
+    decreases phase.start - earliest
+
+    before = phase.start - 1
+    phase = @phase(source, target, before, edit known)
+    earlier = phase.answered()
+    if not earlier.has(moment(before)) { break }
+    span = moments.with_ends(earlier.first(), span.last())
+  }
+
+  span
+}
+
+// A time over which two frames keep one route and have at most one stretch of answers, or stay
+// apart. The span is that of the route's answers, or none if they're apart.
+data Phase { start: Tick, span: Span? }
+
+fn Phase.answered(self) -> Span { @span else :empty }
+
+// Returns the latest phase in which a lookup can be answered, or else the earliest of all.
+fn Tree.latest_answered_phase(self, source: Str, target: Str, edit known: KnownLegs) -> Phase {
+  proved require @are_legs(known)
+  claim @are_legs(known)
+  claim succeeds == any time: Tick { @are_connected(source, target, time) }
+  claim if fails error { @says_why_apart(error, source, target, latest) }
+  claim if succeeds { @ends_with(result.answered(), source, target) }
+  claim if succeeds { @is_whole_within(result.answered(), result, source, target) }
+  claim if @are_connected(source, target, latest) and @is_lasting(source, target, latest) {
+    succeeds and result.start == earliest and @is_span(result.answered(), source, target, latest)
+  }
+
+  spec var now: Tick = latest
+  var phase = @phase(source, target, latest, edit known)
+  var is_connected = phase.span is not none
+  while phase.answered() is :empty and phase.start > earliest {
+    invariant @are_legs(known) and @is_phase(phase, source, target, now)
+    invariant is_connected
+      == any time: Tick { time >= phase.start and @are_connected(source, target, time) }
+    invariant every time: Moment {
+      if tick(time) > now { not @can_look_up(source, target, time) }
+    }
+
+    decreases phase.start - earliest
+
+    spec now = phase.start - 1
+    phase = @phase(source, target, phase.start - 1, edit known)
+    if phase.span is not none { is_connected = true }
+  }
+
+  if not is_connected { fail @why_apart(@id(source), @id(target), latest) }
+  phase
+}
+
+fn Tree.phase(self, source: Str, target: Str, now: Tick, edit known: KnownLegs) -> Phase {
+  proved require @are_legs(known)
+  claim @are_legs(known)
+  claim succeeds == (@knows(source) and @knows(target))
+  claim if fails error { @says_why_apart(error, source, target, latest) }
+  claim if succeeds { @is_phase(result, source, target, now) }
+  claim if @are_connected(source, target, now) {
+    succeeds and @is_span(result.answered(), source, target, now)
+  }
+
+  claim if @are_connected(source, target, now) and @is_lasting(source, target, now) {
+    succeeds and result.start == earliest
+  }
+
+  way = @way(@id(source), @id(target), now, edit known)
+  proof way_makes_phase(self, way, source, target, now)
+  way.phase()
+}
+
+// A phase starts after the route's last handover and its last dropout. But while one link is silent
+// nothing is answered, so it takes in all of that time, whatever dropouts the others had.
+fn Way.phase(self) -> Phase {
+  if @ancestor is none { return Phase { start: @links.start, span: none } }
+  Phase { start: max(@links.start, min(@links.resumed, @links.silent)), span: @links.span }
+}
+
+fn Tree.route_span(self, route: Route, now: Tick) -> Span {
+  proved require @forest.has_links(route, now)
+
+  @shared_span(route.from_source, now).overlap(@shared_span(route.from_target, now))
+}
+
+fn Tree.shared_span(self, ids: [Size], now: Tick) -> Span {
+  proved require every id in ids { @forest.parent(id, now) is not none }
+  claim every time: Moment {
+    result.has(time) == every id in ids { @serves(id, now, time) }
+  }
+
+  claim result.is_tidy()
+  claim result.has_no_start() == every id in ids { @is_open_before(id, now) }
+  claim result.has_no_end() == every id in ids { @is_open_after(id, now) }
+
+  var span = Span.always
+  for id in ids { span = span.overlap(@link_span(id, now)) }
+  span
+}
+
+// Returns the moments at which the link that a frame has now is in force and has history, up
+// to its nearest dropouts.
+fn Tree.link_span(self, id: Size, now: Tick) -> Span {
+  proved require @forest.parent(id, now) is not none
+  claim every time: Moment { result.has(time) == @serves(id, now, time) }
+  claim result.is_tidy()
+  claim result.has_no_start() == @is_open_before(id, now)
+    and result.has_no_end() == @is_open_after(id, now)
+
+  place = @forest.timelines[id].find(now) else never
+  in_force = @forest.timelines[id].span(place)
+  match @frames[id].motions[place] {
+    :fixed(_) => in_force
+    :moving(known) => {
+      (first, last) = known.stretch(now)
+      in_force.overlap(:between(first, last))
     }
   }
 }
 
-pub fn Span.has(self, time: Moment) -> Bool {
-  match self {
-    :always => true
-    :between(first, last) => first <= time <= last
-    :empty => false
-    :since(first) => first <= time
-    :until(last) => time <= last
+// Definitions for the claims.
+
+// Whether `span` is just the moments at which the links that are on the route now are all in force
+// and have history, as far as the nearest dropouts. It's open at an end only if they're all fixed,
+// and no handover limits them.
+pub spec fn Tree.is_span(self, span: Span, source: Str, target: Str, now: Tick) -> Bool {
+  has_no_start = every id, frame in @frames {
+    if @is_on_route(frame.name, source, target, now) { @is_open_before(id, now) }
+  }
+
+  has_no_end = every id, frame in @frames {
+    if @is_on_route(frame.name, source, target, now) { @is_open_after(id, now) }
+  }
+
+  span.is_tidy()
+    and span.has_no_start() == has_no_start
+    and span.has_no_end() == has_no_end
+    and every time: Moment {
+      span.has(time) == every id, frame in @frames {
+        if @is_on_route(frame.name, source, target, now) { @serves(id, now, time) }
+      }
+    }
+}
+
+// Whether the link that a frame has now is fixed, and no handover started it.
+spec fn Tree.is_open_before(self, id: Size, now: Tick) -> Bool {
+  @motion_of(id, now) is some(:fixed(_)) and @in_force(@frames[id].name, now).has_no_start()
+}
+
+// Whether the link that a frame has now is fixed, and no handover ends it.
+spec fn Tree.is_open_after(self, id: Size, now: Tick) -> Bool {
+  @motion_of(id, now) is some(:fixed(_)) and @in_force(@frames[id].name, now).has_no_end()
+}
+
+// Whether the link that a frame has now is in force at that moment too, and has history then,
+// with no dropout in between.
+spec fn Tree.serves(self, id: Size, now: Tick, time: Moment) -> Bool {
+  id < @frames.size
+    and @forest.timelines[id].place(tick(time)) == @forest.timelines[id].place(now)
+    and @covers(id, time)
+    and @is_same_stretch(id, tick(time), now)
+}
+
+// Whether the link that a frame has now has no dropout that ends between the two times.
+spec fn Tree.is_same_stretch(self, id: Size, other: Tick, now: Tick) -> Bool {
+  if @motion_of(id, now) is some(:moving(known)) { known.is_same_stretch(other, now) }
+}
+
+// Whether the frames are connected as they are now from the phase's start, and its span says when
+// they can be looked up in that time.
+spec fn Tree.is_phase(self, phase: Phase, source: Str, target: Str, now: Tick) -> Bool {
+  is_connected = phase.span is not none
+  stays = every time: Tick {
+    if phase.start <= time <= now { @are_connected(source, target, time) == is_connected }
+  }
+
+  phase.start <= now
+    and @are_connected(source, target, now) == is_connected
+    and stays
+    and phase.answered().is_tidy()
+    and every time: Moment {
+      if phase.answered().has(time) {
+        tick(time) >= phase.start and @can_look_up(source, target, time)
+      } else {
+        not (phase.start <= tick(time) <= now and @can_look_up(source, target, time))
+      }
+    }
+}
+
+// Whether only the phase before this one could carry the span further back.
+spec fn Tree.is_whole_within(self, span: Span, phase: Phase, source: Str, target: Str) -> Bool {
+  (phase.start > earliest and span.first() is some(first) and tick(first) == phase.start)
+    or @is_whole(span, source, target)
+}
+
+// Whether a lookup at that moment is answered, unless it overflows.
+pub spec fn Tree.can_look_up(self, source: Str, target: Str, time: Moment) -> Bool {
+  @are_connected(source, target, tick(time)) and @is_covered(source, target, time)
+}
+
+// Whether the frames can be looked up throughout `span`, and at no other moment but earlier ones.
+pub spec fn Tree.ends_with(self, span: Span, source: Str, target: Str) -> Bool {
+  span.is_tidy() and every time: Moment {
+    if @can_look_up(source, target, time) {
+      span.has(time) or (span.first() is some(first) and time < first)
+    } else {
+      not span.has(time)
+    }
   }
 }
 
-// Returns none if the span has no start, or is empty.
-pub fn Span.first(self) -> Moment? {
-  match self {
-    :between(first, _) | :since(first) => first
-    :always | :empty | :until(_) => none
+// Whether the frames can't be looked up just before `span`.
+pub spec fn Tree.is_whole(self, span: Span, source: Str, target: Str) -> Bool {
+  every time: Moment {
+    if span.first() is some(first) and tick(time) + 1 == tick(first) {
+      not @can_look_up(source, target, time)
+    }
   }
 }
 
-// Returns none if the span has no end, or is empty.
-pub fn Span.last(self) -> Moment? {
-  match self {
-    :between(_, last) | :until(last) => last
-    :always | :empty | :since(_) => none
+// Whether each link that's on the route now is in force at all times, and has had no dropout.
+pub spec fn Tree.is_lasting(self, source: Str, target: Str, now: Tick) -> Bool {
+  every id, frame in @frames {
+    if @is_on_route(frame.name, source, target, now) {
+      @in_force(frame.name, now) is :always and @is_same_stretch(id, earliest, now)
+    }
   }
 }
-
-// Returns the span with those ends, which is open where an end is none.
-pub fn with_ends(first: Moment?, last: Moment?) -> Span {
-  match (first, last) {
-    (none, none) => :always
-    (some(start), none) => :since(start)
-    (none, some(end)) => :until(end)
-    (some(start), some(end)) => if start <= end { :between(start, end) } else { :empty }
-  }
-}
-
-pub spec fn Span.has_no_start(self) -> Bool { self is :always | :until(_) }
-pub spec fn Span.has_no_end(self) -> Bool { self is :always | :since(_) }
-
-// A span with no moments has to be `:empty`, or a caller who matches on it would be misled.
-pub spec fn Span.is_tidy(self) -> Bool {
-  if self is :between(first, last) { first <= last }
-}
-
-pub proof fn same_moments_are_same_span(a: Span, b: Span) {
-  require a.is_tidy() and b.is_tidy()
-  require a.has_no_start() == b.has_no_start() and a.has_no_end() == b.has_no_end()
-  require every time: Moment { a.has(time) == b.has(time) }
-  claim a == b
-}
-
-// Returns the moments that are in both spans.
-pub fn Span.overlap(self, other: Span) -> Span {
-  claim every time: Moment { result.has(time) == (@has(time) and other.has(time)) }
-  claim result.has_no_start() == (@has_no_start() and other.has_no_start())
-  claim result.has_no_end() == (@has_no_end() and other.has_no_end())
-  claim if @is_tidy() and other.is_tidy() { result.is_tidy() }
-
-  match (self, other) {
-    (:always, span) | (span, :always) => span
-    (:empty, _) | (_, :empty) => :empty
-    else => with_ends(later(@first(), other.first()), earlier(@last(), other.last()))
-  }
-}
-
-fn later(a: Moment?, b: Moment?) -> Moment? { max(a else return b, b else return a) }
-fn earlier(a: Moment?, b: Moment?) -> Moment? { min(a else return b, b else return a) }

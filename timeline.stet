@@ -1,22 +1,6 @@
 // Which parent one node has at each time.
+import ./moments { Span, Tick, earliest, latest, moment, tick }
 import ./queues { Room }
-import ./spans { Span }
-
-// A tick is a Moment's microseconds. There's one more after the last Moment, so that a handover at
-// any moment has a tick for its new link to start on.
-pub type Tick = Int where earliest <= it <= latest
-
-pub const earliest = -(1 << 59)
-pub const latest = (1 << 59) + 1
-
-pub fn tick(time: Moment) -> Tick { time.micros() }
-
-pub fn moment(time: Tick) -> Moment {
-  proved require time < latest
-  claim tick(result) == time
-
-  Moment.checked_from_micros(time) else never
-}
 
 // One link's term in force, which lasts until the next one starts.
 pub data Term { start: Tick, parent: Size }
@@ -89,7 +73,7 @@ pub fn Timeline.span(self, place: Size) -> Span {
   if start == latest { return :empty }
 
   first = if start == earliest { none } else { some(moment(start)) }
-  spans.with_ends(first, if place + 1 < @terms.size { @end(place) } else { none })
+  moments.with_ends(first, if place + 1 < @terms.size { @end(place) } else { none })
 }
 
 // Ends the latest term, if there is one, and starts another.
