@@ -114,6 +114,40 @@ fn Frame.drop_links(edit self, line: Timeline, stale: Size) {
   queues.drop_oldest(edit @motions, edit @room, stale)
 }
 
+// Definitions for the claims.
+
+// Whether the frame's link for that time has been forgotten.
+pub spec fn Tree.has_dropped(self, frame: Str, time: Tick) -> Bool {
+  @parent_when(frame, time) is none and @parent_when(frame, latest) is not none
+}
+
+// Whether the frame's link for that moment is forgotten, or has dropped a pose from then or later.
+pub spec fn Tree.has_forgotten(self, frame: Str, time: Moment) -> Bool {
+  @has_dropped(frame, tick(time))
+    or (@motion(frame, tick(time)) is some(:moving(known)) and known.has_forgotten(time))
+}
+
+// Whether the frame had a moving link to that parent at that moment or later, which it has
+// forgotten.
+pub spec fn Tree.has_left(self, frame: Str, parent: Str, time: Moment) -> Bool {
+  @ids.get(frame) is some(id)
+    and @ids.get(parent) is some(former)
+    and @frames[id].former_parents.get(former) is some(end)
+    and tick(time) <= end
+}
+
+// Whether a lookup from `frame` to `parent` at that moment needs something that's been forgotten.
+pub spec fn Tree.has_lost(self, frame: Str, parent: Str, time: Moment) -> Bool {
+  @has_left(frame, parent, time)
+    or (@parent_when(frame, tick(time)) == parent and @has_forgotten(frame, time))
+}
+
+pub spec fn Tree.has_same_former_parents(self, before: Tree) -> Bool {
+  every frame: Text, parent: Text, time: Moment {
+    @has_left(frame, parent, time) == before.has_left(frame, parent, time)
+  }
+}
+
 // Whether this is just what `forget_before(cutoff)` should leave of `whole`, whose timeline is
 // `line`.
 spec fn Frame.is_left_of(self, whole: Frame, line: Timeline, cutoff: Moment) -> Bool {

@@ -70,6 +70,8 @@ fn handover_refusal(
   HandoverError { link: Link { frame, parent }, time, reason }
 }
 
+// Definitions for the claims.
+
 // Whether the frame's latest link is in force at that moment and has no later pose, and a link to
 // `parent` after it would make no loop.
 spec fn Tree.can_hand_over(self, frame: Str, parent: Str, time: Moment) -> Bool {

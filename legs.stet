@@ -164,6 +164,8 @@ fn Tree.link_leg(self, id: Size, now: Tick) -> Leg {
   Leg { top: term.parent, length: 1, links: link }
 }
 
+// Definitions for the claims.
+
 spec fn Leg.is_sum_of(self, first: Leg, next: Leg) -> Bool {
   @top == next.top
     and @length == first.length + next.length

@@ -42,6 +42,16 @@ fn Frame.set_gap_limit(edit self, limit: GapLimit?) {
 // This is none for an unknown frame too.
 fn Tree.gap_limit(self, frame: Str) -> GapLimit? { @frames[try @ids.get(frame)].gap_limit }
 
+// Definitions for the claims.
+
+spec fn Frame.obeys_limit(self) -> Bool {
+  every i in 0..@motions.size { @motions[i].obeys(@gap_limit) }
+}
+
+spec fn Motion.obeys(self, limit: GapLimit?) -> Bool {
+  if self is :moving(known) { known.gap_limit == limit }
+}
+
 pub spec fn Tree.has_same_limits(self, other: Tree) -> Bool {
   every frame: Text { @gap_limit(frame) == other.gap_limit(frame) }
 }

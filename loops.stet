@@ -153,6 +153,30 @@ fn Tree.is_ever_above(
   false
 }
 
+// Definitions for the claims.
+
+// Whether a link from `frame` to `parent`, from `start` on, would make a frame its own ancestor.
+pub spec fn Tree.would_loop(self, frame: Str, parent: Str, start: Tick) -> Bool {
+  frame == parent
+    or (@ids.get(frame) is some(id)
+      and @ids.get(parent) is some(above)
+      and (@forest.ever_contains(id, above, start, latest)
+        or @loops_through_former(id, above, start)))
+}
+
+// Whether that link would put a frame's former parent under it, before their link had ended.
+spec fn Tree.loops_through_former(self, id: Size, parent: Size, start: Tick) -> Bool {
+  any upper, frame in @frames {
+    any former, end in frame.former_parents {
+      any time: Tick {
+        start <= time <= end
+          and @forest.contains(upper, parent, time)
+          and @forest.contains(id, former, time)
+      }
+    }
+  }
+}
+
 spec fn Tree.can_check(self, check: LoopCheck) -> Bool {
   @are_legs(check.known) and check.search.fits(@forest.ties)
 }
