@@ -114,6 +114,26 @@ fn Frame.drop_links(edit self, line: Timeline, stale: Size) {
   queues.drop_oldest(edit @motions, edit @room, stale)
 }
 
+// If the frame's link for that time has been forgotten, this describes the oldest that it has left.
+fn Tree.dropped_link(self, id: Size, now: Tick) -> Miss? {
+  proved require id < @frames.size
+  claim (result is not none) == @has_dropped(@frames[id].name, now)
+  claim if result is some(miss) {
+    miss.link.frame == @frames[id].name and @explains_drop(miss, now)
+  }
+
+  line = @forest.timelines[id]
+  start = (try line.terms.first()).start
+  if now >= start { return none }
+
+  (first, last) = match @frames[id].motions[0] {
+    :fixed(_) => (moment(start), line.end(0))
+    :moving(known) => (known.resume(max(moment(start), known.first())), known.last())
+  }
+
+  Miss { link: @link(id, start), time: moment(now), first, last }
+}
+
 // Definitions for the claims.
 
 // Whether the frame's link for that time has been forgotten.
@@ -145,6 +165,42 @@ pub spec fn Tree.has_lost(self, frame: Str, parent: Str, time: Moment) -> Bool {
 pub spec fn Tree.has_same_former_parents(self, before: Tree) -> Bool {
   every frame: Text, parent: Text, time: Moment {
     @has_left(frame, parent, time) == before.has_left(frame, parent, time)
+  }
+}
+
+// Whether the way up from the frame ends at a link that's been forgotten.
+pub spec fn Tree.is_cut_off(self, frame: Str, now: Tick) -> Bool {
+  any upper in @frames {
+    @contains(upper.name, frame, now) and @has_dropped(upper.name, now)
+  }
+}
+
+// Whether a refusal's frame has forgotten its link for that time, and the refusal gives the oldest
+// link that it has left, with the moments that this answers for.
+pub spec fn Tree.explains_drop(self, miss: Miss, now: Tick) -> Bool {
+  id = @ids.get(miss.link.frame) else return false
+  oldest = @forest.timelines[id].terms.first() else return false
+  tick(miss.time) == now
+    and now < oldest.start
+    and miss.link.parent == @parent_when(miss.link.frame, oldest.start)
+    and if @motion_of(id, oldest.start) is some(:moving(known)) {
+      is_first_answer(miss.first, known, oldest.start)
+        and miss.last == known.samples[known.samples.size - 1].time
+    } else {
+      tick(miss.first) == oldest.start
+        and tick(miss.last) + 1 == (@forest.timelines[id].terms.get(1)?.start else latest)
+    }
+}
+
+// Whether that's the first moment from `start` on that the history has a pose for, or else is
+// `start` itself because it has none.
+spec fn is_first_answer(first: Moment, known: History, start: Tick) -> Bool {
+  if tick(known.last()) >= start {
+    tick(first) >= start and known.covers(first) and every time: Moment {
+      if tick(time) >= start and known.covers(time) { first <= time }
+    }
+  } else {
+    tick(first) == start
   }
 }
 

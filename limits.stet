@@ -88,3 +88,15 @@ pub spec fn Tree.is_within_limit(self, frame: Str, time: Moment) -> Bool {
     }
   }
 }
+
+// Whether the refusal gives its frame's limit, and two neighboring poses of its link that are on
+// either side of that moment and further apart than that.
+pub spec fn Tree.explains_dropout(self, dropout: Dropout, time: Moment) -> Bool {
+  @misses(dropout.link, time)
+    and dropout.time == time
+    and dropout.start < time < dropout.end
+    and @gap_limit(dropout.link.frame) == dropout.limit
+    and @motion(dropout.link.frame, tick(time)) is some(:moving(known))
+    and known.gap_limit == dropout.limit
+    and known.has_dropout(Gap { start: dropout.start, end: dropout.end })
+}

@@ -2,7 +2,19 @@
 
 pub module
 
-part recording, handovers, loops, forgetting, limits, queries, spans, legs, laws, lemmas, leg_lemmas
+part recording
+part handovers
+part loops
+part forgetting
+part limits
+part routes
+part lookups
+part crossings
+part spans
+part legs
+part laws
+part lemmas
+part leg_lemmas
 
 must only panic explicitly
 
@@ -111,6 +123,8 @@ pub fn Tree.parent_at(self, frame: Str, time: Moment) -> Str? fails LookupError 
   if @dropped_link(id, tick(time)) is some(miss) { fail :outside_history(miss) }
   @frames[try @forest.parent_at(id, tick(time))].name
 }
+
+fn Tree.id(self, frame: Str) -> Size { @ids.get(frame) else fail LookupError.unknown_frame(frame) }
 
 // Definitions that the claims of every feature use. Like all spec functions, they never run.
 

@@ -221,11 +221,6 @@ spec fn Tree.is_whole_within(self, span: Span, phase: Phase, source: Str, target
     or @is_whole(span, source, target)
 }
 
-// Whether a lookup at that moment is answered, unless it overflows.
-pub spec fn Tree.can_look_up(self, source: Str, target: Str, time: Moment) -> Bool {
-  @are_connected(source, target, tick(time)) and @is_covered(source, target, time)
-}
-
 // Whether the frames can be looked up throughout `span`, and at no other moment but earlier ones.
 pub spec fn Tree.ends_with(self, span: Span, source: Str, target: Str) -> Bool {
   span.is_tidy() and every time: Moment {
