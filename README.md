@@ -167,7 +167,7 @@ Forgetting:
 - A `lookup` at the cutoff or later gets the same answer or refusal as before, except that spans and reported histories may start later. An earlier one may now be refused, but forgetting never changes its transform.
 - A pose at or after every cutoff that you've given is never refused as `:forgotten`.
 
-The rules about several calls are in laws.stet and proved.stet.
+The rules about several calls are in proved.stet, and at the end of each feature's file.
 
 ## What's only tested
 - All the floating-point geometry: screw motion, composing links or the halves of a crossing, and converting points. So the proofs say which links an answer depends on, and not that its numbers are right. Those are compared with screw motions built from their definition, and with a separate model that uses matrices.

@@ -267,3 +267,84 @@ spec fn Motion.is_trimmed_from(self, whole: Motion, cutoff: Moment) -> Bool {
     identical(self, whole)
   }
 }
+
+// Whether two failures are the same, but for where they say that a link's history starts.
+pub spec fn is_same_refusal(a: LookupError, b: LookupError) -> Bool {
+  if a is :outside_history(miss) and b is :outside_history(other) {
+    miss.link == other.link and miss.time == other.time and miss.last == other.last
+  } else {
+    a == b
+  }
+}
+
+// Laws, which are proved and never run.
+
+// `forget_before` leaves a trimmed tree. From the cutoff on, that answers and refuses as the whole
+// tree did, except that the histories which it reports start later. Before the cutoff it may refuse
+// more, but it never gives another answer.
+pub proof fn forgetting_changes_no_answer(
+  whole: Tree,
+  trimmed: Tree,
+  cutoff: Moment,
+  source: Str,
+  target: Str,
+  time: Moment,
+) {
+  require trimmed.is_trimmed_from(whole, cutoff)
+
+  spec before = whole.lookup(source, target, time)
+  spec after = trimmed.lookup(source, target, time)
+
+  claim if after returns _ { not (before fails) }
+  claim if before returns answer {
+    if after returns other { identical(answer, Answer { ..other, span: answer.span }) }
+  }
+
+  claim if time >= cutoff and before returns _ { not (after fails) }
+  claim if time >= cutoff and before fails error {
+    if after fails other { is_same_refusal(error, other) }
+  }
+
+  spec now = tick(time)
+  same_ids_have_same_names(whole, trimmed)
+  if whole.route(source, target, now) returns route and time >= cutoff {
+    same_parents_have_same_route(whole, trimmed, route, source, target, now)
+  }
+
+  if trimmed.route(source, target, now) returns route {
+    same_parents_have_same_route(trimmed, whole, route, source, target, now)
+    if whole.route(source, target, now) returns _
+        and (time >= cutoff or trimmed.first_gap(route, time) is none) {
+      trimming_keeps_readings(whole, trimmed, cutoff, route.from_source, time)
+
+      // The target's side is read in the same way.
+      trimming_keeps_readings(whole, trimmed, cutoff, route.from_target, time)
+      same_lookups_agree(whole, trimmed, route, route, source, target, time)
+    }
+  }
+
+  if time >= cutoff
+      and whole.route(source, target, now) fails error
+      and trimmed.route(source, target, now) fails other {
+    trimming_keeps_why_apart(whole, trimmed, cutoff, error, other, source, target, now)
+  }
+}
+
+// A forgotten moment is before its link's history, so it's never mistaken for a dropout.
+pub proof fn lost_poses_are_refused(tree: Tree, frame: Str, parent: Str, time: Moment) {
+  spec is_lost = tree.has_lost(frame, parent, time)
+  claim if tree.lookup(frame, parent, time) returns _ { not is_lost }
+  claim if is_lost and tree.lookup(frame, parent, time) fails error { error is :outside_history(_) }
+
+  if tree.has_left(frame, parent, time) {
+    prove tree.has_dropped(frame, tick(time)) and tree.is_cut_off(frame, tick(time))
+    prove not tree.are_connected(frame, parent, tick(time))
+  } else if is_lost and tree.motion(frame, tick(time)) is some(:moving(known)) {
+    history.dropouts_are_apart(known, time)
+    no_frame_is_its_own_ancestor(tree, frame, tick(time))
+    prove tree.are_connected(frame, parent, tick(time)) and not tree.is_covered(frame, parent, time)
+    prove every other: Text {
+      tree.is_on_route(other, frame, parent, tick(time)) == (other == frame)
+    }
+  }
+}

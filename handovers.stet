@@ -152,3 +152,40 @@ pub spec fn Tree.has_handed_over(
     }
   }
 }
+
+// Laws, which are proved and never run.
+
+// `hand_over` leaves a tree with the same past. Up to and including its moment, that answers just
+// the lookups that the old tree did, and only their spans may differ.
+pub proof fn handovers_change_no_past_answer(
+  old_tree: Tree,
+  new_tree: Tree,
+  handover: Moment,
+  source: Str,
+  target: Str,
+  time: Moment,
+) {
+  require new_tree.has_same_past(old_tree, handover) and time <= handover
+
+  spec before = old_tree.lookup(source, target, time)
+  spec after = new_tree.lookup(source, target, time)
+
+  claim if after returns _ { not (before fails) }
+  claim if before returns _ { not (after fails) }
+  claim if before returns answer {
+    if after returns other { identical(answer, Answer { ..other, span: answer.span }) }
+  }
+
+  spec now = tick(time)
+  same_ids_have_same_names(old_tree, new_tree)
+  if new_tree.route(source, target, now) returns route {
+    same_parents_have_same_route(new_tree, old_tree, route, source, target, now)
+  }
+
+  if old_tree.route(source, target, now) returns route {
+    same_parents_have_same_route(old_tree, new_tree, route, source, target, now)
+    if new_tree.route(source, target, now) returns _ {
+      same_lookups_agree(old_tree, new_tree, route, route, source, target, time)
+    }
+  }
+}

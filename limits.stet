@@ -100,3 +100,36 @@ pub spec fn Tree.explains_dropout(self, dropout: Dropout, time: Moment) -> Bool 
     and known.gap_limit == dropout.limit
     and known.has_dropout(Gap { start: dropout.start, end: dropout.end })
 }
+
+// Laws, which are proved and never run.
+
+// `set_gap_limit` leaves a tree with the same poses. Whatever the limits, a lookup that's answered
+// has the answer that it would with none, and only its span may differ.
+pub proof fn limits_change_no_transform(
+  limited: Tree,
+  plain: Tree,
+  source: Str,
+  target: Str,
+  time: Moment,
+) {
+  require limited.has_same_poses(plain) and plain.has_no_limits()
+
+  spec with_limits = limited.lookup(source, target, time)
+  spec without = plain.lookup(source, target, time)
+
+  claim if with_limits returns _ { not (without fails) }
+  claim if with_limits returns answer {
+    if without returns other { identical(answer, Answer { ..other, span: answer.span }) }
+  }
+
+  spec now = tick(time)
+  same_ids_have_same_names(limited, plain)
+  if limited.route(source, target, now) returns route {
+    same_parents_have_same_route(limited, plain, route, source, target, now)
+    if plain.route(source, target, now) returns _ and limited.first_gap(route, time) is none {
+      clearing_keeps_readings(limited, plain, route.from_source, time)
+      clearing_keeps_readings(limited, plain, route.from_target, time)
+      same_lookups_agree(limited, plain, route, route, source, target, time)
+    }
+  }
+}

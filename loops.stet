@@ -187,3 +187,11 @@ spec fn Tree.goes_on(self, check: LoopCheck, before: LoopCheck) -> Bool {
     and check.search.upper == before.search.upper
     and check.search.lower == before.search.lower
 }
+
+// Laws, which are proved and never run.
+
+pub proof fn no_frame_is_its_own_ancestor(tree: Tree, frame: Str, now: Tick) {
+  claim if tree.parent_when(frame, now) is some(parent) { not tree.contains(frame, parent, now) }
+
+  if tree.ids.get(frame) is some(id) { forest.no_node_is_its_own_ancestor(tree.forest, id, now) }
+}

@@ -12,7 +12,7 @@ part lookups
 part crossings
 part spans
 part legs
-part laws
+part off_route
 part lemmas
 part leg_lemmas
 

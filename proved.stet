@@ -1,5 +1,6 @@
-// A rule about a run of changes is a function that makes them. This file is only here for its
-// proof, and the package's users can't import it.
+// The rules about any run of changes to one tree. Each is a function that makes the changes, which
+// is only here for its proof, and the package's users can't import it. Stet looks for such rules in
+// a file of this name. A law that compares two trees is with its feature instead.
 import ./moments { Tick, tick }
 import ./posetree { LinkKind, Pose, Tree }
 
