@@ -1,9 +1,9 @@
 // Which node is whose parent at each time. This is all of the tree's shape, with no names or poses.
 
-part ancestry
+part proofs/forest
 
 import ./moments { Tick, earliest, latest, tick }
-import ./ties { Search, Ties }
+import ./ties { Ties }
 import ./timeline { Term, Timeline }
 
 // The ranks exist only in proofs. At any one time every node outranks its parent, so no walk upward
@@ -83,25 +83,6 @@ pub spec fn Forest.is_climb(self, nodes: [Size], start: Int, top: Int, time: Tic
 pub spec fn Forest.is_rising(self, nodes: [Size], time: Tick) -> Bool {
   every j in 0..nodes.size {
     every i in 0..=j { @contains(nodes[j], nodes[i], time) }
-  }
-}
-
-pub proof fn no_node_is_its_own_ancestor(forest: Forest, node: Int, time: Tick) {
-  claim if forest.parent(node, time) is some(parent) { not forest.contains(node, parent, time) }
-
-  if forest.parent(node, time) is some(parent) {
-    ancestors_are_shallower(forest, node, parent, time)
-  }
-}
-
-proof fn ancestors_are_shallower(forest: Forest, upper: Int, node: Int, time: Tick) {
-  decreases forest.rank(node, time)
-  claim if forest.contains(upper, node, time) and upper != node {
-    forest.ancestor_count(upper, time) < forest.ancestor_count(node, time)
-  }
-
-  if forest.parent(node, time) is some(parent) {
-    ancestors_are_shallower(forest, upper, parent, time)
   }
 }
 
@@ -265,67 +246,6 @@ pub spec fn Forest.is_route(self, route: Route, source: Int, target: Int, time: 
         and route.from_target.has(node)
           == (@contains(node, target, time) and not @contains(node, source, time))
     }
-}
-
-// Two climbs that first meet at `top` are the route between their starts.
-pub proof fn route_is_unique(
-  forest: Forest,
-  route: Route,
-  source: Size,
-  target: Size,
-  top: Size,
-  left: [Size],
-  right: [Size],
-  time: Tick,
-) {
-  require forest.is_route(route, source, target, time)
-  require forest.is_climb(left, source, top, time) and forest.is_climb(right, target, top, time)
-  require every node in left { not right.has(node) }
-  claim route.ancestor == top and route.from_source == left and route.from_target == right
-
-  climb_has_what_is_between(forest, left, source, top, time)
-  climb_has_what_is_between(forest, right, target, top, time)
-  climb_has_what_is_between(forest, route.from_source, source, route.ancestor, time)
-
-  // The two tops are each at or above the other, so they're the same node.
-  prove forest.contains(route.ancestor, top, time) and forest.contains(top, route.ancestor, time)
-  ancestors_are_shallower(forest, top, route.ancestor, time)
-  ancestors_are_shallower(forest, route.ancestor, top, time)
-  climb_is_unique(forest, left, route.from_source, source, top, time)
-  climb_is_unique(forest, right, route.from_target, target, top, time)
-}
-
-pub proof fn climb_has_what_is_between(
-  forest: Forest,
-  nodes: [Size],
-  start: Size,
-  top: Size,
-  time: Tick,
-) {
-  require forest.is_climb(nodes, start, top, time)
-  decreases nodes.size
-  claim every node: Size {
-    forest.contains(node, start, time) == (nodes.has(node) or forest.contains(node, top, time))
-  }
-
-  claim every node in nodes { not forest.contains(node, top, time) }
-  claim not nodes.has(top)
-
-  if not nodes.is_empty() and forest.parent(start, time) is some(parent) {
-    climb_has_what_is_between(forest, nodes[1..], parent, top, time)
-    no_node_is_its_own_ancestor(forest, start, time)
-  }
-}
-
-proof fn climb_is_unique(forest: Forest, a: [Size], b: [Size], start: Size, top: Size, time: Tick) {
-  require forest.is_climb(a, start, top, time) and forest.is_climb(b, start, top, time)
-  require not a.has(top) and not b.has(top)
-  decreases a.size
-  claim a == b
-
-  if not a.is_empty() and not b.is_empty() and forest.parent(start, time) is some(parent) {
-    climb_is_unique(forest, a[1..], b[1..], parent, top, time)
-  }
 }
 
 // Returns none if the nodes have no ancestor in common.

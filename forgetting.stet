@@ -46,7 +46,7 @@ pub fn Tree.forget_before(edit self, time: Moment) {
       if later >= start { not @forest.contains(@run.id, parent, later) }
     }
   } by {
-    forest.trimmed_ancestors_lasted(old @forest, @forest, time, parent, later, later)
+    trimmed_ancestors_lasted(old @forest, @forest, time, parent, later, later)
   }
 
   prove every id, frame in @frames {
@@ -57,9 +57,9 @@ pub fn Tree.forget_before(edit self, time: Moment) {
     }
   } by {
     if (old @frames)[id].former_parents.get(parent) == end {
-      forest.trimmed_ancestors_lasted(old @forest, @forest, time, parent, early, early)
+      trimmed_ancestors_lasted(old @forest, @forest, time, parent, early, early)
     } else {
-      forest.trimmed_ancestors_lasted(old @forest, @forest, time, parent, early, end)
+      trimmed_ancestors_lasted(old @forest, @forest, time, parent, early, end)
       forest.no_node_is_its_own_ancestor(old @forest, id, end)
     }
   }

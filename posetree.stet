@@ -1,20 +1,15 @@
 // A tree of named coordinate frames with timestamped poses.
+//
+// This file has the Tree itself, and each feature is a part of it. A feature's file has its calls,
+// then the definitions that their claims use, and then any laws that compare one lookup with
+// another. The steps that prove all that are in proofs/, under the same name.
 
 pub module
 
-part recording
-part handovers
-part loops
-part forgetting
-part limits
-part routes
-part lookups
-part crossings
-part spans
-part legs
+part recording, routes, lookups, crossings, spans, legs, handovers, loops, limits, forgetting
 part off_route
-part lemmas
-part leg_lemmas
+part proofs/routes, proofs/lookups, proofs/spans, proofs/legs, proofs/handovers, proofs/loops
+part proofs/limits, proofs/forgetting, proofs/off_route, proofs/comparisons
 
 must only panic explicitly
 

@@ -1,4 +1,4 @@
-// Steps in the proofs about legs, and the ways and phases that are made of them.
+// Steps in the proofs of legs.stet.
 
 part of posetree
 
@@ -194,161 +194,4 @@ proof fn climbs_meet(tree: Tree, left: Leg, right: Leg, source: Size, target: Si
   }
 
   activities_join(tree, left.links, right.links, source, left.top, target, now)
-}
-
-proof fn way_makes_phase(tree: Tree, way: Way, source: Str, target: Str, now: Tick) {
-  require tree.ids.get(source) is some(a)
-    and tree.ids.get(target) is some(b)
-    and tree.is_way(way, a, b, now)
-
-  spec phase = way.phase()
-
-  claim tree.is_phase(phase, source, target, now)
-  claim if tree.are_connected(source, target, now) {
-    tree.is_span(phase.answered(), source, target, now)
-      and if tree.is_lasting(source, target, now) { phase.start == earliest }
-  }
-
-  if tree.ids.get(source) is some(a) and tree.ids.get(target) is some(b) {
-    prove every time: Tick {
-      if way.links.start <= time <= now {
-        tree.are_connected(source, target, time) == (way.ancestor is not none)
-      }
-    } by {
-      way_decides(tree, way, source, target, a, b, now, time)
-    }
-
-    if way.ancestor is not none {
-      way_has_span(tree, way, source, target, a, b, now)
-      prove every time: Moment {
-        if way.links.span.has(time) {
-          tick(time) >= phase.start and tree.can_look_up(source, target, time)
-        } else {
-          not (phase.start <= tick(time) <= now and tree.can_look_up(source, target, time))
-        }
-      } by {
-        span_decides(tree, way, source, target, a, b, now, time)
-      }
-    }
-  }
-}
-
-// While a way's links are in force, they're the route that a lookup takes.
-proof fn way_decides(
-  tree: Tree,
-  way: Way,
-  source: Str,
-  target: Str,
-  a: Size,
-  b: Size,
-  now: Tick,
-  time: Tick,
-) {
-  require tree.ids.get(source) == a
-    and tree.ids.get(target) == b
-    and tree.forest.meet_at(way.ancestor, a, b, now)
-  require if way.ancestor is some(top) { top < tree.frames.size }
-  require every id: Size {
-    if tree.forest.is_between(id, a, b, now) { tree.forest.is_steady(id, time, now) }
-  }
-
-  claim tree.are_connected(source, target, time) == (way.ancestor is not none)
-  claim every id, frame in tree.frames {
-    tree.is_on_route(frame.name, source, target, time) == tree.forest.is_between(id, a, b, now)
-  }
-
-  claim every id: Size {
-    if tree.forest.is_between(id, a, b, now) { id < tree.frames.size }
-  } by {
-    forest.ancestors_are_known(tree.forest, id, a, now)
-    forest.ancestors_are_known(tree.forest, id, b, now)
-  }
-
-  forest.way_lasts(tree.forest, way.ancestor, a, b, now, time)
-  if way.ancestor is some(top) { prove tree.forest.contains(top, top, time) }
-}
-
-proof fn way_has_span(tree: Tree, way: Way, source: Str, target: Str, a: Size, b: Size, now: Tick) {
-  require tree.ids.get(source) == a and tree.ids.get(target) == b
-  require tree.is_way(way, a, b, now) and way.ancestor is not none
-  claim tree.is_span(way.links.span, source, target, now)
-  claim if tree.is_lasting(source, target, now) {
-    way.links.start == earliest and way.links.resumed == earliest
-  }
-
-  way_decides(tree, way, source, target, a, b, now, now)
-  prove every id: Size {
-    if tree.is_lasting(source, target, now) and tree.forest.is_between(id, a, b, now) {
-      tree.forest.is_steady(id, earliest, now) and tree.is_same_stretch(id, earliest, now)
-    }
-  }
-}
-
-proof fn span_decides(
-  tree: Tree,
-  way: Way,
-  source: Str,
-  target: Str,
-  a: Size,
-  b: Size,
-  now: Tick,
-  time: Moment,
-) {
-  require tree.ids.get(source) == a and tree.ids.get(target) == b
-  require tree.is_way(way, a, b, now) and way.ancestor is not none
-  claim if way.links.span.has(time) {
-    tick(time) >= way.phase().start and tree.can_look_up(source, target, time)
-  } else {
-    not (way.phase().start <= tick(time) <= now and tree.can_look_up(source, target, time))
-  }
-
-  if way.links.span.has(time) or way.links.start <= tick(time) <= now {
-    way_decides(tree, way, source, target, a, b, now, tick(time))
-    prove tree.is_covered(source, target, time) == every id: Size {
-      if tree.forest.is_between(id, a, b, now) { tree.covers(id, time) }
-    }
-
-    prove every id: Size {
-      if tree.forest.is_between(id, a, b, now) {
-        tree.is_silent(id, now, time) != tree.covers(id, time)
-          and tree.serves(id, now, time)
-            == (tree.covers(id, time) and tree.is_same_stretch(id, tick(time), now))
-      }
-    }
-  }
-}
-
-proof fn way_says_who_is_above(tree: Tree, way: Way, upper: Size, id: Size, now: Tick) {
-  require tree.is_way(way, upper, id, now)
-  claim every time: Tick {
-    if way.links.start <= time <= now {
-      tree.forest.contains(upper, id, time) == (way.ancestor == upper)
-    }
-  } by {
-    forest.way_lasts(tree.forest, way.ancestor, upper, id, now, time)
-    if way.ancestor is some(top) { forest.ancestors_are_in_line(tree.forest, upper, top, time) }
-  }
-}
-
-// A leg of the top level ends at the frame's root, and nothing else has been since the leg started.
-proof fn root_lasts(tree: Tree, leg: Leg, id: Size, now: Tick) {
-  require tree.is_leg(leg, id, top_level, now)
-  claim every time: Tick {
-    if leg.links.start <= time <= now {
-      tree.forest.contains(leg.top, id, time) and every upper: Size {
-        if tree.forest.contains(upper, id, time) and tree.forest.parent(upper, time) is none {
-          upper == leg.top
-        }
-      }
-    }
-  } by {
-    forest.climb_lasts(tree.forest, id, leg.top, now, time)
-    prove every upper: Size {
-      if tree.forest.contains(upper, id, time) and tree.forest.parent(upper, time) is none {
-        upper == leg.top
-      }
-    } by {
-      forest.there_is_one_root(tree.forest, upper, leg.top, id, time)
-    }
-  }
 }

@@ -1,0 +1,69 @@
+// Steps in the proofs of loops.stet.
+
+part of posetree
+
+proof fn way_says_who_is_above(tree: Tree, way: Way, upper: Size, id: Size, now: Tick) {
+  require tree.is_way(way, upper, id, now)
+  claim every time: Tick {
+    if way.links.start <= time <= now {
+      tree.forest.contains(upper, id, time) == (way.ancestor == upper)
+    }
+  } by {
+    forest.way_lasts(tree.forest, way.ancestor, upper, id, now, time)
+    if way.ancestor is some(top) { forest.ancestors_are_in_line(tree.forest, upper, top, time) }
+  }
+}
+
+// A leg of the top level ends at the frame's root, and nothing else has been since the leg started.
+proof fn root_lasts(tree: Tree, leg: Leg, id: Size, now: Tick) {
+  require tree.is_leg(leg, id, top_level, now)
+  claim every time: Tick {
+    if leg.links.start <= time <= now {
+      tree.forest.contains(leg.top, id, time) and every upper: Size {
+        if tree.forest.contains(upper, id, time) and tree.forest.parent(upper, time) is none {
+          upper == leg.top
+        }
+      }
+    }
+  } by {
+    forest.climb_lasts(tree.forest, id, leg.top, now, time)
+    prove every upper: Size {
+      if tree.forest.contains(upper, id, time) and tree.forest.parent(upper, time) is none {
+        upper == leg.top
+      }
+    } by {
+      forest.there_is_one_root(tree.forest, upper, leg.top, id, time)
+    }
+  }
+}
+
+// A forgotten link keeps its tie, so even a loop through one is a run of ties.
+proof fn untied_frames_make_no_loop(tree: Tree, search: Search, start: Tick) {
+  require search.is_untied(tree.forest.ties)
+  claim not tree.forest.ever_contains(search.upper, search.lower, start, latest)
+  claim not tree.loops_through_former(search.upper, search.lower, start)
+
+  prove every node: Size, time: Tick {
+    every upper: Size {
+      if tree.forest.contains(upper, node, time) and search.may_be_under(tree.forest.ties, upper) {
+        search.may_be_under(tree.forest.ties, node)
+      }
+    }
+  } by {
+    descendants_may_be_under(tree.forest, search, node, time)
+  }
+}
+
+proof fn descendants_may_be_under(forest: Forest, search: Search, node: Size, time: Tick) {
+  require search.is_untied(forest.ties)
+  decreases forest.rank(node, time)
+  claim every upper: Size {
+    if forest.contains(upper, node, time) and search.may_be_under(forest.ties, upper) {
+      search.may_be_under(forest.ties, node)
+    }
+  }
+
+  if forest.parent(node, time) is some(parent) {
+    descendants_may_be_under(forest, search, parent, time)
+  }
+}
