@@ -20,17 +20,20 @@ pub fn Tree.forget_before(edit self, time: Moment) {
   claim every frame: Text, parent: Text, sample: Sample {
     if (old self).has_recorded(frame, parent, sample.time, sample.pose) {
       @has_recorded(frame, parent, sample.time, sample.pose)
-        or (@has_forgotten(frame, sample.time) and @has_lost(frame, parent, sample.time))
+        or (@has_forgotten_moment(frame, sample.time)
+          and @needs_forgotten_pose(frame, parent, sample.time))
     }
   }
 
   claim every frame: Text, parent: Text, at: Moment {
-    if (old self).has_lost(frame, parent, at) { @has_lost(frame, parent, at) }
+    if (old self).needs_forgotten_pose(frame, parent, at) {
+      @needs_forgotten_pose(frame, parent, at)
+    }
   }
 
   claim every frame: Text, at: Moment {
-    if at >= time or (old self).has_forgotten(frame, at) {
-      @has_forgotten(frame, at) == (old self).has_forgotten(frame, at)
+    if at >= time or (old self).has_forgotten_moment(frame, at) {
+      @has_forgotten_moment(frame, at) == (old self).has_forgotten_moment(frame, at)
     }
   }
 
@@ -84,7 +87,7 @@ fn forget_in_frames(edit frames: List<Frame>, shape: Forest, time: Moment) -> Ti
   for id, edit frame in frames {
     line = shape.timelines[id]
     if frame.motions.size > 1 and line.find(tick(time)) is some(stale) and stale > 0 {
-      frame.drop_links(line, stale)
+      frame.forget_links(line, stale)
       horizon = max(horizon, line.terms[stale].start)
     }
 
@@ -96,7 +99,7 @@ fn forget_in_frames(edit frames: List<Frame>, shape: Forest, time: Moment) -> Ti
 }
 
 // Drops the motions of the `stale` oldest links.
-fn Frame.drop_links(edit self, line: Timeline, stale: Size) {
+fn Frame.forget_links(edit self, line: Timeline, stale: Size) {
   proved require @fits(line) and stale < line.terms.size
   claim @name == old @name and @motions.size == old @motions.size - stale
   claim @gap_limit == old @gap_limit
@@ -115,11 +118,11 @@ fn Frame.drop_links(edit self, line: Timeline, stale: Size) {
 }
 
 // If the frame's link for that time has been forgotten, this describes the oldest that it has left.
-fn Tree.dropped_link(self, id: Size, now: Tick) -> Miss? {
+fn Tree.forgotten_link_miss(self, id: Size, now: Tick) -> Miss? {
   proved require id < @frames.size
-  claim (result is not none) == @has_dropped(@frames[id].name, now)
+  claim (result is not none) == @has_forgotten_link(@frames[id].name, now)
   claim if result is some(miss) {
-    miss.link.frame == @frames[id].name and @explains_drop(miss, now)
+    miss.link.frame == @frames[id].name and @explains_forgotten_link(miss, now)
   }
 
   line = @forest.timelines[id]
@@ -137,19 +140,19 @@ fn Tree.dropped_link(self, id: Size, now: Tick) -> Miss? {
 // Definitions for the claims.
 
 // Whether the frame's link for that time has been forgotten.
-pub spec fn Tree.has_dropped(self, frame: Str, time: Tick) -> Bool {
+pub spec fn Tree.has_forgotten_link(self, frame: Str, time: Tick) -> Bool {
   @parent_when(frame, time) is none and @parent_when(frame, latest) is not none
 }
 
 // Whether the frame's link for that moment is forgotten, or has dropped a pose from then or later.
-pub spec fn Tree.has_forgotten(self, frame: Str, time: Moment) -> Bool {
-  @has_dropped(frame, tick(time))
-    or (@motion(frame, tick(time)) is some(:moving(known)) and known.has_forgotten(time))
+pub spec fn Tree.has_forgotten_moment(self, frame: Str, time: Moment) -> Bool {
+  @has_forgotten_link(frame, tick(time))
+    or (@motion(frame, tick(time)) is some(:moving(known)) and known.has_forgotten_moment(time))
 }
 
 // Whether the frame had a moving link to that parent at that moment or later, which it has
 // forgotten.
-pub spec fn Tree.has_left(self, frame: Str, parent: Str, time: Moment) -> Bool {
+pub spec fn Tree.has_former_parent(self, frame: Str, parent: Str, time: Moment) -> Bool {
   @ids.get(frame) is some(id)
     and @ids.get(parent) is some(former)
     and @frames[id].former_parents.get(former) is some(end)
@@ -157,27 +160,27 @@ pub spec fn Tree.has_left(self, frame: Str, parent: Str, time: Moment) -> Bool {
 }
 
 // Whether a lookup from `frame` to `parent` at that moment needs something that's been forgotten.
-pub spec fn Tree.has_lost(self, frame: Str, parent: Str, time: Moment) -> Bool {
-  @has_left(frame, parent, time)
-    or (@parent_when(frame, tick(time)) == parent and @has_forgotten(frame, time))
+pub spec fn Tree.needs_forgotten_pose(self, frame: Str, parent: Str, time: Moment) -> Bool {
+  @has_former_parent(frame, parent, time)
+    or (@parent_when(frame, tick(time)) == parent and @has_forgotten_moment(frame, time))
 }
 
 pub spec fn Tree.has_same_former_parents(self, before: Tree) -> Bool {
   every frame: Text, parent: Text, time: Moment {
-    @has_left(frame, parent, time) == before.has_left(frame, parent, time)
+    @has_former_parent(frame, parent, time) == before.has_former_parent(frame, parent, time)
   }
 }
 
 // Whether the way up from the frame ends at a link that's been forgotten.
 pub spec fn Tree.is_cut_off(self, frame: Str, now: Tick) -> Bool {
   any upper in @frames {
-    @contains(upper.name, frame, now) and @has_dropped(upper.name, now)
+    @contains(upper.name, frame, now) and @has_forgotten_link(upper.name, now)
   }
 }
 
 // Whether a refusal's frame has forgotten its link for that time, and the refusal gives the oldest
 // link that it has left, with the moments that this answers for.
-pub spec fn Tree.explains_drop(self, miss: Miss, now: Tick) -> Bool {
+pub spec fn Tree.explains_forgotten_link(self, miss: Miss, now: Tick) -> Bool {
   id = @ids.get(miss.link.frame) else return false
   oldest = @forest.timelines[id].terms.first() else return false
   tick(miss.time) == now
@@ -314,7 +317,7 @@ pub proof fn forgetting_changes_no_answer(
   if trimmed.route(source, target, now) returns route {
     same_parents_have_same_route(trimmed, whole, route, source, target, now)
     if whole.route(source, target, now) returns _
-        and (time >= cutoff or trimmed.first_gap(route, time) is none) {
+        and (time >= cutoff or trimmed.first_uncovered(route, time) is none) {
       trimming_keeps_readings(whole, trimmed, cutoff, route.from_source, time)
 
       // The target's side is read in the same way.
@@ -331,15 +334,17 @@ pub proof fn forgetting_changes_no_answer(
 }
 
 // A forgotten moment is before its link's history, so it's never mistaken for a dropout.
-pub proof fn lost_poses_are_refused(tree: Tree, frame: Str, parent: Str, time: Moment) {
-  spec is_lost = tree.has_lost(frame, parent, time)
-  claim if tree.lookup(frame, parent, time) returns _ { not is_lost }
-  claim if is_lost and tree.lookup(frame, parent, time) fails error { error is :outside_history(_) }
+pub proof fn forgotten_poses_are_refused(tree: Tree, frame: Str, parent: Str, time: Moment) {
+  spec is_forgotten = tree.needs_forgotten_pose(frame, parent, time)
+  claim if tree.lookup(frame, parent, time) returns _ { not is_forgotten }
+  claim if is_forgotten and tree.lookup(frame, parent, time) fails error {
+    error is :outside_history(_)
+  }
 
-  if tree.has_left(frame, parent, time) {
-    prove tree.has_dropped(frame, tick(time)) and tree.is_cut_off(frame, tick(time))
+  if tree.has_former_parent(frame, parent, time) {
+    prove tree.has_forgotten_link(frame, tick(time)) and tree.is_cut_off(frame, tick(time))
     prove not tree.are_connected(frame, parent, tick(time))
-  } else if is_lost and tree.motion(frame, tick(time)) is some(:moving(known)) {
+  } else if is_forgotten and tree.motion(frame, tick(time)) is some(:moving(known)) {
     history.dropouts_are_apart(known, time)
     no_frame_is_its_own_ancestor(tree, frame, tick(time))
     prove tree.are_connected(frame, parent, tick(time)) and not tree.is_covered(frame, parent, time)

@@ -17,7 +17,7 @@ pub type History {
   claim @samples.size > 0
 
   // A history never reaches back over a dropped sample, or it would make up what happened there.
-  claim not @has_forgotten(@samples[0].time)
+  claim not @has_forgotten_moment(@samples[0].time)
   claim every j in 0..@samples.size {
     every i in 0..j { @samples[i].time < @samples[j].time }
   }
@@ -38,7 +38,7 @@ pub spec fn History.has(self, sample: Sample) -> Bool {
   any i in 0..@samples.size { identical(@samples[i], sample) }
 }
 
-pub spec fn History.has_forgotten(self, time: Moment) -> Bool {
+pub spec fn History.has_forgotten_moment(self, time: Moment) -> Bool {
   @last_forgotten is some(last) and time <= last
 }
 
@@ -94,7 +94,7 @@ pub fn History.set_gap_limit(edit self, limit: GapLimit?) {
 // Adds a sample, which may be older than the others. Returns false if its moment already has a
 // different pose, since only one of the two could ever come back.
 pub fn History.add(edit self, sample: Sample) -> Bool {
-  proved require not @has_forgotten(sample.time)
+  proved require not @has_forgotten_moment(sample.time)
   claim result == every known in old @samples {
     if known.time == sample.time { identical(known.pose, sample.pose) }
   }
@@ -177,10 +177,13 @@ pub spec fn History.is_left_of(self, whole: History, time: Moment) -> Bool {
   }
 
   // It has forgotten as far as the samples that were dropped, and no further.
-  forgets_dropped = every known in whole.samples { @has(known) or @has_forgotten(known.time) }
+  forgets_dropped = every known in whole.samples {
+    @has(known) or @has_forgotten_moment(known.time)
+  }
+
   forgets_no_more = every moment: Moment {
-    @has_forgotten(moment)
-      == (whole.has_forgotten(moment)
+    @has_forgotten_moment(moment)
+      == (whole.has_forgotten_moment(moment)
         or any known in whole.samples { moment <= known.time < @first() })
   }
 

@@ -86,7 +86,7 @@ fn Tree.way(self, source: Size, target: Size, now: Tick, edit known: KnownLegs) 
   var left = Leg { top: source }, right = Leg { top: target }
   while left.top != right.top {
     invariant @are_legs(known)
-    invariant @is_climb(left, source, now) and @is_climb(right, target, now)
+    invariant @leads_up(left, source, now) and @leads_up(right, target, now)
     invariant @is_leg(up, left.top, level, now) and @is_leg(down, right.top, level, now)
     invariant @stays_below(left.top, source, target, now)
       and @stays_below(right.top, source, target, now)
@@ -98,18 +98,18 @@ fn Tree.way(self, source: Size, target: Size, now: Tick, edit known: KnownLegs) 
       down = @leg(right.top, level, now, edit known)
     } else if up.length > 0 and left.length + up.length - lead <= right.length + down.length {
       proof deeper_leg_is_safe(self, up, down, left.top, right.top, source, target, level, now)
-      proof climbs_join(self, left, up, source, now)
+      proof legs_join(self, left, up, source, now)
       left = left.then(up)
       up = @leg(left.top, level, now, edit known)
     } else {
       proof deeper_leg_is_safe(self, down, up, right.top, left.top, target, source, level, now)
-      proof climbs_join(self, right, down, target, now)
+      proof legs_join(self, right, down, target, now)
       right = right.then(down)
       down = @leg(right.top, level, now, edit known)
     }
   }
 
-  proof climbs_meet(self, left, right, source, target, now)
+  proof legs_meet(self, left, right, source, target, now)
   Way { ancestor: left.top, links: left.links.join(right.links) }
 }
 
@@ -183,7 +183,7 @@ spec fn Tree.is_leg(self, leg: Leg, id: Size, level: Level, now: Tick) -> Bool {
 
 // Whether the leg has the frame's own link, if there is one, and passes no frame that high.
 spec fn Tree.is_start_of_leg(self, leg: Leg, id: Size, level: Level, now: Tick) -> Bool {
-  @is_climb(leg, id, now)
+  @leads_up(leg, id, now)
     and (leg.length == 0) == (@forest.parent(id, now) is none)
     and every other: Size {
       if other != id and @forest.is_between(other, id, leg.top, now) { height(other) < level }
@@ -191,7 +191,7 @@ spec fn Tree.is_start_of_leg(self, leg: Leg, id: Size, level: Level, now: Tick) 
 }
 
 // Whether the leg is the way up from that frame to its top.
-spec fn Tree.is_climb(self, leg: Leg, id: Size, now: Tick) -> Bool {
+spec fn Tree.leads_up(self, leg: Leg, id: Size, now: Tick) -> Bool {
   leg.top < @frames.size
     and @forest.contains(leg.top, id, now)
     and leg.length == @forest.ancestor_count(id, now) - @forest.ancestor_count(leg.top, now)

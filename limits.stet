@@ -126,7 +126,7 @@ pub proof fn limits_change_no_transform(
   same_ids_have_same_names(limited, plain)
   if limited.route(source, target, now) returns route {
     same_parents_have_same_route(limited, plain, route, source, target, now)
-    if plain.route(source, target, now) returns _ and limited.first_gap(route, time) is none {
+    if plain.route(source, target, now) returns _ and limited.first_uncovered(route, time) is none {
       clearing_keeps_readings(limited, plain, route.from_source, time)
       clearing_keeps_readings(limited, plain, route.from_target, time)
       same_lookups_agree(limited, plain, route, route, source, target, time)

@@ -91,7 +91,7 @@ pub fn Tree.lookup(self, source: Str, target: Str, time: Moment) -> Answer fails
   proof span_is_answered(self, route, source, target, now)
   proof covered_links_are_within_limits(self, time)
   proof route_has_nearest_ancestor(self, route, source, target, now)
-  proof first_gap_is_named_first(self, route, source, target, time)
+  proof first_uncovered_is_named_first(self, route, source, target, time)
   Answer {
     transform: @route_transform(route, time),
     ancestor: @frames[route.ancestor].name,
@@ -102,7 +102,7 @@ pub fn Tree.lookup(self, source: Str, target: Str, time: Moment) -> Answer fails
 
 fn Tree.route_transform(self, route: Route, time: Moment) -> Pose {
   proved require @forest.has_links(route, tick(time))
-  claim match @first_gap(route, time) {
+  claim match @first_uncovered(route, time) {
     none => succeeds or fails :overflow
     some(id) => fails error and @blames(error, id, time)
   }
@@ -133,7 +133,9 @@ fn Tree.link_poses(self, ids: [Size], time: Moment) -> List<Pose> {
   proved require every id in ids { @forest.parent(id, tick(time)) is not none }
   claim succeeds == every id in ids { @covers(id, time) }
   claim succeeds
-    or (fails error and @first_gap_in(ids, time) is some(first) and @blames(error, first, time))
+    or (fails error
+      and @first_uncovered_in(ids, time) is some(first)
+      and @blames(error, first, time))
   claim if succeeds { result.size == ids.size }
   claim if succeeds {
     every i, id in ids { @is_at(id, time, result[i]) }
@@ -254,10 +256,10 @@ spec fn Motion.is_at(self, time: Moment, pose: Pose) -> Bool {
 }
 
 // The first link that doesn't cover that moment, in the order that a lookup reads them.
-spec fn Tree.first_gap(self, route: Route, time: Moment) -> Size? {
-  @first_gap_in(route.from_source, time) else @first_gap_in(route.from_target, time)
+spec fn Tree.first_uncovered(self, route: Route, time: Moment) -> Size? {
+  @first_uncovered_in(route.from_source, time) else @first_uncovered_in(route.from_target, time)
 }
 
-spec fn Tree.first_gap_in(self, ids: [Size], time: Moment) -> Size? {
+spec fn Tree.first_uncovered_in(self, ids: [Size], time: Moment) -> Size? {
   ids.first_where(id => not @covers(id, time))
 }

@@ -67,15 +67,15 @@ fn Tree.closes_forgotten_loop(
 
     check.search.go_on(@forest.ties)
     last = checked - 1
-    climb = @leg(parent, top_level, last, edit check.known)
-    proof root_lasts(self, climb, parent, last)
-    checked = max(climb.links.start, start)
-    if @carries_former_parent(id, climb.top, checked, last, edit check) { return true }
+    leg = @leg(parent, top_level, last, edit check.known)
+    proof root_lasts(self, leg, parent, last)
+    checked = max(leg.links.start, start)
+    if @carries_former_parent(id, leg.top, checked, last, edit check) { return true }
     prove every upper, frame in @frames {
       every _, end in frame.former_parents {
         every time: Tick {
           if checked <= time <= min(last, end) and @forest.contains(upper, parent, time) {
-            upper == climb.top
+            upper == leg.top
           }
         }
       }

@@ -106,16 +106,16 @@ pub fn Tree.parent(self, frame: Str) -> Str? {
 // Returns the parent at one moment. It fails if that moment's link has been forgotten.
 pub fn Tree.parent_at(self, frame: Str, time: Moment) -> Str? fails LookupError {
   from self
-  claim fails == @has_dropped(frame, tick(time))
+  claim fails == @has_forgotten_link(frame, tick(time))
   claim if succeeds { result == @parent_when(frame, tick(time)) }
   claim if fails error {
     error is :outside_history(miss)
       and miss.link.frame == frame
-      and @explains_drop(miss, tick(time))
+      and @explains_forgotten_link(miss, tick(time))
   }
 
   id = try @ids.get(frame)
-  if @dropped_link(id, tick(time)) is some(miss) { fail :outside_history(miss) }
+  if @forgotten_link_miss(id, tick(time)) is some(miss) { fail :outside_history(miss) }
   @frames[try @forest.parent_at(id, tick(time))].name
 }
 

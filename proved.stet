@@ -55,12 +55,13 @@ pub fn record_then_forget(
 
   tree.record(frame, parent, time, pose) catch _ { return proof_only(true) }
   for change in changes {
-    invariant tree.has_recorded(frame, parent, time, pose) or tree.has_lost(frame, parent, time)
+    invariant tree.has_recorded(frame, parent, time, pose)
+      or tree.needs_forgotten_pose(frame, parent, time)
 
     if not (change is :detach(other) and other == frame) { make(edit tree, change) }
   }
 
-  proof posetree.lost_poses_are_refused(tree, frame, parent, time)
+  proof posetree.forgotten_poses_are_refused(tree, frame, parent, time)
   answer = tree.lookup(frame, parent, time) catch e { return proof_only(e is :outside_history(_)) }
   proof_only(identical(answer.transform, pose))
 }
@@ -132,14 +133,14 @@ fn make(edit tree: Tree, change: Change) {
       tree.has_recorded(frame, parent, time, pose)
         or (change is :forget_before(cutoff)
           and time < cutoff
-          and tree.has_lost(frame, parent, time))
+          and tree.needs_forgotten_pose(frame, parent, time))
     }
   }
 
   claim every frame: Text, parent: Text, time: Moment {
-    if (old tree).has_lost(frame, parent, time)
+    if (old tree).needs_forgotten_pose(frame, parent, time)
         and not (change is :detach(other) and other == frame) {
-      tree.has_lost(frame, parent, time)
+      tree.needs_forgotten_pose(frame, parent, time)
     }
   }
 

@@ -26,7 +26,7 @@ pub fn Tree.record(edit self, frame: Str, parent: Str, time: Moment, pose: Pose)
   }
 
   claim every at: Moment {
-    @has_forgotten(frame, at) == (old self).has_forgotten(frame, at)
+    @has_forgotten_moment(frame, at) == (old self).has_forgotten_moment(frame, at)
   }
 
   linked = @checked_link(frame, parent, tick(time), pose)
@@ -74,7 +74,8 @@ pub fn Tree.detach(edit self, frame: Str) -> Bool {
   claim every time: Tick { @parent_when(frame, time) is none }
   claim @has_same_links(old self, except: frame) and @has_same_limits(old self)
   claim every other: Text, parent: Text, time: Moment {
-    @has_left(other, parent, time) == (other != frame and (old self).has_left(other, parent, time))
+    @has_former_parent(other, parent, time)
+      == (other != frame and (old self).has_former_parent(other, parent, time))
   }
 
   claim every other: Text { other == frame or @keeps_poses(old self, other) }
@@ -224,14 +225,16 @@ pub spec fn Tree.has_fixed(self, frame: Str, parent: Str, time: Tick, pose: Pose
     and identical(@motion(frame, time), some(:fixed(pose)))
 }
 
-// Whether the frame still has each pose that it had in `before`, and still lacks those it had lost.
+// Whether the frame still has each pose that it had in `before`, and still lacks those it forgot.
 pub spec fn Tree.keeps_poses(self, before: Tree, frame: Str) -> Bool {
   keeps_recorded = every parent: Text, time: Moment, pose: Pose {
     if before.has_recorded(frame, parent, time, pose) { @has_recorded(frame, parent, time, pose) }
   }
 
   keeps_recorded and every parent: Text, time: Moment {
-    if before.has_lost(frame, parent, time) { @has_lost(frame, parent, time) }
+    if before.needs_forgotten_pose(frame, parent, time) {
+      @needs_forgotten_pose(frame, parent, time)
+    }
   }
 }
 
@@ -249,7 +252,7 @@ spec fn Tree.can_move(self, frame: Str, time: Moment, pose: Pose) -> Bool {
   match @motion(frame, tick(time)) {
     none => true
     some(:fixed(_)) => false
-    some(:moving(known)) => not known.has_forgotten(time) and every sample in known.samples {
+    some(:moving(known)) => not known.has_forgotten_moment(time) and every sample in known.samples {
       if sample.time == time { identical(sample.pose, pose) }
     }
   }
@@ -280,7 +283,7 @@ pub spec fn Tree.says_why_refused(
       and if @motion(frame, now) is some(:moving(known)) {
         known.last_forgotten == last
       } else {
-        @has_dropped(frame, tick(last)) and not @has_dropped(frame, tick(last) + 1)
+        @has_forgotten_link(frame, tick(last)) and not @has_forgotten_link(frame, tick(last) + 1)
       }
   }
 }

@@ -42,7 +42,8 @@ fn Tree.why_apart(self, source: Size, target: Size, now: Tick) -> LookupError {
 
   source_root = @forest.root(source, now)
   target_root = @forest.root(target, now)
-  if (@dropped_link(source_root, now) else @dropped_link(target_root, now)) is some(miss) {
+  if (@forgotten_link_miss(source_root, now) else @forgotten_link_miss(target_root, now))
+      is some(miss) {
     return :outside_history(miss)
   }
 
@@ -138,7 +139,7 @@ pub spec fn Tree.says_why_apart(
   if @is_cut_off(source, now) or @is_cut_off(target, now) {
     return error is :outside_history(miss)
       and @contains(miss.link.frame, if @is_cut_off(source, now) { source } else { target }, now)
-      and @explains_drop(miss, now)
+      and @explains_forgotten_link(miss, now)
   }
 
   error is :disconnected(ends)

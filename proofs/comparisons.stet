@@ -119,9 +119,9 @@ proof fn same_links_agree(a: Tree, b: Tree, ids: [Size], others: [Size], time: M
     if b.link_poses(others, time) returns other { identical(found, other) }
   }
 
-  claim match a.first_gap_in(ids, time) {
-    none => b.first_gap_in(others, time) is none
-    some(id) => b.first_gap_in(others, time) is some(other)
+  claim match a.first_uncovered_in(ids, time) {
+    none => b.first_uncovered_in(others, time) is none
+    some(id) => b.first_uncovered_in(others, time) is some(other)
       and a.link(id, tick(time)) == b.link(other, tick(time))
   }
 
@@ -160,15 +160,19 @@ proof fn same_transforms_agree(a: Tree, b: Tree, route: Route, other: Route, tim
   same_links_agree(a, b, route.from_target, other.from_target, time)
   if a.route_transform(route, time) fails error
       and b.route_transform(other, time) fails other_error {
-    if a.first_gap_in(route.from_source, time) is not none {
-      same_gaps_agree(a, b, route.from_source, other.from_source, time, error, other_error)
-    } else if a.first_gap_in(route.from_target, time) is not none {
-      same_gaps_agree(a, b, route.from_target, other.from_target, time, error, other_error)
+    if a.first_uncovered_in(route.from_source, time) is not none {
+      same_uncovered_links_agree(
+        a, b, route.from_source, other.from_source, time, error, other_error,
+      )
+    } else if a.first_uncovered_in(route.from_target, time) is not none {
+      same_uncovered_links_agree(
+        a, b, route.from_target, other.from_target, time, error, other_error,
+      )
     }
   }
 }
 
-proof fn same_gaps_agree(
+proof fn same_uncovered_links_agree(
   a: Tree,
   b: Tree,
   ids: [Size],
@@ -178,12 +182,12 @@ proof fn same_gaps_agree(
   other: LookupError,
 ) {
   require a.has_same_readings(b, ids, others, time)
-  require a.first_gap_in(ids, time) is some(id) and a.blames(error, id, time)
-  require b.first_gap_in(others, time) is some(id) and b.blames(other, id, time)
+  require a.first_uncovered_in(ids, time) is some(id) and a.blames(error, id, time)
+  require b.first_uncovered_in(others, time) is some(id) and b.blames(other, id, time)
   claim is_same_refusal(error, other)
 
   same_links_agree(a, b, ids, others, time)
-  if a.first_gap_in(ids, time) is some(id) and ids.find(id) is some(i) {
+  if a.first_uncovered_in(ids, time) is some(id) and ids.find(id) is some(i) {
     prove blamed(error) == blamed(other)
     prove a.blames(error, ids[i], time) and b.blames(other, others[i], time)
     if a.motion_of(id, tick(time)) is some(:moving(known))

@@ -28,7 +28,7 @@ proof fn trimming_keeps_readings(
   require trimmed.is_trimmed_from(whole, cutoff)
   require every id in ids { whole.forest.parent(id, tick(time)) is not none }
   require every id in ids { trimmed.forest.parent(id, tick(time)) is not none }
-  require time >= cutoff or trimmed.first_gap_in(ids, time) is none
+  require time >= cutoff or trimmed.first_uncovered_in(ids, time) is none
   claim whole.has_same_readings(trimmed, ids, ids, time)
 
   same_ids_have_same_names(whole, trimmed)
@@ -54,7 +54,7 @@ proof fn trimming_keeps_why_apart(
   same_shape_has_same_ancestors(whole, trimmed, target, now)
   prove every frame: Text {
     whole.parent_when(frame, now) == trimmed.parent_when(frame, now)
-      and whole.has_dropped(frame, now) == trimmed.has_dropped(frame, now)
+      and whole.has_forgotten_link(frame, now) == trimmed.has_forgotten_link(frame, now)
   }
 
   prove whole.is_cut_off(source, now) == trimmed.is_cut_off(source, now)
@@ -64,11 +64,11 @@ proof fn trimming_keeps_why_apart(
   if error is :outside_history(miss) and other is :outside_history(other_miss) {
     prove whole.parent_when(miss.link.frame, now) is none
       and trimmed.parent_when(other_miss.link.frame, now) is none
-    trimming_keeps_drop(whole, trimmed, cutoff, miss, other_miss, now)
+    trimming_keeps_forgotten_link(whole, trimmed, cutoff, miss, other_miss, now)
   }
 }
 
-proof fn trimming_keeps_drop(
+proof fn trimming_keeps_forgotten_link(
   whole: Tree,
   trimmed: Tree,
   cutoff: Moment,
@@ -77,7 +77,7 @@ proof fn trimming_keeps_drop(
   now: Tick,
 ) {
   require trimmed.is_trimmed_from(whole, cutoff) and now >= tick(cutoff)
-  require whole.explains_drop(miss, now) and trimmed.explains_drop(other, now)
+  require whole.explains_forgotten_link(miss, now) and trimmed.explains_forgotten_link(other, now)
   require miss.link.frame == other.link.frame
   claim miss.link == other.link and miss.time == other.time and miss.last == other.last
 

@@ -27,6 +27,6 @@ proof fn handover_keeps_poses(before: Tree, after: Tree, frame: Str, parent: Str
   }
 
   prove every time: Moment {
-    if time > end { not before.has_forgotten(frame, time) }
+    if time > end { not before.has_forgotten_moment(frame, time) }
   }
 }

@@ -31,8 +31,8 @@ proof fn activities_join(
   claim tree.is_activity(first.join(next), a, c, now)
 }
 
-proof fn climbs_join(tree: Tree, first: Leg, next: Leg, id: Size, now: Tick) {
-  require tree.is_climb(first, id, now) and tree.is_climb(next, first.top, now)
+proof fn legs_join(tree: Tree, first: Leg, next: Leg, id: Size, now: Tick) {
+  require tree.leads_up(first, id, now) and tree.leads_up(next, first.top, now)
   claim tree.forest.contains(next.top, id, now)
   claim tree.is_activity(first.links.join(next.links), id, next.top, now)
 
@@ -48,7 +48,7 @@ proof fn leg_grows(tree: Tree, leg: Leg, next: Leg, id: Size, level: Level, now:
     if whole.is_sum_of(leg, next) { tree.is_start_of_leg(whole, id, level, now) }
   }
 
-  climbs_join(tree, leg, next, id, now)
+  legs_join(tree, leg, next, id, now)
 }
 
 // A leg is the same at an earlier time, if no link of it has started or resumed since then.
@@ -99,8 +99,8 @@ proof fn activity_lasts(tree: Tree, links: Activity, a: Size, b: Size, time: Tic
 }
 
 proof fn legs_stay_apart(tree: Tree, up: Leg, down: Leg, source: Size, target: Size, now: Tick) {
-  require tree.is_climb(up, source, now) and tree.forest.parent(up.top, now) is none
-  require tree.is_climb(down, target, now) and tree.forest.parent(down.top, now) is none
+  require tree.leads_up(up, source, now) and tree.forest.parent(up.top, now) is none
+  require tree.leads_up(down, target, now) and tree.forest.parent(down.top, now) is none
   require up.top != down.top
   claim tree.is_way(Way { ancestor: none, links: up.links.join(down.links) }, source, target, now)
 
@@ -176,8 +176,8 @@ proof fn leg_stops_in_time(
   forest.ancestors_are_in_line(shape, other, top, now)
 }
 
-proof fn climbs_meet(tree: Tree, left: Leg, right: Leg, source: Size, target: Size, now: Tick) {
-  require tree.is_climb(left, source, now) and tree.is_climb(right, target, now)
+proof fn legs_meet(tree: Tree, left: Leg, right: Leg, source: Size, target: Size, now: Tick) {
+  require tree.leads_up(left, source, now) and tree.leads_up(right, target, now)
   require left.top == right.top and tree.stays_below(left.top, source, target, now)
   claim tree.is_way(
     Way { ancestor: left.top, links: left.links.join(right.links) },

@@ -13,7 +13,7 @@ proof fn covered_links_are_within_limits(tree: Tree, time: Moment) {
 proof fn clearing_keeps_readings(limited: Tree, plain: Tree, ids: [Size], time: Moment) {
   require limited.has_same_poses(plain) and plain.has_no_limits()
   require every id in ids { limited.forest.parent(id, tick(time)) is not none }
-  require limited.first_gap_in(ids, time) is none
+  require limited.first_uncovered_in(ids, time) is none
   claim limited.has_same_readings(plain, ids, ids, time)
 
   same_ids_have_same_names(limited, plain)

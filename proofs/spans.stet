@@ -33,7 +33,7 @@ proof fn route_span_decides(
       and (every id in route.from_target { tree.is_same_stretch(id, tick(time), now) })
       and tree.can_look_up(source, target, time))
   claim if tree.forest.keeps_route(route, tick(time), now) {
-    tree.can_look_up(source, target, time) == (tree.first_gap(route, time) is none)
+    tree.can_look_up(source, target, time) == (tree.first_uncovered(route, time) is none)
   }
 
   if tree.forest.keeps_route(route, tick(time), now) {

@@ -20,38 +20,43 @@ data Fact { frame: Text, parent: Text, time: Int?, pose: Pose }
 data Entry { time: Int?, matrix: Matrix, given: Pose? }
 
 // A link, which is in force from `first` to `last`.
-data Tie {
+data ModelLink {
   frame: Text,
   parent: Text,
   first: Int = dawn,
   last: Int = dusk,
   entries: List<Entry>,
-  forgotten: List<Int> = [],
+  forgotten_times: List<Int> = [],
 }
 
-fn Tie.times(self) -> List<Int> { @entries.filter_map(entry => entry.time) }
-fn Tie.moves(self) -> Bool { not @times().is_empty() }
-fn Tie.link(self) -> Link { Link { frame: @frame, parent: @parent } }
-fn Tie.serves(self, time: Int) -> Bool { @first <= time <= @last and @matrix_at(time) is not none }
+fn ModelLink.times(self) -> List<Int> { @entries.filter_map(entry => entry.time) }
+fn ModelLink.moves(self) -> Bool { not @times().is_empty() }
+fn ModelLink.names(self) -> Link { Link { frame: @frame, parent: @parent } }
+
+fn ModelLink.serves(self, time: Int) -> Bool {
+  @first <= time <= @last and @matrix_at(time) is not none
+}
 
 type Model {
-  ties: List<Tie> = [],
-  dropped: List<Tie> = [],
+  links: List<ModelLink> = [],
+  forgotten_links: List<ModelLink> = [],
   names: Set<Text> = Set(),
   limits: Map<Text, Int> = Map(),
 }
 
-fn Model.ties_of(self, frame: Str) -> List<Tie> { @ties.filter(tie => tie.frame == frame) }
+fn Model.links_of(self, frame: Str) -> List<ModelLink> {
+  @links.filter(link => link.frame == frame)
+}
 
 fn Model.find(self, frame: Str, time: Int) -> Int? {
-  @ties.find_where(tie => tie.frame == frame and tie.first <= time <= tie.last)
+  @links.find_where(link => link.frame == frame and link.first <= time <= link.last)
 }
 
 // Returns the frame, its parent, and so on up to its root, or else around a loop for a while.
 fn Model.lineage(self, frame: Str, time: Int) -> List<Text> {
   var names: List<Text> = [frame]
   while names.size <= @names.size and @find(names[names.size - 1], time) is some(at) {
-    names.push(@ties[at].parent)
+    names.push(@links[at].parent)
   }
 
   names
@@ -61,8 +66,8 @@ fn Model.lineage(self, frame: Str, time: Int) -> List<Text> {
 fn Model.has_loop(self) -> Bool {
   for time in dawn..=dusk {
     if @names.any(name => @lineage(name, time)[1..].has(name)) { return true }
-    for tie in @dropped {
-      if tie.moves() and time <= tie.last and @lineage(tie.parent, time).has(tie.frame) {
+    for link in @forgotten_links {
+      if link.moves() and time <= link.last and @lineage(link.parent, time).has(link.frame) {
         return true
       }
     }
@@ -72,11 +77,11 @@ fn Model.has_loop(self) -> Bool {
 }
 
 // Adds a link in place of the frame's latest, unless that makes a loop.
-fn Model.add(edit self, tie: Tie) -> Bool {
+fn Model.add(edit self, link: ModelLink) -> Bool {
   var changed = copy self
-  if @find(tie.frame, dusk) is some(at) { changed.ties[at].last = tie.first - 1 }
-  changed.ties.push(tie)
-  changed.names.extend([tie.frame, tie.parent])
+  if @find(link.frame, dusk) is some(at) { changed.links[at].last = link.first - 1 }
+  changed.links.push(link)
+  changed.names.extend([link.frame, link.parent])
   if changed.has_loop() { return false }
   self = changed
   true
@@ -84,20 +89,20 @@ fn Model.add(edit self, tie: Tie) -> Bool {
 
 fn Model.tell(edit self, fact: Fact) -> Bool {
   entry = Entry { time: fact.time, matrix: matrix(fact.pose), given: fact.pose }
-  if @ties_of(fact.frame).is_empty() {
-    return @add(Tie { frame: fact.frame, parent: fact.parent, entries: [entry] })
+  if @links_of(fact.frame).is_empty() {
+    return @add(ModelLink { frame: fact.frame, parent: fact.parent, entries: [entry] })
   }
 
   at = @find(fact.frame, fact.time else dusk) else return false
-  edit tie = @ties[at]
-  if tie.parent != fact.parent or tie.moves() != (fact.time is not none) { return false }
+  edit link = @links[at]
+  if link.parent != fact.parent or link.moves() != (fact.time is not none) { return false }
   if fact.time is some(time) {
-    if tie.entries.any(known => known.time == time and known.given != fact.pose) { return false }
-    if tie.forgotten.any(later => time <= later) { return false }
+    if link.entries.any(other => other.time == time and other.given != fact.pose) { return false }
+    if link.forgotten_times.any(later => time <= later) { return false }
   }
 
-  tie.entries.retain(known => known.time != fact.time)
-  tie.entries.push(entry)
+  link.entries.retain(other => other.time != fact.time)
+  link.entries.push(entry)
   true
 }
 
@@ -110,33 +115,33 @@ fn Model.hand_over(
   kind: LinkKind,
   pose: Matrix,
 ) -> HandoverReason? {
-  ties = @ties_of(frame)
-  if ties.map(tie => tie.first - 1).max() is some(last) and time <= last {
+  links = @links_of(frame)
+  if links.map(link => link.first - 1).max() is some(last) and time <= last {
     return :not_after_handover(microsecond(last))
   }
 
-  if ties.flat_map(tie => tie.times()).max() is some(last) and time < last {
+  if links.flat_map(link => link.times()).max() is some(last) and time < last {
     return :before_pose(microsecond(last))
   }
 
   entry = Entry { time: if kind is :moving { time } else { none }, matrix: pose, given: none }
-  first = if ties.is_empty() { dawn } else { time + 1 }
-  if @add(Tie { frame, parent, first, entries: [entry] }) { none } else { :cycle }
+  first = if links.is_empty() { dawn } else { time + 1 }
+  if @add(ModelLink { frame, parent, first, entries: [entry] }) { none } else { :cycle }
 }
 
 fn Model.forget_before(edit self, cutoff: Int) {
-  @dropped.append(@ties.filter(tie => tie.last < cutoff))
-  @ties.retain(tie => tie.last >= cutoff)
-  for edit tie in @ties {
-    times = tie.times()
+  @forgotten_links.append(@links.filter(link => link.last < cutoff))
+  @links.retain(link => link.last >= cutoff)
+  for edit link in @links {
+    times = link.times()
     stale = times.filter(time => times.any(later => time < later <= cutoff))
-    tie.entries.retain(entry => not (entry.time is some(time) and stale.has(time)))
-    tie.forgotten.append(stale)
+    link.entries.retain(entry => not (entry.time is some(time) and stale.has(time)))
+    link.forgotten_times.append(stale)
   }
 }
 
 // Returns the matrix of a link, or none if that moment is outside its history.
-fn Tie.matrix_at(self, time: Int) -> Matrix? {
+fn ModelLink.matrix_at(self, time: Int) -> Matrix? {
   if @entries.first_where(entry => entry.time is none or entry.time == time) is some(entry) {
     return entry.matrix
   }
@@ -189,7 +194,7 @@ fn logarithm(m: Matrix) -> Matrix {
   }
 }
 
-data Path { ancestor: Text, up: List<Tie>, down: List<Tie> }
+data Path { ancestor: Text, up: List<ModelLink>, down: List<ModelLink> }
 
 fn Model.path(self, source: Str, target: Str, time: Int) -> Path? {
   if not @names.has(source) or not @names.has(target) { return none }
@@ -197,24 +202,24 @@ fn Model.path(self, source: Str, target: Str, time: Int) -> Path? {
   above_target = @lineage(target, time)
   Path {
     ancestor: try above_source.first_where(name => above_target.has(name)),
-    up: @ties_at(above_source.filter(name => not above_target.has(name)), time),
-    down: @ties_at(above_target.filter(name => not above_source.has(name)), time).reversed(),
+    up: @links_at(above_source.filter(name => not above_target.has(name)), time),
+    down: @links_at(above_target.filter(name => not above_source.has(name)), time).reversed(),
   }
 }
 
-fn Model.ties_at(self, frames: [Text], time: Int) -> List<Tie> {
-  frames.map(frame => @ties[@find(frame, time) else panic("it has a parent then")])
+fn Model.links_at(self, frames: [Text], time: Int) -> List<ModelLink> {
+  frames.map(frame => @links[@find(frame, time) else panic("it has a parent then")])
 }
 
 // At a pose's own moment, that pose is the nearest on both sides.
-fn Model.dropout(self, tie: Tie, time: Int) -> Dropout? {
-  limit = try @limits.get(tie.frame)
-  start = try tie.times().filter(at => at <= time).max()
-  end = try tie.times().filter(at => at >= time).min()
+fn Model.dropout(self, link: ModelLink, time: Int) -> Dropout? {
+  limit = try @limits.get(link.frame)
+  start = try link.times().filter(at => at <= time).max()
+  end = try link.times().filter(at => at >= time).min()
   if end - start <= limit { return none }
 
   Dropout {
-    link: tie.link(),
+    link: link.names(),
     time: microsecond(time),
     start: microsecond(start),
     end: microsecond(end),
@@ -222,31 +227,31 @@ fn Model.dropout(self, tie: Tie, time: Int) -> Dropout? {
   }
 }
 
-fn Model.answers(self, tie: Tie, time: Int) -> Bool {
-  tie.serves(time) and @dropout(tie, time) is none
+fn Model.answers(self, link: ModelLink, time: Int) -> Bool {
+  link.serves(time) and @dropout(link, time) is none
 }
 
 fn Model.serves(self, path: Path, time: Int) -> Bool {
-  (path.up + path.down).all(tie => @answers(tie, time))
+  (path.up + path.down).all(link => @answers(link, time))
 }
 
-fn Model.first_to_fail(self, path: Path, time: Int) -> Tie? {
-  (path.up + path.down.reversed()).first_where(tie => not @answers(tie, time))
+fn Model.first_to_fail(self, path: Path, time: Int) -> ModelLink? {
+  (path.up + path.down.reversed()).first_where(link => not @answers(link, time))
 }
 
 fn Model.transform(self, source: Str, target: Str, time: Int) -> Matrix? {
   path = try @path(source, target, time)
-  if (path.up + path.down).any(tie => @dropout(tie, time) is not none) { return none }
+  if (path.up + path.down).any(link => @dropout(link, time) is not none) { return none }
 
   var whole = Matrix.identity()
-  for tie in path.up { whole = (try tie.matrix_at(time)).times(whole) }
-  for tie in path.down { whole = inverse(try tie.matrix_at(time)).times(whole) }
+  for link in path.up { whole = (try link.matrix_at(time)).times(whole) }
+  for link in path.down { whole = inverse(try link.matrix_at(time)).times(whole) }
   whole
 }
 
-// Returns the frame's oldest link, if the one for that time has been dropped.
-fn Model.successor(self, frame: Str, time: Int) -> Tie? {
-  if @find(frame, time) is not none { none } else { @ties_of(frame).min_by(tie => tie.first) }
+// Returns the frame's oldest link, if the one for that time has been forgotten.
+fn Model.successor(self, frame: Str, time: Int) -> ModelLink? {
+  if @find(frame, time) is not none { none } else { @links_of(frame).min_by(link => link.first) }
 }
 
 fn Model.root(self, frame: Str, time: Int) -> Text {
@@ -311,9 +316,9 @@ fn take_step(edit tree: Tree, edit model: Model, step: Step) {
     :hand_over(frame, parent, time, kind) =>
       hand_both_over(edit tree, edit model, frame.name, parent.name, time, kind)
     :detach(frame) => {
-      expect tree.detach(frame.name) == not model.ties_of(frame.name).is_empty()
-      model.ties.retain(tie => tie.frame != frame.name)
-      model.dropped.retain(tie => tie.frame != frame.name)
+      expect tree.detach(frame.name) == not model.links_of(frame.name).is_empty()
+      model.links.retain(link => link.frame != frame.name)
+      model.forgotten_links.retain(link => link.frame != frame.name)
     }
     :forget_before(time) => {
       tree.forget_before(microsecond(time))
@@ -391,13 +396,13 @@ fn compare_lookup(tree: Tree, model: Model, source: Str, target: Str, time: Int)
         expect ends.source_root == model.root(source, time)
           and ends.target_root == model.root(target, time)
         expect ends.source_root != ends.target_root
-        expect model.ties_of(ends.source_root).is_empty()
-          and model.ties_of(ends.target_root).is_empty()
+        expect model.links_of(ends.source_root).is_empty()
+          and model.links_of(ends.target_root).is_empty()
       }
       :outside_history(miss) => compare_miss(model, miss, source, target, time)
       :dropout(dropout) => expect model.path(source, target, time) is some(path)
-        and model.first_to_fail(path, time) is some(tie)
-        and model.dropout(tie, time) == dropout
+        and model.first_to_fail(path, time) is some(link)
+        and model.dropout(link, time) == dropout
       :overflow => expect false
     }
 
@@ -407,7 +412,7 @@ fn compare_lookup(tree: Tree, model: Model, source: Str, target: Str, time: Int)
   path = model.path(source, target, time) else panic("the model has no such route")
   expect expected is some(whole) and moves_points_as(whole, point => answer.convert(point))
   expect answer.ancestor == path.ancestor
-  expect answer.links == (path.up + path.down).map(tie => tie.link())
+  expect answer.links == (path.up + path.down).map(link => link.names())
   expect answer.span.has(microsecond(time))
   expect answer.span == stretch_around(time, at => model.serves(path, at))
 }
@@ -415,25 +420,25 @@ fn compare_lookup(tree: Tree, model: Model, source: Str, target: Str, time: Int)
 fn compare_miss(model: Model, miss: Miss, source: Str, target: Str, time: Int) {
   expect miss.time == microsecond(time)
   if model.path(source, target, time) is some(path) {
-    expect model.first_to_fail(path, time) is some(tie)
-      and not tie.serves(time)
-      and miss.link == tie.link()
-      and miss.first == tie.times().map(microsecond).min()
-      and miss.last == tie.times().map(microsecond).max()
+    expect model.first_to_fail(path, time) is some(link)
+      and not link.serves(time)
+      and miss.link == link.names()
+      and miss.first == link.times().map(microsecond).min()
+      and miss.last == link.times().map(microsecond).max()
     return
   }
 
-  tie = model.successor(model.root(source, time), time)
+  link = model.successor(model.root(source, time), time)
     else model.successor(model.root(target, time), time)
-    else panic("the model has dropped no such link")
-  expect describes_successor(model, miss, tie)
+    else panic("the model has forgotten no such link")
+  expect describes_successor(model, miss, link)
 }
 
 // Whether the refusal runs from the first moment that the link answers for to the last.
-fn describes_successor(model: Model, miss: Miss, tie: Tie) -> Bool {
+fn describes_successor(model: Model, miss: Miss, link: ModelLink) -> Bool {
   times = List.filled_by(dusk - dawn + 1, i => dawn + i)
-  answered = times.filter(at => model.answers(tie, at))
-  miss.link == tie.link()
+  answered = times.filter(at => model.answers(link, at))
+  miss.link == link.names()
     and times.all(
       at => (miss.first <= microsecond(at) <= miss.last)
         == (answered.any(early => early <= at) and answered.any(late => late >= at))
@@ -456,9 +461,9 @@ fn compare_span(tree: Tree, model: Model, source: Str, target: Str) {
 
 fn compare_parents(tree: Tree, model: Model, frame: Str, time: Int) {
   expect tree.parent(frame) == model.lineage(frame, dusk).get(1)
-  if model.successor(frame, time) is some(tie) {
+  if model.successor(frame, time) is some(link) {
     expect tree.parent_at(frame, microsecond(time)) fails :outside_history(miss)
-      and describes_successor(model, miss, tie)
+      and describes_successor(model, miss, link)
   } else {
     expect tree.parent_at(frame, microsecond(time)) == model.lineage(frame, time).get(1)
   }
