@@ -108,7 +108,7 @@ pub fn Forest.add(edit self) {
 // Puts `node` under the term's parent, from the term's start on.
 pub fn Forest.attach(edit self, node: Size, term: Term) {
   proved require node < @timelines.size and term.parent < @timelines.size
-  proved require every known in @timelines[node].terms { known.start < term.start }
+  proved require every earlier in @timelines[node].terms { earlier.start < term.start }
   proved require @timelines[node].terms.size > 0 or term.start == earliest
   proved require not @ever_contains(node, term.parent, term.start, latest)
   claim @has_same_timelines(old self, except: node) and @keeps_ties(old self, except: none)

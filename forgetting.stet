@@ -7,7 +7,7 @@ part of posetree
 pub fn Tree.forget_before(edit self, time: Moment) {
   claim @is_trimmed_from(old self, time) and @has_same_limits(old self)
   claim every frame in @frames {
-    if frame.motions.first() is some(:moving(known)) { known.has_nothing_stale(time) }
+    if frame.motions.first() is some(:moving(history)) { history.has_nothing_stale(time) }
   }
 
   claim every frame: Text, parent: Text, sample: Sample {
@@ -92,7 +92,7 @@ fn forget_in_frames(edit frames: List<Frame>, shape: Forest, time: Moment) -> Ti
     }
 
     // Any later link starts after that time, so it has no pose to drop.
-    if edit frame.motions.first() is some(:moving(known)) { known.forget_before(time) }
+    if edit frame.motions.first() is some(:moving(history)) { history.forget_before(time) }
   }
 
   horizon
@@ -131,7 +131,7 @@ fn Tree.forgotten_link_miss(self, id: Size, now: Tick) -> Miss? {
 
   (first, last) = match @frames[id].motions[0] {
     :fixed(_) => (moment(start), line.end(0))
-    :moving(known) => (known.resume(max(moment(start), known.first())), known.last())
+    :moving(history) => (history.resume(max(moment(start), history.first())), history.last())
   }
 
   Miss { link: @link(id, start), time: moment(now), first, last }
@@ -147,7 +147,7 @@ pub spec fn Tree.has_forgotten_link(self, frame: Str, time: Tick) -> Bool {
 // Whether the frame's link for that moment is forgotten, or has dropped a pose from then or later.
 pub spec fn Tree.has_forgotten_moment(self, frame: Str, time: Moment) -> Bool {
   @has_forgotten_link(frame, tick(time))
-    or (@motion(frame, tick(time)) is some(:moving(known)) and known.has_forgotten_moment(time))
+    or (@motion(frame, tick(time)) is some(:moving(history)) and history.has_forgotten_moment(time))
 }
 
 // Whether the frame had a moving link to that parent at that moment or later, which it has
@@ -186,9 +186,9 @@ pub spec fn Tree.explains_forgotten_link(self, miss: Miss, now: Tick) -> Bool {
   tick(miss.time) == now
     and now < oldest.start
     and miss.link.parent == @parent_when(miss.link.frame, oldest.start)
-    and if @motion_of(id, oldest.start) is some(:moving(known)) {
-      is_first_answer(miss.first, known, oldest.start)
-        and miss.last == known.samples[known.samples.size - 1].time
+    and if @motion_of(id, oldest.start) is some(:moving(history)) {
+      is_first_answer(miss.first, history, oldest.start)
+        and miss.last == history.samples[history.samples.size - 1].time
     } else {
       tick(miss.first) == oldest.start
         and tick(miss.last) + 1 == (@forest.timelines[id].terms.get(1)?.start else latest)
@@ -197,10 +197,10 @@ pub spec fn Tree.explains_forgotten_link(self, miss: Miss, now: Tick) -> Bool {
 
 // Whether that's the first moment from `start` on that the history has a pose for, or else is
 // `start` itself because it has none.
-spec fn is_first_answer(first: Moment, known: History, start: Tick) -> Bool {
-  if tick(known.last()) >= start {
-    tick(first) >= start and known.covers(first) and every time: Moment {
-      if tick(time) >= start and known.covers(time) { first <= time }
+spec fn is_first_answer(first: Moment, history: History, start: Tick) -> Bool {
+  if tick(history.last()) >= start {
+    tick(first) >= start and history.covers(first) and every time: Moment {
+      if tick(time) >= start and history.covers(time) { first <= time }
     }
   } else {
     tick(first) == start
@@ -217,8 +217,8 @@ spec fn Frame.is_left_of(self, whole: Frame, line: Timeline, cutoff: Moment) -> 
     and @motions.size == whole.motions.size - stale
     and @remembers(whole, line, stale)
     and every i in 0..@motions.size {
-      if i == 0 and @motions[0] is :moving(tail) and whole.motions[stale] is :moving(known) {
-        tail.is_left_of(known, cutoff)
+      if i == 0 and @motions[0] is :moving(tail) and whole.motions[stale] is :moving(history) {
+        tail.is_left_of(history, cutoff)
       } else {
         identical(@motions[i], whole.motions[i + stale])
       }
@@ -264,8 +264,8 @@ pub spec fn Tree.is_trimmed_from(self, whole: Tree, cutoff: Moment) -> Bool {
 }
 
 spec fn Motion.is_trimmed_from(self, whole: Motion, cutoff: Moment) -> Bool {
-  if self is :moving(tail) and whole is :moving(known) {
-    tail.is_tail_of(known, cutoff)
+  if self is :moving(tail) and whole is :moving(history) {
+    tail.is_tail_of(history, cutoff)
   } else {
     identical(self, whole)
   }
@@ -344,8 +344,8 @@ pub proof fn forgotten_poses_are_refused(tree: Tree, frame: Str, parent: Str, ti
   if tree.has_former_parent(frame, parent, time) {
     prove tree.has_forgotten_link(frame, tick(time)) and tree.is_cut_off(frame, tick(time))
     prove not tree.are_connected(frame, parent, tick(time))
-  } else if is_forgotten and tree.motion(frame, tick(time)) is some(:moving(known)) {
-    history.dropouts_are_apart(known, time)
+  } else if is_forgotten and tree.motion(frame, tick(time)) is some(:moving(history)) {
+    dropouts_are_apart(history, time)
     no_frame_is_its_own_ancestor(tree, frame, tick(time))
     prove tree.are_connected(frame, parent, tick(time)) and not tree.is_covered(frame, parent, time)
     prove every other: Text {

@@ -37,8 +37,8 @@ pub spec fn Dropouts.has(self, gap: Gap) -> Bool { @gaps.items().has(gap) }
 
 // Adds a gap, if it's a dropout.
 pub fn Dropouts.note(edit self, gap: Gap, limit: GapLimit?) {
-  proved require every known: Gap {
-    if @has(known) { known.end <= gap.start or gap.end <= known.start }
+  proved require every other: Gap {
+    if @has(other) { other.end <= gap.start or gap.end <= other.start }
   }
 
   claim every other: Gap {

@@ -54,8 +54,8 @@ fn Tree.handover_obstacle(self, id: Size, parent: Size, time: Moment) -> Handove
   // A root can only be looked up in what it carries, and its first link would reach back to then.
   term = @forest.timelines[id].terms.last() else return :cycle
   if term.start > tick(time) { return :not_after_handover(moment(term.start - 1)) }
-  if @frames[id].motions.last() is some(:moving(known)) and known.last() > time {
-    return :before_pose(known.last())
+  if @frames[id].motions.last() is some(:moving(history)) and history.last() > time {
+    return :before_pose(history.last())
   }
 
   if @closes_loop(id, parent, tick(time) + 1) { :cycle } else { none }
@@ -77,8 +77,8 @@ fn handover_refusal(
 spec fn Tree.can_hand_over(self, frame: Str, parent: Str, time: Moment) -> Bool {
   @parent(frame) is not none
     and @in_force(frame, latest).has(time)
-    and (if @motion(frame, latest) is some(:moving(known)) {
-      every sample in known.samples { sample.time <= time }
+    and (if @motion(frame, latest) is some(:moving(history)) {
+      every sample in history.samples { sample.time <= time }
     })
     and not @would_loop(frame, parent, tick(time) + 1)
 }
@@ -110,8 +110,8 @@ spec fn Tree.is_obstacle(
       and @ids.get(frame) is some(id)
       and @forest.timelines[id].terms.last()?.start == tick(last) + 1
     :before_pose(last) => time < last
-      and @motion(frame, latest) is some(:moving(known))
-      and known.samples[known.samples.size - 1].time == last
+      and @motion(frame, latest) is some(:moving(history))
+      and history.samples[history.samples.size - 1].time == last
     :cycle =>
       @would_loop(frame, parent, if @parent(frame) is none { earliest } else { tick(time) + 1 })
   }
@@ -144,10 +144,10 @@ pub spec fn Tree.has_handed_over(
         and match @motion(frame, later) {
           none => false
           some(:fixed(fixed)) => kind is :fixed and identical(fixed, pose)
-          some(:moving(known)) => kind is :moving
-            and known.samples.size == 1
-            and known.samples[0].time == time
-            and identical(known.samples[0].pose, pose)
+          some(:moving(history)) => kind is :moving
+            and history.samples.size == 1
+            and history.samples[0].time == time
+            and identical(history.samples[0].pose, pose)
         }
     }
   }

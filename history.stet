@@ -95,19 +95,19 @@ pub fn History.set_gap_limit(edit self, limit: GapLimit?) {
 // different pose, since only one of the two could ever come back.
 pub fn History.add(edit self, sample: Sample) -> Bool {
   proved require not @has_forgotten_moment(sample.time)
-  claim result == every known in old @samples {
-    if known.time == sample.time { identical(known.pose, sample.pose) }
+  claim result == every other in old @samples {
+    if other.time == sample.time { identical(other.pose, sample.pose) }
   }
 
   claim if result { @has(sample) } else { identical(self, old self) }
-  claim every known in old @samples { @has(known) }
-  claim every known in @samples { identical(known, sample) or (old self).has(known) }
+  claim every other in old @samples { @has(other) }
+  claim every other in @samples { identical(other, sample) or (old self).has(other) }
   claim @last_forgotten == old @last_forgotten and @gap_limit == old @gap_limit
 
   // Samples nearly always arrive in order, and then there's no need to search.
   at = if sample.time > @last() { @samples.size } else { @count_before(sample.time) }
-  if @samples.get(at) is some(known) and known.time == sample.time {
-    return poses.is_identical(known.pose, sample.pose)
+  if @samples.get(at) is some(other) and other.time == sample.time {
+    return poses.is_identical(other.pose, sample.pose)
   }
 
   if at == @samples.size {
@@ -135,24 +135,25 @@ pub fn History.add(edit self, sample: Sample) -> Bool {
 }
 
 proof fn insertion_cuts_one_gap(before: History, after: Deque<Sample>, at: Size, sample: Sample) {
-  spec known = before.samples
+  spec samples = before.samples
 
-  require at <= known.size and after.size == known.size + 1 and after[at].time == sample.time
-  require every i in 0..known.size {
-    after[if i < at { i } else { i + 1 }].time == known[i].time
-      and if i < at { known[i].time < sample.time } else { known[i].time > sample.time }
+  require at <= samples.size and after.size == samples.size + 1 and after[at].time == sample.time
+  require every i in 0..samples.size {
+    after[if i < at { i } else { i + 1 }].time == samples[i].time
+      and if i < at { samples[i].time < sample.time } else { samples[i].time > sample.time }
   }
 
   claim every gap: Gap {
     is_gap_in(after, gap)
-      == ((is_gap_in(known, gap) and not gap.surrounds(sample.time))
-        or (at > 0 and gap == Gap { start: known[at - 1].time, end: sample.time })
-        or (at < known.size and gap == Gap { start: sample.time, end: known[at].time }))
+      == ((is_gap_in(samples, gap) and not gap.surrounds(sample.time))
+        or (at > 0 and gap == Gap { start: samples[at - 1].time, end: sample.time })
+        or (at < samples.size and gap == Gap { start: sample.time, end: samples[at].time }))
   }
 
   claim every gap: Gap {
-    (is_gap_in(known, gap) and gap.surrounds(sample.time))
-      == (0 < at < known.size and gap == Gap { start: known[at - 1].time, end: known[at].time })
+    (is_gap_in(samples, gap) and gap.surrounds(sample.time))
+      == (0 < at < samples.size
+        and gap == Gap { start: samples[at - 1].time, end: samples[at].time })
   }
 }
 
@@ -172,19 +173,19 @@ pub fn History.forget_before(edit self, time: Moment) {
 
 // Whether this is just what `forget_before(time)` should leave of `whole`.
 pub spec fn History.is_left_of(self, whole: History, time: Moment) -> Bool {
-  keeps_recent = every known in whole.samples {
-    if known.time >= time { @has(known) }
+  keeps_recent = every sample in whole.samples {
+    if sample.time >= time { @has(sample) }
   }
 
   // It has forgotten as far as the samples that were dropped, and no further.
-  forgets_dropped = every known in whole.samples {
-    @has(known) or @has_forgotten_moment(known.time)
+  forgets_dropped = every sample in whole.samples {
+    @has(sample) or @has_forgotten_moment(sample.time)
   }
 
   forgets_no_more = every moment: Moment {
     @has_forgotten_moment(moment)
       == (whole.has_forgotten_moment(moment)
-        or any known in whole.samples { moment <= known.time < @first() })
+        or any sample in whole.samples { moment <= sample.time < @first() })
   }
 
   @is_tail_of(whole, time)
@@ -209,19 +210,22 @@ pub proof fn tail_has_same_dropout(whole: History, tail: History, time: Moment) 
   }
 }
 
-pub proof fn gaps_are_known(known: History) {
-  claim every i in 1..known.samples.size {
-    is_gap_in(known.samples, Gap { start: known.samples[i - 1].time, end: known.samples[i].time })
+pub proof fn neighbors_make_gaps(history: History) {
+  claim every i in 1..history.samples.size {
+    is_gap_in(history.samples, Gap {
+      start: history.samples[i - 1].time,
+      end: history.samples[i].time,
+    })
   }
 }
 
 // A moment is in at most one dropout, and then is inside the history.
-pub proof fn dropouts_are_apart(known: History, time: Moment) {
+pub proof fn dropouts_are_apart(history: History, time: Moment) {
   claim every gap: Gap {
-    (known.has_dropout(gap) and gap.surrounds(time)) == (known.dropout_at(time) == gap)
+    (history.has_dropout(gap) and gap.surrounds(time)) == (history.dropout_at(time) == gap)
   }
 
-  claim if known.is_in_dropout(time) { known.first() < time < known.last() }
+  claim if history.is_in_dropout(time) { history.first() < time < history.last() }
 }
 
 // Whether every sample is needed for some moment from `time` on.

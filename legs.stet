@@ -51,22 +51,22 @@ fn Leg.then(self, next: Leg) -> Leg {
 
 // The legs that one question has worked out, by their first frame and level, with the time that
 // each was for.
-type KnownLegs = Map<(Size, Level), (Leg, Tick)>
+type LegCache = Map<(Size, Level), (Leg, Tick)>
 
 // If the frames have no ancestor in common, the links are those up to their roots.
 data Way { ancestor: Size?, links: Activity }
 
-fn Tree.way(self, source: Size, target: Size, now: Tick, edit known: KnownLegs) -> Way {
+fn Tree.way(self, source: Size, target: Size, now: Tick, edit cache: LegCache) -> Way {
   proved require source < @frames.size and target < @frames.size
-  proved require @are_legs(known)
+  proved require @are_legs(cache)
   claim terminates
-  claim @are_legs(known) and @is_way(result, source, target, now)
+  claim @are_legs(cache) and @is_way(result, source, target, now)
 
   // Longer legs are tried until two meet, so the work doesn't depend on how much is above the way.
   var level: Level = 0
-  var up = @leg(source, level, now, edit known), down = @leg(target, level, now, edit known)
+  var up = @leg(source, level, now, edit cache), down = @leg(target, level, now, edit cache)
   while up.top != down.top {
-    invariant @are_legs(known)
+    invariant @are_legs(cache)
     invariant @is_leg(up, source, level, now) and @is_leg(down, target, level, now)
     decreases top_level - level
 
@@ -76,8 +76,8 @@ fn Tree.way(self, source: Size, target: Size, now: Tick, edit known: KnownLegs) 
     }
 
     level += 1
-    up = @leg(source, level, now, edit known)
-    down = @leg(target, level, now, edit known)
+    up = @leg(source, level, now, edit cache)
+    down = @leg(target, level, now, edit cache)
   }
 
   // Then shorter ones find the nearest ancestor. Two legs that passed it would end at one frame, so
@@ -85,7 +85,7 @@ fn Tree.way(self, source: Size, target: Size, now: Tick, edit known: KnownLegs) 
   lead = up.length - down.length
   var left = Leg { top: source }, right = Leg { top: target }
   while left.top != right.top {
-    invariant @are_legs(known)
+    invariant @are_legs(cache)
     invariant @leads_up(left, source, now) and @leads_up(right, target, now)
     invariant @is_leg(up, left.top, level, now) and @is_leg(down, right.top, level, now)
     invariant @stays_below(left.top, source, target, now)
@@ -94,18 +94,18 @@ fn Tree.way(self, source: Size, target: Size, now: Tick, edit known: KnownLegs) 
 
     if up.top == down.top and up.length > 0 and down.length > 0 and level > 0 {
       level -= 1
-      up = @leg(left.top, level, now, edit known)
-      down = @leg(right.top, level, now, edit known)
+      up = @leg(left.top, level, now, edit cache)
+      down = @leg(right.top, level, now, edit cache)
     } else if up.length > 0 and left.length + up.length - lead <= right.length + down.length {
       proof deeper_leg_is_safe(self, up, down, left.top, right.top, source, target, level, now)
       proof legs_join(self, left, up, source, now)
       left = left.then(up)
-      up = @leg(left.top, level, now, edit known)
+      up = @leg(left.top, level, now, edit cache)
     } else {
       proof deeper_leg_is_safe(self, down, up, right.top, left.top, target, source, level, now)
       proof legs_join(self, right, down, target, now)
       right = right.then(down)
-      down = @leg(right.top, level, now, edit known)
+      down = @leg(right.top, level, now, edit cache)
     }
   }
 
@@ -115,31 +115,31 @@ fn Tree.way(self, source: Size, target: Size, now: Tick, edit known: KnownLegs) 
 
 // Returns the links up to the frame's nearest ancestor that's at least as high as `level`, or else
 // to its root.
-fn Tree.leg(self, id: Size, level: Level, now: Tick, edit known: KnownLegs) -> Leg {
-  proved require id < @frames.size and @are_legs(known)
+fn Tree.leg(self, id: Size, level: Level, now: Tick, edit cache: LegCache) -> Leg {
+  proved require id < @frames.size and @are_legs(cache)
   decreases level
   claim terminates
-  claim @are_legs(known) and @is_leg(result, id, level, now)
+  claim @are_legs(cache) and @is_leg(result, id, level, now)
 
   if level == 0 or @forest.is_root(id, now) { return @link_leg(id, now) }
 
-  if known.get((id, level)) is some((kept, time))
+  if cache.get((id, level)) is some((kept, time))
       and max(kept.links.start, kept.links.resumed) <= now <= time {
     proof leg_lasts(self, kept, id, level, time, now)
     return kept
   }
 
-  var leg = @leg(id, level - 1, now, edit known)
+  var leg = @leg(id, level - 1, now, edit cache)
   while height(leg.top) < level and not @forest.is_root(leg.top, now) {
-    invariant @are_legs(known) and @is_start_of_leg(leg, id, level, now)
+    invariant @are_legs(cache) and @is_start_of_leg(leg, id, level, now)
     decreases @forest.ancestor_count(leg.top, now)
 
-    next = @leg(leg.top, level - 1, now, edit known)
+    next = @leg(leg.top, level - 1, now, edit cache)
     proof leg_grows(self, leg, next, id, level, now)
     leg = leg.then(next)
   }
 
-  if leg.length >= shortest_kept { known[(id, level)] = (leg, now) }
+  if leg.length >= shortest_kept { cache[(id, level)] = (leg, now) }
   leg
 }
 
@@ -154,9 +154,9 @@ fn Tree.link_leg(self, id: Size, now: Tick) -> Leg {
   place = @forest.timelines[id].find(now) else return Leg { top: id }
   term = @forest.timelines[id].terms[place]
   var link = Activity { start: term.start, span: @forest.timelines[id].span(place) }
-  if @frames[id].motions[place] is :moving(known) {
-    (first, last) = known.stretch(now)
-    link.resumed = if first > known.first() { tick(first) } else { earliest }
+  if @frames[id].motions[place] is :moving(history) {
+    (first, last) = history.stretch(now)
+    link.resumed = if first > history.first() { tick(first) } else { earliest }
     link.silent = if now < tick(first) { earliest } else { tick(last) + 1 }
     link.span = link.span.overlap(:between(first, last))
   }
@@ -172,8 +172,8 @@ spec fn Leg.is_sum_of(self, first: Leg, next: Leg) -> Bool {
     and @links == first.links.join(next.links)
 }
 
-spec fn Tree.are_legs(self, known: KnownLegs) -> Bool {
-  every key, value in known { @is_leg(value.0, key.0, key.1, value.1) }
+spec fn Tree.are_legs(self, cache: LegCache) -> Bool {
+  every key, value in cache { @is_leg(value.0, key.0, key.1, value.1) }
 }
 
 spec fn Tree.is_leg(self, leg: Leg, id: Size, level: Level, now: Tick) -> Bool {
@@ -274,5 +274,5 @@ spec fn Tree.is_shared_span(self, span: Span, a: Size, b: Size, now: Tick) -> Bo
 
 // Whether the link that a frame has now has no pose to give for that moment.
 spec fn Tree.is_silent(self, id: Size, now: Tick, time: Moment) -> Bool {
-  @motion_of(id, now) is some(:moving(known)) and not known.covers(time)
+  @motion_of(id, now) is some(:moving(history)) and not history.covers(time)
 }

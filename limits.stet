@@ -35,7 +35,7 @@ fn Frame.set_gap_limit(edit self, limit: GapLimit?) {
 
   @gap_limit = limit
   for place in 0..@motions.size {
-    if edit @motions[place] is :moving(known) { known.set_gap_limit(limit) }
+    if edit @motions[place] is :moving(history) { history.set_gap_limit(limit) }
   }
 }
 
@@ -49,7 +49,7 @@ spec fn Frame.obeys_limit(self) -> Bool {
 }
 
 spec fn Motion.obeys(self, limit: GapLimit?) -> Bool {
-  if self is :moving(known) { known.gap_limit == limit }
+  if self is :moving(history) { history.gap_limit == limit }
 }
 
 pub spec fn Tree.has_same_limits(self, other: Tree) -> Bool {
@@ -70,8 +70,8 @@ pub spec fn Tree.has_same_poses(self, other: Tree) -> Bool {
 }
 
 spec fn Motion.has_same_poses(self, other: Motion) -> Bool {
-  if self is :moving(known) and other is :moving(same) {
-    known.has_same_poses(same)
+  if self is :moving(history) and other is :moving(same) {
+    history.has_same_poses(same)
   } else {
     identical(self, other)
   }
@@ -80,10 +80,10 @@ spec fn Motion.has_same_poses(self, other: Motion) -> Bool {
 // Whether the frame's poses on either side of that moment, if it's between two, are within its
 // limit. This reads nothing but their times, and shares no test with the code.
 pub spec fn Tree.is_within_limit(self, frame: Str, time: Moment) -> Bool {
-  if @gap_limit(frame) is some(limit) and @motion(frame, tick(time)) is some(:moving(known)) {
-    every i in 1..known.samples.size {
-      if known.samples[i - 1].time < time < known.samples[i].time {
-        known.samples[i].time - known.samples[i - 1].time <= limit
+  if @gap_limit(frame) is some(limit) and @motion(frame, tick(time)) is some(:moving(history)) {
+    every i in 1..history.samples.size {
+      if history.samples[i - 1].time < time < history.samples[i].time {
+        history.samples[i].time - history.samples[i - 1].time <= limit
       }
     }
   }
@@ -96,9 +96,9 @@ pub spec fn Tree.explains_dropout(self, dropout: Dropout, time: Moment) -> Bool 
     and dropout.time == time
     and dropout.start < time < dropout.end
     and @gap_limit(dropout.link.frame) == dropout.limit
-    and @motion(dropout.link.frame, tick(time)) is some(:moving(known))
-    and known.gap_limit == dropout.limit
-    and known.has_dropout(Gap { start: dropout.start, end: dropout.end })
+    and @motion(dropout.link.frame, tick(time)) is some(:moving(history))
+    and history.gap_limit == dropout.limit
+    and history.has_dropout(Gap { start: dropout.start, end: dropout.end })
 }
 
 // Laws, which are proved and never run.

@@ -155,16 +155,17 @@ fn Tree.link_pose(self, id: Size, time: Moment) -> Pose {
   place = @forest.timelines[id].find(tick(time)) else never
   match @frames[id].motions[place] {
     :fixed(pose) => pose
-    :moving(known) => known.pose_at(time) else fail why_no_pose(@link(id, tick(time)), known, time)
+    :moving(history) =>
+      history.pose_at(time) else fail why_no_pose(@link(id, tick(time)), history, time)
   }
 }
 
-fn why_no_pose(take link: Link, known: History, time: Moment) -> LookupError {
-  if known.gap_limit is some(limit) and known.dropout_at(time) is some(gap) {
+fn why_no_pose(take link: Link, history: History, time: Moment) -> LookupError {
+  if history.gap_limit is some(limit) and history.dropout_at(time) is some(gap) {
     return :dropout(Dropout { link, time, start: gap.start, end: gap.end, limit })
   }
 
-  :outside_history(Miss { link, time, first: known.first(), last: known.last() })
+  :outside_history(Miss { link, time, first: history.first(), last: history.last() })
 }
 
 // Definitions for the claims.
@@ -216,9 +217,9 @@ pub spec fn Tree.explains(self, miss: Miss, time: Moment) -> Bool {
   @misses(miss.link, time)
     and miss.time == time
     and not (miss.first <= time <= miss.last)
-    and @motion(miss.link.frame, tick(time)) is some(:moving(known))
-    and miss.first == known.samples[0].time
-    and miss.last == known.samples[known.samples.size - 1].time
+    and @motion(miss.link.frame, tick(time)) is some(:moving(history))
+    and miss.first == history.samples[0].time
+    and miss.last == history.samples[history.samples.size - 1].time
 }
 
 // Whether a refusal would name `frame`'s link and not `other`'s, if both are on the route and miss
@@ -232,7 +233,7 @@ pub spec fn Tree.is_named_first(self, frame: Str, other: Str, source: Str, now: 
 }
 
 spec fn Tree.covers(self, id: Size, time: Moment) -> Bool {
-  if @motion_of(id, tick(time)) is some(:moving(known)) { known.covers(time) }
+  if @motion_of(id, tick(time)) is some(:moving(history)) { history.covers(time) }
 }
 
 // Whether that very pose was given for that moment.
@@ -240,7 +241,7 @@ spec fn Tree.holds(self, id: Size, time: Moment, pose: Pose) -> Bool {
   pose.at.is_finite() and match @motion_of(id, tick(time)) {
     none => false
     some(:fixed(fixed)) => identical(pose, fixed)
-    some(:moving(known)) => known.has(Sample { time, pose })
+    some(:moving(history)) => history.has(Sample { time, pose })
   }
 }
 
@@ -251,7 +252,7 @@ spec fn Tree.is_at(self, id: Size, time: Moment, pose: Pose) -> Bool {
 spec fn Motion.is_at(self, time: Moment, pose: Pose) -> Bool {
   match self {
     :fixed(fixed) => identical(pose, fixed)
-    :moving(known) => identical(some(pose), known.pose_at(time))
+    :moving(history) => identical(some(pose), history.pose_at(time))
   }
 }
 

@@ -11,7 +11,7 @@ fn Tree.closes_loop(self, id: Size, parent: Size, start: Tick) -> Bool {
   proved require id < @frames.size and parent < @frames.size
   claim result == @would_loop(@frames[id].name, @frames[parent].name, start)
 
-  var check = LoopCheck { search: Search.new(id, parent), known: KnownLegs() }
+  var check = LoopCheck { search: Search.new(id, parent), cache: LegCache() }
   {
     if not @run.has_cleared(id, parent, start)
         and @is_ever_above(id, parent, start, latest, edit check) {
@@ -42,7 +42,7 @@ fn Run.has_cleared(self, id: Size, parent: Size, start: Tick) -> Bool {
 }
 
 // Each step of the walk gives the search a turn, and fails if that shows that there's no loop.
-data LoopCheck { search: Search, known: KnownLegs }
+data LoopCheck { search: Search, cache: LegCache }
 
 // Whether the way up from the new parent ends at a forgotten link, which led to something of ours.
 fn Tree.closes_forgotten_loop(
@@ -67,7 +67,7 @@ fn Tree.closes_forgotten_loop(
 
     check.search.go_on(@forest.ties)
     last = checked - 1
-    leg = @leg(parent, top_level, last, edit check.known)
+    leg = @leg(parent, top_level, last, edit check.cache)
     proof root_lasts(self, leg, parent, last)
     checked = max(leg.links.start, start)
     if @carries_former_parent(id, leg.top, checked, last, edit check) { return true }
@@ -144,7 +144,7 @@ fn Tree.is_ever_above(
     decreases time - earliest
 
     check.search.go_on(@forest.ties)
-    way = @way(upper, id, time, edit check.known)
+    way = @way(upper, id, time, edit check.cache)
     proof way_says_who_is_above(self, way, upper, id, time)
     if way.ancestor == upper { return true }
     time = Tick.of(way.links.start - 1) else break
@@ -178,7 +178,7 @@ spec fn Tree.loops_through_former(self, id: Size, parent: Size, start: Tick) -> 
 }
 
 spec fn Tree.can_check(self, check: LoopCheck) -> Bool {
-  @are_legs(check.known) and check.search.fits(@forest.ties)
+  @are_legs(check.cache) and check.search.fits(@forest.ties)
 }
 
 // Whether that's the same check as `before`, and still holds nothing false.

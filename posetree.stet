@@ -15,7 +15,7 @@ must only panic explicitly
 
 import ./forest { Forest, Route }
 import ./gaps { Gap, GapLimit }
-import ./history { History, Sample }
+import ./history { History, Sample, dropouts_are_apart, neighbors_make_gaps, tail_has_same_dropout }
 import ./moments { earliest, latest, moment, tick }
 import ./poses
 import ./problems

@@ -34,13 +34,13 @@ pub fn Tree.record(edit self, frame: Str, parent: Str, time: Moment, pose: Pose)
   (id, place) =
     linked else return @add_link(frame, parent, :moving(History.new(sample, @gap_limit(frame))))
 
-  :moving(samples) =
+  :moving(history) =
     edit @frames[id].motions[place] else fail record_refusal(frame, parent, :already_fixed)
-  if samples.last_forgotten is some(last) and time <= last {
+  if history.last_forgotten is some(last) and time <= last {
     fail record_refusal(frame, parent, :forgotten(last))
   }
 
-  if not samples.add(sample) { fail record_refusal(frame, parent, :other_pose(time)) }
+  if not history.add(sample) { fail record_refusal(frame, parent, :other_pose(time)) }
 }
 
 // Says where `frame` is within `parent` for as long as its latest link is in force. Fixing it again
@@ -111,8 +111,8 @@ fn Tree.checked_link(self, frame: Str, parent: Str, time: Tick, pose: Pose) -> (
   }
 
   place = line.find(time) else never
-  known = @frames[line.terms[place].parent].name
-  if known != parent { fail record_refusal(frame, parent, :other_parent(known)) }
+  current = @frames[line.terms[place].parent].name
+  if current != parent { fail record_refusal(frame, parent, :other_parent(current)) }
   (id, place)
 }
 
@@ -151,7 +151,7 @@ fn Tree.add_link(edit self, frame: Str, parent: Str, take motion: Motion) {
 
 fn Tree.start_link(edit self, id: Size, term: Term, take motion: Motion) {
   proved require id < @frames.size and term.parent < @frames.size
-  proved require every known in @forest.timelines[id].terms { known.start < term.start }
+  proved require every earlier in @forest.timelines[id].terms { earlier.start < term.start }
   proved require @frames[id].motions.size > 0 or term.start == earliest
   proved require not @would_loop(@frames[id].name, @frames[term.parent].name, term.start)
   proved require motion.obeys(@frames[id].gap_limit)
@@ -187,7 +187,7 @@ fn Tree.mention(edit self, name: Str) -> Size {
     if @would_loop(frame, parent, earliest) { (old self).would_loop(frame, parent, earliest) }
   }
 
-  if @ids.get(name) is some(known) { return known }
+  if @ids.get(name) is some(id) { return id }
 
   id = @frames.size
   @ids[name] = id
@@ -196,7 +196,7 @@ fn Tree.mention(edit self, name: Str) -> Size {
   prove every other: Size, time: Tick {
     if @forest.contains(id, other, time) { other == id }
   } by {
-    forest.ancestors_are_known(old @forest, id, other, time)
+    forest.ancestors_exist(old @forest, id, other, time)
   }
 
   prove every other: Size, time: Tick {
@@ -214,9 +214,9 @@ fn record_refusal(frame: Str, parent: Str, take reason: Reason) -> RecordError {
 
 pub spec fn Tree.has_recorded(self, frame: Str, parent: Str, time: Moment, pose: Pose) -> Bool {
   @parent_when(frame, tick(time)) == parent
-    and @motion(frame, tick(time)) is some(:moving(samples))
+    and @motion(frame, tick(time)) is some(:moving(history))
     and pose.at.is_finite()
-    and samples.has(Sample { time, pose })
+    and history.has(Sample { time, pose })
 }
 
 pub spec fn Tree.has_fixed(self, frame: Str, parent: Str, time: Tick, pose: Pose) -> Bool {
@@ -252,9 +252,10 @@ spec fn Tree.can_move(self, frame: Str, time: Moment, pose: Pose) -> Bool {
   match @motion(frame, tick(time)) {
     none => true
     some(:fixed(_)) => false
-    some(:moving(known)) => not known.has_forgotten_moment(time) and every sample in known.samples {
-      if sample.time == time { identical(sample.pose, pose) }
-    }
+    some(:moving(history)) => not history.has_forgotten_moment(time)
+      and every sample in history.samples {
+        if sample.time == time { identical(sample.pose, pose) }
+      }
   }
 }
 
@@ -272,16 +273,16 @@ pub spec fn Tree.says_why_refused(
     :bad_position => not pose.at.is_finite()
     :bad_rotation => not poses.is_rotation(pose.turn)
     :cycle => @would_loop(frame, parent, earliest)
-    :other_parent(known) => @parent_when(frame, now) == known and known != parent
+    :other_parent(current) => @parent_when(frame, now) == current and current != parent
     :already_fixed => time is not none and @motion(frame, now) is some(:fixed(_))
     :already_moving => time is none and @motion(frame, now) is some(:moving(_))
     :other_pose(at) => time == at
-      and @motion(frame, now) is some(:moving(known))
-      and any sample in known.samples { sample.time == at and not identical(sample.pose, pose) }
+      and @motion(frame, now) is some(:moving(history))
+      and any sample in history.samples { sample.time == at and not identical(sample.pose, pose) }
     :forgotten(last) => time is some(at)
       and at <= last
-      and if @motion(frame, now) is some(:moving(known)) {
-        known.last_forgotten == last
+      and if @motion(frame, now) is some(:moving(history)) {
+        history.last_forgotten == last
       } else {
         @has_forgotten_link(frame, tick(last)) and not @has_forgotten_link(frame, tick(last) + 1)
       }

@@ -19,18 +19,18 @@ pub fn Tree.span(self, source: Str, target: Str) -> Span fails LookupError {
     succeeds and @is_span(result, source, target, latest)
   }
 
-  var known = KnownLegs()
-  var phase = @latest_answered_phase(source, target, edit known)
+  var cache = LegCache()
+  var phase = @latest_answered_phase(source, target, edit cache)
   var span = phase.answered()
 
   // While the span goes back to the start of a phase, the phase before may carry it on.
   while phase.start > earliest and span.first().map(tick) == phase.start {
-    invariant @are_legs(known)
+    invariant @are_legs(cache)
     invariant @ends_with(span, source, target) and @is_whole_within(span, phase, source, target)
     decreases phase.start - earliest
 
     before = phase.start - 1
-    phase = @phase(source, target, before, edit known)
+    phase = @phase(source, target, before, edit cache)
     earlier = phase.answered()
     if not earlier.has(moment(before)) { break }
     span = moments.with_ends(earlier.first(), span.last())
@@ -46,9 +46,9 @@ data Phase { start: Tick, span: Span? }
 fn Phase.answered(self) -> Span { @span else :empty }
 
 // Returns the latest phase in which a lookup can be answered, or else the earliest of all.
-fn Tree.latest_answered_phase(self, source: Str, target: Str, edit known: KnownLegs) -> Phase {
-  proved require @are_legs(known)
-  claim @are_legs(known)
+fn Tree.latest_answered_phase(self, source: Str, target: Str, edit cache: LegCache) -> Phase {
+  proved require @are_legs(cache)
+  claim @are_legs(cache)
   claim succeeds == any time: Tick { @are_connected(source, target, time) }
   claim if fails error { @says_why_apart(error, source, target, latest) }
   claim if succeeds { @ends_with(result.answered(), source, target) }
@@ -58,10 +58,10 @@ fn Tree.latest_answered_phase(self, source: Str, target: Str, edit known: KnownL
   }
 
   spec var now: Tick = latest
-  var phase = @phase(source, target, latest, edit known)
+  var phase = @phase(source, target, latest, edit cache)
   var is_connected = phase.span is not none
   while phase.answered() is :empty and phase.start > earliest {
-    invariant @are_legs(known) and @is_phase(phase, source, target, now)
+    invariant @are_legs(cache) and @is_phase(phase, source, target, now)
     invariant is_connected
       == any time: Tick { time >= phase.start and @are_connected(source, target, time) }
     invariant every time: Moment {
@@ -71,7 +71,7 @@ fn Tree.latest_answered_phase(self, source: Str, target: Str, edit known: KnownL
     decreases phase.start - earliest
 
     spec now = phase.start - 1
-    phase = @phase(source, target, phase.start - 1, edit known)
+    phase = @phase(source, target, phase.start - 1, edit cache)
     if phase.span is not none { is_connected = true }
   }
 
@@ -79,9 +79,9 @@ fn Tree.latest_answered_phase(self, source: Str, target: Str, edit known: KnownL
   phase
 }
 
-fn Tree.phase(self, source: Str, target: Str, now: Tick, edit known: KnownLegs) -> Phase {
-  proved require @are_legs(known)
-  claim @are_legs(known)
+fn Tree.phase(self, source: Str, target: Str, now: Tick, edit cache: LegCache) -> Phase {
+  proved require @are_legs(cache)
+  claim @are_legs(cache)
   claim succeeds == (@knows(source) and @knows(target))
   claim if fails error { @says_why_apart(error, source, target, latest) }
   claim if succeeds { @is_phase(result, source, target, now) }
@@ -93,7 +93,7 @@ fn Tree.phase(self, source: Str, target: Str, now: Tick, edit known: KnownLegs) 
     succeeds and result.start == earliest
   }
 
-  way = @way(@id(source), @id(target), now, edit known)
+  way = @way(@id(source), @id(target), now, edit cache)
   proof way_makes_phase(self, way, source, target, now)
   way.phase()
 }
@@ -139,8 +139,8 @@ fn Tree.link_span(self, id: Size, now: Tick) -> Span {
   in_force = @forest.timelines[id].span(place)
   match @frames[id].motions[place] {
     :fixed(_) => in_force
-    :moving(known) => {
-      (first, last) = known.stretch(now)
+    :moving(history) => {
+      (first, last) = history.stretch(now)
       in_force.overlap(:between(first, last))
     }
   }
@@ -191,7 +191,7 @@ spec fn Tree.serves(self, id: Size, now: Tick, time: Moment) -> Bool {
 
 // Whether the link that a frame has now has no dropout that ends between the two times.
 spec fn Tree.is_same_stretch(self, id: Size, other: Tick, now: Tick) -> Bool {
-  if @motion_of(id, now) is some(:moving(known)) { known.is_same_stretch(other, now) }
+  if @motion_of(id, now) is some(:moving(history)) { history.is_same_stretch(other, now) }
 }
 
 // Whether the frames are connected as they are now from the phase's start, and its span says when

@@ -78,7 +78,7 @@ pub fn Timeline.span(self, place: Size) -> Span {
 
 // Ends the latest term, if there is one, and starts another.
 pub fn Timeline.add(edit self, term: Term) {
-  proved require every known in @terms { known.start < term.start }
+  proved require every earlier in @terms { earlier.start < term.start }
   proved require @terms.size > 0 or term.start == earliest
   claim @is_extension_of(old self, term)
 

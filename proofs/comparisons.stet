@@ -95,16 +95,18 @@ spec fn Tree.has_same_readings(
 // that makes no difference then.
 spec fn Motion.reads_as(self, full: Motion, time: Moment) -> Bool {
   @is_trimmed_from(full, time)
-    or (self is :moving(known)
+    or (self is :moving(history)
       and full is :moving(same)
-      and known.has_same_poses(same)
-      and known.covers(time)
+      and history.has_same_poses(same)
+      and history.covers(time)
       and same.covers(time))
 }
 
 proof fn same_link_covers(a: Motion, b: Motion, time: Moment) {
   require b.reads_as(a, time)
-  claim if a is :moving(known) and b is :moving(other) { known.covers(time) == other.covers(time) }
+  claim if a is :moving(history) and b is :moving(other) {
+    history.covers(time) == other.covers(time)
+  }
 }
 
 proof fn same_link_agrees(a: Motion, b: Motion, time: Moment, pose: Pose, other: Pose) {
@@ -190,10 +192,10 @@ proof fn same_uncovered_links_agree(
   if a.first_uncovered_in(ids, time) is some(id) and ids.find(id) is some(i) {
     prove blamed(error) == blamed(other)
     prove a.blames(error, ids[i], time) and b.blames(other, others[i], time)
-    if a.motion_of(id, tick(time)) is some(:moving(known))
+    if a.motion_of(id, tick(time)) is some(:moving(history))
         and b.motion_of(others[i], tick(time)) is some(:moving(tail)) {
-      history.tail_has_same_dropout(known, tail, time)
-      history.dropouts_are_apart(known, time)
+      tail_has_same_dropout(history, tail, time)
+      dropouts_are_apart(history, time)
     }
   }
 }

@@ -23,11 +23,11 @@ proof fn ancestors_are_shallower(forest: Forest, upper: Int, node: Int, time: Ti
   }
 }
 
-pub proof fn ancestors_are_known(forest: Forest, upper: Size, node: Size, time: Tick) {
+pub proof fn ancestors_exist(forest: Forest, upper: Size, node: Size, time: Tick) {
   decreases forest.rank(node, time)
   claim if forest.contains(upper, node, time) { upper == node or upper < forest.timelines.size }
 
-  if forest.parent(node, time) is some(parent) { ancestors_are_known(forest, upper, parent, time) }
+  if forest.parent(node, time) is some(parent) { ancestors_exist(forest, upper, parent, time) }
 }
 
 // The ancestors of a node are in a line, and the nearer of two is the deeper.

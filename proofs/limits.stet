@@ -6,7 +6,7 @@ proof fn covered_links_are_within_limits(tree: Tree, time: Moment) {
   claim every id, frame in tree.frames {
     if tree.covers(id, time) { tree.is_within_limit(frame.name, time) }
   } by {
-    if tree.motion_of(id, tick(time)) is some(:moving(known)) { history.gaps_are_known(known) }
+    if tree.motion_of(id, tick(time)) is some(:moving(history)) { neighbors_make_gaps(history) }
   }
 }
 

@@ -118,8 +118,8 @@ proof fn way_decides(
   claim every id: Size {
     if tree.forest.is_between(id, a, b, now) { id < tree.frames.size }
   } by {
-    forest.ancestors_are_known(tree.forest, id, a, now)
-    forest.ancestors_are_known(tree.forest, id, b, now)
+    forest.ancestors_exist(tree.forest, id, a, now)
+    forest.ancestors_exist(tree.forest, id, b, now)
   }
 
   forest.way_lasts(tree.forest, way.ancestor, a, b, now, time)
