@@ -16,7 +16,7 @@ pub type Forest {
 }
   claim @ties.node_count() == @timelines.size
   claim every node, line in @timelines {
-    every term in line.terms {
+    every term in line.terms.items {
       term.parent < @timelines.size and @ties.has(node, term.parent)
     }
   }
@@ -95,7 +95,7 @@ pub fn Forest.new() -> Forest {
 // Adds a root.
 pub fn Forest.add(edit self) {
   claim @timelines.size == old @timelines.size + 1 and @keeps_ties(old self, except: none)
-  claim @timelines[old @timelines.size].terms.size == 0
+  claim @timelines[old @timelines.size].terms.items.size == 0
   claim every node, line in old @timelines { identical(@timelines[node], line) }
   claim every upper: Size, node: Size, time: Tick {
     @contains(upper, node, time) == (old self).contains(upper, node, time)
@@ -108,8 +108,8 @@ pub fn Forest.add(edit self) {
 // Puts `node` under the term's parent, from the term's start on.
 pub fn Forest.attach(edit self, node: Size, term: Term) {
   proved require node < @timelines.size and term.parent < @timelines.size
-  proved require every earlier in @timelines[node].terms { earlier.start < term.start }
-  proved require @timelines[node].terms.size > 0 or term.start == earliest
+  proved require every earlier in @timelines[node].terms.items { earlier.start < term.start }
+  proved require @timelines[node].terms.items.size > 0 or term.start == earliest
   proved require not @ever_contains(node, term.parent, term.start, latest)
   claim @has_same_timelines(old self, except: node) and @keeps_ties(old self, except: none)
   claim @timelines[node].is_extension_of((old @timelines)[node], term)
@@ -148,7 +148,7 @@ spec fn Forest.rank_after_attach(self, node: Int, term: Term, other: Int, at: In
 // Makes `node` a root at all times.
 pub fn Forest.detach(edit self, node: Size) {
   proved require node < @timelines.size
-  claim @has_same_timelines(old self, except: node) and @timelines[node].terms.size == 0
+  claim @has_same_timelines(old self, except: node) and @timelines[node].terms.items.size == 0
   claim @keeps_ties(old self, except: node)
   claim every upper: Size, lower: Size, time: Tick {
     if @contains(upper, lower, time) { (old self).contains(upper, lower, time) }
@@ -195,7 +195,7 @@ pub fn Forest.is_root(self, node: Size, time: Tick) -> Bool {
   proved require node < @timelines.size
   claim result == (@parent(node, time) is none)
 
-  time < (@timelines[node].terms.first() else return true).start
+  time < (@timelines[node].terms.items.first() else return true).start
 }
 
 pub spec fn Forest.ever_contains(self, upper: Int, node: Int, first: Tick, last: Tick) -> Bool {

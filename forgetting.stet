@@ -7,7 +7,7 @@ part of posetree
 pub fn Tree.forget_before(edit self, time: Moment) {
   claim @is_trimmed_from(old self, time) and @has_same_limits(old self)
   claim every frame in @frames {
-    if frame.motions.first() is some(:moving(history)) { history.has_nothing_stale(time) }
+    if frame.motions.items.first() is some(:moving(history)) { history.has_nothing_stale(time) }
   }
 
   claim every frame: Text, parent: Text, sample: Sample {
@@ -79,16 +79,16 @@ fn forget_in_frames(edit frames: List<Frame>, shape: Forest, time: Moment) -> Ti
 
   claim every line in shape.timelines {
     if line.place(tick(time)) > 0 {
-      earliest < line.terms[line.place(tick(time))].start <= result
+      earliest < line.terms.items[line.place(tick(time))].start <= result
     }
   }
 
   var horizon: Tick = earliest
   for id, edit frame in frames {
     line = shape.timelines[id]
-    if frame.motions.size > 1 and line.find(tick(time)) is some(stale) and stale > 0 {
+    if frame.motions.items.size > 1 and line.find(tick(time)) is some(stale) and stale > 0 {
       frame.forget_links(line, stale)
-      horizon = max(horizon, line.terms[stale].start)
+      horizon = max(horizon, line.terms.items[stale].start)
     }
 
     // Any later link starts after that time, so it has no pose to drop.
@@ -100,21 +100,24 @@ fn forget_in_frames(edit frames: List<Frame>, shape: Forest, time: Moment) -> Ti
 
 // Drops the motions of the `stale` oldest links.
 fn Frame.forget_links(edit self, line: Timeline, stale: Size) {
-  proved require @fits(line) and stale < line.terms.size
-  claim @name == old @name and @motions.size == old @motions.size - stale
+  proved require @fits(line) and stale < line.terms.items.size
+  claim @name == old @name and @motions.items.size == old @motions.items.size - stale
   claim @gap_limit == old @gap_limit
-  claim every i in 0..@motions.size { identical(@motions[i], (old @motions)[i + stale]) }
+  claim every i in 0..@motions.items.size {
+    identical(@motions.items[i], (old @motions.items)[i + stale])
+  }
+
   claim @remembers(old self, line, stale)
 
   for place in 0..stale {
     invariant @remembers(old self, line, place)
 
-    if @motions[place] is :moving(_) {
-      @former_parents[line.terms[place].parent] = tick(line.end(place))
+    if @motions.items[place] is :moving(_) {
+      @former_parents[line.terms.items[place].parent] = tick(line.end(place))
     }
   }
 
-  queues.drop_oldest(edit @motions, edit @room, stale)
+  @motions.forget_oldest(stale)
 }
 
 // If the frame's link for that time has been forgotten, this describes the oldest that it has left.
@@ -126,10 +129,10 @@ fn Tree.forgotten_link_miss(self, id: Size, now: Tick) -> Miss? {
   }
 
   line = @forest.timelines[id]
-  start = (try line.terms.first()).start
+  start = (try line.terms.items.first()).start
   if now >= start { return none }
 
-  (first, last) = match @frames[id].motions[0] {
+  (first, last) = match @frames[id].motions.items[0] {
     :fixed(_) => (moment(start), line.end(0))
     :moving(history) => (history.resume(max(moment(start), history.first())), history.last())
   }
@@ -182,16 +185,16 @@ pub spec fn Tree.is_cut_off(self, frame: Str, now: Tick) -> Bool {
 // link that it has left, with the moments that this answers for.
 pub spec fn Tree.explains_forgotten_link(self, miss: Miss, now: Tick) -> Bool {
   id = @ids.get(miss.link.frame) else return false
-  oldest = @forest.timelines[id].terms.first() else return false
+  oldest = @forest.timelines[id].terms.items.first() else return false
   tick(miss.time) == now
     and now < oldest.start
     and miss.link.parent == @parent_when(miss.link.frame, oldest.start)
     and if @motion_of(id, oldest.start) is some(:moving(history)) {
       is_first_answer(miss.first, history, oldest.start)
-        and miss.last == history.samples[history.samples.size - 1].time
+        and miss.last == history.samples.items[history.samples.items.size - 1].time
     } else {
       tick(miss.first) == oldest.start
-        and tick(miss.last) + 1 == (@forest.timelines[id].terms.get(1)?.start else latest)
+        and tick(miss.last) + 1 == (@forest.timelines[id].terms.items.get(1)?.start else latest)
     }
 }
 
@@ -213,14 +216,16 @@ spec fn Frame.is_left_of(self, whole: Frame, line: Timeline, cutoff: Moment) -> 
   stale = max(line.place(tick(cutoff)), 0)
   @name == whole.name
     and @gap_limit == whole.gap_limit
-    and whole.motions.size == line.terms.size
-    and @motions.size == whole.motions.size - stale
+    and whole.motions.items.size == line.terms.items.size
+    and @motions.items.size == whole.motions.items.size - stale
     and @remembers(whole, line, stale)
-    and every i in 0..@motions.size {
-      if i == 0 and @motions[0] is :moving(tail) and whole.motions[stale] is :moving(history) {
+    and every i in 0..@motions.items.size {
+      if i == 0
+          and @motions.items[0] is :moving(tail)
+          and whole.motions.items[stale] is :moving(history) {
         tail.is_left_of(history, cutoff)
       } else {
-        identical(@motions[i], whole.motions[i + stale])
+        identical(@motions.items[i], whole.motions.items[i + stale])
       }
     }
 }
@@ -238,7 +243,7 @@ spec fn Frame.remembers(self, whole: Frame, line: Timeline, stale: Int) -> Bool 
 
   has_new = every time: Tick {
     if line.place(time) < stale
-        and whole.motions.get(line.place(time)) is some(:moving(_))
+        and whole.motions.items.get(line.place(time)) is some(:moving(_))
         and line.parent(time) is some(parent) {
       @former_parents.get(parent) is some(end) and end >= time
     }

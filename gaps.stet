@@ -1,6 +1,6 @@
 // The gaps between one link's poses, and which of them are dropouts.
 import ./moments { Tick, tick }
-import ./queues { Room }
+import ./queues { Queue }
 
 pub type GapLimit = Duration where it > 0s
 
@@ -21,19 +21,19 @@ pub spec fn Gap.surrounds(self, time: Moment) -> Bool { @start < time < @end }
 
 // A link's dropouts in time order, so that those around a moment are found without reading the
 // poses on the way to them.
-pub type Dropouts { gaps: Deque<Gap>, room: Room = Room.new() }
-  claim every gap in @gaps { gap.start < gap.end }
-  claim every j in 0..@gaps.size {
-    every i in 0..j { @gaps[i].end <= @gaps[j].start }
+pub type Dropouts { gaps: Queue<Gap> }
+  claim every gap in @gaps.items { gap.start < gap.end }
+  claim every j in 0..@gaps.items.size {
+    every i in 0..j { @gaps.items[i].end <= @gaps.items[j].start }
   }
 
 pub fn Dropouts.new() -> Dropouts {
   claim every gap: Gap { not result.has(gap) }
 
-  Dropouts { gaps: Deque() }
+  Dropouts { gaps: Queue.new() }
 }
 
-pub spec fn Dropouts.has(self, gap: Gap) -> Bool { @gaps.items().has(gap) }
+pub spec fn Dropouts.has(self, gap: Gap) -> Bool { @gaps.items.items().has(gap) }
 
 // Adds a gap, if it's a dropout.
 pub fn Dropouts.note(edit self, gap: Gap, limit: GapLimit?) {
@@ -61,11 +61,10 @@ pub fn Dropouts.split(edit self, time: Moment, limit: GapLimit?) {
   }
 
   at = @count_ended(tick(time))
-  if @gaps.get(at) is some(next) and next.start < time {
-    @room.note(@gaps.size)
+  if @gaps.items.get(at) is some(next) and next.start < time {
     whole = @gaps.remove(at)
-    prove every i in 0..@gaps.size {
-      @gaps[i] == (old @gaps)[if i < at { i } else { i + 1 }]
+    prove every i in 0..@gaps.items.size {
+      @gaps.items[i] == (old @gaps.items)[if i < at { i } else { i + 1 }]
     }
 
     prove every gap: Gap { @has(gap) == ((old self).has(gap) and gap != whole) }
@@ -79,7 +78,7 @@ pub fn Dropouts.forget_before(edit self, time: Moment) {
   claim every gap: Gap { @has(gap) == ((old self).has(gap) and gap.end > time) }
 
   stale = @count_ended(tick(time))
-  queues.drop_oldest(edit @gaps, edit @room, stale)
+  @gaps.forget_oldest(stale)
 }
 
 // Returns the end of the last dropout that has ended by `now`, and the start of the one after it.
@@ -103,14 +102,14 @@ pub fn Dropouts.around(self, now: Tick) -> (Moment?, Moment?) {
   }
 
   at = @count_ended(now)
-  (@gaps.get(at - 1)?.end, @gaps.get(at)?.start)
+  (@gaps.items.get(at - 1)?.end, @gaps.items.get(at)?.start)
 }
 
 fn Dropouts.count_ended(self, now: Tick) -> Size {
-  claim result <= @gaps.size
-  claim every i in 0..@gaps.size { (i < result) == (tick(@gaps[i].end) <= now) }
+  claim result <= @gaps.items.size
+  claim every i in 0..@gaps.items.size { (i < result) == (tick(@gaps.items[i].end) <= now) }
 
   // Most links have no dropout, and most questions are about recent moments.
-  if tick((@gaps.last() else return 0).end) <= now { return @gaps.size }
-  @gaps.size.partition_point(i => tick(@gaps[i].end) <= now)
+  if tick((@gaps.items.last() else return 0).end) <= now { return @gaps.items.size }
+  @gaps.items.size.partition_point(i => tick(@gaps.items[i].end) <= now)
 }

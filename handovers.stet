@@ -48,13 +48,13 @@ fn Tree.handover_obstacle(self, id: Size, parent: Size, time: Moment) -> Handove
   claim if result is some(reason) {
     reason is not :no_lookup(_)
       and (@is_obstacle(reason, @frames[id].name, @frames[parent].name, time)
-        or (reason is :cycle and @frames[id].motions.size == 0))
+        or (reason is :cycle and @frames[id].motions.items.size == 0))
   }
 
   // A root can only be looked up in what it carries, and its first link would reach back to then.
-  term = @forest.timelines[id].terms.last() else return :cycle
+  term = @forest.timelines[id].terms.items.last() else return :cycle
   if term.start > tick(time) { return :not_after_handover(moment(term.start - 1)) }
-  if @frames[id].motions.last() is some(:moving(history)) and history.last() > time {
+  if @frames[id].motions.items.last() is some(:moving(history)) and history.last() > time {
     return :before_pose(history.last())
   }
 
@@ -78,7 +78,7 @@ spec fn Tree.can_hand_over(self, frame: Str, parent: Str, time: Moment) -> Bool 
   @parent(frame) is not none
     and @in_force(frame, latest).has(time)
     and (if @motion(frame, latest) is some(:moving(history)) {
-      every sample in history.samples { sample.time <= time }
+      every sample in history.samples.items { sample.time <= time }
     })
     and not @would_loop(frame, parent, tick(time) + 1)
 }
@@ -108,10 +108,10 @@ spec fn Tree.is_obstacle(
     :no_lookup(_) => true
     :not_after_handover(last) => time <= last
       and @ids.get(frame) is some(id)
-      and @forest.timelines[id].terms.last()?.start == tick(last) + 1
+      and @forest.timelines[id].terms.items.last()?.start == tick(last) + 1
     :before_pose(last) => time < last
       and @motion(frame, latest) is some(:moving(history))
-      and history.samples[history.samples.size - 1].time == last
+      and history.samples.items[history.samples.items.size - 1].time == last
     :cycle =>
       @would_loop(frame, parent, if @parent(frame) is none { earliest } else { tick(time) + 1 })
   }
@@ -145,9 +145,9 @@ pub spec fn Tree.has_handed_over(
           none => false
           some(:fixed(fixed)) => kind is :fixed and identical(fixed, pose)
           some(:moving(history)) => kind is :moving
-            and history.samples.size == 1
-            and history.samples[0].time == time
-            and identical(history.samples[0].pose, pose)
+            and history.samples.items.size == 1
+            and history.samples.items[0].time == time
+            and identical(history.samples.items[0].pose, pose)
         }
     }
   }

@@ -2,40 +2,39 @@
 import ./gaps { Dropouts, Gap, GapLimit }
 import ./moments { Tick, tick }
 import ./poses { Pose }
-import ./queues { Room }
+import ./queues { Queue }
 
 pub data Sample { time: Moment, pose: Pose } where pose.at.is_finite()
 
-// The samples are in a Deque so that old ones can be dropped as cheaply as new ones are added.
+// The samples are in a Queue so that old ones can be dropped as cheaply as new ones are added.
 pub type History {
-  pub readonly samples: Deque<Sample>,
+  pub readonly samples: Queue<Sample>,
   pub readonly last_forgotten: Moment? = none,  // The time of the newest sample that was dropped.
   pub readonly gap_limit: GapLimit?,
   dropouts: Dropouts,
-  room: Room = Room.new(),
 }
-  claim @samples.size > 0
+  claim @samples.items.size > 0
 
   // A history never reaches back over a dropped sample, or it would make up what happened there.
-  claim not @has_forgotten_moment(@samples[0].time)
-  claim every j in 0..@samples.size {
-    every i in 0..j { @samples[i].time < @samples[j].time }
+  claim not @has_forgotten_moment(@samples.items[0].time)
+  claim every j in 0..@samples.items.size {
+    every i in 0..j { @samples.items[i].time < @samples.items[j].time }
   }
 
   claim every gap: Gap { @dropouts.has(gap) == @has_dropout(gap) }
 
 pub fn History.new(first: Sample, gap_limit: GapLimit? = none) -> History {
-  claim result.samples.size == 1 and identical(result.samples[0], first)
+  claim result.samples.items.size == 1 and identical(result.samples.items[0], first)
   claim result.last_forgotten is none and result.gap_limit == gap_limit
 
-  History { samples: Deque.of([first]), gap_limit, dropouts: Dropouts.new() }
+  History { samples: Queue.of(first), gap_limit, dropouts: Dropouts.new() }
 }
 
-pub fn History.first(self) -> Moment { @samples[0].time }
-pub fn History.last(self) -> Moment { @samples[@samples.size - 1].time }
+pub fn History.first(self) -> Moment { @samples.items[0].time }
+pub fn History.last(self) -> Moment { @samples.items[@samples.items.size - 1].time }
 
 pub spec fn History.has(self, sample: Sample) -> Bool {
-  any i in 0..@samples.size { identical(@samples[i], sample) }
+  any i in 0..@samples.items.size { identical(@samples.items[i], sample) }
 }
 
 pub spec fn History.has_forgotten_moment(self, time: Moment) -> Bool {
@@ -44,7 +43,7 @@ pub spec fn History.has_forgotten_moment(self, time: Moment) -> Bool {
 
 // Whether those are the times of two neighboring samples, and are further apart than the limit.
 pub spec fn History.has_dropout(self, gap: Gap) -> Bool {
-  gap.is_over(@gap_limit) and is_gap_in(@samples, gap)
+  gap.is_over(@gap_limit) and is_gap_in(@samples.items, gap)
 }
 
 spec fn is_gap_in(samples: Deque<Sample>, gap: Gap) -> Bool {
@@ -60,7 +59,8 @@ pub spec fn History.is_in_dropout(self, time: Moment) -> Bool {
 }
 
 pub spec fn History.covers(self, time: Moment) -> Bool {
-  @samples[0].time <= time <= @samples[@samples.size - 1].time and not @is_in_dropout(time)
+  @samples.items[0].time <= time <= @samples.items[@samples.items.size - 1].time
+    and not @is_in_dropout(time)
 }
 
 // Whether the same dropouts have ended by both times.
@@ -72,7 +72,7 @@ pub spec fn History.is_same_stretch(self, a: Tick, b: Tick) -> Bool {
 
 // Whether the two differ in nothing but their limits.
 pub spec fn History.has_same_poses(self, other: History) -> Bool {
-  identical(@samples, other.samples) and @last_forgotten == other.last_forgotten
+  identical(@samples.items, other.samples.items) and @last_forgotten == other.last_forgotten
 }
 
 pub fn History.set_gap_limit(edit self, limit: GapLimit?) {
@@ -82,12 +82,12 @@ pub fn History.set_gap_limit(edit self, limit: GapLimit?) {
   @dropouts = Dropouts.new()
   if limit is none { return }
 
-  for i in 1..@samples.size {
+  for i in 1..@samples.items.size {
     invariant every gap: Gap {
-      @dropouts.has(gap) == (@has_dropout(gap) and gap.end <= @samples[i - 1].time)
+      @dropouts.has(gap) == (@has_dropout(gap) and gap.end <= @samples.items[i - 1].time)
     }
 
-    @dropouts.note(Gap { start: @samples[i - 1].time, end: @samples[i].time }, limit)
+    @dropouts.note(Gap { start: @samples.items[i - 1].time, end: @samples.items[i].time }, limit)
   }
 }
 
@@ -95,47 +95,47 @@ pub fn History.set_gap_limit(edit self, limit: GapLimit?) {
 // different pose, since only one of the two could ever come back.
 pub fn History.add(edit self, sample: Sample) -> Bool {
   proved require not @has_forgotten_moment(sample.time)
-  claim result == every other in old @samples {
+  claim result == every other in old @samples.items {
     if other.time == sample.time { identical(other.pose, sample.pose) }
   }
 
   claim if result { @has(sample) } else { identical(self, old self) }
-  claim every other in old @samples { @has(other) }
-  claim every other in @samples { identical(other, sample) or (old self).has(other) }
+  claim every other in old @samples.items { @has(other) }
+  claim every other in @samples.items { identical(other, sample) or (old self).has(other) }
   claim @last_forgotten == old @last_forgotten and @gap_limit == old @gap_limit
 
   // Samples nearly always arrive in order, and then there's no need to search.
-  at = if sample.time > @last() { @samples.size } else { @count_before(sample.time) }
-  if @samples.get(at) is some(other) and other.time == sample.time {
+  at = if sample.time > @last() { @samples.items.size } else { @count_before(sample.time) }
+  if @samples.items.get(at) is some(other) and other.time == sample.time {
     return poses.is_identical(other.pose, sample.pose)
   }
 
-  if at == @samples.size {
+  if at == @samples.items.size {
     @dropouts.note(Gap { start: @last(), end: sample.time }, @gap_limit)
   } else if at == 0 {
     @dropouts.note(Gap { start: sample.time, end: @first() }, @gap_limit)
   } else {
-    spec whole = Gap { start: @samples[at - 1].time, end: @samples[at].time }
-    prove is_gap_in(@samples, whole) and whole.surrounds(sample.time)
+    spec whole = Gap { start: @samples.items[at - 1].time, end: @samples.items[at].time }
+    prove is_gap_in(@samples.items, whole) and whole.surrounds(sample.time)
     @dropouts.split(sample.time, @gap_limit)
   }
 
   @samples.insert(at, sample)
-  prove identical(@samples[at], sample)
-  prove every i in 0..old @samples.size {
-    identical(@samples[if i < at { i } else { i + 1 }], (old @samples)[i])
+  prove identical(@samples.items[at], sample)
+  prove every i in 0..old @samples.items.size {
+    identical(@samples.items[if i < at { i } else { i + 1 }], (old @samples.items)[i])
   }
 
-  prove every i in 0..@samples.size {
-    i == at or identical(@samples[i], (old @samples)[if i < at { i } else { i - 1 }])
+  prove every i in 0..@samples.items.size {
+    i == at or identical(@samples.items[i], (old @samples.items)[if i < at { i } else { i - 1 }])
   }
 
-  proof insertion_cuts_one_gap(old self, @samples, at, sample)
+  proof insertion_cuts_one_gap(old self, @samples.items, at, sample)
   true
 }
 
 proof fn insertion_cuts_one_gap(before: History, after: Deque<Sample>, at: Size, sample: Sample) {
-  spec samples = before.samples
+  spec samples = before.samples.items
 
   require at <= samples.size and after.size == samples.size + 1 and after[at].time == sample.time
   require every i in 0..samples.size {
@@ -162,30 +162,32 @@ proof fn insertion_cuts_one_gap(before: History, after: Deque<Sample>, at: Size,
 pub fn History.forget_before(edit self, time: Moment) {
   claim @is_left_of(old self, time)
 
-  stale = @samples.size.partition_point(i => @samples[i].time <= time) - 1
+  stale = @samples.items.size.partition_point(i => @samples.items[i].time <= time) - 1
   if stale <= 0 { return }
 
-  @last_forgotten = @samples[stale - 1].time
+  @last_forgotten = @samples.items[stale - 1].time
   @dropouts.forget_before(time)
-  queues.drop_oldest(edit @samples, edit @room, stale)
-  prove every i in stale..old @samples.size { identical(@samples[i - stale], (old @samples)[i]) }
+  @samples.forget_oldest(stale)
+  prove every i in stale..old @samples.items.size {
+    identical(@samples.items[i - stale], (old @samples.items)[i])
+  }
 }
 
 // Whether this is just what `forget_before(time)` should leave of `whole`.
 pub spec fn History.is_left_of(self, whole: History, time: Moment) -> Bool {
-  keeps_recent = every sample in whole.samples {
+  keeps_recent = every sample in whole.samples.items {
     if sample.time >= time { @has(sample) }
   }
 
   // It has forgotten as far as the samples that were dropped, and no further.
-  forgets_dropped = every sample in whole.samples {
+  forgets_dropped = every sample in whole.samples.items {
     @has(sample) or @has_forgotten_moment(sample.time)
   }
 
   forgets_no_more = every moment: Moment {
     @has_forgotten_moment(moment)
       == (whole.has_forgotten_moment(moment)
-        or any sample in whole.samples { moment <= sample.time < @first() })
+        or any sample in whole.samples.items { moment <= sample.time < @first() })
   }
 
   @is_tail_of(whole, time)
@@ -200,7 +202,7 @@ pub spec fn History.is_left_of(self, whole: History, time: Moment) -> Bool {
 pub spec fn History.is_tail_of(self, whole: History, time: Moment) -> Bool {
   @is_suffix_of(whole)
     and @gap_limit == whole.gap_limit
-    and (@samples.size == whole.samples.size or @samples[0].time <= time)
+    and (@samples.items.size == whole.samples.items.size or @samples.items[0].time <= time)
 }
 
 pub proof fn tail_has_same_dropout(whole: History, tail: History, time: Moment) {
@@ -211,10 +213,10 @@ pub proof fn tail_has_same_dropout(whole: History, tail: History, time: Moment) 
 }
 
 pub proof fn neighbors_make_gaps(history: History) {
-  claim every i in 1..history.samples.size {
-    is_gap_in(history.samples, Gap {
-      start: history.samples[i - 1].time,
-      end: history.samples[i].time,
+  claim every i in 1..history.samples.items.size {
+    is_gap_in(history.samples.items, Gap {
+      start: history.samples.items[i - 1].time,
+      end: history.samples.items[i].time,
     })
   }
 }
@@ -230,33 +232,34 @@ pub proof fn dropouts_are_apart(history: History, time: Moment) {
 
 // Whether every sample is needed for some moment from `time` on.
 pub spec fn History.has_nothing_stale(self, time: Moment) -> Bool {
-  @samples.size == 1 or @samples[1].time > time
+  @samples.items.size == 1 or @samples.items[1].time > time
 }
 
 spec fn History.is_suffix_of(self, whole: History) -> Bool {
-  dropped = whole.samples.size - @samples.size
-  dropped >= 0
-    and every i in 0..@samples.size { identical(@samples[i], whole.samples[i + dropped]) }
+  dropped = whole.samples.items.size - @samples.items.size
+  dropped >= 0 and every i in 0..@samples.items.size {
+    identical(@samples.items[i], whole.samples.items[i + dropped])
+  }
 }
 
 // Returns none outside the history and inside a dropout, and never extrapolates.
 pub fn History.pose_at(self, time: Moment) -> Pose? {
   claim (result is not none) == @covers(time)
-  claim every sample in @samples {
+  claim every sample in @samples.items {
     if sample.time == time { identical(result, some(sample.pose)) }
   }
 
-  claim every i in 1..@samples.size {
-    if @samples[i - 1].time < time < @samples[i].time and result is not none {
-      identical(result, some(between(@samples[i - 1], @samples[i], time)))
+  claim every i in 1..@samples.items.size {
+    if @samples.items[i - 1].time < time < @samples.items[i].time and result is not none {
+      identical(result, some(between(@samples.items[i - 1], @samples.items[i], time)))
     }
   }
 
   at = @count_before(time)
-  next = try @samples.get(at)
+  next = try @samples.items.get(at)
   if next.time == time { return next.pose }
 
-  previous = try @samples.get(at - 1)
+  previous = try @samples.items.get(at - 1)
   gap = Gap { start: previous.time, end: next.time }
   if gap.exceeds(@gap_limit) { none } else { between(previous, next, time) }
 }
@@ -267,7 +270,7 @@ pub fn History.dropout_at(self, time: Moment) -> Gap? {
   claim if result is some(gap) { @has_dropout(gap) and gap.surrounds(time) }
 
   at = @count_before(time)
-  gap = Gap { start: (try @samples.get(at - 1)).time, end: (try @samples.get(at)).time }
+  gap = Gap { start: (try @samples.items.get(at - 1)).time, end: (try @samples.items.get(at)).time }
   if time < gap.end and gap.exceeds(@gap_limit) { gap } else { none }
 }
 
@@ -310,10 +313,10 @@ pub fn History.stretch(self, now: Tick) -> (Moment, Moment) {
 }
 
 fn History.count_before(self, time: Moment) -> Size {
-  claim result <= @samples.size
-  claim every i in 0..@samples.size { (i < result) == (@samples[i].time < time) }
+  claim result <= @samples.items.size
+  claim every i in 0..@samples.items.size { (i < result) == (@samples.items[i].time < time) }
 
-  @samples.size.partition_point(i => @samples[i].time < time)
+  @samples.items.size.partition_point(i => @samples.items[i].time < time)
 }
 
 // The times are subtracted as integers, so a late date costs no precision.

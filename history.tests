@@ -29,7 +29,7 @@ test "a moment can be repeated, but not contradicted" {
   var history = squares([1, 2])
   expect history.add(Sample { time: second(2), pose: shifted(4.0, 0.0, 0.0) })
   expect not history.add(Sample { time: second(2), pose: shifted(4.0, each(1.0, -0.0), 0.0) })
-  expect history.samples == squares([1, 2]).samples
+  expect history.samples.items == squares([1, 2]).samples.items
 }
 
 test "each pose that was accepted comes back bit for bit" (first: Seed, rest: List<(i8, Seed)>) {
@@ -76,7 +76,7 @@ test "a stretch is the run of moments with a pose, however the history came abou
     }
   }
 
-  for sample in history.samples {
+  for sample in history.samples.items {
     var start = sample.time, end = sample.time
     while history.pose_at(start - 1us) is not none { start -= 1us }
     while history.pose_at(end + 1us) is not none { end += 1us }

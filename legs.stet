@@ -152,9 +152,9 @@ fn Tree.link_leg(self, id: Size, now: Tick) -> Leg {
 
   proof one_link_is_between(self, id, now)
   place = @forest.timelines[id].find(now) else return Leg { top: id }
-  term = @forest.timelines[id].terms[place]
+  term = @forest.timelines[id].terms.items[place]
   var link = Activity { start: term.start, span: @forest.timelines[id].span(place) }
-  if @frames[id].motions[place] is :moving(history) {
+  if @frames[id].motions.items[place] is :moving(history) {
     (first, last) = history.stretch(now)
     link.resumed = if first > history.first() { tick(first) } else { earliest }
     link.silent = if now < tick(first) { earliest } else { tick(last) + 1 }

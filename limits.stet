@@ -30,12 +30,14 @@ pub fn Tree.set_gap_limit(edit self, frame: Str, limit: Duration?) fails LimitEr
 
 fn Frame.set_gap_limit(edit self, limit: GapLimit?) {
   claim identical(self, Frame { ..old self, motions: @motions, gap_limit: limit })
-  claim @motions.size == old @motions.size and @obeys_limit()
-  claim every i in 0..@motions.size { @motions[i].has_same_poses((old @motions)[i]) }
+  claim @motions.items.size == old @motions.items.size and @obeys_limit()
+  claim every i in 0..@motions.items.size {
+    @motions.items[i].has_same_poses((old @motions.items)[i])
+  }
 
   @gap_limit = limit
-  for place in 0..@motions.size {
-    if edit @motions[place] is :moving(history) { history.set_gap_limit(limit) }
+  for place in 0..@motions.items.size {
+    if edit @motions.item(place) is :moving(history) { history.set_gap_limit(limit) }
   }
 }
 
@@ -45,7 +47,7 @@ fn Tree.gap_limit(self, frame: Str) -> GapLimit? { @frames[try @ids.get(frame)].
 // Definitions for the claims.
 
 spec fn Frame.obeys_limit(self) -> Bool {
-  every i in 0..@motions.size { @motions[i].obeys(@gap_limit) }
+  every i in 0..@motions.items.size { @motions.items[i].obeys(@gap_limit) }
 }
 
 spec fn Motion.obeys(self, limit: GapLimit?) -> Bool {
@@ -81,9 +83,9 @@ spec fn Motion.has_same_poses(self, other: Motion) -> Bool {
 // limit. This reads nothing but their times, and shares no test with the code.
 pub spec fn Tree.is_within_limit(self, frame: Str, time: Moment) -> Bool {
   if @gap_limit(frame) is some(limit) and @motion(frame, tick(time)) is some(:moving(history)) {
-    every i in 1..history.samples.size {
-      if history.samples[i - 1].time < time < history.samples[i].time {
-        history.samples[i].time - history.samples[i - 1].time <= limit
+    every i in 1..history.samples.items.size {
+      if history.samples.items[i - 1].time < time < history.samples.items[i].time {
+        history.samples.items[i].time - history.samples.items[i - 1].time <= limit
       }
     }
   }

@@ -153,7 +153,7 @@ fn Tree.link_pose(self, id: Size, time: Moment) -> Pose {
   claim if succeeds { @is_at(id, time, result) }
 
   place = @forest.timelines[id].find(tick(time)) else never
-  match @frames[id].motions[place] {
+  match @frames[id].motions.items[place] {
     :fixed(pose) => pose
     :moving(history) =>
       history.pose_at(time) else fail why_no_pose(@link(id, tick(time)), history, time)
@@ -218,8 +218,8 @@ pub spec fn Tree.explains(self, miss: Miss, time: Moment) -> Bool {
     and miss.time == time
     and not (miss.first <= time <= miss.last)
     and @motion(miss.link.frame, tick(time)) is some(:moving(history))
-    and miss.first == history.samples[0].time
-    and miss.last == history.samples[history.samples.size - 1].time
+    and miss.first == history.samples.items[0].time
+    and miss.last == history.samples.items[history.samples.items.size - 1].time
 }
 
 // Whether a refusal would name `frame`'s link and not `other`'s, if both are on the route and miss

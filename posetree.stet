@@ -19,7 +19,7 @@ import ./history { History, Sample, dropouts_are_apart, neighbors_make_gaps, tai
 import ./moments { earliest, latest, moment, tick }
 import ./poses
 import ./problems
-import ./queues { Room }
+import ./queues { Queue }
 import ./ties { Search, Untied }
 import ./timeline { Term, Timeline }
 
@@ -44,8 +44,7 @@ type Motion = fixed(Pose) | moving(History)
 // A frame has a link for each term in its timeline, and these are their motions. A root has none.
 type Frame {
   name: Text,
-  motions: Deque<Motion>,
-  room: Room = Room.new(),
+  motions: Queue<Motion>,
   gap_limit: GapLimit? = none,  // Each moving link's history has this limit too.
 
   // The parents of the moving links that have been forgotten, and when the last link to each ended.
@@ -127,8 +126,9 @@ pub spec fn Tree.knows(self, frame: Str) -> Bool { @ids.has(frame) }
 
 // Whether the frame has a motion for each term, and its former parents all come before them.
 spec fn Frame.fits(self, line: Timeline) -> Bool {
-  @motions.size == line.terms.size
-    and every _, end in @former_parents { line.terms.size > 0 and end < line.terms[0].start }
+  @motions.items.size == line.terms.items.size and every _, end in @former_parents {
+    line.terms.items.size > 0 and end < line.terms.items[0].start
+  }
 }
 
 // This is none for a root and for an unknown frame.
@@ -142,7 +142,11 @@ spec fn Tree.motion(self, frame: Str, time: Tick) -> Motion? {
 }
 
 spec fn Tree.motion_of(self, id: Size, time: Tick) -> Motion? {
-  if id < @frames.size { @frames[id].motions.get(@forest.timelines[id].place(time)) } else { none }
+  if id < @frames.size {
+    @frames[id].motions.items.get(@forest.timelines[id].place(time))
+  } else {
+    none
+  }
 }
 
 // All of the moments at which the frame has the link that it has at that time.

@@ -35,7 +35,7 @@ pub fn Tree.record(edit self, frame: Str, parent: Str, time: Moment, pose: Pose)
     linked else return @add_link(frame, parent, :moving(History.new(sample, @gap_limit(frame))))
 
   :moving(history) =
-    edit @frames[id].motions[place] else fail record_refusal(frame, parent, :already_fixed)
+    edit @frames[id].motions.item(place) else fail record_refusal(frame, parent, :already_fixed)
   if history.last_forgotten is some(last) and time <= last {
     fail record_refusal(frame, parent, :forgotten(last))
   }
@@ -60,11 +60,11 @@ pub fn Tree.fix(edit self, frame: Str, parent: Str, pose: Pose) fails RecordErro
 
   linked = @checked_link(frame, parent, latest, pose)
   (id, place) = linked else return @add_link(frame, parent, :fixed(pose))
-  if @frames[id].motions[place] is :moving(_) {
+  if @frames[id].motions.items[place] is :moving(_) {
     fail record_refusal(frame, parent, :already_moving)
   }
 
-  @frames[id].motions[place] = :fixed(pose)
+  @frames[id].motions.item(place) = :fixed(pose)
 }
 
 // Removes all of the links from `frame` to its parents, and their histories. Its children stay with
@@ -83,11 +83,10 @@ pub fn Tree.detach(edit self, frame: Str) -> Bool {
   claim result or identical(self, old self)
 
   id = @ids.get(frame) else return false
-  if @frames[id].motions.is_empty() { return false }
+  if @frames[id].motions.items.is_empty() { return false }
 
   @forest.detach(id)
-  @frames[id].motions = Deque()
-  @frames[id].room = Room.new()
+  @frames[id].motions = Queue.new()
   @frames[id].former_parents = Map()
   true
 }
@@ -105,13 +104,13 @@ fn Tree.checked_link(self, frame: Str, parent: Str, time: Tick, pose: Pose) -> (
 
   id = try @ids.get(frame)
   line = @forest.timelines[id]
-  oldest = try line.terms.first()
+  oldest = try line.terms.items.first()
   if time < oldest.start {
     fail record_refusal(frame, parent, :forgotten(moment(oldest.start - 1)))
   }
 
   place = line.find(time) else never
-  current = @frames[line.terms[place].parent].name
+  current = @frames[line.terms.items[place].parent].name
   if current != parent { fail record_refusal(frame, parent, :other_parent(current)) }
   (id, place)
 }
@@ -151,8 +150,8 @@ fn Tree.add_link(edit self, frame: Str, parent: Str, take motion: Motion) {
 
 fn Tree.start_link(edit self, id: Size, term: Term, take motion: Motion) {
   proved require id < @frames.size and term.parent < @frames.size
-  proved require every earlier in @forest.timelines[id].terms { earlier.start < term.start }
-  proved require @frames[id].motions.size > 0 or term.start == earliest
+  proved require every earlier in @forest.timelines[id].terms.items { earlier.start < term.start }
+  proved require @frames[id].motions.items.size > 0 or term.start == earliest
   proved require not @would_loop(@frames[id].name, @frames[term.parent].name, term.start)
   proved require motion.obeys(@frames[id].gap_limit)
   claim identical(@ids, old @ids) and @has_same_former_parents(old self)
@@ -172,9 +171,9 @@ fn Tree.start_link(edit self, id: Size, term: Term, take motion: Motion) {
   @forest.attach(id, term)
   @run.note(id, term)
 
-  // Most frames only ever have one link, and a push would make room for several.
+  // Most frames only ever have one link.
   edit motions = @frames[id].motions
-  if motions.is_empty() { motions = Deque.of([motion]) } else { motions.push_back(motion) }
+  if motions.items.is_empty() { motions = Queue.of(motion) } else { motions.push(motion) }
 }
 
 // Returns a frame's id, and adds it as a root if it's new.
@@ -191,7 +190,7 @@ fn Tree.mention(edit self, name: Str) -> Size {
 
   id = @frames.size
   @ids[name] = id
-  @frames.push(Frame { name, motions: Deque(), former_parents: Map() })
+  @frames.push(Frame { name, motions: Queue.new(), former_parents: Map() })
   @forest.add()
   prove every other: Size, time: Tick {
     if @forest.contains(id, other, time) { other == id }
@@ -253,7 +252,7 @@ spec fn Tree.can_move(self, frame: Str, time: Moment, pose: Pose) -> Bool {
     none => true
     some(:fixed(_)) => false
     some(:moving(history)) => not history.has_forgotten_moment(time)
-      and every sample in history.samples {
+      and every sample in history.samples.items {
         if sample.time == time { identical(sample.pose, pose) }
       }
   }
@@ -278,7 +277,9 @@ pub spec fn Tree.says_why_refused(
     :already_moving => time is none and @motion(frame, now) is some(:moving(_))
     :other_pose(at) => time == at
       and @motion(frame, now) is some(:moving(history))
-      and any sample in history.samples { sample.time == at and not identical(sample.pose, pose) }
+      and any sample in history.samples.items {
+        sample.time == at and not identical(sample.pose, pose)
+      }
     :forgotten(last) => time is some(at)
       and at <= last
       and if @motion(frame, now) is some(:moving(history)) {
@@ -302,7 +303,7 @@ pub spec fn Tree.has_changed_one_link(self, before: Tree, frame: Str, time: Tick
   id = @ids.get(frame) else return false
   line = @forest.timelines[id]
   if before.parent(frame) is none {
-    return @in_force(frame, time) is :always and line.terms.size == 1
+    return @in_force(frame, time) is :always and line.terms.items.size == 1
   }
 
   identical(@forest, before.forest) and every other: Tick {

@@ -137,7 +137,7 @@ fn Tree.link_span(self, id: Size, now: Tick) -> Span {
 
   place = @forest.timelines[id].find(now) else never
   in_force = @forest.timelines[id].span(place)
-  match @frames[id].motions[place] {
+  match @frames[id].motions.items[place] {
     :fixed(_) => in_force
     :moving(history) => {
       (first, last) = history.stretch(now)
