@@ -59,13 +59,14 @@ pub spec fn Forest.ancestor_count(self, node: Int, time: Tick) -> Int {
   if @parent(node, time) is some(parent) { @ancestor_count(parent, time) + 1 } else { 0 }
 }
 
-// Whether the link from `node` to its parent is on the way from `a` to `b`.
-pub spec fn Forest.is_between(self, node: Size, a: Size, b: Size, time: Tick) -> Bool {
+// Whether the link from `node` to its parent is on the route from `a` to `b`. A link above their
+// common ancestor contains both of them, and a link on another branch contains neither.
+pub spec fn Forest.is_on_route(self, node: Size, a: Size, b: Size, time: Tick) -> Bool {
   @contains(node, a, time) != @contains(node, b, time)
 }
 
 // Whether `top` is the nearest ancestor that two nodes have in common, or none if there's none.
-pub spec fn Forest.meet_at(self, top: Size?, a: Size, b: Size, time: Tick) -> Bool {
+pub spec fn Forest.is_nearest_ancestor(self, top: Size?, a: Size, b: Size, time: Tick) -> Bool {
   every node: Size {
     (@contains(node, a, time) and @contains(node, b, time))
       == (top is some(ancestor) and @contains(node, ancestor, time))
@@ -228,7 +229,7 @@ pub fn Forest.root(self, node: Size, time: Tick) -> Size {
   at
 }
 
-// The way between two nodes. Each list climbs from its end of the route, and leaves out the
+// The links between two nodes. Each list climbs from its end of the route, and leaves out the
 // ancestor.
 pub data Route { ancestor: Size, from_source: List<Size>, from_target: List<Size> }
 
@@ -266,12 +267,6 @@ pub fn Forest.route(self, source: Size, target: Size, time: Tick) -> Route? {
     from_source: @climb(source, ancestor, time),
     from_target: @climb(target, ancestor, time),
   }
-}
-
-// Whether the links that a route has at `time` are all in force at the other time too.
-pub spec fn Forest.keeps_route(self, route: Route, other: Tick, time: Tick) -> Bool {
-  (every node in route.from_source { @is_steady(node, other, time) })
-    and every node in route.from_target { @is_steady(node, other, time) }
 }
 
 pub spec fn Forest.has_links(self, route: Route, time: Tick) -> Bool {
@@ -318,7 +313,7 @@ fn Forest.common_ancestor(self, source: Size, target: Size, time: Tick) -> Size?
 }
 
 // Returns how much deeper `source` is than `target`. It looks twice as far up each time until the
-// two meet, so the work depends on the way between them, and not on how much is above it.
+// two meet, so the work depends on their route, and not on how much is above it.
 fn Forest.depth_difference(self, source: Size, target: Size, time: Tick) -> Int {
   proved require source < @timelines.size and target < @timelines.size
   claim result == @ancestor_count(source, time) - @ancestor_count(target, time)

@@ -1,9 +1,10 @@
-// The way between two frames, for a question that asks for it at one time after another.
+// A summary of a route, for a question that asks for one at one time after another. routes.stet
+// says why a lookup takes another walk.
 //
-// A handover changes little of a long way, so the way is cut into legs, which are kept until one of
-// their links changes. As in a skip list, each frame has a height, and a leg of some level runs up
-// to the next frame that's at least that high. It's made of about eight legs of the level below,
-// down to level 0, where a leg is one link.
+// A handover changes little of a long route, so the route is cut into legs, which are kept until
+// one of their links changes. As in a skip list, each frame has a height, and a leg of some level
+// runs up to the next frame that's at least that high. It's made of about eight legs of the level
+// below, down to level 0, where a leg is one link.
 
 part of posetree
 
@@ -15,7 +16,7 @@ type Level = Int where 0 <= it <= top_level
 // A shorter leg is quicker to work out again than to keep.
 const shortest_kept = 8
 
-// The id is scrambled, so that the high frames are spread along any way, however it was built.
+// The id is scrambled, so that the high frames are spread along any route, however it was built.
 fn height(id: Size) -> Level {
   claim result < top_level
 
@@ -39,6 +40,28 @@ fn Activity.join(self, other: Activity) -> Activity {
   }
 }
 
+// Returns what the link that a frame has now has been doing. Its span is the moments at which it's
+// in force and has history, up to its nearest dropouts. This is inline so that a lookup, which only
+// reads the span, doesn't pay for the rest.
+inline fn Tree.link_activity(self, id: Size, place: Size, now: Tick) -> Activity {
+  proved require id < @frames.size and place == @forest.timelines[id].place(now)
+  claim every time: Moment { result.span.has(time) == @serves(id, now, time) }
+  claim result.span.is_tidy()
+  claim result.span.has_no_start() == @is_open_before(id, now)
+    and result.span.has_no_end() == @is_open_after(id, now)
+
+  line = @forest.timelines[id]
+  var link = Activity { start: line.terms.items[place].start, span: line.span(place) }
+  if @frames[id].motions.items[place] is :moving(history) {
+    (first, last) = history.stretch(now)
+    link.resumed = if first > history.first() { tick(first) } else { earliest }
+    link.silent = if now < tick(first) { earliest } else { tick(last) + 1 }
+    link.span = link.span.overlap(:between(first, last))
+  }
+
+  link
+}
+
 // The links from some frame up to `top`.
 data Leg { top: Size, length: Size = 0, links: Activity = Activity {} }
 
@@ -54,15 +77,22 @@ fn Leg.then(self, next: Leg) -> Leg {
 type LegCache = Map<(Size, Level), (Leg, Tick)>
 
 // If the frames have no ancestor in common, the links are those up to their roots.
-data Way { ancestor: Size?, links: Activity }
+data RouteSummary { ancestor: Size?, links: Activity }
 
-fn Tree.way(self, source: Size, target: Size, now: Tick, edit cache: LegCache) -> Way {
+fn Tree.route_summary(
+  self,
+  source: Size,
+  target: Size,
+  now: Tick,
+  edit cache: LegCache,
+) -> RouteSummary {
   proved require source < @frames.size and target < @frames.size
   proved require @are_legs(cache)
   claim terminates
-  claim @are_legs(cache) and @is_way(result, source, target, now)
+  claim @are_legs(cache) and @is_summary(result, source, target, now)
 
-  // Longer legs are tried until two meet, so the work doesn't depend on how much is above the way.
+  // Longer legs are tried until two meet, so the work doesn't depend on how much is above the
+  // route.
   var level: Level = 0
   var up = @leg(source, level, now, edit cache), down = @leg(target, level, now, edit cache)
   while up.top != down.top {
@@ -72,7 +102,7 @@ fn Tree.way(self, source: Size, target: Size, now: Tick, edit cache: LegCache) -
 
     if @forest.is_root(up.top, now) and @forest.is_root(down.top, now) {
       proof legs_stay_apart(self, up, down, source, target, now)
-      return Way { ancestor: none, links: up.links.join(down.links) }
+      return RouteSummary { ancestor: none, links: up.links.join(down.links) }
     }
 
     level += 1
@@ -110,7 +140,7 @@ fn Tree.way(self, source: Size, target: Size, now: Tick, edit cache: LegCache) -
   }
 
   proof legs_meet(self, left, right, source, target, now)
-  Way { ancestor: left.top, links: left.links.join(right.links) }
+  RouteSummary { ancestor: left.top, links: left.links.join(right.links) }
 }
 
 // Returns the links up to the frame's nearest ancestor that's at least as high as `level`, or else
@@ -150,18 +180,10 @@ fn Tree.link_leg(self, id: Size, now: Tick) -> Leg {
     if level == 0 or @forest.parent(id, now) is none { @is_leg(result, id, level, now) }
   }
 
-  proof one_link_is_between(self, id, now)
+  proof one_link_is_route(self, id, now)
   place = @forest.timelines[id].find(now) else return Leg { top: id }
-  term = @forest.timelines[id].terms.items[place]
-  var link = Activity { start: term.start, span: @forest.timelines[id].span(place) }
-  if @frames[id].motions.items[place] is :moving(history) {
-    (first, last) = history.stretch(now)
-    link.resumed = if first > history.first() { tick(first) } else { earliest }
-    link.silent = if now < tick(first) { earliest } else { tick(last) + 1 }
-    link.span = link.span.overlap(:between(first, last))
-  }
-
-  Leg { top: term.parent, length: 1, links: link }
+  parent = @forest.timelines[id].terms.items[place].parent
+  Leg { top: parent, length: 1, links: @link_activity(id, place, now) }
 }
 
 // Definitions for the claims.
@@ -186,7 +208,7 @@ spec fn Tree.is_start_of_leg(self, leg: Leg, id: Size, level: Level, now: Tick) 
   @leads_up(leg, id, now)
     and (leg.length == 0) == (@forest.parent(id, now) is none)
     and every other: Size {
-      if other != id and @forest.is_between(other, id, leg.top, now) { height(other) < level }
+      if other != id and @forest.is_on_route(other, id, leg.top, now) { height(other) < level }
     }
 }
 
@@ -207,11 +229,17 @@ spec fn Tree.stays_below(self, id: Size, a: Size, b: Size, now: Tick) -> Bool {
   }
 }
 
-spec fn Tree.is_way(self, way: Way, source: Size, target: Size, now: Tick) -> Bool {
-  @forest.meet_at(way.ancestor, source, target, now)
-    and @is_start(way.links.start, source, target, now)
-    and if way.ancestor is some(top) {
-      top < @frames.size and @is_activity(way.links, source, target, now)
+spec fn Tree.is_summary(
+  self,
+  summary: RouteSummary,
+  source: Size,
+  target: Size,
+  now: Tick,
+) -> Bool {
+  @forest.is_nearest_ancestor(summary.ancestor, source, target, now)
+    and @is_start(summary.links.start, source, target, now)
+    and if summary.ancestor is some(top) {
+      top < @frames.size and @is_activity(summary.links, source, target, now)
     }
 }
 
@@ -220,14 +248,14 @@ spec fn Tree.is_activity(self, links: Activity, a: Size, b: Size, now: Tick) -> 
   @is_start(links.start, a, b, now)
     and @is_resumption(links.resumed, a, b, now)
     and @is_silence(links.silent, a, b, now)
-    and @is_shared_span(links.span, a, b, now)
+    and @is_span_of(links.span, a, b, now)
 }
 
 spec fn Tree.is_start(self, start: Tick, a: Size, b: Size, now: Tick) -> Bool {
   start <= now and every time: Tick {
     if time <= now {
       (time >= start) == every id: Size {
-        if @forest.is_between(id, a, b, now) { @forest.is_steady(id, time, now) }
+        if @forest.is_on_route(id, a, b, now) { @forest.is_steady(id, time, now) }
       }
     }
   }
@@ -237,7 +265,7 @@ spec fn Tree.is_resumption(self, resumed: Tick, a: Size, b: Size, now: Tick) -> 
   resumed <= now and every time: Tick {
     if time <= now {
       (time >= resumed) == every id: Size {
-        if @forest.is_between(id, a, b, now) { @is_same_stretch(id, time, now) }
+        if @forest.is_on_route(id, a, b, now) { @is_same_stretch(id, time, now) }
       }
     }
   }
@@ -247,29 +275,10 @@ spec fn Tree.is_silence(self, silent: Tick, a: Size, b: Size, now: Tick) -> Bool
   every time: Moment {
     if silent <= tick(time) <= now {
       any id: Size {
-        @forest.is_between(id, a, b, now) and @is_silent(id, now, time)
+        @forest.is_on_route(id, a, b, now) and @is_silent(id, now, time)
       }
     }
   }
-}
-
-spec fn Tree.is_shared_span(self, span: Span, a: Size, b: Size, now: Tick) -> Bool {
-  has_no_start = every id: Size {
-    if @forest.is_between(id, a, b, now) { @is_open_before(id, now) }
-  }
-
-  has_no_end = every id: Size {
-    if @forest.is_between(id, a, b, now) { @is_open_after(id, now) }
-  }
-
-  span.is_tidy()
-    and span.has_no_start() == has_no_start
-    and span.has_no_end() == has_no_end
-    and every time: Moment {
-      span.has(time) == every id: Size {
-        if @forest.is_between(id, a, b, now) { @serves(id, now, time) }
-      }
-    }
 }
 
 // Whether the link that a frame has now has no pose to give for that moment.

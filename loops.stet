@@ -114,7 +114,7 @@ fn Tree.carries_former_parent(
 }
 
 // Whether `upper` is `id` or one of its ancestors at any time from `first` to `last`. It works
-// backward, and looks once at each stretch in which the way between the two stays the same.
+// backward, and looks once at each stretch in which the route between the two stays the same.
 fn Tree.is_ever_above(
   self,
   upper: Size,
@@ -144,10 +144,10 @@ fn Tree.is_ever_above(
     decreases time - earliest
 
     check.search.go_on(@forest.ties)
-    way = @way(upper, id, time, edit check.cache)
-    proof way_says_who_is_above(self, way, upper, id, time)
-    if way.ancestor == upper { return true }
-    time = Tick.of(way.links.start - 1) else break
+    summary = @route_summary(upper, id, time, edit check.cache)
+    proof summary_says_who_is_above(self, summary, upper, id, time)
+    if summary.ancestor == upper { return true }
+    time = Tick.of(summary.links.start - 1) else break
   }
 
   false

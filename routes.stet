@@ -1,4 +1,15 @@
 // Which links lead from one frame to another at one moment, or why none do.
+//
+// There are two walks that find a route, because each would be too slow for the other's job:
+// - `route` lists the links. A lookup needs each one's pose, so it can't do less, and it keeps
+//   nothing.
+// - `route_summary`, in legs.stet, only says where the route turns and what its links have been
+//   doing. `span` and the check for a loop ask that at one time after another, and it keeps the
+//   parts of a long route that haven't changed.
+//
+// They work out a link's span by the same function, and are held to the same definitions. Those are
+// written once, for frames' ids. Where a caller's claim needs one, a version for names finds the
+// ids.
 
 part of posetree
 
@@ -87,10 +98,12 @@ pub spec fn Tree.are_connected(self, source: Str, target: Str, now: Tick) -> Boo
     }
 }
 
-// Whether the link from `frame` to its parent is on the way from `source` to `target`. A link above
-// their common ancestor contains both of them, and a link on another branch contains neither.
+// Whether the link from `frame` to its parent is on the route from `source` to `target`.
 pub spec fn Tree.is_on_route(self, frame: Str, source: Str, target: Str, now: Tick) -> Bool {
-  @contains(frame, source, now) != @contains(frame, target, now)
+  @ids.get(frame) is some(id)
+    and @ids.get(source) is some(source_id)
+    and @ids.get(target) is some(target_id)
+    and @forest.is_on_route(id, source_id, target_id, now)
 }
 
 spec fn Tree.is_route(self, route: Route, source: Str, target: Str, now: Tick) -> Bool {
@@ -107,10 +120,10 @@ pub spec fn Tree.is_nearest_ancestor(
   target: Str,
   now: Tick,
 ) -> Bool {
-  every frame: Text {
-    (@contains(frame, source, now) and @contains(frame, target, now))
-      == @contains(frame, upper, now)
-  }
+  @ids.get(upper) is some(id)
+    and @ids.get(source) is some(source_id)
+    and @ids.get(target) is some(target_id)
+    and @forest.is_nearest_ancestor(id, source_id, target_id, now)
 }
 
 // Whether `links` lead from `source` to `target`, each starting where the last one ended. Those

@@ -93,14 +93,14 @@ fn Tree.phase(self, source: Str, target: Str, now: Tick, edit cache: LegCache) -
     succeeds and result.start == earliest
   }
 
-  way = @way(@id(source), @id(target), now, edit cache)
-  proof way_makes_phase(self, way, source, target, now)
-  way.phase()
+  summary = @route_summary(@id(source), @id(target), now, edit cache)
+  proof summary_makes_phase(self, summary, source, target, now)
+  summary.phase()
 }
 
 // A phase starts after the route's last handover and its last dropout. But while one link is silent
 // nothing is answered, so it takes in all of that time, whatever dropouts the others had.
-fn Way.phase(self) -> Phase {
+fn RouteSummary.phase(self) -> Phase {
   if @ancestor is none { return Phase { start: @links.start, span: none } }
   Phase { start: max(@links.start, min(@links.resumed, @links.silent)), span: @links.span }
 }
@@ -122,28 +122,12 @@ fn Tree.shared_span(self, ids: [Size], now: Tick) -> Span {
   claim result.has_no_end() == every id in ids { @is_open_after(id, now) }
 
   var span = Span.always
-  for id in ids { span = span.overlap(@link_span(id, now)) }
-  span
-}
-
-// Returns the moments at which the link that a frame has now is in force and has history, up
-// to its nearest dropouts.
-fn Tree.link_span(self, id: Size, now: Tick) -> Span {
-  proved require @forest.parent(id, now) is not none
-  claim every time: Moment { result.has(time) == @serves(id, now, time) }
-  claim result.is_tidy()
-  claim result.has_no_start() == @is_open_before(id, now)
-    and result.has_no_end() == @is_open_after(id, now)
-
-  place = @forest.timelines[id].find(now) else never
-  in_force = @forest.timelines[id].span(place)
-  match @frames[id].motions.items[place] {
-    :fixed(_) => in_force
-    :moving(history) => {
-      (first, last) = history.stretch(now)
-      in_force.overlap(:between(first, last))
-    }
+  for id in ids {
+    place = @forest.timelines[id].find(now) else never
+    span = span.overlap(@link_activity(id, place, now).span)
   }
+
+  span
 }
 
 // Definitions for the claims.
@@ -151,23 +135,29 @@ fn Tree.link_span(self, id: Size, now: Tick) -> Span {
 // Whether `span` is just the moments at which the links that are on the route now are all in force
 // and have history, as far as the nearest dropouts. It's open at an end only if they're all fixed,
 // and no handover limits them.
-pub spec fn Tree.is_span(self, span: Span, source: Str, target: Str, now: Tick) -> Bool {
-  has_no_start = every id, frame in @frames {
-    if @is_on_route(frame.name, source, target, now) { @is_open_before(id, now) }
+spec fn Tree.is_span_of(self, span: Span, a: Size, b: Size, now: Tick) -> Bool {
+  has_no_start = every id: Size {
+    if @forest.is_on_route(id, a, b, now) { @is_open_before(id, now) }
   }
 
-  has_no_end = every id, frame in @frames {
-    if @is_on_route(frame.name, source, target, now) { @is_open_after(id, now) }
+  has_no_end = every id: Size {
+    if @forest.is_on_route(id, a, b, now) { @is_open_after(id, now) }
   }
 
   span.is_tidy()
     and span.has_no_start() == has_no_start
     and span.has_no_end() == has_no_end
     and every time: Moment {
-      span.has(time) == every id, frame in @frames {
-        if @is_on_route(frame.name, source, target, now) { @serves(id, now, time) }
+      span.has(time) == every id: Size {
+        if @forest.is_on_route(id, a, b, now) { @serves(id, now, time) }
       }
     }
+}
+
+pub spec fn Tree.is_span(self, span: Span, source: Str, target: Str, now: Tick) -> Bool {
+  @ids.get(source) is some(source_id)
+    and @ids.get(target) is some(target_id)
+    and @is_span_of(span, source_id, target_id, now)
 }
 
 // Whether the link that a frame has now is fixed, and no handover started it.

@@ -50,7 +50,7 @@ proof fn same_parents_have_same_route(
 
   same_ids_have_same_names(a, b)
   if a.ids.get(source) is some(source_id) and a.ids.get(target) is some(target_id) {
-    forest.route_carries_over(a.forest, now, b.forest, now, route, source_id, target_id)
+    forest.route_carries_over(a.forest, b.forest, route, source_id, target_id, now)
     if b.route(source, target, now) returns other {
       forest.route_is_unique(
         b.forest, other, source_id, target_id, route.ancestor, route.from_source, route.from_target,

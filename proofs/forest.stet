@@ -81,7 +81,7 @@ pub proof fn other_roots_never_meet(
   require forest.contains(tops.0, a, time) and forest.parent(tops.0, time) is none
   require forest.contains(tops.1, b, time) and forest.parent(tops.1, time) is none
   require tops.0 != tops.1
-  claim forest.meet_at(none, a, b, time)
+  claim forest.is_nearest_ancestor(none, a, b, time)
 
   ancestors_are_in_line(forest, a, tops.0, time)
   ancestors_are_in_line(forest, b, tops.1, time)
@@ -222,31 +222,30 @@ pub proof fn new_ancestors_use_the_link(
   }
 }
 
-// Two nodes have the same route wherever its nodes have the same parents.
+// Two nodes have the same route in any forest where its nodes have the same parents.
 pub proof fn route_carries_over(
   a: Forest,
-  a_time: Tick,
   b: Forest,
-  b_time: Tick,
   route: Route,
   source: Size,
   target: Size,
+  time: Tick,
 ) {
-  require a.is_route(route, source, target, a_time) and a.timelines.size == b.timelines.size
-  require every node in route.from_source { b.parent(node, b_time) == a.parent(node, a_time) }
-  require every node in route.from_target { b.parent(node, b_time) == a.parent(node, a_time) }
-  claim b.is_route(route, source, target, b_time)
+  require a.is_route(route, source, target, time) and a.timelines.size == b.timelines.size
+  require every node in route.from_source { b.parent(node, time) == a.parent(node, time) }
+  require every node in route.from_target { b.parent(node, time) == a.parent(node, time) }
+  claim b.is_route(route, source, target, time)
 
-  climb_has_what_is_between(b, route.from_source, source, route.ancestor, b_time)
-  climb_has_what_is_between(b, route.from_target, target, route.ancestor, b_time)
-  climb_is_rising(b, route.from_source, source, route.ancestor, b_time)
+  climb_has_what_is_between(b, route.from_source, source, route.ancestor, time)
+  climb_has_what_is_between(b, route.from_target, target, route.ancestor, time)
+  climb_is_rising(b, route.from_source, source, route.ancestor, time)
 }
 
-// The way up to `top` is the same whenever its nodes have the same parents.
+// The climb to `top` is the same whenever its nodes have the same parents.
 pub proof fn climb_lasts(forest: Forest, node: Size, top: Size, time: Tick, other: Tick) {
   require forest.contains(top, node, time)
   require every link: Size {
-    if forest.is_between(link, node, top, time) {
+    if forest.is_on_route(link, node, top, time) {
       forest.parent(link, other) == forest.parent(link, time)
     }
   }
@@ -256,7 +255,7 @@ pub proof fn climb_lasts(forest: Forest, node: Size, top: Size, time: Tick, othe
   claim forest.ancestor_count(node, other) - forest.ancestor_count(top, other)
     == forest.ancestor_count(node, time) - forest.ancestor_count(top, time)
   claim every link: Size {
-    forest.is_between(link, node, top, other) == forest.is_between(link, node, top, time)
+    forest.is_on_route(link, node, top, other) == forest.is_on_route(link, node, top, time)
   }
 
   if node != top and forest.parent(node, time) is some(parent) {
@@ -266,18 +265,18 @@ pub proof fn climb_lasts(forest: Forest, node: Size, top: Size, time: Tick, othe
   }
 }
 
-// So is the way between any two nodes, whether or not they meet.
-pub proof fn way_lasts(forest: Forest, top: Size?, a: Size, b: Size, time: Tick, other: Tick) {
-  require forest.meet_at(top, a, b, time)
+// So is the route between any two nodes, whether or not they meet.
+pub proof fn route_lasts(forest: Forest, top: Size?, a: Size, b: Size, time: Tick, other: Tick) {
+  require forest.is_nearest_ancestor(top, a, b, time)
   require every link: Size {
-    if forest.is_between(link, a, b, time) {
+    if forest.is_on_route(link, a, b, time) {
       forest.parent(link, other) == forest.parent(link, time)
     }
   }
 
-  claim forest.meet_at(top, a, b, other)
+  claim forest.is_nearest_ancestor(top, a, b, other)
   claim every link: Size {
-    forest.is_between(link, a, b, other) == forest.is_between(link, a, b, time)
+    forest.is_on_route(link, a, b, other) == forest.is_on_route(link, a, b, time)
   }
 
   if top is some(ancestor) {

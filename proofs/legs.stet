@@ -2,10 +2,10 @@
 
 part of posetree
 
-proof fn one_link_is_between(tree: Tree, id: Size, now: Tick) {
+proof fn one_link_is_route(tree: Tree, id: Size, now: Tick) {
   claim if tree.forest.parent(id, now) is some(parent) {
     every other: Size {
-      tree.forest.is_between(other, id, parent, now) == (other == id)
+      tree.forest.is_on_route(other, id, parent, now) == (other == id)
     }
   }
 
@@ -24,8 +24,8 @@ proof fn activities_join(
 ) {
   require tree.is_activity(first, a, b, now) and tree.is_activity(next, b, c, now)
   require every id: Size {
-    tree.forest.is_between(id, a, c, now)
-      == (tree.forest.is_between(id, a, b, now) or tree.forest.is_between(id, b, c, now))
+    tree.forest.is_on_route(id, a, c, now)
+      == (tree.forest.is_on_route(id, a, b, now) or tree.forest.is_on_route(id, b, c, now))
   }
 
   claim tree.is_activity(first.join(next), a, c, now)
@@ -64,19 +64,19 @@ proof fn leg_lasts(tree: Tree, leg: Leg, id: Size, level: Level, time: Tick, now
 proof fn activity_lasts(tree: Tree, links: Activity, a: Size, b: Size, time: Tick, now: Tick) {
   require tree.is_activity(links, a, b, time) and max(links.start, links.resumed) <= now <= time
   require every id: Size {
-    tree.forest.is_between(id, a, b, now) == tree.forest.is_between(id, a, b, time)
+    tree.forest.is_on_route(id, a, b, now) == tree.forest.is_on_route(id, a, b, time)
   }
 
   claim tree.is_activity(links, a, b, now)
 
   prove every id: Size {
-    if tree.forest.is_between(id, a, b, time) {
+    if tree.forest.is_on_route(id, a, b, time) {
       tree.forest.is_steady(id, now, time) and tree.is_same_stretch(id, now, time)
     }
   }
 
   prove every id: Size {
-    if tree.forest.is_between(id, a, b, time) {
+    if tree.forest.is_on_route(id, a, b, time) {
       identical(tree.motion_of(id, now), tree.motion_of(id, time))
         and tree.is_open_before(id, now) == tree.is_open_before(id, time)
         and tree.is_open_after(id, now) == tree.is_open_after(id, time)
@@ -84,14 +84,14 @@ proof fn activity_lasts(tree: Tree, links: Activity, a: Size, b: Size, time: Tic
   }
 
   prove every id: Size, other: Tick {
-    if tree.forest.is_between(id, a, b, time) {
+    if tree.forest.is_on_route(id, a, b, time) {
       tree.is_same_stretch(id, other, now) == tree.is_same_stretch(id, other, time)
         and tree.forest.is_steady(id, other, now) == tree.forest.is_steady(id, other, time)
     }
   }
 
   prove every id: Size, other: Moment {
-    if tree.forest.is_between(id, a, b, time) {
+    if tree.forest.is_on_route(id, a, b, time) {
       tree.serves(id, now, other) == tree.serves(id, time, other)
         and tree.is_silent(id, now, other) == tree.is_silent(id, time, other)
     }
@@ -102,15 +102,20 @@ proof fn legs_stay_apart(tree: Tree, up: Leg, down: Leg, source: Size, target: S
   require tree.leads_up(up, source, now) and tree.forest.parent(up.top, now) is none
   require tree.leads_up(down, target, now) and tree.forest.parent(down.top, now) is none
   require up.top != down.top
-  claim tree.is_way(Way { ancestor: none, links: up.links.join(down.links) }, source, target, now)
+  claim tree.is_summary(
+    RouteSummary { ancestor: none, links: up.links.join(down.links) },
+    source,
+    target,
+    now,
+  )
 
   forest.other_roots_never_meet(tree.forest, source, target, (up.top, down.top), now)
   prove every id: Size {
-    tree.forest.is_between(id, source, target, now)
+    tree.forest.is_on_route(id, source, target, now)
       == (id == up.top
         or id == down.top
-        or tree.forest.is_between(id, source, up.top, now)
-        or tree.forest.is_between(id, target, down.top, now))
+        or tree.forest.is_on_route(id, source, up.top, now)
+        or tree.forest.is_on_route(id, target, down.top, now))
   }
 
   prove every time: Tick {
@@ -179,8 +184,8 @@ proof fn leg_stops_in_time(
 proof fn legs_meet(tree: Tree, left: Leg, right: Leg, source: Size, target: Size, now: Tick) {
   require tree.leads_up(left, source, now) and tree.leads_up(right, target, now)
   require left.top == right.top and tree.stays_below(left.top, source, target, now)
-  claim tree.is_way(
-    Way { ancestor: left.top, links: left.links.join(right.links) },
+  claim tree.is_summary(
+    RouteSummary { ancestor: left.top, links: left.links.join(right.links) },
     source,
     target,
     now,
@@ -189,8 +194,8 @@ proof fn legs_meet(tree: Tree, left: Leg, right: Leg, source: Size, target: Size
   forest.ancestors_are_in_line(tree.forest, source, left.top, now)
   forest.ancestors_are_in_line(tree.forest, target, left.top, now)
   prove every id: Size {
-    tree.forest.is_between(id, left.top, target, now)
-      == tree.forest.is_between(id, target, left.top, now)
+    tree.forest.is_on_route(id, left.top, target, now)
+      == tree.forest.is_on_route(id, target, left.top, now)
   }
 
   activities_join(tree, left.links, right.links, source, left.top, target, now)

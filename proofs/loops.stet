@@ -2,15 +2,21 @@
 
 part of posetree
 
-proof fn way_says_who_is_above(tree: Tree, way: Way, upper: Size, id: Size, now: Tick) {
-  require tree.is_way(way, upper, id, now)
+proof fn summary_says_who_is_above(
+  tree: Tree,
+  summary: RouteSummary,
+  upper: Size,
+  id: Size,
+  now: Tick,
+) {
+  require tree.is_summary(summary, upper, id, now)
   claim every time: Tick {
-    if way.links.start <= time <= now {
-      tree.forest.contains(upper, id, time) == (way.ancestor == upper)
+    if summary.links.start <= time <= now {
+      tree.forest.contains(upper, id, time) == (summary.ancestor == upper)
     }
   } by {
-    forest.way_lasts(tree.forest, way.ancestor, upper, id, now, time)
-    if way.ancestor is some(top) { forest.ancestors_are_in_line(tree.forest, upper, top, time) }
+    forest.route_lasts(tree.forest, summary.ancestor, upper, id, now, time)
+    if summary.ancestor is some(top) { forest.ancestors_are_in_line(tree.forest, upper, top, time) }
   }
 }
 

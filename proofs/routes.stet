@@ -38,16 +38,6 @@ proof fn route_has_its_frames(tree: Tree, route: Route, source: Str, target: Str
   }
 }
 
-// While a route's links are in force, it's the one that a lookup takes.
-proof fn route_lasts(tree: Tree, route: Route, source: Str, target: Str, now: Tick, other: Tick) {
-  require tree.is_route(route, source, target, now) and tree.forest.keeps_route(route, other, now)
-  claim tree.is_route(route, source, target, other) and tree.are_connected(source, target, other)
-
-  if tree.ids.get(source) is some(source_id) and tree.ids.get(target) is some(target_id) {
-    forest.route_carries_over(tree.forest, now, tree.forest, other, route, source_id, target_id)
-  }
-}
-
 proof fn a_frame_has_one_root(tree: Tree, frame: Str, now: Tick) {
   claim every a: Text, b: Text {
     if tree.is_root_of(a, frame, now) and tree.is_root_of(b, frame, now) { a == b }
@@ -58,4 +48,39 @@ proof fn a_frame_has_one_root(tree: Tree, frame: Str, now: Tick) {
       forest.there_is_one_root(tree.forest, root, other, id, now)
     }
   }
+}
+
+// While a route's links are in force, it's the one that a lookup takes.
+proof fn route_decides(
+  tree: Tree,
+  ancestor: Size?,
+  source: Str,
+  target: Str,
+  a: Size,
+  b: Size,
+  now: Tick,
+  time: Tick,
+) {
+  require tree.ids.get(source) == a
+    and tree.ids.get(target) == b
+    and tree.forest.is_nearest_ancestor(ancestor, a, b, now)
+  require if ancestor is some(top) { top < tree.frames.size }
+  require every id: Size {
+    if tree.forest.is_on_route(id, a, b, now) { tree.forest.is_steady(id, time, now) }
+  }
+
+  claim tree.are_connected(source, target, time) == (ancestor is not none)
+  claim every id, frame in tree.frames {
+    tree.is_on_route(frame.name, source, target, time) == tree.forest.is_on_route(id, a, b, now)
+  }
+
+  claim every id: Size {
+    if tree.forest.is_on_route(id, a, b, now) { id < tree.frames.size }
+  } by {
+    forest.ancestors_exist(tree.forest, id, a, now)
+    forest.ancestors_exist(tree.forest, id, b, now)
+  }
+
+  forest.route_lasts(tree.forest, ancestor, a, b, now, time)
+  if ancestor is some(top) { prove tree.forest.contains(top, top, time) }
 }

@@ -11,55 +11,55 @@ proof fn route_has_span(tree: Tree, route: Route, source: Str, target: Str, now:
 
 proof fn span_is_answered(tree: Tree, route: Route, source: Str, target: Str, now: Tick) {
   require tree.is_route(route, source, target, now)
+
+  spec span = tree.route_span(route, now)
   claim every time: Moment {
-    if tree.route_span(route, now).has(time) { tree.can_look_up(source, target, time) }
+    if span.has(time) { tree.can_look_up(source, target, time) }
   } by {
-    route_span_decides(tree, route, source, target, now, time)
+    if tree.ids.get(source) is some(a) and tree.ids.get(target) is some(b) {
+      route_has_nearest_ancestor(tree, route, source, target, now)
+      links_decide(tree, route.ancestor, source, target, a, b, now, time)
+    }
   }
 }
 
-proof fn route_span_decides(
+// While a route's links are in force, a lookup is answered just when each of them has a pose.
+proof fn links_decide(
   tree: Tree,
-  route: Route,
+  ancestor: Size?,
   source: Str,
   target: Str,
+  a: Size,
+  b: Size,
   now: Tick,
   time: Moment,
 ) {
-  require tree.is_route(route, source, target, now)
-  claim tree.route_span(route, now).has(time)
-    == (tree.forest.keeps_route(route, tick(time), now)
-      and (every id in route.from_source { tree.is_same_stretch(id, tick(time), now) })
-      and (every id in route.from_target { tree.is_same_stretch(id, tick(time), now) })
-      and tree.can_look_up(source, target, time))
-  claim if tree.forest.keeps_route(route, tick(time), now) {
-    tree.can_look_up(source, target, time) == (tree.first_uncovered(route, time) is none)
+  require tree.ids.get(source) == a and tree.ids.get(target) == b
+  require tree.forest.is_nearest_ancestor(ancestor, a, b, now)
+  require ancestor is some(top) and top < tree.frames.size
+  require every id: Size {
+    if tree.forest.is_on_route(id, a, b, now) { tree.forest.is_steady(id, tick(time), now) }
   }
 
-  if tree.forest.keeps_route(route, tick(time), now) {
-    route_lasts(tree, route, source, target, now, tick(time))
-    route_has_its_frames(tree, route, source, target, tick(time))
-    prove tree.is_covered(source, target, time)
-      == ((every id in route.from_source { tree.covers(id, time) })
-        and every id in route.from_target { tree.covers(id, time) })
-    prove every id in route.from_source {
-      tree.serves(id, now, time)
-        == (tree.covers(id, time) and tree.is_same_stretch(id, tick(time), now))
-    }
-
-    prove every id in route.from_target {
-      tree.serves(id, now, time)
-        == (tree.covers(id, time) and tree.is_same_stretch(id, tick(time), now))
-    }
+  claim tree.can_look_up(source, target, time) == every id: Size {
+    if tree.forest.is_on_route(id, a, b, now) { tree.covers(id, time) }
   }
+
+  route_decides(tree, ancestor, source, target, a, b, now, tick(time))
 }
 
-proof fn way_makes_phase(tree: Tree, way: Way, source: Str, target: Str, now: Tick) {
+proof fn summary_makes_phase(
+  tree: Tree,
+  summary: RouteSummary,
+  source: Str,
+  target: Str,
+  now: Tick,
+) {
   require tree.ids.get(source) is some(a)
     and tree.ids.get(target) is some(b)
-    and tree.is_way(way, a, b, now)
+    and tree.is_summary(summary, a, b, now)
 
-  spec phase = way.phase()
+  spec phase = summary.phase()
 
   claim tree.is_phase(phase, source, target, now)
   claim if tree.are_connected(source, target, now) {
@@ -69,74 +69,47 @@ proof fn way_makes_phase(tree: Tree, way: Way, source: Str, target: Str, now: Ti
 
   if tree.ids.get(source) is some(a) and tree.ids.get(target) is some(b) {
     prove every time: Tick {
-      if way.links.start <= time <= now {
-        tree.are_connected(source, target, time) == (way.ancestor is not none)
+      if summary.links.start <= time <= now {
+        tree.are_connected(source, target, time) == (summary.ancestor is not none)
       }
     } by {
-      way_decides(tree, way, source, target, a, b, now, time)
+      route_decides(tree, summary.ancestor, source, target, a, b, now, time)
     }
 
-    if way.ancestor is not none {
-      way_has_span(tree, way, source, target, a, b, now)
+    if summary.ancestor is not none {
+      summary_has_span(tree, summary, source, target, a, b, now)
       prove every time: Moment {
-        if way.links.span.has(time) {
+        if summary.links.span.has(time) {
           tick(time) >= phase.start and tree.can_look_up(source, target, time)
         } else {
           not (phase.start <= tick(time) <= now and tree.can_look_up(source, target, time))
         }
       } by {
-        span_decides(tree, way, source, target, a, b, now, time)
+        span_decides(tree, summary, source, target, a, b, now, time)
       }
     }
   }
 }
 
-// While a way's links are in force, they're the route that a lookup takes.
-proof fn way_decides(
+proof fn summary_has_span(
   tree: Tree,
-  way: Way,
+  summary: RouteSummary,
   source: Str,
   target: Str,
   a: Size,
   b: Size,
   now: Tick,
-  time: Tick,
 ) {
-  require tree.ids.get(source) == a
-    and tree.ids.get(target) == b
-    and tree.forest.meet_at(way.ancestor, a, b, now)
-  require if way.ancestor is some(top) { top < tree.frames.size }
-  require every id: Size {
-    if tree.forest.is_between(id, a, b, now) { tree.forest.is_steady(id, time, now) }
-  }
-
-  claim tree.are_connected(source, target, time) == (way.ancestor is not none)
-  claim every id, frame in tree.frames {
-    tree.is_on_route(frame.name, source, target, time) == tree.forest.is_between(id, a, b, now)
-  }
-
-  claim every id: Size {
-    if tree.forest.is_between(id, a, b, now) { id < tree.frames.size }
-  } by {
-    forest.ancestors_exist(tree.forest, id, a, now)
-    forest.ancestors_exist(tree.forest, id, b, now)
-  }
-
-  forest.way_lasts(tree.forest, way.ancestor, a, b, now, time)
-  if way.ancestor is some(top) { prove tree.forest.contains(top, top, time) }
-}
-
-proof fn way_has_span(tree: Tree, way: Way, source: Str, target: Str, a: Size, b: Size, now: Tick) {
   require tree.ids.get(source) == a and tree.ids.get(target) == b
-  require tree.is_way(way, a, b, now) and way.ancestor is not none
-  claim tree.is_span(way.links.span, source, target, now)
+  require tree.is_summary(summary, a, b, now) and summary.ancestor is not none
+  claim tree.is_span(summary.links.span, source, target, now)
   claim if tree.is_lasting(source, target, now) {
-    way.links.start == earliest and way.links.resumed == earliest
+    summary.links.start == earliest and summary.links.resumed == earliest
   }
 
-  way_decides(tree, way, source, target, a, b, now, now)
+  route_decides(tree, summary.ancestor, source, target, a, b, now, now)
   prove every id: Size {
-    if tree.is_lasting(source, target, now) and tree.forest.is_between(id, a, b, now) {
+    if tree.is_lasting(source, target, now) and tree.forest.is_on_route(id, a, b, now) {
       tree.forest.is_steady(id, earliest, now) and tree.is_same_stretch(id, earliest, now)
     }
   }
@@ -144,7 +117,7 @@ proof fn way_has_span(tree: Tree, way: Way, source: Str, target: Str, a: Size, b
 
 proof fn span_decides(
   tree: Tree,
-  way: Way,
+  summary: RouteSummary,
   source: Str,
   target: Str,
   a: Size,
@@ -153,21 +126,17 @@ proof fn span_decides(
   time: Moment,
 ) {
   require tree.ids.get(source) == a and tree.ids.get(target) == b
-  require tree.is_way(way, a, b, now) and way.ancestor is not none
-  claim if way.links.span.has(time) {
-    tick(time) >= way.phase().start and tree.can_look_up(source, target, time)
+  require tree.is_summary(summary, a, b, now) and summary.ancestor is not none
+  claim if summary.links.span.has(time) {
+    tick(time) >= summary.phase().start and tree.can_look_up(source, target, time)
   } else {
-    not (way.phase().start <= tick(time) <= now and tree.can_look_up(source, target, time))
+    not (summary.phase().start <= tick(time) <= now and tree.can_look_up(source, target, time))
   }
 
-  if way.links.span.has(time) or way.links.start <= tick(time) <= now {
-    way_decides(tree, way, source, target, a, b, now, tick(time))
-    prove tree.is_covered(source, target, time) == every id: Size {
-      if tree.forest.is_between(id, a, b, now) { tree.covers(id, time) }
-    }
-
+  if summary.links.span.has(time) or summary.links.start <= tick(time) <= now {
+    links_decide(tree, summary.ancestor, source, target, a, b, now, time)
     prove every id: Size {
-      if tree.forest.is_between(id, a, b, now) {
+      if tree.forest.is_on_route(id, a, b, now) {
         tree.is_silent(id, now, time) != tree.covers(id, time)
           and tree.serves(id, now, time)
             == (tree.covers(id, time) and tree.is_same_stretch(id, tick(time), now))
