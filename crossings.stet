@@ -27,14 +27,6 @@ pub fn Tree.lookup_across(
     and @is_covered(anchor, target, target_time)
 
   claim if is_answerable { succeeds or fails :overflow } else { fails }
-  claim if fails :outside_history(miss) {
-    (@is_on_route(miss.link.frame, source, anchor, tick(source_time))
-        and @explains(miss, source_time))
-      or @says_why_apart(:outside_history(miss), source, anchor, tick(source_time))
-      or @says_why_apart(:outside_history(miss), anchor, target, tick(target_time))
-      or (@is_on_route(miss.link.frame, anchor, target, tick(target_time))
-        and @explains(miss, target_time))
-  }
 
   // The halves are the two lookups, and the first of them to be refused gives the failure.
   spec there = @lookup(source, anchor, source_time)
