@@ -12,17 +12,19 @@ fn Tree.closes_loop(self, id: Size, parent: Size, start: Tick) -> Bool {
   claim result == @would_loop(@frames[id].name, @frames[parent].name, start)
 
   var check = LoopCheck { search: Search.new(id, parent), cache: LegCache() }
-  {
-    if not @run.has_cleared(id, parent, start)
-        and @is_ever_above(id, parent, start, latest, edit check) {
-      return true
-    }
-
-    @closes_forgotten_loop(id, parent, start, edit check)
-  } catch Untied(_) {
-    proof untied_frames_make_no_loop(self, check.search, start)
-    false
+  if not @run.has_cleared(id, parent, start)
+      and @finds_above(id, parent, start, latest, edit check) {
+    return true
   }
+
+  if @finds_forgotten_loop(id, parent, start, edit check) { return true }
+  prove if check.search.has_ruled_out {
+    not @would_loop(@frames[id].name, @frames[parent].name, start)
+  } by {
+    untied_frames_make_no_loop(self, check.search, start)
+  }
+
+  false
 }
 
 // The frame that gained the last link, and the parents that it has been put under since any other
@@ -41,36 +43,36 @@ fn Run.has_cleared(self, id: Size, parent: Size, start: Tick) -> Bool {
   @id == id and @parents.get(parent) is some(cleared) and cleared <= start
 }
 
-// Each step of the walk gives the search a turn, and fails if that shows that there's no loop.
+// Each of the `finds_` functions below is a walk, which gives the search a turn at every step. It
+// returns true if it finds what it looks for, and gives up once the search has ruled a loop out.
 data LoopCheck { search: Search, cache: LegCache }
 
 // Whether the way up from the new parent ends at a forgotten link, which led to something of ours.
-fn Tree.closes_forgotten_loop(
+fn Tree.finds_forgotten_loop(
   self,
   id: Size,
   parent: Size,
   start: Tick,
   edit check: LoopCheck,
-) -> Bool fails Untied {
+) -> Bool {
   proved require id < @frames.size and parent < @frames.size and @can_check(check)
-  claim @goes_on(check, old check)
-  claim if succeeds {
-    result == @loops_through_former(id, parent, start)
-  } else {
-    check.search.is_untied(@forest.ties)
-  }
+  claim @is_same_check(check, old check)
+  claim check.has_found(result, @loops_through_former(id, parent, start))
 
   var checked = @horizon
   while checked > start {
-    invariant @goes_on(check, old check) and not @loops_through_former(id, parent, checked)
+    invariant @is_same_check(check, old check)
+    invariant check.search.has_ruled_out or not @loops_through_former(id, parent, checked)
     decreases checked - earliest
 
-    check.search.go_on(@forest.ties)
+    check.search.take_turn(@forest.ties)
+    if check.search.has_ruled_out { return false }
+
     last = checked - 1
     leg = @leg(parent, top_level, last, edit check.cache)
     proof root_lasts(self, leg, parent, last)
     checked = max(leg.links.start, start)
-    if @carries_former_parent(id, leg.top, checked, last, edit check) { return true }
+    if @finds_above_former_parent(id, leg.top, checked, last, edit check) { return true }
     prove every upper, frame in @frames {
       every _, end in frame.former_parents {
         every time: Tick {
@@ -87,27 +89,25 @@ fn Tree.closes_forgotten_loop(
 
 // Whether `id` is above a former parent of `other`, at a time from `first` to `last` when that
 // can't be under `other`.
-fn Tree.carries_former_parent(
+fn Tree.finds_above_former_parent(
   self,
   id: Size,
   other: Size,
   first: Tick,
   last: Tick,
   edit check: LoopCheck,
-) -> Bool fails Untied {
+) -> Bool {
   proved require id < @frames.size and other < @frames.size and @can_check(check)
-  claim @goes_on(check, old check)
-  claim if succeeds {
-    result == any former, end in @frames[other].former_parents {
-      @forest.ever_contains(id, former, first, min(last, end))
-    }
-  } else {
-    check.search.is_untied(@forest.ties)
-  }
+  claim @is_same_check(check, old check)
+  claim check.has_found(result, any former, end in @frames[other].former_parents {
+    @forest.ever_contains(id, former, first, min(last, end))
+  })
 
   for former, end in @frames[other].former_parents {
-    check.search.go_on(@forest.ties)
-    if @is_ever_above(id, former, first, min(last, end), edit check) { return true }
+    check.search.take_turn(@forest.ties)
+    if check.search.has_ruled_out { return false }
+
+    if @finds_above(id, former, first, min(last, end), edit check) { return true }
   }
 
   false
@@ -115,26 +115,22 @@ fn Tree.carries_former_parent(
 
 // Whether `upper` is `id` or one of its ancestors at any time from `first` to `last`. It works
 // backward, and looks once at each stretch in which the route between the two stays the same.
-fn Tree.is_ever_above(
+fn Tree.finds_above(
   self,
   upper: Size,
   id: Size,
   first: Tick,
   last: Tick,
   edit check: LoopCheck,
-) -> Bool fails Untied {
+) -> Bool {
   proved require upper < @frames.size and id < @frames.size and @can_check(check)
   claim terminates
-  claim @goes_on(check, old check)
-  claim if succeeds {
-    result == @forest.ever_contains(upper, id, first, last)
-  } else {
-    check.search.is_untied(@forest.ties)
-  }
+  claim @is_same_check(check, old check)
+  claim check.has_found(result, @forest.ever_contains(upper, id, first, last))
 
   var time = last
   while time >= first {
-    invariant @goes_on(check, old check) and time <= last
+    invariant @is_same_check(check, old check) and time <= last
 
     // All the times after this one have been looked at.
     invariant every later: Tick {
@@ -143,7 +139,9 @@ fn Tree.is_ever_above(
 
     decreases time - earliest
 
-    check.search.go_on(@forest.ties)
+    check.search.take_turn(@forest.ties)
+    if check.search.has_ruled_out { return false }
+
     summary = @route_summary(upper, id, time, edit check.cache)
     proof summary_says_who_is_above(self, summary, upper, id, time)
     if summary.ancestor == upper { return true }
@@ -182,10 +180,13 @@ spec fn Tree.can_check(self, check: LoopCheck) -> Bool {
 }
 
 // Whether that's the same check as `before`, and still holds nothing false.
-spec fn Tree.goes_on(self, check: LoopCheck, before: LoopCheck) -> Bool {
-  @can_check(check)
-    and check.search.upper == before.search.upper
-    and check.search.lower == before.search.lower
+spec fn Tree.is_same_check(self, check: LoopCheck, before: LoopCheck) -> Bool {
+  @can_check(check) and check.search.continues(before.search)
+}
+
+// Whether a walk found only what's there, and didn't miss it unless the search made it give up.
+spec fn LoopCheck.has_found(self, found: Bool, is_there: Bool) -> Bool {
+  if found { is_there } else { not is_there or @search.has_ruled_out }
 }
 
 // Laws, which are proved and never run.

@@ -20,7 +20,7 @@ import ./moments { earliest, latest, moment, tick }
 import ./poses
 import ./problems
 import ./queues { Queue }
-import ./ties { Search, Untied }
+import ./ties { Search }
 import ./timeline { Term, Timeline }
 
 pub type Point = poses.Point

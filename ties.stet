@@ -53,9 +53,15 @@ pub fn Ties.untie(edit self, node: Size) {
   for parent in replace(edit @parents[node], Set()) { @children[parent].swap_remove(node) }
 }
 
-// A search for a run of ties that leads up from `lower` to `upper`. It works from both ends, since
-// either may have many ties, and it's over once one end has none left to follow.
-pub type Search { pub readonly upper: Size, pub readonly lower: Size, down: Reach, up: Reach }
+// A search for a chain of ties that leads up from `lower` to `upper`. It works from both ends,
+// since either may have many ties, and it's over once one end has none left to follow.
+pub type Search {
+  pub readonly upper: Size,
+  pub readonly lower: Size,
+  pub readonly has_ruled_out: Bool = false,  // It has shown that there's no such chain.
+  down: Reach,
+  up: Reach,
+}
 
 pub fn Search.new(upper: Size, lower: Size) -> Search {
   claim result.upper == upper and result.lower == lower
@@ -71,18 +77,16 @@ pub fn Search.new(upper: Size, lower: Size) -> Search {
   }
 }
 
-// No run of ties leads from the one node up to the other.
-pub data Untied {}
-
-// Follows a few more ties.
-pub fn Search.go_on(edit self, ties: Ties) fails Untied {
+// Follows a few more ties, unless it has already ruled a chain out.
+pub fn Search.take_turn(edit self, ties: Ties) {
   proved require @fits(ties)
   claim terminates
-  claim @fits(ties) and @upper == old @upper and @lower == old @lower
-  claim if fails { @is_untied(ties) }
+  claim @fits(ties) and @continues(old self)
 
-  if @down.grow(ties.children) and not @down.found.has(@lower) { fail Untied {} }
-  if @up.grow(ties.parents) and not @up.found.has(@upper) { fail Untied {} }
+  if @has_ruled_out { return }
+
+  @has_ruled_out = (@down.grow(ties.children) and not @down.found.has(@lower))
+    or (@up.grow(ties.parents) and not @up.found.has(@upper))
 }
 
 // The nodes that one end has led to. The ties of the first `done` have been followed, and `credit`
@@ -135,6 +139,12 @@ pub spec fn Search.fits(self, ties: Ties) -> Bool {
     and @down.found.has(@upper)
     and @up.fits(ties.parents)
     and @up.found.has(@lower)
+    and if @has_ruled_out { @is_untied(ties) }
+}
+
+// Whether this is the same search as `before`, and has taken nothing back.
+pub spec fn Search.continues(self, before: Search) -> Bool {
+  @upper == before.upper and @lower == before.lower and if before.has_ruled_out { @has_ruled_out }
 }
 
 // Whether the search has shown that `lower` is never under `upper`. It has then parted the nodes

@@ -43,7 +43,7 @@ proof fn root_lasts(tree: Tree, leg: Leg, id: Size, now: Tick) {
   }
 }
 
-// A forgotten link keeps its tie, so even a loop through one is a run of ties.
+// A forgotten link keeps its tie, so even a loop through one is a chain of ties.
 proof fn untied_frames_make_no_loop(tree: Tree, search: Search, start: Tick) {
   require search.is_untied(tree.forest.ties)
   claim not tree.forest.ever_contains(search.upper, search.lower, start, latest)
