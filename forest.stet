@@ -3,22 +3,13 @@
 part proofs/forest
 
 import ./moments { Tick, earliest, latest, tick }
-import ./ties { Ties }
 import ./timeline { Term, Timeline }
 
 // The ranks exist only in proofs. At any one time every node outranks its parent, so no walk upward
-// can loop. A node keeps a tie to each parent that it has had, forgotten or not, until it's
-// detached.
-pub type Forest {
-  pub readonly timelines: List<Timeline>,
-  pub readonly ties: Ties,
-  ranks: ProofOnly<Ranks>,
-}
-  claim @ties.node_count() == @timelines.size
-  claim every node, line in @timelines {
-    every term in line.terms.items {
-      term.parent < @timelines.size and @ties.has(node, term.parent)
-    }
+// can loop.
+pub type Forest { pub readonly timelines: List<Timeline>, ranks: ProofOnly<Ranks> }
+  claim every line in @timelines {
+    every term in line.terms.items { term.parent < @timelines.size }
   }
 
   claim every node, line in @timelines {
@@ -90,12 +81,12 @@ pub spec fn Forest.is_rising(self, nodes: [Size], time: Tick) -> Bool {
 pub fn Forest.new() -> Forest {
   claim result.timelines.is_empty()
 
-  Forest { timelines: [], ties: Ties.new(), ranks: proof_only(Ranks { values: [] }) }
+  Forest { timelines: [], ranks: proof_only(Ranks { values: [] }) }
 }
 
 // Adds a root.
 pub fn Forest.add(edit self) {
-  claim @timelines.size == old @timelines.size + 1 and @keeps_ties(old self, except: none)
+  claim @timelines.size == old @timelines.size + 1
   claim @timelines[old @timelines.size].terms.items.size == 0
   claim every node, line in old @timelines { identical(@timelines[node], line) }
   claim every upper: Size, node: Size, time: Tick {
@@ -103,7 +94,6 @@ pub fn Forest.add(edit self) {
   }
 
   @timelines.push(Timeline.new())
-  @ties.add_node()
 }
 
 // Puts `node` under the term's parent, from the term's start on.
@@ -112,7 +102,7 @@ pub fn Forest.attach(edit self, node: Size, term: Term) {
   proved require every earlier in @timelines[node].terms.items { earlier.start < term.start }
   proved require @timelines[node].terms.items.size > 0 or term.start == earliest
   proved require not @ever_contains(node, term.parent, term.start, latest)
-  claim @has_same_timelines(old self, except: node) and @keeps_ties(old self, except: none)
+  claim @has_same_timelines(old self, except: node)
   claim @timelines[node].is_extension_of((old @timelines)[node], term)
   claim every upper: Size, lower: Size, time: Tick {
     if @contains(upper, lower, time) and not (old self).contains(upper, lower, time) {
@@ -136,7 +126,6 @@ pub fn Forest.attach(edit self, node: Size, term: Term) {
   )
 
   @timelines[node].add(term)
-  @ties.tie(node, term.parent)
   @ranks = proof_only(Ranks { values: ranks })
 }
 
@@ -150,7 +139,6 @@ spec fn Forest.rank_after_attach(self, node: Int, term: Term, other: Int, at: In
 pub fn Forest.detach(edit self, node: Size) {
   proved require node < @timelines.size
   claim @has_same_timelines(old self, except: node) and @timelines[node].terms.items.size == 0
-  claim @keeps_ties(old self, except: node)
   claim every upper: Size, lower: Size, time: Tick {
     if @contains(upper, lower, time) { (old self).contains(upper, lower, time) }
   } by {
@@ -158,12 +146,11 @@ pub fn Forest.detach(edit self, node: Size) {
   }
 
   @timelines[node] = Timeline.new()
-  @ties.untie(node)
 }
 
 // Drops the terms that ended before `cutoff`. A node has no parent at the times that it forgets.
 pub fn Forest.forget_before(edit self, cutoff: Moment) {
-  claim @is_trimmed_from(old self, cutoff) and identical(@ties, old @ties)
+  claim @is_trimmed_from(old self, cutoff)
 
   for edit line in @timelines { line.forget_before(cutoff) }
 }
@@ -176,12 +163,6 @@ pub spec fn Forest.is_trimmed_from(self, whole: Forest, cutoff: Moment) -> Bool 
 pub spec fn Forest.has_same_timelines(self, other: Forest, except: Size) -> Bool {
   @timelines.size == other.timelines.size
     and every node, line in @timelines { node == except or identical(line, other.timelines[node]) }
-}
-
-pub spec fn Forest.keeps_ties(self, before: Forest, except: Size?) -> Bool {
-  every node: Size, parent: Size {
-    if node != except and before.ties.has(node, parent) { @ties.has(node, parent) }
-  }
 }
 
 pub fn Forest.parent_at(self, node: Size, time: Tick) -> Size? {

@@ -37,29 +37,26 @@ pub fn Tree.forget_before(edit self, time: Moment) {
     }
   }
 
-  horizon = forget_in_frames(edit @frames, @forest, time)
-  if horizon > earliest {
-    @horizon = max(@horizon, horizon)
-    @forest.forget_before(time)
-  }
+  forgot_links = forget_in_frames(edit @frames, edit @loop_memory, @forest, time)
+  if forgot_links { @forest.forget_before(time) }
 
   prove @forest.is_trimmed_from(old @forest, time)
-  prove every parent, start in @run.parents {
+  prove every parent, start in @loop_memory.run.parents {
     every later: Tick {
-      if later >= start { not @forest.contains(@run.id, parent, later) }
+      if later >= start { not @forest.contains(@loop_memory.run.id, parent, later) }
     }
   } by {
     trimmed_ancestors_lasted(old @forest, @forest, time, parent, later, later)
   }
 
-  prove every id, frame in @frames {
-    every parent, end in frame.former_parents {
+  prove every id, parents in @loop_memory.former_parents {
+    every parent, end in parents {
       every early: Tick {
         if early <= end { not @forest.contains(id, parent, early) }
       }
     }
   } by {
-    if (old @frames)[id].former_parents.get(parent) == end {
+    if (old @loop_memory).former_parents[id].get(parent) == end {
       trimmed_ancestors_lasted(old @forest, @forest, time, parent, early, early)
     } else {
       trimmed_ancestors_lasted(old @forest, @forest, time, parent, early, end)
@@ -68,56 +65,76 @@ pub fn Tree.forget_before(edit self, time: Moment) {
   }
 }
 
-// Returns a time by which each link that it dropped had ended, or `earliest` if it dropped none.
-fn forget_in_frames(edit frames: List<Frame>, shape: Forest, time: Moment) -> Tick {
-  proved require frames.size == shape.timelines.size
+// Returns whether it forgot any link.
+fn forget_in_frames(
+  edit frames: List<Frame>,
+  edit memory: LoopMemory,
+  shape: Forest,
+  time: Moment,
+) -> Bool {
+  proved require frames.size == shape.timelines.size and memory.has_true_former_parents(shape)
   proved require every id, frame in frames { frame.fits(shape.timelines[id]) }
-  claim frames.size == old frames.size
+  claim frames.size == old frames.size and memory.has_same_ties_and_run(old memory)
   claim every id, frame in frames {
     frame.is_left_of((old frames)[id], shape.timelines[id], time)
   }
 
-  claim every line in shape.timelines {
-    if line.place(tick(time)) > 0 {
-      earliest < line.terms.items[line.place(tick(time))].start <= result
-    }
+  claim every id, line in shape.timelines {
+    remembers(
+      memory.former_parents[id],
+      (old memory).former_parents[id],
+      (old frames)[id],
+      line,
+      max(line.place(tick(time)), 0),
+    )
   }
 
-  var horizon: Tick = earliest
+  claim result or every line in shape.timelines { line.place(tick(time)) <= 0 }
+
+  var forgot_links = false
   for id, edit frame in frames {
     line = shape.timelines[id]
     if frame.motions.items.size > 1 and line.find(tick(time)) is some(stale) and stale > 0 {
-      frame.forget_links(line, stale)
-      horizon = max(horizon, line.terms.items[stale].start)
+      note_former_parents(edit memory, id, frame, line, stale)
+      frame.motions.forget_oldest(stale)
+      forgot_links = true
     }
 
     // Any later link starts after that time, so it has no pose to drop.
     if edit frame.motions.first() is some(:moving(history)) { history.forget_before(time) }
   }
 
-  horizon
+  forgot_links
 }
 
-// Drops the motions of the `stale` oldest links.
-fn Frame.forget_links(edit self, line: Timeline, stale: Size) {
-  proved require @fits(line) and stale < line.terms.items.size
-  claim @name == old @name and @motions.items.size == old @motions.items.size - stale
-  claim @gap_limit == old @gap_limit
-  claim every i in 0..@motions.items.size {
-    identical(@motions.items[i], (old @motions.items)[i + stale])
+// Tells the check for a loop of the moving links among a frame's `stale` oldest.
+fn note_former_parents(
+  edit memory: LoopMemory,
+  id: Size,
+  frame: Frame,
+  line: Timeline,
+  stale: Size,
+) {
+  proved require id < memory.former_parents.size
+  proved require frame.fits(line) and stale < line.terms.items.size
+  proved require every _, end in memory.former_parents[id] { end < line.terms.items[0].start }
+
+  spec before = old memory.former_parents
+  claim memory.has_same_ties_and_run(old memory)
+  claim every other, parents in before {
+    other == id or identical(memory.former_parents[other], parents)
   }
 
-  claim @remembers(old self, line, stale)
+  claim remembers(memory.former_parents[id], before[id], frame, line, stale)
 
   for place in 0..stale {
-    invariant @remembers(old self, line, place)
+    invariant memory.has_same_ties_and_run(old memory)
+    invariant remembers(memory.former_parents[id], before[id], frame, line, place)
 
-    if @motions.items[place] is :moving(_) {
-      @former_parents[line.terms.items[place].parent] = tick(line.end(place))
+    if frame.motions.items[place] is :moving(_) {
+      memory.note_forgotten(id, line.terms.items[place].parent, tick(line.end(place)))
     }
   }
-
-  @motions.forget_oldest(stale)
 }
 
 // If the frame's link for that time has been forgotten, this describes the oldest that it has left.
@@ -158,7 +175,7 @@ pub spec fn Tree.has_forgotten_moment(self, frame: Str, time: Moment) -> Bool {
 pub spec fn Tree.has_former_parent(self, frame: Str, parent: Str, time: Moment) -> Bool {
   @ids.get(frame) is some(id)
     and @ids.get(parent) is some(former)
-    and @frames[id].former_parents.get(former) is some(end)
+    and @loop_memory.former_parents[id].get(former) is some(end)
     and tick(time) <= end
 }
 
@@ -218,7 +235,6 @@ spec fn Frame.is_left_of(self, whole: Frame, line: Timeline, cutoff: Moment) -> 
     and @gap_limit == whole.gap_limit
     and whole.motions.items.size == line.terms.items.size
     and @motions.items.size == whole.motions.items.size - stale
-    and @remembers(whole, line, stale)
     and every i in 0..@motions.items.size {
       if i == 0
           and @motions.items[0] is :moving(tail)
@@ -230,22 +246,26 @@ spec fn Frame.is_left_of(self, whole: Frame, line: Timeline, cutoff: Moment) -> 
     }
 }
 
-// Whether the former parents are those of `whole`, and those of its moving links before `stale`.
-spec fn Frame.remembers(self, whole: Frame, line: Timeline, stale: Int) -> Bool {
-  are_true = every parent, end in @former_parents {
-    whole.former_parents.get(parent) == end
-      or (line.place(end) < stale and line.parent(end) == parent)
+// Whether a frame's former parents are those from before, and those of the moving links that
+// `whole` has before `stale`.
+spec fn remembers(
+  parents: Map<Size, Tick>,
+  before: Map<Size, Tick>,
+  whole: Frame,
+  line: Timeline,
+  stale: Int,
+) -> Bool {
+  are_true = every parent, end in parents {
+    before.get(parent) == end or (line.place(end) < stale and line.parent(end) == parent)
   }
 
-  keeps_old = every parent, end in whole.former_parents {
-    @former_parents.get(parent) is some(later) and later >= end
-  }
+  keeps_old = every parent, end in before { parents.get(parent) is some(later) and later >= end }
 
   has_new = every time: Tick {
     if line.place(time) < stale
         and whole.motions.items.get(line.place(time)) is some(:moving(_))
         and line.parent(time) is some(parent) {
-      @former_parents.get(parent) is some(end) and end >= time
+      parents.get(parent) is some(end) and end >= time
     }
   }
 

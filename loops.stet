@@ -1,4 +1,4 @@
-// Whether a new link would make a loop.
+// Whether a new link would make a loop. What this relies on between calls is in loop_memory.stet.
 
 part of posetree
 
@@ -12,7 +12,7 @@ fn Tree.closes_loop(self, id: Size, parent: Size, start: Tick) -> Bool {
   claim result == @would_loop(@frames[id].name, @frames[parent].name, start)
 
   var check = LoopCheck { search: Search.new(id, parent), cache: LegCache() }
-  if not @run.has_cleared(id, parent, start)
+  if not @loop_memory.has_cleared(id, parent, start)
       and @finds_above(id, parent, start, latest, edit check) {
     return true
   }
@@ -25,22 +25,6 @@ fn Tree.closes_loop(self, id: Size, parent: Size, start: Tick) -> Bool {
   }
 
   false
-}
-
-// The frame that gained the last link, and the parents that it has been put under since any other
-// frame gained one, each with a time from which that made no loop. Its own links can't put them
-// under it, so a frame whose log is replayed goes through the handovers just once for each parent.
-data Run { id: Size, parents: Map<Size, Tick> }
-
-fn Run.note(edit self, id: Size, term: Term) {
-  if @id != id { self = Run { id, parents: Map() } }
-
-  // Most frames only ever have one link, and it isn't worth a Map's memory.
-  if term.start > earliest { @parents[term.parent] = term.start }
-}
-
-fn Run.has_cleared(self, id: Size, parent: Size, start: Tick) -> Bool {
-  @id == id and @parents.get(parent) is some(cleared) and cleared <= start
 }
 
 // Each of the `finds_` functions below is a walk, which gives the search a turn at every step. It
@@ -59,13 +43,13 @@ fn Tree.finds_forgotten_loop(
   claim @is_same_check(check, old check)
   claim check.has_found(result, @loops_through_former(id, parent, start))
 
-  var checked = @horizon
+  var checked = @loop_memory.horizon
   while checked > start {
     invariant @is_same_check(check, old check)
     invariant check.search.has_ruled_out or not @loops_through_former(id, parent, checked)
     decreases checked - earliest
 
-    check.search.take_turn(@forest.ties)
+    check.search.take_turn(@loop_memory.ties)
     if check.search.has_ruled_out { return false }
 
     last = checked - 1
@@ -73,8 +57,8 @@ fn Tree.finds_forgotten_loop(
     proof root_lasts(self, leg, parent, last)
     checked = max(leg.links.start, start)
     if @finds_above_former_parent(id, leg.top, checked, last, edit check) { return true }
-    prove every upper, frame in @frames {
-      every _, end in frame.former_parents {
+    prove every upper, parents in @loop_memory.former_parents {
+      every _, end in parents {
         every time: Tick {
           if checked <= time <= min(last, end) and @forest.contains(upper, parent, time) {
             upper == leg.top
@@ -99,12 +83,12 @@ fn Tree.finds_above_former_parent(
 ) -> Bool {
   proved require id < @frames.size and other < @frames.size and @can_check(check)
   claim @is_same_check(check, old check)
-  claim check.has_found(result, any former, end in @frames[other].former_parents {
+  claim check.has_found(result, any former, end in @loop_memory.former_parents[other] {
     @forest.ever_contains(id, former, first, min(last, end))
   })
 
-  for former, end in @frames[other].former_parents {
-    check.search.take_turn(@forest.ties)
+  for former, end in @loop_memory.former_parents[other] {
+    check.search.take_turn(@loop_memory.ties)
     if check.search.has_ruled_out { return false }
 
     if @finds_above(id, former, first, min(last, end), edit check) { return true }
@@ -139,7 +123,7 @@ fn Tree.finds_above(
 
     decreases time - earliest
 
-    check.search.take_turn(@forest.ties)
+    check.search.take_turn(@loop_memory.ties)
     if check.search.has_ruled_out { return false }
 
     summary = @route_summary(upper, id, time, edit check.cache)
@@ -164,8 +148,8 @@ pub spec fn Tree.would_loop(self, frame: Str, parent: Str, start: Tick) -> Bool 
 
 // Whether that link would put a frame's former parent under it, before their link had ended.
 spec fn Tree.loops_through_former(self, id: Size, parent: Size, start: Tick) -> Bool {
-  any upper, frame in @frames {
-    any former, end in frame.former_parents {
+  any upper, parents in @loop_memory.former_parents {
+    any former, end in parents {
       any time: Tick {
         start <= time <= end
           and @forest.contains(upper, parent, time)
@@ -176,7 +160,7 @@ spec fn Tree.loops_through_former(self, id: Size, parent: Size, start: Tick) -> 
 }
 
 spec fn Tree.can_check(self, check: LoopCheck) -> Bool {
-  @are_legs(check.cache) and check.search.fits(@forest.ties)
+  @are_legs(check.cache) and check.search.fits(@loop_memory.ties)
 }
 
 // Whether that's the same check as `before`, and still holds nothing false.

@@ -16,6 +16,7 @@ must only panic explicitly
 import ./forest { Forest, Route }
 import ./gaps { Gap, GapLimit }
 import ./history { History, Sample, dropouts_are_apart, neighbors_make_gaps, tail_has_same_dropout }
+import ./loop_memory { LoopMemory }
 import ./moments { earliest, latest, moment, tick }
 import ./poses
 import ./problems
@@ -46,45 +47,24 @@ type Frame {
   name: Text,
   motions: Queue<Motion>,
   gap_limit: GapLimit? = none,  // Each moving link's history has this limit too.
-
-  // The parents of the moving links that have been forgotten, and when the last link to each ended.
-  // Until then such a parent can't be under this frame, or a lookup between the two would answer in
-  // place of the poses that were recorded.
-  former_parents: Map<Size, Tick>,
 }
 
-// A frame's id is its place in `frames`, and also its node in the forest. Every link that's been
-// forgotten ended before `horizon`.
-pub type Tree { ids: Map<Text, Size>, frames: List<Frame>, forest: Forest, horizon: Tick, run: Run }
+// A frame's id is its place in `frames`, and also its node in the forest.
+pub type Tree { ids: Map<Text, Size>, frames: List<Frame>, forest: Forest, loop_memory: LoopMemory }
   claim @frames.size == @forest.timelines.size
   claim every name, id in @ids { id < @frames.size and @frames[id].name == name }
   claim every id, frame in @frames { @ids.get(frame.name) == id }
   claim every id, frame in @frames { frame.fits(@forest.timelines[id]) }
   claim every frame in @frames { frame.obeys_limit() }
-  claim every id, frame in @frames {
-    every parent, end in frame.former_parents {
-      parent < @frames.size
-        and end < @horizon
-        and @forest.ties.has(id, parent)
-        and not @forest.ever_contains(id, parent, earliest, end)
-    }
-  }
-
-  claim every parent, start in @run.parents {
-    not @forest.ever_contains(@run.id, parent, start, latest)
-  }
+  claim @loop_memory.has_true_former_parents(@forest)
+  claim @loop_memory.has_ties_of(@forest)
+  claim @loop_memory.has_true_run(@forest)
 
 pub fn Tree.new() -> Tree {
   claim every name: Text { not result.knows(name) }
   claim result.has_no_limits()
 
-  Tree {
-    ids: Map(),
-    frames: [],
-    forest: Forest.new(),
-    horizon: earliest,
-    run: Run { id: 0, parents: Map() },
-  }
+  Tree { ids: Map(), frames: [], forest: Forest.new(), loop_memory: LoopMemory.new() }
 }
 
 // Returns every frame's name, in the order that they were first mentioned.
@@ -124,12 +104,8 @@ fn Tree.id(self, frame: Str) -> Size { @ids.get(frame) else fail LookupError.unk
 
 pub spec fn Tree.knows(self, frame: Str) -> Bool { @ids.has(frame) }
 
-// Whether the frame has a motion for each term, and its former parents all come before them.
-spec fn Frame.fits(self, line: Timeline) -> Bool {
-  @motions.items.size == line.terms.items.size and every _, end in @former_parents {
-    line.terms.items.size > 0 and end < line.terms.items[0].start
-  }
-}
+// Whether the frame has a motion for each term.
+spec fn Frame.fits(self, line: Timeline) -> Bool { @motions.items.size == line.terms.items.size }
 
 // This is none for a root and for an unknown frame.
 pub spec fn Tree.parent_when(self, frame: Str, time: Tick) -> Str? {

@@ -87,7 +87,7 @@ pub fn Tree.detach(edit self, frame: Str) -> Bool {
 
   @forest.detach(id)
   @frames[id].motions = Queue.new()
-  @frames[id].former_parents = Map()
+  @loop_memory.note_detached(id)
   true
 }
 
@@ -169,7 +169,7 @@ fn Tree.start_link(edit self, id: Size, term: Term, take motion: Motion) {
   }
 
   @forest.attach(id, term)
-  @run.note(id, term)
+  @loop_memory.note_link(id, term)
 
   // Most frames only ever have one link.
   edit motions = @frames[id].motions
@@ -190,8 +190,9 @@ fn Tree.mention(edit self, name: Str) -> Size {
 
   id = @frames.size
   @ids[name] = id
-  @frames.push(Frame { name, motions: Queue.new(), former_parents: Map() })
+  @frames.push(Frame { name, motions: Queue.new() })
   @forest.add()
+  @loop_memory.note_frame()
   prove every other: Size, time: Tick {
     if @forest.contains(id, other, time) { other == id }
   } by {

@@ -45,31 +45,33 @@ proof fn root_lasts(tree: Tree, leg: Leg, id: Size, now: Tick) {
 
 // A forgotten link keeps its tie, so even a loop through one is a chain of ties.
 proof fn untied_frames_make_no_loop(tree: Tree, search: Search, start: Tick) {
-  require search.is_untied(tree.forest.ties)
+  require search.is_untied(tree.loop_memory.ties)
   claim not tree.forest.ever_contains(search.upper, search.lower, start, latest)
   claim not tree.loops_through_former(search.upper, search.lower, start)
 
   prove every node: Size, time: Tick {
     every upper: Size {
-      if tree.forest.contains(upper, node, time) and search.may_be_under(tree.forest.ties, upper) {
-        search.may_be_under(tree.forest.ties, node)
+      if tree.forest.contains(upper, node, time)
+          and search.may_be_under(tree.loop_memory.ties, upper) {
+        search.may_be_under(tree.loop_memory.ties, node)
       }
     }
   } by {
-    descendants_may_be_under(tree.forest, search, node, time)
+    descendants_may_be_under(tree, search, node, time)
   }
 }
 
-proof fn descendants_may_be_under(forest: Forest, search: Search, node: Size, time: Tick) {
-  require search.is_untied(forest.ties)
-  decreases forest.rank(node, time)
+proof fn descendants_may_be_under(tree: Tree, search: Search, node: Size, time: Tick) {
+  require search.is_untied(tree.loop_memory.ties)
+  decreases tree.forest.rank(node, time)
   claim every upper: Size {
-    if forest.contains(upper, node, time) and search.may_be_under(forest.ties, upper) {
-      search.may_be_under(forest.ties, node)
+    if tree.forest.contains(upper, node, time)
+        and search.may_be_under(tree.loop_memory.ties, upper) {
+      search.may_be_under(tree.loop_memory.ties, node)
     }
   }
 
-  if forest.parent(node, time) is some(parent) {
-    descendants_may_be_under(forest, search, parent, time)
+  if tree.forest.parent(node, time) is some(parent) {
+    descendants_may_be_under(tree, search, parent, time)
   }
 }
