@@ -74,25 +74,36 @@ fn forget_in_frames(
 ) -> Bool {
   proved require frames.size == shape.timelines.size and memory.has_true_former_parents(shape)
   proved require every id, frame in frames { frame.fits(shape.timelines[id]) }
+
+  spec before = old memory.former_parents
   claim frames.size == old frames.size and memory.has_same_ties_and_run(old memory)
   claim every id, frame in frames {
     frame.is_left_of((old frames)[id], shape.timelines[id], time)
   }
 
   claim every id, line in shape.timelines {
-    remembers(
-      memory.former_parents[id],
-      (old memory).former_parents[id],
-      (old frames)[id],
-      line,
-      max(line.place(tick(time)), 0),
-    )
+    remembers(memory.former_parents[id], before[id], (old frames)[id], line, line.place(tick(time)))
   }
 
   claim result or every line in shape.timelines { line.place(tick(time)) <= 0 }
 
   var forgot_links = false
   for id, edit frame in frames {
+    invariant memory.has_same_ties_and_run(old memory)
+    invariant every other in id..before.size {
+      identical(memory.former_parents[other], before[other])
+    }
+
+    invariant every done, past in shape.timelines[..id] {
+      remembers(
+        memory.former_parents[done],
+        before[done],
+        (old frames)[done],
+        past,
+        past.place(tick(time)),
+      )
+    }
+
     line = shape.timelines[id]
     if frame.motions.items.size > 1 and line.find(tick(time)) is some(stale) and stale > 0 {
       note_former_parents(edit memory, id, frame, line, stale)

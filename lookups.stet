@@ -88,6 +88,7 @@ pub fn Tree.lookup(self, source: Str, target: Str, time: Moment) -> Answer fails
   route = @route(source, target, tick(time))
   proof route_is_walk(self, route, source, target, now)
   proof route_has_span(self, route, source, target, now)
+  proof span_has_its_moment(self, route, time)
   proof span_is_answered(self, route, source, target, now)
   proof covered_links_are_within_limits(self, time)
   proof route_has_nearest_ancestor(self, route, source, target, now)

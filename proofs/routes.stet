@@ -29,15 +29,6 @@ proof fn route_has_nearest_ancestor(tree: Tree, route: Route, source: Str, targe
   }
 }
 
-proof fn route_has_its_frames(tree: Tree, route: Route, source: Str, target: Str, now: Tick) {
-  require tree.is_route(route, source, target, now)
-  claim tree.forest.has_links(route, now) and tree.are_connected(source, target, now)
-  claim every id, frame in tree.frames {
-    tree.is_on_route(frame.name, source, target, now)
-      == (route.from_source.has(id) or route.from_target.has(id))
-  }
-}
-
 proof fn a_frame_has_one_root(tree: Tree, frame: Str, now: Tick) {
   claim every a: Text, b: Text {
     if tree.is_root_of(a, frame, now) and tree.is_root_of(b, frame, now) { a == b }

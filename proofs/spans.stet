@@ -6,7 +6,19 @@ proof fn route_has_span(tree: Tree, route: Route, source: Str, target: Str, now:
   require tree.is_route(route, source, target, now)
   claim tree.is_span(tree.route_span(route, now), source, target, now)
 
-  route_has_its_frames(tree, route, source, target, now)
+  if tree.ids.get(source) is some(a) and tree.ids.get(target) is some(b) {
+    prove every id: Size {
+      tree.forest.is_on_route(id, a, b, now)
+        == (route.from_source.has(id) or route.from_target.has(id))
+    }
+  }
+}
+
+proof fn span_has_its_moment(tree: Tree, route: Route, time: Moment) {
+  require tree.forest.has_links(route, tick(time))
+  claim if tree.first_uncovered(route, time) is none {
+    tree.route_span(route, tick(time)).has(time)
+  }
 }
 
 proof fn span_is_answered(tree: Tree, route: Route, source: Str, target: Str, now: Tick) {
