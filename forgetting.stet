@@ -89,7 +89,6 @@ fn forget_in_frames(
 
   var forgot_links = false
   for id, edit frame in frames {
-    invariant memory.has_same_ties_and_run(old memory)
     invariant every other in id..before.size {
       identical(memory.former_parents[other], before[other])
     }

@@ -45,7 +45,6 @@ fn Tree.finds_forgotten_loop(
 
   var checked = @loop_memory.horizon
   while checked > start {
-    invariant @is_same_check(check, old check)
     invariant check.search.has_ruled_out or not @loops_through_former(id, parent, checked)
     decreases checked - earliest
 

@@ -7,14 +7,6 @@ proof fn same_ids_have_same_names(a: Tree, b: Tree) {
   require identical(a.ids, b.ids)
   claim a.frames.size == b.frames.size
   claim every id, frame in a.frames { frame.name == b.frames[id].name }
-
-  prove if a.frames.size > 0 {
-    b.ids.get(a.frames[a.frames.size - 1].name) == a.frames.size - 1
-  }
-
-  prove if b.frames.size > 0 {
-    a.ids.get(b.frames[b.frames.size - 1].name) == b.frames.size - 1
-  }
 }
 
 // Whether two trees have the same frames, with the same parents at that time.

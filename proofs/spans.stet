@@ -119,7 +119,6 @@ proof fn summary_has_span(
     summary.links.start == earliest and summary.links.resumed == earliest
   }
 
-  route_decides(tree, summary.ancestor, source, target, a, b, now, now)
   prove every id: Size {
     if tree.is_lasting(source, target, now) and tree.forest.is_on_route(id, a, b, now) {
       tree.forest.is_steady(id, earliest, now) and tree.is_same_stretch(id, earliest, now)
