@@ -27,7 +27,7 @@ Lookups and spans:
 - A point that isn't finite converts to one that isn't finite, with no failure, since sensors use NaN for "no reading".
 - A `lookup` between two children of one frame, at fixed or recorded poses, loses nothing by their being far from its origin. An interpolated pose, a longer route or a crossing is rounded as a whole pose in the parent, the ancestor or the anchor, which costs some nanometres at millions of metres.
 - A refusal for being outside a history gives the ends of the whole history, whatever dropouts it has, unless it's for a forgotten link.
-- Two frames' span is `:empty` if they're connected at some moment but can never be looked up.
+- Two frames' span is `:empty` if they're connected at some moment but can never be looked up. If they're never connected, the failure names their latest roots.
 
 Handovers:
 - Nothing is interpolated across a handover, and a new `fix` never changes the pose that a later link started with.
@@ -42,6 +42,7 @@ Gap limits:
 
 Forgetting:
 - A link that isn't forgotten keeps its last pose at or before the cutoff, so it never loses its whole history.
-- A late pose that's refused as forgotten is refused even if it's the same pose sent again, and one for a forgotten link's moments is refused whichever parent it names. Any other late pose is accepted, even from before the cutoff. Detaching the frame clears this.
-- A forgotten *moving* link still counts toward a loop, or another pose could answer in place of a forgotten one. Until its frame is detached, it refuses a link that would put its parent under its frame at or before the moment that it ended. A forgotten fixed link counts for nothing.
+- A late pose that's refused as forgotten is refused even if it's the same pose sent again, and one for a forgotten link's moments is refused whichever parent it names. The refusal gives the time of the newest pose that the link dropped, or the end of the last forgotten link. Any other late pose is accepted, even from before the cutoff. Detaching the frame clears this.
+- A forgotten *moving* link still counts toward a loop, or another pose could answer in place of a forgotten one. Until its frame is detached, it refuses a link that would put its parent under its frame at or before the moment that it ended.
 - If two frames don't meet at a moment, and the way up from one ends at a forgotten link, the refusal is for that link (the source's, if both do). That comes before any link below it that has no pose then, since the route isn't known.
+- That refusal, and one from `parent_at`, names the frame's oldest remaining link, with the first and last moments that it answers for. If it starts with a dropout, the first is the dropout's end. The last is the last `Moment` there is if the link has no end, and is before the first if it still awaits a pose.
