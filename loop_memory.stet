@@ -7,8 +7,8 @@ import ./timeline { Term }
 // Two things decide whether a link is refused as a loop: the links that are in the forest, and
 // `former_parents`. The other three fields only save time, and never change an answer.
 //
-// A tree tells this of each frame that's added, and each link that's started, forgotten or
-// detached.
+// The tree calls one of the `note_` methods for each frame that's added, and for each link that's
+// started, forgotten or detached. Nothing else can change these fields.
 pub type LoopMemory {
   // For each frame, the parents of its moving links that have been forgotten, and when the last
   // link to each ended. Until then such a parent can't be under the frame, or a lookup between the

@@ -31,7 +31,8 @@ fn Tree.closes_loop(self, id: Size, parent: Size, start: Tick) -> Bool {
 // returns true if it finds what it looks for, and gives up once the search has ruled a loop out.
 data LoopCheck { search: Search, cache: LegCache }
 
-// Whether the way up from the new parent ends at a forgotten link, which led to something of ours.
+// Whether the way up from the new parent ends at a forgotten link, which led to `id` or to a frame
+// under it.
 fn Tree.finds_forgotten_loop(
   self,
   id: Size,

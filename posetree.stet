@@ -3,6 +3,9 @@
 // This file has the Tree itself, and each feature is a part of it. A feature's file has its calls,
 // then the definitions that their claims use, and then any laws that compare one lookup with
 // another. The steps that prove all that are in proofs/, under the same name.
+//
+// The modules that it imports know nothing of a Tree. forest and timeline keep its shape, history
+// and gaps keep a moving link's poses, and loop_memory and ties serve the check for a loop.
 
 pub module
 

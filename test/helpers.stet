@@ -1,8 +1,8 @@
 // The helpers that every test and script shares.
 //
 // This folder, test/, has the scripts: whole programs that `stet test --scripts` builds and runs,
-// to measure time and memory. The folder tests/ has the ordinary tests that use the package from
-// outside. A script can't import a .tests file, so this is a plain module.
+// mostly to measure time and memory. The folder tests/ has the ordinary tests that use the package
+// from outside. A script can't import a .tests file, so this is a plain module.
 import posetree { Answer, LookupError, Point, Pose, Rotation, Tree }
 import vectors { vec3 }
 
