@@ -157,6 +157,9 @@ fn far_back_and_forgotten() {
     tree.hand_over("crate {n - 1}", "crate {n}", at(n * 1s), :fixed)
   }
 
+  // The check starts from the end of the last moving link that's forgotten, so one has to be late.
+  tree.record("drone", "world", at(100_000s), shifted(0.0))
+  tree.hand_over("drone", "world", at(100_000s), :fixed)
   tree.forget_before(at(100_001s))
   check(tree.detach("cart"), "detaching")
   check_time("a loop before a chain of forgotten links", () => {
